@@ -1,0 +1,83 @@
+// The first screen lists someone's trips, and lets them start another.
+import icons { Icon }
+import text_search
+import widgets/combobox
+import widgets/dialog
+import ../../share/currencies
+import ../../src/trips { TripView }
+import ./layout { Field, FormButtons, HomeLayout }
+
+view TripsScreen() at "/" in HomeLayout {
+  live my_trips = await Server.trips.mine()
+  var is_starting = false
+
+  <title>"Your trips · Kitty"</title>
+  <header>
+    <h1>"Your trips"</h1>
+    <button class="primary" on.click={@is_starting = true}>
+      <Icon name={icons.plus}/>"New trip"
+    </button>
+  </header>
+  if @my_trips.is_empty() {
+    <div class="empty">
+      <Icon name={icons.plane}/>
+      <h2>"Where are you off to?"</h2>
+      <p>
+        "Start a trip and send its link to the others. If a friend has started one, ask them for its link."
+      </p>
+    </div>
+  }
+  <ul class="trip-cards">
+    for trip in @my_trips { <TripCard trip={trip}/> }
+  </ul>
+  if @is_starting { <NewTripDialog on.close={@is_starting = false}/> }
+}
+
+view TripCard(trip: TripView) {
+  <li class="card">
+    <h2>{trip.name}</h2>
+    <span class="badge">"{trip.home.code} → {trip.foreign.code}"</span>
+  </li>
+}
+
+view NewTripDialog(on.close) {
+  <dialog.Dialog aria-label="Start a trip" on.close={on.close()}>
+    <form
+      on.submit={
+        _ = await Server.trips.start(form)
+        on.close()
+      }
+    >
+      <h2>"Start a trip"</h2>
+      <Field label="Trip name" name="name" placeholder="Japan in spring" required autofocus/>
+      <CurrencyField label="Currency you'll spend there" name="foreign_code"/>
+      <CurrencyField label="Currency you'll settle up in at home" name="home_code"/>
+      <p class="muted">"You'll hold the purse until you hand it to someone else."</p>
+      <FormButtons submit="Start trip" on.cancel={on.close()}/>
+    </form>
+  </dialog.Dialog>
+}
+
+view CurrencyField(label: Str, name: HtmlName) {
+  var search = ""
+  live options = currencies.known
+    .map(currency => combobox.Option {
+      value: currency.code,
+      label: "{currency.name} ({currency.code})",
+    })
+    .filter(option => text_search.contains(option.label, @search))
+
+  <div>
+    <label>
+      {label}
+      <combobox.SearchableSelect
+        name={name}
+        options={@options}
+        mode={:auto_highlight}
+        placeholder="Search by name or code"
+        required
+        on.search={@search = value}
+      />
+    </label>
+  </div>
+}

@@ -1,0 +1,36 @@
+// A trip as it's saved. It's all one row, since each rule about money looks at the whole of it.
+import ../share/currencies { Currency }
+
+// A form shows the message that follows each `where`.
+pub type PersonName = Text
+  where not it.is_blank() and it.char_count() <= 40, "Enter a name of up to 40 characters."
+
+pub type TripName = Text
+  where not it.is_blank() and it.char_count() <= 60, "Name the trip, in up to 60 characters."
+
+// A traveler's position in their trip's list, which only ever grows.
+pub type TravelerId = Size
+
+pub data Traveler {
+  name: PersonName,
+  account: Text? = none,  // This is none for someone who has only been added by name.
+  has_left: Bool = false,
+}
+
+pub data Trip {
+  name: TripName,
+  home: Currency,
+  foreign: Currency,
+  travelers: List<Traveler>,
+  holder: TravelerId = 0,
+}
+
+// Returns none if the account isn't on this trip, or has left it.
+pub fn Trip.traveler_with(self, account: Str) -> TravelerId? {
+  @travelers.find_where(traveler => traveler.account == account and not traveler.has_left)
+}
+
+// Whether the account can act as this traveler.
+pub fn Trip.signs_in_as(self, account: Str, id: TravelerId) -> Bool {
+  @travelers.get(id) is some(traveler) and traveler.account == account and not traveler.has_left
+}
