@@ -1,0 +1,21 @@
+test "an amount can be typed with a point or a comma" {
+  expect read(each("1250.5", "1,250.50", "1.250,50", " 1 250,5 ", "1250,50"), 2) == 125_050
+  expect read(each("30000", "30,000", "30.000", "30 000"), 0) == 30_000
+  expect read(each("1250", "1,250"), 2) == 125_000
+  expect read(".5", 2) == 50
+  expect read("1.250", 3) == 1_250
+}
+
+test "what isn't clearly an amount is refused" {
+  expect read(each("", " ", ".", "0", "0.00", "-5", "+5", "ten", "1e3", "1.2.3", "12 50"), 2)
+    is none
+  expect read(each("12.500", "0,500", "1,25,000", "10000000.00", "9".repeat(30)), 2) is none
+  expect read(each("12.5", "12,50"), 0) is none
+  expect read("1,250", 3) is none
+}
+
+test "a field reads back what it's filled with" (amount: Amount, decimals: Decimals) {
+  expect read(plain(amount, decimals), decimals) == amount
+}
+
+expect plain(-5, 2) == "-0.05"
