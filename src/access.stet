@@ -2,7 +2,8 @@
 // caller themselves.
 import calls
 import server/private_rows
-import ./saved_trip { TravelerId, Trip }
+import ../share/book { TravelerId }
+import ./saved_trip { Trip }
 import ./state { State }
 
 // A copy of a trip, opened by one of its travelers.

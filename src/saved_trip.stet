@@ -1,4 +1,5 @@
 // A trip as it's saved. It's all one row, since each rule about money looks at the whole of it.
+import ../share/book { Book, TravelerId }
 import ../share/currencies { Currency }
 
 // A form shows the message that follows each `where`.
@@ -7,9 +8,6 @@ pub type PersonName = Text
 
 pub type TripName = Text
   where not it.is_blank() and it.char_count() <= 60, "Name the trip, in up to 60 characters."
-
-// A traveler's position in their trip's list, which only ever grows.
-pub type TravelerId = Size
 
 pub data Traveler {
   name: PersonName,
@@ -23,6 +21,7 @@ pub data Trip {
   foreign: Currency,
   travelers: List<Traveler>,
   holder: TravelerId = 0,
+  book: Book = Book {},
 }
 
 // Returns none if the account isn't on this trip, or has left it.
