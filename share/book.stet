@@ -52,3 +52,28 @@ pub data Book {
   repayments: Map<EntryId, Repayment> = Map(),
   next_id: EntryId = 1,
 }
+
+pub fn Book.new_id(edit self) -> EntryId {
+  @next_id += 1
+  @next_id - 1
+}
+
+pub fn Book.cash_put_in(self) -> Int { @exchanges.values().sum(exchange => exchange.cash) }
+pub fn Book.cost_put_in(self) -> Int { @exchanges.values().sum(exchange => exchange.cost) }
+pub fn Book.cash_spent(self) -> Int { @purchases.values().sum(purchase => purchase.cash) }
+
+// Whether, on each day, no more has been spent than has been put in. This says so directly, and
+// shares nothing with the pricing, so that each is a check on the other.
+pub fn Book.is_covered(self) -> Bool {
+  var by_day = Map<Date, Int>()
+  for _, exchange in @exchanges { by_day.get_or_insert(exchange.date, 0) += exchange.cash }
+  for _, purchase in @purchases { by_day.get_or_insert(purchase.date, 0) -= purchase.cash }
+
+  var in_purse = 0
+  for day in by_day.keys().sorted() {
+    in_purse += by_day[day]
+    if in_purse < 0 { return false }
+  }
+
+  true
+}

@@ -1,0 +1,69 @@
+// Prices a whole book, by spending its cash in order. The server and the page both use this.
+import ./book { Book, EntryId, Purchase }
+import ./purse { Draw, Lot }
+
+// A purchase, with the cash that paid for it, and what that cost at home.
+pub data Receipt { key id: EntryId, purchase: Purchase, draws: List<Draw> = [], cost: Int = 0 }
+
+// Both lists are oldest first.
+pub data Ledger { lots: List<Lot>, receipts: List<Receipt> }
+
+pub fn Ledger.cash_spent(self) -> Int { @receipts.sum(receipt => receipt.purchase.cash) }
+pub fn Ledger.cost_spent(self) -> Int { @receipts.sum(receipt => receipt.cost) }
+pub fn Ledger.cash_left(self) -> Int { @lots.sum(lot => lot.cash_left()) }
+pub fn Ledger.cost_left(self) -> Int { @lots.sum(lot => lot.cost_left()) }
+
+// The first purchase that the purse can't pay for, and the cash that it had then.
+pub data Shortfall { id: EntryId, purchase: Purchase, available: Int }
+
+pub fn price(entries: Book) -> Ledger fails Shortfall {
+  // What everyone put in equals the spending plus the cash left, in both currencies.
+  claim if succeeds {
+    entries.cash_put_in() == result.cash_spent() + result.cash_left()
+  }
+
+  claim if succeeds {
+    entries.cost_put_in() == result.cost_spent() + result.cost_left()
+  }
+
+  // The spending is that of all the purchases.
+  claim if succeeds { result.cash_spent() == entries.cash_spent() }
+
+  var lots = fresh_lots(entries), receipts = List<Receipt>()
+  for Receipt { id, purchase, .. } in unpaid_receipts(entries) {
+    invariant entries.cost_put_in()
+      == receipts.sum(receipt => receipt.cost) + lots.sum(lot => lot.cost_left())
+
+    draws = purse.spend(edit lots, purchase.date, purchase.cash)
+      else fail Shortfall { id, purchase, available: lots.sum(lot => lot.cash_on(purchase.date)) }
+
+    receipts.push(Receipt { id, purchase, draws, cost: draws.sum(draw => draw.cost) })
+  }
+
+  Ledger { lots, receipts }
+}
+
+fn fresh_lots(entries: Book) -> List<Lot> {
+  claim every i in 1..result.size { result[i - 1].exchange.date <= result[i].exchange.date }
+  claim result.sum(lot => lot.cash_left()) == entries.cash_put_in()
+  claim result.sum(lot => lot.cost_left()) == entries.cost_put_in()
+
+  var lots = List<Lot>()
+  for id, exchange in entries.exchanges { lots.push(Lot { id, exchange }) }
+  spec unsorted = lots
+  lots.sort_by(lot => (lot.exchange.date, lot.id))
+  proof permutation_sum(lots, unsorted, lot => lot.cash_left())
+  proof permutation_sum(lots, unsorted, lot => lot.cost_left())
+  lots
+}
+
+fn unpaid_receipts(entries: Book) -> List<Receipt> {
+  claim result.sum(receipt => receipt.purchase.cash) == entries.cash_spent()
+
+  var receipts = List<Receipt>()
+  for id, purchase in entries.purchases { receipts.push(Receipt { id, purchase }) }
+  spec unsorted = receipts
+  receipts.sort_by(receipt => (receipt.purchase.date, receipt.id))
+  proof permutation_sum(receipts, unsorted, receipt => receipt.purchase.cash)
+  receipts
+}
