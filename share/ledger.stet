@@ -4,6 +4,7 @@ import ./purse { Draw, Lot }
 
 // A purchase, with the cash that paid for it, and what that cost at home.
 pub data Receipt { key id: EntryId, purchase: Purchase, draws: List<Draw> = [], cost: Int = 0 }
+  where cost == draws.sum(draw => draw.cost)
 
 // Both lists are oldest first.
 pub data Ledger { lots: List<Lot>, receipts: List<Receipt> }
