@@ -28,3 +28,30 @@ pub fn visits(db: State, account: Str) -> List<Visit> {
   ids = db.trips.all_with_key(it => it.account, account).reversed().keys()
   ids.map(id => visit(db, account, id))
 }
+
+pub fn Visit.is_holder(self) -> Bool { @me == @trip.holder }
+
+pub fn as_holder(db: State, account: Str, trip_id: Str) -> Visit {
+  claim if succeeds { result.trip.signs_in_as(account, result.trip.holder) }
+
+  found = visit(db, account, trip_id)
+  if not found.is_holder() {
+    fail calls.forbidden("Only {found.trip.holder_name()} can do that, since they hold the purse.")
+  }
+
+  found
+}
+
+// Opens a trip for someone who has its link.
+pub fn by_invitation(db: State, trip_id: Str, code: Str) -> Trip {
+  claim if succeeds { result.invite_code == code }
+
+  stored = db.trips.get(trip_id) else fail dead_link()
+  trip = stored.read(private_rows.read_as(trip_id)) else fail dead_link()
+  if trip.invite_code != code { fail dead_link() }
+  trip
+}
+
+fn dead_link() -> calls.CallError {
+  calls.not_found("That link doesn't work. Ask someone on the trip for a new one.")
+}

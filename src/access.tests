@@ -1,13 +1,19 @@
 import server/access_test { Customer }
 import server/scenarios
 import ./account { joined }
+import ./group { bring }
 import ./main { play }
 import ./trips
 
 // This fails if a user can see or change what's another's. It finds each export by itself.
 test "each route keeps users apart" with scenarios {
   set_time_limit(5m)
-  access_test.run(play, set_up_users, [:shared("/_calls/account/join"), :shared("/_calls/reset/*")])
+  access_test.run(play, set_up_users, [
+    :shared("/_calls/account/join"),
+    :shared("/_calls/reset/*"),
+    // A trip's link works for whoever has it.
+    :shared_input("/_calls/travelers/invitation /_calls/travelers/join", "code"),
+  ])
 }
 
 // This is called for each of two groups, on one server. If the test can't make an export work, it
@@ -15,6 +21,7 @@ test "each route keeps users apart" with scenarios {
 fn set_up_users(name: Str) -> Customer {
   (holder, signed_out) = (joined(name), joined("old-{name}"))
   expect signed_out.post("/_calls/sign_out", "").status() == 204
-  _ = holder.send(Server.trips.start("{name} abroad", "USD", "JPY"))
-  Customer { people: [holder], refused: [(signed_out, "/_calls/account/my_name")] }
+  trip_id = holder.send(Server.trips.start("{name} abroad", "USD", "JPY"))
+  friend = bring(holder, trip_id, "friend-{name}")
+  Customer { people: [holder, friend], refused: [(signed_out, "/_calls/account/my_name")] }
 }

@@ -17,7 +17,7 @@ import ./routes
 import ./state { database }
 
 // Only these can look inside a saved trip, and each function in access says whom it lets in.
-claim never uses private_rows.read_as except [access.visit, state.State.rules]
+claim never uses private_rows.read_as except [access.visit, access.by_invitation, state.State.rules]
 
 fn main() {
   system.private_file_modes()  // so that this machine's other users can't read what it saves

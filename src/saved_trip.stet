@@ -20,6 +20,7 @@ pub data Trip {
   home: Currency,
   foreign: Currency,
   travelers: List<Traveler>,
+  invite_code: Text,  // The secret part of the link to join by.
   holder: TravelerId = 0,
   book: Book = Book {},
 }
@@ -33,3 +34,5 @@ pub fn Trip.traveler_with(self, account: Str) -> TravelerId? {
 pub fn Trip.signs_in_as(self, account: Str, id: TravelerId) -> Bool {
   @travelers.get(id) is some(traveler) and traveler.account == account and not traveler.has_left
 }
+
+pub fn Trip.holder_name(self) -> Str { @travelers[@holder].name }

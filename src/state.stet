@@ -16,6 +16,8 @@ pub type State {
 
 pub State is store.Tables
 
+pub fn State.save_trip(edit self, id: Str, trip: Trip) { @trips.put(id, Private(id, trip)) }
+
 pub data TripIndexes { account: store.Index<Text> }
 
 pub TripIndexes is store.Indexes<Text, Private<Trip>> {

@@ -9,6 +9,7 @@ fn sample_trip() -> Trip {
     name: "Japan",
     home: Currency { code: "USD", name: "US dollar", decimals: 2 },
     foreign: Currency { code: "JPY", name: "Japanese yen", decimals: 0 },
+    invite_code: "secret",
     travelers: [Traveler { name: "Ann", account: "ann" }, Traveler { name: "Bo", account: "bo" }],
   }
 }

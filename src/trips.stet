@@ -1,7 +1,7 @@
 // Starting a trip, and reading one.
 import calls
 import server/backend { Tx, User }
-import server/private_rows { Private }
+import ../share/book { Book, TravelerId }
 import ../share/currencies { Currency }
 import ./access { Visit }
 import ./saved_trip { Traveler, Trip }
@@ -11,12 +11,45 @@ pub type TripName = saved_trip.TripName
 
 const max_trips = 100
 
-// A trip as one of its travelers is shown it.
-pub data TripView { key id: Text, name: TripName, home: Currency, foreign: Currency }
+pub data TravelerView { key id: TravelerId, name: Text, has_account: Bool, has_left: Bool }
+
+// A trip as one of its travelers is shown it. The page works out the prices from its book.
+pub data TripView {
+  key id: Text,
+  name: TripName,
+  home: Currency,
+  foreign: Currency,
+  travelers: List<TravelerView>,
+  invite_code: Text,
+  holder: TravelerId,
+  book: Book,
+  me: TravelerId,
+  is_holder: Bool,
+}
 
 fn view_of(visit: Visit) -> TripView {
-  trip = visit.trip
-  TripView { id: visit.trip_id, name: trip.name, home: trip.home, foreign: trip.foreign }
+  Trip { name, home, foreign, travelers, invite_code, holder, book: entries } = visit.trip
+  TripView {
+    id: visit.trip_id,
+    name,
+    home,
+    foreign,
+    travelers: List.filled_by(travelers.size, id => traveler_view(id, travelers[id])),
+    invite_code,
+    holder,
+    book: entries,
+    me: visit.me,
+    is_holder: visit.is_holder(),
+  }
+}
+
+fn traveler_view(id: TravelerId, traveler: Traveler) -> TravelerView {
+  Traveler { name, account, has_left } = traveler
+  TravelerView { id, name, has_account: account is not none, has_left }
+}
+
+export query one(user: User, db: State, trip_id: Text) -> TripView {
+  view_of(access.visit(db, user.id, trip_id))
 }
 
 export query mine(user: User, db: State) -> List<TripView> {
@@ -43,7 +76,7 @@ export mutation start(
   my_name = db.names.get(tx.user_id) else panic("joining saves a name")
   travelers: List<Traveler> = [Traveler { name: my_name, account: tx.user_id }]
   id = tx.new_id()
-  db.trips.insert(id, Private(id, Trip { name, home, foreign, travelers }))
+  db.save_trip(id, Trip { name, home, foreign, travelers, invite_code: tx.new_id() })
   id
 }
 

@@ -4,8 +4,10 @@ import calls { CallError }
 import site
 import ./layout { Layout }
 import ./account_screen
+import ./join_screen
 import ./reset_screens
 import ./sign_in { SignInForm }
+import ./travelers_screen
 import ./trips_screen
 
 // The page's settings, which an ordinary app leaves as they are.

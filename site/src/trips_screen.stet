@@ -1,5 +1,6 @@
 // The first screen lists someone's trips, and lets them start another.
 import icons { Icon }
+import router
 import text_search
 import widgets/combobox
 import widgets/dialog
@@ -35,7 +36,7 @@ view TripsScreen() at "/" in HomeLayout {
 
 view TripCard(trip: TripView) {
   <li class="card">
-    <h2>{trip.name}</h2>
+    <h2><a href="/trips/{trip.id}/travelers">{trip.name}</a></h2>
     <span class="badge">"{trip.home.code} → {trip.foreign.code}"</span>
   </li>
 }
@@ -44,8 +45,8 @@ view NewTripDialog(on.close) {
   <dialog.Dialog aria-label="Start a trip" on.close={on.close()}>
     <form
       on.submit={
-        _ = await Server.trips.start(form)
-        on.close()
+        id = await Server.trips.start(form)
+        router.push("/trips/{id}/travelers")
       }
     >
       <h2>"Start a trip"</h2>

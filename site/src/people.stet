@@ -1,0 +1,15 @@
+// How travelers are named and drawn. Each has a color, which marks their money on every screen.
+import avatar { Avatar }
+import ../../share/book { TravelerId }
+import ../../src/trips { TripView }
+
+// This many are defined in style.css, as the classes person-0 and so on.
+const color_count = 8
+
+pub fn color(id: TravelerId) -> Int { id % color_count }
+
+pub fn name(trip: TripView, id: TravelerId) -> Text { trip.travelers[id].name }
+
+pub view Face(trip: TripView, id: TravelerId) {
+  <Avatar name={name(trip, id)} class="face person-{color(id)}" title={name(trip, id)}/>
+}

@@ -1,0 +1,35 @@
+// The frame around a trip's screens.
+import icons { Icon }
+import router
+import ../../src/trips
+import ./layout { AccountMenu, Brand, Layout }
+
+pub view TripLayout(trip_id: Text, children: view()) at "/trips/{trip_id}" in Layout {
+  live trip = await Server.trips.one(trip_id)
+
+  // Shows what the other travelers do meanwhile.
+  task live { await Server.follow_changes() }
+
+  <div class="shell side">
+    <header>
+      <Brand/>
+      <p class="trip-name">
+        <strong>{@trip.name}</strong>
+        <small class="muted wide-only">"{@trip.home.code} → {@trip.foreign.code}"</small>
+      </p>
+      <nav>
+        <NavLink href="/trips/{trip_id}/travelers" screen="travelers">
+          <Icon name={icons.users}/>"Travelers"
+        </NavLink>
+      </nav>
+      <AccountMenu name={@trip.travelers[@trip.me].name}/>
+    </header>
+    <main class="flow">children()</main>
+  </div>
+}
+
+view NavLink(screen: Str, children: view(), ...a) {
+  <a aria-current={if (router.segments().get(2) else "") == screen { "page" }} ...>
+    children()
+  </a>
+}

@@ -1,0 +1,29 @@
+// The group that most scenes are about. Scenes take place on March 1, 2027.
+import test_tabs { BrowserTab }
+import server/scenarios { TestClient }
+import ./account { joined }
+import ./travelers
+import ./trips { TripView }
+
+// Ann holds the purse. She, Bo and Cy are travelers 0, 1 and 2, and change dollars for yen.
+pub data Group { id: Text, ann: TestClient, bo: TestClient, cy: TestClient }
+
+pub fn to_japan() -> Group {
+  ann = joined("Ann")
+  id = ann.send(Server.trips.start("Japan", "USD", "JPY"))
+  (bo, cy) = (bring(ann, id, "Bo"), bring(ann, id, "Cy"))
+  Group { id, ann, bo, cy }
+}
+
+// Has someone make an account, and join by the link that `host` gives them.
+pub fn bring(host: TestClient, trip_id: Str, name: Str) -> TestClient {
+  (guest, code) = (joined(name), host.send(Server.trips.one(trip_id)).invite_code)
+  guest.send(Server.travelers.join(trip_id, code, name))
+  guest
+}
+
+pub fn Group.trip(self) -> TripView { @ann.send(Server.trips.one(@id)) }
+
+pub fn Group.open(self, who: TestClient, screen: Str = "") -> BrowserTab {
+  who.open_tab("/trips/{@id}{screen}")
+}

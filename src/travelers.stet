@@ -1,0 +1,82 @@
+// Who is on a trip.
+import calls
+import unicode
+import server/backend { Tx, User }
+import ../share/book { TravelerId }
+import ../share/currencies { Currency }
+import ./access
+import ./saved_trip { Traveler, Trip }
+import ./state { State }
+
+pub type PersonName = saved_trip.PersonName
+
+const max_travelers = 30
+
+// All that a trip's link shows of it.
+pub data Invitation {
+  trip_name: Text,
+  holder_name: Text,
+  home: Currency,
+  foreign: Currency,
+  free_names: List<Text>,
+  my_name: Text?,  // This is none unless they're on the trip, or have been.
+}
+
+export query invitation(user: User, db: State, trip_id: Text, code: Text) -> Invitation {
+  trip = access.by_invitation(db, trip_id, code)
+  Invitation {
+    trip_name: trip.name,
+    holder_name: trip.holder_name(),
+    home: trip.home,
+    foreign: trip.foreign,
+    free_names: trip.travelers
+      .filter(it => it.account is none and not it.has_left)
+      .map(it => Text(it.name)),
+    my_name: trip.travelers.first_where(it => it.account == user.id).map(it => Text(it.name)),
+  }
+}
+
+// Someone who has been on the trip comes back as who they were, whatever name they give.
+export mutation join(edit db: State, edit tx: Tx, trip_id: Text, code: Text, name: PersonName) {
+  var trip = access.by_invitation(db, trip_id, code)
+  me = trip.travelers.find_where(it => it.account == tx.user_id)
+    else find_or_add(edit trip.travelers, name)
+  trip.travelers[me].account = tx.user_id
+  trip.travelers[me].has_left = false
+  db.save_trip(trip_id, trip)
+}
+
+// Lets someone share purchases before they have an account, or without ever having one.
+export mutation add(edit db: State, edit tx: Tx, trip_id: Text, name: PersonName) {
+  var trip = access.as_holder(db, tx.user_id, trip_id).trip
+  if with_name(trip.travelers, name) is some(id) and not trip.travelers[id].has_left {
+    fail name_is_taken(name)
+  }
+
+  added = find_or_add(edit trip.travelers, name)
+  trip.travelers[added].has_left = false
+  db.save_trip(trip_id, trip)
+}
+
+// Returns a traveler who has this name and no account.
+fn find_or_add(edit travelers: List<Traveler>, name: PersonName) -> TravelerId {
+  if with_name(travelers, name) is some(id) {
+    if travelers[id].account is not none { fail name_is_taken(name) }
+    return id
+  }
+
+  if travelers.size >= max_travelers {
+    fail calls.invalid("A trip can't have more than {max_travelers} travelers.")
+  }
+
+  travelers.push(Traveler { name })
+  travelers.size - 1
+}
+
+fn with_name(travelers: [Traveler], name: Str) -> TravelerId? {
+  travelers.find_where(it => unicode.name_key(it.name) == unicode.name_key(name))
+}
+
+fn name_is_taken(name: Str) -> calls.CallError {
+  calls.invalid("This trip already has someone called {name}. Add an initial.", field: "name")
+}
