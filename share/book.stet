@@ -58,9 +58,17 @@ pub fn Book.new_id(edit self) -> EntryId {
   @next_id - 1
 }
 
+pub fn Book.is_empty(self) -> Bool {
+  @exchanges.is_empty() and @purchases.is_empty() and @repayments.is_empty()
+}
+
 pub fn Book.cash_put_in(self) -> Int { @exchanges.values().sum(exchange => exchange.cash) }
 pub fn Book.cost_put_in(self) -> Int { @exchanges.values().sum(exchange => exchange.cost) }
 pub fn Book.cash_spent(self) -> Int { @purchases.values().sum(purchase => purchase.cash) }
+
+pub fn Book.has_cash_from(self, traveler: TravelerId) -> Bool {
+  @exchanges.any((_, exchange) => exchange.contributor == traveler)
+}
 
 // Whether, on each day, no more has been spent than has been put in. This says so directly, and
 // shares nothing with the pricing, so that each is a check on the other.

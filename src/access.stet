@@ -42,6 +42,12 @@ pub fn as_holder(db: State, account: Str, trip_id: Str) -> Visit {
   found
 }
 
+// Anyone may leave, but only the holder may remove someone else.
+pub fn to_remove(db: State, account: Str, trip_id: Str, traveler: TravelerId) -> Visit {
+  found = visit(db, account, trip_id)
+  if traveler == found.me { found } else { as_holder(db, account, trip_id) }
+}
+
 // Opens a trip for someone who has its link.
 pub fn by_invitation(db: State, trip_id: Str, code: Str) -> Trip {
   claim if succeeds { result.invite_code == code }

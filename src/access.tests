@@ -4,6 +4,7 @@ import ./account { joined }
 import ./group { bring }
 import ./main { play }
 import ./trips
+import ./travelers
 
 // This fails if a user can see or change what's another's. It finds each export by itself.
 test "each route keeps users apart" with scenarios {
@@ -23,5 +24,19 @@ fn set_up_users(name: Str) -> Customer {
   expect signed_out.post("/_calls/sign_out", "").status() == 204
   trip_id = holder.send(Server.trips.start("{name} abroad", "USD", "JPY"))
   friend = bring(holder, trip_id, "friend-{name}")
-  Customer { people: [holder, friend], refused: [(signed_out, "/_calls/account/my_name")] }
+  (leaver, _) = (bring(holder, trip_id, "left-{name}"), bring(holder, trip_id, "wrong-{name}"))
+  holder.send(Server.travelers.free_name(trip_id, 3))
+  holder.send(Server.travelers.hand_over_purse(trip_id, 0))
+  holder.send(Server.travelers.remove(trip_id, 2))
+  Customer {
+    people: [holder, friend],
+    // `leavers` doesn't fit here, since someone who is put off one trip keeps their others.
+    refused: [(signed_out, "/_calls/account/my_name"), (leaver, only_for_travelers)],
+  }
 }
+
+// This lists the exceptions, so that a route that's added later is refused too.
+const only_for_travelers = """
+  /_calls/* except /_calls/account/* /_calls/reset/* /_calls/session /_calls/sign_out
+  /_calls/trips/mine /_calls/trips/start /_calls/travelers/invitation /_calls/travelers/join
+  """

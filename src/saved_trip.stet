@@ -36,3 +36,7 @@ pub fn Trip.signs_in_as(self, account: Str, id: TravelerId) -> Bool {
 }
 
 pub fn Trip.holder_name(self) -> Str { @travelers[@holder].name }
+
+pub fn Trip.can_sign_in(self, id: TravelerId) -> Bool {
+  @travelers.get(id) is some(traveler) and traveler.account is not none and not traveler.has_left
+}

@@ -48,13 +48,39 @@ pub State is saved_state.Stored {
     only_own_name = names.all_changes(before.names, (account, _, _) => account == caller)
     tx.guard_rule("nobody sets the name of someone else's account", only_own_name)
 
-    by_traveler = trips.all_changes(before.trips, (id, old_row, new_row) => {
-      reader = private_rows.read_as(id)
-      trip_rules.is_by_traveler(opened(old_row, reader), opened(new_row, reader), caller)
+    is_clean = trips.all_changes(before.trips, (_, old_row, new_row) => match (old_row, new_row) {
+      (none, some(row)) | (some(row), none) => trip_rules.may_start_or_delete(opened(row), caller)
+      else => true
     })
 
+    tx.guard_rule("only its holder starts or deletes a trip, and it has no money then", is_clean)
+
+    by_traveler =
+      all_edits(before, after, (was, now) => trip_rules.is_by_traveler(was, now, caller))
     tx.guard_rule("only its travelers change a trip", by_traveler)
+
+    holder_decides =
+      all_edits(before, after, (was, now) => trip_rules.respects_holder(was, now, caller))
+    tx.guard_rule("only the holder changes the purchases or hands the purse on", holder_decides)
+
+    same_currencies = all_edits(before, after, (was, now) => trip_rules.keeps_currencies(was, now))
+    tx.guard_rule("a trip's currencies never change", same_currencies)
+
+    same_contributors =
+      all_edits(before, after, (was, now) => trip_rules.keeps_contributors(was, now))
+    tx.guard_rule("nobody takes the place of someone who has put cash in", same_contributors)
   }
 }
 
-fn opened(row: Private<Trip>?, reader: private_rows.Reader) -> Trip? { (try row).read(reader) }
+// Tests each trip that a change has edited, as it was and as it is now.
+fn all_edits(before: State, after: State, rule: fn(Trip, Trip) -> Bool) -> Bool {
+  after.trips.all_changes(before.trips, (_, old_row, new_row) => match (old_row, new_row) {
+    (some(was), some(now)) => rule(opened(was), opened(now))
+    else => true
+  })
+}
+
+// The claim in main.stet lets only the rules call this.
+fn opened(row: Private<Trip>) -> read Trip {
+  row.read(private_rows.read_as(row.owner)) else panic("a row's owner can read it")
+}

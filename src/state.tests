@@ -1,14 +1,29 @@
 // These tests break each rule in `State.rules` on purpose. The mutations never do, so nothing else
 // would notice if a rule were weakened or removed.
+import ../share/book { Book, Exchange, Purchase, TravelerId }
 import ../share/currencies { Currency }
+import ../share/purse { march }
 import ./saved_trip { Traveler }
 
-// Ann holds the purse, and travels with Bo.
+fn exchange(contributor: TravelerId, day: Int) -> Exchange {
+  Exchange { contributor, date: march(day), cash: 1_000, cost: 7_00 }
+}
+
+fn purchase(day: Int, cash: Int) -> Purchase {
+  Purchase { description: "Tea", category: :food, date: march(day), cash, sharers: [0, 1] }
+}
+
+// Ann holds the purse. Bo has made two exchanges, and some of the first is spent.
 fn sample_trip() -> Trip {
   Trip {
     name: "Japan",
     home: Currency { code: "USD", name: "US dollar", decimals: 2 },
     foreign: Currency { code: "JPY", name: "Japanese yen", decimals: 0 },
+    book: Book {
+      exchanges: Map.of_pairs([(1, exchange(1, 2)), (2, exchange(1, 4))]),
+      purchases: Map.of_pairs([(3, purchase(3, 600))]),
+      next_id: 4,
+    },
     invite_code: "secret",
     travelers: [Traveler { name: "Ann", account: "ann" }, Traveler { name: "Bo", account: "bo" }],
   }
@@ -38,4 +53,29 @@ test "nobody sets the name of someone else's account" {
 test "only its travelers change a trip" {
   expect broken_in_trip("ann", trip => { trip.name = "Tokyo" }) == ""
   expect broken_in_trip("mal", trip => { trip.name = "Tokyo" }).contains("only its travelers")
+}
+
+test "only its holder starts or deletes a trip, and it has no money then" {
+  empty = Trip { ..sample_trip(), book: Book {} }
+  expect broken_by("ann", db => db.save_trip("new", empty)) == ""
+  expect broken_by("bo", db => db.save_trip("new", empty)).contains("starts or deletes")
+  expect broken_by("ann", db => db.save_trip("new", sample_trip())).contains("starts or deletes")
+  expect broken_by("ann", db => db.trips.remove("japan")).contains("starts or deletes")
+}
+
+test "only the holder changes the purchases or hands the purse on" {
+  expect broken_in_trip("ann", trip => { trip.holder = 1 }) == ""
+  expect broken_in_trip("ann", trip => trip.book.purchases.clear()) == ""
+  expect broken_in_trip("bo", trip => { trip.holder = 1 }).contains("only the holder")
+  expect broken_in_trip("bo", trip => trip.book.purchases.clear()).contains("only the holder")
+}
+
+test "a trip's currencies never change" {
+  expect broken_in_trip("ann", trip => { trip.home.code = "CAD" }).contains("currencies")
+  expect broken_in_trip("ann", trip => { trip.foreign.decimals = 2 }).contains("currencies")
+}
+
+test "nobody takes the place of someone who has put cash in" {
+  expect broken_in_trip("ann", trip => { trip.travelers[1].has_left = true }) == ""
+  expect broken_in_trip("ann", trip => { trip.travelers[1].account = "mal" }).contains("the place")
 }

@@ -58,6 +58,46 @@ export mutation add(edit db: State, edit tx: Tx, trip_id: Text, name: PersonName
   db.save_trip(trip_id, trip)
 }
 
+export mutation hand_over_purse(edit db: State, edit tx: Tx, trip_id: Text, to: TravelerId) {
+  var trip = access.as_holder(db, tx.user_id, trip_id).trip
+  if not trip.can_sign_in(to) {
+    fail calls.invalid(
+      "The purse can only go to someone who has joined the trip and is still on it."
+    )
+  }
+
+  trip.holder = to
+  db.save_trip(trip_id, trip)
+}
+
+// Their entries and their balance stay. The link is replaced, or they could come straight back.
+export mutation remove(edit db: State, edit tx: Tx, trip_id: Text, traveler: TravelerId) {
+  var trip = access.to_remove(db, tx.user_id, trip_id, traveler).trip
+  check_can_go(trip, traveler)
+  trip.travelers[traveler].has_left = true
+  trip.invite_code = tx.new_id()
+  db.save_trip(trip_id, trip)
+}
+
+// Puts out someone who joined under the wrong name, and leaves that for the right person.
+export mutation free_name(edit db: State, edit tx: Tx, trip_id: Text, traveler: TravelerId) {
+  var trip = access.as_holder(db, tx.user_id, trip_id).trip
+  check_can_go(trip, traveler)
+  if trip.book.has_cash_from(traveler) {
+    fail calls.invalid("They've put cash in the purse, so nobody else can take their name.")
+  }
+
+  trip.travelers[traveler].account = none
+  trip.travelers[traveler].has_left = false
+  trip.invite_code = tx.new_id()
+  db.save_trip(trip_id, trip)
+}
+
+fn check_can_go(trip: Trip, traveler: TravelerId) {
+  if traveler >= trip.travelers.size { fail calls.not_found("They aren't on this trip.") }
+  if traveler == trip.holder { fail calls.invalid("Hand the purse to someone else first.") }
+}
+
 // Returns a traveler who has this name and no account.
 fn find_or_add(edit travelers: List<Traveler>, name: PersonName) -> TravelerId {
   if with_name(travelers, name) is some(id) {

@@ -76,3 +76,70 @@ test "only the holder adds names, each once, until the trip is full" with test_t
       and e.message.contains("more than 30")
   })
 }
+
+test "once the purse is handed on, only its new holder is in charge" with test_tabs {
+  play(() => {
+    japan = to_japan()
+    tab = japan.open(japan.ann, "/travelers")
+    tab.click("Options for Bo")
+    tab.click("Hand over the purse")
+    tab.click("Hand it over")
+    expect japan.trip().holder == 1 and not tab.is_visible("Options for Cy")
+    expect japan.ann.send(Server.travelers.hand_over_purse(japan.id, 0)) fails e
+      and e.kind is :forbidden
+  })
+}
+
+test "the purse is never left with someone who can't sign in" {
+  play(() => {
+    japan = to_japan()
+    japan.ann.send(Server.travelers.add(japan.id, "Di"))
+    japan.cy.send(Server.travelers.remove(japan.id, 2))
+    for absent in 2..=4 {
+      expect japan.ann.send(Server.travelers.hand_over_purse(japan.id, absent)) fails e
+        and e.kind is :invalid
+    }
+
+    for leaving in [Server.travelers.remove(japan.id, 0), Server.travelers.free_name(japan.id, 0)] {
+      expect japan.ann.send(leaving) fails e
+        and e.message == "Hand the purse to someone else first."
+    }
+  })
+}
+
+test "someone who has gone needs a new link, and then comes back as themselves" with test_tabs {
+  play(() => {
+    japan = to_japan()
+    old_code = japan.trip().invite_code
+    expect japan.cy.send(Server.travelers.remove(japan.id, 1)) fails e and e.kind is :forbidden
+    if each(true, false) {
+      tab = japan.open(japan.bo, "/travelers")
+      tab.click("Leave the trip")
+      tab.click("Leave")
+      expect tab.address() == "/"
+    } else {
+      tab = japan.open(japan.ann, "/travelers")
+      tab.click("Options for Bo")
+      tab.click("Remove from the trip")
+      tab.click("Remove")
+    }
+
+    expect japan.bo.send(Server.trips.mine()).is_empty()
+    expect japan.bo.send(Server.trips.one(japan.id)) fails e and e.kind is :not_found
+    expect japan.bo.send(Server.travelers.join(japan.id, old_code, "Bo")) fails e
+      and e.kind is :not_found
+    japan.bo.send(Server.travelers.join(japan.id, japan.trip().invite_code, "Not Bo"))
+    expect japan.bo.send(Server.trips.one(japan.id)).me == 1
+  })
+}
+
+test "the holder frees a name that the wrong person took" {
+  play(() => {
+    japan = to_japan()
+    expect japan.bo.send(Server.travelers.free_name(japan.id, 2)) fails e and e.kind is :forbidden
+    japan.ann.send(Server.travelers.free_name(japan.id, 2))
+    expect japan.cy.send(Server.trips.one(japan.id)) fails e and e.kind is :not_found
+    invitation = Server.travelers.invitation(japan.id, japan.trip().invite_code)
+    expect joined("Cyril").send(invitation).free_names == ["Cy"]
+  })
+}

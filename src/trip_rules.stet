@@ -2,7 +2,28 @@
 // as it is `now`.
 import ./saved_trip { Trip }
 
-// Someone who is starting the trip or joining it only counts as a traveler afterward.
-pub fn is_by_traveler(was: Trip?, now: Trip?, caller: Str) -> Bool {
-  was?.traveler_with(caller) is not none or now?.traveler_with(caller) is not none
+pub fn may_start_or_delete(trip: Trip, caller: Str) -> Bool {
+  trip.signs_in_as(caller, trip.holder) and trip.book.is_empty()
+}
+
+// Someone who is joining only counts as a traveler afterward, and someone who is leaving only
+// before.
+pub fn is_by_traveler(was: Trip, now: Trip, caller: Str) -> Bool {
+  was.traveler_with(caller) is not none or now.traveler_with(caller) is not none
+}
+
+pub fn respects_holder(was: Trip, now: Trip, caller: Str) -> Bool {
+  was.signs_in_as(caller, was.holder)
+    or (now.holder == was.holder and now.book.purchases == was.book.purchases)
+}
+
+pub fn keeps_currencies(was: Trip, now: Trip) -> Bool {
+  now.home == was.home and now.foreign == was.foreign
+}
+
+pub fn keeps_contributors(was: Trip, now: Trip) -> Bool {
+  was.book.exchanges.all((_, exchange) => {
+    now.travelers.get(exchange.contributor)?.account
+      == was.travelers.get(exchange.contributor)?.account
+  })
 }

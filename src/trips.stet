@@ -1,5 +1,5 @@
 // Starting a trip, and reading one.
-import calls
+import calls { Edit }
 import server/backend { Tx, User }
 import ../share/book { Book, TravelerId }
 import ../share/currencies { Currency }
@@ -78,6 +78,27 @@ export mutation start(
   id = tx.new_id()
   db.save_trip(id, Trip { name, home, foreign, travelers, invite_code: tx.new_id() })
   id
+}
+
+export mutation rename(
+  edit db: State,
+  edit tx: Tx,
+  trip_id: Text,
+  name: Edit<TripName>,
+) -> TripName {
+  var trip = access.as_holder(db, tx.user_id, trip_id).trip
+  trip.name = name.over(trip.name)
+  db.save_trip(trip_id, trip)
+  trip.name
+}
+
+// This is for a false start, such as the wrong currency.
+export mutation delete(edit db: State, edit tx: Tx, trip_id: Text) {
+  if not access.as_holder(db, tx.user_id, trip_id).trip.book.is_empty() {
+    fail calls.invalid("This trip has money recorded, so it can't be deleted.")
+  }
+
+  db.trips.remove(trip_id)
 }
 
 fn currency(code: Str, field: Str) -> Currency {

@@ -1,6 +1,7 @@
 import test_tabs { css, open_tab }
 import server/scenarios
 import ./account { join_by_form, joined }
+import ./group { to_japan }
 import ./main { play }
 
 with scenarios
@@ -30,5 +31,22 @@ test "a trip needs two different currencies from the list" {
       and e.message == "Choose a currency other than your home one."
     expect ann.send(Server.trips.start("Narnia", "USD", "XXX")) fails e
       and e.message == "Choose a currency from the list."
+  })
+}
+
+test "only the holder renames a trip, or deletes an empty one" with test_tabs {
+  play(() => {
+    japan = to_japan()
+    expect japan.bo.send(Server.trips.rename(japan.id, Edit.of("Japan", "Mine"))) fails e
+      and e.kind is :forbidden
+    expect japan.bo.send(Server.trips.delete(japan.id)) fails e and e.kind is :forbidden
+
+    tab = japan.open(japan.ann, "/travelers")
+    tab.type("Trip name", "Kyoto")
+    tab.click("Rename")
+    expect japan.trip().name == "Kyoto"
+    tab.click("Delete this trip")
+    tab.click("Delete")
+    expect tab.is_visible("Where are you off to?") and japan.bo.send(Server.trips.mine()).is_empty()
   })
 }

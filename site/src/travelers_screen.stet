@@ -5,6 +5,7 @@ import widgets/toasts
 import ../../src/travelers
 import ../../src/trips { TravelerView, TripView }
 import ./people { Face }
+import ./trip_controls { LeaveButton, TravelerMenu, TripSettings }
 import ./trip_layout { TripLayout }
 
 view TravelersScreen(trip_id: Text) at "/trips/{trip_id}/travelers" in TripLayout {
@@ -26,7 +27,10 @@ view TravelersScreen(trip_id: Text) at "/trips/{trip_id}/travelers" in TripLayou
     </section>
     <div class="stack">
       <InviteLink trip={@trip}/>
-      if @trip.is_holder { <AddByName trip_id={trip_id}/> }
+      if @trip.is_holder {
+        <AddByName trip_id={trip_id}/>
+        <TripSettings trip={@trip}/>
+      }
     </div>
   </div>
 }
@@ -40,6 +44,14 @@ view TravelerRow(trip: TripView, traveler: TravelerView) {
     </div>
     if traveler.id == trip.holder {
       <span class="badge primary"><Icon name={icons.wallet}/>"Holds the purse"</span>
+    } else if trip.is_holder {
+      <TravelerMenu
+        trip_id={trip.id}
+        traveler={traveler}
+        has_put_cash_in={trip.book.has_cash_from(traveler.id)}
+      />
+    } else if traveler.id == trip.me {
+      <LeaveButton trip={trip}/>
     }
   </li>
 }

@@ -1,0 +1,103 @@
+// The controls that change who is on a trip, or the trip itself.
+import editing { Draft }
+import icons { Icon }
+import router
+import widgets/dialog
+import widgets/menus
+import ../../src/travelers
+import ../../src/trips { TravelerView, TripView }
+
+pub view TravelerMenu(trip_id: Text, traveler: TravelerView, has_put_cash_in: Bool) {
+  live can_free_name = traveler.has_account and not has_put_cash_in
+
+  fn hand_over() {
+    detail = "They'll enter the purchases from now on, and only they can hand it back."
+    if await dialog.confirm("Hand the purse to {traveler.name}?", detail, accept: "Hand it over") {
+      await Server.travelers.hand_over_purse(trip_id, traveler.id)
+    }
+  }
+
+  fn free_name() {
+    detail = "Whoever took it will be off the trip. The name keeps its shares, and the trip gets a new link."
+    if await dialog.confirm("Free the name {traveler.name}?", detail, accept: "Free it") {
+      await Server.travelers.free_name(trip_id, traveler.id)
+    }
+  }
+
+  fn remove() {
+    detail = "They won't be able to see the trip, and it gets a new link. Their cash and what they owe or are owed stay."
+    if await dialog.confirm(
+      "Remove {traveler.name}?",
+      detail,
+      accept: "Remove",
+      is_destructive: true,
+    ) {
+      await Server.travelers.remove(trip_id, traveler.id)
+    }
+  }
+
+  if @can_free_name or not traveler.has_left {
+    <menus.Menu class="ghost icon" aria-label="Options for {traveler.name}">
+      view label() { <Icon name={icons.ellipsis}/> }
+      if traveler.has_account and not traveler.has_left {
+        <menus.MenuItem on.click={await hand_over()}>"Hand over the purse"</menus.MenuItem>
+      }
+      if @can_free_name {
+        <menus.MenuItem on.click={await free_name()}>
+          "The wrong person took this name"
+        </menus.MenuItem>
+      }
+      if not traveler.has_left {
+        <menus.MenuItem on.click={await remove()}>"Remove from the trip"</menus.MenuItem>
+      }
+    </menus.Menu>
+  }
+}
+
+pub view LeaveButton(trip: TripView) {
+  <button class="small" on.click={leave(trip.id, trip.me)}>"Leave the trip"</button>
+}
+
+// This and `delete` outlast the screen, which goes as soon as the trip does.
+action leave(trip_id: Text, me: Size) {
+  skip if running
+
+  detail = "Your cash and what you owe or are owed stay, but you'll need a new link to see them."
+  if await dialog.confirm("Leave this trip?", detail, accept: "Leave", is_destructive: true) {
+    await Server.travelers.remove(trip_id, me)
+    router.replace("/")
+  }
+}
+
+action delete(trip_id: Text) {
+  skip if running
+
+  if await dialog.confirm(
+    "Delete this trip for everyone?",
+    accept: "Delete",
+    is_destructive: true,
+  ) {
+    await Server.trips.delete(trip_id)
+    router.replace("/")
+  }
+}
+
+pub view TripSettings(trip: TripView) {
+  var draft = Draft.of(trip.name)
+
+  <section class="card">
+    <h2>"This trip"</h2>
+    <form
+      class="row inline-form"
+      edits={edit @draft}
+      key={trip.id}
+      on.submit={await Server.trips.rename(trip.id, form)}
+    >
+      <div><input aria-label="Trip name" value={edit @draft} required/></div>
+      <button>"Rename"</button>
+    </form>
+    if trip.book.is_empty() {
+      <button class="link danger" on.click={delete(trip.id)}>"Delete this trip"</button>
+    }
+  </section>
+}
