@@ -51,6 +51,9 @@ pub data Book {
   purchases: Map<EntryId, Purchase> = Map(),
   repayments: Map<EntryId, Repayment> = Map(),
   next_id: EntryId = 1,
+
+  // Exchanges that had been spent, until an older one was recorded late and took over.
+  overtaken: Set<EntryId> = Set(),
 }
 
 pub fn Book.new_id(edit self) -> EntryId {
@@ -68,6 +71,29 @@ pub fn Book.cash_spent(self) -> Int { @purchases.values().sum(purchase => purcha
 
 pub fn Book.has_cash_from(self, traveler: TravelerId) -> Bool {
   @exchanges.any((_, exchange) => exchange.contributor == traveler)
+}
+
+// Whether the spending has used up all the older cash, and reached this exchange.
+pub fn Book.is_spent(self, id: EntryId) -> Bool {
+  exchange = @exchanges.get(id) else return false
+  var cash_ahead = 0
+  for other_id, other in @exchanges {
+    if (other.date, other_id) < (exchange.date, id) { cash_ahead += other.cash }
+  }
+
+  @cash_spent() > cash_ahead
+}
+
+pub fn Book.is_locked(self, id: EntryId) -> Bool { @overtaken.has(id) or @is_spent(id) }
+
+// Whatever was locked stays so. Otherwise someone could put a dearer exchange ahead of their spent
+// one and then remove that, which is a correction by another name.
+pub fn Book.put_exchange(edit self, id: EntryId, exchange: Exchange) {
+  spent_before = @exchanges.keys().filter(other => @is_spent(other))
+  @exchanges[id] = exchange
+  for other in spent_before {
+    if not @is_spent(other) { @overtaken.add(other) }
+  }
 }
 
 // Whether, on each day, no more has been spent than has been put in. This says so directly, and

@@ -89,3 +89,17 @@ test "pricing matches a queue of single coins" (entries: List<Entry>) {
 
   expect paid == expected
 }
+
+test "an exchange counts as spent just when a purchase draws on it" (entries: List<Entry>) {
+  made = covered_book_of(entries)
+  for lot in price(made).lots { expect made.is_spent(lot.id) == (lot.spent > 0) }
+}
+
+test "removing an unspent exchange changes no price" (entries: List<Entry>) {
+  made = covered_book_of(entries)
+  for id in made.exchanges.keys().filter(it => not made.is_spent(it)) {
+    var without = copy made
+    without.exchanges.swap_remove(id)
+    expect price(without).receipts == price(made).receipts
+  }
+}

@@ -2,7 +2,7 @@
 // caller themselves.
 import calls
 import server/private_rows
-import ../share/book { TravelerId }
+import ../share/book { EntryId, Exchange, TravelerId }
 import ./saved_trip { Trip }
 import ./state { State }
 
@@ -46,6 +46,28 @@ pub fn as_holder(db: State, account: Str, trip_id: Str) -> Visit {
 pub fn to_remove(db: State, account: Str, trip_id: Str, traveler: TravelerId) -> Visit {
   found = visit(db, account, trip_id)
   if traveler == found.me { found } else { as_holder(db, account, trip_id) }
+}
+
+// The page is sent this answer too, so it offers only what the server would allow.
+pub fn Visit.may_correct(self, id: EntryId) -> Bool {
+  @trip.book.exchanges.get(id)?.contributor == @me and not @trip.book.is_locked(id)
+}
+
+pub fn Visit.exchange_to_correct(self, id: EntryId) -> Exchange {
+  // The rules would hold if every correction were refused, so this says just when one is allowed.
+  claim succeeds
+    == (@trip.book.exchanges.get(id) is some(it)
+      and it.contributor == @me
+      and not @trip.book.is_locked(id))
+
+  saved = @trip.book.exchanges.get(id) else fail calls.not_found("That exchange has been removed.")
+  if @may_correct(id) { return saved }
+  if saved.contributor == @me {
+    fail calls.forbidden("Some of this cash has been spent, so the exchange can't be changed.")
+  }
+
+  contributor = @trip.travelers[saved.contributor].name
+  fail calls.forbidden("Only {contributor} can change this exchange, since they made it.")
 }
 
 // Opens a trip for someone who has its link.

@@ -1,7 +1,10 @@
+import calls { Edit, Seen }
 import server/access_test { Customer }
-import server/scenarios
+import server/scenarios { TestClient }
+import ../share/forms { ExchangeForm }
 import ./account { joined }
-import ./group { bring }
+import ./exchanges
+import ./group { bring, february }
 import ./main { play }
 import ./trips
 import ./travelers
@@ -28,11 +31,22 @@ fn set_up_users(name: Str) -> Customer {
   holder.send(Server.travelers.free_name(trip_id, 3))
   holder.send(Server.travelers.hand_over_purse(trip_id, 0))
   holder.send(Server.travelers.remove(trip_id, 2))
+  change_money(friend, trip_id, name)
   Customer {
     people: [holder, friend],
     // `leavers` doesn't fit here, since someone who is put off one trip keeps their others.
     refused: [(signed_out, "/_calls/account/my_name"), (leaver, only_for_travelers)],
   }
+}
+
+fn change_money(traveler: TestClient, trip_id: Str, name: Str) {
+  details = ExchangeForm { date: february(1), cash: "9000", cost: "60.00", place: "{name} bank" }
+  _ = traveler.send(Server.exchanges.record(trip_id, details))
+  spare = traveler.send(Server.exchanges.record(trip_id, details))
+  _ = traveler.send(Server.exchanges.correct(trip_id, spare, Edit.of(details, details)))
+  mistake = traveler.send(Server.exchanges.record(trip_id, details))
+  seen = Seen.of(traveler.send(Server.trips.one(trip_id)).book.exchanges[mistake])
+  traveler.send(Server.exchanges.remove(trip_id, mistake, seen))
 }
 
 // This lists the exceptions, so that a route that's added later is refused too.

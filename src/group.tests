@@ -1,7 +1,11 @@
 // The group that most scenes are about. Scenes take place on March 1, 2027.
 import test_tabs { BrowserTab }
+import time { Date }
 import server/scenarios { TestClient }
+import ../share/book { EntryId }
+import ../share/forms { ExchangeForm }
 import ./account { joined }
+import ./exchanges
 import ./travelers
 import ./trips { TripView }
 
@@ -26,4 +30,10 @@ pub fn Group.trip(self) -> TripView { @ann.send(Server.trips.one(@id)) }
 
 pub fn Group.open(self, who: TestClient, screen: Str = "") -> BrowserTab {
   who.open_tab("/trips/{@id}{screen}")
+}
+
+pub fn february(day: Int) -> Date { Date.of(2027, 2, day) else panic("February has that day") }
+
+pub fn Group.exchange(self, who: TestClient, day: Int, cash: Str, cost: Str) -> EntryId {
+  who.send(Server.exchanges.record(@id, ExchangeForm { date: february(day), cash, cost }))
 }

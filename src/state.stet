@@ -63,12 +63,24 @@ pub State is saved_state.Stored {
       all_edits(before, after, (was, now) => trip_rules.respects_holder(was, now, caller))
     tx.guard_rule("only the holder changes the purchases or hands the purse on", holder_decides)
 
-    same_currencies = all_edits(before, after, (was, now) => trip_rules.keeps_currencies(was, now))
+    same_currencies = all_edits(before, after, trip_rules.keeps_currencies)
     tx.guard_rule("a trip's currencies never change", same_currencies)
 
-    same_contributors =
-      all_edits(before, after, (was, now) => trip_rules.keeps_contributors(was, now))
+    same_contributors = all_edits(before, after, trip_rules.keeps_contributors)
     tx.guard_rule("nobody takes the place of someone who has put cash in", same_contributors)
+
+    only_own = all_edits(
+      before,
+      after,
+      (was, now) => trip_rules.changes_only_own_exchanges(was, now, caller),
+    )
+    tx.guard_rule("nobody records, corrects or removes someone else's exchange", only_own)
+
+    only_unspent = all_edits(before, after, trip_rules.keeps_locked_exchanges)
+    tx.guard_rule("an exchange doesn't change once any of it is spent", only_unspent)
+
+    stays_locked = all_edits(before, after, trip_rules.keeps_locks)
+    tx.guard_rule("only a change to the purchases unlocks an exchange", stays_locked)
   }
 }
 

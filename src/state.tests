@@ -79,3 +79,22 @@ test "nobody takes the place of someone who has put cash in" {
   expect broken_in_trip("ann", trip => { trip.travelers[1].has_left = true }) == ""
   expect broken_in_trip("ann", trip => { trip.travelers[1].account = "mal" }).contains("the place")
 }
+
+test "nobody records, corrects or removes someone else's exchange" {
+  rule = "someone else's exchange"
+  expect broken_in_trip("bo", trip => { trip.book.exchanges[2].cost = 9_00 }) == ""
+  expect broken_in_trip("ann", trip => { trip.book.exchanges[2].cost = 9_00 }).contains(rule)
+  expect broken_in_trip("ann", trip => { trip.book.exchanges[2].contributor = 0 }).contains(rule)
+  expect broken_in_trip("ann", trip => { trip.book.exchanges[9] = exchange(1, 9) }).contains(rule)
+  expect broken_in_trip("ann", trip => { _ = trip.book.exchanges.swap_remove(2) }).contains(rule)
+}
+
+test "an exchange doesn't change once any of it is spent" {
+  expect broken_in_trip("bo", trip => { trip.book.exchanges[1].cost = 9_00 }).contains("is spent")
+}
+
+test "only a change to the purchases unlocks an exchange" {
+  expect broken_in_trip("bo", trip => trip.book.put_exchange(9, exchange(1, 1))) == ""
+  expect broken_in_trip("bo", trip => { trip.book.exchanges[9] = exchange(1, 1) })
+    .contains("unlocks")
+}

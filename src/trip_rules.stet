@@ -27,3 +27,23 @@ pub fn keeps_contributors(was: Trip, now: Trip) -> Bool {
       == was.travelers.get(exchange.contributor)?.account
   })
 }
+
+pub fn changes_only_own_exchanges(was: Trip, now: Trip, caller: Str) -> Bool {
+  was.book.exchanges.all((id, exchange) => {
+    now.book.exchanges.get(id) == exchange or was.signs_in_as(caller, exchange.contributor)
+  })
+    and now.book.exchanges.all((id, exchange) => {
+      was.book.exchanges.get(id) == exchange or was.signs_in_as(caller, exchange.contributor)
+    })
+}
+
+pub fn keeps_locked_exchanges(was: Trip, now: Trip) -> Bool {
+  was.book.exchanges.all(
+    (id, exchange) => now.book.exchanges.get(id) == exchange or not was.book.is_locked(id)
+  )
+}
+
+pub fn keeps_locks(was: Trip, now: Trip) -> Bool {
+  now.book.purchases != was.book.purchases
+    or was.book.exchanges.all((id, _) => not was.book.is_locked(id) or now.book.is_locked(id))
+}

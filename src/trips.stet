@@ -1,7 +1,7 @@
 // Starting a trip, and reading one.
 import calls { Edit }
 import server/backend { Tx, User }
-import ../share/book { Book, TravelerId }
+import ../share/book { Book, EntryId, TravelerId }
 import ../share/currencies { Currency }
 import ./access { Visit }
 import ./saved_trip { Traveler, Trip }
@@ -25,6 +25,7 @@ pub data TripView {
   book: Book,
   me: TravelerId,
   is_holder: Bool,
+  changeable: List<EntryId>,  // The exchanges that they may correct or remove.
 }
 
 fn view_of(visit: Visit) -> TripView {
@@ -40,6 +41,7 @@ fn view_of(visit: Visit) -> TripView {
     book: entries,
     me: visit.me,
     is_holder: visit.is_holder(),
+    changeable: entries.exchanges.keys().filter(id => visit.may_correct(id)),
   }
 }
 

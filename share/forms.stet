@@ -1,0 +1,38 @@
+// Entries as their forms hold them. Amounts are text, since how one is read depends on the
+// currency.
+import calls
+import time { Date }
+import ./amounts { Amount }
+import ./book { Exchange, Place, TravelerId }
+import ./currencies { Currency }
+
+pub data ExchangeForm { date: Date, cash: Text = "", cost: Text = "", place: Place = "" }
+
+pub fn ExchangeForm.new(exchange: Exchange, home: Currency, foreign: Currency) -> ExchangeForm {
+  ExchangeForm {
+    date: exchange.date,
+    cash: amounts.plain(exchange.cash, foreign.decimals),
+    cost: amounts.plain(exchange.cost, home.decimals),
+    place: exchange.place,
+  }
+}
+
+pub fn ExchangeForm.to_exchange(
+  self,
+  contributor: TravelerId,
+  home: Currency,
+  foreign: Currency,
+) -> Exchange {
+  (cash, cost) = (amount(@cash, foreign, "cash"), amount(@cost, home, "cost"))
+  Exchange { contributor, date: @date, cash, cost, place: @place }
+}
+
+pub fn amount(typed: Str, currency: Currency, field: Str) -> Amount {
+  amounts.read(typed, currency.decimals) else {
+    example = amounts.plain(1250, currency.decimals)
+    fail calls.invalid(
+      "Enter an amount in {currency.code} such as {example}, of up to nine digits.",
+      field: field,
+    )
+  }
+}
