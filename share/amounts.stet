@@ -1,5 +1,5 @@
 // Sums of money, and how people type them.
-import ./currencies { Decimals }
+import ./currencies { Currency, Decimals }
 
 // With nine digits, the product of two amounts still fits in an Int.
 const max_amount = 999_999_999
@@ -46,4 +46,13 @@ pub fn plain(amount: Int, decimals: Decimals) -> Text {
   if decimals == 0 { return "{amount}" }
   (sign, unit) = (if amount < 0 { "-" } else { "" }, 10.pow(decimals))
   "{sign}{amount.abs() / unit}.{(amount.abs() % unit).zero_pad(decimals)}"
+}
+
+// Writes an amount for one of the server's messages, as in "1,250.50 USD".
+pub fn with_code(amount: Size, currency: Currency) -> Text {
+  whole = (amount / 10.pow(currency.decimals)).with_commas()
+  match plain(amount, currency.decimals).cut('.').1 {
+    some(fraction) => "{whole}.{fraction} {currency.code}"
+    none => "{whole} {currency.code}"
+  }
 }

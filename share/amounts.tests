@@ -19,3 +19,4 @@ test "a field reads back what it's filled with" (amount: Amount, decimals: Decim
 }
 
 expect plain(-5, 2) == "-0.05"
+expect with_code(125_005, currencies.with_code("USD") else never) == "1,250.05 USD"

@@ -3,7 +3,7 @@
 import calls
 import time { Date }
 import ./amounts { Amount }
-import ./book { Exchange, Place, TravelerId }
+import ./book { Category, Description, Exchange, Place, Purchase, Sharers, TravelerId }
 import ./currencies { Currency }
 
 pub data ExchangeForm { date: Date, cash: Text = "", cost: Text = "", place: Place = "" }
@@ -25,6 +25,26 @@ pub fn ExchangeForm.to_exchange(
 ) -> Exchange {
   (cash, cost) = (amount(@cash, foreign, "cash"), amount(@cost, home, "cost"))
   Exchange { contributor, date: @date, cash, cost, place: @place }
+}
+
+pub data PurchaseForm {
+  description: Description,
+  category: Category = :food,
+  date: Date,
+  cash: Text = "",
+  sharers: Sharers,
+}
+
+pub fn PurchaseForm.new(purchase: Purchase, foreign: Currency) -> PurchaseForm {
+  Purchase { description, category, date, cash, sharers } = purchase
+  PurchaseForm { description, category, date, cash: amounts.plain(cash, foreign.decimals), sharers }
+}
+
+pub fn PurchaseForm.to_purchase(self, foreign: Currency) -> Purchase {
+  cash = amount(@cash, foreign, "cash")
+  var sharers = List<TravelerId>()
+  for sharer in Set.of(@sharers.sorted()) { sharers.push(sharer) }
+  Purchase { description: @description, category: @category, date: @date, cash, sharers }
 }
 
 pub fn amount(typed: Str, currency: Currency, field: Str) -> Amount {

@@ -4,8 +4,9 @@ import server/scenarios { TestClient }
 import ../share/forms { ExchangeForm }
 import ./account { joined }
 import ./exchanges
-import ./group { bring, february }
+import ./group { bought, bring, february }
 import ./main { play }
+import ./purchases
 import ./trips
 import ./travelers
 
@@ -32,6 +33,7 @@ fn set_up_users(name: Str) -> Customer {
   holder.send(Server.travelers.hand_over_purse(trip_id, 0))
   holder.send(Server.travelers.remove(trip_id, 2))
   change_money(friend, trip_id, name)
+  go_shopping(holder, trip_id, name)
   Customer {
     people: [holder, friend],
     // `leavers` doesn't fit here, since someone who is put off one trip keeps their others.
@@ -47,6 +49,15 @@ fn change_money(traveler: TestClient, trip_id: Str, name: Str) {
   mistake = traveler.send(Server.exchanges.record(trip_id, details))
   seen = Seen.of(traveler.send(Server.trips.one(trip_id)).book.exchanges[mistake])
   traveler.send(Server.exchanges.remove(trip_id, mistake, seen))
+}
+
+fn go_shopping(holder: TestClient, trip_id: Str, name: Str) {
+  details = bought("{name} tea", 2, "300")
+  tea = holder.send(Server.purchases.record(trip_id, details))
+  _ = holder.send(Server.purchases.correct(trip_id, tea, Edit.of(details, details)))
+  mistake = holder.send(Server.purchases.record(trip_id, details))
+  seen = Seen.of(holder.send(Server.trips.one(trip_id)).book.purchases[mistake])
+  holder.send(Server.purchases.remove(trip_id, mistake, seen))
 }
 
 // This lists the exceptions, so that a route that's added later is refused too.

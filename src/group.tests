@@ -2,10 +2,11 @@
 import test_tabs { BrowserTab }
 import time { Date }
 import server/scenarios { TestClient }
-import ../share/book { EntryId }
-import ../share/forms { ExchangeForm }
+import ../share/book { Category, EntryId, TravelerId }
+import ../share/forms { ExchangeForm, PurchaseForm }
 import ./account { joined }
 import ./exchanges
+import ./purchases
 import ./travelers
 import ./trips { TripView }
 
@@ -36,4 +37,25 @@ pub fn february(day: Int) -> Date { Date.of(2027, 2, day) else panic("February h
 
 pub fn Group.exchange(self, who: TestClient, day: Int, cash: Str, cost: Str) -> EntryId {
   who.send(Server.exchanges.record(@id, ExchangeForm { date: february(day), cash, cost }))
+}
+
+const everyone: List<TravelerId> = [0, 1, 2]
+
+pub fn bought(what: Str, day: Int, cash: Str) -> PurchaseForm {
+  PurchaseForm { description: what, date: february(day), cash, sharers: everyone }
+}
+
+pub fn Group.buy(
+  self,
+  what: Str,
+  day: Int,
+  cash: Str,
+  sharers: List<TravelerId> = everyone,
+  category: Category = :food,
+) -> EntryId {
+  @ann.send(Server.purchases.record(@id, PurchaseForm {
+    ..bought(what, day, cash),
+    sharers,
+    category,
+  }))
 }

@@ -4,6 +4,7 @@ import server/http
 import ./account
 import ./account_mail
 import ./exchanges
+import ./purchases
 import ./reset
 import ./state { database }
 import ./travelers
@@ -20,6 +21,7 @@ pub fn config() -> http.Config {
 pub fn add(edit router: backend.Router) {
   account.add_routes(edit router)
   exchanges.add_routes(edit router)
+  purchases.add_routes(edit router)
   reset.add_routes(edit router)
   travelers.add_routes(edit router)
   trips.add_routes(edit router)

@@ -55,6 +55,12 @@ pub State is saved_state.Stored {
 
     tx.guard_rule("only its holder starts or deletes a trip, and it has no money then", is_clean)
 
+    is_covered = trips.all_changes(before.trips, (_, _, saved) => {
+      if saved is some(row) { opened(row).book.is_covered() } else { true }
+    })
+
+    tx.guard_rule("no purchase exceeds the cash in the purse on its date", is_covered)
+
     by_traveler =
       all_edits(before, after, (was, now) => trip_rules.is_by_traveler(was, now, caller))
     tx.guard_rule("only its travelers change a trip", by_traveler)

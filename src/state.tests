@@ -98,3 +98,10 @@ test "only a change to the purchases unlocks an exchange" {
   expect broken_in_trip("bo", trip => { trip.book.exchanges[9] = exchange(1, 1) })
     .contains("unlocks")
 }
+
+test "no purchase exceeds the cash in the purse on its date" {
+  expect broken_in_trip("ann", trip => { trip.book.purchases[9] = purchase(3, 400) }) == ""
+  expect broken_in_trip("ann", trip => { trip.book.purchases[9] = purchase(4, 1_400) }) == ""
+  too_much = each(purchase(1, 1), purchase(2, 401), purchase(3, 401), purchase(4, 1_401))
+  expect broken_in_trip("ann", trip => { trip.book.purchases[9] = too_much }).contains("exceeds")
+}

@@ -1,0 +1,93 @@
+// Spending from the purse, which only its holder does.
+import calls { Edit, Seen }
+import zone
+import server/backend { Tx }
+import ../share/amounts
+import ../share/book { EntryId, Purchase }
+import ../share/forms { PurchaseForm }
+import ../share/ledger { Shortfall }
+import ./access
+import ./dates
+import ./saved_trip { Trip }
+import ./state { State }
+
+const max_purchases = 2_000
+
+export mutation record(
+  edit db: State,
+  edit tx: Tx,
+  trip_id: Text,
+  details: PurchaseForm,
+) -> EntryId {
+  var visit = access.as_holder(db, tx.user_id, trip_id)
+  purchase = checked(visit.trip, details, tx.now)
+  if visit.trip.book.purchases.size >= max_purchases {
+    fail calls.invalid("This trip has no room for more purchases. Carry on in a new one.")
+  }
+
+  id = visit.trip.book.new_id()
+  visit.trip.book.purchases[id] = purchase
+  check_covered(visit.trip, id)
+  db.save_trip(trip_id, visit.trip)
+  id
+}
+
+export mutation correct(
+  edit db: State,
+  edit tx: Tx,
+  trip_id: Text,
+  id: EntryId,
+  change: Edit<PurchaseForm>,
+) -> PurchaseForm {
+  var visit = access.as_holder(db, tx.user_id, trip_id)
+  saved = find(visit.trip, id)
+  purchase = checked(visit.trip, change.over(PurchaseForm(saved, visit.trip.foreign)), tx.now)
+  visit.trip.book.purchases[id] = purchase
+  check_covered(visit.trip, id)
+  db.save_trip(trip_id, visit.trip)
+  PurchaseForm(purchase, visit.trip.foreign)
+}
+
+export mutation remove(
+  edit db: State,
+  edit tx: Tx,
+  trip_id: Text,
+  id: EntryId,
+  seen: Seen<Purchase>,
+) {
+  var visit = access.as_holder(db, tx.user_id, trip_id)
+  saved = find(visit.trip, id)
+  seen.check_unchanged(saved)
+  visit.trip.book.purchases.swap_remove(id)
+  db.save_trip(trip_id, visit.trip)
+}
+
+fn find(trip: Trip, id: EntryId) -> Purchase {
+  trip.book.purchases.get(id) else fail calls.not_found("That purchase has been removed.")
+}
+
+fn checked(trip: Trip, details: PurchaseForm, now: Moment) -> Purchase {
+  dates.check(details.date, now)
+  if details.sharers.any(sharer => sharer >= trip.travelers.size) {
+    fail calls.invalid("Only people on this trip can share a purchase.", field: "sharers")
+  }
+
+  details.to_purchase(trip.foreign)
+}
+
+fn check_covered(trip: Trip, changed: EntryId) {
+  _ = ledger.price(trip.book) catch short {
+    fail calls.invalid(explain(trip, short, changed), field: "cash")
+  }
+}
+
+fn explain(trip: Trip, short: Shortfall, changed: EntryId) -> Text {
+  day = zone.format("%b %-d", short.purchase.date.start_of_day())
+  if short.id == changed {
+    available = amounts.with_code(short.available, trip.foreign)
+    return "The purse only had {available} on {day}. Has everyone recorded their exchanges?"
+  }
+
+  missing = amounts.with_code(short.purchase.cash - short.available, trip.foreign)
+  "That would leave the purse {missing} short for “{short.purchase.description}” on {day}."
+}

@@ -1,0 +1,135 @@
+import tasks
+import server/scenarios { kill, start }
+import ../share/forms { ExchangeForm }
+import ./exchanges
+import ./group { Group, bought, february, to_japan }
+import ./main { play }
+
+with scenarios
+
+test "a purchase can't exceed the cash in the purse on its date" {
+  play(() => {
+    japan = to_japan()
+    _ = (japan.exchange(japan.bo, 20, "10000", "80"), japan.exchange(japan.cy, 22, "30000", "200"))
+    _ = japan.buy("Train", 20, "4000")
+    expect japan.buy("Dinner", 21, "6001") fails e
+      and e.message.starts_with("The purse only had 6,000 JPY on Feb 21.")
+    expect japan.buy("Gum", 19, "1") fails e and e.message.starts_with("The purse only had 0 JPY")
+    _ = japan.buy("Dinner", 21, "6000")
+  })
+}
+
+test "an earlier purchase, new or corrected, can't leave a later one short" {
+  play(() => {
+    japan = to_japan()
+    _ = japan.exchange(japan.bo, 20, "10000", "80")
+    (train, _) = (japan.buy("Train", 20, "4000"), japan.buy("Dinner", 22, "5000"))
+    refusal = "That would leave the purse 500 JPY short for “Dinner” on Feb 22."
+    expect japan.buy("Taxi", 21, "1500") fails e and e.message == refusal
+
+    dearer = Edit.of(bought("Train", 20, "4000"), bought("Train", 20, "5500"))
+    expect japan.ann.send(Server.purchases.correct(japan.id, train, dearer)) fails e
+      and e.message == refusal
+    expect japan.trip().book.cash_spent() == 9_000
+  })
+}
+
+test "only the holder enters, corrects or removes a purchase" {
+  play(() => {
+    japan = to_japan()
+    _ = japan.exchange(japan.bo, 20, "10000", "80")
+    (id, tea) = (japan.buy("Tea", 20, "400"), bought("Tea", 20, "400"))
+    seen = Seen.of(japan.trip().book.purchases[id])
+    expect japan.bo.send(Server.purchases.record(japan.id, tea)) fails e and e.kind is :forbidden
+    expect japan.bo.send(Server.purchases.correct(japan.id, id, Edit.of(tea, tea))) fails e
+      and e.kind is :forbidden
+    expect japan.bo.send(Server.purchases.remove(japan.id, id, seen)) fails e
+      and e.kind is :forbidden
+  })
+}
+
+test "nobody is charged twice for a purchase, and no stranger at all" {
+  play(() => {
+    japan = to_japan()
+    _ = japan.exchange(japan.bo, 20, "10000", "80")
+    id = japan.buy("Tea", 20, "400", [1, 0, 1])
+    expect japan.trip().book.purchases[id].sharers == [0, 1]
+    expect japan.buy("Tea", 20, "400", [3]) fails e and e.message.contains("on this trip")
+  })
+}
+
+fn remove_as_bo(japan: Group, id: EntryId) {
+  japan.bo.send(Server.exchanges.remove(japan.id, id, Seen.of(japan.trip().book.exchanges[id])))
+}
+
+test "one yen spent locks an exchange, until that purchase is removed" {
+  play(() => {
+    japan = to_japan()
+    (id, gum) = (japan.exchange(japan.bo, 20, "10000", "80"), japan.buy("Gum", 20, "1"))
+    was = ExchangeForm { date: february(20), cash: "10000", cost: "80.00" }
+    dearer = Edit.of(was, ExchangeForm { ..was, cost: "90" })
+    refusal = "Some of this cash has been spent, so the exchange can't be changed."
+    expect japan.bo.send(Server.exchanges.correct(japan.id, id, dearer)) fails e
+      and e.message == refusal
+    expect remove_as_bo(japan, id) fails e and e.message == refusal
+
+    japan.ann.send(
+      Server.purchases.remove(japan.id, gum, Seen.of(japan.trip().book.purchases[gum]))
+    )
+    remove_as_bo(japan, id)
+  })
+}
+
+test "a spent exchange can't be swapped for a dearer one with an earlier date" {
+  play(() => {
+    japan = to_japan()
+    (id, _) = (japan.exchange(japan.bo, 20, "10000", "80"), japan.buy("Tea", 20, "400"))
+    _ = japan.exchange(japan.bo, 19, "10000", "160")
+    expect remove_as_bo(japan, id) fails e and e.message.contains("has been spent")
+  })
+}
+
+test "of five purchases at once, only as many succeed as the purse can pay for" {
+  play(() => {
+    japan = to_japan()
+    _ = japan.exchange(japan.bo, 20, "10000", "80")
+    simulate(only: [], () => {
+      buying = Server.purchases.record(japan.id, bought("Tea", 20, "3000"))
+      replies = tasks.map_index(5, _ => japan.ann.post_call(buying))
+      expect replies.count(reply => reply.status() == 200) == 3
+    })
+  })
+}
+
+test "cash isn't both spent and taken back, if Ann and Bo act at once" {
+  play(() => {
+    japan = to_japan()
+    id = japan.exchange(japan.bo, 20, "10000", "80")
+    buying = Server.purchases.record(japan.id, bought("Tea", 20, "400"))
+    removing = Server.exchanges.remove(japan.id, id, Seen.of(japan.trip().book.exchanges[id]))
+    simulate(only: [], () => {
+      replies = tasks.map_index(2, i => if i == 0 {
+        japan.ann.post_call(buying)
+      } else {
+        japan.bo.post_call(removing)
+      })
+
+      expect replies.count(reply => reply.status() == 200) == 1
+      expect japan.trip().book.exchanges.size == japan.trip().book.purchases.size
+    })
+  })
+}
+
+test "a purchase is saved once, through a crash, a failing disk or a restart" {
+  play(() => {
+    japan = to_japan()
+    _ = japan.exchange(japan.bo, 20, "10000", "80")
+    same_call = japan.ann.with_header("idempotency-key", "tea")
+    buying = Server.purchases.record(japan.id, bought("Tea", 20, "400"))
+    _ = simulate(() => same_call.post_call(buying))
+    kill()
+    start([])
+    _ = same_call.send(buying)
+    expect japan.trip().book.cash_spent() == 400
+  })
+}
