@@ -1,5 +1,6 @@
+import test_tabs { css }
 import server/scenarios
-import ./group { february, to_japan }
+import ./group { after_three_days, column, february, to_japan }
 import ./main { play }
 import ./travelers
 import ./trips
@@ -51,5 +52,74 @@ test "the holder can't make someone's cash vanish with the trip, or give it to a
     expect japan.ann.send(Server.trips.delete(japan.id)) fails e and e.message.contains("has money")
     expect japan.ann.send(Server.travelers.free_name(japan.id, 1)) fails e
       and e.message.contains("put cash in")
+  })
+}
+
+// ## Through the page
+
+test "exchanges are listed oldest first, with each one's rate and what's left" with test_tabs {
+  play(() => {
+    japan = after_three_days()
+    tab = japan.open(japan.cy, "/exchanges")
+    expect tab.texts(css(".titled strong")) == ["Bo", "Cy", "Ann"]
+    expect column(tab, 3) == ["¥10,000", "¥24,000", "¥16,000"]
+    expect column(tab, 4) == ["$80.00", "$160.00", "$100.00"]
+    expect column(tab, 5) == ["$1 = ¥125.00", "$1 = ¥150.00", "$1 = ¥160.00"]
+    expect column(tab, 6) == ["All spent", "¥19,500", "¥16,000"]
+    expect tab.count(css("tbody .badge")) == 2 and tab.count(css("tbody button")) == 0
+  })
+}
+
+test "a traveler puts cash in, corrects it and takes it out" with test_tabs {
+  play(() => {
+    japan = to_japan()
+    tab = japan.open(japan.bo, "/exchanges")
+    tab.click("Put cash in")
+    tab.type("Cash you put in", "30,000")
+    tab.type("Cost, with any fees", "lots")
+    tab.click("Put it in")
+    expect tab.has_text(css(".field-error"), "Enter an amount in USD")
+    tab.type("Cost, with any fees", "200")
+    expect tab.is_visible("$1 = ¥150.00")
+    tab.click("Put it in")
+    expect column(tab, 2) == ["Mar 1, 2027"]
+
+    tab.click("Correct ¥30,000")
+    tab.type("Cost, with any fees", "204.50")
+    tab.click("Save")
+    expect column(tab, 4) == ["$204.50"]
+    tab.click("Remove ¥30,000")
+    tab.click("Remove")
+    expect tab.is_visible("The purse is empty")
+  })
+}
+
+test "the form warns of an odd rate, and of a date that would change prices" with test_tabs {
+  play(() => {
+    japan = after_three_days()
+    tab = japan.open(japan.bo, "/exchanges")
+    tab.click("Put cash in")
+    tab.type("Cash you put in", "30000")
+    tab.type("Cost, with any fees", "200")
+    tab.type("Date", "2027-02-21")
+    expect tab.count(css(".warning")) == 0
+    tab.type("Cost, with any fees", each("2000", "20"))
+    tab.type("Date", "2027-02-20")
+    expect tab.has_text(css(".preview"), "far from")
+      and tab.has_text(css(".preview"), "priced again")
+  })
+}
+
+test "a correction is refused if the cash is spent while the form is open" with test_tabs {
+  play(() => {
+    japan = to_japan()
+    id = japan.exchange(japan.bo, 20, "10000", "80")
+    tab = japan.open(japan.bo, "/exchanges")
+    tab.click("Correct ¥10,000")
+    tab.type("Cost, with any fees", "90")
+    _ = japan.buy("Tea", 20, "400")
+    tab.click("Save")
+    expect tab.has_text(css("dialog"), "Some of this cash has been spent")
+    expect japan.trip().book.exchanges[id].cost == 80_00
   })
 }

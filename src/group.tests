@@ -1,5 +1,5 @@
 // The group that most scenes are about. Scenes take place on March 1, 2027.
-import test_tabs { BrowserTab }
+import test_tabs { BrowserTab, css }
 import time { Date }
 import server/scenarios { TestClient }
 import ../share/book { Category, EntryId, TravelerId }
@@ -58,4 +58,22 @@ pub fn Group.buy(
     sharers,
     category,
   }))
+}
+
+// Bo gets 125 yen to the dollar, Cy 150 and Ann 160. The train is $32 of Bo's. The dinner is his
+// last $48 and $20 of Cy's, and the temple is $10 more of hers.
+pub fn after_three_days() -> Group {
+  japan = to_japan()
+  _ = japan.exchange(japan.ann, 22, "16000", "100")
+  _ = japan.exchange(japan.bo, 20, "10000", "80")
+  _ = japan.exchange(japan.cy, 21, "24000", "160")
+  _ = japan.buy("Dinner", 21, "9000")
+  _ = japan.buy("Train", 20, "4000", [0, 1], :transport)
+  _ = japan.buy("Temple", 22, "1500", [0], :sights)
+  japan
+}
+
+// Counts the columns from 1.
+pub fn column(tab: BrowserTab, number: Int) -> List<Text> {
+  tab.texts(css("tbody td:nth-child({number})"))
 }

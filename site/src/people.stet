@@ -11,5 +11,5 @@ pub fn color(id: TravelerId) -> Int { id % color_count }
 pub fn name(trip: TripView, id: TravelerId) -> Text { trip.travelers[id].name }
 
 pub view Face(trip: TripView, id: TravelerId) {
-  <Avatar name={name(trip, id)} class="face person-{color(id)}" title={name(trip, id)}/>
+  <Avatar name={name(trip, id)} class="face person-{color(id)}" data-tip={name(trip, id)}/>
 }

@@ -1,0 +1,31 @@
+// Amounts and rates, written for the reader.
+import locale
+import ../../share/currencies { Currency }
+import ../../src/trips { TripView }
+
+type Thousandths = Decimal(3)
+
+pub fn cash(trip: TripView, amount: Int) -> Text { written(amount, trip.foreign) }
+pub fn cost(trip: TripView, amount: Int) -> Text { written(amount, trip.home) }
+
+fn written(amount: Int, currency: Currency) -> Text {
+  exact = Thousandths.units(amount * 10.pow(3 - currency.decimals))
+  locale.money(exact, currency.code, decimals: currency.decimals)
+}
+
+// Gives what one unit of the home currency bought, as in "$1 = ¥150.25".
+pub fn rate(trip: TripView, got: Int, paid: Int) -> Text {
+  bought = in_main_units(got, trip.foreign) / in_main_units(paid, trip.home)
+  decimals = if bought >= 1000.0 { 0 } else if bought >= 10.0 { 2 } else { 4 }
+  one = locale.money(1, trip.home.code, decimals: 0)
+  "{one} = {locale.money(bought, trip.foreign.code, decimals: decimals)}"
+}
+
+fn in_main_units(amount: Int, currency: Currency) -> F64 {
+  F64(amount) / F64(10.pow(currency.decimals))
+}
+
+// For the width of a bar.
+pub fn percent(part: Int, whole: Int) -> F64 {
+  if whole == 0 { 0.0 } else { F64(part * 1000 / whole) / 10.0 }
+}
