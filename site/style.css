@@ -52,6 +52,17 @@ dialog { overflow-wrap: anywhere }
 .line { display: flex; align-items: center; justify-content: space-between; gap: 0.75rem; font-variant-numeric: tabular-nums }
 .line > :last-child { white-space: nowrap }
 
+.line.draw + .total { padding-top: 0.4rem; border-top: 1px dashed var(--input) }
+
+/* Money */
+.figure { font-size: 1.4rem; font-weight: 650 }
+.bar { display: flex; gap: 2px; height: 0.4rem; overflow: hidden; border-radius: 0.3rem; background: var(--muted) }
+.bar > * { min-width: 3px; background: var(--person, var(--primary)) }
+.dot::before { content: ""; display: inline-block; width: 0.6em; height: 0.6em; margin-inline-end: 0.5em; border-radius: 50%; background: var(--person) }
+.draw small { white-space: nowrap }
+.sources { display: grid; gap: 0.2rem; width: 7rem; font-size: 0.85rem; white-space: normal }
+.category-icon { display: grid; flex: none; place-items: center; width: 2.1rem; height: 2.1rem; border-radius: 0.6rem; background: var(--muted); color: var(--primary-text) }
+
 /* Signing in */
 .sign-in { width: 100%; max-width: 24rem; margin-inline: auto }
 .signed-out { visibility: hidden }

@@ -1,8 +1,9 @@
 import tasks
+import test_tabs { css }
 import server/scenarios { kill, start }
 import ../share/forms { ExchangeForm }
 import ./exchanges
-import ./group { Group, bought, february, to_japan }
+import ./group { Group, after_three_days, bought, column, february, to_japan }
 import ./main { play }
 
 with scenarios
@@ -131,5 +132,31 @@ test "a purchase is saved once, through a crash, a failing disk or a restart" {
     start([])
     _ = same_call.send(buying)
     expect japan.trip().book.cash_spent() == 400
+  })
+}
+
+// ## Through the page
+
+test "purchases are listed newest first, with their cost and the reader's share" with test_tabs {
+  play(() => {
+    japan = after_three_days()
+    tab = japan.open(japan.bo, "/purchases")
+    expect tab.texts(css(".titled strong")) == ["Temple", "Dinner", "Train"]
+    expect tab.texts(css(".titled small")) == ["Ann", "Ann, Bo, Cy", "Ann, Bo"]
+    expect column(tab, 3) == ["Cy", "Bo, Cy", "Bo"]
+    expect column(tab, 4) == ["¥1,500", "¥9,000", "¥4,000"]
+    expect column(tab, 5) == ["$10.00", "$68.00", "$32.00"]
+    expect column(tab, 6) == ["–", "$22.66", "$16.00"]
+  })
+}
+
+test "a dinner's receipt shows both exchanges that it drew on, and each share" with test_tabs {
+  play(() => {
+    japan = after_three_days()
+    tab = japan.open(japan.bo, "/purchases")
+    tab.click("Open Dinner")
+    expect tab.texts(css(".draw > span"))
+      == ["¥6,000 from Bo at $1 = ¥125.00", "$48.00", "¥3,000 from Cy at $1 = ¥150.00", "$20.00"]
+    expect tab.texts(css(".shares .number")) == ["$22.67", "$22.66", "$22.67"]
   })
 }

@@ -1,11 +1,18 @@
 // What the screens work out from a trip's book.
 import locale
 import time { Date }
-import ../../share/ledger { Ledger }
+import ../../share/balances
+import ../../share/book { TravelerId }
+import ../../share/ledger { Ledger, Receipt }
 import ../../src/trips { TripView }
 
 pub fn priced(trip: TripView) -> Ledger {
   ledger.price(trip.book) catch _ { panic("the server only saves what the purse can pay for") }
+}
+
+// Returns none if they didn't share it.
+pub fn share_of(receipt: Receipt, traveler: TravelerId) -> Int? {
+  balances.shares(receipt).first_where(share => share.traveler == traveler)?.cost
 }
 
 pub fn today() -> Date { locale.local_date(Clock.now()) else time.date(Clock.now()) }

@@ -10,6 +10,13 @@ pub fn color(id: TravelerId) -> Int { id % color_count }
 
 pub fn name(trip: TripView, id: TravelerId) -> Text { trip.travelers[id].name }
 
+// Names each of them once.
+pub fn names(trip: TripView, ids: [TravelerId]) -> Text {
+  var found = List<Text>()
+  for id in Set.of(ids) { found.push(name(trip, id)) }
+  found.join(", ")
+}
+
 pub view Face(trip: TripView, id: TravelerId) {
   <Avatar name={name(trip, id)} class="face person-{color(id)}" data-tip={name(trip, id)}/>
 }

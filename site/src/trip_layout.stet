@@ -18,6 +18,9 @@ pub view TripLayout(trip_id: Text, children: view()) at "/trips/{trip_id}" in La
         <small class="muted wide-only">"{@trip.home.code} → {@trip.foreign.code}"</small>
       </p>
       <nav>
+        <NavLink href="/trips/{trip_id}/purchases" screen="purchases">
+          <Icon name={icons.receipt_text}/>"Purchases"
+        </NavLink>
         <NavLink href="/trips/{trip_id}/exchanges" screen="exchanges">
           <Icon name={icons.banknote}/>"Exchanges"
         </NavLink>

@@ -1,0 +1,46 @@
+// One purchase in full.
+import locale
+import widgets/dialog
+import ../../share/balances
+import ../../share/ledger { Receipt }
+import ../../src/trips { TripView }
+import ./money
+import ./people { Face }
+import ./receipts { CategoryIcon, Draws }
+
+pub view ReceiptDialog(trip: TripView, receipt: Receipt, on.close) {
+  <dialog.Dialog aria-label={receipt.purchase.description} on.close={on.close()}>
+    <div class="stack">
+      <ReceiptDetails trip={trip} receipt={receipt}/>
+      <footer class="row">
+        <button class="end" autofocus on.click={on.close()}>"Close"</button>
+      </footer>
+    </div>
+  </dialog.Dialog>
+}
+
+view ReceiptDetails(trip: TripView, receipt: Receipt) {
+  live purchase = receipt.purchase
+
+  <div class="line">
+    <div class="titled">
+      <CategoryIcon category={@purchase.category}/>
+      <div>
+        <h2>{@purchase.description}</h2>
+        <small>"{locale.date(@purchase.date)} · {@purchase.category.label}"</small>
+      </div>
+    </div>
+    <strong class="figure">{money.cash(trip, @purchase.cash)}</strong>
+  </div>
+  <div class="preview"><Draws trip={trip} receipt={receipt}/></div>
+  <h3>"Shared by"</h3>
+  <ul class="list shares">
+    for share in balances.shares(receipt) {
+      <li>
+        <Face trip={trip} id={share.traveler}/>
+        <div>{people.name(trip, share.traveler)}</div>
+        <span class="number">{money.cost(trip, share.cost)}</span>
+      </li>
+    }
+  </ul>
+}
