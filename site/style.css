@@ -48,10 +48,13 @@ dialog { overflow-wrap: anywhere }
 .inline-form { align-items: start }
 .inline-form > div { flex: 1 }
 .amount input { min-width: 0; font-weight: 600 }
+.ticks { display: flex; flex-flow: row wrap; gap: 0.5rem }
+.ticks label { padding: 0.45rem 0.85rem; border: 1px solid var(--border); border-radius: 2rem; cursor: pointer }
+.ticks label:has(:checked) { border-color: var(--primary); background: color-mix(in srgb, var(--primary) 9%, transparent) }
+.ticks .field-error { flex-basis: 100% }
 .preview { display: grid; gap: 0.4rem; padding: 0.75rem 0.9rem; border-radius: var(--radius); background: var(--muted) }
 .line { display: flex; align-items: center; justify-content: space-between; gap: 0.75rem; font-variant-numeric: tabular-nums }
 .line > :last-child { white-space: nowrap }
-
 .line.draw + .total { padding-top: 0.4rem; border-top: 1px dashed var(--input) }
 
 /* Money */

@@ -1,6 +1,6 @@
 import tasks
 import test_tabs { css }
-import server/scenarios { kill, start }
+import server/scenarios { becomes_true, kill, start, wait }
 import ../share/forms { ExchangeForm }
 import ./exchanges
 import ./group { Group, after_three_days, bought, column, february, to_japan }
@@ -158,5 +158,69 @@ test "a dinner's receipt shows both exchanges that it drew on, and each share" w
     expect tab.texts(css(".draw > span"))
       == ["¥6,000 from Bo at $1 = ¥125.00", "$48.00", "¥3,000 from Cy at $1 = ¥150.00", "$20.00"]
     expect tab.texts(css(".shares .number")) == ["$22.67", "$22.66", "$22.67"]
+    expect ["Add purchase", "Correct", "Remove"].all(label => not tab.is_visible(label))
+  })
+}
+
+test "the holder sees the price as they type, and the others see the purchase come" with test_tabs {
+  play(() => {
+    japan = after_three_days()
+    (tab, cy) = (japan.open(japan.ann, "/purchases"), japan.open(japan.cy, "/purchases"))
+    tab.click("Add purchase")
+    expect tab.is_visible("The purse has ¥35,500.")
+    tab.type("Cash paid", "21,100")
+    tab.type("What for", "Inn")
+    tab.click("Bo")
+    expect tab.texts(css(".total strong")) == ["$140.00"] and tab.is_visible("about $70.00 each")
+    tab.click("Pay from the purse")
+    expect becomes_true(15s, () => cy.is_visible("Open Inn")) and column(cy, 6)[0] == "$70.00"
+  })
+}
+
+test "a purchase that's too dear, or that nobody shares, is explained" with test_tabs {
+  play(() => {
+    japan = after_three_days()
+    tab = japan.open(japan.ann, "/purchases")
+    tab.click("Add purchase")
+    tab.type("Cash paid", "40000")
+    tab.type("What for", "Sword")
+    expect tab.is_visible("The purse only has ¥35,500 on that day.")
+    tab.click("Pay from the purse")
+    expect tab.has_text(css(".field-error"), "The purse only had 35,500 JPY on Mar 1.")
+
+    tab.type("Cash paid", "400")
+    for name in ["Ann", "Bo", "Cy"] { tab.click(name) }
+    tab.click("Pay from the purse")
+    expect tab.has_text(css("dialog"), "Tick at least one person.")
+  })
+}
+
+test "the holder corrects a purchase and removes it, and the dinner is priced again"
+    with test_tabs {
+  play(() => {
+    japan = after_three_days()
+    tab = japan.open(japan.ann, "/purchases")
+    tab.click("Open Train")
+    tab.click("Correct")
+    tab.type("Cash paid", "7000")
+    tab.click("Save")
+    expect column(tab, 5) == ["$10.00", "$64.00", "$56.00"]
+    tab.click("Remove")
+    tab.click("Remove it")
+    expect column(tab, 5) == ["$11.33", "$72.00"] and tab.count(css("dialog")) == 0
+  })
+}
+
+test "a purchase is added once, whatever the network does" with test_tabs {
+  play(() => {
+    japan = after_three_days()
+    tab = japan.open(japan.ann, "/purchases")
+    tab.click("Add purchase")
+    tab.type("Cash paid", "400")
+    tab.type("What for", "Tea")
+    tab.set_network(each(:lost_request(1), :lost_reply(1), :repeat(5s)))
+    tab.click("Pay from the purse")
+    wait(45s)
+    expect japan.trip().book.purchases.size == 4 and tab.is_visible("Open Tea")
   })
 }

@@ -9,6 +9,7 @@ import ../../src/trips { TripView }
 import ./figures
 import ./money
 import ./people
+import ./purchase_forms { AddPurchaseButton }
 import ./receipt_dialog { ReceiptDialog }
 import ./receipts { CategoryIcon, DrawBar }
 import ./trip_layout { TripLayout }
@@ -24,6 +25,7 @@ view PurchasesScreen(trip_id: Text) at "/trips/{trip_id}/purchases" in TripLayou
       <h1>"Purchases"</h1>
       <p>"Each is priced by the cash that paid for it. Open one to see how."</p>
     </hgroup>
+    if @trip.is_holder { <AddPurchaseButton trip={@trip}/> }
   </header>
   if @newest_first.is_empty() {
     <div class="empty">

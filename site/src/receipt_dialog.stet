@@ -1,21 +1,43 @@
 // One purchase in full.
+import calls
 import locale
 import widgets/dialog
 import ../../share/balances
 import ../../share/ledger { Receipt }
+import ../../src/purchases
 import ../../src/trips { TripView }
 import ./money
 import ./people { Face }
+import ./purchase_forms { CorrectPurchaseForm }
 import ./receipts { CategoryIcon, Draws }
 
 pub view ReceiptDialog(trip: TripView, receipt: Receipt, on.close) {
+  live decision = calls.deciding_on(receipt.purchase)
+  var is_correcting = false
+
+  fn remove() {
+    question = "Remove “{receipt.purchase.description}”?"
+    detail = "Its cash goes back in the purse, and later purchases are priced again."
+    if await dialog.confirm(question, detail, accept: "Remove it", is_destructive: true) {
+      await Server.purchases.remove(trip.id, receipt.id, @decision.seen)
+    }
+  }
+
   <dialog.Dialog aria-label={receipt.purchase.description} on.close={on.close()}>
-    <div class="stack">
-      <ReceiptDetails trip={trip} receipt={receipt}/>
-      <footer class="row">
-        <button class="end" autofocus on.click={on.close()}>"Close"</button>
-      </footer>
-    </div>
+    if @is_correcting {
+      <CorrectPurchaseForm trip={trip} receipt={receipt} on.close={@is_correcting = false}/>
+    } else {
+      <div class="stack">
+        <ReceiptDetails trip={trip} receipt={receipt}/>
+        <footer class="row">
+          if trip.is_holder {
+            <button on.click={@is_correcting = true}>"Correct"</button>
+            <button class="ghost danger" on.click={await remove()}>"Remove"</button>
+          }
+          <button class="end" autofocus on.click={on.close()}>"Close"</button>
+        </footer>
+      </div>
+    }
   </dialog.Dialog>
 }
 
