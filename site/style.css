@@ -8,10 +8,12 @@
   --font-size: 15px;
   --font-heading: "Iowan Old Style", "Palatino Linotype", Charter, Georgia, serif;
   --background: light-dark(#faf7f0, #151412);
+  --muted: light-dark(#f3eee2, #24221e);
 }
 
 h1 { font-size: 2rem }
-h2 { font-size: 1.2rem }
+h2 { font-family: var(--font-heading); font-size: 1.3rem }
+.list > li { align-items: center; gap: 0.7rem }
 
 /* Each traveler's color. White text can be read on all of them. */
 .person-0 { --person: #1b7564 }
@@ -26,12 +28,13 @@ h2 { font-size: 1.2rem }
 
 /* The frame */
 .brand { font-family: var(--font-heading); font-size: 1.3rem; color: var(--primary-text) }
-.trip-name { display: grid; min-width: 0; padding-inline: 0.6rem }
+.trip-name { display: grid; min-width: 0; margin: 0; padding-inline: 0.6rem }
 .trip-name strong { overflow: hidden; text-overflow: ellipsis; white-space: nowrap }
 
 /* Cards */
 .panels { display: grid; grid-template-columns: repeat(auto-fit, minmax(min(22rem, 100%), 1fr)); gap: 1rem; align-items: start }
 section.card { display: flex; flex-direction: column; gap: 0.75rem; min-width: 0 }
+section.card > *, .preview > *, .titled h2, dialog h3 { margin-block: 0 }
 section.card > button { align-self: start }
 .invitation, .short-form { width: 100%; max-width: 28rem }
 .invitation { margin-inline: auto }

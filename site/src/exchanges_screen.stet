@@ -59,7 +59,7 @@ view ExchangeTable(trip: TripView, lots: [Lot]) {
 
   live columns = [
     data_table.column("who", "From", cell_class: "card-top"),
-    data_table.column("lot.exchange.date", "Date"),
+    data_table.column("lot.exchange.date", "Date", cell_class: "card-top"),
     data_table.column("lot.exchange.cash", "Cash"),
     data_table.column("lot.exchange.cost", "Cost"),
     data_table.column("rate", "Rate"),

@@ -45,11 +45,11 @@ pub view Brand() {
   <a class="brand" href="/"><Icon name={icons.wallet}/>"Kitty"</a>
 }
 
-pub view AccountMenu(name: Str) {
+pub view AccountMenu(name: Str, color: Int = 0) {
   <div class="row end">
     <menus.Menu class="ghost" aria-label="Account menu">
       view label() {
-        <Avatar name={name}/>
+        <Avatar name={name} class="face person-{color}"/>
         <span class="wide-only">{name}</span>
       }
       <menus.MenuLink href="/">"All your trips"</menus.MenuLink>

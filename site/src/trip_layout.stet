@@ -3,6 +3,7 @@ import icons { Icon }
 import router
 import ../../src/trips
 import ./layout { AccountMenu, Brand, Layout }
+import ./people
 
 pub view TripLayout(trip_id: Text, children: view()) at "/trips/{trip_id}" in Layout {
   live trip = await Server.trips.one(trip_id)
@@ -28,7 +29,7 @@ pub view TripLayout(trip_id: Text, children: view()) at "/trips/{trip_id}" in La
           <Icon name={icons.users}/>"Travelers"
         </NavLink>
       </nav>
-      <AccountMenu name={@trip.travelers[@trip.me].name}/>
+      <AccountMenu name={people.name(@trip, @trip.me)} color={people.color(@trip.me)}/>
     </header>
     <main class="flow">children()</main>
   </div>
