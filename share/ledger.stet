@@ -1,5 +1,5 @@
 // Prices a whole book, by spending its cash in order. The server and the page both use this.
-import ./book { Book, EntryId, Purchase }
+import ./book { Book, EntryId, Purchase, TravelerId }
 import ./purse { Draw, Lot }
 
 // A purchase, with the cash that paid for it, and what that cost at home.
@@ -13,6 +13,14 @@ pub fn Ledger.cash_spent(self) -> Int { @receipts.sum(receipt => receipt.purchas
 pub fn Ledger.cost_spent(self) -> Int { @receipts.sum(receipt => receipt.cost) }
 pub fn Ledger.cash_left(self) -> Int { @lots.sum(lot => lot.cash_left()) }
 pub fn Ledger.cost_left(self) -> Int { @lots.sum(lot => lot.cost_left()) }
+
+// One traveler's cash that's still in the purse, and what it cost them.
+pub data Holding { key owner: TravelerId, cash: Int, cost: Int }
+
+pub fn Ledger.holding(self, owner: TravelerId) -> Holding {
+  theirs = @lots.filter(lot => lot.exchange.contributor == owner)
+  Holding { owner, cash: theirs.sum(lot => lot.cash_left()), cost: theirs.sum(lot => lot.cost_left()) }
+}
 
 // The first purchase that the purse can't pay for, and the cash that it had then.
 pub data Shortfall { id: EntryId, purchase: Purchase, available: Int }

@@ -13,6 +13,9 @@
 
 h1 { font-size: 2rem }
 h2 { font-family: var(--font-heading); font-size: 1.3rem }
+dl, dd { margin: 0 }
+dl > div { display: block }
+dt { color: var(--muted-foreground) }
 .list > li { align-items: center; gap: 0.7rem }
 
 /* Each traveler's color. White text can be read on all of them. */
@@ -33,8 +36,9 @@ h2 { font-family: var(--font-heading); font-size: 1.3rem }
 
 /* Cards */
 .panels { display: grid; grid-template-columns: repeat(auto-fit, minmax(min(22rem, 100%), 1fr)); gap: 1rem; align-items: start }
+.panels.even { align-items: stretch }
 section.card { display: flex; flex-direction: column; gap: 0.75rem; min-width: 0 }
-section.card > *, .preview > *, .titled h2, dialog h3 { margin-block: 0 }
+section.card > *, .preview > *, .line, :is(.titled, .line) h2, dialog h3 { margin-block: 0 }
 section.card > button { align-self: start }
 .invitation, .short-form { width: 100%; max-width: 28rem }
 .invitation { margin-inline: auto }
@@ -68,6 +72,51 @@ dialog { overflow-wrap: anywhere }
 .draw small { white-space: nowrap }
 .sources { display: grid; gap: 0.2rem; width: 7rem; font-size: 0.85rem; white-space: normal }
 .category-icon { display: grid; flex: none; place-items: center; width: 2.1rem; height: 2.1rem; border-radius: 0.6rem; background: var(--muted); color: var(--primary-text) }
+
+/* The list of trips. A card's link covers it. */
+.trip-cards, .steps { display: grid; grid-template-columns: repeat(auto-fill, minmax(min(19rem, 100%), 1fr)); gap: 1rem; padding: 0; list-style: none }
+.trip-cards li { position: relative; display: grid; gap: 1rem; margin: 0; overflow-wrap: anywhere }
+.trip-cards li:hover { outline: 2px solid var(--primary) }
+.trip-cards a { color: inherit; text-decoration: none }
+.trip-cards a::after { content: ""; position: absolute; inset: 0 }
+.trip-cards dl { padding-top: 1rem; border-top: 1px dashed var(--input) }
+.faces { display: flex; flex-wrap: wrap; gap: 0.25rem }
+
+/* The overview */
+.steps { counter-reset: step }
+.steps li { margin: 0 }
+.steps li::before { counter-increment: step; content: counter(step); font: 700 2.5rem var(--font-heading); color: var(--primary-text) }
+.headline { font-size: clamp(2rem, 8vw, 2.8rem); font-weight: 700; line-height: 1; letter-spacing: -0.02em }
+.my-balance { border-color: transparent; background: linear-gradient(135deg, #12463b, #1b6d5b); color: white }
+.my-balance :is(h2, dt, dd) { color: inherit }
+.my-balance dl, .holdings { display: grid; grid-template-columns: 1fr; gap: 0.25rem; padding-top: 0.4rem }
+
+.queue { display: flex; padding: 0; list-style: none }
+.queue li { container-type: inline-size; margin: 0; min-width: 0 }
+.queue :is(strong, small) { display: block; overflow: hidden; font-size: 0.8rem; text-overflow: ellipsis; white-space: nowrap }
+.queue small { color: var(--muted-foreground) }
+@container (width < 5rem) { .queue small { visibility: hidden } }
+@container (width < 1.4rem) { .queue strong { visibility: hidden } }
+.note { display: flex; height: 2.75rem; margin: 0 min(3px, 20%) 0.35rem 0; overflow: hidden; border-radius: 0.35rem; background: var(--person) }
+.note > span {
+  --faded: color-mix(in srgb, var(--person) 18%, var(--card));
+  --stripe: color-mix(in srgb, var(--person) 40%, var(--card));
+  background: repeating-linear-gradient(135deg, var(--faded) 0 6px, var(--stripe) 6px 8px);
+}
+
+.sum { display: grid; grid-template-columns: repeat(3, 1fr); gap: 1rem; padding-top: 0.9rem; border-top: 1px dashed var(--input); text-align: center }
+.sum > div { position: relative }
+.sum .figure { font-size: clamp(0.9rem, 4vw, 1.4rem) }
+.sum > div + div::before { content: "+"; position: absolute; top: 1.2rem; left: -1rem; width: 1rem; font-size: 1.3rem; color: var(--muted-foreground) }
+.sum > div:nth-child(2)::before { content: "=" }
+
+.chart { display: grid; grid-template-columns: minmax(0, 10rem) minmax(2rem, 1fr) auto; align-items: center; gap: 0.6rem 0.8rem; padding: 0 }
+.chart li { display: contents }
+.chart .number { font-weight: 550; text-align: end }
+.chart .bar { height: 0.6rem }
+.seesaw { position: relative; height: 1.4rem; background: linear-gradient(var(--input) 0 0) center / 1px 100% no-repeat }
+.seesaw > span { position: absolute; inset: 0.4rem auto 0.4rem 50%; border-radius: 0 0.3rem 0.3rem 0; background: var(--primary-text) }
+.seesaw > .owes { inset-inline: auto 50%; border-radius: 0.3rem 0 0 0.3rem; background: #c9892b }
 
 /* Signing in */
 .sign-in { width: 100%; max-width: 24rem; margin-inline: auto }

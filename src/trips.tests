@@ -1,7 +1,7 @@
-import test_tabs { css, open_tab }
+import test_tabs { BrowserTab, css, open_tab }
 import server/scenarios
 import ./account { join_by_form, joined }
-import ./group { to_japan }
+import ./group { after_three_days, to_japan }
 import ./main { play }
 
 with scenarios
@@ -18,6 +18,7 @@ test "a newcomer starts a trip, which nobody else is shown" with test_tabs {
     tab.type("Currency you'll settle up in at home", "usd")
     tab.press("enter")
     tab.click("Start trip")
+    expect tab.is_visible("Fill the purse")
     tab.visit("/")
     expect tab.texts(css(".trip-cards h2")) == ["Japan"] and tab.is_visible("USD → JPY")
     expect joined("Bo").send(Server.trips.mine()).is_empty()
@@ -48,5 +49,57 @@ test "only the holder renames a trip, or deletes an empty one" with test_tabs {
     tab.click("Delete this trip")
     tab.click("Delete")
     expect tab.is_visible("Where are you off to?") and japan.bo.send(Server.trips.mine()).is_empty()
+  })
+}
+
+test "each traveler sees what they owe or are owed, and whose money is in the purse"
+    with test_tabs {
+  play(() => {
+    japan = after_three_days()
+    (ann, bo) = (japan.open(japan.ann), japan.open(japan.bo))
+    balance = css(".my-balance h2, .my-balance p, .my-balance dd")
+    expect ann.texts(balance) == ["You owe", "$48.67", "$0.00", "−$48.67"]
+    expect bo.texts(balance) == ["You're owed", "$41.34", "+$80.00", "−$38.66"]
+    expect bo.texts(css(".standings small")) == ["owes", "is owed", "is owed"]
+    expect bo.texts(css(".standings .number")) == ["$48.67", "$41.34", "$7.33"]
+
+    expect ann.texts(css(".purse .headline, .purse span"))
+      == ["¥35,500", "¥16,000 is yours", "cost $100.00", "¥19,500 is Cy's", "cost $130.00"]
+    expect ann.is_visible("Add purchase") and not bo.is_visible("Add purchase")
+
+    bo.visit("/")
+    expect bo.texts(css("dt, dd")) == ["You're owed", "$41.34", "In the purse", "¥35,500"]
+  })
+}
+
+test "the overview shows what was put in as the spending plus the cash left" with test_tabs {
+  play(() => {
+    japan = after_three_days()
+    tab = japan.open(japan.cy)
+    expect tab.texts(css(".sum dd"))
+      == ["¥50,000", "$340.00", "¥14,500", "$110.00", "¥35,500", "$230.00"]
+    expect tab.is_visible("The next ¥19,500 is Cy's, at $1 = ¥150.00.")
+    expect tab.texts(css(".spending strong, .spending .number"))
+      == ["Food & drink", "$68.00", "Transport", "$32.00", "Sights", "$10.00"]
+  })
+}
+
+// Gives the width of `part` in each of a list's three items.
+fn widths(tab: BrowserTab, list: Str, part: Str = "") -> List<Text> {
+  [1, 2, 3].map(number => {
+    style = tab.attribute(css("{list} li:nth-child({number}) {part}"), "style") else ""
+    Text(style.replace("width:", "").replace(";", "").trim())
+  })
+}
+
+test "the overview's drawings are to scale" with test_tabs {
+  play(() => {
+    japan = after_three_days()
+    tab = japan.open(japan.cy)
+    expect widths(tab, ".queue") == ["20%", "48%", "32%"]
+    expect widths(tab, ".queue", ".note span") == ["100%", "18.7%", "0%"]
+    expect widths(tab, ".standings", ".seesaw span") == ["50%", "42.4%", "7.5%"]
+    expect tab.count(css(".owes")) == 1 and tab.count(css(".standings li:first-child .owes")) == 1
+    expect widths(tab, ".spending", ".bar span") == ["61.8%", "29%", "9%"]
   })
 }

@@ -6,6 +6,7 @@ import ./layout { Layout }
 import ./account_screen
 import ./exchanges_screen
 import ./join_screen
+import ./overview_screen
 import ./purchases_screen
 import ./reset_screens
 import ./sign_in { SignInForm }

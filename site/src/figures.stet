@@ -1,13 +1,18 @@
 // What the screens work out from a trip's book.
 import locale
 import time { Date }
-import ../../share/balances
+import ../../share/balances { Balance }
 import ../../share/book { TravelerId }
 import ../../share/ledger { Ledger, Receipt }
 import ../../src/trips { TripView }
 
 pub fn priced(trip: TripView) -> Ledger {
   ledger.price(trip.book) catch _ { panic("the server only saves what the purse can pay for") }
+}
+
+// Each traveler's balance, by id.
+pub fn standings(trip: TripView, prices: Ledger) -> List<Balance> {
+  balances.of_travelers(trip.travelers.size, prices.receipts, trip.book.repayments.values())
 }
 
 // Returns none if they didn't share it.

@@ -10,7 +10,7 @@ view JoinScreen(trip_id: Text, code: Text) at "/join/{trip_id}/{code}" in HomeLa
 
   fn join(name: PersonName) {
     await Server.travelers.join(trip_id, code, name)
-    router.replace("/trips/{trip_id}/travelers")
+    router.replace("/trips/{trip_id}")
   }
 
   <title>"Join {@invitation.trip_name}"</title>

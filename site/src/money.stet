@@ -8,6 +8,15 @@ type Thousandths = Decimal(3)
 pub fn cash(trip: TripView, amount: Int) -> Text { written(amount, trip.foreign) }
 pub fn cost(trip: TripView, amount: Int) -> Text { written(amount, trip.home) }
 
+pub fn signed(trip: TripView, amount: Int) -> Text {
+  sign = if amount > 0 { "+" } else if amount < 0 { "−" } else { "" }
+  "{sign}{cost(trip, amount.abs())}"
+}
+
+pub fn standing(net: Int) -> Str { if net > 0 { "is owed" } else if net < 0 { "owes" } else { "is even" } }
+
+pub fn my_standing(net: Int) -> Str { if net > 0 { "You're owed" } else if net < 0 { "You owe" } else { "You're even" } }
+
 fn written(amount: Int, currency: Currency) -> Text {
   exact = Thousandths.units(amount * 10.pow(3 - currency.decimals))
   locale.money(exact, currency.code, decimals: currency.decimals)

@@ -19,6 +19,7 @@ pub view TripLayout(trip_id: Text, children: view()) at "/trips/{trip_id}" in La
         <small class="muted wide-only">"{@trip.home.code} → {@trip.foreign.code}"</small>
       </p>
       <nav>
+        <NavLink href="/trips/{trip_id}" screen=""><Icon name={icons.compass}/>"Overview"</NavLink>
         <NavLink href="/trips/{trip_id}/purchases" screen="purchases">
           <Icon name={icons.receipt_text}/>"Purchases"
         </NavLink>

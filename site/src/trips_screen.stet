@@ -6,7 +6,10 @@ import widgets/combobox
 import widgets/dialog
 import ../../share/currencies
 import ../../src/trips { TripView }
+import ./figures
 import ./layout { Field, FormButtons, HomeLayout }
+import ./money
+import ./people { Face }
 
 view TripsScreen() at "/" in HomeLayout {
   live my_trips = await Server.trips.mine()
@@ -35,9 +38,21 @@ view TripsScreen() at "/" in HomeLayout {
 }
 
 view TripCard(trip: TripView) {
+  live priced = figures.priced(trip)
+  live net = figures.standings(trip, @priced)[trip.me].net()
+
   <li class="card">
-    <h2><a href="/trips/{trip.id}/travelers">{trip.name}</a></h2>
-    <span class="badge">"{trip.home.code} → {trip.foreign.code}"</span>
+    <div class="line">
+      <h2><a href="/trips/{trip.id}">{trip.name}</a></h2>
+      <span class="badge">"{trip.home.code} → {trip.foreign.code}"</span>
+    </div>
+    <div class="faces">
+      for traveler in trip.travelers if not traveler.has_left { <Face trip={trip} id={traveler.id}/> }
+    </div>
+    <dl class="pair">
+      <div><dt>{money.my_standing(@net)}</dt><dd class="figure">{money.cost(trip, @net.abs())}</dd></div>
+      <div><dt>"In the purse"</dt><dd class="figure">{money.cash(trip, @priced.cash_left())}</dd></div>
+    </dl>
   </li>
 }
 
@@ -46,7 +61,7 @@ view NewTripDialog(on.close) {
     <form
       on.submit={
         id = await Server.trips.start(form)
-        router.push("/trips/{id}/travelers")
+        router.push("/trips/{id}")
       }
     >
       <h2>"Start a trip"</h2>
