@@ -47,6 +47,8 @@ pub fn PurchaseForm.to_purchase(self, foreign: Currency) -> Purchase {
   Purchase { description: @description, category: @category, date: @date, cash, sharers }
 }
 
+pub data RepaymentForm { payer: TravelerId, payee: TravelerId, date: Date, amount: Text }
+
 pub fn amount(typed: Str, currency: Currency, field: Str) -> Amount {
   amounts.read(typed, currency.decimals) else {
     example = amounts.plain(1250, currency.decimals)

@@ -2,7 +2,7 @@
 // caller themselves.
 import calls
 import server/private_rows
-import ../share/book { EntryId, Exchange, TravelerId }
+import ../share/book { EntryId, Exchange, Repayment, TravelerId }
 import ./saved_trip { Trip }
 import ./state { State }
 
@@ -68,6 +68,17 @@ pub fn Visit.exchange_to_correct(self, id: EntryId) -> Exchange {
 
   contributor = @trip.travelers[saved.contributor].name
   fail calls.forbidden("Only {contributor} can change this exchange, since they made it.")
+}
+
+// Whose repayments this traveler may record. The holder stands in for those who can't sign in.
+pub fn Visit.acts_for(self, traveler: TravelerId) -> Bool {
+  traveler == @me or (@is_holder() and not @trip.can_sign_in(traveler))
+}
+
+pub fn Visit.check_is_party_to(self, repayment: Repayment) {
+  if not @acts_for(repayment.payer) and not @acts_for(repayment.payee) {
+    fail calls.forbidden("Only the two people in a repayment can record or remove it.")
+  }
 }
 
 // Opens a trip for someone who has its link.

@@ -1,12 +1,13 @@
 import calls { Edit, Seen }
 import server/access_test { Customer }
 import server/scenarios { TestClient }
-import ../share/forms { ExchangeForm }
+import ../share/forms { ExchangeForm, RepaymentForm }
 import ./account { joined }
 import ./exchanges
 import ./group { bought, bring, february }
 import ./main { play }
 import ./purchases
+import ./repayments
 import ./trips
 import ./travelers
 
@@ -34,6 +35,7 @@ fn set_up_users(name: Str) -> Customer {
   holder.send(Server.travelers.remove(trip_id, 2))
   change_money(friend, trip_id, name)
   go_shopping(holder, trip_id, name)
+  settle_up(friend, trip_id)
   Customer {
     people: [holder, friend],
     // `leavers` doesn't fit here, since someone who is put off one trip keeps their others.
@@ -58,6 +60,13 @@ fn go_shopping(holder: TestClient, trip_id: Str, name: Str) {
   mistake = holder.send(Server.purchases.record(trip_id, details))
   seen = Seen.of(holder.send(Server.trips.one(trip_id)).book.purchases[mistake])
   holder.send(Server.purchases.remove(trip_id, mistake, seen))
+}
+
+fn settle_up(friend: TestClient, trip_id: Str) {
+  details = RepaymentForm { payer: 0, payee: 1, date: february(3), amount: "1.00" }
+  recording = Server.repayments.record(trip_id, 1_000, details)
+  _ = friend.send(recording)
+  friend.send(Server.repayments.remove(trip_id, friend.send(recording)))
 }
 
 // This lists the exceptions, so that a route that's added later is refused too.

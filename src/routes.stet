@@ -5,6 +5,7 @@ import ./account
 import ./account_mail
 import ./exchanges
 import ./purchases
+import ./repayments
 import ./reset
 import ./state { database }
 import ./travelers
@@ -22,6 +23,7 @@ pub fn add(edit router: backend.Router) {
   account.add_routes(edit router)
   exchanges.add_routes(edit router)
   purchases.add_routes(edit router)
+  repayments.add_routes(edit router)
   reset.add_routes(edit router)
   travelers.add_routes(edit router)
   trips.add_routes(edit router)

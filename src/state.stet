@@ -87,6 +87,13 @@ pub State is saved_state.Stored {
 
     stays_locked = all_edits(before, after, trip_rules.keeps_locks)
     tx.guard_rule("only a change to the purchases unlocks an exchange", stays_locked)
+
+    by_parties = all_edits(
+      before,
+      after,
+      (was, now) => trip_rules.changes_only_own_repayments(was, now, caller),
+    )
+    tx.guard_rule("nobody records or removes other people's repayments", by_parties)
   }
 }
 

@@ -1,6 +1,6 @@
 // These tests break each rule in `State.rules` on purpose. The mutations never do, so nothing else
 // would notice if a rule were weakened or removed.
-import ../share/book { Book, Exchange, Purchase, TravelerId }
+import ../share/book { Book, Exchange, Purchase, Repayment, TravelerId }
 import ../share/currencies { Currency }
 import ../share/purse { march }
 import ./saved_trip { Traveler }
@@ -13,7 +13,7 @@ fn purchase(day: Int, cash: Int) -> Purchase {
   Purchase { description: "Tea", category: :food, date: march(day), cash, sharers: [0, 1] }
 }
 
-// Ann holds the purse. Bo has made two exchanges, and some of the first is spent.
+// Ann holds the purse. Bo has made two exchanges, and some of the first is spent. He has repaid Cy.
 fn sample_trip() -> Trip {
   Trip {
     name: "Japan",
@@ -22,10 +22,15 @@ fn sample_trip() -> Trip {
     book: Book {
       exchanges: Map.of_pairs([(1, exchange(1, 2)), (2, exchange(1, 4))]),
       purchases: Map.of_pairs([(3, purchase(3, 600))]),
-      next_id: 4,
+      repayments: Map.of_pairs([(4, Repayment { payer: 1, payee: 2, date: march(5), amount: 50 })]),
+      next_id: 5,
     },
     invite_code: "secret",
-    travelers: [Traveler { name: "Ann", account: "ann" }, Traveler { name: "Bo", account: "bo" }],
+    travelers: [
+      Traveler { name: "Ann", account: "ann" },
+      Traveler { name: "Bo", account: "bo" },
+      Traveler { name: "Cy", account: "cy" },
+    ],
   }
 }
 
@@ -104,4 +109,11 @@ test "no purchase exceeds the cash in the purse on its date" {
   expect broken_in_trip("ann", trip => { trip.book.purchases[9] = purchase(4, 1_400) }) == ""
   too_much = each(purchase(1, 1), purchase(2, 401), purchase(3, 401), purchase(4, 1_401))
   expect broken_in_trip("ann", trip => { trip.book.purchases[9] = too_much }).contains("exceeds")
+}
+
+test "nobody records or removes other people's repayments" {
+  expect broken_in_trip(each("bo", "cy"), trip => trip.book.repayments.clear()) == ""
+  expect broken_in_trip("ann", trip => trip.book.repayments.clear()).contains("repayments")
+  again = Repayment { payer: 1, payee: 2, date: march(6), amount: 50 }
+  expect broken_in_trip("ann", trip => { trip.book.repayments[9] = again }).contains("repayments")
 }

@@ -1,5 +1,6 @@
 // What any change to a trip has to respect. `State.rules` applies these to the trip as it `was` and
 // as it is `now`.
+import ../share/book { Repayment }
 import ./saved_trip { Trip }
 
 pub fn may_start_or_delete(trip: Trip, caller: Str) -> Bool {
@@ -46,4 +47,18 @@ pub fn keeps_locked_exchanges(was: Trip, now: Trip) -> Bool {
 pub fn keeps_locks(was: Trip, now: Trip) -> Bool {
   now.book.purchases != was.book.purchases
     or was.book.exchanges.all((id, _) => not was.book.is_locked(id) or now.book.is_locked(id))
+}
+
+pub fn changes_only_own_repayments(was: Trip, now: Trip, caller: Str) -> Bool {
+  was.book.repayments.all((id, repayment) => {
+    now.book.repayments.get(id) == repayment or is_party(was, repayment, caller)
+  }) and now.book.repayments.all((id, repayment) => {
+    was.book.repayments.get(id) == repayment or is_party(was, repayment, caller)
+  })
+}
+
+fn is_party(trip: Trip, repayment: Repayment, caller: Str) -> Bool {
+  Repayment { payer, payee, .. } = repayment
+  needs_holder = not trip.can_sign_in(payer) or not trip.can_sign_in(payee)
+  trip.signs_in_as(caller, payer) or trip.signs_in_as(caller, payee) or (needs_holder and trip.signs_in_as(caller, trip.holder))
 }

@@ -26,22 +26,25 @@ pub data TripView {
   me: TravelerId,
   is_holder: Bool,
   changeable: List<EntryId>,  // The exchanges that they may correct or remove.
+  acts_for: List<TravelerId>,  // Those whose repayments they may record or remove.
 }
 
 fn view_of(visit: Visit) -> TripView {
   Trip { name, home, foreign, travelers, invite_code, holder, book: entries } = visit.trip
+  everyone = List.filled_by(travelers.size, id => traveler_view(id, travelers[id]))
   TripView {
     id: visit.trip_id,
     name,
     home,
     foreign,
-    travelers: List.filled_by(travelers.size, id => traveler_view(id, travelers[id])),
+    travelers: everyone,
     invite_code,
     holder,
     book: entries,
     me: visit.me,
     is_holder: visit.is_holder(),
     changeable: entries.exchanges.keys().filter(id => visit.may_correct(id)),
+    acts_for: everyone.map(it => it.id).filter(id => visit.acts_for(id)),
   }
 }
 
