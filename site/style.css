@@ -39,6 +39,7 @@ dt { color: var(--muted-foreground) }
 .panels.even { align-items: stretch }
 section.card { display: flex; flex-direction: column; gap: 0.75rem; min-width: 0 }
 section.card > *, .preview > *, .line, :is(.titled, .line) h2, dialog h3 { margin-block: 0 }
+.flow > section.card { margin-top: 1rem }
 section.card > button { align-self: start }
 .invitation, .short-form { width: 100%; max-width: 28rem }
 .invitation { margin-inline: auto }

@@ -1,5 +1,6 @@
+import test_tabs { css }
 import server/scenarios { TestClient }
-import ./group { Group, february, to_japan }
+import ./group { Group, after_three_days, column, february, to_japan }
 import ./main { play }
 import ./travelers
 
@@ -36,5 +37,60 @@ test "a repayment is between two people on the trip" {
     for payee in [1, 3] {
       expect repay(japan, japan.bo, 1, payee) fails e and e.message.contains("two different people")
     }
+  })
+}
+
+// ## Through the page
+
+test "Ann pays in part and then in full, until nobody owes anything" with test_tabs {
+  play(() => {
+    japan = after_three_days()
+    (tab, transfers) = (japan.open(japan.ann, "/settle"), css(".transfers div, .transfers strong"))
+    expect tab.texts(transfers) == ["Ann pays Bo", "$41.34", "Ann pays Cy", "$7.33"]
+    tab.click("New repayment")
+    tab.type("Who was paid", "Cy")
+    tab.type("Amount", "5")
+    tab.click("Record it")
+    expect tab.texts(transfers) == ["Ann pays Bo", "$41.34", "Ann pays Cy", "$2.33"]
+    expect column(tab, 2) == ["$100.00", "$80.00", "$160.00"]
+    expect column(tab, 3) == ["−$100.00", "$0.00", "−$130.00"]
+    expect column(tab, 4) == ["−$48.67", "−$38.66", "−$22.67"]
+    expect column(tab, 5) == ["+$5.00", "$0.00", "−$5.00"]
+    expect column(tab, 6) == ["−$43.67", "+$41.34", "+$2.33"]
+
+    for payee in ["Bo", "Cy"] {
+      tab.click("Mark paid: Ann pays {payee}")
+      tab.click("Record it")
+    }
+
+    expect tab.is_visible("Nobody owes anything.")
+    expect tab.texts(css(".repayments strong")) == ["$2.33", "$41.34", "$5.00"]
+  })
+}
+
+test "if both sides record a repayment at once, it only counts once" with test_tabs {
+  play(() => {
+    japan = after_three_days()
+    (ann, bo) = (japan.open(japan.ann, "/settle"), japan.open(japan.bo, "/settle"))
+    expect not bo.is_visible("Mark paid: Ann pays Cy")
+    for tab in [ann, bo] { tab.click("Mark paid: Ann pays Bo") }
+    for tab in [ann, bo] { tab.click("Record it") }
+    expect bo.has_text(css("dialog"), "has just been recorded")
+    expect japan.trip().book.repayments.size == 1
+
+    bo.click("Cancel")
+    bo.click("Remove: Ann paid Bo")
+    bo.click("Remove")
+    expect bo.is_visible("Ann pays Bo")
+  })
+}
+
+test "whoever keeps the cash that's left pays what it cost" with test_tabs {
+  play(() => {
+    japan = after_three_days()
+    _ = japan.buy("Leftovers", 23, "35500", [1], :handed_out)
+    tab = japan.open(japan.bo, "/settle")
+    expect column(tab, 6) == ["+$51.33", "−$188.66", "+$137.33"]
+    expect tab.texts(css(".transfers div")) == ["Bo pays Cy", "Bo pays Ann"]
   })
 }

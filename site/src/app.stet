@@ -9,6 +9,7 @@ import ./join_screen
 import ./overview_screen
 import ./purchases_screen
 import ./reset_screens
+import ./settle_screen
 import ./sign_in { SignInForm }
 import ./travelers_screen
 import ./trips_screen

@@ -69,7 +69,7 @@ view ExchangeTable(trip: TripView, lots: [Lot]) {
   live table = data_table.table(@rows, row => "{row.lot.id}", @columns, is_paged: false)
   var correcting: EntryId? = none
 
-  <data_table.Table table={@table} label="Exchanges" class="ledger">
+  <data_table.Table table={@table} label="Exchanges">
     view cell(row, field) {
       exchange = row.lot.exchange
       match field {

@@ -74,7 +74,7 @@ view PurchaseTable(trip: TripView, listed: [Receipt], on.open: EntryId) {
   ]
   live table = data_table.table(@rows, row => "{row.receipt.id}", @columns)
 
-  <DataTable table={@table} label="Purchases" class="ledger">
+  <DataTable table={@table} label="Purchases">
     view cell(row, field) {
       purchase = row.receipt.purchase
       match field {

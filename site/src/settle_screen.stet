@@ -1,0 +1,140 @@
+// Who should pay whom at home, and who has.
+import fields
+import icons { Icon }
+import locale
+import extra/data_table
+import widgets/dialog
+import ../../share/balances { Balance, Transfer }
+import ../../share/book { EntryId, Repayment, TravelerId }
+import ../../share/ledger { Ledger }
+import ../../src/repayments
+import ../../src/trips { TripView }
+import ./figures
+import ./money
+import ./people { Face }
+import ./repayment_form { RepaymentDialog }
+import ./trip_layout { TripLayout }
+
+view SettleScreen(trip_id: Text) at "/trips/{trip_id}/settle" in TripLayout {
+  live trip = await Server.trips.one(trip_id)
+  live priced = figures.priced(@trip)
+  live transfers = balances.settle(figures.standings(@trip, @priced))
+  var recording: Transfer? = none
+
+  <title>"Settle up · {@trip.name}"</title>
+  <header>
+    <hgroup>
+      <h1>"Settle up"</h1>
+      <p>"What you owe each other at home, in {@trip.home.code}."</p>
+    </hgroup>
+    if @trip.travelers.first_where(it => it.id != @trip.me) is some(other) {
+      <button on.click={@recording = Transfer { payer: @trip.me, payee: other.id, amount: 0 }}>
+        <Icon name={icons.plus}/>"New repayment"
+      </button>
+    }
+  </header>
+  <div class="panels even">
+    <section class="card">
+      <h2>"To make everyone even"</h2>
+      if @transfers.is_empty() { <p class="success">"Nobody owes anything."</p> }
+      <ul class="list transfers">
+        for transfer in @transfers key "{transfer.payer} {transfer.payee}" {
+          <TransferRow trip={@trip} transfer={transfer} on.record={@recording = transfer}/>
+        }
+      </ul>
+    </section>
+    <section class="card">
+      <h2>"Paid so far"</h2>
+      if @trip.book.repayments.is_empty() { <p class="muted">"No repayments have been recorded."</p> }
+      <ul class="list repayments">
+        for id in @trip.book.repayments.keys().sorted().reversed() {
+          repayment = @trip.book.repayments.get(id) else continue
+          <RepaymentRow trip={@trip} id={id} repayment={repayment}/>
+        }
+      </ul>
+    </section>
+  </div>
+  if @priced.cash_left() > 0 {
+    <p class="alert">
+      "The {money.cash(@trip, @priced.cash_left())} in the purse isn't counted, since those who put it in can take it back. If someone else keeps any, the holder enters that as a purchase of the kind “Cash handed out”."
+    </p>
+  }
+  <section>
+    <h2>"How it adds up"</h2>
+    <Workings trip={@trip} priced={@priced}/>
+  </section>
+  if @recording is some(transfer) {
+    <RepaymentDialog key={trip_id} trip={@trip} suggested={transfer} on.close={@recording = none}/>
+  }
+}
+
+view TransferRow(trip: TripView, transfer: Transfer, on.record) {
+  live words = "{people.name(trip, transfer.payer)} pays {people.name(trip, transfer.payee)}"
+
+  <li>
+    <Face trip={trip} id={transfer.payer}/>
+    <div>{@words}</div>
+    if trip.acts_for.has(transfer.payer) or trip.acts_for.has(transfer.payee) {
+      <button class="small" aria-label="Mark paid: {@words}" on.click={on.record()}>"Mark paid"</button>
+    }
+    <strong class="number">{money.cost(trip, transfer.amount)}</strong>
+  </li>
+}
+
+view RepaymentRow(trip: TripView, id: EntryId, repayment: Repayment) {
+  live words = "{people.name(trip, repayment.payer)} paid {people.name(trip, repayment.payee)}"
+
+  fn remove() {
+    if await dialog.confirm("Remove this repayment?", accept: "Remove", is_destructive: true) {
+      await Server.repayments.remove(trip.id, id)
+    }
+  }
+
+  <li>
+    <Face trip={trip} id={repayment.payer}/>
+    <div><span>{@words}</span><small>{locale.date(repayment.date)}</small></div>
+    if trip.acts_for.has(repayment.payer) or trip.acts_for.has(repayment.payee) {
+      <button class="ghost icon small" aria-label="Remove: {@words}" data-tip="Remove" on.click={await remove()}><Icon name={icons.trash_2}/></button>
+    }
+    <strong class="number">{money.cost(trip, repayment.amount)}</strong>
+  </li>
+}
+
+data Row { id: TravelerId, name: Text, put_in: Int, in_purse: Int, balance: Balance, net: Int }
+
+Row is fields.Fields
+
+fn rows_for(trip: TripView, priced: Ledger) -> List<Row> {
+  var rows = List<Row>()
+  for id, balance in figures.standings(trip, priced) {
+    (name, in_purse) = (people.name(trip, id), priced.holding(id).cost)
+    rows.push(Row { id, name, put_in: balance.paid + in_purse, in_purse, balance, net: balance.net() })
+  }
+
+  rows
+}
+
+view Workings(trip: TripView, priced: Ledger) {
+  live columns = [
+    data_table.column("name", "Traveler", cell_class: "card-top"),
+    data_table.column("put_in", "Put in"),
+    data_table.column("in_purse", "In the purse"),
+    data_table.column("balance.share", "Shares"),
+    data_table.column("balance.repaid", "Repaid"),
+    data_table.column("net", "Balance", cell_class: "card-top"),
+  ]
+  live table = data_table.table(rows_for(trip, priced), row => "{row.id}", @columns, is_paged: false)
+
+  <data_table.Table table={@table} label="Balances">
+    view cell(row, field) {
+      match field {
+        "name" => <span class="titled"><Face trip={trip} id={row.id}/><strong>{row.name}</strong></span>
+        "put_in" => "{money.cost(trip, row.put_in)}"
+        "in_purse" => "{money.signed(trip, -row.in_purse)}"
+        "balance.share" => "{money.signed(trip, -row.balance.share)}"
+        "balance.repaid" => "{money.signed(trip, row.balance.repaid)}"
+        else => <strong>{money.signed(trip, row.net)}</strong>
+      }
+    }
+  </data_table.Table>
+}
