@@ -19,7 +19,11 @@ pub data Holding { key owner: TravelerId, cash: Int, cost: Int }
 
 pub fn Ledger.holding(self, owner: TravelerId) -> Holding {
   theirs = @lots.filter(lot => lot.exchange.contributor == owner)
-  Holding { owner, cash: theirs.sum(lot => lot.cash_left()), cost: theirs.sum(lot => lot.cost_left()) }
+  Holding {
+    owner,
+    cash: theirs.sum(lot => lot.cash_left()),
+    cost: theirs.sum(lot => lot.cost_left()),
+  }
 }
 
 // The first purchase that the purse can't pay for, and the cash that it had then.

@@ -2,7 +2,9 @@
 // caller themselves.
 import calls
 import server/private_rows
+import server/store
 import ../share/book { EntryId, Exchange, Repayment, TravelerId }
+import ./events { Event }
 import ./saved_trip { Trip }
 import ./state { State }
 
@@ -79,6 +81,16 @@ pub fn Visit.check_is_party_to(self, repayment: Repayment) {
   if not @acts_for(repayment.payer) and not @acts_for(repayment.payee) {
     fail calls.forbidden("Only the two people in a repayment can record or remove it.")
   }
+}
+
+const events_per_page = 50
+
+pub fn history(db: State, account: Str, trip_id: Str, cursor: Str) -> store.Page<Event> {
+  claim if succeeds { visit(account: account, trip_id: trip_id) returned _ }
+
+  reader = private_rows.read_as(visit(db, account, trip_id).trip_id)
+  newest_first = db.history.all().under(trip_id).reversed()
+  newest_first.page(cursor, events_per_page, (_, event) => event.read(reader).map(it => copy it))
 }
 
 // Opens a trip for someone who has its link.

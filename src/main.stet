@@ -16,8 +16,15 @@ import ./access
 import ./routes
 import ./state { database }
 
-// Only these can look inside a saved trip, and each function in access says whom it lets in.
-claim never uses private_rows.read_as except [access.visit, access.by_invitation, state.State.rules]
+// Only these can look inside a saved trip or its history, and each function in access says whom it
+// lets in.
+claim never uses private_rows.read_as except [
+  access.visit,
+  access.by_invitation,
+  access.history,
+  state.State.rules,
+  state.State.add_to_change,
+]
 
 fn main() {
   system.private_file_modes()  // so that this machine's other users can't read what it saves

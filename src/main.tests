@@ -1,8 +1,7 @@
 // Scenes run the real main on a simulated network, disk and clock.
 import server/scenarios
-// These are here so that stet eval has them.
-import ./account { joined }
-import ./group { after_three_days, to_japan }
+import ./account { joined }                    // so that stet eval has it
+import ./group { after_three_days, to_japan }  // so that stet eval has them
 
 // Starts the server and runs a scene. Put any settings that the server needs here, as in "LIMIT=5".
 pub fn play(scene: fn()) {

@@ -4,6 +4,7 @@ import server/http
 import ./account
 import ./account_mail
 import ./exchanges
+import ./history
 import ./purchases
 import ./repayments
 import ./reset
@@ -22,6 +23,7 @@ pub fn config() -> http.Config {
 pub fn add(edit router: backend.Router) {
   account.add_routes(edit router)
   exchanges.add_routes(edit router)
+  history.add_routes(edit router)
   purchases.add_routes(edit router)
   repayments.add_routes(edit router)
   reset.add_routes(edit router)

@@ -4,6 +4,7 @@ import server/members
 import server/private_rows { Private }
 import server/saved_state
 import server/store
+import ./events { Event }
 import ./saved_trip { PersonName, Trip }
 import ./trip_rules
 
@@ -12,6 +13,9 @@ pub type State {
 
   // By id. Each row's owner is the trip's own id.
   pub trips: store.Table<Text, Private<Trip>, store.InMemory, TripIndexes> = store.Table(),
+
+  // By the trip's id, which is the row's owner, and then in the order that they happened.
+  pub history: store.Table<(Text, Text), Private<Event>> = store.Table(),
 }
 
 pub State is store.Tables
@@ -39,14 +43,31 @@ pub State is saved_state.Stored {
   keeps_members = true
   keeps_jobs = true
 
+  fn add_to_change(before: State, edit after: State, edit tx: saved_state.Tx) {
+    var happened = List<Private<Event>>()
+    _ = after.trips.all_changes(before.trips, (id, old_row, new_row) => {
+      (some(was), some(now)) = (old_row, new_row) else return true
+      for event in events.between(opened(was), opened(now), tx.user_id, tx.now) {
+        happened.push(Private(id, event))
+      }
+
+      true
+    })
+
+    for event in happened { after.history.insert((event.owner, tx.new_id()), event) }
+  }
+
   // This runs after every change, whichever mutation made it. If a rule is broken, nothing is
   // saved.
   fn rules(before: State, after: State, edit tx: saved_state.Tx) {
-    State { names, trips } = after
+    State { names, trips, history } = after
     caller = copy tx.user_id
 
     only_own_name = names.all_changes(before.names, (account, _, _) => account == caller)
     tx.guard_rule("nobody sets the name of someone else's account", only_own_name)
+
+    is_fixed = history.all_old_rows(before.history, event => not trips.has(event.owner))
+    tx.guard_rule("a trip's history is never edited", is_fixed)
 
     is_clean = trips.all_changes(before.trips, (_, old_row, new_row) => match (old_row, new_row) {
       (none, some(row)) | (some(row), none) => trip_rules.may_start_or_delete(opened(row), caller)
@@ -105,7 +126,7 @@ fn all_edits(before: State, after: State, rule: fn(Trip, Trip) -> Bool) -> Bool 
   })
 }
 
-// The claim in main.stet lets only the rules call this.
+// The claim in main.stet lets only `rules` and `add_to_change` call this.
 fn opened(row: Private<Trip>) -> read Trip {
   row.read(private_rows.read_as(row.owner)) else panic("a row's owner can read it")
 }

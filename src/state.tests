@@ -38,6 +38,12 @@ fn sample_trip() -> Trip {
 fn broken_by(caller: Str, make_edit: fn(edit State)) -> Text {
   var before = State {}
   before.trips.insert("japan", Private("japan", sample_trip()))
+  before.history.insert(("japan", "1"), Private("japan", Event {
+    at: Moment.epoch(),
+    who: 1,
+    deed: :joined,
+  }))
+
   var after = copy before, tx = saved_state.fake_tx(caller, Moment.epoch())
   make_edit(edit after)
   saved_state.run_rules(before, after, edit tx)
@@ -116,4 +122,8 @@ test "nobody records or removes other people's repayments" {
   expect broken_in_trip("ann", trip => trip.book.repayments.clear()).contains("repayments")
   again = Repayment { payer: 1, payee: 2, date: march(6), amount: 50 }
   expect broken_in_trip("ann", trip => { trip.book.repayments[9] = again }).contains("repayments")
+}
+
+test "a trip's history is never edited" {
+  expect broken_by("ann", db => db.history.remove(("japan", "1"))).contains("history")
 }

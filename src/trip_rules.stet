@@ -52,13 +52,16 @@ pub fn keeps_locks(was: Trip, now: Trip) -> Bool {
 pub fn changes_only_own_repayments(was: Trip, now: Trip, caller: Str) -> Bool {
   was.book.repayments.all((id, repayment) => {
     now.book.repayments.get(id) == repayment or is_party(was, repayment, caller)
-  }) and now.book.repayments.all((id, repayment) => {
-    was.book.repayments.get(id) == repayment or is_party(was, repayment, caller)
   })
+    and now.book.repayments.all((id, repayment) => {
+      was.book.repayments.get(id) == repayment or is_party(was, repayment, caller)
+    })
 }
 
 fn is_party(trip: Trip, repayment: Repayment, caller: Str) -> Bool {
   Repayment { payer, payee, .. } = repayment
   needs_holder = not trip.can_sign_in(payer) or not trip.can_sign_in(payee)
-  trip.signs_in_as(caller, payer) or trip.signs_in_as(caller, payee) or (needs_holder and trip.signs_in_as(caller, trip.holder))
+  trip.signs_in_as(caller, payer)
+    or trip.signs_in_as(caller, payee)
+    or (needs_holder and trip.signs_in_as(caller, trip.holder))
 }

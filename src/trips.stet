@@ -25,7 +25,7 @@ pub data TripView {
   book: Book,
   me: TravelerId,
   is_holder: Bool,
-  changeable: List<EntryId>,  // The exchanges that they may correct or remove.
+  changeable: List<EntryId>,   // The exchanges that they may correct or remove.
   acts_for: List<TravelerId>,  // Those whose repayments they may record or remove.
 }
 
@@ -104,6 +104,7 @@ export mutation delete(edit db: State, edit tx: Tx, trip_id: Text) {
   }
 
   db.trips.remove(trip_id)
+  for key in db.history.all().under(trip_id).keys() { db.history.remove(key) }
 }
 
 fn currency(code: Str, field: Str) -> Currency {

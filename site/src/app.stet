@@ -5,6 +5,7 @@ import site
 import ./layout { Layout }
 import ./account_screen
 import ./exchanges_screen
+import ./history_screen
 import ./join_screen
 import ./overview_screen
 import ./purchases_screen

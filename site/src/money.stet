@@ -13,9 +13,13 @@ pub fn signed(trip: TripView, amount: Int) -> Text {
   "{sign}{cost(trip, amount.abs())}"
 }
 
-pub fn standing(net: Int) -> Str { if net > 0 { "is owed" } else if net < 0 { "owes" } else { "is even" } }
+pub fn standing(net: Int) -> Str {
+  if net > 0 { "is owed" } else if net < 0 { "owes" } else { "is even" }
+}
 
-pub fn my_standing(net: Int) -> Str { if net > 0 { "You're owed" } else if net < 0 { "You owe" } else { "You're even" } }
+pub fn my_standing(net: Int) -> Str {
+  if net > 0 { "You're owed" } else if net < 0 { "You owe" } else { "You're even" }
+}
 
 fn written(amount: Int, currency: Currency) -> Text {
   exact = Thousandths.units(amount * 10.pow(3 - currency.decimals))

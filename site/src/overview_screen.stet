@@ -24,11 +24,17 @@ view OverviewScreen(trip_id: Text) at "/trips/{trip_id}" in TripLayout {
     <hgroup>
       <h1>{@trip.name}</h1>
       <p>
-        if @trip.is_holder { "You hold the purse." } else { "{people.name(@trip, @trip.holder)} holds the purse." }
+        if @trip.is_holder {
+          "You hold the purse."
+        } else {
+          "{people.name(@trip, @trip.holder)} holds the purse."
+        }
       </p>
     </hgroup>
     can_buy = @trip.is_holder and not @priced.lots.is_empty()
-    <button class.primary={not can_buy} on.click={@is_adding_cash = true}><Icon name={icons.banknote}/>"Put cash in"</button>
+    <button class.primary={not can_buy} on.click={@is_adding_cash = true}>
+      <Icon name={icons.banknote}/>"Put cash in"
+    </button>
     if can_buy { <AddPurchaseButton trip={@trip}/> }
   </header>
   if @trip.book.is_empty() {
@@ -44,14 +50,19 @@ view OverviewScreen(trip_id: Text) at "/trips/{trip_id}" in TripLayout {
       <Spending trip={@trip} priced={@priced}/>
     </div>
   }
-  if @is_adding_cash { <NewExchangeDialog trip={@trip} on.close={@is_adding_cash = false}/> }
+  if @is_adding_cash {
+    <NewExchangeDialog trip={@trip} on.close={@is_adding_cash = false}/>
+  }
 }
 
 view FirstSteps(trip_id: Text) {
   <ol class="steps">
     <li class="card">
       <h2>"Gather the group"</h2>
-      <p><a href="/trips/{trip_id}/travelers">"Send them the trip's link"</a>", so that everyone can see where they stand."</p>
+      <p>
+        <a href="/trips/{trip_id}/travelers">"Send them the trip's link"</a>
+        ", so that everyone can see where they stand."
+      </p>
     </li>
     <li class="card">
       <h2>"Fill the purse"</h2>
@@ -69,8 +80,12 @@ view MyBalance(trip: TripView, balance: Balance) {
     <h2>{money.my_standing(balance.net())}</h2>
     <p class="headline">{money.cost(trip, balance.net().abs())}</p>
     <dl>
-      <div class="line"><dt>"Your cash that's been spent"</dt><dd>{money.signed(trip, balance.paid)}</dd></div>
-      <div class="line"><dt>"Your share of the purchases"</dt><dd>{money.signed(trip, -balance.share)}</dd></div>
+      <div class="line">
+        <dt>"Your cash that's been spent"</dt><dd>{money.signed(trip, balance.paid)}</dd>
+      </div>
+      <div class="line">
+        <dt>"Your share of the purchases"</dt><dd>{money.signed(trip, -balance.share)}</dd>
+      </div>
       if balance.repaid != 0 {
         <div class="line"><dt>"Repayments"</dt><dd>{money.signed(trip, balance.repaid)}</dd></div>
       }
@@ -93,7 +108,10 @@ view Everyone(trip: TripView, standings: [Balance]) {
             <span><strong>{traveler.name}</strong><small>{money.standing(net)}</small></span>
           </span>
           <span class="seesaw" aria-hidden="true">
-            <span class.owes={net < 0} style.width="{money.percent(net.abs(), 2 * @largest)}%"></span>
+            <span
+              class.owes={net < 0}
+              style.width="{money.percent(net.abs(), 2 * @largest)}%"
+            ></span>
           </span>
           <span class="number">{money.cost(trip, net.abs())}</span>
         </li>
@@ -114,8 +132,12 @@ view Spending(trip: TripView, priced: Ledger) {
     <ul class="chart spending">
       for (category, cost) in @totals key category {
         <li>
-          <span class="titled"><CategoryIcon category={category}/><strong>{category.label}</strong></span>
-          <span class="bar" aria-hidden="true"><span style.width="{money.percent(cost, priced.cost_spent())}%"></span></span>
+          <span class="titled">
+            <CategoryIcon category={category}/><strong>{category.label}</strong>
+          </span>
+          <span class="bar" aria-hidden="true">
+            <span style.width="{money.percent(cost, priced.cost_spent())}%"></span>
+          </span>
           <span class="number">{money.cost(trip, cost)}</span>
         </li>
       }

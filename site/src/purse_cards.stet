@@ -34,7 +34,10 @@ pub view CashQueue(trip: TripView, priced: Ledger) {
     <hgroup>
       <h2>"Oldest cash first"</h2>
       if priced.lots.first_where(lot => lot.cash_left() > 0) is some(next) {
-        (whose, rate) = (people.name(trip, next.exchange.contributor), money.rate(trip, next.exchange.cash, next.exchange.cost))
+        (whose, rate) = (
+          people.name(trip, next.exchange.contributor),
+          money.rate(trip, next.exchange.cash, next.exchange.cost),
+        )
         <p>"The next {money.cash(trip, next.cash_left())} is {whose}'s, at {rate}."</p>
       }
     </hgroup>
@@ -42,9 +45,21 @@ pub view CashQueue(trip: TripView, priced: Ledger) {
       for lot in priced.lots { <Note trip={trip} lot={lot}/> }
     </ol>
     <dl class="sum">
-      <Term label="Put in" cash={money.cash(trip, trip.book.cash_put_in())} cost={money.cost(trip, trip.book.cost_put_in())}/>
-      <Term label="Spent" cash={money.cash(trip, priced.cash_spent())} cost={money.cost(trip, priced.cost_spent())}/>
-      <Term label="Left" cash={money.cash(trip, priced.cash_left())} cost={money.cost(trip, priced.cost_left())}/>
+      <Term
+        label="Put in"
+        cash={money.cash(trip, trip.book.cash_put_in())}
+        cost={money.cost(trip, trip.book.cost_put_in())}
+      />
+      <Term
+        label="Spent"
+        cash={money.cash(trip, priced.cash_spent())}
+        cost={money.cost(trip, priced.cost_spent())}
+      />
+      <Term
+        label="Left"
+        cash={money.cash(trip, priced.cash_left())}
+        cost={money.cost(trip, priced.cost_left())}
+      />
     </dl>
   </section>
 }
@@ -55,7 +70,11 @@ view Note(trip: TripView, lot: Lot) {
   live whose = people.name(trip, @exchange.contributor)
   live left = "{money.cash(trip, lot.cash_left())} left of {money.cash(trip, @exchange.cash)}"
 
-  <li class="person-{people.color(@exchange.contributor)}" style.width="{money.percent(@exchange.cash, trip.book.cash_put_in())}%" data-tip="{@whose}, {locale.date(@exchange.date, :month_and_day)}: {@left}">
+  <li
+    class="person-{people.color(@exchange.contributor)}"
+    style.width="{money.percent(@exchange.cash, trip.book.cash_put_in())}%"
+    data-tip="{@whose}, {locale.date(@exchange.date, :month_and_day)}: {@left}"
+  >
     <span class="note" role="img" aria-label={@left}>
       <span style.width="{money.percent(lot.spent, @exchange.cash)}%"></span>
     </span>

@@ -18,22 +18,36 @@ pub view RepaymentDialog(trip: TripView, suggested: Transfer, on.close) {
     payer: suggested.payer,
     payee: suggested.payee,
     date: figures.today(),
-    amount: if suggested.amount > 0 { amounts.plain(suggested.amount, trip.home.decimals) } else { "" },
+    amount: if suggested.amount > 0 {
+      amounts.plain(suggested.amount, trip.home.decimals)
+    } else {
+      ""
+    },
   }
+
   var draft = Draft.of(@start)
 
   <dialog.Dialog aria-label="Record a repayment" on.close={on.close()}>
-    <form edits={edit @draft} key={@first_unseen} on.submit={
-      _ = await Server.repayments.record(trip.id, @first_unseen, form)
-      on.close()
-    }>
+    <form
+      edits={edit @draft}
+      key={@first_unseen}
+      on.submit={
+        _ = await Server.repayments.record(trip.id, @first_unseen, form)
+        on.close()
+      }
+    >
       <h2>"Record a repayment"</h2>
       <div class="pair">
         <TravelerField label="Who paid" trip={trip} chosen={edit @draft.payer}/>
         <TravelerField label="Who was paid" trip={trip} chosen={edit @draft.payee}/>
       </div>
       <div class="pair">
-        <AmountField label="Amount" currency={trip.home} amount={edit @draft.amount} is_first={true}/>
+        <AmountField
+          label="Amount"
+          currency={trip.home}
+          amount={edit @draft.amount}
+          is_first={true}
+        />
         <DateField date={edit @draft.date}/>
       </div>
       <p class="muted">"This only keeps the score. Pay each other however you like."</p>

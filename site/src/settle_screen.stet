@@ -45,7 +45,9 @@ view SettleScreen(trip_id: Text) at "/trips/{trip_id}/settle" in TripLayout {
     </section>
     <section class="card">
       <h2>"Paid so far"</h2>
-      if @trip.book.repayments.is_empty() { <p class="muted">"No repayments have been recorded."</p> }
+      if @trip.book.repayments.is_empty() {
+        <p class="muted">"No repayments have been recorded."</p>
+      }
       <ul class="list repayments">
         for id in @trip.book.repayments.keys().sorted().reversed() {
           repayment = @trip.book.repayments.get(id) else continue
@@ -75,7 +77,9 @@ view TransferRow(trip: TripView, transfer: Transfer, on.record) {
     <Face trip={trip} id={transfer.payer}/>
     <div>{@words}</div>
     if trip.acts_for.has(transfer.payer) or trip.acts_for.has(transfer.payee) {
-      <button class="small" aria-label="Mark paid: {@words}" on.click={on.record()}>"Mark paid"</button>
+      <button class="small" aria-label="Mark paid: {@words}" on.click={on.record()}>
+        "Mark paid"
+      </button>
     }
     <strong class="number">{money.cost(trip, transfer.amount)}</strong>
   </li>
@@ -94,7 +98,14 @@ view RepaymentRow(trip: TripView, id: EntryId, repayment: Repayment) {
     <Face trip={trip} id={repayment.payer}/>
     <div><span>{@words}</span><small>{locale.date(repayment.date)}</small></div>
     if trip.acts_for.has(repayment.payer) or trip.acts_for.has(repayment.payee) {
-      <button class="ghost icon small" aria-label="Remove: {@words}" data-tip="Remove" on.click={await remove()}><Icon name={icons.trash_2}/></button>
+      <button
+        class="ghost icon small"
+        aria-label="Remove: {@words}"
+        data-tip="Remove"
+        on.click={await remove()}
+      >
+        <Icon name={icons.trash_2}/>
+      </button>
     }
     <strong class="number">{money.cost(trip, repayment.amount)}</strong>
   </li>
@@ -108,7 +119,14 @@ fn rows_for(trip: TripView, priced: Ledger) -> List<Row> {
   var rows = List<Row>()
   for id, balance in figures.standings(trip, priced) {
     (name, in_purse) = (people.name(trip, id), priced.holding(id).cost)
-    rows.push(Row { id, name, put_in: balance.paid + in_purse, in_purse, balance, net: balance.net() })
+    rows.push(Row {
+      id,
+      name,
+      put_in: balance.paid + in_purse,
+      in_purse,
+      balance,
+      net: balance.net(),
+    })
   }
 
   rows
@@ -123,12 +141,15 @@ view Workings(trip: TripView, priced: Ledger) {
     data_table.column("balance.repaid", "Repaid"),
     data_table.column("net", "Balance", cell_class: "card-top"),
   ]
-  live table = data_table.table(rows_for(trip, priced), row => "{row.id}", @columns, is_paged: false)
+  live table =
+    data_table.table(rows_for(trip, priced), row => "{row.id}", @columns, is_paged: false)
 
   <data_table.Table table={@table} label="Balances">
     view cell(row, field) {
       match field {
-        "name" => <span class="titled"><Face trip={trip} id={row.id}/><strong>{row.name}</strong></span>
+        "name" => <span class="titled">
+          <Face trip={trip} id={row.id}/><strong>{row.name}</strong>
+        </span>
         "put_in" => "{money.cost(trip, row.put_in)}"
         "in_purse" => "{money.signed(trip, -row.in_purse)}"
         "balance.share" => "{money.signed(trip, -row.balance.share)}"

@@ -26,9 +26,14 @@ pub view TripLayout(trip_id: Text, children: view()) at "/trips/{trip_id}" in La
         <NavLink href="/trips/{trip_id}/exchanges" screen="exchanges">
           <Icon name={icons.banknote}/>"Exchanges"
         </NavLink>
-        <NavLink href="/trips/{trip_id}/settle" screen="settle"><Icon name={icons.scale}/>"Settle up"</NavLink>
+        <NavLink href="/trips/{trip_id}/settle" screen="settle">
+          <Icon name={icons.scale}/>"Settle up"
+        </NavLink>
         <NavLink href="/trips/{trip_id}/travelers" screen="travelers">
           <Icon name={icons.users}/>"Travelers"
+        </NavLink>
+        <NavLink href="/trips/{trip_id}/history" screen="history">
+          <Icon name={icons.history}/>"History"
         </NavLink>
       </nav>
       <AccountMenu name={people.name(@trip, @trip.me)} color={people.color(@trip.me)}/>

@@ -47,11 +47,17 @@ view TripCard(trip: TripView) {
       <span class="badge">"{trip.home.code} → {trip.foreign.code}"</span>
     </div>
     <div class="faces">
-      for traveler in trip.travelers if not traveler.has_left { <Face trip={trip} id={traveler.id}/> }
+      for traveler in trip.travelers if not traveler.has_left {
+        <Face trip={trip} id={traveler.id}/>
+      }
     </div>
     <dl class="pair">
-      <div><dt>{money.my_standing(@net)}</dt><dd class="figure">{money.cost(trip, @net.abs())}</dd></div>
-      <div><dt>"In the purse"</dt><dd class="figure">{money.cash(trip, @priced.cash_left())}</dd></div>
+      <div>
+        <dt>{money.my_standing(@net)}</dt><dd class="figure">{money.cost(trip, @net.abs())}</dd>
+      </div>
+      <div>
+        <dt>"In the purse"</dt><dd class="figure">{money.cash(trip, @priced.cash_left())}</dd>
+      </div>
     </dl>
   </li>
 }

@@ -1,0 +1,58 @@
+import calls { Edit, Seen }
+import test_tabs { css }
+import server/scenarios
+import ../share/forms { RepaymentForm }
+import ./group { bought, february, to_japan }
+import ./main { play }
+import ./purchases
+import ./repayments
+import ./travelers
+
+with scenarios
+
+test "everyone can see what the holder changed, and what it was before" with test_tabs {
+  play(() => {
+    japan = to_japan()
+    _ = japan.exchange(japan.bo, 20, "10000", "80")
+    tea = japan.buy("Tea", 21, "400")
+    dearer = Edit.of(bought("Tea", 21, "400"), bought("Tea", 21, "900"))
+    _ = japan.ann.send(Server.purchases.correct(japan.id, tea, dearer))
+    japan.ann.send(
+      Server.purchases.remove(japan.id, tea, Seen.of(japan.trip().book.purchases[tea]))
+    )
+    repayment = RepaymentForm { payer: 2, payee: 1, date: february(22), amount: "5" }
+    _ = japan.bo.send(Server.repayments.record(japan.id, 1, repayment))
+    japan.cy.send(Server.travelers.remove(japan.id, 2))
+    japan.ann.send(Server.travelers.hand_over_purse(japan.id, 1))
+
+    tab = japan.open(japan.bo, "/history")
+    expect tab.texts(css(".history strong, .history small")) == [
+      "Ann handed the purse to Bo",
+      "Cy left the trip",
+      "Bo recorded a repayment",
+      "Cy paid Bo $5.00 · Feb 22, 2027",
+      "Ann removed a purchase",
+      "Tea · ¥900 for Ann, Bo, Cy · Food & drink · Feb 21, 2027",
+      "Ann corrected a purchase",
+      "Tea · ¥400 for Ann, Bo, Cy · Food & drink · Feb 21, 2027",
+      "Tea · ¥900 for Ann, Bo, Cy · Food & drink · Feb 21, 2027",
+      "Ann recorded a purchase",
+      "Tea · ¥400 for Ann, Bo, Cy · Food & drink · Feb 21, 2027",
+      "Bo recorded an exchange",
+      "¥10,000 for $80.00 · Feb 20, 2027",
+      "Cy joined the trip",
+      "Bo joined the trip",
+    ]
+  })
+}
+
+test "a long history comes in pages" with test_tabs {
+  play(() => {
+    japan = to_japan()
+    for _ in 0..49 { _ = japan.exchange(japan.bo, 20, "100", "1") }
+    tab = japan.open(japan.bo, "/history")
+    expect tab.count(css(".history li")) == 50
+    tab.click("Older")
+    expect tab.texts(css(".history strong")) == ["Bo joined the trip"]
+  })
+}
