@@ -15,7 +15,7 @@ import ./money
 
 pub view NewExchangeDialog(trip: TripView, on.close) {
   var today = figures.today()
-  var draft = Draft.of(ExchangeForm { date: @today })
+  var draft = Draft<ExchangeForm>.blank().preset((edit new) => new.date.set(@today))
 
   <dialog.Dialog aria-label="Put cash in the purse" on.close={on.close()}>
     <form

@@ -34,6 +34,7 @@ view JoinScreen(trip_id: Text, code: Text) at "/join/{trip_id}/{code}" in HomeLa
         </div>
         <h2>"Or someone new?"</h2>
       }
+      // allow(unchecked-edit): The account's name is only a suggestion.
       <form on.submit={await join(form)}>
         <Field label="Your name on this trip" name="name" value={@account_name} required/>
         <button class="primary">"Join the trip"</button>

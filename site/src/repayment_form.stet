@@ -25,7 +25,7 @@ pub view RepaymentDialog(trip: TripView, suggested: Transfer, on.close) {
     },
   }
 
-  var draft = Draft.of(@start)
+  var draft = Draft<RepaymentForm>.blank().preset((edit new) => new.set(@start))
 
   <dialog.Dialog aria-label="Record a repayment" on.close={on.close()}>
     <form
