@@ -57,8 +57,13 @@ pub data Book {
 }
 
 pub fn Book.new_id(edit self) -> EntryId {
+  id = @next_id
+  if @exchanges.has(id) or @purchases.has(id) or @repayments.has(id) {
+    panic("every entry's id came from here")
+  }
+
   @next_id += 1
-  @next_id - 1
+  id
 }
 
 pub fn Book.is_empty(self) -> Bool {
@@ -89,6 +94,13 @@ pub fn Book.is_locked(self, id: EntryId) -> Bool { @overtaken.has(id) or @is_spe
 // Whatever was locked stays so. Otherwise someone could put a dearer exchange ahead of their spent
 // one and then remove that, which is a correction by another name.
 pub fn Book.put_exchange(edit self, id: EntryId, exchange: Exchange) {
+  claim @exchanges.get(id) == exchange
+  claim every other: EntryId {
+    other == id or @exchanges.get(other) == (old @exchanges).get(other)
+  }
+
+  claim identical(@purchases, old @purchases) and identical(@repayments, old @repayments)
+
   spent_before = @exchanges.keys().filter(other => @is_spent(other))
   @exchanges[id] = exchange
   for other in spent_before {

@@ -42,8 +42,11 @@ pub fn price(entries: Book) -> Ledger fails Shortfall {
   // The spending is that of all the purchases.
   claim if succeeds { result.cash_spent() == entries.cash_spent() }
 
+  claim if succeeds { is_oldest_first(result.lots) }
+
   var lots = fresh_lots(entries), receipts = List<Receipt>()
   for Receipt { id, purchase, .. } in unpaid_receipts(entries) {
+    invariant is_oldest_first(lots)
     invariant entries.cost_put_in()
       == receipts.sum(receipt => receipt.cost) + lots.sum(lot => lot.cost_left())
 
@@ -56,8 +59,18 @@ pub fn price(entries: Book) -> Ledger fails Shortfall {
   Ledger { lots, receipts }
 }
 
+// The lots are in order of date, and none is touched until all before it are used up.
+spec fn is_oldest_first(lots: [Lot]) -> Bool {
+  every later in 0..lots.size {
+    every earlier in 0..later {
+      lots[earlier].exchange.date <= lots[later].exchange.date
+        and (lots[later].spent == 0 or lots[earlier].spent == lots[earlier].exchange.cash)
+    }
+  }
+}
+
 fn fresh_lots(entries: Book) -> List<Lot> {
-  claim every i in 1..result.size { result[i - 1].exchange.date <= result[i].exchange.date }
+  claim is_oldest_first(result)
   claim result.sum(lot => lot.cash_left()) == entries.cash_put_in()
   claim result.sum(lot => lot.cost_left()) == entries.cost_put_in()
 

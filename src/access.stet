@@ -78,6 +78,8 @@ pub fn Visit.acts_for(self, traveler: TravelerId) -> Bool {
 }
 
 pub fn Visit.check_is_party_to(self, repayment: Repayment) {
+  claim succeeds == (@acts_for(repayment.payer) or @acts_for(repayment.payee))
+
   if not @acts_for(repayment.payer) and not @acts_for(repayment.payee) {
     fail calls.forbidden("Only the two people in a repayment can record or remove it.")
   }

@@ -7,6 +7,7 @@ import ./access
 import ./dates
 import ./saved_trip { Trip }
 import ./state { State }
+import ./trip_rules
 
 const max_repayments = 300
 
@@ -26,6 +27,7 @@ export mutation record(
     fail calls.invalid("This trip has no room for more repayments.")
   }
 
+  prove trip_rules.is_party(visit.trip, repayment, tx.user_id)
   id = visit.trip.book.new_id()
   visit.trip.book.repayments[id] = repayment
   db.save_trip(trip_id, visit.trip)

@@ -64,17 +64,25 @@ pub State is saved_state.Stored {
     caller = copy tx.user_id
 
     only_own_name = names.all_changes(before.names, (account, _, _) => account == caller)
-    tx.guard_rule("nobody sets the name of someone else's account", only_own_name)
+    kept_only_own_name =
+      tx.keeps_rule("nobody sets the name of someone else's account", only_own_name)
+    proved require kept_only_own_name
 
-    is_fixed = history.all_old_rows(before.history, event => not trips.has(event.owner))
-    tx.guard_rule("a trip's history is never edited", is_fixed)
+    is_fixed = history.all_changes(
+      before.history,
+      (key, old_event, _) => old_event is none or not trips.has(key.0),
+    )
+    kept_is_fixed = tx.keeps_rule("a trip's history is never edited", is_fixed)
+    proved require kept_is_fixed
 
     is_clean = trips.all_changes(before.trips, (_, old_row, new_row) => match (old_row, new_row) {
       (none, some(row)) | (some(row), none) => trip_rules.may_start_or_delete(opened(row), caller)
       else => true
     })
 
-    tx.guard_rule("only its holder starts or deletes a trip, and it has no money then", is_clean)
+    kept_is_clean =
+      tx.keeps_rule("only its holder starts or deletes a trip, and it has no money then", is_clean)
+    proved require kept_is_clean
 
     is_covered = trips.all_changes(before.trips, (_, _, saved) => {
       if saved is some(row) { opened(row).book.is_covered() } else { true }
@@ -84,27 +92,37 @@ pub State is saved_state.Stored {
 
     by_traveler =
       all_edits(before, after, (was, now) => trip_rules.is_by_traveler(was, now, caller))
-    tx.guard_rule("only its travelers change a trip", by_traveler)
+    kept_by_traveler = tx.keeps_rule("only its travelers change a trip", by_traveler)
+    proved require kept_by_traveler
 
     holder_decides =
       all_edits(before, after, (was, now) => trip_rules.respects_holder(was, now, caller))
-    tx.guard_rule("only the holder changes the purchases or hands the purse on", holder_decides)
+    kept_holder_decides =
+      tx.keeps_rule("only the holder changes the purchases or hands the purse on", holder_decides)
+    proved require kept_holder_decides
 
     same_currencies = all_edits(before, after, trip_rules.keeps_currencies)
-    tx.guard_rule("a trip's currencies never change", same_currencies)
+    kept_same_currencies = tx.keeps_rule("a trip's currencies never change", same_currencies)
+    proved require kept_same_currencies
 
     same_contributors = all_edits(before, after, trip_rules.keeps_contributors)
-    tx.guard_rule("nobody takes the place of someone who has put cash in", same_contributors)
+    kept_same_contributors =
+      tx.keeps_rule("nobody takes the place of someone who has put cash in", same_contributors)
+    proved require kept_same_contributors
 
     only_own = all_edits(
       before,
       after,
       (was, now) => trip_rules.changes_only_own_exchanges(was, now, caller),
     )
-    tx.guard_rule("nobody records, corrects or removes someone else's exchange", only_own)
+    kept_only_own =
+      tx.keeps_rule("nobody records, corrects or removes someone else's exchange", only_own)
+    proved require kept_only_own
 
     only_unspent = all_edits(before, after, trip_rules.keeps_locked_exchanges)
-    tx.guard_rule("an exchange doesn't change once any of it is spent", only_unspent)
+    kept_only_unspent =
+      tx.keeps_rule("an exchange doesn't change once any of it is spent", only_unspent)
+    proved require kept_only_unspent
 
     stays_locked = all_edits(before, after, trip_rules.keeps_locks)
     tx.guard_rule("only a change to the purchases unlocks an exchange", stays_locked)
@@ -114,7 +132,9 @@ pub State is saved_state.Stored {
       after,
       (was, now) => trip_rules.changes_only_own_repayments(was, now, caller),
     )
-    tx.guard_rule("nobody records or removes other people's repayments", by_parties)
+    kept_by_parties =
+      tx.keeps_rule("nobody records or removes other people's repayments", by_parties)
+    proved require kept_by_parties
   }
 }
 

@@ -41,6 +41,10 @@ export mutation join(edit db: State, edit tx: Tx, trip_id: Text, code: Text, nam
   var trip = access.by_invitation(db, trip_id, code)
   me = trip.travelers.find_where(it => it.account == tx.user_id)
     else find_or_add(edit trip.travelers, name)
+  if trip.travelers[me].account is none and trip.book.has_cash_from(me) {
+    panic("whoever puts cash in keeps their account")
+  }
+
   trip.travelers[me].account = tx.user_id
   trip.travelers[me].has_left = false
   db.save_trip(trip_id, trip)

@@ -58,7 +58,7 @@ pub fn changes_only_own_repayments(was: Trip, now: Trip, caller: Str) -> Bool {
     })
 }
 
-fn is_party(trip: Trip, repayment: Repayment, caller: Str) -> Bool {
+pub fn is_party(trip: Trip, repayment: Repayment, caller: Str) -> Bool {
   Repayment { payer, payee, .. } = repayment
   needs_holder = not trip.can_sign_in(payer) or not trip.can_sign_in(payee)
   trip.signs_in_as(caller, payer)

@@ -1,6 +1,7 @@
 // Starting a trip, and reading one.
 import calls { Edit }
 import server/backend { Tx, User }
+import server/private_rows { Private }
 import ../share/book { Book, EntryId, TravelerId }
 import ../share/currencies { Currency }
 import ./access { Visit }
@@ -81,7 +82,8 @@ export mutation start(
   my_name = db.names.get(tx.user_id) else panic("joining saves a name")
   travelers: List<Traveler> = [Traveler { name: my_name, account: tx.user_id }]
   id = tx.new_id()
-  db.save_trip(id, Trip { name, home, foreign, travelers, invite_code: tx.new_id() })
+  trip = Trip { name, home, foreign, travelers, invite_code: tx.new_id() }
+  db.trips.insert(id, Private(id, trip))
   id
 }
 
