@@ -1,10 +1,12 @@
 import calls { Edit, Seen }
 import server/access_test { Customer }
-import server/scenarios { TestClient }
+import server/request_search
+import server/scenarios { TestClient, anonymous }
+import server/two_worlds
 import ../share/forms { ExchangeForm, RepaymentForm }
 import ./account { joined }
 import ./exchanges
-import ./group { bought, bring, february }
+import ./group { bought, bring, february, to_japan }
 import ./main { play }
 import ./purchases
 import ./repayments
@@ -20,6 +22,33 @@ test "each route keeps users apart" with scenarios {
     // A trip's link works for whoever has it.
     :shared_input("/_calls/travelers/invitation /_calls/travelers/join", "code"),
   ])
+}
+
+test "no request breaks a rule or panics" (seed: request_search.Seed) with scenarios {
+  set_time_limit(5m)
+  request_search.run(play, seed, set_up_users)
+}
+
+// This plays a scene with the secret and without, and fails if any route answers an outsider
+// differently.
+test "nobody who is off a trip can tell what it spends" with scenarios {
+  set_time_limit(5m)
+  two_worlds.run(play, worlds => {
+    (japan, stranger) = (to_japan(), joined("Mal"))
+    _ = japan.exchange(japan.cy, 20, "10000", "80")
+    japan.ann.send(Server.travelers.remove(japan.id, 2))
+    _ = worlds.secretly(owner: japan.ann, outsiders: [japan.cy, stranger, anonymous()], () => {
+      japan.ann.post_call(Server.purchases.record(japan.id, bought("Sake", 20, "900")))
+    })
+  })
+}
+
+test "travelers aren't sent each other's email addresses" with scenarios {
+  play(() => {
+    japan = to_japan()
+    reply = japan.bo.post_call(Server.trips.one(japan.id))
+    expect reply.contains("Ann") and not reply.contains("example.com")
+  })
 }
 
 // This is called for each of two groups, on one server. If the test can't make an export work, it

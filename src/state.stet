@@ -84,11 +84,11 @@ pub State is saved_state.Stored {
       tx.keeps_rule("only its holder starts or deletes a trip, and it has no money then", is_clean)
     proved require kept_is_clean
 
-    is_covered = trips.all_changes(before.trips, (_, _, saved) => {
-      if saved is some(row) { opened(row).book.is_covered() } else { true }
-    })
-
+    is_covered = all_saved(before, after, trip => trip.book.is_covered())
     tx.guard_rule("no purchase exceeds the cash in the purse on its date", is_covered)
+
+    all_known = all_saved(before, after, trip_rules.names_only_travelers)
+    tx.guard_rule("the holder and everyone in the book are travelers", all_known)
 
     by_traveler =
       all_edits(before, after, (was, now) => trip_rules.is_by_traveler(was, now, caller))
@@ -136,6 +136,15 @@ pub State is saved_state.Stored {
       tx.keeps_rule("nobody records or removes other people's repayments", by_parties)
     proved require kept_by_parties
   }
+}
+
+// Tests each trip that a change has added or edited.
+fn all_saved(before: State, after: State, rule: fn(Trip) -> Bool) -> Bool {
+  after.trips.all_changes(before.trips, (_, _, saved) => if saved is some(row) {
+    rule(opened(row))
+  } else {
+    true
+  })
 }
 
 // Tests each trip that a change has edited, as it was and as it is now.

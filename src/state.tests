@@ -127,3 +127,9 @@ test "nobody records or removes other people's repayments" {
 test "a trip's history is never edited" {
   expect broken_by("ann", db => db.history.remove(("japan", "1"))).contains("history")
 }
+
+test "the holder and everyone in the book are travelers" {
+  expect broken_in_trip("ann", trip => { trip.holder = 3 }).contains("are travelers")
+  expect broken_in_trip("ann", trip => { trip.book.purchases[3].sharers = [3] })
+    .contains("are travelers")
+}

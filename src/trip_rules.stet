@@ -65,3 +65,11 @@ pub fn is_party(trip: Trip, repayment: Repayment, caller: Str) -> Bool {
     or trip.signs_in_as(caller, payee)
     or (needs_holder and trip.signs_in_as(caller, trip.holder))
 }
+
+pub fn names_only_travelers(trip: Trip) -> Bool {
+  count = trip.travelers.size
+  trip.can_sign_in(trip.holder)
+    and trip.book.exchanges.all((_, it) => it.contributor < count)
+    and trip.book.purchases.all((_, it) => it.sharers.all(sharer => sharer < count))
+    and trip.book.repayments.all((_, it) => it.payer < count and it.payee < count)
+}
