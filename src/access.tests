@@ -3,6 +3,7 @@ import server/access_test { Customer }
 import server/request_search
 import server/scenarios { TestClient, anonymous }
 import server/two_worlds
+import ../share/currencies
 import ../share/forms { ExchangeForm, RepaymentForm }
 import ./account { joined }
 import ./exchanges
@@ -40,7 +41,21 @@ test "nobody who is off a trip can tell what it spends" with scenarios {
     _ = worlds.secretly(owner: japan.ann, outsiders: [japan.cy, stranger, anonymous()], () => {
       japan.ann.post_call(Server.purchases.record(japan.id, bought("Sake", 20, "900")))
     })
+
+    guess_at_sake(japan.cy, japan.id)
+    guess_at_sake(stranger, japan.id)
   })
+}
+
+// An exact guess at the purchase is refused just as a wrong one is.
+fn guess_at_sake(outsider: TestClient, trip_id: Str) {
+  sake = bought("Sake", 20, "900")
+  seen = Seen.of(sake.to_purchase(currencies.with_code("JPY") else never))
+  repayment = RepaymentForm { payer: 0, payee: 2, date: february(21), amount: "1" }
+  expect outsider.post_call(Server.purchases.correct(trip_id, 2, Edit.of(sake, sake))).status()
+    == 404
+  expect outsider.post_call(Server.purchases.remove(trip_id, 2, seen)).status() == 404
+  expect outsider.post_call(Server.repayments.record(trip_id, 1, repayment)).status() == 404
 }
 
 test "travelers aren't sent each other's email addresses" with scenarios {
@@ -62,6 +77,7 @@ fn set_up_users(name: Str) -> Customer {
   holder.send(Server.travelers.free_name(trip_id, 3))
   holder.send(Server.travelers.hand_over_purse(trip_id, 0))
   holder.send(Server.travelers.remove(trip_id, 2))
+  holder.send(Server.travelers.add(trip_id, "child-{name}"))
   change_money(friend, trip_id, name)
   go_shopping(holder, trip_id, name)
   settle_up(friend, trip_id)
