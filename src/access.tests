@@ -116,6 +116,6 @@ fn settle_up(friend: TestClient, trip_id: Str) {
 
 // This lists the exceptions, so that a route that's added later is refused too.
 const only_for_travelers = """
-  /_calls/* except /_calls/account/* /_calls/reset/* /_calls/session /_calls/sign_out
+  /downloads/* /_calls/* except /_calls/account/* /_calls/reset/* /_calls/session /_calls/sign_out
   /_calls/trips/mine /_calls/trips/start /_calls/travelers/invitation /_calls/travelers/join
   """

@@ -8,6 +8,7 @@ import ./history
 import ./purchases
 import ./repayments
 import ./reset
+import ./spreadsheet
 import ./state { database }
 import ./travelers
 import ./trips
@@ -27,6 +28,7 @@ pub fn add(edit router: backend.Router) {
   purchases.add_routes(edit router)
   repayments.add_routes(edit router)
   reset.add_routes(edit router)
+  spreadsheet.add_route(edit router)
   travelers.add_routes(edit router)
   trips.add_routes(edit router)
   backend.add_sign_out(edit router, database)

@@ -1,4 +1,5 @@
 // Everything that's been done to the trip's money, newest first.
+import icons { Icon }
 import locale
 import widgets/relative_time { RelativeTime }
 import ../../src/history { Entry, ListedEvent }
@@ -20,6 +21,9 @@ view HistoryScreen(
       <h1>"History"</h1>
       <p>"Every entry, correction and removal. Nobody can edit this."</p>
     </hgroup>
+    <a class="button" href="/downloads/{trip_id}" download="">
+      <Icon name={icons.download}/>"Download a spreadsheet"
+    </a>
   </header>
   if @page.events.is_empty() { <p class="empty">"Nothing has happened yet."</p> }
   <ul class="list history">
