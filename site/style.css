@@ -9,6 +9,7 @@
   --font-heading: "Iowan Old Style", "Palatino Linotype", Charter, Georgia, serif;
   --background: light-dark(#faf7f0, #151412);
   --muted: light-dark(#f3eee2, #24221e);
+  --banknote: linear-gradient(135deg, #12463b, #1b6d5b);
 }
 
 h1 { font-size: 2rem }
@@ -88,7 +89,7 @@ dialog { overflow-wrap: anywhere }
 .steps li { margin: 0 }
 .steps li::before { counter-increment: step; content: counter(step); font: 700 2.5rem var(--font-heading); color: var(--primary-text) }
 .headline { font-size: clamp(2rem, 8vw, 2.8rem); font-weight: 700; line-height: 1; letter-spacing: -0.02em }
-.my-balance { border-color: transparent; background: linear-gradient(135deg, #12463b, #1b6d5b); color: white }
+.my-balance { border-color: transparent; background: var(--banknote); color: white }
 .my-balance :is(h2, dt, dd) { color: inherit }
 .my-balance dl, .holdings { display: grid; grid-template-columns: 1fr; gap: 0.25rem; padding-top: 0.4rem }
 
@@ -120,7 +121,17 @@ dialog { overflow-wrap: anywhere }
 .seesaw > .owes { inset-inline: auto 50%; border-radius: 0.3rem 0 0 0.3rem; background: #c9892b }
 
 /* Signing in */
+.welcome { display: grid; grid-template-columns: repeat(auto-fit, minmax(min(26rem, 100%), 1fr)); min-height: 100dvh }
+.welcome > * { display: flex; flex-direction: column; justify-content: center; padding: 2rem clamp(1.25rem, 6vw, 6rem) }
+.pitch { gap: 1.1rem; background: var(--banknote); color: white }
+.pitch > * { max-width: 28rem; margin: 0 }
+.pitch h1 { font-size: clamp(2rem, 4vw, 3rem); line-height: 1.05 }
+.pitch > p { font-size: 1.1rem }
+.pitch .wordmark { font: 700 1.5rem var(--font-heading); color: #f0cd87 }
+.pitch .card { margin-top: 1rem; color: var(--foreground); rotate: -1.5deg }
+@media (width < 52rem) { .pitch .card { display: none } }
 .sign-in { width: 100%; max-width: 24rem; margin-inline: auto }
+.sign-in button { width: 100% }
 .signed-out { visibility: hidden }
 .sign-in-again { width: 26rem; border: 0; background: none; box-shadow: none }
 .sign-in-again[open] { display: grid; gap: 1rem }

@@ -20,6 +20,7 @@ test "someone with no account follows the link, and takes the name that's waitin
     expect ann.copied() is some(link) and link.starts_with("http") and link.ends_with(path)
 
     di = open_tab(path, browser: "phone")
+    expect di.has_text(css(".alert"), "You've been invited")
     join_by_form(di, "Diana")
     di.click("I'm Di")
     expect di.address().starts_with("/trips/{japan.id}")

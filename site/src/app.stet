@@ -1,5 +1,4 @@
-// The page. Each screen is a view with an address. To add one, write it in a file of its own and
-// import that file here.
+// The page. Each screen is a view with an address. Their files are imported here.
 import calls { CallError }
 import site
 import ./layout { Layout }
@@ -11,9 +10,9 @@ import ./overview_screen
 import ./purchases_screen
 import ./reset_screens
 import ./settle_screen
-import ./sign_in { SignInForm }
 import ./travelers_screen
 import ./trips_screen
+import ./welcome { Welcome }
 
 // The page's settings, which an ordinary app leaves as they are.
 const config = site.Config {}
@@ -23,7 +22,7 @@ const config = site.Config {}
 view ErrorPage(error: CallError) at else in Layout {
   // If a session has just ended, the layout is already offering a sign-in.
   if error.kind is :signed_out and not Server.session_ended {
-    <SignInForm/>
+    <Welcome/>
   } else {
     <main class="flow narrow">
       <h1>{error.message}</h1>
