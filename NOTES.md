@@ -3,7 +3,7 @@
 ## Open questions
 - **What if a mistake in an exchange is only noticed once it's been spent?** The brief forbids a correction, so it stands. The form shows the rate as it's typed and warns of an odd one. As a last resort, the purse holder can remove the purchases that drew on it, which unlocks it, and enter them again.
 - **May an exchange be recorded late, with its true date?** We say yes, since the oldest cash has to go first. Purchases are then priced again, and the form warns of that.
-- **What happens to the cash that's left at the end?** It's still its contributors', and is no part of what anyone owes. They can simply take it back. If someone else keeps it, the holder enters that as a purchase of the kind "Cash handed out", shared by whoever took it.
+- **What happens to the cash that's left at the end?** It's still its contributors', and is no part of what anyone owes. They can simply take it back. To divide it any other way, the holder enters all that each person takes as a purchase of the kind "Cash handed out".
 - **May the holder remove someone who owes or is owed money?** We say yes, or a stranger who got the link could never be put out. Their entries and their balance stay, but they can no longer see them.
 
 ## Rules that always hold

@@ -12,7 +12,7 @@
   --banknote: linear-gradient(135deg, #12463b, #1b6d5b);
 }
 
-h1 { font-size: 2rem }
+h1 { font-size: 2rem; overflow-wrap: anywhere }
 h2 { font-family: var(--font-heading); font-size: 1.3rem }
 dl, dd { margin: 0 }
 dl > div { display: block }
@@ -34,6 +34,8 @@ dt { color: var(--muted-foreground) }
 .brand { font-family: var(--font-heading); font-size: 1.3rem; color: var(--primary-text) }
 .trip-name { display: grid; min-width: 0; margin: 0; padding-inline: 0.6rem }
 .trip-name strong { overflow: hidden; text-overflow: ellipsis; white-space: nowrap }
+.flow > .alert { max-width: none }
+.flow > section:not(.card) { border-top: 0; padding-top: 0 }
 
 /* Cards */
 .panels { display: grid; grid-template-columns: repeat(auto-fit, minmax(min(22rem, 100%), 1fr)); gap: 1rem; align-items: start }
@@ -44,16 +46,19 @@ section.card > *, .preview > *, .line, :is(.titled, .line) h2, dialog h3 { margi
 section.card > button { align-self: start }
 .invitation, .short-form { width: 100%; max-width: 28rem }
 .invitation { margin-inline: auto }
+section.invitation > h2 { margin-top: 0.9rem }
 
 /* A picture, and then a title with a line under it */
 .titled { display: flex; align-items: center; gap: 0.7rem; text-align: start }
 .titled > :last-child { display: grid; white-space: normal; overflow-wrap: anywhere }
+td > .titled { margin-block: 0.2rem }
 .titled strong { font-weight: 550 }
 .titled small { color: var(--muted-foreground) }
 
 /* Forms */
 dialog { overflow-wrap: anywhere }
 .pair { display: grid; grid-template-columns: repeat(2, minmax(0, 1fr)); gap: 0.75rem }
+dialog [role=combobox] { width: 100%; max-width: none }
 .inline-form { align-items: start }
 .inline-form > div { flex: 1 }
 .amount input { min-width: 0; font-weight: 600 }
@@ -119,6 +124,11 @@ dialog { overflow-wrap: anywhere }
 .seesaw { position: relative; height: 1.4rem; background: linear-gradient(var(--input) 0 0) center / 1px 100% no-repeat }
 .seesaw > span { position: absolute; inset: 0.4rem auto 0.4rem 50%; border-radius: 0 0.3rem 0.3rem 0; background: var(--primary-text) }
 .seesaw > .owes { inset-inline: auto 50%; border-radius: 0.3rem 0 0 0.3rem; background: #c9892b }
+
+/* Settling up, and the history */
+.transfers .number, .repayments .number { min-width: 4rem; text-align: end }
+.history :is(strong, small) { white-space: normal; overflow-wrap: anywhere }
+.history time { font-size: 0.85rem }
 
 /* Signing in */
 .welcome { display: grid; grid-template-columns: repeat(auto-fit, minmax(min(26rem, 100%), 1fr)); min-height: 100dvh }

@@ -76,16 +76,16 @@ test "a traveler puts cash in, corrects it and takes it out" with test_tabs {
     tab = japan.open(japan.bo, "/exchanges")
     tab.click("Put cash in")
     tab.type("Cash you put in", "30,000")
-    tab.type("Cost, with any fees", "lots")
+    tab.type("Cost with fees", "lots")
     tab.click("Put it in")
     expect tab.has_text(css(".field-error"), "Enter an amount in USD")
-    tab.type("Cost, with any fees", "200")
+    tab.type("Cost with fees", "200")
     expect tab.is_visible("$1 = ¥150.00")
     tab.click("Put it in")
     expect column(tab, 2) == ["Mar 1, 2027"]
 
     tab.click("Correct ¥30,000")
-    tab.type("Cost, with any fees", "204.50")
+    tab.type("Cost with fees", "204.50")
     tab.click("Save")
     expect column(tab, 4) == ["$204.50"]
     tab.click("Remove ¥30,000")
@@ -100,10 +100,10 @@ test "the form warns of an odd rate, and of a date that would change prices" wit
     tab = japan.open(japan.bo, "/exchanges")
     tab.click("Put cash in")
     tab.type("Cash you put in", "30000")
-    tab.type("Cost, with any fees", "200")
+    tab.type("Cost with fees", "200")
     tab.type("Date", "2027-02-21")
     expect tab.count(css(".warning")) == 0
-    tab.type("Cost, with any fees", each("2000", "20"))
+    tab.type("Cost with fees", each("2000", "20"))
     tab.type("Date", "2027-02-20")
     expect tab.has_text(css(".preview"), "far from")
       and tab.has_text(css(".preview"), "priced again")
@@ -116,7 +116,7 @@ test "a correction is refused if the cash is spent while the form is open" with 
     id = japan.exchange(japan.bo, 20, "10000", "80")
     tab = japan.open(japan.bo, "/exchanges")
     tab.click("Correct ¥10,000")
-    tab.type("Cost, with any fees", "90")
+    tab.type("Cost with fees", "90")
     _ = japan.buy("Tea", 20, "400")
     tab.click("Save")
     expect tab.has_text(css("dialog"), "Some of this cash has been spent")

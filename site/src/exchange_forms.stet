@@ -64,7 +64,7 @@ view ExchangeFields(trip: TripView, edit draft: Draft<ExchangeForm>, id: EntryId
       amount={edit @draft.cash}
       is_first={true}
     />
-    <AmountField label="Cost, with any fees" currency={trip.home} amount={edit @draft.cost}/>
+    <AmountField label="Cost with fees" currency={trip.home} amount={edit @draft.cost}/>
   </div>
   <div class="pair">
     <DateField date={edit @draft.date}/>

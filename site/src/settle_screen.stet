@@ -58,7 +58,7 @@ view SettleScreen(trip_id: Text) at "/trips/{trip_id}/settle" in TripLayout {
   </div>
   if @priced.cash_left() > 0 {
     <p class="alert">
-      "The {money.cash(@trip, @priced.cash_left())} in the purse isn't counted, since those who put it in can take it back. If someone else keeps any, the holder enters that as a purchase of the kind “Cash handed out”."
+      "The {money.cash(@trip, @priced.cash_left())} in the purse isn't counted, since everyone can take their own back. To divide it any other way, the holder enters all that each person takes as a purchase of the kind “Cash handed out”."
     </p>
   }
   <section>
