@@ -123,3 +123,17 @@ test "a correction is refused if the cash is spent while the form is open" with 
     expect japan.trip().book.exchanges[id].cost == 80_00
   })
 }
+
+test "a correction warns if it would win a tie with spent cash" with test_tabs {
+  play(() => {
+    japan = after_three_days()
+    tab = japan.open(japan.ann, "/exchanges")
+    tab.click("Correct ¥16,000")
+    expect tab.count(css(".warning")) == 0
+    tab.type("Date", "2027-02-21")  // Cy's has that date, but was recorded after Ann's.
+    expect tab.has_text(css(".preview"), "priced again")
+    tab.click("Save")
+    expect column(tab, 6) == ["All spent", "¥11,500", "¥24,000"]
+    expect tab.count(css("tbody .badge")) == 3
+  })
+}

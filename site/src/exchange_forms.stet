@@ -28,7 +28,7 @@ pub view NewExchangeDialog(trip: TripView, on.close) {
       }
     >
       <h2>"Put cash in the purse"</h2>
-      <ExchangeFields trip={trip} draft={edit @draft}/>
+      <ExchangeFields trip={trip} draft={edit @draft} id={trip.book.next_id}/>
       <FormButtons submit="Put it in" on.cancel={on.close()}/>
     </form>
   </dialog.Dialog>
@@ -53,7 +53,7 @@ pub view CorrectExchangeDialog(trip: TripView, id: EntryId, saved: Exchange, on.
   </dialog.Dialog>
 }
 
-view ExchangeFields(trip: TripView, edit draft: Draft<ExchangeForm>, id: EntryId? = none) {
+view ExchangeFields(trip: TripView, edit draft: Draft<ExchangeForm>, id: EntryId) {
   live cash = amounts.read(@draft.cash.text(), trip.foreign.decimals)
   live cost = amounts.read(@draft.cost.text(), trip.home.decimals)
 
@@ -77,7 +77,7 @@ view ExchangeFields(trip: TripView, edit draft: Draft<ExchangeForm>, id: EntryId
         <p class="warning">"That's far from the trip's other rates. Check both amounts."</p>
       }
     }
-    if @draft.date.value() is some(date) and goes_ahead_of_spent_cash(trip, date) {
+    if @draft.date.value() is some(date) and goes_ahead_of_spent_cash(trip, id, date) {
       <p class="warning">
         "This is older than cash that's been spent, so purchases will be priced again, and you won't be able to correct it."
       </p>
@@ -88,13 +88,13 @@ view ExchangeFields(trip: TripView, edit draft: Draft<ExchangeForm>, id: EntryId
 }
 
 // A misplaced digit can't be corrected once the cash is spent, so it's worth a second look now.
-fn is_odd_rate(entries: Book, id: EntryId?, cash: Int, cost: Int) -> Bool {
+fn is_odd_rate(entries: Book, id: EntryId, cash: Int, cost: Int) -> Bool {
   others = entries.exchanges.filter((other, _) => id != other).values()
   if others.is_empty() { return false }
   usual = F64(others.sum(it => it.cash)) / F64(others.sum(it => it.cost))
   not 0.8 <= F64(cash) / F64(cost) / usual <= 1.25
 }
 
-fn goes_ahead_of_spent_cash(trip: TripView, date: Date) -> Bool {
-  figures.priced(trip).lots.any(lot => lot.spent > 0 and date < lot.exchange.date)
+fn goes_ahead_of_spent_cash(trip: TripView, id: EntryId, date: Date) -> Bool {
+  figures.priced(trip).lots.any(lot => lot.spent > 0 and (date, id) < (lot.exchange.date, lot.id))
 }
