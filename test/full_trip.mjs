@@ -1,0 +1,92 @@
+#!/usr/bin/env node
+// Fills a trip to its limits, and checks that one more of each is refused, that the spreadsheet
+// adds up, and that it's all there after a restart.
+import assert from "node:assert/strict"
+import { spawn } from "node:child_process"
+import { once } from "node:events"
+import { setTimeout as sleep } from "node:timers/promises"
+
+const site = process.env.URL
+let server, log = "", cookie = ""
+
+try {
+  await start()
+  await signUp()
+  const trip_id = await call("trips/start", { name: "World", home_code: "USD", foreign_code: "VND" })
+  await fill(trip_id)
+  await stop()
+  await start()
+  await checkSpreadsheet(trip_id)
+} finally {
+  await stop()
+}
+
+async function fill(trip_id) {
+  const day = n => new Date(Date.UTC(2020, 0, 1 + n)).toISOString().slice(0, 10)
+  const sharers = [...Array(30).keys()]
+  await toLimit(29, "travelers/add", n => ({ trip_id, name: `Traveler ${n}` }))
+  await toLimit(300, "exchanges/record", n => ({
+    trip_id,
+    details: { date: day(n), cash: "999999999", cost: "9999999.99", place: "x".repeat(60) },
+  }))
+  await toLimit(300, "repayments/record", n => ({
+    trip_id,
+    first_unseen: 10_000,
+    details: { payer: 1, payee: 0, date: day(n), amount: "9999999.99" },
+  }))
+  await toLimit(2_000, "purchases/record", n => ({
+    trip_id,
+    details: { description: "x".repeat(80), category: "other", date: day(n), cash: "149000001", sharers },
+  }))
+}
+
+async function toLimit(limit, name, argumentsFor) {
+  const began = Date.now()
+  for (let n = 0; n < limit; n++) await call(name, argumentsFor(n))
+  await assert.rejects(call(name, argumentsFor(limit)), /no room|more than 30/)
+  console.log(`${name}: ${limit} calls in ${Date.now() - began} ms`)
+}
+
+async function checkSpreadsheet(trip_id) {
+  const text = await (await fetch(`${site}/downloads/${trip_id}`, { headers: { cookie } })).text()
+  const rows = text.trim().replaceAll('"', "").split("\r\n").slice(1)
+  assert.equal(rows.length, 2_600)
+  for (const row of rows) {
+    const cents = row.split(",").slice(5).map(cell => Number(cell.replace(".", "")))
+    assert.equal(cents.reduce((sum, each) => sum + each), 0)
+  }
+}
+
+async function call(name, body) {
+  const headers = { "content-type": "application/json", "idempotency-key": crypto.randomUUID(), origin: site, cookie }
+  const reply = await fetch(`${site}/_calls/${name}`, { method: "POST", headers, body: JSON.stringify(body) })
+  if (!reply.ok) throw new Error(`${name}: ${reply.status} ${await reply.text()}`)
+  cookie = reply.headers.getSetCookie().map(line => line.split(";")[0]).join("; ") || cookie
+  return reply.json()
+}
+
+async function signUp() {
+  const account = { name: "Ann", email: "ann@example.com", password: "a-long-password" }
+  await call("account/join", account)
+  const code = await eventually(() => log.match(/\b\w{4}-\w{4}-\w{4}\b/)?.[0])
+  await call("account/join", { ...account, code })
+}
+
+async function start() {
+  server = spawn(process.env.PROGRAM, { env: { ...process.env, SMTP: "log" }, timeout: 600_000 })
+  for (const stream of [server.stdout, server.stderr]) stream.on("data", text => log += text)
+  await eventually(() => fetch(`${site}/healthz`).then(reply => reply.ok, () => false))
+}
+
+async function stop() {
+  if (server.kill("SIGKILL")) await once(server, "exit")
+}
+
+async function eventually(find) {
+  for (let tries = 0; tries < 600; tries++) {
+    const found = await find()
+    if (found) return found
+    await sleep(100)
+  }
+  throw new Error(`Gave up waiting. The server said:\n${log.slice(-2_000)}`)
+}
