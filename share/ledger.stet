@@ -47,6 +47,8 @@ pub fn price(entries: Book) -> Ledger fails Shortfall {
   var lots = fresh_lots(entries), receipts = List<Receipt>()
   for Receipt { id, purchase, .. } in unpaid_receipts(entries) {
     invariant is_oldest_first(lots)
+    invariant entries.cash_put_in()
+      == receipts.sum(receipt => receipt.purchase.cash) + lots.sum(lot => lot.cash_left())
     invariant entries.cost_put_in()
       == receipts.sum(receipt => receipt.cost) + lots.sum(lot => lot.cost_left())
 

@@ -6,6 +6,7 @@ import ../share/forms { ExchangeForm }
 import ./access { Visit }
 import ./dates
 import ./state { State }
+import ./trip_rules
 
 const max_exchanges = 300
 
@@ -38,7 +39,9 @@ export mutation correct(
   saved = visit.exchange_to_correct(id)
   (home, foreign) = (visit.trip.home, visit.trip.foreign)
   exchange = checked(visit, change.over(ExchangeForm(saved, home, foreign)), tx.now)
+  spec was = visit.trip
   visit.trip.book.put_exchange(id, exchange)
+  prove trip_rules.respects_holder(was, visit.trip, tx.user_id)  // This helps to prove State.rules.
   db.save_trip(trip_id, visit.trip)
   ExchangeForm(exchange, home, foreign)
 }

@@ -27,7 +27,7 @@ export mutation record(
     fail calls.invalid("This trip has no room for more repayments.")
   }
 
-  prove trip_rules.is_party(visit.trip, repayment, tx.user_id)
+  prove trip_rules.is_party(visit.trip, repayment, tx.user_id)  // This helps to prove State.rules.
   id = visit.trip.book.new_id()
   visit.trip.book.repayments[id] = repayment
   db.save_trip(trip_id, visit.trip)
