@@ -1,10 +1,12 @@
 import tasks
-import test_tabs { css }
+import test_tabs { css, open_blank_tab }
 import server/scenarios { becomes_true, kill, start, wait }
 import ../share/forms { ExchangeForm }
+import ./account { sign_in_by_form }
 import ./exchanges
 import ./group { Group, after_three_days, bought, column, february, to_japan }
 import ./main { play }
+import ./travelers
 
 with scenarios
 
@@ -222,5 +224,23 @@ test "a purchase is added once, whatever the network does" with test_tabs {
     tab.click("Pay from the purse")
     wait(45s)
     expect japan.trip().book.purchases.size == 4 and tab.is_visible("Open Tea")
+  })
+}
+
+test "a new purchase starts with the local date, and those still on the trip" with test_tabs {
+  play(() => {
+    japan = after_three_days()
+    japan.cy.send(Server.travelers.remove(japan.id, 2))
+    wait(7h)  // It's now past midnight in Tokyo, but not in UTC.
+    tab = open_blank_tab()
+    tab.set_time_zone("Asia/Tokyo")
+    tab.visit("/trips/{japan.id}")
+    sign_in_by_form(tab, "Ann", "a-password")
+    tab.click("Add purchase")
+    tab.type("Cash paid", "400")
+    tab.type("What for", "Tea")
+    tab.click("Pay from the purse")
+    tea = japan.trip().book.purchases[7]
+    expect "{tea.date}" == "2027-03-02" and tea.sharers == [0, 1]
   })
 }

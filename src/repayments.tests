@@ -65,6 +65,9 @@ test "Ann pays in part and then in full, until nobody owes anything" with test_t
 
     expect tab.is_visible("Nobody owes anything.")
     expect tab.texts(css(".repayments strong")) == ["$2.33", "$41.34", "$5.00"]
+    tab.click("Overview")
+    expect tab.texts(css(".my-balance h2, .my-balance dd"))
+      == ["You're even", "$0.00", "−$48.67", "+$48.67"]
   })
 }
 
