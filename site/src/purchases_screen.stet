@@ -65,7 +65,7 @@ view PurchaseTable(trip: TripView, listed: [Receipt], on.open: EntryId) {
       cell_class: "card-top",
       also_shows: ["sharers"],
     ),
-    data_table.column("receipt.purchase.date", "Date"),
+    data_table.column("receipt.purchase.date", "Date", cell_class: "card-top"),
     data_table.column("category", "Kind", filter: true, hidden: true),
     data_table.column("sources", "Whose cash", cell_class: "wide-only"),
     data_table.column("receipt.purchase.cash", "Price"),
