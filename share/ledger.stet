@@ -18,12 +18,77 @@ pub fn Ledger.cost_left(self) -> Int { @lots.sum(lot => lot.cost_left()) }
 pub data Holding { key owner: TravelerId, cash: Int, cost: Int }
 
 pub fn Ledger.holding(self, owner: TravelerId) -> Holding {
+  claim result.owner == owner
+  claim result.cash == cash_held(@lots, owner) and result.cost == cost_held(@lots, owner)
+
   theirs = @lots.filter(lot => lot.exchange.contributor == owner)
   Holding {
     owner,
     cash: theirs.sum(lot => lot.cash_left()),
     cost: theirs.sum(lot => lot.cost_left()),
   }
+}
+
+pub spec fn cash_held(lots: [Lot], owner: Int) -> Int {
+  lots.sum(lot => if lot.exchange.contributor == owner { lot.cash_left() } else { 0 })
+}
+
+pub spec fn cost_held(lots: [Lot], owner: Int) -> Int {
+  lots.sum(lot => if lot.exchange.contributor == owner { lot.cost_left() } else { 0 })
+}
+
+// All that's left in the purse is someone's, and none of it is counted twice.
+pub proof fn holdings_add_up(priced: Ledger, traveler_count: Size) {
+  require every lot in priced.lots { lot.exchange.contributor < traveler_count }
+
+  spec everyone = range_list(0, traveler_count)
+  claim everyone.sum(owner => cash_held(priced.lots, owner)) == priced.cash_left()
+  claim everyone.sum(owner => cost_held(priced.lots, owner)) == priced.cost_left()
+
+  sum_by_owner(
+    priced.lots,
+    traveler_count,
+    lot => lot.cash_left(),
+    it => cash_held(priced.lots, it),
+  )
+  sum_by_owner(
+    priced.lots,
+    traveler_count,
+    lot => lot.cost_left(),
+    it => cost_held(priced.lots, it),
+  )
+}
+
+proof fn sum_by_owner(lots: [Lot], count: Size, amount: fn(Lot) -> Int, total: fn(Int) -> Int) {
+  require every lot in lots { lot.exchange.contributor < count }
+  require every owner in 0..count {
+    total(owner) == lots.sum(lot => if lot.exchange.contributor == owner { amount(lot) } else { 0 })
+  }
+
+  claim range_list(0, count).sum(total) == lots.sum(amount)
+
+  prove every lot in lots {
+    range_list(0, count)
+        .sum(owner => if lot.exchange.contributor == owner { amount(lot) } else { 0 })
+      == amount(lot)
+  } by {
+    counted_once(count, lot.exchange.contributor, amount(lot))
+  }
+
+  sum_by_rows_or_columns(
+    range_list(0, count),
+    lots,
+    (owner, lot) => if lot.exchange.contributor == owner { amount(lot) } else { 0 },
+    total,
+    amount,
+  )
+}
+
+proof fn counted_once(count: Size, owner: Size, amount: Int) {
+  claim range_list(0, count).sum(it => if owner == it { amount } else { 0 })
+    == if owner < count { amount } else { 0 }
+
+  if count > 0 { counted_once(count - 1, owner, amount) }
 }
 
 // The first purchase that the purse can't pay for, and the cash that it had then.

@@ -103,3 +103,16 @@ test "removing an unspent exchange changes no price" (entries: List<Entry>) {
     expect price(without).receipts == price(made).receipts
   }
 }
+
+test "a traveler's money in the purse is what's left of all their exchanges" {
+  priced = price(book_of([
+    :exchange(1, 1, 10, 10),
+    :exchange(0, 2, 20, 10),
+    :exchange(1, 3, 30, 20),
+    :purchase(0, 3, 4),
+  ]))
+
+  expect priced.holding(0) == Holding { owner: 0, cash: 20, cost: 70 }
+  expect priced.holding(1) == Holding { owner: 1, cash: 6 + 30, cost: 42 + 140 }
+  expect priced.holding(2) == Holding { owner: 2, cash: 0, cost: 0 }
+}

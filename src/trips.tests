@@ -72,6 +72,15 @@ test "each traveler sees what they owe or are owed, and whose money is in the pu
   })
 }
 
+test "someone who has changed money twice is shown what's left of both" with test_tabs {
+  play(() => {
+    japan = after_three_days()
+    _ = japan.exchange(japan.cy, 23, "7000", "50")
+    expect japan.open(japan.cy).texts(css(".purse .headline, .purse span"))
+      == ["¥42,500", "¥16,000 is Ann's", "cost $100.00", "¥26,500 is yours", "cost $180.00"]
+  })
+}
+
 test "the overview shows what was put in as the spending plus the cash left" with test_tabs {
   play(() => {
     japan = after_three_days()
