@@ -78,11 +78,26 @@ pub fn Book.has_cash_from(self, traveler: TravelerId) -> Bool {
   @exchanges.any((_, exchange) => exchange.contributor == traveler)
 }
 
-// Whether the spending has used up all the older cash, and reached this exchange.
+// The cash that has to be spent before any of the exchange with this date and id is.
+pub spec fn cash_ahead_of(exchanges: Map<EntryId, Exchange>, date: Date, id: EntryId) -> Int {
+  exchanges.entry_list()
+    .sum(it => if (it.value.date, it.key) < (date, id) { it.value.cash } else { 0 })
+}
+
+// Whether the spending has used up all the older cash, and reached this exchange. `ledger.price`
+// claims that these are just the exchanges that it draws on.
 pub fn Book.is_spent(self, id: EntryId) -> Bool {
+  claim result
+    == (@exchanges.get(id) is some(it) and @cash_spent() > cash_ahead_of(@exchanges, it.date, id))
+
   exchange = @exchanges.get(id) else return false
   var cash_ahead = 0
   for other_id, other in @exchanges {
+    invariant cash_ahead
+        + _rest.entry_list()
+          .sum(it => if (it.value.date, it.key) < (exchange.date, id) { it.value.cash } else { 0 })
+      == cash_ahead_of(@exchanges, exchange.date, id)
+
     if (other.date, other_id) < (exchange.date, id) { cash_ahead += other.cash }
   }
 

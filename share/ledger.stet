@@ -1,6 +1,8 @@
 // Prices a whole book, by spending its cash in order. The server and the page both use this.
-import ./book { Book, EntryId, Purchase, TravelerId }
+import ./book { Book, EntryId, Exchange, Purchase, TravelerId }
 import ./purse { Draw, Lot }
+
+part proofs/ledger
 
 // A purchase, with the cash that paid for it, and what that cost at home.
 pub data Receipt { key id: EntryId, purchase: Purchase, draws: List<Draw> = [], cost: Int = 0 }
@@ -59,38 +61,6 @@ pub proof fn holdings_add_up(priced: Ledger, traveler_count: Size) {
   )
 }
 
-proof fn sum_by_owner(lots: [Lot], count: Size, amount: fn(Lot) -> Int, total: fn(Int) -> Int) {
-  require every lot in lots { lot.exchange.contributor < count }
-  require every owner in 0..count {
-    total(owner) == lots.sum(lot => if lot.exchange.contributor == owner { amount(lot) } else { 0 })
-  }
-
-  claim range_list(0, count).sum(total) == lots.sum(amount)
-
-  prove every lot in lots {
-    range_list(0, count)
-        .sum(owner => if lot.exchange.contributor == owner { amount(lot) } else { 0 })
-      == amount(lot)
-  } by {
-    counted_once(count, lot.exchange.contributor, amount(lot))
-  }
-
-  sum_by_rows_or_columns(
-    range_list(0, count),
-    lots,
-    (owner, lot) => if lot.exchange.contributor == owner { amount(lot) } else { 0 },
-    total,
-    amount,
-  )
-}
-
-proof fn counted_once(count: Size, owner: Size, amount: Int) {
-  claim range_list(0, count).sum(it => if owner == it { amount } else { 0 })
-    == if owner < count { amount } else { 0 }
-
-  if count > 0 { counted_once(count - 1, owner, amount) }
-}
-
 // The first purchase that the purse can't pay for, and the cash that it had then.
 pub data Shortfall { id: EntryId, purchase: Purchase, available: Int }
 
@@ -107,23 +77,55 @@ pub fn price(entries: Book) -> Ledger fails Shortfall {
   // The spending is that of all the purchases.
   claim if succeeds { result.cash_spent() == entries.cash_spent() }
 
-  claim if succeeds { is_oldest_first(result.lots) }
+  claim if succeeds {
+    are_lots_of(result.lots, entries) and is_oldest_first(result.lots)
+  }
+
+  // An exchange counts as spent, and so is locked, just when some of its cash has gone.
+  claim if succeeds {
+    every lot in result.lots { entries.is_spent(lot.id) == (lot.spent > 0) }
+  }
 
   var lots = fresh_lots(entries), receipts = List<Receipt>()
-  for Receipt { id, purchase, .. } in unpaid_receipts(entries) {
+  unpaid = unpaid_receipts(entries)
+  for at, Receipt { id, purchase, .. } in unpaid {
+    invariant receipts.sum(it => it.purchase.cash) == unpaid[..at].sum(it => it.purchase.cash)
+    invariant are_lots_of(lots, entries)
     invariant is_oldest_first(lots)
     invariant entries.cash_put_in()
       == receipts.sum(receipt => receipt.purchase.cash) + lots.sum(lot => lot.cash_left())
     invariant entries.cost_put_in()
       == receipts.sum(receipt => receipt.cost) + lots.sum(lot => lot.cost_left())
 
+    spec before = lots
     draws = purse.spend(edit lots, purchase.date, purchase.cash)
       else fail Shortfall { id, purchase, available: lots.sum(lot => lot.cash_on(purchase.date)) }
 
+    prove identical(lots.map(entry_of), before.map(entry_of))
     receipts.push(Receipt { id, purchase, draws, cost: draws.sum(draw => draw.cost) })
   }
 
+  proof spent_if_reached(lots, entries)
   Ledger { lots, receipts }
+}
+
+// There's one lot for each exchange, in order of date, and then in the order they were recorded.
+spec fn are_lots_of(lots: [Lot], entries: Book) -> Bool {
+  is_queue(lots.map(entry_of), entries.exchanges)
+}
+
+fn entry_of(lot: Lot) -> MapEntry<EntryId, Exchange> {
+  MapEntry { key: lot.id, value: lot.exchange }
+}
+
+spec fn is_queue(queue: [MapEntry<EntryId, Exchange>], exchanges: Map<EntryId, Exchange>) -> Bool {
+  opaque
+
+  is_permutation(queue, exchanges.entry_list()) and every later in 0..queue.size {
+    every earlier in 0..later {
+      (queue[earlier].value.date, queue[earlier].key) < (queue[later].value.date, queue[later].key)
+    }
+  }
 }
 
 // The lots are in order of date, and none is touched until all before it are used up.
@@ -137,6 +139,7 @@ spec fn is_oldest_first(lots: [Lot]) -> Bool {
 }
 
 fn fresh_lots(entries: Book) -> List<Lot> {
+  claim are_lots_of(result, entries)
   claim is_oldest_first(result)
   claim result.sum(lot => lot.cash_left()) == entries.cash_put_in()
   claim result.sum(lot => lot.cost_left()) == entries.cost_put_in()
@@ -144,7 +147,11 @@ fn fresh_lots(entries: Book) -> List<Lot> {
   var lots = List<Lot>()
   for id, exchange in entries.exchanges { lots.push(Lot { id, exchange }) }
   spec unsorted = lots
+  prove identical(unsorted.map(entry_of), entries.exchanges.entry_list())
+  prove unsorted.all(lot => lot.spent == 0)
   lots.sort_by(lot => (lot.exchange.date, lot.id))
+  proof permutation_all(lots, unsorted, lot => lot.spent == 0)
+  proof sorted_lots(lots, unsorted, entries)
   proof permutation_sum(lots, unsorted, lot => lot.cash_left())
   proof permutation_sum(lots, unsorted, lot => lot.cost_left())
   lots

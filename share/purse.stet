@@ -50,7 +50,9 @@ fn Lot.draw(edit self, cash: Int) -> Draw {
 pub fn spend(edit lots: List<Lot>, date: Date, cash: Amount) -> List<Draw>? {
   claim (result is none) == (cash > (old lots).sum(lot => lot.cash_on(date)))
   claim lots.size == old lots.size
-  claim every i in 0..lots.size { lots[i].exchange == (old lots)[i].exchange }
+  claim every i in 0..lots.size {
+    lots[i].id == (old lots)[i].id and lots[i].exchange == (old lots)[i].exchange
+  }
 
   // What leaves the purse is just what the purchase is charged, in both currencies.
   claim if result is some(paid) {

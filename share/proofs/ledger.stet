@@ -1,0 +1,131 @@
+// Lemmas for the claims in ledger.stet.
+part of ledger
+
+// ## Holdings
+
+proof fn sum_by_owner(lots: [Lot], count: Size, amount: fn(Lot) -> Int, total: fn(Int) -> Int) {
+  require every lot in lots { lot.exchange.contributor < count }
+  require every owner in 0..count {
+    total(owner) == lots.sum(lot => if lot.exchange.contributor == owner { amount(lot) } else { 0 })
+  }
+
+  claim range_list(0, count).sum(total) == lots.sum(amount)
+
+  prove every lot in lots {
+    range_list(0, count)
+        .sum(owner => if lot.exchange.contributor == owner { amount(lot) } else { 0 })
+      == amount(lot)
+  } by {
+    counted_once(count, lot.exchange.contributor, amount(lot))
+  }
+
+  sum_by_rows_or_columns(
+    range_list(0, count),
+    lots,
+    (owner, lot) => if lot.exchange.contributor == owner { amount(lot) } else { 0 },
+    total,
+    amount,
+  )
+}
+
+proof fn counted_once(count: Size, owner: Size, amount: Int) {
+  claim range_list(0, count).sum(it => if owner == it { amount } else { 0 })
+    == if owner < count { amount } else { 0 }
+
+  if count > 0 { counted_once(count - 1, owner, amount) }
+}
+
+// ## Lots
+
+// No two lots tie in the sort, since their ids differ.
+proof fn sorted_lots(lots: [Lot], unsorted: [Lot], entries: Book) {
+  require identical(unsorted.map(entry_of), entries.exchanges.entry_list())
+  require is_permutation(lots, unsorted)
+  require every later in 0..lots.size {
+    every earlier in 0..later { not is_ahead(lots[later], lots[earlier]) }
+  }
+
+  claim are_lots_of(lots, entries)
+
+  permutation_map(lots, unsorted, entry_of)
+  prove entries.exchanges.entry_list().all_distinct(it => it.key)
+  permutation_distinct(lots.map(entry_of), entries.exchanges.entry_list(), it => it.key)
+  map_is(lots, entry_of)
+  prove every later in 0..lots.size {
+    every earlier in 0..later { lots[earlier].id != lots[later].id }
+  }
+}
+
+// A sum over the lots is the same sum over the book's exchanges.
+proof fn sum_of_lots(
+  lots: [Lot],
+  entries: Book,
+  of_lot: fn(Lot) -> Int,
+  of_entry: fn(MapEntry<EntryId, Exchange>) -> Int,
+) {
+  require are_lots_of(lots, entries)
+  require every lot in lots { of_lot(lot) == of_entry(entry_of(lot)) }
+  claim lots.sum(of_lot) == entries.exchanges.entry_list().sum(of_entry)
+
+  permutation_sum(lots.map(entry_of), entries.exchanges.entry_list(), of_entry)
+}
+
+proof fn lots_are_exchanges(lots: [Lot], entries: Book) {
+  require are_lots_of(lots, entries)
+  claim every lot in lots { entries.exchanges.get(lot.id) == lot.exchange }
+  claim every later in 0..lots.size {
+    every earlier in 0..later { is_ahead(lots[earlier], lots[later]) }
+  }
+
+  permutation_has_same_items(lots.map(entry_of), entries.exchanges.entry_list())
+  map_is(lots, entry_of)
+}
+
+spec fn is_ahead(lot: Lot, other: Lot) -> Bool {
+  (lot.exchange.date, lot.id) < (other.exchange.date, other.id)
+}
+
+spec fn cash_if_ahead(lot: Lot, other: Lot) -> Int {
+  if is_ahead(lot, other) { lot.exchange.cash } else { 0 }
+}
+
+proof fn spent_if_reached(lots: [Lot], entries: Book) {
+  require are_lots_of(lots, entries) and is_oldest_first(lots)
+  require entries.cash_put_in() == entries.cash_spent() + lots.sum(lot => lot.cash_left())
+  claim every lot in lots { entries.is_spent(lot.id) == (lot.spent > 0) }
+
+  lots_are_exchanges(lots, entries)
+  sum_of_lots(lots, entries, lot => lot.exchange.cash, it => it.value.cash)
+  prove entries.cash_spent() == lots.sum(lot => lot.spent)
+  prove every at, lot in lots {
+    (lot.spent > 0)
+      == (entries.cash_spent() > book.cash_ahead_of(entries.exchanges, lot.exchange.date, lot.id))
+  } by {
+    sum_of_lots(
+      lots,
+      entries,
+      it => cash_if_ahead(it, lot),
+      it => if (it.value.date, it.key) < (lot.exchange.date, lot.id) { it.value.cash } else { 0 },
+    )
+    reached(lots, at)
+  }
+}
+
+proof fn reached(lots: [Lot], at: Int) {
+  require 0 <= at < lots.size and is_oldest_first(lots)
+  require every later in 0..lots.size {
+    every earlier in 0..later { is_ahead(lots[earlier], lots[later]) }
+  }
+
+  spec lot = lots[at]
+  claim (lot.spent > 0) == (lots.sum(it => it.spent) > lots.sum(it => cash_if_ahead(it, lot)))
+
+  prove every i in 0..lots.size { is_ahead(lots[i], lot) == (i < at) }
+  if lot.spent > 0 {
+    prove every it in lots { it.spent - cash_if_ahead(it, lot) >= 0 }
+    sum_without(lots, at, it => it.spent - cash_if_ahead(it, lot))
+    prove lots.sum(it => it.spent - cash_if_ahead(it, lot)) > 0
+  } else {
+    sum_le(lots, it => it.spent, it => cash_if_ahead(it, lot))
+  }
+}
