@@ -74,6 +74,15 @@ pub fn Book.cash_put_in(self) -> Int { @exchanges.values().sum(exchange => excha
 pub fn Book.cost_put_in(self) -> Int { @exchanges.values().sum(exchange => exchange.cost) }
 pub fn Book.cash_spent(self) -> Int { @purchases.values().sum(purchase => purchase.cash) }
 
+// What one traveler has put in.
+pub spec fn Book.cash_from(self, traveler: Int) -> Int {
+  @exchanges.values().sum(it => if it.contributor == traveler { it.cash } else { 0 })
+}
+
+pub spec fn Book.cost_from(self, traveler: Int) -> Int {
+  @exchanges.values().sum(it => if it.contributor == traveler { it.cost } else { 0 })
+}
+
 pub fn Book.has_cash_from(self, traveler: TravelerId) -> Bool {
   @exchanges.any((_, exchange) => exchange.contributor == traveler)
 }

@@ -1,6 +1,6 @@
 // Prices a whole book, by spending its cash in order. The server and the page both use this.
 import ./book { Book, EntryId, Exchange, Purchase, TravelerId }
-import ./purse { Draw, Lot }
+import ./purse { Draw, Lot, cash_drawn, cash_held, cost_drawn, cost_held, cost_of }
 
 part proofs/ledger
 
@@ -29,14 +29,6 @@ pub fn Ledger.holding(self, owner: TravelerId) -> Holding {
     cash: theirs.sum(lot => lot.cash_left()),
     cost: theirs.sum(lot => lot.cost_left()),
   }
-}
-
-pub spec fn cash_held(lots: [Lot], owner: Int) -> Int {
-  lots.sum(lot => if lot.exchange.contributor == owner { lot.cash_left() } else { 0 })
-}
-
-pub spec fn cost_held(lots: [Lot], owner: Int) -> Int {
-  lots.sum(lot => if lot.exchange.contributor == owner { lot.cost_left() } else { 0 })
 }
 
 // All that's left in the purse is someone's, and none of it is counted twice.
@@ -86,9 +78,18 @@ pub fn price(entries: Book) -> Ledger fails Shortfall {
     every lot in result.lots { entries.is_spent(lot.id) == (lot.spent > 0) }
   }
 
+  // Each purchase has one receipt, and takes the cash that's next in line when its turn comes.
+  claim if succeeds {
+    are_receipts_of(result.receipts, entries) and are_paid_in_turn(result.receipts, entries)
+  }
+
+  // All that someone put in is either on a receipt in their name, or is still theirs.
+  claim if succeeds { keeps_owners(entries, result.lots, result.receipts) }
+
   var lots = fresh_lots(entries), receipts = List<Receipt>()
   unpaid = unpaid_receipts(entries)
   for at, Receipt { id, purchase, .. } in unpaid {
+    invariant identical(receipts.map(purchase_of), unpaid[..at].map(purchase_of))
     invariant receipts.sum(it => it.purchase.cash) == unpaid[..at].sum(it => it.purchase.cash)
     invariant are_lots_of(lots, entries)
     invariant is_oldest_first(lots)
@@ -96,17 +97,99 @@ pub fn price(entries: Book) -> Ledger fails Shortfall {
       == receipts.sum(receipt => receipt.purchase.cash) + lots.sum(lot => lot.cash_left())
     invariant entries.cost_put_in()
       == receipts.sum(receipt => receipt.cost) + lots.sum(lot => lot.cost_left())
+    invariant are_paid_in_turn(receipts, entries)
+    invariant keeps_owners(entries, lots, receipts)
 
     spec before = lots
-    draws = purse.spend(edit lots, purchase.date, purchase.cash)
-      else fail Shortfall { id, purchase, available: lots.sum(lot => lot.cash_on(purchase.date)) }
-
-    prove identical(lots.map(entry_of), before.map(entry_of))
-    receipts.push(Receipt { id, purchase, draws, cost: draws.sum(draw => draw.cost) })
+    receipt = pay(edit lots, id, purchase)
+    proof paid_in_turn(entries, before, lots, receipts, receipt)
+    proof owners_kept(entries, before, lots, receipts, receipt)
+    receipts.push(receipt)
   }
 
   proof spent_if_reached(lots, entries)
   Ledger { lots, receipts }
+}
+
+fn pay(edit lots: List<Lot>, id: EntryId, take purchase: Purchase) -> Receipt fails Shortfall {
+  proved require is_oldest_first(lots)
+  claim is_oldest_first(lots)
+  claim identical(lots.map(entry_of), (old lots).map(entry_of))
+  claim if succeeds {
+    result.id == id
+      and identical(result.purchase, purchase)
+      and is_payment(result, old lots, lots)
+      and lots.sum(lot => lot.cash_left()) + purchase.cash == (old lots).sum(lot => lot.cash_left())
+      and lots.sum(lot => lot.cost_left()) + result.cost == (old lots).sum(lot => lot.cost_left())
+  }
+
+  draws = purse.spend(edit lots, purchase.date, purchase.cash)
+    else fail Shortfall { id, purchase, available: lots.sum(lot => lot.cash_on(purchase.date)) }
+
+  // allow(slow-guard): it only adds up this purchase's draws a second time.
+  Receipt { id, purchase, draws, cost: draws.sum(draw => draw.cost) }
+}
+
+// There's one receipt for each purchase, in order of date, and then in the order they were
+// recorded.
+spec fn are_receipts_of(receipts: [Receipt], entries: Book) -> Bool {
+  is_in_turn(receipts.map(purchase_of), entries.purchases)
+}
+
+spec fn purchase_of(receipt: Receipt) -> MapEntry<EntryId, Purchase> {
+  MapEntry { key: receipt.id, value: receipt.purchase }
+}
+
+spec fn is_in_turn(
+  queue: [MapEntry<EntryId, Purchase>],
+  purchases: Map<EntryId, Purchase>,
+) -> Bool {
+  opaque
+
+  is_permutation(queue, purchases.entry_list()) and every later in 0..queue.size {
+    every earlier in 0..later {
+      (queue[earlier].value.date, queue[earlier].key) <= (queue[later].value.date, queue[later].key)
+    }
+  }
+}
+
+// Lay all the cash end to end, oldest first. Each purchase takes the stretch that follows the last.
+spec fn are_paid_in_turn(receipts: [Receipt], entries: Book) -> Bool {
+  opaque
+
+  every at, receipt in receipts {
+    is_paid_from(receipts[..at].sum(it => it.purchase.cash), receipt, entries)
+  }
+}
+
+// Each draw is the part of the stretch that lies in its exchange. It's in that contributor's name,
+// at their rate, and never from cash that came after the purchase.
+spec fn is_paid_from(start: Int, receipt: Receipt, entries: Book) -> Bool {
+  opaque
+
+  receipt.draws.sum(draw => draw.cash) == receipt.purchase.cash and every draw in receipt.draws {
+    entries.exchanges.get(draw.exchange_id) is some(exchange) and {
+      ahead = book.cash_ahead_of(entries.exchanges, exchange.date, draw.exchange_id)
+      from = min(max(start - ahead, 0), exchange.cash)
+      to = min(max(start + receipt.purchase.cash - ahead, 0), exchange.cash)
+      draw.contributor == exchange.contributor
+        and exchange.date <= receipt.purchase.date
+        and from < to
+        and draw.cash == to - from
+        and draw.cost == cost_of(exchange, to) - cost_of(exchange, from)
+    }
+  }
+}
+
+pub spec fn keeps_owners(entries: Book, lots: [Lot], receipts: [Receipt]) -> Bool {
+  opaque
+
+  every owner: TravelerId {
+    entries.cash_from(owner)
+        == receipts.sum(it => cash_drawn(it.draws, owner)) + cash_held(lots, owner)
+      and entries.cost_from(owner)
+        == receipts.sum(it => cost_drawn(it.draws, owner)) + cost_held(lots, owner)
+  }
 }
 
 // There's one lot for each exchange, in order of date, and then in the order they were recorded.
@@ -130,6 +213,8 @@ spec fn is_queue(queue: [MapEntry<EntryId, Exchange>], exchanges: Map<EntryId, E
 
 // The lots are in order of date, and none is touched until all before it are used up.
 spec fn is_oldest_first(lots: [Lot]) -> Bool {
+  opaque
+
   every later in 0..lots.size {
     every earlier in 0..later {
       lots[earlier].exchange.date <= lots[later].exchange.date
@@ -141,6 +226,7 @@ spec fn is_oldest_first(lots: [Lot]) -> Bool {
 fn fresh_lots(entries: Book) -> List<Lot> {
   claim are_lots_of(result, entries)
   claim is_oldest_first(result)
+  claim keeps_owners(entries, result, [])
   claim result.sum(lot => lot.cash_left()) == entries.cash_put_in()
   claim result.sum(lot => lot.cost_left()) == entries.cost_put_in()
 
@@ -152,18 +238,23 @@ fn fresh_lots(entries: Book) -> List<Lot> {
   lots.sort_by(lot => (lot.exchange.date, lot.id))
   proof permutation_all(lots, unsorted, lot => lot.spent == 0)
   proof sorted_lots(lots, unsorted, entries)
+  proof owners_at_first(entries, lots)
   proof permutation_sum(lots, unsorted, lot => lot.cash_left())
   proof permutation_sum(lots, unsorted, lot => lot.cost_left())
   lots
 }
 
 fn unpaid_receipts(entries: Book) -> List<Receipt> {
+  claim are_receipts_of(result, entries)
   claim result.sum(receipt => receipt.purchase.cash) == entries.cash_spent()
 
   var receipts = List<Receipt>()
   for id, purchase in entries.purchases { receipts.push(Receipt { id, purchase }) }
   spec unsorted = receipts
+  prove identical(unsorted.map(purchase_of), entries.purchases.entry_list())
   receipts.sort_by(receipt => (receipt.purchase.date, receipt.id))
+  proof permutation_map(receipts, unsorted, purchase_of)
+  proof map_is(receipts, purchase_of)
   proof permutation_sum(receipts, unsorted, receipt => receipt.purchase.cash)
   receipts
 }

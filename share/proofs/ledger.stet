@@ -95,11 +95,28 @@ proof fn spent_if_reached(lots: [Lot], entries: Book) {
   claim every lot in lots { entries.is_spent(lot.id) == (lot.spent > 0) }
 
   lots_are_exchanges(lots, entries)
+  spent_so_far(lots, entries, entries.cash_spent())
+}
+
+// The total that's been spent settles how much has gone from each lot.
+proof fn spent_so_far(lots: [Lot], entries: Book, total: Int) {
+  require are_lots_of(lots, entries) and is_oldest_first(lots)
+  require entries.cash_put_in() == total + lots.sum(lot => lot.cash_left())
+  claim every lot in lots {
+    lot.spent == min(
+      max(total - book.cash_ahead_of(entries.exchanges, lot.exchange.date, lot.id), 0),
+      lot.exchange.cash,
+    )
+  }
+
+  lots_are_exchanges(lots, entries)
   sum_of_lots(lots, entries, lot => lot.exchange.cash, it => it.value.cash)
-  prove entries.cash_spent() == lots.sum(lot => lot.spent)
+  prove total == lots.sum(lot => lot.spent)
   prove every at, lot in lots {
-    (lot.spent > 0)
-      == (entries.cash_spent() > book.cash_ahead_of(entries.exchanges, lot.exchange.date, lot.id))
+    lot.spent == min(
+      max(total - book.cash_ahead_of(entries.exchanges, lot.exchange.date, lot.id), 0),
+      lot.exchange.cash,
+    )
   } by {
     sum_of_lots(
       lots,
@@ -118,14 +135,105 @@ proof fn reached(lots: [Lot], at: Int) {
   }
 
   spec lot = lots[at]
-  claim (lot.spent > 0) == (lots.sum(it => it.spent) > lots.sum(it => cash_if_ahead(it, lot)))
+  spec past = lots.sum(it => it.spent) - lots.sum(it => cash_if_ahead(it, lot))
+  claim lot.spent == min(max(past, 0), lot.exchange.cash)
 
   prove every i in 0..lots.size { is_ahead(lots[i], lot) == (i < at) }
+  prove past == lots.sum(it => it.spent - cash_if_ahead(it, lot))
+  sum_without(lots, at, it => it.spent - cash_if_ahead(it, lot))
   if lot.spent > 0 {
     prove every it in lots { it.spent - cash_if_ahead(it, lot) >= 0 }
-    sum_without(lots, at, it => it.spent - cash_if_ahead(it, lot))
-    prove lots.sum(it => it.spent - cash_if_ahead(it, lot)) > 0
-  } else {
-    sum_le(lots, it => it.spent, it => cash_if_ahead(it, lot))
+    prove past >= lot.spent
   }
+
+  if lot.spent < lot.exchange.cash {
+    prove every i, it in lots { i == at or it.spent - cash_if_ahead(it, lot) <= 0 }
+    prove every it in lots.without(at) { it.spent - cash_if_ahead(it, lot) <= 0 }
+    prove past <= lot.spent
+  }
+}
+
+// ## Payments
+
+// What `price` needs to know of one call of `pay`.
+spec fn is_payment(receipt: Receipt, before: [Lot], after: [Lot]) -> Bool {
+  opaque
+
+  before.size == after.size
+    and receipt.draws.sum(draw => draw.cash) == receipt.purchase.cash
+    and (every draw in receipt.draws {
+      any i in 0..after.size {
+        purse.is_drawn_from(draw, before[i], after[i])
+          and after[i].exchange.date <= receipt.purchase.date
+      }
+    })
+    and every owner: TravelerId {
+      cash_held(after, owner) + cash_drawn(receipt.draws, owner) == cash_held(before, owner)
+        and cost_held(after, owner) + cost_drawn(receipt.draws, owner) == cost_held(before, owner)
+    }
+}
+
+proof fn paid_in_turn(
+  entries: Book,
+  before: [Lot],
+  after: [Lot],
+  earlier: [Receipt],
+  receipt: Receipt,
+) {
+  spec start = earlier.sum(it => it.purchase.cash)
+
+  require are_paid_in_turn(earlier, entries) and is_payment(receipt, before, after)
+  require are_lots_of(before, entries) and identical(after.map(entry_of), before.map(entry_of))
+  require is_oldest_first(before) and is_oldest_first(after)
+  require entries.cash_put_in() == start + before.sum(lot => lot.cash_left())
+  require entries.cash_put_in() == start + receipt.purchase.cash + after.sum(lot => lot.cash_left())
+
+  claim are_paid_in_turn(earlier + [receipt], entries)
+
+  prove is_paid_from(start, receipt, entries) by {
+    lots_are_exchanges(after, entries)
+    spent_so_far(before, entries, start)
+    spent_so_far(after, entries, start + receipt.purchase.cash)
+    map_is(before, entry_of)
+    map_is(after, entry_of)
+    prove every i in 0..after.size {
+      after[i].id == before[i].id and after[i].exchange == before[i].exchange
+    }
+  }
+
+  prove every at in 0..=earlier.size { identical((earlier + [receipt])[..at], earlier[..at]) }
+}
+
+proof fn owners_at_first(entries: Book, lots: [Lot]) {
+  require are_lots_of(lots, entries) and lots.all(lot => lot.spent == 0)
+  claim keeps_owners(entries, lots, [])
+
+  prove every owner: TravelerId {
+    entries.cash_from(owner) == cash_held(lots, owner)
+      and entries.cost_from(owner) == cost_held(lots, owner)
+  } by {
+    sum_of_lots(
+      lots,
+      entries,
+      lot => if lot.exchange.contributor == owner { lot.cash_left() } else { 0 },
+      it => if it.value.contributor == owner { it.value.cash } else { 0 },
+    )
+    sum_of_lots(
+      lots,
+      entries,
+      lot => if lot.exchange.contributor == owner { lot.cost_left() } else { 0 },
+      it => if it.value.contributor == owner { it.value.cost } else { 0 },
+    )
+  }
+}
+
+proof fn owners_kept(
+  entries: Book,
+  before: [Lot],
+  after: [Lot],
+  earlier: [Receipt],
+  receipt: Receipt,
+) {
+  require keeps_owners(entries, before, earlier) and is_payment(receipt, before, after)
+  claim keeps_owners(entries, after, earlier + [receipt])
 }
