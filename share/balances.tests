@@ -39,6 +39,6 @@ test "all that someone put in is either credited to them or still theirs" (entri
   for who, balance in of_travelers(4, priced.receipts, []) {
     put_in = made.exchanges.values().filter(it => it.contributor == who).sum(it => it.cost)
     left = priced.lots.filter(lot => lot.exchange.contributor == who).sum(lot => lot.cost_left())
-    expect put_in == balance.paid + left
+    expect put_in == balance.paid + left and priced.holding(who).cost == left
   }
 }
