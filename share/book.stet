@@ -3,6 +3,8 @@
 import time { Date }
 import ./amounts { Amount }
 
+part proofs/book
+
 // A traveler's position in their trip's list, which only ever grows.
 pub type TravelerId = Size
 
@@ -132,18 +134,76 @@ pub fn Book.put_exchange(edit self, id: EntryId, exchange: Exchange) {
   }
 }
 
-// Whether, on each day, no more has been spent than has been put in. This says so directly, and
-// shares nothing with the pricing, so that each is a check on the other.
-pub fn Book.is_covered(self) -> Bool {
-  var by_day = Map<Date, Int>()
-  for _, exchange in @exchanges { by_day.get_or_insert(exchange.date, 0) += exchange.cash }
-  for _, purchase in @purchases { by_day.get_or_insert(purchase.date, 0) -= purchase.cash }
+// The cash that had been put in, and that had been spent, by the end of a day.
+pub spec fn put_in_by(exchanges: Map<EntryId, Exchange>, day: Date) -> Int {
+  exchanges.entry_list().sum(it => if it.value.date <= day { it.value.cash } else { 0 })
+}
 
+pub spec fn spent_by(purchases: Map<EntryId, Purchase>, day: Date) -> Int {
+  purchases.entry_list().sum(it => if it.value.date <= day { it.value.cash } else { 0 })
+}
+
+// No purchase exceeds the cash in the purse on its date.
+pub spec fn never_short(
+  exchanges: Map<EntryId, Exchange>,
+  purchases: Map<EntryId, Purchase>,
+) -> Bool {
+  opaque
+
+  every day: Date { spent_by(purchases, day) <= put_in_by(exchanges, day) }
+}
+
+// Whether, on each day, no more has been spent than has been put in. This says so directly, and
+// shares no code with the pricing, so that each is a check on the other.
+pub fn Book.is_covered(self) -> Bool {
+  claim result == never_short(@exchanges, @purchases)
+
+  by_day = @cash_flows()
   var in_purse = 0
-  for day in by_day.keys().sorted() {
-    in_purse += by_day[day]
+  for at, flow in by_day {
+    invariant in_purse == by_day[..at].sum(it => it.value)
+    invariant every day: Date { flow_by(by_day[..at], day) >= 0 }
+
+    proof next_day(by_day, at)
+    in_purse += flow.value
     if in_purse < 0 { return false }
   }
 
   true
+}
+
+// What the purse gained or lost on one day.
+type Flow = MapEntry<Date, Int>
+
+fn Book.cash_flows(self) -> List<Flow> {
+  claim is_day_by_day(result)
+  claim every day: Date {
+    flow_by(result, day) == put_in_by(@exchanges, day) - spent_by(@purchases, day)
+  }
+
+  var by_day = Map<Date, Int>()
+  for _, exchange in @exchanges {
+    invariant every day: Date {
+      flow_by(by_day.entry_list(), day)
+        == put_in_by(@exchanges, day)
+          - _rest.entry_list().sum(it => if it.value.date <= day { it.value.cash } else { 0 })
+    }
+
+    by_day.get_or_insert(exchange.date, 0) += exchange.cash
+  }
+
+  for _, purchase in @purchases {
+    invariant every day: Date {
+      flow_by(by_day.entry_list(), day)
+        == put_in_by(@exchanges, day)
+          - spent_by(@purchases, day)
+          + _rest.entry_list().sum(it => if it.value.date <= day { it.value.cash } else { 0 })
+    }
+
+    by_day.get_or_insert(purchase.date, 0) -= purchase.cash
+  }
+
+  flows = by_day.entry_list().sorted_by(it => it.key)
+  proof sorted_flows(flows, by_day)
+  flows
 }

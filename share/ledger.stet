@@ -1,4 +1,5 @@
 // Prices a whole book, by spending its cash in order. The server and the page both use this.
+import time { Date }
 import ./book { Book, EntryId, Exchange, Purchase, TravelerId }
 import ./purse { Draw, Lot, cash_drawn, cash_held, cost_drawn, cost_held, cost_of }
 
@@ -57,6 +58,9 @@ pub proof fn holdings_add_up(priced: Ledger, traveler_count: Size) {
 pub data Shortfall { id: EntryId, purchase: Purchase, available: Int }
 
 pub fn price(entries: Book) -> Ledger fails Shortfall {
+  // A book is refused if a purchase exceeds the cash in the purse on its date, and only then.
+  claim succeeds == book.never_short(entries.exchanges, entries.purchases)
+
   // What everyone put in equals the spending plus the cash left, in both currencies.
   claim if succeeds {
     entries.cash_put_in() == result.cash_spent() + result.cash_left()
@@ -99,7 +103,9 @@ pub fn price(entries: Book) -> Ledger fails Shortfall {
       == receipts.sum(receipt => receipt.cost) + lots.sum(lot => lot.cost_left())
     invariant are_paid_in_turn(receipts, entries)
     invariant keeps_owners(entries, lots, receipts)
+    invariant are_covered(unpaid[..at], entries)
 
+    proof covered_if_paid(entries, lots, unpaid, at)
     spec before = lots
     receipt = pay(edit lots, id, purchase)
     proof paid_in_turn(entries, before, lots, receipts, receipt)
@@ -108,11 +114,13 @@ pub fn price(entries: Book) -> Ledger fails Shortfall {
   }
 
   proof spent_if_reached(lots, entries)
+  proof all_covered(entries, unpaid)
   Ledger { lots, receipts }
 }
 
 fn pay(edit lots: List<Lot>, id: EntryId, take purchase: Purchase) -> Receipt fails Shortfall {
   proved require is_oldest_first(lots)
+  claim fails == (purchase.cash > (old lots).sum(lot => lot.cash_on(purchase.date)))
   claim is_oldest_first(lots)
   claim identical(lots.map(entry_of), (old lots).map(entry_of))
   claim if succeeds {

@@ -237,3 +237,100 @@ proof fn owners_kept(
   require keeps_owners(entries, before, earlier) and is_payment(receipt, before, after)
   claim keeps_owners(entries, after, earlier + [receipt])
 }
+
+// ## Shortfalls
+
+spec fn due_by(receipts: [Receipt], day: Date) -> Int {
+  receipts.sum(it => if it.purchase.date <= day { it.purchase.cash } else { 0 })
+}
+
+spec fn are_covered(receipts: [Receipt], entries: Book) -> Bool {
+  opaque
+
+  every day: Date {
+    due_by(receipts, day) <= book.put_in_by(entries.exchanges, day)
+  }
+}
+
+proof fn all_due(entries: Book, receipts: [Receipt], day: Date) {
+  require are_receipts_of(receipts, entries)
+  claim due_by(receipts, day) == book.spent_by(entries.purchases, day)
+
+  permutation_sum(
+    receipts.map(purchase_of),
+    entries.purchases.entry_list(),
+    it => if it.value.date <= day { it.value.cash } else { 0 },
+  )
+}
+
+proof fn all_covered(entries: Book, receipts: [Receipt]) {
+  require are_receipts_of(receipts, entries) and are_covered(receipts, entries)
+  claim book.never_short(entries.exchanges, entries.purchases)
+
+  prove every day: Date {
+    due_by(receipts, day) == book.spent_by(entries.purchases, day)
+  } by {
+    all_due(entries, receipts, day)
+  }
+}
+
+// What the lots have on a day is what was put in by then, less all that's been spent.
+proof fn cash_on_day(entries: Book, lots: [Lot], total: Int, day: Date) {
+  require are_lots_of(lots, entries) and is_oldest_first(lots)
+  require entries.cash_put_in() == total + lots.sum(lot => lot.cash_left())
+  claim lots.sum(lot => lot.cash_on(day)) == max(book.put_in_by(entries.exchanges, day) - total, 0)
+
+  sum_of_lots(lots, entries, lot => lot.exchange.cash, it => it.value.cash)
+  sum_of_lots(
+    lots,
+    entries,
+    lot => if lot.exchange.date <= day { lot.exchange.cash } else { 0 },
+    it => if it.value.date <= day { it.value.cash } else { 0 },
+  )
+  prove total == lots.sum(lot => lot.spent)
+  spec spent_later = lots.sum(lot => if lot.exchange.date <= day { 0 } else { lot.spent })
+  prove lots.sum(lot => lot.cash_on(day))
+    == book.put_in_by(entries.exchanges, day) - total + spent_later
+  prove spent_later >= 0 and lots.sum(lot => lot.cash_on(day)) >= 0
+  if lots.find_where(lot => lot.cash_on(day) > 0) is not none {
+    sum_bounds(lots, lot => if lot.exchange.date <= day { 0 } else { lot.spent }, 0, 0)
+  } else {
+    sum_bounds(lots, lot => lot.cash_on(day), 0, 0)
+  }
+}
+
+proof fn covered_if_paid(entries: Book, lots: [Lot], receipts: [Receipt], at: Int) {
+  require are_lots_of(lots, entries) and is_oldest_first(lots)
+  require are_receipts_of(receipts, entries) and 0 <= at < receipts.size
+  require are_covered(receipts[..at], entries)
+
+  spec total = receipts[..at].sum(it => it.purchase.cash)
+  spec next = receipts[at].purchase
+
+  require entries.cash_put_in() == total + lots.sum(lot => lot.cash_left())
+
+  claim if next.cash <= lots.sum(lot => lot.cash_on(next.date)) {
+    are_covered(receipts[..at + 1], entries)
+  } else {
+    not book.never_short(entries.exchanges, entries.purchases)
+  }
+
+  cash_on_day(entries, lots, total, next.date)
+  if total + next.cash <= book.put_in_by(entries.exchanges, next.date) {
+    prove every day: Date {
+      due_by(receipts[..at + 1], day) <= book.put_in_by(entries.exchanges, day)
+    } by {
+      prove due_by(receipts[..at], day) <= total
+      prove due_by(receipts[..at], day) <= book.put_in_by(entries.exchanges, day)
+      prove if next.date <= day {
+        book.put_in_by(entries.exchanges, next.date) <= book.put_in_by(entries.exchanges, day)
+      }
+    }
+  } else {
+    map_is(receipts, purchase_of)
+    prove every it in receipts[..at + 1] { it.purchase.date <= next.date }
+    prove due_by(receipts[..at + 1], next.date) == total + next.cash
+    prove due_by(receipts, next.date) >= total + next.cash
+    all_due(entries, receipts, next.date)
+  }
+}
