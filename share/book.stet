@@ -95,11 +95,21 @@ pub spec fn cash_ahead_of(exchanges: Map<EntryId, Exchange>, date: Date, id: Ent
     .sum(it => if (it.value.date, it.key) < (date, id) { it.value.cash } else { 0 })
 }
 
-// Whether the spending has used up all the older cash, and reached this exchange. `ledger.price`
-// claims that these are just the exchanges that it draws on.
+// Whether the spending has used up all the older cash, and reached this exchange.
+pub spec fn is_reached(
+  exchanges: Map<EntryId, Exchange>,
+  purchases: Map<EntryId, Purchase>,
+  id: EntryId,
+) -> Bool {
+  opaque
+
+  exchanges.get(id) is some(exchange)
+    and purchases.values().sum(it => it.cash) > cash_ahead_of(exchanges, exchange.date, id)
+}
+
+// `ledger.price` claims that these are just the exchanges that it draws on.
 pub fn Book.is_spent(self, id: EntryId) -> Bool {
-  claim result
-    == (@exchanges.get(id) is some(it) and @cash_spent() > cash_ahead_of(@exchanges, it.date, id))
+  claim result == is_reached(@exchanges, @purchases, id)
 
   exchange = @exchanges.get(id) else return false
   var cash_ahead = 0
@@ -127,11 +137,45 @@ pub fn Book.put_exchange(edit self, id: EntryId, exchange: Exchange) {
 
   claim identical(@purchases, old @purchases) and identical(@repayments, old @repayments)
 
-  spent_before = @exchanges.keys().filter(other => @is_spent(other))
-  @exchanges[id] = exchange
-  for other in spent_before {
-    if not @is_spent(other) { @overtaken.add(other) }
+  claim every other: EntryId {
+    @overtaken.has(other)
+      == ((old @overtaken).has(other)
+        or (is_reached(old @exchanges, @purchases, other)
+          and not is_reached(@exchanges, @purchases, other)))
   }
+
+  spent_before = @spent_exchanges()
+  @exchanges[id] = exchange
+  spent_now = @spent_exchanges()
+  for at, other in spent_before {
+    invariant every it: EntryId {
+      @overtaken.has(it)
+        == ((old @overtaken).has(it) or (spent_before[..at].has(it) and not spent_now.has(it)))
+    }
+
+    if not spent_now.has(other) { @overtaken.add(other) }
+  }
+}
+
+fn Book.spent_exchanges(self) -> List<EntryId> {
+  claim every id: EntryId { result.has(id) == is_reached(@exchanges, @purchases, id) }
+
+  @exchanges.keys().filter(id => @is_spent(id))
+}
+
+pub fn Book.remove_exchange(edit self, id: EntryId) {
+  claim every other: EntryId {
+    @exchanges.get(other) == if other == id { none } else { (old @exchanges).get(other) }
+  }
+
+  claim identical(self, Book { ..old self, exchanges: @exchanges })
+  claim every other: EntryId {
+    if other != id and is_reached(old @exchanges, @purchases, other) {
+      is_reached(@exchanges, @purchases, other)
+    }
+  }
+
+  @exchanges.swap_remove(id)
 }
 
 // The cash that had been put in, and that had been spent, by the end of a day.

@@ -56,7 +56,7 @@ export mutation remove(
   var visit = access.visit(db, tx.user_id, trip_id)
   saved = visit.exchange_to_correct(id)
   seen.check_unchanged(saved)
-  visit.trip.book.exchanges.swap_remove(id)
+  visit.trip.book.remove_exchange(id)
   db.save_trip(trip_id, visit.trip)
 }
 

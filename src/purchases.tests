@@ -92,6 +92,29 @@ test "a spent exchange can't be swapped for a dearer one with an earlier date" {
   })
 }
 
+test "an overtaken exchange stays locked as purchases are entered, corrected and removed" {
+  play(() => {
+    japan = to_japan()
+    (id, tea) = (japan.exchange(japan.bo, 20, "10000", "80"), japan.buy("Tea", 20, "400"))
+    _ = japan.exchange(japan.cy, 19, "10000", "160")
+    gum = japan.buy("Gum", 21, "1")
+    expect remove_as_bo(japan, id) fails e and e.message.contains("has been spent")
+
+    cheaper = Edit.of(bought("Tea", 20, "400"), bought("Tea", 20, "300"))
+    _ = japan.ann.send(Server.purchases.correct(japan.id, tea, cheaper))
+    expect remove_as_bo(japan, id) fails e and e.message.contains("has been spent")
+
+    for purchase in [tea, gum] {
+      seen = Seen.of(japan.trip().book.purchases[purchase])
+      japan.ann.send(Server.purchases.remove(japan.id, purchase, seen))
+    }
+
+    kill()
+    start([])
+    expect remove_as_bo(japan, id) fails e and e.message.contains("has been spent")
+  })
+}
+
 test "of five purchases at once, only as many succeed as the purse can pay for" {
   play(() => {
     japan = to_japan()

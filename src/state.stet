@@ -125,7 +125,18 @@ pub State is saved_state.Stored {
     proved require kept_only_unspent
 
     stays_locked = all_edits(before, after, trip_rules.keeps_locks)
-    tx.guard_rule("only a change to the purchases unlocks an exchange", stays_locked)
+    kept_stays_locked = tx.keeps_rule("no change to the exchanges unlocks one", stays_locked)
+    proved require kept_stays_locked
+
+    stays_overtaken = all_edits(before, after, trip_rules.keeps_overtaken)
+    kept_stays_overtaken =
+      tx.keeps_rule("an overtaken exchange stays locked for good", stays_overtaken)
+    proved require kept_stays_overtaken
+
+    only_overtaken = all_edits(before, after, trip_rules.marks_only_overtaken)
+    kept_only_overtaken =
+      tx.keeps_rule("an exchange is only marked as it's overtaken", only_overtaken)
+    proved require kept_only_overtaken
 
     by_parties = all_edits(
       before,

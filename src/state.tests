@@ -35,9 +35,9 @@ fn sample_trip() -> Trip {
 }
 
 // Returns the name of the rule that `caller` would break by this edit, or "" if there's none.
-fn broken_by(caller: Str, make_edit: fn(edit State)) -> Text {
+fn broken_by(caller: Str, make_edit: fn(edit State), from: Trip = sample_trip()) -> Text {
   var before = State {}
-  before.trips.insert("japan", Private("japan", sample_trip()))
+  before.trips.insert("japan", Private("japan", from))
   before.history.insert(("japan", "1"), Private("japan", Event {
     at: Moment.epoch(),
     who: 1,
@@ -50,10 +50,10 @@ fn broken_by(caller: Str, make_edit: fn(edit State)) -> Text {
   if tx.broken_rule is some(rule) { "{rule.text()}" } else { "" }
 }
 
-fn broken_in_trip(caller: Str, make_edit: fn(edit Trip)) -> Text {
-  var trip = sample_trip()
+fn broken_in_trip(caller: Str, make_edit: fn(edit Trip), from: Trip = sample_trip()) -> Text {
+  var trip = copy from
   make_edit(edit trip)
-  broken_by(caller, db => db.trips.put("japan", Private("japan", trip)))
+  broken_by(caller, db => db.trips.put("japan", Private("japan", trip)), from: from)
 }
 
 test "nobody sets the name of someone else's account" {
@@ -104,10 +104,39 @@ test "an exchange doesn't change once any of it is spent" {
   expect broken_in_trip("bo", trip => { trip.book.exchanges[1].cost = 9_00 }).contains("is spent")
 }
 
-test "only a change to the purchases unlocks an exchange" {
+test "no change to the exchanges unlocks one" {
   expect broken_in_trip("bo", trip => trip.book.put_exchange(9, exchange(1, 1))) == ""
   expect broken_in_trip("bo", trip => { trip.book.exchanges[9] = exchange(1, 1) })
     .contains("unlocks")
+
+  along_with_purchase = broken_in_trip("ann", trip => {
+    trip.book.exchanges[8] = exchange(0, 1)
+    trip.book.purchases[9] = purchase(3, 1)
+  })
+
+  expect along_with_purchase.contains("unlocks")
+}
+
+test "an overtaken exchange stays locked for good, whatever happens to the purchases" {
+  var late = sample_trip()
+  late.book.put_exchange(8, exchange(2, 1))
+  expect late.book.overtaken == Set.of([1])
+
+  var changed = copy late.book
+  match each(0, 1, 2) {
+    0 => changed.purchases[9] = purchase(3, 1)
+    1 => changed.purchases[3].cash = 1_500  // It's spent again, for now.
+    else => changed.purchases.clear()
+  }
+
+  expect broken_in_trip("ann", trip => { trip.book = changed }, from: late) == ""
+  changed.overtaken.clear()
+  expect broken_in_trip("ann", trip => { trip.book = changed }, from: late).contains("for good")
+}
+
+test "an exchange is only marked as it's overtaken" {
+  id = each(1, 2, 9)
+  expect broken_in_trip("ann", trip => { _ = trip.book.overtaken.add(id) }).contains("only marked")
 }
 
 test "no purchase exceeds the cash in the purse on its date" {

@@ -44,9 +44,21 @@ pub fn keeps_locked_exchanges(was: Trip, now: Trip) -> Bool {
   )
 }
 
+// While the exchanges stay as they are, only less spending can unlock one, and that's allowed.
 pub fn keeps_locks(was: Trip, now: Trip) -> Bool {
-  now.book.purchases != was.book.purchases
+  now.book.exchanges == was.book.exchanges
     or was.book.exchanges.all((id, _) => not was.book.is_locked(id) or now.book.is_locked(id))
+}
+
+pub fn keeps_overtaken(was: Trip, now: Trip) -> Bool {
+  was.book.overtaken.all(id => now.book.overtaken.has(id))
+}
+
+// Otherwise someone could be kept from correcting cash that was never spent.
+pub fn marks_only_overtaken(was: Trip, now: Trip) -> Bool {
+  now.book.overtaken.all(
+    id => was.book.overtaken.has(id) or (was.book.is_spent(id) and not now.book.is_spent(id))
+  )
 }
 
 pub fn changes_only_own_repayments(was: Trip, now: Trip, caller: Str) -> Bool {
