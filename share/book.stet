@@ -144,8 +144,15 @@ pub fn Book.put_exchange(edit self, id: EntryId, exchange: Exchange) {
           and not is_reached(@exchanges, @purchases, other)))
   }
 
+  // Cash that no purchase has reached isn't needed by any.
+  claim if never_short(old @exchanges, @purchases)
+      and not is_reached(old @exchanges, @purchases, id) {
+    never_short(@exchanges, @purchases)
+  }
+
   spent_before = @spent_exchanges()
   @exchanges[id] = exchange
+  proof unspent_is_spare(old @exchanges, @exchanges, @purchases, id)
   spent_now = @spent_exchanges()
   for at, other in spent_before {
     invariant every it: EntryId {
@@ -175,7 +182,13 @@ pub fn Book.remove_exchange(edit self, id: EntryId) {
     }
   }
 
+  claim if never_short(old @exchanges, @purchases)
+      and not is_reached(old @exchanges, @purchases, id) {
+    never_short(@exchanges, @purchases)
+  }
+
   @exchanges.swap_remove(id)
+  proof unspent_is_spare(old @exchanges, @exchanges, @purchases, id)
 }
 
 // The cash that had been put in, and that had been spent, by the end of a day.

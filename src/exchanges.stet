@@ -41,7 +41,11 @@ export mutation correct(
   exchange = checked(visit, change.over(ExchangeForm(saved, home, foreign)), tx.now)
   spec was = visit.trip
   visit.trip.book.put_exchange(id, exchange)
-  prove trip_rules.respects_holder(was, visit.trip, tx.user_id)  // This helps to prove State.rules.
+
+  // These help to prove State.rules.
+  prove trip_rules.respects_holder(was, visit.trip, tx.user_id)
+  prove trip_rules.changes_only_own_exchanges(was, visit.trip, tx.user_id)
+  prove trip_rules.changes_only_own_repayments(was, visit.trip, tx.user_id)
   db.save_trip(trip_id, visit.trip)
   ExchangeForm(exchange, home, foreign)
 }

@@ -76,6 +76,8 @@ fn checked(trip: Trip, details: PurchaseForm, now: Moment) -> Purchase {
 }
 
 fn check_covered(trip: Trip, changed: EntryId) {
+  claim succeeds == book.never_short(trip.book.exchanges, trip.book.purchases)
+
   _ = ledger.price(trip.book) catch short {
     fail calls.invalid(explain(trip, short, changed), field: "cash")
   }

@@ -84,11 +84,12 @@ pub State is saved_state.Stored {
       tx.keeps_rule("only its holder starts or deletes a trip, and it has no money then", is_clean)
     proved require kept_is_clean
 
-    is_covered = all_saved(before, after, trip => trip.book.is_covered())
-    tx.guard_rule("no purchase exceeds the cash in the purse on its date", is_covered)
-
-    all_known = all_saved(before, after, trip_rules.names_only_travelers)
-    tx.guard_rule("the holder and everyone in the book are travelers", all_known)
+    // A proof starts from any saved trip at all. `invariants` rules out one that's already short.
+    stays_covered =
+      all_edits(before, after, (was, now) => now.book.is_covered() or not was.book.is_covered())
+    kept_stays_covered =
+      tx.keeps_rule("no change leaves a purchase that exceeds the cash on its date", stays_covered)
+    proved require kept_stays_covered
 
     by_traveler =
       all_edits(before, after, (was, now) => trip_rules.is_by_traveler(was, now, caller))
@@ -147,6 +148,15 @@ pub State is saved_state.Stored {
       tx.keeps_rule("nobody records or removes other people's repayments", by_parties)
     proved require kept_by_parties
   }
+
+  // These are checked after every change too, and on all the trips that another build has saved.
+  fn invariants(before: State, after: State, edit checks: saved_state.Checks) {
+    is_covered = all_saved(before, after, trip => trip.book.is_covered())
+    checks.guard_rule("no purchase exceeds the cash in the purse on its date", is_covered)
+
+    all_known = all_saved(before, after, trip_rules.names_only_travelers)
+    checks.guard_rule("the holder and everyone in the book are travelers", all_known)
+  }
 }
 
 // Tests each trip that a change has added or edited.
@@ -166,7 +176,7 @@ fn all_edits(before: State, after: State, rule: fn(Trip, Trip) -> Bool) -> Bool 
   })
 }
 
-// The claim in main.stet lets only `rules` and `add_to_change` call this.
+// The claim in main.stet lets only `rules`, `invariants` and `add_to_change` call this.
 fn opened(row: Private<Trip>) -> read Trip {
   row.read(private_rows.read_as(row.owner)) else panic("a row's owner can read it")
 }

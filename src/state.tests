@@ -146,6 +146,12 @@ test "no purchase exceeds the cash in the purse on its date" {
   expect broken_in_trip("ann", trip => { trip.book.purchases[9] = too_much }).contains("exceeds")
 }
 
+test "a trip that was saved short isn't accepted" {
+  var short = sample_trip()
+  short.book.purchases[9] = purchase(1, 1)
+  expect broken_in_trip("ann", trip => { trip.name = "Tokyo" }, from: short).contains("exceeds")
+}
+
 test "nobody records or removes other people's repayments" {
   expect broken_in_trip(each("bo", "cy"), trip => trip.book.repayments.clear()) == ""
   expect broken_in_trip("ann", trip => trip.book.repayments.clear()).contains("repayments")

@@ -54,3 +54,58 @@ proof fn next_day(flows: [Flow], at: Int) {
   sum_bounds(flows[at + 1..], it => if it.key <= today { it.value } else { 0 }, 0, 0)
   sum_join(flows[..at + 1], flows[at + 1..], it => if it.key <= today { it.value } else { 0 })
 }
+
+// What one exchange had added to the purse by the end of a day.
+spec fn part_of(exchanges: Map<EntryId, Exchange>, id: EntryId, day: Date) -> Int {
+  if exchanges.get(id) is some(it) and it.date <= day { it.cash } else { 0 }
+}
+
+// From an unspent exchange's date on, the cash that's ahead of it covers all the spending.
+proof fn unspent_is_spare(
+  was: Map<EntryId, Exchange>,
+  now: Map<EntryId, Exchange>,
+  purchases: Map<EntryId, Purchase>,
+  id: EntryId,
+) {
+  require every day: Date {
+    put_in_by(now, day) >= put_in_by(was, day) - part_of(was, id, day)
+  }
+
+  claim if never_short(was, purchases) and not is_reached(was, purchases, id) {
+    never_short(now, purchases)
+  }
+
+  if never_short(was, purchases) and not is_reached(was, purchases, id) {
+    prove every day: Date {
+      spent_by(purchases, day) <= put_in_by(was, day) - part_of(was, id, day)
+    } by {
+      if was.get(id) is some(exchange) and exchange.date <= day {
+        prove spent_by(purchases, day) <= purchases.values().sum(it => it.cash)
+        ahead_is_put_in(was, id, exchange, day)
+      }
+    }
+  }
+}
+
+proof fn ahead_is_put_in(
+  exchanges: Map<EntryId, Exchange>,
+  id: EntryId,
+  exchange: Exchange,
+  day: Date,
+) {
+  require exchanges.get(id) == exchange and exchange.date <= day
+  claim cash_ahead_of(exchanges, exchange.date, id) + exchange.cash <= put_in_by(exchanges, day)
+
+  spec all = exchanges.entry_list()
+  prove put_in_by(exchanges, day) - cash_ahead_of(exchanges, exchange.date, id)
+    == all.sum(it => cash_between(it, exchange.date, id, day))
+  map_sum_without(all, id, it => cash_between(it, exchange.date, id, day))
+}
+
+spec fn cash_between(entry: MapEntry<EntryId, Exchange>, from: Date, id: EntryId, to: Date) -> Int {
+  if (entry.value.date, entry.key) >= (from, id) and entry.value.date <= to {
+    entry.value.cash
+  } else {
+    0
+  }
+}
