@@ -46,6 +46,11 @@ pub fn as_holder(db: State, account: Str, trip_id: Str) -> Visit {
 
 // Anyone may leave, but only the holder may remove someone else.
 pub fn to_remove(db: State, account: Str, trip_id: Str, traveler: TravelerId) -> Visit {
+  claim if succeeds {
+    result.trip.signs_in_as(account, traveler)
+      or result.trip.signs_in_as(account, result.trip.holder)
+  }
+
   found = visit(db, account, trip_id)
   if traveler == found.me { found } else { as_holder(db, account, trip_id) }
 }

@@ -102,6 +102,11 @@ pub State is saved_state.Stored {
       tx.keeps_rule("only the holder changes the purchases or hands the purse on", holder_decides)
     proved require kept_holder_decides
 
+    own_place =
+      all_edits(before, after, (was, now) => trip_rules.changes_only_own_place(was, now, caller))
+    kept_own_place = tx.keeps_rule("only the holder changes another traveler's place", own_place)
+    proved require kept_own_place
+
     same_currencies = all_edits(before, after, trip_rules.keeps_currencies)
     kept_same_currencies = tx.keeps_rule("a trip's currencies never change", same_currencies)
     proved require kept_same_currencies
@@ -110,6 +115,20 @@ pub State is saved_state.Stored {
     kept_same_contributors =
       tx.keeps_rule("nobody takes the place of someone who has put cash in", same_contributors)
     proved require kept_same_contributors
+
+    only_caller_joins =
+      all_edits(before, after, (was, now) => trip_rules.lets_only_caller_in(was, now, caller))
+    kept_only_caller_joins =
+      tx.keeps_rule("people only join a trip by themselves", only_caller_joins)
+    proved require kept_only_caller_joins
+
+    one_place = all_edits(before, after, trip_rules.gives_no_second_place)
+    kept_one_place = tx.keeps_rule("nobody takes a second place on a trip", one_place)
+    proved require kept_one_place
+
+    all_listed = all_edits(before, after, trip_rules.keeps_places)
+    kept_all_listed = tx.keeps_rule("a trip's list of travelers only grows", all_listed)
+    proved require kept_all_listed
 
     only_own = all_edits(
       before,

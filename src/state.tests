@@ -81,6 +81,63 @@ test "only the holder changes the purchases or hands the purse on" {
   expect broken_in_trip("bo", trip => trip.book.purchases.clear()).contains("only the holder")
 }
 
+test "nobody takes the place of a holder who has put no cash in" {
+  thief = each("cy", "mal")
+  expect broken_in_trip(thief, trip => { trip.travelers[0].account = thief })
+    .contains("another traveler's place")
+  expect broken_in_trip("cy", trip => trip.travelers.swap(0, 2))
+    .contains("another traveler's place")
+}
+
+test "only the holder changes another traveler's place" {
+  var changed = sample_trip()
+  match each(0, 1, 2, 3) {
+    0 => changed.travelers[2].has_left = true
+    1 => changed.travelers[2].account = none
+    2 => changed.travelers[2].name = "Di"
+    else => changed.travelers.push(Traveler { name: "Di" })
+  }
+
+  expect broken_by("ann", db => db.save_trip("japan", changed)) == ""
+  expect broken_by("bo", db => db.save_trip("japan", changed)).contains("another traveler's place")
+}
+
+// Cy has left, and Di has only been added by name.
+fn with_free_places() -> Trip {
+  var trip = sample_trip()
+  trip.travelers[2].has_left = true
+  trip.travelers.push(Traveler { name: "Di" })
+  trip
+}
+
+test "people only join a trip by themselves" {
+  (from, newcomer) = (with_free_places(), each("cy", "di", "ed"))
+  var changed = copy from
+  match newcomer {
+    "cy" => changed.travelers[2].has_left = false
+    "di" => changed.travelers[3].account = "di"
+    else => changed.travelers.push(Traveler { name: "Ed", account: "ed" })
+  }
+
+  expect broken_by(newcomer, db => db.save_trip("japan", changed), from: from) == ""
+  expect broken_by("ann", db => db.save_trip("japan", changed), from: from)
+    .contains("by themselves")
+}
+
+test "nobody takes a second place on a trip, even after leaving" {
+  (from, who) = (with_free_places(), each("ann", "bo", "cy"))
+  expect broken_in_trip(who, trip => { trip.travelers[3].account = who }, from: from)
+    .contains("second place")
+}
+
+test "a trip's list of travelers only grows" {
+  expect broken_in_trip(
+    each("ann", "bo"),
+    trip => trip.travelers.truncate(3),
+    from: with_free_places(),
+  ).contains("only grows")
+}
+
 test "a trip's currencies never change" {
   expect broken_in_trip("ann", trip => { trip.home.code = "CAD" }).contains("currencies")
   expect broken_in_trip("ann", trip => { trip.foreign.decimals = 2 }).contains("currencies")

@@ -7,6 +7,7 @@ import ../share/currencies { Currency }
 import ./access
 import ./saved_trip { Traveler, Trip }
 import ./state { State }
+import ./trip_rules
 
 pub type PersonName = saved_trip.PersonName
 
@@ -78,8 +79,15 @@ export mutation hand_over_purse(edit db: State, edit tx: Tx, trip_id: Text, to: 
 export mutation remove(edit db: State, edit tx: Tx, trip_id: Text, traveler: TravelerId) {
   var trip = access.to_remove(db, tx.user_id, trip_id, traveler).trip
   check_can_go(trip, traveler)
+  spec was = trip
   trip.travelers[traveler].has_left = true
   trip.invite_code = tx.new_id()
+
+  // These help to prove State.rules.
+  prove trip.travelers[traveler] == Traveler { ..was.travelers[traveler], has_left: true }
+  prove every id, other in trip.travelers { id == traveler or was.travelers.get(id) == other }
+  prove trip_rules.changes_only_own_place(was, trip, tx.user_id)
+  prove trip_rules.lets_only_caller_in(was, trip, tx.user_id)
   db.save_trip(trip_id, trip)
 }
 
@@ -91,9 +99,17 @@ export mutation free_name(edit db: State, edit tx: Tx, trip_id: Text, traveler: 
     fail calls.invalid("They've put cash in the purse, so nobody else can take their name.")
   }
 
+  spec was = trip
   trip.travelers[traveler].account = none
   trip.travelers[traveler].has_left = false
   trip.invite_code = tx.new_id()
+
+  // These help to prove State.rules.
+  prove every id, other in trip.travelers {
+    other.account is none or was.travelers.get(id) == other
+  }
+
+  prove trip_rules.lets_only_caller_in(was, trip, tx.user_id)
   db.save_trip(trip_id, trip)
 }
 
@@ -104,6 +120,16 @@ fn check_can_go(trip: Trip, traveler: TravelerId) {
 
 // Returns a traveler who has this name and no account.
 fn find_or_add(edit travelers: List<Traveler>, name: PersonName) -> TravelerId {
+  claim if succeeds {
+    result < travelers.size and travelers[result].account is none
+  }
+
+  claim if succeeds {
+    travelers.size == max(old travelers.size, result + 1) and result <= old travelers.size
+  }
+
+  claim every id, traveler in old travelers { travelers[id] == traveler }
+
   if with_name(travelers, name) is some(id) {
     if travelers[id].account is not none { fail name_is_taken(name) }
     return id

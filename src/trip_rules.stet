@@ -1,7 +1,7 @@
 // What any change to a trip has to respect. `State.rules` applies these to the trip as it `was` and
 // as it is `now`.
-import ../share/book { Repayment }
-import ./saved_trip { Trip }
+import ../share/book { Repayment, TravelerId }
+import ./saved_trip { Traveler, Trip }
 
 pub fn may_start_or_delete(trip: Trip, caller: Str) -> Bool {
   trip.signs_in_as(caller, trip.holder) and trip.book.is_empty()
@@ -16,6 +16,61 @@ pub fn is_by_traveler(was: Trip, now: Trip, caller: Str) -> Bool {
 pub fn respects_holder(was: Trip, now: Trip, caller: Str) -> Bool {
   was.signs_in_as(caller, was.holder)
     or (now.holder == was.holder and now.book.purchases == was.book.purchases)
+}
+
+// Anyone but the holder can only join, leave or come back. So they can't take the holder's place
+// either, or put anyone out.
+pub fn changes_only_own_place(was: Trip, now: Trip, caller: Str) -> Bool {
+  all_changed_places(was, now, (id, traveler) => {
+    earlier = was.travelers.get(id) else traveler
+    is_theirs = earlier.account is none or earlier.account == caller
+    was.signs_in_as(caller, was.holder)
+      or (is_theirs and traveler.account == caller and traveler.name == earlier.name)
+  })
+}
+
+// Not even the holder can put an account on a trip, or bring back one that has left.
+pub fn lets_only_caller_in(was: Trip, now: Trip, caller: Str) -> Bool {
+  all_changed_places(was, now, (id, traveler) => {
+    if traveler.account is none or traveler.account == caller { return true }
+    earlier = was.travelers.get(id) else return false
+    traveler.account == earlier.account and (traveler.has_left or not earlier.has_left)
+  })
+}
+
+// Someone with two places could act for both sides of a debt.
+pub fn gives_no_second_place(was: Trip, now: Trip) -> Bool {
+  all_changed_places(was, now, (id, traveler) => {
+    traveler.account is none
+      or traveler.account == was.travelers.get(id)?.account
+      or is_only_place(now.travelers, id, traveler.account)
+  })
+}
+
+fn is_only_place(travelers: [Traveler], id: TravelerId, account: Text?) -> Bool {
+  claim result == every at, other in travelers { at == id or other.account != account }
+
+  for at, other in travelers {
+    if at != id and other.account == account { return false }
+  }
+
+  true
+}
+
+pub fn keeps_places(was: Trip, now: Trip) -> Bool { now.travelers.size >= was.travelers.size }
+
+// Tests each traveler who has been added or edited.
+fn all_changed_places(was: Trip, now: Trip, rule: fn(TravelerId, Traveler) -> Bool) -> Bool {
+  claim result == every id, traveler in now.travelers {
+    was.travelers.get(id) == traveler or rule(id, traveler)
+  }
+
+  if now.travelers == was.travelers { return true }
+  for id, traveler in now.travelers {
+    if was.travelers.get(id) != traveler and not rule(id, traveler) { return false }
+  }
+
+  true
 }
 
 pub fn keeps_currencies(was: Trip, now: Trip) -> Bool {
