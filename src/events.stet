@@ -2,6 +2,7 @@
 // can leave anything out.
 import ../share/book { Book, EntryId, Exchange, Purchase, Repayment, TravelerId }
 import ./saved_trip { Trip }
+import ./trip_rules
 
 pub type Entry = exchange(Exchange) | purchase(Purchase) | repayment(Repayment)
 
@@ -16,38 +17,113 @@ pub type Deed =
 pub data Event { at: Moment, who: TravelerId, deed: Deed }
 
 pub fn between(was: Trip, now: Trip, account: Str, at: Moment) -> List<Event> {
+  // Nothing is put down to anyone but the caller.
+  claim every event in result {
+    event.at == at and (was.signs_in_as(account, event.who) or now.signs_in_as(account, event.who))
+  }
+
+  // Each change to the money is told, and none is made up.
+  claim every deed: Deed {
+    if deed is :added(_) | :corrected(_, _) | :removed(_)
+        and trip_rules.is_by_traveler(was, now, account) {
+      result.any(event => event.deed == deed) == was_done(deed, was.book, now.book)
+    }
+  }
+
   // The rules refuse a change by anyone else.
   who = was.traveler_with(account) else now.traveler_with(account) else return []
   deeds = to_money(was.book, now.book) + to_people(was, now)
   deeds.map(deed => Event { at, who, deed })
 }
 
+spec fn was_done(deed: Deed, was: Book, now: Book) -> Bool {
+  was_done_to(deed, was.exchanges, now.exchanges, it => :exchange(it))
+    or was_done_to(deed, was.purchases, now.purchases, it => :purchase(it))
+    or was_done_to(deed, was.repayments, now.repayments, it => :repayment(it))
+}
+
+spec fn was_done_to<T: Equal + Copy>(
+  deed: Deed,
+  was: Map<EntryId, T>,
+  now: Map<EntryId, T>,
+  entry: fn(T) -> Entry,
+) -> Bool {
+  opaque
+
+  any id: EntryId { tells_of(deed, was.get(id), now.get(id), entry) }
+}
+
+spec fn tells_of<T: Equal + Copy>(deed: Deed, was: T?, now: T?, entry: fn(T) -> Entry) -> Bool {
+  match (was, now) {
+    (none, none) => false
+    (none, some(later)) => deed == :added(entry(later))
+    (some(earlier), none) => deed == :removed(entry(earlier))
+    (some(earlier), some(later)) =>
+      earlier != later and deed == :corrected(entry(earlier), entry(later))
+  }
+}
+
+// Each kind is compared by itself, so one entry can't hide behind another that has its id.
 fn to_money(was: Book, now: Book) -> List<Deed> {
-  (before, after) = (entries(was), entries(now))
+  claim every deed: Deed { result.has(deed) == was_done(deed, was, now) }
+
+  to_entries(was.exchanges, now.exchanges, it => :exchange(it))
+    + to_entries(was.purchases, now.purchases, it => :purchase(it))
+    + to_entries(was.repayments, now.repayments, it => :repayment(it))
+}
+
+fn to_entries<T: Equal + Copy>(
+  was: Map<EntryId, T>,
+  now: Map<EntryId, T>,
+  entry: fn(T) -> Entry,
+) -> List<Deed> {
+  claim every deed: Deed { result.has(deed) == was_done_to(deed, was, now, entry) }
+
   var deeds = List<Deed>()
-  for id, entry in after {
-    match before.get(id) {
-      none => deeds.push(:added(entry))
-      some(earlier) => if earlier != entry { deeds.push(:corrected(earlier, entry)) }
+  for id, later in now {
+    invariant every deed in deeds {
+      any done: EntryId { tells_of(deed, was.get(done), now.get(done), entry) }
+    }
+
+    invariant every deed: Deed {
+      every done: EntryId {
+        if now.has(done)
+            and not _rest.has(done)
+            and tells_of(deed, was.get(done), now.get(done), entry) {
+          deeds.has(deed)
+        }
+      }
+    }
+
+    match was.get(id) {
+      none => deeds.push(:added(entry(later)))
+      some(earlier) => if earlier != later { deeds.push(:corrected(entry(earlier), entry(later))) }
     }
   }
 
-  for id, entry in before {
-    if not after.has(id) { deeds.push(:removed(entry)) }
+  for id, earlier in was {
+    invariant every deed in deeds {
+      any done: EntryId { tells_of(deed, was.get(done), now.get(done), entry) }
+    }
+
+    invariant every deed: Deed {
+      every done: EntryId {
+        if (now.has(done) or not _rest.has(done))
+            and tells_of(deed, was.get(done), now.get(done), entry) {
+          deeds.has(deed)
+        }
+      }
+    }
+
+    if not now.has(id) { deeds.push(:removed(entry(earlier))) }
   }
 
   deeds
 }
 
-fn entries(written: Book) -> Map<EntryId, Entry> {
-  var all = Map<EntryId, Entry>()
-  for id, exchange in written.exchanges { all[id] = :exchange(exchange) }
-  for id, purchase in written.purchases { all[id] = :purchase(purchase) }
-  for id, repayment in written.repayments { all[id] = :repayment(repayment) }
-  all
-}
-
 fn to_people(was: Trip, now: Trip) -> List<Deed> {
+  claim every deed in result { deed is :joined | :took_off(_) | :handed_purse_to(_) }
+
   var deeds = List<Deed>()
   for id in 0..now.travelers.size {
     if now.can_sign_in(id) and not was.can_sign_in(id) { deeds.push(:joined) }

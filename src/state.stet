@@ -14,13 +14,19 @@ pub type State {
   // By id. Each row's owner is the trip's own id.
   pub trips: store.Table<Text, Private<Trip>, store.InMemory, TripIndexes> = store.Table(),
 
-  // By the trip's id, which is the row's owner, and then in the order that they happened.
-  pub history: store.Table<(Text, Text), Private<Event>> = store.Table(),
+  // By the trip's id, which is the row's owner, and then in the order that they happened. Only
+  // this file can write in it.
+  pub readonly history: store.Table<(Text, Text), Private<Event>> = store.Table(),
 }
 
 pub State is store.Tables
 
 pub fn State.save_trip(edit self, id: Str, trip: Trip) { @trips.put(id, Private(id, trip)) }
+
+pub fn State.delete_trip(edit self, id: Str) {
+  @trips.remove(id)
+  for key in @history.all().under(id).keys() { @history.remove(key) }
+}
 
 pub data TripIndexes { account: store.Index<Text> }
 
@@ -44,6 +50,10 @@ pub State is saved_state.Stored {
   keeps_jobs = true
 
   fn add_to_change(before: State, edit after: State, edit tx: saved_state.Tx) {
+    // This rule comes here, since `rules` can't tell a mutation's events from those added below.
+    is_untouched = after.history.all_changes(before.history, (_, _, new_event) => new_event is none)
+    tx.guard_rule("no mutation writes in the history by itself", is_untouched)
+
     var happened = List<Private<Event>>()
     _ = after.trips.all_changes(before.trips, (id, old_row, new_row) => {
       (some(was), some(now)) = (old_row, new_row) else return true

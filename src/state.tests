@@ -218,6 +218,22 @@ test "nobody records or removes other people's repayments" {
 
 test "a trip's history is never edited" {
   expect broken_by("ann", db => db.history.remove(("japan", "1"))).contains("history")
+  as_ann = Private("japan", Event { at: Moment.epoch(), who: 0, deed: :joined })
+  expect broken_by("ann", db => db.history.put(("japan", "1"), as_ann)).contains("history")
+}
+
+test "nobody adds a made-up event to a history" {
+  made_up = Event { at: Moment.epoch(), who: 1, deed: :removed(:exchange(exchange(1, 4))) }
+  (caller, trip_id) = (each("mal", "ann", "bo"), each("japan", "nowhere"))
+  expect broken_by(caller, db => db.history.insert((trip_id, "2"), Private(trip_id, made_up)))
+    .contains("writes in the history")
+}
+
+test "a change is told even if another kind of entry has its id" {
+  var changed = sample_trip()
+  changed.book.exchanges[4] = exchange(1, 9)
+  expect events.between(sample_trip(), changed, "bo", Moment.epoch())
+    == [Event { at: Moment.epoch(), who: 1, deed: :added(:exchange(exchange(1, 9))) }]
 }
 
 test "the holder and everyone in the book are travelers" {

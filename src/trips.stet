@@ -105,8 +105,7 @@ export mutation delete(edit db: State, edit tx: Tx, trip_id: Text) {
     fail calls.invalid("This trip has money recorded, so it can't be deleted.")
   }
 
-  db.trips.remove(trip_id)
-  for key in db.history.all().under(trip_id).keys() { db.history.remove(key) }
+  db.delete_trip(trip_id)
 }
 
 fn currency(code: Str, field: Str) -> Currency {
