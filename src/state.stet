@@ -109,7 +109,7 @@ pub State is saved_state.Stored {
     holder_decides =
       all_edits(before, after, (was, now) => trip_rules.respects_holder(was, now, caller))
     kept_holder_decides =
-      tx.keeps_rule("only the holder changes the purchases or hands the purse on", holder_decides)
+      tx.keeps_rule("only the holder changes the purchases, the name or the holder", holder_decides)
     proved require kept_holder_decides
 
     own_place =
@@ -139,6 +139,9 @@ pub State is saved_state.Stored {
     all_listed = all_edits(before, after, trip_rules.keeps_places)
     kept_all_listed = tx.keeps_rule("a trip's list of travelers only grows", all_listed)
     proved require kept_all_listed
+
+    has_new_link = all_edits(before, after, trip_rules.replaces_link)
+    tx.guard_rule("a trip's link is replaced when someone goes", has_new_link)
 
     only_own = all_edits(
       before,
@@ -180,6 +183,10 @@ pub State is saved_state.Stored {
 
   // These are checked after every change too, and on all the trips that another build has saved.
   fn invariants(before: State, after: State, edit checks: saved_state.Checks) {
+    are_filed =
+      after.trips.all_changes(before.trips, (id, _, row) => row is none or row?.owner == id)
+    checks.guard_rule("a trip is saved under its own id", are_filed)
+
     is_covered = all_saved(before, after, trip => trip.book.is_covered())
     checks.guard_rule("no purchase exceeds the cash in the purse on its date", is_covered)
 

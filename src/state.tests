@@ -74,7 +74,8 @@ test "only its holder starts or deletes a trip, and it has no money then" {
   expect broken_by("ann", db => db.trips.remove("japan")).contains("starts or deletes")
 }
 
-test "only the holder changes the purchases or hands the purse on" {
+test "only the holder changes the purchases, the name or the holder" {
+  expect broken_in_trip("bo", trip => { trip.name = "Tokyo" }).contains("only the holder")
   expect broken_in_trip("ann", trip => { trip.holder = 1 }) == ""
   expect broken_in_trip("ann", trip => trip.book.purchases.clear()) == ""
   expect broken_in_trip("bo", trip => { trip.holder = 1 }).contains("only the holder")
@@ -90,7 +91,7 @@ test "nobody takes the place of a holder who has put no cash in" {
 }
 
 test "only the holder changes another traveler's place" {
-  var changed = sample_trip()
+  var changed = Trip { ..sample_trip(), invite_code: "new" }
   match each(0, 1, 2, 3) {
     0 => changed.travelers[2].has_left = true
     1 => changed.travelers[2].account = none
@@ -138,13 +139,29 @@ test "a trip's list of travelers only grows" {
   ).contains("only grows")
 }
 
+fn take_bo_off(edit trip: Trip, new_code: Str = "new") {
+  trip.travelers[1].has_left = true
+  trip.invite_code = new_code
+}
+
+test "a trip's link is replaced when someone goes" {
+  caller = each("ann", "bo")
+  expect broken_in_trip(caller, trip => take_bo_off(edit trip)) == ""
+  expect broken_in_trip(caller, trip => take_bo_off(edit trip, "secret")).contains("link")
+}
+
+test "a trip is saved under its own id, or its travelers couldn't open it" {
+  expect broken_by("ann", db => db.trips.put("japan", Private("peru", sample_trip())))
+    .contains("its own id")
+}
+
 test "a trip's currencies never change" {
   expect broken_in_trip("ann", trip => { trip.home.code = "CAD" }).contains("currencies")
   expect broken_in_trip("ann", trip => { trip.foreign.decimals = 2 }).contains("currencies")
 }
 
 test "nobody takes the place of someone who has put cash in" {
-  expect broken_in_trip("ann", trip => { trip.travelers[1].has_left = true }) == ""
+  expect broken_in_trip("ann", trip => take_bo_off(edit trip)) == ""
   expect broken_in_trip("ann", trip => { trip.travelers[1].account = "mal" }).contains("the place")
 }
 
@@ -238,6 +255,10 @@ test "a change is told even if another kind of entry has its id" {
 
 test "the holder and everyone in the book are travelers" {
   expect broken_in_trip("ann", trip => { trip.holder = 3 }).contains("are travelers")
+  expect broken_in_trip("ann", trip => { trip.holder = 2 }, from: with_free_places())
+    .contains("are travelers")
+  expect broken_in_trip("bo", trip => { trip.book.repayments[4].payee = 3 })
+    .contains("are travelers")
   expect broken_in_trip("ann", trip => { trip.book.purchases[3].sharers = [3] })
     .contains("are travelers")
 }

@@ -15,7 +15,9 @@ pub fn is_by_traveler(was: Trip, now: Trip, caller: Str) -> Bool {
 
 pub fn respects_holder(was: Trip, now: Trip, caller: Str) -> Bool {
   was.signs_in_as(caller, was.holder)
-    or (now.holder == was.holder and now.book.purchases == was.book.purchases)
+    or (now.holder == was.holder
+      and now.name == was.name
+      and now.book.purchases == was.book.purchases)
 }
 
 // Anyone but the holder can only join, leave or come back. So they can't take the holder's place
@@ -58,6 +60,12 @@ fn is_only_place(travelers: [Traveler], id: TravelerId, account: Text?) -> Bool 
 }
 
 pub fn keeps_places(was: Trip, now: Trip) -> Bool { now.travelers.size >= was.travelers.size }
+
+// Otherwise whoever was put out could come straight back.
+pub fn replaces_link(was: Trip, now: Trip) -> Bool {
+  now.invite_code != was.invite_code
+    or all_changed_places(was, now, (id, _) => now.can_sign_in(id) or not was.can_sign_in(id))
+}
 
 // Tests each traveler who has been added or edited.
 fn all_changed_places(was: Trip, now: Trip, rule: fn(TravelerId, Traveler) -> Bool) -> Bool {
