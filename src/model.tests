@@ -1,0 +1,201 @@
+// Compares the server with a plain model of NOTES.md, which counts single coins. The rules in
+// state.stet would hold if everything were refused, so this checks what's accepted too.
+import calls { Edit, Seen }
+import server/scenarios { TestClient }
+import ../share/book { EntryId, Exchange, Purchase }
+import ../share/forms { ExchangeForm, PurchaseForm }
+import ./events { Deed, Entry }
+import ./exchanges
+import ./group { bought, february, to_japan }
+import ./history
+import ./main { play }
+import ./purchases
+import ./travelers
+import ./trips
+
+// Small numbers make ties, shortfalls and overtaking common.
+type Who = Int where 0 <= it <= 2
+type Day = Int where 1 <= it <= 3
+type Few = Int where 1 <= it <= 4
+
+// `pick` counts around the entries so far.
+type Step =
+  | exchange(day: Day, cash: Few)
+  | buy(day: Day, cash: Few)
+  | correct(pick: u8, day: Day, cash: Few)
+  | remove(pick: u8)
+  | hand_over(to: Who)
+
+type Steps = List<(Who, Step)> where it.size <= 24
+
+// A purchase has no contributor.
+data Line { id: EntryId, contributor: Who?, day: Day, cash: Few }
+
+data Model {
+  holder: Who = 0,
+  lines: List<Line> = [],
+  next_id: EntryId = 1,
+  overtaken: List<EntryId> = [],
+  told: List<(Int, Deed)> = [(1, :joined), (2, :joined)],
+}
+
+// Gives the exchange that each spent coin came from, or none if the purse runs out.
+fn spent_coins(lines: [Line]) -> List<EntryId>? {
+  var coins = Deque<EntryId>(), spent = List<EntryId>()
+  for line in lines.sorted_by(it => (it.day, it.contributor is none, it.id)) {
+    for _ in 0..line.cash {
+      if line.contributor is none {
+        spent.push(try coins.pop_front())
+      } else {
+        coins.push_back(line.id)
+      }
+    }
+  }
+
+  spent
+}
+
+fn Model.may_change(self, who: Who, line: Line) -> Bool {
+  contributor = line.contributor else return who == @holder
+  who == contributor
+    and not @overtaken.has(line.id)
+    and not (spent_coins(@lines) else []).has(line.id)
+}
+
+// Puts `now` in the place of `was`, if that's allowed. Either may be none.
+fn Model.change(edit self, who: Who, was: Line?, now: Line?) -> Bool {
+  if not @may_change(who, was else now else panic("there's a line")) { return false }
+  var lines = @lines.filter(line => line != was)
+  if now is some(line) { lines.push(line) }
+  still_spent = spent_coins(lines) else return false
+  if now?.contributor is not none {
+    @overtaken += (spent_coins(@lines) else []).filter(id => not still_spent.has(id))
+  }
+
+  @lines = lines
+  if was is none { @next_id += 1 }
+  match (was, now) {
+    (none, some(line)) => @told.push((who, :added(line.entry())))
+    (some(line), none) => @told.push((who, :removed(line.entry())))
+    (some(first), some(second)) if first != second =>
+      @told.push((who, :corrected(first.entry(), second.entry())))
+    else => {}
+  }
+
+  true
+}
+
+fn Line.entry(self) -> Entry {
+  (date, cash) = (february(@day), @cash)
+  match @contributor {
+    some(contributor) => :exchange(Exchange { contributor, date, cash, cost: 1_00 })
+    none =>
+      :purchase(Purchase { description: "Tea", category: :food, date, cash, sharers: [0, 1, 2] })
+  }
+}
+
+fn Line.exchange_form(self) -> ExchangeForm {
+  ExchangeForm { date: february(@day), cash: "{@cash}", cost: "1.00" }
+}
+
+fn Line.purchase_form(self) -> PurchaseForm { bought("Tea", @day, "{@cash}") }
+
+// Asks the server for the same change, and returns its status.
+fn send_change(client: TestClient, trip_id: Str, was: Line?, now: Line?) -> Int {
+  line = now else was else panic("there's a line")
+  reply = match (line.entry(), was, now) {
+    (:exchange(_), none, _) =>
+      client.post_call(Server.exchanges.record(trip_id, line.exchange_form()))
+    (:purchase(_), none, _) =>
+      client.post_call(Server.purchases.record(trip_id, line.purchase_form()))
+    (:exchange(seen), _, none) =>
+      client.post_call(Server.exchanges.remove(trip_id, line.id, Seen.of(seen)))
+    (:purchase(seen), _, none) =>
+      client.post_call(Server.purchases.remove(trip_id, line.id, Seen.of(seen)))
+    (:exchange(_), some(first), _) => {
+      client.post_call(
+        Server.exchanges.correct(
+          trip_id,
+          line.id,
+          Edit.of(first.exchange_form(), line.exchange_form()),
+        )
+      )
+    }
+    (:purchase(_), some(first), _) => {
+      client.post_call(
+        Server.purchases.correct(
+          trip_id,
+          line.id,
+          Edit.of(first.purchase_form(), line.purchase_form()),
+        )
+      )
+    }
+    (:repayment(_), _, _) => panic("no line is a repayment")
+  }
+
+  reply.status()
+}
+
+// Takes the step in both, and returns the model's answer and the server's status.
+fn take_step(
+  edit model: Model,
+  client: TestClient,
+  trip_id: Str,
+  who: Who,
+  step: Step,
+) -> (Bool, Int) {
+  var was: Line? = none, now: Line? = none
+  match step {
+    :exchange(day, cash) => now = Line { id: model.next_id, contributor: who, day, cash }
+    :buy(day, cash) => now = Line { id: model.next_id, contributor: none, day, cash }
+    :remove(pick) => was = model.lines[Int(pick) % model.lines.size]
+    :correct(pick, day, cash) => {
+      line = model.lines[Int(pick) % model.lines.size]
+      (was, now) = (line, Line { ..line, day, cash })
+    }
+    :hand_over(to) => {
+      is_allowed = who == model.holder
+      if is_allowed and to != who {
+        model.holder = to
+        model.told.push((who, :handed_purse_to(to)))
+      }
+
+      return (is_allowed, client.post_call(Server.travelers.hand_over_purse(trip_id, to)).status())
+    }
+  }
+
+  (model.change(who, was, now), send_change(client, trip_id, was, now))
+}
+
+// Each run starts with a spent exchange that an earlier one can overtake, and an unspent one.
+const opening: List<(Who, Step)> = [(1, :exchange(2, 3)), (2, :exchange(3, 4)), (0, :buy(2, 1))]
+
+test "the server accepts, saves and tells just what a plain model does" (steps: Steps)
+    with scenarios {
+  set_time_limit(2m)
+  play(() => {
+    japan = to_japan()
+    clients = [japan.ann, japan.bo, japan.cy]
+    var model = Model {}
+    for (who, step) in opening + steps {
+      if model.lines.is_empty() and step is :correct(_, _, _) | :remove(_) { continue }
+      (is_allowed, status) = take_step(edit model, clients[who], japan.id, who, step)
+      expect if is_allowed { status == 200 } else { status is 400 | 403 }
+    }
+
+    for who in 0..=2 {
+      trip = clients[who].send(Server.trips.one(japan.id))
+      theirs =
+        model.lines.filter(line => line.contributor is not none and model.may_change(who, line))
+      expect trip.changeable.sorted() == theirs.map(line => line.id).sorted()
+    }
+
+    saved = japan.trip().book
+    entries = saved.exchanges.map((id, it) => (id, Entry.exchange(it)))
+      + saved.purchases.map((id, it) => (id, Entry.purchase(it)))
+    expect Map.of_pairs(entries) == Map.of(model.lines, line => (line.id, line.entry()))
+
+    told = japan.ann.send(Server.history.page(japan.id, none)).events.reversed()
+    expect told.map(event => (Int(event.who), event.deed)) == model.told
+  })
+}
