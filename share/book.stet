@@ -125,7 +125,11 @@ pub fn Book.is_spent(self, id: EntryId) -> Bool {
   @cash_spent() > cash_ahead
 }
 
-pub fn Book.is_locked(self, id: EntryId) -> Bool { @overtaken.has(id) or @is_spent(id) }
+pub fn Book.is_locked(self, id: EntryId) -> Bool {
+  claim result == (@overtaken.has(id) or is_reached(@exchanges, @purchases, id))
+
+  @overtaken.has(id) or @is_spent(id)
+}
 
 // Whatever was locked stays so. Otherwise someone could put a dearer exchange ahead of their spent
 // one and then remove that, which is a correction by another name.

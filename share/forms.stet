@@ -41,6 +41,13 @@ pub fn PurchaseForm.new(purchase: Purchase, foreign: Currency) -> PurchaseForm {
 }
 
 pub fn PurchaseForm.to_purchase(self, foreign: Currency) -> Purchase {
+  // Just those who were ticked share it, and each only once.
+  claim every traveler: TravelerId {
+    if succeeds { result.sharers.has(traveler) == @sharers.has(traveler) }
+  }
+
+  claim if succeeds { result.sharers.all_distinct(it => it) }
+
   cash = amount(@cash, foreign, "cash")
   var sharers = List<TravelerId>()
   for sharer in Set.of(@sharers.sorted()) { sharers.push(sharer) }

@@ -189,7 +189,7 @@ spec fn is_paid_from(start: Int, receipt: Receipt, entries: Book) -> Bool {
   }
 }
 
-pub spec fn keeps_owners(entries: Book, lots: [Lot], receipts: [Receipt]) -> Bool {
+spec fn keeps_owners(entries: Book, lots: [Lot], receipts: [Receipt]) -> Bool {
   opaque
 
   every owner: TravelerId {

@@ -1,7 +1,7 @@
 // Who may do what. Queries and mutations get their trips from these functions, and don't test the
 // caller themselves.
 import calls
-import server/private_rows
+import server/private_rows { Private }
 import server/store
 import ../share/book { EntryId, Exchange, Repayment, TravelerId }
 import ./events { Event }
@@ -14,6 +14,13 @@ pub data Visit { trip_id: Text, trip: Trip, me: TravelerId }
 // A stranger gets the same answer whether or not the trip exists.
 pub fn visit(db: State, account: Str, trip_id: Str) -> Visit {
   claim if succeeds { result.trip.signs_in_as(account, result.me) }
+  claim if succeeds {
+    result.trip_id == trip_id
+      and db.trips.row(trip_id) is some(row)
+      and identical(row, Private(trip_id, result.trip))
+  }
+
+  claim if fails refusal { refusal == not_on_trip() }
 
   stored = db.trips.get(trip_id) else fail not_on_trip()
   trip = stored.read(private_rows.read_as(trip_id)) else fail not_on_trip()
@@ -103,6 +110,7 @@ pub fn history(db: State, account: Str, trip_id: Str, cursor: Str) -> store.Page
 // Opens a trip for someone who has its link.
 pub fn by_invitation(db: State, trip_id: Str, code: Str) -> Trip {
   claim if succeeds { result.invite_code == code }
+  claim if fails refusal { refusal == dead_link() }
 
   stored = db.trips.get(trip_id) else fail dead_link()
   trip = stored.read(private_rows.read_as(trip_id)) else fail dead_link()

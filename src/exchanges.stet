@@ -46,6 +46,7 @@ export mutation correct(
   prove trip_rules.respects_holder(was, visit.trip, tx.user_id)
   prove trip_rules.changes_only_own_exchanges(was, visit.trip, tx.user_id)
   prove trip_rules.changes_only_own_repayments(was, visit.trip, tx.user_id)
+  prove trip_rules.keeps_overtaken(was, visit.trip)
   db.save_trip(trip_id, visit.trip)
   ExchangeForm(exchange, home, foreign)
 }
@@ -65,6 +66,8 @@ export mutation remove(
 }
 
 fn checked(visit: Visit, details: ExchangeForm, now: Moment) -> Exchange {
+  claim if succeeds { result.contributor == visit.me }
+
   dates.check(details.date, now)
   details.to_exchange(visit.me, visit.trip.home, visit.trip.foreign)
 }
