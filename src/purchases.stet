@@ -25,8 +25,10 @@ export mutation record(
     fail calls.invalid("This trip has no room for more purchases. Carry on in a new one.")
   }
 
+  spec was = visit.trip
   id = visit.trip.book.new_id()
   visit.trip.book.purchases[id] = purchase
+  prove visit.trip.book.exchanges == was.book.exchanges  // This helps to prove State.rules.
   check_covered(visit.trip, id)
   db.save_trip(trip_id, visit.trip)
   id
