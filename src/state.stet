@@ -21,7 +21,7 @@ pub type State {
 
 pub State is store.Tables
 
-pub fn State.save_trip(edit self, id: Str, trip: Trip) { @trips.put(id, Private(id, trip)) }
+pub fn State.save_trip(edit self, id: Str, take trip: Trip) { @trips.put(id, Private(id, trip)) }
 
 pub fn State.delete_trip(edit self, id: Str) {
   @trips.remove(id)
