@@ -10,6 +10,7 @@ import ./access
 import ./dates
 import ./saved_trip { Trip }
 import ./state { State }
+import ./trip_rules
 
 const max_purchases = 2_000
 
@@ -28,7 +29,10 @@ export mutation record(
   spec was = visit.trip
   id = visit.trip.book.new_id()
   visit.trip.book.purchases[id] = purchase
-  prove visit.trip.book.exchanges == was.book.exchanges  // This helps to prove State.rules.
+
+  // These help to prove State.rules.
+  prove visit.trip.book.exchanges == was.book.exchanges
+  prove trip_rules.keeps_locks(was, visit.trip)
   check_covered(visit.trip, id)
   db.save_trip(trip_id, visit.trip)
   id
