@@ -42,6 +42,22 @@ test "a newcomer can't take the name of someone who has joined" with test_tabs {
   })
 }
 
+test "a name that was taken off the trip can't be joined under, until it's added again" {
+  play(() => {
+    (japan, newcomer) = (to_japan(), joined("Dinah"))
+    japan.ann.send(Server.travelers.add(japan.id, "Di"))
+    japan.ann.send(Server.travelers.remove(japan.id, 3))
+    code = japan.trip().invite_code
+    expect newcomer.send(Server.travelers.invitation(japan.id, code)).free_names.is_empty()
+
+    joining = Server.travelers.join(japan.id, code, "Di")
+    expect newcomer.send(joining) fails e and e.message.contains("was taken off this trip")
+    japan.ann.send(Server.travelers.add(japan.id, "Di"))
+    newcomer.send(joining)
+    expect newcomer.send(Server.trips.one(japan.id)).me == 3
+  })
+}
+
 test "joining twice adds nobody" {
   play(() => {
     japan = to_japan()
