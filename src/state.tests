@@ -125,6 +125,14 @@ test "people only join a trip by themselves" {
     .contains("by themselves")
 }
 
+test "nobody takes a name that the holder has removed" {
+  var from = with_free_places()
+  from.travelers[3].has_left = true
+  taken = Traveler { name: "Di", account: "di" }
+  expect broken_in_trip("di", trip => { trip.travelers[3] = taken }, from: from)
+    .contains("another traveler's place")
+}
+
 test "nobody takes a second place on a trip, even after leaving" {
   (from, who) = (with_free_places(), each("ann", "bo", "cy"))
   expect broken_in_trip(who, trip => { trip.travelers[3].account = who }, from: from)

@@ -21,11 +21,11 @@ pub fn respects_holder(was: Trip, now: Trip, caller: Str) -> Bool {
 }
 
 // Anyone but the holder can only join, leave or come back. So they can't take the holder's place
-// either, or put anyone out.
+// either, put anyone out, or take a name that the holder has removed.
 pub fn changes_only_own_place(was: Trip, now: Trip, caller: Str) -> Bool {
   all_changed_places(was, now, (id, traveler) => {
     earlier = was.travelers.get(id) else traveler
-    is_theirs = earlier.account is none or earlier.account == caller
+    is_theirs = earlier.account == caller or (earlier.account is none and not earlier.has_left)
     was.signs_in_as(caller, was.holder)
       or (is_theirs and traveler.account == caller and traveler.name == earlier.name)
   })
