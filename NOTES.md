@@ -32,7 +32,8 @@
 - A purchase is split equally. Odd cents go to different sharers from one purchase to the next.
 - A traveler's balance is the cost of their cash that's been spent, less their shares, plus what they've repaid, less what they've been repaid.
 - A repayment can be recorded or removed by either side, or by the holder if one side can't sign in to the trip. If both sides record it at once, the second is refused.
-- The holder can add someone by name, who then shares purchases without an account. Whoever joins under that name becomes them. The holder can undo that until they've recorded an exchange.
+- The holder can add someone by name, who then shares purchases without an account. Whoever joins under that name becomes them. The holder can undo that, or free anyone else's name, unless that person has an exchange recorded.
+- Nobody can join under a name that was removed before it was taken, until the holder adds it again.
 - No two travelers on a trip have the same name.
 - Anyone but the holder can leave. When someone leaves or is removed, the trip's link is replaced. With the new one, they come back as who they were.
 - The holder can rename a trip, and can delete one that has no money recorded. Its history goes with it.

@@ -51,15 +51,20 @@ export mutation join(edit db: State, edit tx: Tx, trip_id: Text, code: Text, nam
   db.save_trip(trip_id, trip)
 }
 
-// Lets someone share purchases before they have an account, or without ever having one.
+// Lets someone share purchases before they have an account, or without ever having one. It also
+// brings back such a traveler who was removed.
 export mutation add(edit db: State, edit tx: Tx, trip_id: Text, name: PersonName) {
   var trip = access.as_holder(db, tx.user_id, trip_id).trip
-  if with_name(trip.travelers, name) is some(id) and not trip.travelers[id].has_left {
-    fail name_is_taken(name)
+  if with_name(trip.travelers, name) is some(id) {
+    if trip.travelers[id].account is not none or not trip.travelers[id].has_left {
+      fail name_is_taken(name)
+    }
+
+    trip.travelers[id].has_left = false
+  } else {
+    add_new(edit trip.travelers, name)
   }
 
-  added = find_or_add(edit trip.travelers, name)
-  trip.travelers[added].has_left = false
   db.save_trip(trip_id, trip)
 }
 
@@ -118,10 +123,10 @@ fn check_can_go(trip: Trip, traveler: TravelerId) {
   if traveler == trip.holder { fail calls.invalid("Hand the purse to someone else first.") }
 }
 
-// Returns a traveler who has this name and no account.
+// Returns a traveler who has this name, and is waiting to be taken.
 fn find_or_add(edit travelers: List<Traveler>, name: PersonName) -> TravelerId {
   claim if succeeds {
-    result < travelers.size and travelers[result].account is none
+    result < travelers.size and travelers[result].account is none and not travelers[result].has_left
   }
 
   claim if succeeds {
@@ -132,15 +137,22 @@ fn find_or_add(edit travelers: List<Traveler>, name: PersonName) -> TravelerId {
 
   if with_name(travelers, name) is some(id) {
     if travelers[id].account is not none { fail name_is_taken(name) }
+    if travelers[id].has_left { fail name_was_removed(name) }
     return id
   }
+
+  add_new(edit travelers, name)
+  travelers.size - 1
+}
+
+fn add_new(edit travelers: List<Traveler>, name: PersonName) {
+  claim travelers == if succeeds { old travelers + [Traveler { name }] } else { old travelers }
 
   if travelers.size >= max_travelers {
     fail calls.invalid("A trip can't have more than {max_travelers} travelers.")
   }
 
   travelers.push(Traveler { name })
-  travelers.size - 1
 }
 
 fn with_name(travelers: [Traveler], name: Str) -> TravelerId? {
@@ -149,4 +161,11 @@ fn with_name(travelers: [Traveler], name: Str) -> TravelerId? {
 
 fn name_is_taken(name: Str) -> calls.CallError {
   calls.invalid("This trip already has someone called {name}. Add an initial.", field: "name")
+}
+
+fn name_was_removed(name: Str) -> calls.CallError {
+  calls.invalid(
+    "{name} was taken off this trip. If that's you, ask the purse holder to add your name again. If not, add an initial.",
+    field: "name",
+  )
 }
