@@ -42,6 +42,17 @@ test "a newcomer can't take the name of someone who has joined" with test_tabs {
   })
 }
 
+test "nobody joins under a name that's drawn just like another's, or isn't drawn at all" {
+  play(() => {
+    (japan, mal) = (to_japan(), joined("Mal"))
+    japan.ann.send(Server.travelers.add(japan.id, "Di K"))
+    joined("Di").send(Server.travelers.join(japan.id, japan.trip().invite_code, "Di K"))
+    name = each("Di  K", "B\u{200b}o", "\u{202e}oB", "\u{200e}")
+    expect mal.send(Server.travelers.join(japan.id, japan.trip().invite_code, name)) fails e
+      and e.kind is :invalid
+  })
+}
+
 test "a name that was taken off the trip can't be joined under, until it's added again" {
   play(() => {
     (japan, newcomer) = (to_japan(), joined("Dinah"))
