@@ -1,4 +1,5 @@
 import test_tabs { css, open_tab }
+import unicode
 import server/scenarios { becomes_true }
 import ./account { join_by_form, joined }
 import ./group { to_japan }
@@ -51,6 +52,45 @@ test "nobody joins under a name that's drawn just like another's, or isn't drawn
     expect mal.send(Server.travelers.join(japan.id, japan.trip().invite_code, name)) fails e
       and e.kind is :invalid
   })
+}
+
+// Every character that Unicode calls a space, a control or invisible.
+fn undrawn_chars() -> List<Char> {
+  var found = List<Char>()
+  for code in 0..=0x10_ffff {
+    c = Char.of(code) else continue
+    if c.is_space() or unicode.is_default_ignorable(c) or unicode.category(c) is :control {
+      found.push(c)
+    }
+  }
+
+  found
+}
+
+test "no character that isn't drawn makes a new name, wherever it's put" {
+  var listed: List<Traveler> = [Traveler { name: "Di K", account: "di" }]
+  for c in undrawn_chars() {
+    for name in ["{c}Di K", "Di{c} K", "Di K{c}", if c.is_space() { "Di{c}K" } else { "D{c}i K" }] {
+      expect find_or_add(edit listed, name) fails _
+    }
+
+    if PersonName.of("{c}") is some(name) { expect find_or_add(edit listed, name) fails _ }
+  }
+}
+
+test "names that look different are different people, in any script" {
+  var listed = List<Traveler>()
+  for at, name in [
+    "Anna",
+    "Ann A",
+    "Zoe",
+    "Zoë ",
+    "Zoe ❤\u{fe0f}",
+    "葛\u{e0100}",
+    "علی\u{200c}رضا",
+  ] {
+    expect find_or_add(edit listed, name) == at
+  }
 }
 
 test "a name that was taken off the trip can't be joined under, until it's added again" {
