@@ -34,7 +34,7 @@
 - A repayment can be recorded or removed by either side, or by the holder if one side can't sign in to the trip. If both sides record it at once, the second is refused.
 - The holder can add someone by name, who then shares purchases without an account. Whoever joins under that name becomes them. The holder can undo that, or free anyone else's name, unless that person has an exchange recorded.
 - Nobody can join under a name that was removed before it was taken, until the holder adds it again.
-- No two travelers on a trip have the same name.
+- No two travelers on a trip have the same name, leaving aside case, extra spaces and invisible characters. Letters that only look alike, such as a Latin and a Cyrillic B, count as different. A new name can't be wholly invisible, or set the direction of text.
 - Anyone but the holder can leave. When someone leaves or is removed, the trip's link is replaced. With the new one, they come back as who they were.
 - The holder can rename a trip, and can delete one that has no money recorded. Its history goes with it.
 - An amount can be typed as 1,250.50 or 1.250,50. One that could be read two ways is refused.

@@ -1,6 +1,7 @@
 // Joining, signing in, and a user's own account.
 import server/backend { Password, Session, User }
 import ./account_mail
+import ./names
 import ./saved_trip
 import ./state { database, State }
 
@@ -20,6 +21,7 @@ export mutation join(
 ) by anyone {
   safe to repeat
 
+  names.check_legible(name)  // It's their name on any trip that they start.
   account_mail.check_can_send()
   backend.sign_up_with_code(edit session, email, password, code, database, (draft, user) => {
     draft.state.names.insert(user.id, name)

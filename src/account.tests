@@ -66,3 +66,11 @@ test "nobody joins without the code that was mailed to their address" with scena
     expect anonymous().send(Server.account.sign_in("bo@example.com", "a-password")) fails _
   })
 }
+
+test "an account's name can't be invisible, or read backward" with scenarios {
+  play(() => {
+    name = each("\u{200e}", "\u{202e}oB")
+    joining = Server.account.join(name, "mal@example.com", "a-password", none)
+    expect anonymous().send(joining) fails e and e.message.contains("hidden characters")
+  })
+}

@@ -1,10 +1,10 @@
 // Who is on a trip.
 import calls
-import unicode
 import server/backend { Tx, User }
 import ../share/book { TravelerId }
 import ../share/currencies { Currency }
 import ./access
+import ./names
 import ./saved_trip { Traveler, Trip }
 import ./state { State }
 import ./trip_rules
@@ -148,6 +148,7 @@ fn find_or_add(edit travelers: List<Traveler>, name: PersonName) -> TravelerId {
 fn add_new(edit travelers: List<Traveler>, name: PersonName) {
   claim travelers == if succeeds { old travelers + [Traveler { name }] } else { old travelers }
 
+  names.check_legible(name)
   if travelers.size >= max_travelers {
     fail calls.invalid("A trip can't have more than {max_travelers} travelers.")
   }
@@ -155,8 +156,10 @@ fn add_new(edit travelers: List<Traveler>, name: PersonName) {
   travelers.push(Traveler { name })
 }
 
+// An exact match comes first, since an older trip may have two names with the same key.
 fn with_name(travelers: [Traveler], name: Str) -> TravelerId? {
-  travelers.find_where(it => unicode.name_key(it.name) == unicode.name_key(name))
+  travelers.find_where(it => it.name == name)
+    else travelers.find_where(it => names.key(it.name) == names.key(name))
 }
 
 fn name_is_taken(name: Str) -> calls.CallError {

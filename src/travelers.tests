@@ -93,6 +93,14 @@ test "names that look different are different people, in any script" {
   }
 }
 
+test "a waiting name can be taken even if an older trip has another that looks like it" {
+  var listed: List<Traveler> = [
+    Traveler { name: "Di K", account: "di" },
+    Traveler { name: "Di  K" },
+  ]
+  expect find_or_add(edit listed, "Di  K") == 1
+}
+
 test "a name that was taken off the trip can't be joined under, until it's added again" {
   play(() => {
     (japan, newcomer) = (to_japan(), joined("Dinah"))
