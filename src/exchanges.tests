@@ -1,5 +1,6 @@
 import test_tabs { css }
 import server/scenarios
+import ./account { joined }
 import ./group { after_three_days, column, february, to_japan }
 import ./main { play }
 import ./travelers
@@ -67,6 +68,16 @@ test "exchanges are listed oldest first, with each one's rate and what's left" w
     expect column(tab, 5) == ["$1 = ¥125.00", "$1 = ¥150.00", "$1 = ¥160.00"]
     expect column(tab, 6) == ["All spent", "¥19,500", "¥16,000"]
     expect tab.count(css("tbody .badge")) == 2 and tab.count(css("tbody button")) == 0
+  })
+}
+
+test "a rate can be read when the home currency is the far smaller one" with test_tabs {
+  play(() => {
+    ann = joined("Ann")
+    trip_id = ann.send(Server.trips.start("Paris", "VND", "EUR"))
+    details = ExchangeForm { ..airport, cash: "500", cost: "14,000,000" }
+    _ = ann.send(Server.exchanges.record(trip_id, details))
+    expect column(ann.open_tab("/trips/{trip_id}/exchanges"), 5) == ["₫1 = €0.00003571"]
   })
 }
 
