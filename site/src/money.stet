@@ -29,9 +29,15 @@ fn written(amount: Int, currency: Currency) -> Text {
 // Gives what one unit of the home currency bought, as in "$1 = ¥150.25".
 pub fn rate(trip: TripView, got: Int, paid: Int) -> Text {
   bought = in_main_units(got, trip.foreign) / in_main_units(paid, trip.home)
-  decimals = if bought >= 1000.0 { 0 } else if bought >= 10.0 { 2 } else { 4 }
   one = locale.money(1, trip.home.code, decimals: 0)
-  "{one} = {locale.money(bought, trip.foreign.code, decimals: decimals)}"
+  "{one} = {locale.money(bought, trip.foreign.code, decimals: decimals_for(bought))}"
+}
+
+// Gives a rate at least four significant digits, however small it is.
+fn decimals_for(bought: F64) -> Int {
+  if bought >= 1000.0 { return 0 }
+  if bought >= 10.0 { return 2 }
+  (3.0 - bought.log10().floor()).to_int_clamped(4, 20)
 }
 
 fn in_main_units(amount: Int, currency: Currency) -> F64 {
