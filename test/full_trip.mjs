@@ -1,12 +1,13 @@
 #!/usr/bin/env node
 // Fills a trip to its limits, and checks that one more of each is refused, that the spreadsheet
-// adds up, and that it's all there after a restart.
+// adds up, that it's all there after a restart, and that it's still quick.
 import assert from "node:assert/strict"
 import { spawn } from "node:child_process"
 import { once } from "node:events"
 import { setTimeout as sleep } from "node:timers/promises"
 
 const site = process.env.URL
+const day = n => new Date(Date.UTC(2020, 0, 1 + n)).toISOString().slice(0, 10)
 let server, log = "", cookie = ""
 
 try {
@@ -17,12 +18,12 @@ try {
   await stop()
   await start()
   await checkSpreadsheet(trip_id)
+  await checkSpeed(trip_id)
 } finally {
   await stop()
 }
 
 async function fill(trip_id) {
-  const day = n => new Date(Date.UTC(2020, 0, 1 + n)).toISOString().slice(0, 10)
   const sharers = [...Array(30).keys()]
   await toLimit(29, "travelers/add", n => ({ trip_id, name: `Traveler ${n}` }))
   await toLimit(300, "exchanges/record", n => ({
@@ -55,6 +56,37 @@ async function checkSpreadsheet(trip_id) {
     const cents = row.split(",").slice(5).map(cell => Number(cell.replace(".", "")))
     assert.equal(cents.reduce((sum, each) => sum + each), 0)
   }
+}
+
+// Changes are made one at a time, so a slow one holds up every trip. A rename does nothing but
+// check the trip and save it, which makes it a measure that suits any machine.
+async function checkSpeed(trip_id) {
+  const exchange = { date: day(299), cash: "999999999", cost: "9999999.99", place: "x".repeat(60) }
+  const rename = editing("trips/rename", { trip_id }, "name", "World", "Earth")
+  const correct = editing("exchanges/correct", { trip_id, id: 300 }, "change", exchange, { ...exchange, place: "" })
+  const ratio = await timesAsLong(correct, rename)
+  assert(ratio < 5, `exchanges/correct takes ${ratio.toFixed(1)} times as long as a rename`)
+}
+
+// Returns a function that edits a value, and then puts it back.
+function editing(name, ids, field, saved, other) {
+  return async () => {
+    await call(name, { ...ids, [field]: { was: saved, now: other } })
+    await call(name, { ...ids, [field]: { was: other, now: saved } })
+  }
+}
+
+// They take turns, and each one's best time counts, so other work on the machine matters little.
+async function timesAsLong(work, measure) {
+  const best = [Infinity, Infinity]
+  for (let round = 0; round < 9; round++) {
+    for (const [at, run] of [work, measure].entries()) {
+      const began = performance.now()
+      await run()
+      best[at] = Math.min(best[at], performance.now() - began)
+    }
+  }
+  return best[0] / best[1]
 }
 
 async function call(name, body) {
