@@ -8,6 +8,9 @@ import { setTimeout as sleep } from "node:timers/promises"
 
 const site = process.env.URL
 const day = n => new Date(Date.UTC(2020, 0, 1 + n)).toISOString().slice(0, 10)
+const exchange = n => ({ date: day(n), cash: "999999999", cost: "9999999.99", place: "x".repeat(60) })
+const sharers = [...Array(30).keys()]
+const purchase = n => ({ description: "x".repeat(80), category: "other", date: day(n), cash: "149000001", sharers })
 let server, log = "", cookie = ""
 
 try {
@@ -24,21 +27,14 @@ try {
 }
 
 async function fill(trip_id) {
-  const sharers = [...Array(30).keys()]
   await toLimit(29, "travelers/add", n => ({ trip_id, name: `Traveler ${n}` }))
-  await toLimit(300, "exchanges/record", n => ({
-    trip_id,
-    details: { date: day(n), cash: "999999999", cost: "9999999.99", place: "x".repeat(60) },
-  }))
+  await toLimit(300, "exchanges/record", n => ({ trip_id, details: exchange(n) }))
   await toLimit(300, "repayments/record", n => ({
     trip_id,
     first_unseen: 10_000,
     details: { payer: 1, payee: 0, date: day(n), amount: "9999999.99" },
   }))
-  await toLimit(2_000, "purchases/record", n => ({
-    trip_id,
-    details: { description: "x".repeat(80), category: "other", date: day(n), cash: "149000001", sharers },
-  }))
+  await toLimit(2_000, "purchases/record", n => ({ trip_id, details: purchase(n) }))
 }
 
 async function toLimit(limit, name, argumentsFor) {
@@ -61,11 +57,28 @@ async function checkSpreadsheet(trip_id) {
 // Changes are made one at a time, so a slow one holds up every trip. A rename does nothing but
 // check the trip and save it, which makes it a measure that suits any machine.
 async function checkSpeed(trip_id) {
-  const exchange = { date: day(299), cash: "999999999", cost: "9999999.99", place: "x".repeat(60) }
   const rename = editing("trips/rename", { trip_id }, "name", "World", "Earth")
-  const correct = editing("exchanges/correct", { trip_id, id: 300 }, "change", exchange, { ...exchange, place: "" })
-  const ratio = await timesAsLong(correct, rename)
-  assert(ratio < 5, `exchanges/correct takes ${ratio.toFixed(1)} times as long as a rename`)
+  const uses = {
+    "correcting an exchange":
+      editing("exchanges/correct", { trip_id, id: 300 }, "change", exchange(299), exchange(300)),
+    "correcting a purchase":
+      editing("purchases/correct", { trip_id, id: 2_600 }, "change", purchase(1_999), purchase(2_000)),
+    "reading the trip": twice(() => call("trips/one", { trip_id })),
+    "listing the trips": twice(() => call("trips/mine", {})),
+    "reading the history": twice(() => call("history/page", { trip_id })),
+  }
+
+  const slow = []
+  for (const [what, use] of Object.entries(uses)) {
+    const ratio = await timesAsLong(use, rename)
+    console.log(`${what} takes ${ratio.toFixed(1)} times as long as a rename`)
+    if (ratio >= 5) slow.push(what)
+  }
+  assert.deepEqual(slow, [])
+}
+
+function twice(read) {
+  return () => read().then(read)
 }
 
 // Returns a function that edits a value, and then puts it back.
