@@ -74,7 +74,15 @@ pub fn Book.is_empty(self) -> Bool {
 
 pub fn Book.cash_put_in(self) -> Int { @exchanges.values().sum(exchange => exchange.cash) }
 pub fn Book.cost_put_in(self) -> Int { @exchanges.values().sum(exchange => exchange.cost) }
-pub fn Book.cash_spent(self) -> Int { @purchases.values().sum(purchase => purchase.cash) }
+
+// This runs once for each exchange, so it mustn't copy the purchases as `values` would.
+pub fn Book.cash_spent(self) -> Int {
+  claim result == @purchases.values().sum(purchase => purchase.cash)
+
+  var total = 0
+  for _, purchase in @purchases { total += purchase.cash }
+  total
+}
 
 // What one traveler has put in.
 pub spec fn Book.cash_from(self, traveler: Int) -> Int {
