@@ -94,6 +94,15 @@ pub State is saved_state.Stored {
       tx.keeps_rule("only its holder starts or deletes a trip, and it has no money then", is_clean)
     proved require kept_is_clean
 
+    is_fresh = trips.all_changes(before.trips, (_, old_row, new_row) => match (old_row, new_row) {
+      (none, some(row)) => trip_rules.starts_afresh(opened(row))
+      else => true
+    })
+
+    kept_is_fresh =
+      tx.keeps_rule("a new trip has no account but its holder's, and nothing locked", is_fresh)
+    proved require kept_is_fresh
+
     // A proof starts from any saved trip at all. `invariants` rules out one that's already short.
     stays_covered =
       all_edits(before, after, (was, now) => now.book.is_covered() or not was.book.is_covered())

@@ -66,12 +66,29 @@ test "only its travelers change a trip" {
   expect broken_in_trip("mal", trip => { trip.name = "Tokyo" }).contains("only its travelers")
 }
 
+fn new_trip() -> Trip {
+  Trip { ..sample_trip(), book: Book {}, travelers: [Traveler { name: "Ann", account: "ann" }] }
+}
+
 test "only its holder starts or deletes a trip, and it has no money then" {
-  empty = Trip { ..sample_trip(), book: Book {} }
-  expect broken_by("ann", db => db.save_trip("new", empty)) == ""
-  expect broken_by("bo", db => db.save_trip("new", empty)).contains("starts or deletes")
-  expect broken_by("ann", db => db.save_trip("new", sample_trip())).contains("starts or deletes")
+  with_money = Trip { ..new_trip(), book: sample_trip().book }
+  expect broken_by("ann", db => db.save_trip("new", new_trip())) == ""
+  expect broken_by("bo", db => db.save_trip("new", new_trip())).contains("starts or deletes")
+  expect broken_by("ann", db => db.save_trip("new", with_money)).contains("starts or deletes")
   expect broken_by("ann", db => db.trips.remove("japan")).contains("starts or deletes")
+}
+
+test "a new trip has no account but its holder's, and nothing locked" {
+  var trip = new_trip()
+  trip.travelers.push(Traveler { name: "Bo" })
+  expect broken_by("ann", db => db.save_trip("new", trip)) == ""
+  match each(0, 1, 2) {
+    0 => trip.travelers[1].account = "bo"
+    1 => trip.travelers[1].account = "ann"
+    else => _ = trip.book.overtaken.add(1)
+  }
+
+  expect broken_by("ann", db => db.save_trip("new", trip)).contains("a new trip")
 }
 
 test "only the holder changes the purchases, the name or the holder" {

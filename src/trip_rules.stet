@@ -7,6 +7,11 @@ pub fn may_start_or_delete(trip: Trip, caller: Str) -> Bool {
   trip.signs_in_as(caller, trip.holder) and trip.book.is_empty()
 }
 
+// The rules below only see edits, so a trip mustn't start with what they would refuse.
+pub fn starts_afresh(trip: Trip) -> Bool {
+  trip.travelers.count(it => it.account is not none) == 1 and trip.book.overtaken.is_empty()
+}
+
 // Someone who is joining only counts as a traveler afterward, and someone who is leaving only
 // before.
 pub fn is_by_traveler(was: Trip, now: Trip, caller: Str) -> Bool {
