@@ -1,10 +1,14 @@
 # Notes
 
 ## Open questions
+- **May the holder unlock their own spent exchange?** Today they can: they make the purchases smaller, correct the exchange, and put the purchases back, so the others pay more. The history shows each step. The alternative is to lock an exchange for good once it's been drawn on, but then a mistyped purchase would lock cash that was never spent.
+- **Who can undo a false exchange?** Today only its contributor can, as the brief says. But anyone with the link can record ¥1 for $9,000 with an early date. It's spent at once, the first purchase's sharers owe it, and it stays when that person is removed. The alternatives are that the holder confirms the cash before it counts, or can strike out a removed traveler's exchange.
 - **What if a mistake in an exchange is only noticed once it's been spent?** The brief forbids a correction, so it stands. The form shows the rate as it's typed and warns of an odd one. As a last resort, the purse holder can remove the purchases that drew on it, which unlocks it unless it has been overtaken, and enter them again.
 - **May an exchange be recorded late, with its true date?** We say yes, since the oldest cash has to go first. Purchases are then priced again, and the form warns of that.
 - **What happens to the cash that's left at the end?** It's still its contributors', and is no part of what anyone owes. They can simply take it back. To divide it any other way, the holder enters all that each person takes as a purchase of the kind "Cash handed out".
-- **May the holder remove someone who owes or is owed money?** We say yes, or a stranger who got the link could never be put out. Their entries and their balance stay, but they can no longer see them.
+- **May the holder remove someone who owes or is owed money?** We say yes, or a stranger who got the link could never be put out. Their entries and their balance stay, but they can no longer see them. The holder can then still charge them for purchases, and record that they've been repaid. The alternative is to go on showing them their own balance, since the brief says that each traveler sees it.
+- **May the holder delete a trip that once had money in it?** We say yes, for a false start. So a holder who was paid in advance can remove that repayment and delete the trip with its history, if nobody else has put cash in. The alternative is to keep any trip in which someone else has recorded money.
+- **How much may one account store?** Anyone can make one, and a history has no limit. Only Stet's own limit of 100,000 changes a day holds an account back, which is some 30 MB of memory for the smallest entries. A site that's open to the public may want a quota.
 
 ## Rules that always hold
 ### Who may see and do what
@@ -37,5 +41,5 @@
 - No two travelers on a trip have the same name, leaving aside case, extra spaces and invisible characters. Letters that only look alike, such as a Latin and a Cyrillic B, count as different. A new name can't be wholly invisible, or set the direction of text.
 - Anyone but the holder can leave. When someone leaves or is removed, the trip's link is replaced. With the new one, they come back as who they were.
 - The holder can rename a trip, and can delete one that has no money recorded. Its history goes with it.
-- An amount can be typed as 1,250.50 or 1.250,50. One that could be read two ways is refused.
-- A trip has room for 30 travelers, 300 exchanges, 2,000 purchases and 300 repayments. An amount has at most nine digits. Someone who is on 100 trips can't start another.
+- An amount can be typed as 1,250.50 or 1.250,50. One that could be read two ways is refused, except that in a currency with three decimals, 1.250 always means one and a quarter.
+- A trip has room for 30 travelers, 300 exchanges, 2,000 purchases and 300 repayments. An amount has at most nine digits. Someone who is on 100 trips can't start another, though they can join one.

@@ -8,7 +8,8 @@ const max_amount = 999_999_999
 pub type Amount = Int where 1 <= it <= max_amount
 
 // Reads an amount that's written in either common way, as 1,250.50 or 1.250,50. Returns none if it
-// could mean two things, since a wrong guess would be out by a factor of a thousand.
+// could mean two things, since a wrong guess would be out by a factor of a thousand. The exception
+// is 1.250 with three decimals, which is read as `plain` writes it.
 pub fn read(typed: Str, decimals: Decimals) -> Amount? {
   text = typed.trim()
   with_point = read_with(text, decimals, mark: '.', separator: ",")
