@@ -56,6 +56,16 @@ test "the holder can't make someone's cash vanish with the trip, or give it to a
   })
 }
 
+test "a false exchange with an early date doesn't change what the dinner costs" {
+  play(() => {
+    japan = to_japan()
+    _ = (japan.exchange(japan.ann, 2, "10000", "70"), japan.dine())
+    _ = japan.exchange(japan.cy, 1, "1", "9000")
+    expect japan.costs() == [42_00] and japan.nets() == [21_00, -21_00, 0]
+    expect japan.priced().cash_left() == 4_000
+  })
+}
+
 // ## Through the page
 
 test "exchanges are listed oldest first, with each one's rate and what's left" with test_tabs {

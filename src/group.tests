@@ -2,8 +2,10 @@
 import test_tabs { BrowserTab, css }
 import time { Date }
 import server/scenarios { TestClient }
+import ../share/balances
 import ../share/book { Category, EntryId, TravelerId }
 import ../share/forms { ExchangeForm, PurchaseForm }
+import ../share/ledger { Ledger }
 import ./account { joined }
 import ./exchanges
 import ./purchases
@@ -28,6 +30,16 @@ pub fn bring(host: TestClient, trip_id: Str, name: Str) -> TestClient {
 }
 
 pub fn Group.trip(self) -> TripView { @ann.send(Server.trips.one(@id)) }
+
+pub fn Group.priced(self) -> Ledger { ledger.price(@trip().book) }
+pub fn Group.costs(self) -> List<Int> { @priced().receipts.map(receipt => receipt.cost) }
+
+// What each traveler is owed.
+pub fn Group.nets(self) -> List<Int> {
+  trip = @trip()
+  balances.of_travelers(trip.travelers.size, @priced().receipts, trip.book.repayments.values())
+    .map(balance => balance.net())
+}
 
 pub fn Group.open(self, who: TestClient, screen: Str = "") -> BrowserTab {
   who.open_tab("/trips/{@id}{screen}")
@@ -59,6 +71,9 @@ pub fn Group.buy(
     category,
   }))
 }
+
+// Ann and Bo share it.
+pub fn Group.dine(self) -> EntryId { @buy("Dinner", 3, "6000", [0, 1]) }
 
 // Bo gets 125 yen to the dollar, Cy 150 and Ann 160. The train is $32 of Bo's. The dinner is his
 // last $48 and $20 of Cy's, and the temple is $10 more of hers.
