@@ -121,6 +121,15 @@ pub State is saved_state.Stored {
       tx.keeps_rule("only the holder changes the purchases, the name or the holder", holder_decides)
     proved require kept_holder_decides
 
+    same_costs =
+      all_edits(before, after, (was, now) => trip_rules.only_holder_changes_costs(was, now, caller))
+    tx.guard_rule("only the holder changes what a purchase costs", same_costs)
+
+    holder_fills =
+      all_edits(before, after, (was, now) => trip_rules.only_holder_fills_purse(was, now, caller))
+    kept_holder_fills = tx.keeps_rule("only the holder lets cash into the purse", holder_fills)
+    proved require kept_holder_fills
+
     own_place =
       all_edits(before, after, (was, now) => trip_rules.changes_only_own_place(was, now, caller))
     kept_own_place = tx.keeps_rule("only the holder changes another traveler's place", own_place)

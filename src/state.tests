@@ -99,6 +99,19 @@ test "only the holder changes the purchases, the name or the holder" {
   expect broken_in_trip("bo", trip => trip.book.purchases.clear()).contains("only the holder")
 }
 
+test "only the holder changes what a purchase costs" {
+  expect broken_in_trip("ann", trip => trip.book.put_exchange(9, exchange(0, 1))) == ""
+  expect broken_in_trip("bo", trip => trip.book.remove_exchange(2)) == ""
+  expect broken_in_trip("cy", trip => trip.book.put_exchange(9, exchange(2, 1))).contains("costs")
+  expect broken_in_trip("bo", trip => { trip.book.exchanges[1].cost = 9_00 }).contains("costs")
+}
+
+test "only the holder lets cash into the purse" {
+  rule = "lets cash into the purse"
+  expect broken_in_trip("bo", trip => trip.book.put_exchange(9, exchange(1, 9))).contains(rule)
+  expect broken_in_trip("bo", trip => { trip.book.exchanges[2].cost = 9_00 }).contains(rule)
+}
+
 test "nobody takes the place of a holder who has put no cash in" {
   thief = each("cy", "mal")
   expect broken_in_trip(thief, trip => { trip.travelers[0].account = thief })

@@ -1,6 +1,7 @@
 // What any change to a trip has to respect. `State.rules` applies these to the trip as it `was` and
 // as it is `now`.
-import ../share/book { Repayment, TravelerId }
+import ../share/book { Book, Repayment, TravelerId }
+import ../share/ledger { Receipt }
 import ./saved_trip { Traveler, Trip }
 
 pub fn may_start_or_delete(trip: Trip, caller: Str) -> Bool {
@@ -23,6 +24,24 @@ pub fn respects_holder(was: Trip, now: Trip, caller: Str) -> Bool {
     or (now.holder == was.holder
       and now.name == was.name
       and now.book.purchases == was.book.purchases)
+}
+
+// Any new cash may be older than what's been spent, or be the next to go.
+pub fn only_holder_fills_purse(was: Trip, now: Trip, caller: Str) -> Bool {
+  was.signs_in_as(caller, was.holder)
+    or now.book.exchanges.all((id, exchange) => was.book.exchanges.get(id) == exchange)
+}
+
+// This is the harm that the rules about purchases and exchanges are there to prevent.
+pub fn only_holder_changes_costs(was: Trip, now: Trip, caller: Str) -> Bool {
+  was.signs_in_as(caller, was.holder)
+    or (now.book.exchanges == was.book.exchanges and now.book.purchases == was.book.purchases)
+    or receipts(now.book) == receipts(was.book)
+}
+
+fn receipts(entries: Book) -> List<Receipt>? {
+  priced = ledger.price(entries) catch _ { return none }
+  priced.receipts
 }
 
 // Anyone but the holder can only join, leave or come back. So they can't take the holder's place
