@@ -2,7 +2,6 @@
 
 ## Open questions
 - **May the holder unlock their own spent exchange?** Today they can: they make the purchases smaller, correct the exchange, and put the purchases back, so the others pay more. The history shows each step. The alternative is to lock an exchange for good once it's been drawn on, but then a mistyped purchase would lock cash that was never spent.
-- **Who can undo a false exchange?** Today only its contributor can, as the brief says. But anyone with the link can record ¥1 for $9,000 with an early date. It's spent at once, the first purchase's sharers owe it, and it stays when that person is removed. The alternatives are that the holder confirms the cash before it counts, or can strike out a removed traveler's exchange.
 - **What if a mistake in an exchange is only noticed once it's been spent?** The brief forbids a correction, so it stands. The form shows the rate as it's typed and warns of an odd one. As a last resort, the purse holder can remove the purchases that drew on it, which unlocks it unless it has been overtaken, and enter them again.
 - **May an exchange be recorded late, with its true date?** We say yes, since the oldest cash has to go first. Purchases are then priced again, and the form warns of that.
 - **What happens to the cash that's left at the end?** It's still its contributors', and is no part of what anyone owes. They can simply take it back. To divide it any other way, the holder enters all that each person takes as a purchase of the kind "Cash handed out".
@@ -15,31 +14,35 @@
 - **Anyone** can make an account and start a trip, and then holds its purse. Nobody is in charge of the site.
 - **Someone with a trip's link** sees its name, its currencies, who holds the purse and the names that are waiting to be taken, and can join it.
 - **A traveler** sees all of their trip. They record their own exchanges, and repayments that they made or got.
-- **The purse holder** is a traveler who also enters, corrects and removes purchases, adds and removes travelers, and can hand the purse on. Nobody else can, or can take their place. Not even the holder can put someone's account on the trip.
+- **The purse holder** is a traveler who also enters, corrects and removes purchases, accepts or turns down waiting exchanges, adds and removes travelers, and can hand the purse on. Nobody else can, or can take their place. Not even the holder can put someone's account on the trip.
 - **Anyone else** sees nothing of a trip, and can't tell that it exists. Nobody sees another's email address.
 
 ### Money
 1. What everyone put in equals the spending plus the cash left, in both currencies, to the cent.
 2. The oldest cash is spent first, and costs what its contributor paid for it.
 3. No purchase exceeds the cash in the purse on its date. An earlier one can't leave a later one short.
-4. Nobody can record, correct or remove an exchange for someone else.
+4. Nobody can record, correct or remove an exchange for someone else, except that the holder can turn down one that's waiting.
 5. An exchange can't be corrected or removed once any of it is spent.
 6. The shares of a purchase add up to its price, and what some owe is exactly what the others are owed.
 7. A trip's currencies never change.
 8. Every change to the money goes in the trip's history, in the name of whoever made it. Nobody can edit the history, or add to it in any other way.
+9. Nobody but the holder can change what a purchase costs.
 
 ## Other rules
 - A trip has one home currency and one foreign one. For a second country, start a second trip.
 - Cash is in the purse from the start of its exchange's date. Entries with the same date go in the order that they were recorded.
+- An exchange that anyone but the holder records or corrects waits until the holder accepts it. Until then it counts in no price, balance, total or spreadsheet, every traveler sees that it's waiting, and its contributor can correct or remove it. Saving it unchanged isn't a correction.
+- The holder accepts a waiting exchange, or turns it down, which removes it. Either is refused if it isn't as they saw it. Once accepted, it goes by its own date and the order in which it was first recorded, and can't be turned down.
+- An exchange goes on waiting if its contributor leaves, or is handed the purse. A new holder accepts their own like any other.
 - A date can't be before 2000, or later than today is anywhere on Earth.
 - If a late exchange takes over all that was spent from another, that other one stays locked for good, even if the purchases are removed. Otherwise its contributor could swap it for a dearer one.
 - A purchase is split equally. Odd cents go to different sharers from one purchase to the next.
 - A traveler's balance is the cost of their cash that's been spent, less their shares, plus what they've repaid, less what they've been repaid.
 - A repayment can be recorded or removed by either side, or by the holder if one side can't sign in to the trip. If both sides record it at once, the second is refused.
-- The holder can add someone by name, who then shares purchases without an account. Whoever joins under that name becomes them. The holder can undo that, or free anyone else's name, unless that person has an exchange recorded.
+- The holder can add someone by name, who then shares purchases without an account. Whoever joins under that name becomes them. The holder can undo that, or free anyone else's name, unless that person has an exchange recorded, even a waiting one.
 - Nobody can join under a name that was removed before it was taken, until the holder adds it again.
 - No two travelers on a trip have the same name, leaving aside case, extra spaces and invisible characters. Letters that only look alike, such as a Latin and a Cyrillic B, count as different. A new name can't be wholly invisible, or set the direction of text.
 - Anyone but the holder can leave. When someone leaves or is removed, the trip's link is replaced. With the new one, they come back as who they were.
 - The holder can rename a trip, and can delete one that has no money recorded. Its history goes with it.
 - An amount can be typed as 1,250.50 or 1.250,50. One that could be read two ways is refused, except that in a currency with three decimals, 1.250 always means one and a quarter.
-- A trip has room for 30 travelers, 300 exchanges, 2,000 purchases and 300 repayments. An amount has at most nine digits. Someone who is on 100 trips can't start another, though they can join one.
+- A trip has room for 30 travelers, 300 exchanges (with those that are waiting), 2,000 purchases and 300 repayments. An amount has at most nine digits. Someone who is on 100 trips can't start another, though they can join one.

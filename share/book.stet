@@ -49,18 +49,21 @@ pub data Purchase {
 pub data Repayment { payer: TravelerId, payee: TravelerId, date: Date, amount: Amount }
 
 pub data Book {
-  exchanges: Map<EntryId, Exchange> = Map(),
+  exchanges: Map<EntryId, Exchange> = Map(),  // Only those whose cash counts.
   purchases: Map<EntryId, Purchase> = Map(),
   repayments: Map<EntryId, Repayment> = Map(),
   next_id: EntryId = 1,
 
   // Exchanges that had been spent, until an older one was recorded late and took over.
   overtaken: Set<EntryId> = Set(),
+
+  // Exchanges that the holder has yet to accept. No price or total looks at these.
+  waiting: Map<EntryId, Exchange> = Map(),
 }
 
 pub fn Book.new_id(edit self) -> EntryId {
   id = @next_id
-  if @exchanges.has(id) or @purchases.has(id) or @repayments.has(id) {
+  if @exchanges.has(id) or @waiting.has(id) or @purchases.has(id) or @repayments.has(id) {
     panic("every entry's id came from here")
   }
 
@@ -69,7 +72,21 @@ pub fn Book.new_id(edit self) -> EntryId {
 }
 
 pub fn Book.is_empty(self) -> Bool {
-  @exchanges.is_empty() and @purchases.is_empty() and @repayments.is_empty()
+  @exchanges.is_empty() and @waiting.is_empty() and @purchases.is_empty() and @repayments.is_empty()
+}
+
+// Finds an exchange, whether or not it's waiting.
+pub fn Book.exchange(self, id: EntryId) -> Exchange? {
+  if @exchanges.has(id) and @waiting.has(id) { panic("waiting cash isn't in the purse") }
+  @exchanges.get(id) else @waiting.get(id)
+}
+
+pub fn Book.all_exchanges(self) -> Map<EntryId, Exchange> {
+  claim every id: EntryId { result.get(id) == (@waiting.get(id) else @exchanges.get(id)) }
+
+  var all = copy @exchanges
+  for id, exchange in @waiting { all[id] = exchange }
+  all
 }
 
 pub fn Book.cash_put_in(self) -> Int { @exchanges.values().sum(exchange => exchange.cash) }
@@ -95,6 +112,7 @@ pub spec fn Book.cost_from(self, traveler: Int) -> Int {
 
 pub fn Book.has_cash_from(self, traveler: TravelerId) -> Bool {
   @exchanges.any((_, exchange) => exchange.contributor == traveler)
+    or @waiting.any((_, exchange) => exchange.contributor == traveler)
 }
 
 // The cash that has to be spent before any of the exchange with this date and id is.
@@ -147,7 +165,7 @@ pub fn Book.put_exchange(edit self, id: EntryId, exchange: Exchange) {
     other == id or @exchanges.get(other) == (old @exchanges).get(other)
   }
 
-  claim identical(@purchases, old @purchases) and identical(@repayments, old @repayments)
+  claim identical(self, Book { ..old self, exchanges: @exchanges, overtaken: @overtaken })
 
   claim every other: EntryId {
     @overtaken.has(other)

@@ -64,17 +64,17 @@ pub fn to_remove(db: State, account: Str, trip_id: Str, traveler: TravelerId) ->
 
 // The page is sent this answer too, so it offers only what the server would allow.
 pub fn Visit.may_correct(self, id: EntryId) -> Bool {
-  @trip.book.exchanges.get(id)?.contributor == @me and not @trip.book.is_locked(id)
+  @trip.book.exchange(id)?.contributor == @me and not @trip.book.is_locked(id)
 }
 
 pub fn Visit.exchange_to_correct(self, id: EntryId) -> Exchange {
   // The rules would hold if every correction were refused, so this says just when one is allowed.
   claim succeeds
-    == (@trip.book.exchanges.get(id) is some(it)
+    == (@trip.book.exchange(id) is some(it)
       and it.contributor == @me
       and not @trip.book.is_locked(id))
 
-  saved = @trip.book.exchanges.get(id) else fail calls.not_found("That exchange has been removed.")
+  saved = @exchange(id)
   if @may_correct(id) { return saved }
   if saved.contributor == @me {
     fail calls.forbidden("Some of this cash has been spent, so the exchange can't be changed.")
@@ -82,6 +82,19 @@ pub fn Visit.exchange_to_correct(self, id: EntryId) -> Exchange {
 
   contributor = @trip.travelers[saved.contributor].name
   fail calls.forbidden("Only {contributor} can change this exchange, since they made it.")
+}
+
+// For the holder to accept or turn down.
+pub fn Visit.exchange_to_decide_on(self, id: EntryId) -> Exchange {
+  claim succeeds == @trip.book.waiting.has(id)
+
+  saved = @exchange(id)
+  if not @trip.book.waiting.has(id) { fail calls.invalid("That cash is already in the purse.") }
+  saved
+}
+
+fn Visit.exchange(self, id: EntryId) -> Exchange {
+  @trip.book.exchange(id) else fail calls.not_found("That exchange has been removed.")
 }
 
 // Whose repayments this traveler may record. The holder stands in for those who can't sign in.

@@ -3,6 +3,7 @@ import server/access_test { Customer }
 import server/request_search
 import server/scenarios { TestClient, anonymous }
 import server/two_worlds
+import ../share/book { EntryId, Exchange }
 import ../share/currencies
 import ../share/forms { ExchangeForm, RepaymentForm }
 import ./account { joined }
@@ -78,7 +79,7 @@ fn set_up_users(name: Str) -> Customer {
   holder.send(Server.travelers.hand_over_purse(trip_id, 0))
   holder.send(Server.travelers.remove(trip_id, 2))
   holder.send(Server.travelers.add(trip_id, "child-{name}"))
-  change_money(friend, trip_id, name)
+  change_money(holder, friend, trip_id, name)
   go_shopping(holder, trip_id, name)
   settle_up(friend, trip_id)
   Customer {
@@ -88,14 +89,23 @@ fn set_up_users(name: Str) -> Customer {
   }
 }
 
-fn change_money(traveler: TestClient, trip_id: Str, name: Str) {
+fn change_money(holder: TestClient, traveler: TestClient, trip_id: Str, name: Str) {
   details = ExchangeForm { date: february(1), cash: "9000", cost: "60.00", place: "{name} bank" }
-  _ = traveler.send(Server.exchanges.record(trip_id, details))
-  spare = traveler.send(Server.exchanges.record(trip_id, details))
+  recording = Server.exchanges.record(trip_id, details)
+  for _ in 0..2 {
+    id = traveler.send(recording)
+    holder.send(Server.exchanges.accept(trip_id, id, waiting(holder, trip_id, id)))
+  }
+
+  spare = traveler.send(recording)
   _ = traveler.send(Server.exchanges.correct(trip_id, spare, Edit.of(details, details)))
-  mistake = traveler.send(Server.exchanges.record(trip_id, details))
-  seen = Seen.of(traveler.send(Server.trips.one(trip_id)).book.exchanges[mistake])
-  traveler.send(Server.exchanges.remove(trip_id, mistake, seen))
+  (mistake, unwanted) = (traveler.send(recording), traveler.send(recording))
+  traveler.send(Server.exchanges.remove(trip_id, mistake, waiting(traveler, trip_id, mistake)))
+  holder.send(Server.exchanges.turn_down(trip_id, unwanted, waiting(holder, trip_id, unwanted)))
+}
+
+fn waiting(reader: TestClient, trip_id: Str, id: EntryId) -> Seen<Exchange> {
+  Seen.of(reader.send(Server.trips.one(trip_id)).book.waiting[id])
 }
 
 fn go_shopping(holder: TestClient, trip_id: Str, name: Str) {

@@ -9,10 +9,11 @@ pub type Entry = exchange(Exchange) | purchase(Purchase) | repayment(Repayment)
 pub type Deed =
   | added(Entry)
   | corrected(was: Entry, now: Entry)
-  | removed(Entry)
+  | removed(Entry)  // If it's someone else's exchange, the holder has turned it down.
   | joined
   | took_off(TravelerId)
   | handed_purse_to(TravelerId)
+  | accepted(Exchange)
 
 pub data Event { at: Moment, who: TravelerId, deed: Deed }
 
@@ -30,14 +31,22 @@ pub fn between(was: Trip, now: Trip, account: Str, at: Moment) -> List<Event> {
     }
   }
 
+  claim every exchange: Exchange {
+    if trip_rules.is_by_traveler(was, now, account) {
+      result.any(event => event.deed == :accepted(exchange)) == any id: EntryId {
+        was.book.waiting.has(id) and now.book.exchanges.get(id) == exchange
+      }
+    }
+  }
+
   // The rules refuse a change by anyone else.
   who = was.traveler_with(account) else now.traveler_with(account) else return []
-  deeds = to_money(was.book, now.book) + to_people(was, now)
+  deeds = to_money(was.book, now.book) + acceptances(was.book, now.book) + to_people(was, now)
   deeds.map(deed => Event { at, who, deed })
 }
 
 spec fn was_done(deed: Deed, was: Book, now: Book) -> Bool {
-  was_done_to(deed, was.exchanges, now.exchanges, it => :exchange(it))
+  was_done_to(deed, was.all_exchanges(), now.all_exchanges(), it => :exchange(it))
     or was_done_to(deed, was.purchases, now.purchases, it => :purchase(it))
     or was_done_to(deed, was.repayments, now.repayments, it => :repayment(it))
 }
@@ -67,7 +76,7 @@ spec fn tells_of<T: Equal + Copy>(deed: Deed, was: T?, now: T?, entry: fn(T) -> 
 fn to_money(was: Book, now: Book) -> List<Deed> {
   claim every deed: Deed { result.has(deed) == was_done(deed, was, now) }
 
-  to_entries(was.exchanges, now.exchanges, it => :exchange(it))
+  to_entries(was.all_exchanges(), now.all_exchanges(), it => :exchange(it))
     + to_entries(was.purchases, now.purchases, it => :purchase(it))
     + to_entries(was.repayments, now.repayments, it => :repayment(it))
 }
@@ -116,6 +125,21 @@ fn to_entries<T: Equal + Copy>(
     }
 
     if not now.has(id) { deeds.push(:removed(entry(earlier))) }
+  }
+
+  deeds
+}
+
+fn acceptances(was: Book, now: Book) -> List<Deed> {
+  claim every deed: Deed {
+    result.has(deed)
+      == (deed is :accepted(exchange)
+        and any id: EntryId { was.waiting.has(id) and now.exchanges.get(id) == exchange })
+  }
+
+  var deeds = List<Deed>()
+  for id, _ in was.waiting {
+    if now.exchanges.get(id) is some(exchange) { deeds.push(:accepted(exchange)) }
   }
 
   deeds

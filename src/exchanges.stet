@@ -1,4 +1,4 @@
-// Putting cash in the purse.
+// Putting cash in the purse. Any but the holder's waits until the holder accepts it.
 import calls { Edit, Seen }
 import server/backend { Tx }
 import ../share/book { EntryId, Exchange }
@@ -18,12 +18,12 @@ export mutation record(
 ) -> EntryId {
   var visit = access.visit(db, tx.user_id, trip_id)
   exchange = checked(visit, details, tx.now)
-  if visit.trip.book.exchanges.size >= max_exchanges {
+  if visit.trip.book.exchanges.size + visit.trip.book.waiting.size >= max_exchanges {
     fail calls.invalid("This trip has no room for more exchanges. Carry on in a new one.")
   }
 
   id = visit.trip.book.new_id()
-  visit.trip.book.put_exchange(id, exchange)
+  enter(edit visit, id, exchange)
   db.save_trip(trip_id, visit.trip)
   id
 }
@@ -40,7 +40,7 @@ export mutation correct(
   (home, foreign) = (visit.trip.home, visit.trip.foreign)
   exchange = checked(visit, change.over(ExchangeForm(saved, home, foreign)), tx.now)
   spec was = visit.trip
-  visit.trip.book.put_exchange(id, exchange)
+  if exchange != saved { enter(edit visit, id, exchange) }
 
   // These help to prove State.rules.
   prove trip_rules.respects_holder(was, visit.trip, tx.user_id)
@@ -62,7 +62,47 @@ export mutation remove(
   saved = visit.exchange_to_correct(id)
   seen.check_unchanged(saved)
   visit.trip.book.remove_exchange(id)
+  visit.trip.book.waiting.swap_remove(id)
   db.save_trip(trip_id, visit.trip)
+}
+
+// It keeps its id, and so its place among the exchanges of its day.
+export mutation accept(
+  edit db: State,
+  edit tx: Tx,
+  trip_id: Text,
+  id: EntryId,
+  seen: Seen<Exchange>,
+) {
+  var visit = access.as_holder(db, tx.user_id, trip_id)
+  saved = visit.exchange_to_decide_on(id)
+  seen.check_unchanged(saved)
+  visit.trip.book.waiting.swap_remove(id)
+  visit.trip.book.put_exchange(id, saved)
+  db.save_trip(trip_id, visit.trip)
+}
+
+export mutation turn_down(
+  edit db: State,
+  edit tx: Tx,
+  trip_id: Text,
+  id: EntryId,
+  seen: Seen<Exchange>,
+) {
+  var visit = access.as_holder(db, tx.user_id, trip_id)
+  seen.check_unchanged(visit.exchange_to_decide_on(id))
+  visit.trip.book.waiting.swap_remove(id)
+  db.save_trip(trip_id, visit.trip)
+}
+
+// One that's waiting goes on waiting, even if its contributor has since been handed the purse.
+fn enter(edit visit: Visit, id: EntryId, exchange: Exchange) {
+  if visit.is_holder() and not visit.trip.book.waiting.has(id) {
+    visit.trip.book.put_exchange(id, exchange)
+  } else {
+    visit.trip.book.remove_exchange(id)
+    visit.trip.book.waiting[id] = exchange
+  }
 }
 
 fn checked(visit: Visit, details: ExchangeForm, now: Moment) -> Exchange {

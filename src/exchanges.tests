@@ -1,7 +1,8 @@
+import tasks
 import test_tabs { css }
-import server/scenarios
+import server/scenarios { TestClient }
 import ./account { joined }
-import ./group { after_three_days, column, february, to_japan }
+import ./group { Group, after_three_days, column, february, to_japan }
 import ./main { play }
 import ./travelers
 import ./trips
@@ -14,12 +15,13 @@ test "only its contributor can correct or remove an exchange, and not even the h
   play(() => {
     japan = to_japan()
     id = japan.bo.send(Server.exchanges.record(japan.id, airport))
+    if each(true, false) { japan.accept(id) }
     correcting = Server.exchanges.correct(japan.id, id, Edit.of(airport, ExchangeForm {
       ..airport,
       cost: "78,5",
     }))
 
-    removing = Server.exchanges.remove(japan.id, id, Seen.of(japan.trip().book.exchanges[id]))
+    removing = Server.exchanges.remove(japan.id, id, japan.seen(id))
     refusal = "Only Bo can change this exchange, since they made it."
     for other in [japan.ann, japan.cy] {
       expect other.send(correcting) fails e and e.message == refusal
@@ -28,7 +30,7 @@ test "only its contributor can correct or remove an exchange, and not even the h
 
     expect japan.bo.send(correcting).cost == "78.50"
     expect japan.bo.send(removing) fails e and e.code == "changed_elsewhere"
-    japan.bo.send(Server.exchanges.remove(japan.id, id, Seen.of(japan.trip().book.exchanges[id])))
+    japan.bo.send(Server.exchanges.remove(japan.id, id, japan.seen(id)))
     expect japan.trip().book.is_empty()
   })
 }
@@ -49,7 +51,8 @@ test "an exchange needs real amounts, and a day that has come" {
 test "the holder can't make someone's cash vanish with the trip, or give it to another" {
   play(() => {
     japan = to_japan()
-    _ = japan.exchange(japan.bo, 20, "10000", "80")
+    id = japan.record(japan.bo, 20, "10000", "80")
+    if each(true, false) { japan.accept(id) }
     expect japan.ann.send(Server.trips.delete(japan.id)) fails e and e.message.contains("has money")
     expect japan.ann.send(Server.travelers.free_name(japan.id, 1)) fails e
       and e.message.contains("put cash in")
@@ -60,9 +63,89 @@ test "a false exchange with an early date doesn't change what the dinner costs" 
   play(() => {
     japan = to_japan()
     _ = (japan.exchange(japan.ann, 2, "10000", "70"), japan.dine())
-    _ = japan.exchange(japan.cy, 1, "1", "9000")
+    id = japan.record(japan.cy, 1, "1", "9000")
     expect japan.costs() == [42_00] and japan.nets() == [21_00, -21_00, 0]
     expect japan.priced().cash_left() == 4_000
+    expect not japan.bo.get("/downloads/{japan.id}").contains("9000")
+
+    for other in [japan.bo, japan.cy] {
+      expect other.send(Server.exchanges.accept(japan.id, id, japan.seen(id))) fails e
+        and e.kind is :forbidden
+      expect other.send(Server.exchanges.turn_down(japan.id, id, japan.seen(id))) fails e
+        and e.kind is :forbidden
+    }
+
+    japan.turn_down(id)
+    expect japan.trip().book.exchange(id) is none and japan.costs() == [42_00]
+  })
+}
+
+test "once it's accepted, an earlier exchange is spent first, and can't be turned down" {
+  play(() => {
+    japan = to_japan()
+    (anns, _) = (japan.exchange(japan.ann, 2, "10000", "70"), japan.dine())
+    bos = japan.record(japan.bo, 1, "5000", "40")
+    expect japan.buy("Inn", 3, "4001") fails e and e.kind is :invalid
+    japan.accept(bos)
+    expect japan.costs() == [47_00] and japan.nets() == [-16_50, 16_50, 0]
+    expect (japan.priced().cash_left(), japan.priced().cost_left()) == (9_000, 63_00)
+    expect japan.trip().book.is_locked(anns) and japan.trip().book.is_locked(bos)
+    expect japan.turn_down(bos) fails e and e.message == "That cash is already in the purse."
+  })
+}
+
+test "exchanges of one day go in the order they were recorded, and not accepted" {
+  play(() => {
+    japan = to_japan()
+    (bos, cys) = (japan.record(japan.bo, 2, "6000", "40"), japan.record(japan.cy, 2, "6000", "50"))
+    _ = japan.exchange(japan.ann, 2, "6000", "60")
+    for id in [cys, bos] { japan.accept(id) }
+    expect japan.priced().lots.map(lot => lot.exchange.contributor) == [1, 2, 0]
+  })
+}
+
+fn correct_cost(japan: Group, who: TestClient, id: EntryId, cost: Str) {
+  trip = japan.trip()
+  was = ExchangeForm(japan.seen(id).value, trip.home, trip.foreign)
+  _ = who.send(Server.exchanges.correct(japan.id, id, Edit.of(was, ExchangeForm { ..was, cost })))
+}
+
+test "the holder decides only on what they saw, and a correction waits again" {
+  play(() => {
+    japan = to_japan()
+    id = japan.record(japan.bo, 2, "5000", "40")
+    seen = japan.seen(id)
+    correct_cost(japan, japan.bo, id, "400")
+    expect japan.ann.send(Server.exchanges.accept(japan.id, id, seen)) fails e
+      and e.code == "changed_elsewhere"
+    expect japan.ann.send(Server.exchanges.turn_down(japan.id, id, seen)) fails e
+      and e.code == "changed_elsewhere"
+
+    correct_cost(japan, japan.bo, id, "40")
+    japan.accept(id)
+    expect japan.priced().cash_left() == 5_000
+    correct_cost(japan, japan.bo, id, "40")  // This changes nothing.
+    expect japan.priced().cash_left() == 5_000
+    correct_cost(japan, japan.bo, id, "41")
+    expect japan.trip().book.waiting[id].cost == 41_00 and japan.priced().cash_left() == 0
+  })
+}
+
+test "a dearer cost is never let in, if Bo corrects it as Ann accepts it" {
+  play(() => {
+    japan = to_japan()
+    id = japan.bo.send(Server.exchanges.record(japan.id, airport))
+    accepting = Server.exchanges.accept(japan.id, id, japan.seen(id))
+    dearer = Edit.of(airport, ExchangeForm { ..airport, cost: "800" })
+    simulate(only: [], () => {
+      _ = tasks.map_index(2, i => if i == 0 {
+        japan.ann.post_call(accepting)
+      } else {
+        japan.bo.post_call(Server.exchanges.correct(japan.id, id, dearer))
+      })
+
+      expect japan.trip().book.exchanges.is_empty() and japan.trip().book.waiting[id].cost == 800_00
+    })
   })
 }
 
@@ -94,7 +177,7 @@ test "a rate can be read when the home currency is the far smaller one" with tes
 test "a traveler puts cash in, corrects it and takes it out" with test_tabs {
   play(() => {
     japan = to_japan()
-    tab = japan.open(japan.bo, "/exchanges")
+    tab = japan.open(each(japan.ann, japan.bo), "/exchanges")
     tab.click("Put cash in")
     tab.type("Cash you put in", "30,000")
     tab.type("Cost with fees", "lots")

@@ -1,9 +1,10 @@
 // The group that most scenes are about. Scenes take place on March 1, 2027.
+import calls { Seen }
 import test_tabs { BrowserTab, css }
 import time { Date }
 import server/scenarios { TestClient }
 import ../share/balances
-import ../share/book { Category, EntryId, TravelerId }
+import ../share/book { Category, EntryId, Exchange, TravelerId }
 import ../share/forms { ExchangeForm, PurchaseForm }
 import ../share/ledger { Ledger }
 import ./account { joined }
@@ -47,8 +48,26 @@ pub fn Group.open(self, who: TestClient, screen: Str = "") -> BrowserTab {
 
 pub fn february(day: Int) -> Date { Date.of(2027, 2, day) else panic("February has that day") }
 
-pub fn Group.exchange(self, who: TestClient, day: Int, cash: Str, cost: Str) -> EntryId {
+// This waits, unless it's Ann's.
+pub fn Group.record(self, who: TestClient, day: Int, cash: Str, cost: Str) -> EntryId {
   who.send(Server.exchanges.record(@id, ExchangeForm { date: february(day), cash, cost }))
+}
+
+pub fn Group.seen(self, id: EntryId) -> Seen<Exchange> {
+  Seen.of(@trip().book.exchange(id) else panic("it's been recorded"))
+}
+
+pub fn Group.accept(self, id: EntryId) { @ann.send(Server.exchanges.accept(@id, id, @seen(id))) }
+
+pub fn Group.turn_down(self, id: EntryId) {
+  @ann.send(Server.exchanges.turn_down(@id, id, @seen(id)))
+}
+
+// Records an exchange, which Ann accepts if she has to.
+pub fn Group.exchange(self, who: TestClient, day: Int, cash: Str, cost: Str) -> EntryId {
+  id = @record(who, day, cash, cost)
+  if @trip().book.waiting.has(id) { @accept(id) }
+  id
 }
 
 const everyone: List<TravelerId> = [0, 1, 2]

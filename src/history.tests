@@ -38,6 +38,8 @@ test "everyone can see what the holder changed, and what it was before" with tes
       "Tea · ¥900 for Ann, Bo, Cy · Food & drink · Feb 21, 2027",
       "Ann recorded a purchase",
       "Tea · ¥400 for Ann, Bo, Cy · Food & drink · Feb 21, 2027",
+      "Ann accepted Bo's exchange",
+      "¥10,000 for $80.00 · Feb 20, 2027",
       "Bo recorded an exchange",
       "¥10,000 for $80.00 · Feb 20, 2027",
       "Cy joined the trip",
@@ -46,10 +48,23 @@ test "everyone can see what the holder changed, and what it was before" with tes
   })
 }
 
+test "everyone can see who recorded a false exchange, and who turned it down" with test_tabs {
+  play(() => {
+    japan = to_japan()
+    japan.turn_down(japan.record(japan.cy, 1, "1", "9000"))
+    expect japan.open(japan.bo, "/history").texts(css(".history strong, .history small"))[..4] == [
+      "Ann turned down Cy's exchange",
+      "¥1 for $9,000.00 · Feb 1, 2027",
+      "Cy recorded an exchange",
+      "¥1 for $9,000.00 · Feb 1, 2027",
+    ]
+  })
+}
+
 test "a long history comes in pages" with test_tabs {
   play(() => {
     japan = to_japan()
-    for _ in 0..49 { _ = japan.exchange(japan.bo, 20, "100", "1") }
+    for _ in 0..49 { _ = japan.record(japan.bo, 20, "100", "1") }
     tab = japan.open(japan.bo, "/history")
     expect tab.count(css(".history li")) == 50
     tab.click("Older")

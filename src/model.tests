@@ -24,6 +24,7 @@ type Step =
   | buy(day: Day, cash: Few)
   | correct(pick: u8, day: Day, cash: Few)
   | remove(pick: u8)
+  | decide(pick: u8, accepts: Bool)
   | hand_over(to: Who)
 
 type Steps = List<(Who, Step)> where it.size <= 24
@@ -35,14 +36,16 @@ data Model {
   holder: Who = 0,
   lines: List<Line> = [],
   next_id: EntryId = 1,
+  waiting: List<EntryId> = [],
   overtaken: List<EntryId> = [],
   told: List<(Int, Deed)> = [(1, :joined), (2, :joined)],
 }
 
 // Gives the exchange that each spent coin came from, or none if the purse runs out.
-fn spent_coins(lines: [Line]) -> List<EntryId>? {
+fn spent_coins(lines: [Line], waiting: [EntryId]) -> List<EntryId>? {
   var coins = Deque<EntryId>(), spent = List<EntryId>()
   for line in lines.sorted_by(it => (it.day, it.contributor is none, it.id)) {
+    if waiting.has(line.id) { continue }
     for _ in 0..line.cash {
       if line.contributor is none {
         spent.push(try coins.pop_front())
@@ -59,7 +62,7 @@ fn Model.may_change(self, who: Who, line: Line) -> Bool {
   contributor = line.contributor else return who == @holder
   who == contributor
     and not @overtaken.has(line.id)
-    and not (spent_coins(@lines) else []).has(line.id)
+    and not (spent_coins(@lines, @waiting) else []).has(line.id)
 }
 
 // Puts `now` in the place of `was`, if that's allowed. Either may be none.
@@ -67,12 +70,11 @@ fn Model.change(edit self, who: Who, was: Line?, now: Line?) -> Bool {
   if not @may_change(who, was else now else panic("there's a line")) { return false }
   var lines = @lines.filter(line => line != was)
   if now is some(line) { lines.push(line) }
-  still_spent = spent_coins(lines) else return false
-  if now?.contributor is not none {
-    @overtaken += (spent_coins(@lines) else []).filter(id => not still_spent.has(id))
-  }
-
-  @lines = lines
+  var waiting = copy @waiting
+  if now is some(line) and now != was and who != @holder { waiting.push(line.id) }
+  still_spent = spent_coins(lines, waiting) else return false
+  if now?.contributor is not none { @lock_all_but(still_spent) }
+  (@lines, @waiting) = (lines, waiting)
   if was is none { @next_id += 1 }
   match (was, now) {
     (none, some(line)) => @told.push((who, :added(line.entry())))
@@ -82,6 +84,24 @@ fn Model.change(edit self, who: Who, was: Line?, now: Line?) -> Bool {
     else => {}
   }
 
+  true
+}
+
+fn Model.lock_all_but(edit self, still_spent: [EntryId]) {
+  @overtaken += (spent_coins(@lines, @waiting) else []).filter(id => not still_spent.has(id))
+}
+
+fn Model.decide(edit self, who: Who, id: EntryId, exchange: Exchange, accepts: Bool) -> Bool {
+  if who != @holder or not @waiting.has(id) { return false }
+  waiting = @waiting.filter(other => other != id)
+  if accepts {
+    @lock_all_but(spent_coins(@lines, waiting) else panic("there's more cash than before"))
+  } else {
+    @lines.retain(line => line.id != id)
+  }
+
+  @waiting = waiting
+  @told.push((who, if accepts { :accepted(exchange) } else { :removed(:exchange(exchange)) }))
   true
 }
 
@@ -153,6 +173,17 @@ fn take_step(
       line = model.lines[Int(pick) % model.lines.size]
       (was, now) = (line, Line { ..line, day, cash })
     }
+    :decide(pick, accepts) => {
+      line = model.lines[Int(pick) % model.lines.size]
+      :exchange(exchange) = line.entry() else return (true, 200)
+      reply = if accepts {
+        client.post_call(Server.exchanges.accept(trip_id, line.id, Seen.of(exchange)))
+      } else {
+        client.post_call(Server.exchanges.turn_down(trip_id, line.id, Seen.of(exchange)))
+      }
+
+      return (model.decide(who, line.id, exchange, accepts), reply.status())
+    }
     :hand_over(to) => {
       is_allowed = who == model.holder
       if is_allowed and to != who {
@@ -167,8 +198,16 @@ fn take_step(
   (model.change(who, was, now), send_change(client, trip_id, was, now))
 }
 
-// Each run starts with a spent exchange that an earlier one can overtake, and an unspent one.
-const opening: List<(Who, Step)> = [(1, :exchange(2, 3)), (2, :exchange(3, 4)), (0, :buy(2, 1))]
+// Each run starts with a spent exchange that an earlier one can overtake, an unspent one, and
+// an earlier one that's waiting.
+const opening: List<(Who, Step)> = [
+  (1, :exchange(2, 3)),
+  (2, :exchange(3, 4)),
+  (0, :decide(0, true)),
+  (0, :decide(1, true)),
+  (0, :buy(2, 1)),
+  (2, :exchange(1, 2)),
+]
 
 test "the server accepts, saves and tells just what a plain model does" (steps: Steps)
     with scenarios {
@@ -178,9 +217,14 @@ test "the server accepts, saves and tells just what a plain model does" (steps: 
     clients = [japan.ann, japan.bo, japan.cy]
     var model = Model {}
     for (who, step) in opening + steps {
-      if model.lines.is_empty() and step is :correct(_, _, _) | :remove(_) { continue }
+      if model.lines.is_empty() and step is :correct(_, _, _) | :remove(_) | :decide(_, _) {
+        continue
+      }
+
+      (holder, costs) = (model.holder, japan.costs())
       (is_allowed, status) = take_step(edit model, clients[who], japan.id, who, step)
       expect if is_allowed { status == 200 } else { status is 400 | 403 }
+      expect who == holder or japan.costs() == costs
     }
 
     for who in 0..=2 {
@@ -191,7 +235,9 @@ test "the server accepts, saves and tells just what a plain model does" (steps: 
     }
 
     saved = japan.trip().book
-    entries = saved.exchanges.map((id, it) => (id, Entry.exchange(it)))
+    expect saved.waiting.keys().sorted()
+      == model.lines.map(line => line.id).filter(id => model.waiting.has(id)).sorted()
+    entries = saved.all_exchanges().map((id, it) => (id, Entry.exchange(it)))
       + saved.purchases.map((id, it) => (id, Entry.purchase(it)))
     expect Map.of_pairs(entries) == Map.of(model.lines, line => (line.id, line.entry()))
 

@@ -208,6 +208,9 @@ pub State is saved_state.Stored {
     is_covered = all_saved(before, after, trip => trip.book.is_covered())
     checks.guard_rule("no purchase exceeds the cash in the purse on its date", is_covered)
 
+    is_apart = all_saved(before, after, trip_rules.keeps_waiting_cash_out)
+    checks.guard_rule("waiting cash isn't in the purse", is_apart)
+
     all_known = all_saved(before, after, trip_rules.names_only_travelers)
     checks.guard_rule("the holder and everyone in the book are travelers", all_known)
   }

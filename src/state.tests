@@ -13,7 +13,8 @@ fn purchase(day: Int, cash: Int) -> Purchase {
   Purchase { description: "Tea", category: :food, date: march(day), cash, sharers: [0, 1] }
 }
 
-// Ann holds the purse. Bo has made two exchanges, and some of the first is spent. He has repaid Cy.
+// Ann holds the purse. Bo has two exchanges in it, and some of the first is spent. A third of his
+// is waiting. He has repaid Cy.
 fn sample_trip() -> Trip {
   Trip {
     name: "Japan",
@@ -23,7 +24,8 @@ fn sample_trip() -> Trip {
       exchanges: Map.of_pairs([(1, exchange(1, 2)), (2, exchange(1, 4))]),
       purchases: Map.of_pairs([(3, purchase(3, 600))]),
       repayments: Map.of_pairs([(4, Repayment { payer: 1, payee: 2, date: march(5), amount: 50 })]),
-      next_id: 5,
+      waiting: Map.of_pairs([(5, exchange(1, 5))]),
+      next_id: 6,
     },
     invite_code: "secret",
     travelers: [
@@ -106,10 +108,20 @@ test "only the holder changes what a purchase costs" {
   expect broken_in_trip("bo", trip => { trip.book.exchanges[1].cost = 9_00 }).contains("costs")
 }
 
+fn accept(edit trip: Trip, accepted: Exchange) {
+  trip.book.waiting.clear()
+  trip.book.put_exchange(5, accepted)
+}
+
+// Bo can then change his exchanges with nobody's leave.
+fn held_by_bo() -> Trip { Trip { ..sample_trip(), holder: 1 } }
+
 test "only the holder lets cash into the purse" {
   rule = "lets cash into the purse"
   expect broken_in_trip("bo", trip => trip.book.put_exchange(9, exchange(1, 9))).contains(rule)
   expect broken_in_trip("bo", trip => { trip.book.exchanges[2].cost = 9_00 }).contains(rule)
+  expect broken_in_trip("ann", trip => accept(edit trip, exchange(1, 5))) == ""
+  expect broken_in_trip(each("bo", "cy"), trip => accept(edit trip, exchange(1, 5))).contains(rule)
 }
 
 test "nobody takes the place of a holder who has put no cash in" {
@@ -201,25 +213,56 @@ test "a trip's currencies never change" {
 test "nobody takes the place of someone who has put cash in" {
   expect broken_in_trip("ann", trip => take_bo_off(edit trip)) == ""
   expect broken_in_trip("ann", trip => { trip.travelers[1].account = "mal" }).contains("the place")
+
+  var from = sample_trip()
+  from.book.waiting[9] = exchange(2, 9)
+  expect broken_in_trip("ann", trip => { trip.travelers[2].account = "mal" }, from: from)
+    .contains("the place")
 }
 
 test "nobody records, corrects or removes someone else's exchange" {
   rule = "someone else's exchange"
-  expect broken_in_trip("bo", trip => { trip.book.exchanges[2].cost = 9_00 }) == ""
+  expect broken_in_trip("bo", trip => { trip.book.exchanges[2].cost = 9_00 }, from: held_by_bo())
+    == ""
   expect broken_in_trip("ann", trip => { trip.book.exchanges[2].cost = 9_00 }).contains(rule)
   expect broken_in_trip("ann", trip => { trip.book.exchanges[2].contributor = 0 }).contains(rule)
   expect broken_in_trip("ann", trip => { trip.book.exchanges[9] = exchange(1, 9) }).contains(rule)
   expect broken_in_trip("ann", trip => { _ = trip.book.exchanges.swap_remove(2) }).contains(rule)
 }
 
+test "the holder can accept or turn down what's waiting, but not change it or make it wait" {
+  rule = "someone else's exchange"
+  expect broken_in_trip(each("ann", "bo"), trip => trip.book.waiting.clear()) == ""
+  expect broken_in_trip("bo", trip => { trip.book.waiting[5].cost = 9_00 }) == ""
+  expect broken_in_trip("cy", trip => trip.book.waiting.clear()).contains(rule)
+  expect broken_in_trip("ann", trip => { trip.book.waiting[5].cost = 9_00 }).contains(rule)
+  expect broken_in_trip("ann", trip => { trip.book.waiting[9] = exchange(1, 9) }).contains(rule)
+  expect broken_in_trip("ann", trip => accept(edit trip, exchange(1, 6))).contains(rule)
+
+  made_to_wait = broken_in_trip("ann", trip => {
+    trip.book.remove_exchange(2)
+    trip.book.waiting[2] = exchange(1, 4)
+  })
+
+  expect made_to_wait.contains(rule)
+}
+
+test "waiting cash isn't in the purse" {
+  expect broken_in_trip("ann", trip => trip.book.put_exchange(5, exchange(1, 5)))
+    .contains("waiting cash")
+}
+
 test "an exchange doesn't change once any of it is spent" {
-  expect broken_in_trip("bo", trip => { trip.book.exchanges[1].cost = 9_00 }).contains("is spent")
+  expect broken_in_trip("bo", trip => { trip.book.exchanges[1].cost = 9_00 }, from: held_by_bo())
+    .contains("is spent")
 }
 
 test "no change to the exchanges unlocks one" {
-  expect broken_in_trip("bo", trip => trip.book.put_exchange(9, exchange(1, 1))) == ""
-  expect broken_in_trip("bo", trip => { trip.book.exchanges[9] = exchange(1, 1) })
-    .contains("unlocks")
+  expect broken_in_trip("bo", trip => trip.book.put_exchange(9, exchange(1, 1)), from: held_by_bo())
+    == ""
+  expect broken_in_trip("bo", trip => {
+    trip.book.exchanges[9] = exchange(1, 1)
+  }, from: held_by_bo()).contains("unlocks")
 
   along_with_purchase = broken_in_trip("ann", trip => {
     trip.book.exchanges[8] = exchange(0, 1)

@@ -110,18 +110,31 @@ pub fn keeps_currencies(was: Trip, now: Trip) -> Bool {
 }
 
 pub fn keeps_contributors(was: Trip, now: Trip) -> Bool {
-  was.book.exchanges.all((_, exchange) => {
-    now.travelers.get(exchange.contributor)?.account
-      == was.travelers.get(exchange.contributor)?.account
-  })
+  was.book.exchanges.all((_, it) => has_same_account(was, now, it.contributor))
+    and was.book.waiting.all((_, it) => has_same_account(was, now, it.contributor))
 }
 
+fn has_same_account(was: Trip, now: Trip, id: TravelerId) -> Bool {
+  now.travelers.get(id)?.account == was.travelers.get(id)?.account
+}
+
+// The holder may also end an exchange's wait, by accepting it just as it is or by turning it down.
 pub fn changes_only_own_exchanges(was: Trip, now: Trip, caller: Str) -> Bool {
   was.book.exchanges.all((id, exchange) => {
     now.book.exchanges.get(id) == exchange or was.signs_in_as(caller, exchange.contributor)
   })
     and now.book.exchanges.all((id, exchange) => {
-      was.book.exchanges.get(id) == exchange or was.signs_in_as(caller, exchange.contributor)
+      was.book.exchanges.get(id) == exchange
+        or was.book.waiting.get(id) == exchange
+        or was.signs_in_as(caller, exchange.contributor)
+    })
+    and was.book.waiting.all((id, exchange) => {
+      now.book.waiting.get(id) == exchange
+        or was.signs_in_as(caller, exchange.contributor)
+        or (was.signs_in_as(caller, was.holder) and not now.book.waiting.has(id))
+    })
+    and now.book.waiting.all((id, exchange) => {
+      was.book.waiting.get(id) == exchange or was.signs_in_as(caller, exchange.contributor)
     })
 }
 
@@ -165,10 +178,14 @@ pub fn is_party(trip: Trip, repayment: Repayment, caller: Str) -> Bool {
     or (needs_holder and trip.signs_in_as(caller, trip.holder))
 }
 
+pub fn keeps_waiting_cash_out(trip: Trip) -> Bool {
+  trip.book.waiting.all((id, _) => not trip.book.exchanges.has(id))
+}
+
 pub fn names_only_travelers(trip: Trip) -> Bool {
   count = trip.travelers.size
   trip.can_sign_in(trip.holder)
-    and trip.book.exchanges.all((_, it) => it.contributor < count)
+    and trip.book.all_exchanges().all((_, it) => it.contributor < count)
     and trip.book.purchases.all((_, it) => it.sharers.all(sharer => sharer < count))
     and trip.book.repayments.all((_, it) => it.payer < count and it.payee < count)
 }

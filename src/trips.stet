@@ -44,7 +44,7 @@ fn view_of(visit: Visit) -> TripView {
     book: entries,
     me: visit.me,
     is_holder: visit.is_holder(),
-    changeable: entries.exchanges.keys().filter(id => visit.may_correct(id)),
+    changeable: entries.all_exchanges().keys().filter(id => visit.may_correct(id)),
     acts_for: everyone.map(it => it.id).filter(id => visit.acts_for(id)),
   }
 }

@@ -1,4 +1,4 @@
-// Every exchange, in the order that they're spent.
+// Every exchange, in the order that they're spent, and then those that are waiting.
 import calls
 import fields
 import icons { Icon }
@@ -17,7 +17,7 @@ import ./trip_layout { TripLayout }
 
 view ExchangesScreen(trip_id: Text) at "/trips/{trip_id}/exchanges" in TripLayout {
   live trip = await Server.trips.one(trip_id)
-  live lots = figures.priced(@trip).lots
+  live lots = figures.priced(@trip).lots + figures.waiting(@trip)
   var is_adding = false
 
   <title>"Exchanges · {@trip.name}"</title>
@@ -44,8 +44,8 @@ view ExchangesScreen(trip_id: Text) at "/trips/{trip_id}/exchanges" in TripLayou
   }
 }
 
-// The table sorts by these fields.
-data Row { lot: Lot, who: Text, rate: F64, left: Int }
+// The table sorts by these fields. `left` is none for cash that's waiting.
+data Row { lot: Lot, who: Text, rate: F64, left: Int? }
 
 Row is fields.Fields
 
@@ -54,7 +54,7 @@ view ExchangeTable(trip: TripView, lots: [Lot]) {
     lot,
     who: people.name(trip, lot.exchange.contributor),
     rate: F64(lot.exchange.cash) / F64(lot.exchange.cost),
-    left: lot.cash_left(),
+    left: if trip.book.waiting.has(lot.id) { none } else { lot.cash_left() },
   })
 
   live columns = [
@@ -81,8 +81,11 @@ view ExchangeTable(trip: TripView, lots: [Lot]) {
         "lot.exchange.cash" => "{money.cash(trip, exchange.cash)}"
         "lot.exchange.cost" => "{money.cost(trip, exchange.cost)}"
         "rate" => "{money.rate(trip, exchange.cash, exchange.cost)}"
-        "left" if row.left == 0 => <span class="muted">"All spent"</span>
-        "left" => <strong>{money.cash(trip, row.left)}</strong>
+        "left" => match row.left {
+          none => <span class="badge warning"><Icon name={icons.hourglass}/>"Waiting"</span>
+          some(0) => <span class="muted">"All spent"</span>
+          some(left) => <strong>{money.cash(trip, left)}</strong>
+        }
         else => <ExchangeButtons
           trip={trip}
           id={row.lot.id}
@@ -92,7 +95,7 @@ view ExchangeTable(trip: TripView, lots: [Lot]) {
       }
     }
   </data_table.Table>
-  if @correcting is some(id) and trip.book.exchanges.get(id) is some(saved) {
+  if @correcting is some(id) and trip.book.exchange(id) is some(saved) {
     <CorrectExchangeDialog trip={trip} id={id} saved={saved} on.close={@correcting = none}/>
   }
 }
@@ -103,7 +106,11 @@ view ExchangeButtons(trip: TripView, id: EntryId, exchange: Exchange, on.correct
 
   fn remove() {
     if await dialog.confirm(
-      "Take your {@cash} out of the purse?",
+      if trip.book.waiting.has(id) {
+        "Remove your {@cash}?"
+      } else {
+        "Take your {@cash} out of the purse?"
+      },
       accept: "Remove",
       is_destructive: true,
     ) {

@@ -4,10 +4,18 @@ import time { Date }
 import ../../share/balances { Balance }
 import ../../share/book { TravelerId }
 import ../../share/ledger { Ledger, Receipt }
+import ../../share/purse { Lot }
 import ../../src/trips { TripView }
 
 pub fn priced(trip: TripView) -> Ledger {
   ledger.price(trip.book) catch _ { panic("the server only saves what the purse can pay for") }
+}
+
+// The exchanges that the holder has yet to accept, oldest first.
+pub fn waiting(trip: TripView) -> List<Lot> {
+  trip.book.waiting
+    .map((id, exchange) => Lot { id, exchange })
+    .sorted_by(lot => (lot.exchange.date, lot.id))
 }
 
 // Each traveler's balance, by id.

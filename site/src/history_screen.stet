@@ -44,6 +44,7 @@ view EventRow(trip: TripView, event: ListedEvent) {
       <strong>"{people.name(trip, event.who)} {headline(trip, event)}"</strong>
       match event.deed {
         :added(entry) => <small>{describe(trip, entry)}</small>
+        :accepted(exchange) => <small>{describe(trip, :exchange(exchange))}</small>
         :removed(entry) => <small><del>{describe(trip, entry)}</del></small>
         :corrected(was, now) => {
           <small><del>{describe(trip, was)}</del></small>
@@ -60,6 +61,9 @@ fn headline(trip: TripView, event: ListedEvent) -> Text {
   match event.deed {
     :added(entry) => "recorded {noun(entry)}"
     :corrected(_, entry) => "corrected {noun(entry)}"
+    :accepted(it) => "accepted {people.name(trip, it.contributor)}'s exchange"
+    :removed(:exchange(it)) if it.contributor != event.who =>
+      "turned down {people.name(trip, it.contributor)}'s exchange"
     :removed(entry) => "removed {noun(entry)}"
     :joined => "joined the trip"
     :took_off(id) if id == event.who => "left the trip"
