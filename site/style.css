@@ -98,6 +98,12 @@ dialog [role=combobox] { width: 100%; max-width: none }
 .my-balance :is(h2, dt, dd) { color: inherit }
 .my-balance dl, .holdings { display: grid; grid-template-columns: 1fr; gap: 0.25rem; padding-top: 0.4rem }
 
+.flow > section.waiting { margin-bottom: 1rem }
+.waiting li { flex-wrap: wrap }
+.waiting li > div { flex: 1 1 14rem }
+.waiting li :is(strong, small, p) { margin: 0; white-space: normal; overflow-wrap: anywhere }
+.waiting .row { margin-inline-start: auto }
+
 .queue { display: flex; padding: 0; list-style: none }
 .queue li { container-type: inline-size; margin: 0; min-width: 0 }
 .queue :is(strong, small) { display: block; overflow: hidden; font-size: 0.8rem; text-overflow: ellipsis; white-space: nowrap }

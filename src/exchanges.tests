@@ -1,6 +1,6 @@
 import tasks
 import test_tabs { css }
-import server/scenarios { TestClient }
+import server/scenarios { TestClient, wait }
 import ./account { joined }
 import ./group { Group, after_three_days, column, february, to_japan }
 import ./main { play }
@@ -239,5 +239,83 @@ test "a correction warns if it would win a tie with spent cash" with test_tabs {
     tab.click("Save")
     expect column(tab, 6) == ["All spent", "¥11,500", "¥24,000"]
     expect tab.count(css("tbody .badge")) == 3
+  })
+}
+
+test "everyone sees what's waiting, and it's in none of the figures" with test_tabs {
+  play(() => {
+    japan = after_three_days()
+    _ = japan.record(japan.bo, 19, "5000", "40")
+    tab = japan.open(japan.cy)
+    expect tab.texts(css(".waiting h2, .waiting strong"))
+      == ["Waiting for Ann", "Bo's ¥5,000 for $40.00"]
+    expect tab.count(css(".waiting button")) == 0
+    expect tab.texts(css(".sum dd"))
+      == ["¥50,000", "$340.00", "¥14,500", "$110.00", "¥35,500", "$230.00"]
+    tab.click("Exchanges")
+    expect column(tab, 6) == ["All spent", "¥19,500", "¥16,000", "Waiting"]
+  })
+}
+
+test "the holder is warned of an odd rate and of new prices, and decides" with test_tabs {
+  play(() => {
+    japan = to_japan()
+    _ = (japan.exchange(japan.ann, 2, "10000", "70"), japan.dine())
+    _ = (japan.record(japan.bo, 2, "5000", "40"), japan.record(japan.cy, 1, "1", "9000"))
+    tab = japan.open(japan.ann)
+    expect tab.texts(css(".waiting li strong, .waiting small, .waiting .warning")) == [
+      "Cy's ¥1 for $9,000.00",
+      "$1 = ¥0.0001111 · Feb 1, 2027",
+      "That's far from the trip's other rates.",
+      "It's older than cash that's been spent, so purchases will be priced again.",
+      "Bo's ¥5,000 for $40.00",
+      "$1 = ¥125.00 · Feb 2, 2027",
+    ]
+
+    tab.click("Turn down Cy's ¥1")
+    tab.click("Turn it down")
+    tab.click("Accept Bo's ¥5,000")
+    expect tab.count(css(".waiting")) == 0 and tab.texts(css(".purse .headline")) == ["¥9,000"]
+  })
+}
+
+test "with nothing in the purse, waiting rates are compared with each other" with test_tabs {
+  play(() => {
+    japan = to_japan()
+    _ = japan.record(japan.bo, 2, "5000", "40")
+    expect japan.open(japan.ann).count(css(".waiting .warning")) == 0
+    _ = japan.record(japan.cy, 2, "5000", "400")
+    expect japan.open(japan.ann).count(css(".waiting .warning")) == 2
+  })
+}
+
+test "a tap doesn't accept a cost that was corrected after the screen showed it" with test_tabs {
+  play(() => {
+    japan = to_japan()
+    id = japan.record(japan.bo, 2, "5000", "40")
+    tab = japan.open(japan.ann)
+    correct_cost(japan, japan.bo, id, "400")
+    wait(each(0s, 20s))  // The screen may or may not have caught up.
+    tab.click("Accept Bo's ¥5,000")
+    expect japan.priced().cash_left() == 0 and tab.is_visible("Bo's ¥5,000 for $400.00")
+
+    correct_cost(japan, japan.bo, id, "40")
+    tab.reload()
+    tab.click("Accept Bo's ¥5,000")
+    expect japan.priced().cash_left() == 5_000
+  })
+}
+
+test "the form says that anyone but the holder's cash will wait" with test_tabs {
+  play(() => {
+    japan = to_japan()
+    tab = japan.open(japan.bo)
+    tab.click("Put cash in")
+    expect tab.is_visible("This will wait until Ann accepts it.")
+    tab.type("Cash you put in", "5000")
+    tab.type("Cost with fees", "40")
+    tab.click("Put it in")
+    expect tab.is_visible("Your cash is waiting to be accepted")
+      and tab.is_visible("Waiting for Ann")
   })
 }

@@ -1,10 +1,9 @@
 // The dialogs that record an exchange and correct one.
 import editing { Draft }
-import time { Date }
 import widgets/dialog
 import widgets/toasts
 import ../../share/amounts
-import ../../share/book { Book, EntryId, Exchange }
+import ../../share/book { EntryId, Exchange }
 import ../../share/forms { ExchangeForm }
 import ../../src/exchanges
 import ../../src/trips { TripView }
@@ -12,6 +11,7 @@ import ./entry_fields { AmountField, DateField }
 import ./figures
 import ./layout { Field, FormButtons }
 import ./money
+import ./people
 
 pub view NewExchangeDialog(trip: TripView, on.close) {
   var today = figures.today()
@@ -23,7 +23,8 @@ pub view NewExchangeDialog(trip: TripView, on.close) {
       key={trip.id}
       on.submit={
         _ = await Server.exchanges.record(trip.id, form)
-        toasts.show("Your cash is in the purse", kind: :success)
+        whereabouts = if trip.is_holder { "in the purse" } else { "waiting to be accepted" }
+        toasts.show("Your cash is {whereabouts}", kind: :success)
         on.close()
       }
     >
@@ -73,28 +74,19 @@ view ExchangeFields(trip: TripView, edit draft: Draft<ExchangeForm>, id: EntryId
   <div class="preview">
     if @cash is some(cash) and @cost is some(cost) {
       <p class="line total">"Your real rate" <strong>{money.rate(trip, cash, cost)}</strong></p>
-      if is_odd_rate(trip.book, id, cash, cost) {
+      if figures.is_odd_rate(trip.book, id, cash, cost) {
         <p class="warning">"That's far from the trip's other rates. Check both amounts."</p>
       }
     }
-    if @draft.date.value() is some(date) and goes_ahead_of_spent_cash(trip, id, date) {
+    if not trip.is_holder {
+      <p>"This will wait until {people.name(trip, trip.holder)} accepts it."</p>
+    }
+    if @draft.date.value() is some(date) and figures.goes_ahead_of_spent_cash(figures.priced(trip), id, date) {
       <p class="warning">
-        "This is older than cash that's been spent, so purchases will be priced again, and you won't be able to correct it."
+        "This is older than cash that's been spent. Once it's in the purse, purchases will be priced again, and you won't be able to correct it."
       </p>
     } else {
       <p class="muted">"You can correct this until any of it is spent."</p>
     }
   </div>
-}
-
-// A misplaced digit can't be corrected once the cash is spent, so it's worth a second look now.
-fn is_odd_rate(entries: Book, id: EntryId, cash: Int, cost: Int) -> Bool {
-  others = entries.exchanges.filter((other, _) => id != other).values()
-  if others.is_empty() { return false }
-  usual = F64(others.sum(it => it.cash)) / F64(others.sum(it => it.cost))
-  not 0.8 <= F64(cash) / F64(cost) / usual <= 1.25
-}
-
-fn goes_ahead_of_spent_cash(trip: TripView, id: EntryId, date: Date) -> Bool {
-  figures.priced(trip).lots.any(lot => lot.spent > 0 and (date, id) < (lot.exchange.date, lot.id))
 }

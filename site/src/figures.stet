@@ -2,7 +2,7 @@
 import locale
 import time { Date }
 import ../../share/balances { Balance }
-import ../../share/book { TravelerId }
+import ../../share/book { Book, EntryId, TravelerId }
 import ../../share/ledger { Ledger, Receipt }
 import ../../share/purse { Lot }
 import ../../src/trips { TripView }
@@ -26,6 +26,21 @@ pub fn standings(trip: TripView, prices: Ledger) -> List<Balance> {
 // Returns none if they didn't share it.
 pub fn share_of(receipt: Receipt, traveler: TravelerId) -> Int? {
   balances.shares(receipt).first_where(share => share.traveler == traveler)?.cost
+}
+
+// A misplaced digit can't be corrected once the cash is spent, so it's worth a second look now.
+// Waiting cash may be false, so it's only a guide when there's no other.
+pub fn is_odd_rate(entries: Book, id: EntryId, cash: Int, cost: Int) -> Bool {
+  has_guide = entries.exchanges.any((other, _) => other != id)
+  guides = if has_guide { entries.exchanges } else { entries.waiting }
+  others = guides.filter((other, _) => id != other).values()
+  if others.is_empty() { return false }
+  usual = F64(others.sum(it => it.cash)) / F64(others.sum(it => it.cost))
+  not 0.8 <= F64(cash) / F64(cost) / usual <= 1.25
+}
+
+pub fn goes_ahead_of_spent_cash(prices: Ledger, id: EntryId, date: Date) -> Bool {
+  prices.lots.any(lot => lot.spent > 0 and (date, id) < (lot.exchange.date, lot.id))
 }
 
 pub fn today() -> Date { locale.local_date(Clock.now()) else time.date(Clock.now()) }

@@ -12,6 +12,7 @@ import ./purchase_forms { AddPurchaseButton }
 import ./purse_cards { CashQueue, PurseCard }
 import ./receipts { CategoryIcon }
 import ./trip_layout { TripLayout }
+import ./waiting_cash { WaitingCash }
 
 view OverviewScreen(trip_id: Text) at "/trips/{trip_id}" in TripLayout {
   live trip = await Server.trips.one(trip_id)
@@ -37,7 +38,8 @@ view OverviewScreen(trip_id: Text) at "/trips/{trip_id}" in TripLayout {
     </button>
     if can_buy { <AddPurchaseButton trip={@trip}/> }
   </header>
-  if @trip.book.is_empty() {
+  if not @trip.book.waiting.is_empty() { <WaitingCash trip={@trip} priced={@priced}/> }
+  if @priced.lots.is_empty() and @trip.book.repayments.is_empty() {
     <FirstSteps trip_id={trip_id}/>
   } else {
     <div class="panels even">
