@@ -34,6 +34,7 @@
 - An exchange that anyone but the holder records or corrects waits until the holder accepts it. Until then it counts in no price, balance, total or spreadsheet, every traveler sees that it's waiting, and its contributor can correct or remove it. Saving it unchanged isn't a correction.
 - The holder accepts a waiting exchange, or turns it down, which removes it. Either is refused if it isn't as they saw it. Once accepted, it goes by its own date and the order in which it was first recorded, and can't be turned down.
 - The overview shows what's waiting. It warns the holder if purchases would be priced again, or if the rate is odd: under 0.8 or over 1.25 times that of the trip's other accepted cash, or of the other waiting cash if there's none.
+- A purchase that's refused for lack of cash names each waiting exchange that's dated on or before it.
 - An exchange goes on waiting if its contributor leaves, or is handed the purse. A new holder accepts their own like any other.
 - A date can't be before 2000, or later than today is anywhere on Earth.
 - If a late exchange takes over all that was spent from another, that other one stays locked for good, even if the purchases are removed. Otherwise its contributor could swap it for a dearer one.

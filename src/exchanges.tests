@@ -85,7 +85,7 @@ test "once it's accepted, an earlier exchange is spent first, and can't be turne
     japan = to_japan()
     (anns, _) = (japan.exchange(japan.ann, 2, "10000", "70"), japan.dine())
     bos = japan.record(japan.bo, 1, "5000", "40")
-    expect japan.buy("Inn", 3, "4001") fails e and e.kind is :invalid
+    expect japan.buy("Inn", 3, "4001") fails e and e.message.contains("Bo's 5,000 JPY")
     japan.accept(bos)
     expect japan.costs() == [47_00] and japan.nets() == [-16_50, 16_50, 0]
     expect (japan.priced().cash_left(), japan.priced().cost_left()) == (9_000, 63_00)

@@ -1,5 +1,6 @@
 // Spending from the purse, which only its holder does.
 import calls { Edit, Seen }
+import time { Date }
 import zone
 import server/backend { Tx }
 import ../share/amounts
@@ -85,7 +86,8 @@ fn check_covered(trip: Trip, changed: EntryId) {
   claim succeeds == book.never_short(trip.book.exchanges, trip.book.purchases)
 
   _ = ledger.price(trip.book) catch short {
-    fail calls.invalid(explain(trip, short, changed), field: "cash")
+    waiting = name_waiting_cash(trip, trip.book.purchases[changed].date)
+    fail calls.invalid(explain(trip, short, changed) + waiting, field: "cash")
   }
 }
 
@@ -98,4 +100,14 @@ fn explain(trip: Trip, short: Shortfall, changed: EntryId) -> Text {
 
   missing = amounts.with_code(short.purchase.cash - short.available, trip.foreign)
   "That would leave the purse {missing} short for “{short.purchase.description}” on {day}."
+}
+
+fn name_waiting_cash(trip: Trip, date: Date) -> Text {
+  in_time = trip.book.waiting.values().filter(it => it.date <= date).sorted_by(it => it.date)
+  if in_time.is_empty() { return "" }
+  named = in_time.map(
+    it => "{trip.travelers[it.contributor].name}'s {amounts.with_code(it.cash, trip.foreign)}"
+  )
+
+  " Waiting for you to accept: {named.join(", ")}."
 }

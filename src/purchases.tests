@@ -37,6 +37,23 @@ test "an earlier purchase, new or corrected, can't leave a later one short" {
   })
 }
 
+test "a refusal names the waiting cash that's dated on or before the purchase" {
+  play(() => {
+    japan = to_japan()
+    _ = japan.exchange(japan.ann, 20, "10000", "80")
+    (train, _) = (japan.buy("Train", 20, "4000"), japan.buy("Dinner", 23, "5000"))
+    _ = (japan.record(japan.cy, 21, "700", "5"), japan.record(japan.bo, 20, "5000", "40"))
+    _ = japan.record(japan.cy, 22, "900", "7")
+    expect japan.buy("Gum", 19, "1") fails e and not e.message.contains("Waiting")
+    expect japan.buy("Taxi", 21, each("1001", "6001")) fails e
+      and e.message.ends_with(" Waiting for you to accept: Bo's 5,000 JPY, Cy's 700 JPY.")
+
+    dearer = Edit.of(bought("Train", 20, "4000"), bought("Train", 20, "10001"))
+    expect japan.ann.send(Server.purchases.correct(japan.id, train, dearer)) fails e
+      and e.message.ends_with(" Waiting for you to accept: Bo's 5,000 JPY.")
+  })
+}
+
 test "only the holder enters, corrects or removes a purchase" {
   play(() => {
     japan = to_japan()
