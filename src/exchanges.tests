@@ -1,6 +1,6 @@
 import tasks
 import test_tabs { css }
-import server/scenarios { TestClient, wait }
+import server/scenarios { TestClient, kill, start, wait }
 import ./account { joined }
 import ./group { Group, after_three_days, column, february, to_japan }
 import ./main { play }
@@ -146,6 +146,24 @@ test "a dearer cost is never let in, if Bo corrects it as Ann accepts it" {
 
       expect japan.trip().book.exchanges.is_empty() and japan.trip().book.waiting[id].cost == 800_00
     })
+  })
+}
+
+test "a spent exchange can't be made dearer by removing the dinner and entering it again" {
+  play(() => {
+    japan = to_japan()
+    id = japan.exchange(japan.ann, 2, "10000", "70")
+    japan.remove_purchase(japan.dine())
+    if each(true, false) {
+      kill()
+      start([])
+    }
+
+    expect correct_cost(japan, japan.ann, id, "100") fails e and e.kind is :forbidden
+    expect japan.ann.send(Server.exchanges.remove(japan.id, id, japan.seen(id))) fails e
+      and e.kind is :forbidden
+    _ = japan.dine()
+    expect japan.costs() == [42_00] and japan.nets() == [21_00, -21_00, 0]
   })
 }
 

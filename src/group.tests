@@ -94,6 +94,10 @@ pub fn Group.buy(
 // Ann and Bo share it.
 pub fn Group.dine(self) -> EntryId { @buy("Dinner", 3, "6000", [0, 1]) }
 
+pub fn Group.remove_purchase(self, id: EntryId) {
+  @ann.send(Server.purchases.remove(@id, id, Seen.of(@trip().book.purchases[id])))
+}
+
 // Bo gets 125 yen to the dollar, Cy 150 and Ann 160. The train is $32 of Bo's. The dinner is his
 // last $48 and $20 of Cy's, and the temple is $10 more of hers.
 pub fn after_three_days() -> Group {
