@@ -194,7 +194,7 @@ pub fn Book.put_exchange(edit self, id: EntryId, exchange: Exchange) {
   }
 }
 
-fn Book.spent_exchanges(self) -> List<EntryId> {
+pub fn Book.spent_exchanges(self) -> List<EntryId> {
   claim every id: EntryId { result.has(id) == is_reached(@exchanges, @purchases, id) }
 
   @exchanges.keys().filter(id => @is_spent(id))

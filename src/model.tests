@@ -37,7 +37,7 @@ data Model {
   lines: List<Line> = [],
   next_id: EntryId = 1,
   waiting: List<EntryId> = [],
-  overtaken: List<EntryId> = [],
+  drawn_on: List<EntryId> = [],
   told: List<(Int, Deed)> = [(1, :joined), (2, :joined)],
 }
 
@@ -60,9 +60,7 @@ fn spent_coins(lines: [Line], waiting: [EntryId]) -> List<EntryId>? {
 
 fn Model.may_change(self, who: Who, line: Line) -> Bool {
   contributor = line.contributor else return who == @holder
-  who == contributor
-    and not @overtaken.has(line.id)
-    and not (spent_coins(@lines, @waiting) else []).has(line.id)
+  who == contributor and not @drawn_on.has(line.id)
 }
 
 // Puts `now` in the place of `was`, if that's allowed. Either may be none.
@@ -72,8 +70,7 @@ fn Model.change(edit self, who: Who, was: Line?, now: Line?) -> Bool {
   if now is some(line) { lines.push(line) }
   var waiting = copy @waiting
   if now is some(line) and now != was and who != @holder { waiting.push(line.id) }
-  still_spent = spent_coins(lines, waiting) else return false
-  if now?.contributor is not none { @lock_all_but(still_spent) }
+  @drawn_on += spent_coins(lines, waiting) else return false
   (@lines, @waiting) = (lines, waiting)
   if was is none { @next_id += 1 }
   match (was, now) {
@@ -87,20 +84,11 @@ fn Model.change(edit self, who: Who, was: Line?, now: Line?) -> Bool {
   true
 }
 
-fn Model.lock_all_but(edit self, still_spent: [EntryId]) {
-  @overtaken += (spent_coins(@lines, @waiting) else []).filter(id => not still_spent.has(id))
-}
-
 fn Model.decide(edit self, who: Who, id: EntryId, exchange: Exchange, accepts: Bool) -> Bool {
   if who != @holder or not @waiting.has(id) { return false }
-  waiting = @waiting.filter(other => other != id)
-  if accepts {
-    @lock_all_but(spent_coins(@lines, waiting) else panic("there's more cash than before"))
-  } else {
-    @lines.retain(line => line.id != id)
-  }
-
-  @waiting = waiting
+  @waiting.retain(other => other != id)
+  if not accepts { @lines.retain(line => line.id != id) }
+  @drawn_on += spent_coins(@lines, @waiting) else panic("no cash has left the purse")
   @told.push((who, if accepts { :accepted(exchange) } else { :removed(:exchange(exchange)) }))
   true
 }

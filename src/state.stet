@@ -176,7 +176,7 @@ pub State is saved_state.Stored {
     proved require kept_only_unspent
 
     stays_locked = all_edits(before, after, trip_rules.keeps_locks)
-    kept_stays_locked = tx.keeps_rule("no change to the exchanges unlocks one", stays_locked)
+    kept_stays_locked = tx.keeps_rule("no change unlocks a spent exchange", stays_locked)
     proved require kept_stays_locked
 
     stays_overtaken = all_edits(before, after, trip_rules.keeps_overtaken)

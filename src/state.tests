@@ -257,7 +257,8 @@ test "an exchange doesn't change once any of it is spent" {
     .contains("is spent")
 }
 
-test "no change to the exchanges unlocks one" {
+test "no change unlocks a spent exchange" {
+  expect broken_in_trip("ann", trip => trip.book.purchases.clear()).contains("unlocks")
   expect broken_in_trip("bo", trip => trip.book.put_exchange(9, exchange(1, 1)), from: held_by_bo())
     == ""
   expect broken_in_trip("bo", trip => {

@@ -144,10 +144,8 @@ pub fn keeps_locked_exchanges(was: Trip, now: Trip) -> Bool {
   )
 }
 
-// While the exchanges stay as they are, only less spending can unlock one, and that's allowed.
 pub fn keeps_locks(was: Trip, now: Trip) -> Bool {
-  now.book.exchanges == was.book.exchanges
-    or was.book.exchanges.all((id, _) => not was.book.is_locked(id) or now.book.is_locked(id))
+  was.book.spent_exchanges().all(id => now.book.is_locked(id))
 }
 
 pub fn keeps_overtaken(was: Trip, now: Trip) -> Bool {
