@@ -1,10 +1,6 @@
 # Notes
 
 ## Open questions
-- **May the holder unlock their own spent exchange?** Today they can: they make the purchases smaller, correct the exchange, and put the purchases back, so the others pay more. The history shows each step. The alternative is to lock an exchange for good once it's been drawn on, but then a mistyped purchase would lock cash that was never spent.
-- **What if a mistake in an exchange is only noticed once it's been spent?** The brief forbids a correction, so it stands. The form shows the rate as it's typed and warns of an odd one. As a last resort, the purse holder can remove the purchases that drew on it, which unlocks it unless it has been overtaken, and enter them again.
-- **May an exchange be recorded late, with its true date?** We say yes, since the oldest cash has to go first. Purchases are then priced again, and the form warns of that.
-- **What happens to the cash that's left at the end?** It's still its contributors', and is no part of what anyone owes. They can simply take it back. To divide it any other way, the holder enters all that each person takes as a purchase of the kind "Cash handed out".
 - **May the holder remove someone who owes or is owed money?** We say yes, or a stranger who got the link could never be put out. Their entries and their balance stay, but they can no longer see them. The holder can then still charge them for purchases, and record that they've been repaid. The alternative is to go on showing them their own balance, since the brief says that each traveler sees it.
 - **May the holder delete a trip that once had money in it?** We say yes, for a false start. So a holder who was paid in advance can remove that repayment and delete the trip with its history, if nobody else has put cash in. The alternative is to keep any trip in which someone else has recorded money.
 - **How much may one account store?** Anyone can make one, and a history has no limit. Only Stet's own limit of 100,000 changes a day holds an account back, which is some 30 MB of memory for the smallest entries. A site that's open to the public may want a quota.
@@ -22,7 +18,7 @@
 2. The oldest cash is spent first, and costs what its contributor paid for it.
 3. No purchase exceeds the cash in the purse on its date. An earlier one can't leave a later one short.
 4. Nobody can record, correct or remove an exchange for someone else, except that the holder can turn down one that's waiting.
-5. An exchange can't be corrected or removed once any of it is spent.
+5. An exchange that a saved purchase has ever drawn on never changes, whatever becomes of the purchases, and only goes when its trip is deleted.
 6. The shares of a purchase add up to its price, and what some owe is exactly what the others are owed.
 7. A trip's currencies never change.
 8. Every change to the money goes in the trip's history, in the name of whoever made it. Nobody can edit the history, or add to it in any other way.
@@ -37,7 +33,9 @@
 - A purchase that's refused for lack of cash names each waiting exchange that's dated on or before it.
 - An exchange goes on waiting if its contributor leaves, or is handed the purse. A new holder accepts their own like any other.
 - A date can't be before 2000, or later than today is anywhere on Earth.
-- If a late exchange takes over all that was spent from another, that other one stays locked for good, even if the purchases are removed. Otherwise its contributor could swap it for a dearer one.
+- An exchange may be recorded late, with its true date. Purchases are then priced again.
+- A mistake in a spent exchange stands, and a mistyped purchase can lock one. The form shows the rate as it's typed, and warns of an odd one.
+- Cash that's left at the end is still its contributors', and is no part of what anyone owes. To divide it any other way, the holder enters what each person takes as a purchase of the kind "Cash handed out".
 - A purchase is split equally. Odd cents go to different sharers from one purchase to the next.
 - A traveler's balance is the cost of their cash that's been spent, less their shares, plus what they've repaid, less what they've been repaid.
 - A repayment can be recorded or removed by either side, or by the holder if one side can't sign in to the trip. If both sides record it at once, the second is refused.

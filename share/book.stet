@@ -1,5 +1,6 @@
 // What's written down about a trip's money. Prices and balances are never saved, but are worked out
 // from this (ledger.stet), so they can't disagree with it.
+import bytes { Bytes }
 import time { Date }
 import ./amounts { Amount }
 
@@ -54,12 +55,15 @@ pub data Book {
   repayments: Map<EntryId, Repayment> = Map(),
   next_id: EntryId = 1,
 
-  // Exchanges that had been spent, until an older one was recorded late and took over.
-  overtaken: Set<EntryId> = Set(),
+  // Exchanges that purchases drew on before some later change. They stay locked, along with any
+  // that are spent now.
+  once_spent: Set<EntryId> = Set(),
 
   // Exchanges that the holder has yet to accept. No price or total looks at these.
   waiting: Map<EntryId, Exchange> = Map(),
 }
+
+pub Book is Bytes { once_spent as "overtaken" }
 
 pub fn Book.new_id(edit self) -> EntryId {
   id = @next_id
@@ -137,6 +141,20 @@ pub spec fn is_reached(
 pub fn Book.is_spent(self, id: EntryId) -> Bool {
   claim result == is_reached(@exchanges, @purchases, id)
 
+  @is_reached_by(@cash_spent(), id)
+}
+
+pub fn Book.spent_exchanges(self) -> List<EntryId> {
+  claim every id: EntryId { result.has(id) == is_reached(@exchanges, @purchases, id) }
+
+  spending = @cash_spent()
+  @exchanges.keys().filter(id => @is_reached_by(spending, id))
+}
+
+fn Book.is_reached_by(self, spending: Int, id: EntryId) -> Bool {
+  proved require spending == @purchases.values().sum(it => it.cash)
+  claim result == is_reached(@exchanges, @purchases, id)
+
   exchange = @exchanges.get(id) else return false
   var cash_ahead = 0
   for other_id, other in @exchanges {
@@ -148,30 +166,54 @@ pub fn Book.is_spent(self, id: EntryId) -> Bool {
     if (other.date, other_id) < (exchange.date, id) { cash_ahead += other.cash }
   }
 
-  @cash_spent() > cash_ahead
+  spending > cash_ahead
 }
 
 pub fn Book.is_locked(self, id: EntryId) -> Bool {
-  claim result == (@overtaken.has(id) or is_reached(@exchanges, @purchases, id))
+  claim result == (@once_spent.has(id) or is_reached(@exchanges, @purchases, id))
 
-  @overtaken.has(id) or @is_spent(id)
+  @once_spent.has(id) or @is_spent(id)
 }
 
-// Whatever was locked stays so. Otherwise someone could put a dearer exchange ahead of their spent
-// one and then remove that, which is a correction by another name.
+// This comes before any change to the purchases, and any new cash, since either may leave a spent
+// exchange with none of its cash gone.
+fn Book.lock_spent(edit self) {
+  claim identical(self, Book { ..old self, once_spent: @once_spent })
+  claim every id: EntryId {
+    @once_spent.has(id) == ((old @once_spent).has(id) or is_reached(@exchanges, @purchases, id))
+  }
+
+  spent = @spent_exchanges()
+  for at, id in spent {
+    invariant every it: EntryId {
+      @once_spent.has(it) == ((old @once_spent).has(it) or spent[..at].has(it))
+    }
+
+    @once_spent.add(id)
+  }
+}
+
+pub fn Book.put_purchase(edit self, id: EntryId, purchase: Purchase) {
+  @lock_spent()
+  @purchases[id] = purchase
+}
+
+pub fn Book.remove_purchase(edit self, id: EntryId) {
+  @lock_spent()
+  @purchases.swap_remove(id)
+}
+
 pub fn Book.put_exchange(edit self, id: EntryId, exchange: Exchange) {
   claim @exchanges.get(id) == exchange
   claim every other: EntryId {
     other == id or @exchanges.get(other) == (old @exchanges).get(other)
   }
 
-  claim identical(self, Book { ..old self, exchanges: @exchanges, overtaken: @overtaken })
+  claim identical(self, Book { ..old self, exchanges: @exchanges, once_spent: @once_spent })
 
   claim every other: EntryId {
-    @overtaken.has(other)
-      == ((old @overtaken).has(other)
-        or (is_reached(old @exchanges, @purchases, other)
-          and not is_reached(@exchanges, @purchases, other)))
+    @once_spent.has(other)
+      == ((old @once_spent).has(other) or is_reached(old @exchanges, @purchases, other))
   }
 
   // Cash that no purchase has reached isn't needed by any.
@@ -180,24 +222,9 @@ pub fn Book.put_exchange(edit self, id: EntryId, exchange: Exchange) {
     never_short(@exchanges, @purchases)
   }
 
-  spent_before = @spent_exchanges()
+  @lock_spent()
   @exchanges[id] = exchange
   proof unspent_is_spare(old @exchanges, @exchanges, @purchases, id)
-  spent_now = @spent_exchanges()
-  for at, other in spent_before {
-    invariant every it: EntryId {
-      @overtaken.has(it)
-        == ((old @overtaken).has(it) or (spent_before[..at].has(it) and not spent_now.has(it)))
-    }
-
-    if not spent_now.has(other) { @overtaken.add(other) }
-  }
-}
-
-pub fn Book.spent_exchanges(self) -> List<EntryId> {
-  claim every id: EntryId { result.has(id) == is_reached(@exchanges, @purchases, id) }
-
-  @exchanges.keys().filter(id => @is_spent(id))
 }
 
 pub fn Book.remove_exchange(edit self, id: EntryId) {

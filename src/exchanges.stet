@@ -46,7 +46,7 @@ export mutation correct(
   prove trip_rules.respects_holder(was, visit.trip, tx.user_id)
   prove trip_rules.changes_only_own_exchanges(was, visit.trip, tx.user_id)
   prove trip_rules.changes_only_own_repayments(was, visit.trip, tx.user_id)
-  prove trip_rules.keeps_overtaken(was, visit.trip)
+  prove trip_rules.keeps_once_spent(was, visit.trip)
   db.save_trip(trip_id, visit.trip)
   ExchangeForm(exchange, home, foreign)
 }

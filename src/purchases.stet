@@ -11,7 +11,6 @@ import ./access
 import ./dates
 import ./saved_trip { Trip }
 import ./state { State }
-import ./trip_rules
 
 const max_purchases = 2_000
 
@@ -27,13 +26,8 @@ export mutation record(
     fail calls.invalid("This trip has no room for more purchases. Carry on in a new one.")
   }
 
-  spec was = visit.trip
   id = visit.trip.book.new_id()
-  visit.trip.book.purchases[id] = purchase
-
-  // These help to prove State.rules.
-  prove visit.trip.book.exchanges == was.book.exchanges
-  prove trip_rules.keeps_locks(was, visit.trip)
+  visit.trip.book.put_purchase(id, purchase)
   check_covered(visit.trip, id)
   db.save_trip(trip_id, visit.trip)
   id
@@ -49,7 +43,7 @@ export mutation correct(
   var visit = access.as_holder(db, tx.user_id, trip_id)
   saved = find(visit.trip, id)
   purchase = checked(visit.trip, change.over(PurchaseForm(saved, visit.trip.foreign)), tx.now)
-  visit.trip.book.purchases[id] = purchase
+  visit.trip.book.put_purchase(id, purchase)
   check_covered(visit.trip, id)
   db.save_trip(trip_id, visit.trip)
   PurchaseForm(purchase, visit.trip.foreign)
@@ -65,7 +59,7 @@ export mutation remove(
   var visit = access.as_holder(db, tx.user_id, trip_id)
   saved = find(visit.trip, id)
   seen.check_unchanged(saved)
-  visit.trip.book.purchases.swap_remove(id)
+  visit.trip.book.remove_purchase(id)
   db.save_trip(trip_id, visit.trip)
 }
 

@@ -82,7 +82,7 @@ fn remove_as_bo(japan: Group, id: EntryId) {
   japan.bo.send(Server.exchanges.remove(japan.id, id, Seen.of(japan.trip().book.exchanges[id])))
 }
 
-test "one yen spent locks an exchange, until that purchase is removed" {
+test "one yen spent locks an exchange, even once that purchase is removed" {
   play(() => {
     japan = to_japan()
     (id, gum) = (japan.exchange(japan.bo, 20, "10000", "80"), japan.buy("Gum", 20, "1"))
@@ -93,10 +93,26 @@ test "one yen spent locks an exchange, until that purchase is removed" {
       and e.message == refusal
     expect remove_as_bo(japan, id) fails e and e.message == refusal
 
-    japan.ann.send(
-      Server.purchases.remove(japan.id, gum, Seen.of(japan.trip().book.purchases[gum]))
-    )
-    remove_as_bo(japan, id)
+    japan.remove_purchase(gum)
+    expect remove_as_bo(japan, id) fails e and e.message == refusal
+  })
+}
+
+test "a purchase that's refused locks nothing, but one that's saved and corrected does" {
+  play(() => {
+    japan = to_japan()
+    _ = japan.exchange(japan.ann, 2, "10000", "70")
+    (second, inn) = (japan.exchange(japan.ann, 3, "5000", "40"), japan.buy("Inn", 4, "10000"))
+    expect japan.buy("Sword", 4, "5001") fails e and e.kind is :invalid
+    was = ExchangeForm { date: february(3), cash: "5000", cost: "40.00" }
+    now = ExchangeForm { ..was, cost: "41.00" }
+    _ = japan.ann.send(Server.exchanges.correct(japan.id, second, Edit.of(was, now)))
+
+    (right, mistyped) = (bought("Inn", 4, "10000"), bought("Inn", 4, "10001"))
+    _ = japan.ann.send(Server.purchases.correct(japan.id, inn, Edit.of(right, mistyped)))
+    _ = japan.ann.send(Server.purchases.correct(japan.id, inn, Edit.of(mistyped, right)))
+    expect japan.ann.send(Server.exchanges.correct(japan.id, second, Edit.of(now, was))) fails e
+      and e.message.contains("has been spent")
   })
 }
 

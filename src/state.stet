@@ -179,15 +179,13 @@ pub State is saved_state.Stored {
     kept_stays_locked = tx.keeps_rule("no change unlocks a spent exchange", stays_locked)
     proved require kept_stays_locked
 
-    stays_overtaken = all_edits(before, after, trip_rules.keeps_overtaken)
-    kept_stays_overtaken =
-      tx.keeps_rule("an overtaken exchange stays locked for good", stays_overtaken)
-    proved require kept_stays_overtaken
+    for_good = all_edits(before, after, trip_rules.keeps_once_spent)
+    kept_for_good = tx.keeps_rule("an exchange that was once spent stays locked for good", for_good)
+    proved require kept_for_good
 
-    only_overtaken = all_edits(before, after, trip_rules.marks_only_overtaken)
-    kept_only_overtaken =
-      tx.keeps_rule("an exchange is only marked as it's overtaken", only_overtaken)
-    proved require kept_only_overtaken
+    only_spent = all_edits(before, after, trip_rules.locks_only_spent)
+    kept_only_spent = tx.keeps_rule("an exchange is only locked by being spent", only_spent)
+    proved require kept_only_spent
 
     by_parties = all_edits(
       before,

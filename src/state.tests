@@ -87,7 +87,7 @@ test "a new trip has no account but its holder's, and nothing locked" {
   match each(0, 1, 2) {
     0 => trip.travelers[1].account = "bo"
     1 => trip.travelers[1].account = "ann"
-    else => _ = trip.book.overtaken.add(1)
+    else => _ = trip.book.once_spent.add(1)
   }
 
   expect broken_by("ann", db => db.save_trip("new", trip)).contains("a new trip")
@@ -96,7 +96,7 @@ test "a new trip has no account but its holder's, and nothing locked" {
 test "only the holder changes the purchases, the name or the holder" {
   expect broken_in_trip("bo", trip => { trip.name = "Tokyo" }).contains("only the holder")
   expect broken_in_trip("ann", trip => { trip.holder = 1 }) == ""
-  expect broken_in_trip("ann", trip => trip.book.purchases.clear()) == ""
+  expect broken_in_trip("ann", trip => trip.book.remove_purchase(3)) == ""
   expect broken_in_trip("bo", trip => { trip.holder = 1 }).contains("only the holder")
   expect broken_in_trip("bo", trip => trip.book.purchases.clear()).contains("only the holder")
 }
@@ -276,23 +276,24 @@ test "no change unlocks a spent exchange" {
 test "an overtaken exchange stays locked for good, whatever happens to the purchases" {
   var late = sample_trip()
   late.book.put_exchange(8, exchange(2, 1))
-  expect late.book.overtaken == Set.of([1])
+  expect late.book.once_spent == Set.of([1])
 
   var changed = copy late.book
   match each(0, 1, 2) {
     0 => changed.purchases[9] = purchase(3, 1)
     1 => changed.purchases[3].cash = 1_500  // It's spent again, for now.
-    else => changed.purchases.clear()
+    else => changed.remove_purchase(3)
   }
 
   expect broken_in_trip("ann", trip => { trip.book = changed }, from: late) == ""
-  changed.overtaken.clear()
+  changed.once_spent.swap_remove(1)
   expect broken_in_trip("ann", trip => { trip.book = changed }, from: late).contains("for good")
 }
 
-test "an exchange is only marked as it's overtaken" {
-  id = each(1, 2, 9)
-  expect broken_in_trip("ann", trip => { _ = trip.book.overtaken.add(id) }).contains("only marked")
+test "an exchange is only locked by being spent" {
+  id = each(2, 5, 9)
+  expect broken_in_trip("ann", trip => { _ = trip.book.once_spent.add(1) }) == ""
+  expect broken_in_trip("ann", trip => { _ = trip.book.once_spent.add(id) }).contains("only locked")
 }
 
 test "no purchase exceeds the cash in the purse on its date" {

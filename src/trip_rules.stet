@@ -10,7 +10,7 @@ pub fn may_start_or_delete(trip: Trip, caller: Str) -> Bool {
 
 // The rules below only see edits, so a trip mustn't start with what they would refuse.
 pub fn starts_afresh(trip: Trip) -> Bool {
-  trip.travelers.count(it => it.account is not none) == 1 and trip.book.overtaken.is_empty()
+  trip.travelers.count(it => it.account is not none) == 1 and trip.book.once_spent.is_empty()
 }
 
 // Someone who is joining only counts as a traveler afterward, and someone who is leaving only
@@ -148,15 +148,13 @@ pub fn keeps_locks(was: Trip, now: Trip) -> Bool {
   was.book.spent_exchanges().all(id => now.book.is_locked(id))
 }
 
-pub fn keeps_overtaken(was: Trip, now: Trip) -> Bool {
-  was.book.overtaken.all(id => now.book.overtaken.has(id))
+pub fn keeps_once_spent(was: Trip, now: Trip) -> Bool {
+  was.book.once_spent.all(id => now.book.once_spent.has(id))
 }
 
 // Otherwise someone could be kept from correcting cash that was never spent.
-pub fn marks_only_overtaken(was: Trip, now: Trip) -> Bool {
-  now.book.overtaken.all(
-    id => was.book.overtaken.has(id) or (was.book.is_spent(id) and not now.book.is_spent(id))
-  )
+pub fn locks_only_spent(was: Trip, now: Trip) -> Bool {
+  now.book.once_spent.all(id => was.book.is_locked(id))
 }
 
 pub fn changes_only_own_repayments(was: Trip, now: Trip, caller: Str) -> Bool {

@@ -17,7 +17,7 @@ pub view ReceiptDialog(trip: TripView, receipt: Receipt, on.close) {
 
   fn remove() {
     question = "Remove “{receipt.purchase.description}”?"
-    detail = "Its cash goes back in the purse, and later purchases are priced again."
+    detail = "Its cash goes back in the purse, and later purchases are priced again. The exchanges that it drew on stay locked."
     if await dialog.confirm(question, detail, accept: "Remove it", is_destructive: true) {
       await Server.purchases.remove(trip.id, receipt.id, @decision.seen)
     }
