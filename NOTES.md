@@ -1,7 +1,6 @@
 # Notes
 
 ## Open questions
-- **May the holder remove someone who owes or is owed money?** We say yes, or a stranger who got the link could never be put out. Their entries and their balance stay, but they can no longer see them. The holder can then still charge them for purchases, and record that they've been repaid. The alternative is to go on showing them their own balance, since the brief says that each traveler sees it.
 - **May the holder delete a trip that once had money in it?** We say yes, for a false start. So a holder who was paid in advance can remove that repayment and delete the trip with its history, if nobody else has put cash in. The alternative is to keep any trip in which someone else has recorded money.
 - **How much may one account store?** Anyone can make one, and a history has no limit. Only Stet's own limit of 100,000 changes a day holds an account back, which is some 30 MB of memory for the smallest entries. A site that's open to the public may want a quota.
 
@@ -11,6 +10,7 @@
 - **Someone with a trip's link** sees its name, its currencies, who holds the purse and the names that are waiting to be taken, and can join it.
 - **A traveler** sees all of their trip. They record their own exchanges, and repayments that they made or got.
 - **The purse holder** is a traveler who also enters, corrects and removes purchases, accepts or turns down waiting exchanges, adds and removes travelers, and can hand the purse on. Nobody else can, or can take their place. Not even the holder can put someone's account on the trip.
+- **Someone who has left or been removed** can only read their own statement. Its figures may move with the others' spending, but they're sent no link, history, spreadsheet, other entry or other balance.
 - **Anyone else** sees nothing of a trip, and can't tell that it exists. Nobody sees another's email address.
 
 ### Money
@@ -23,6 +23,7 @@
 7. A trip's currencies never change.
 8. Every change to the money goes in the trip's history, in the name of whoever made it. Nobody can edit the history, or add to it in any other way.
 9. Nobody but the holder can change what a purchase costs.
+10. Someone who has gone from a trip sees the same balance for themselves as its travelers see for them.
 
 ## Other rules
 - A trip has one home currency and one foreign one. For a second country, start a second trip.
@@ -43,6 +44,8 @@
 - Nobody can join under a name that was removed before it was taken, until the holder adds it again.
 - No two travelers on a trip have the same name, leaving aside case, extra spaces and invisible characters. Letters that only look alike, such as a Latin and a Cyrillic B, count as different. A new name can't be wholly invisible, or set the direction of text.
 - Anyone but the holder can leave. When someone leaves or is removed, the trip's link is replaced. With the new one, they come back as who they were.
+- The holder may remove, and still charge, someone who owes or is owed.
+- Someone who has gone finds an up-to-date statement among their trips. It has the trip's name, its holder, their balance, and their cash in the purse with its cost. It lists their exchanges (even waiting ones) with what's been spent, their shares of purchases, and their repayments with the other side's name. Someone whose name was freed gets none.
 - The holder can rename a trip, and can delete one that has no money recorded. Its history goes with it.
 - An amount can be typed as 1,250.50 or 1.250,50. One that could be read two ways is refused, except that in a currency with three decimals, 1.250 always means one and a quarter.
-- A trip has room for 30 travelers, 300 exchanges (with those that are waiting), 2,000 purchases and 300 repayments. An amount has at most nine digits. Someone who is on 100 trips can't start another, though they can join one.
+- A trip has room for 30 travelers, 300 exchanges (with those that are waiting), 2,000 purchases and 300 repayments. An amount has at most nine digits. Someone who is on 100 trips can't start another, though they can join one. Statements don't count toward that.

@@ -7,6 +7,7 @@ import ../share/book { EntryId, Exchange, Repayment, TravelerId }
 import ./events { Event }
 import ./saved_trip { Trip }
 import ./state { State }
+import ./statement { Statement }
 
 // A copy of a trip, opened by one of its travelers.
 pub data Visit { trip_id: Text, trip: Trip, me: TravelerId }
@@ -36,6 +37,24 @@ fn not_on_trip() -> calls.CallError {
 pub fn visits(db: State, account: Str) -> List<Visit> {
   ids = db.trips.all_with_key(it => it.account, account).reversed().keys()
   ids.map(id => visit(db, account, id))
+}
+
+// Someone who has gone gets their statement and never the trip, so no route can show them more.
+pub fn statement_for(db: State, account: Str, trip_id: Str) -> Statement {
+  claim before statement.of(_, opened, reader) { opened.has_gone_as(account, reader) }
+  claim if fails refusal { refusal == not_on_trip() }
+
+  stored = db.trips.get(trip_id) else fail not_on_trip()
+  trip = stored.read(private_rows.read_as(trip_id)) else fail not_on_trip()
+  me = trip.travelers.find_where(it => it.account == account and it.has_left)
+    else fail not_on_trip()
+  statement.of(trip_id, trip, me)
+}
+
+// These are newest first too.
+pub fn statements(db: State, account: Str) -> List<Statement> {
+  ids = db.trips.all_with_key(it => it.former_account, account).reversed().keys()
+  ids.map(id => statement_for(db, account, id))
 }
 
 pub fn Visit.is_holder(self) -> Bool { @me == @trip.holder }

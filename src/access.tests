@@ -5,13 +5,14 @@ import server/scenarios { TestClient, anonymous }
 import server/two_worlds
 import ../share/book { EntryId, Exchange }
 import ../share/currencies
-import ../share/forms { ExchangeForm, RepaymentForm }
+import ../share/forms { ExchangeForm, PurchaseForm, RepaymentForm }
 import ./account { joined }
 import ./exchanges
 import ./group { bought, bring, february, to_japan }
 import ./main { play }
 import ./purchases
 import ./repayments
+import ./statements
 import ./trips
 import ./travelers
 
@@ -33,29 +34,37 @@ test "no request breaks a rule or panics" (seed: request_search.Seed) with scena
 
 // This plays a scene with the secret and without, and fails if any route answers an outsider
 // differently.
-test "nobody who is off a trip can tell what it spends" with scenarios {
+test "nobody who is off a trip can tell what it spends, unless it's their cash or their share"
+    with scenarios {
   set_time_limit(5m)
   two_worlds.run(play, worlds => {
-    (japan, stranger) = (to_japan(), joined("Mal"))
-    _ = japan.exchange(japan.cy, 20, "10000", "80")
+    (japan, stranger, di) = (to_japan(), joined("Mal"), joined("Di"))
+    di.send(Server.travelers.join(japan.id, japan.trip().invite_code, "Di"))
+    _ = (japan.exchange(japan.bo, 20, "10000", "80"), japan.exchange(japan.cy, 21, "500", "4"))
+    unwanted = japan.record(japan.bo, 21, "1", "9000")
     japan.ann.send(Server.travelers.remove(japan.id, 2))
-    _ = worlds.secretly(owner: japan.ann, outsiders: [japan.cy, stranger, anonymous()], () => {
-      japan.ann.post_call(Server.purchases.record(japan.id, bought("Sake", 20, "900")))
+    japan.ann.send(Server.travelers.free_name(japan.id, 3))
+    sake = PurchaseForm { ..bought("Sake", 20, "900"), sharers: [0, 1, 3] }
+    outsiders = [japan.cy, di, stranger, anonymous()]
+    _ = worlds.secretly(owner: japan.ann, outsiders: outsiders, () => {
+      japan.ann.post_call(Server.purchases.record(japan.id, sake))
     })
 
-    guess_at_sake(japan.cy, japan.id)
-    guess_at_sake(stranger, japan.id)
+    for outsider in [japan.cy, di, stranger] {
+      guess_at(outsider, japan.id, unwanted + 1, sake)
+      turning_down = Server.exchanges.turn_down(japan.id, unwanted, japan.seen(unwanted))
+      expect outsider.post_call(turning_down).status() == 404
+    }
   })
 }
 
 // An exact guess at the purchase is refused just as a wrong one is.
-fn guess_at_sake(outsider: TestClient, trip_id: Str) {
-  sake = bought("Sake", 20, "900")
+fn guess_at(outsider: TestClient, trip_id: Str, id: EntryId, sake: PurchaseForm) {
   seen = Seen.of(sake.to_purchase(currencies.with_code("JPY") else never))
   repayment = RepaymentForm { payer: 0, payee: 2, date: february(21), amount: "1" }
-  expect outsider.post_call(Server.purchases.correct(trip_id, 2, Edit.of(sake, sake))).status()
+  expect outsider.post_call(Server.purchases.correct(trip_id, id, Edit.of(sake, sake))).status()
     == 404
-  expect outsider.post_call(Server.purchases.remove(trip_id, 2, seen)).status() == 404
+  expect outsider.post_call(Server.purchases.remove(trip_id, id, seen)).status() == 404
   expect outsider.post_call(Server.repayments.record(trip_id, 1, repayment)).status() == 404
 }
 
@@ -82,6 +91,7 @@ fn set_up_users(name: Str) -> Customer {
   change_money(holder, friend, trip_id, name)
   go_shopping(holder, trip_id, name)
   settle_up(friend, trip_id)
+  join_and_leave(holder, friend, name)
   Customer {
     people: [holder, friend],
     // `leavers` doesn't fit here, since someone who is put off one trip keeps their others.
@@ -124,8 +134,18 @@ fn settle_up(friend: TestClient, trip_id: Str) {
   friend.send(Server.repayments.remove(trip_id, friend.send(recording)))
 }
 
+// This gives the guest a statement.
+fn join_and_leave(guest: TestClient, host: TestClient, name: Str) {
+  trip_id = host.send(Server.trips.start("{name} last year", "USD", "EUR"))
+  code = host.send(Server.trips.one(trip_id)).invite_code
+  guest.send(Server.travelers.join(trip_id, code, name))
+  guest.send(Server.travelers.remove(trip_id, 1))
+  _ = guest.send(Server.statements.one(trip_id))
+}
+
 // This lists the exceptions, so that a route that's added later is refused too.
 const only_for_travelers = """
   /downloads/* /_calls/* except /_calls/account/* /_calls/reset/* /_calls/session /_calls/sign_out
   /_calls/trips/mine /_calls/trips/start /_calls/travelers/invitation /_calls/travelers/join
+  /_calls/statements/*
   """

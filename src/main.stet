@@ -21,6 +21,7 @@ import ./state { database }
 claim never uses private_rows.read_as except [
   access.visit,
   access.by_invitation,
+  access.statement_for,
   access.history,
   state.State.rules,
   state.State.invariants,

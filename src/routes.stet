@@ -10,6 +10,7 @@ import ./repayments
 import ./reset
 import ./spreadsheet
 import ./state { database }
+import ./statements
 import ./travelers
 import ./trips
 
@@ -29,6 +30,7 @@ pub fn add(edit router: backend.Router) {
   repayments.add_routes(edit router)
   reset.add_routes(edit router)
   spreadsheet.add_route(edit router)
+  statements.add_routes(edit router)
   travelers.add_routes(edit router)
   trips.add_routes(edit router)
   backend.add_sign_out(edit router, database)

@@ -35,6 +35,11 @@ pub fn Trip.signs_in_as(self, account: Str, id: TravelerId) -> Bool {
   @travelers.get(id) is some(traveler) and traveler.account == account and not traveler.has_left
 }
 
+// Whether the account was this traveler, until they left or were removed.
+pub spec fn Trip.has_gone_as(self, account: Str, id: TravelerId) -> Bool {
+  @travelers.get(id) is some(traveler) and traveler.account == account and traveler.has_left
+}
+
 pub fn Trip.holder_name(self) -> Str { @travelers[@holder].name }
 
 pub fn Trip.can_sign_in(self, id: TravelerId) -> Bool {

@@ -28,12 +28,13 @@ pub fn State.delete_trip(edit self, id: Str) {
   for key in @history.all().under(id).keys() { @history.remove(key) }
 }
 
-pub data TripIndexes { account: store.Index<Text> }
+pub data TripIndexes { account: store.Index<Text>, former_account: store.Index<Text> }
 
 pub TripIndexes is store.Indexes<Text, Private<Trip>> {
   fn add_keys(edit self, _id: Text, stored: Private<Trip>) {
     for traveler in stored.read_for_index(@account).travelers {
-      if traveler.account is some(account) and not traveler.has_left { @account.add(account) }
+      account = traveler.account else continue
+      if traveler.has_left { @former_account.add(account) } else { @account.add(account) }
     }
   }
 }

@@ -1,1 +1,13 @@
-// What someone who has gone from a trip may still read of it.
+// Reading the statement of a trip that one has left, or been removed from.
+import server/backend { User }
+import ./access
+import ./state { State }
+import ./statement
+
+pub type Statement = statement.Statement
+
+export query one(user: User, db: State, trip_id: Text) -> Statement {
+  access.statement_for(db, user.id, trip_id)
+}
+
+export query mine(user: User, db: State) -> List<Statement> { access.statements(db, user.id) }

@@ -3,11 +3,13 @@ import server/scenarios
 import ../share/amounts
 import ../share/forms { RepaymentForm }
 import ../share/ledger { Day, Few }
+import ./account { joined }
 import ./group { Group, bought, february, to_japan }
 import ./main { play }
 import ./purchases
 import ./repayments
 import ./travelers
+import ./trips
 
 with scenarios
 
@@ -19,12 +21,76 @@ fn without_bo() -> Group {
   japan
 }
 
+// Ann goes on to charge him for a taxi, buys tea for herself, and repays him a little.
+fn after_bo_has_gone() -> Group {
+  japan = without_bo()
+  _ = (japan.buy("Taxi", 4, "2000", [1]), japan.buy("Tea", 4, "1000", [0]))
+  repayment = RepaymentForm { payer: 0, payee: 1, date: february(4), amount: "5" }
+  _ = japan.ann.send(Server.repayments.record(japan.id, 1_000, repayment))
+  japan
+}
+
+test "Bo is sent his own entries and nothing else, and can change nothing" {
+  play(() => {
+    japan = after_bo_has_gone()
+    _ = japan.exchange(japan.cy, 5, "777", "5")
+    for reply in [
+      japan.bo.post_call(Server.statements.one(japan.id)),
+      japan.bo.post_call(Server.statements.mine()),
+    ] {
+      expect reply.contains("Taxi")
+      for secret in ["Tea", "Cy", "777", "6000", japan.trip().invite_code] {
+        expect not reply.body.replace(japan.id, "").contains(secret)
+      }
+    }
+
+    expect japan.record(japan.bo, 5, "1", "1") fails e and e.kind is :not_found
+    repayment = japan.trip().book.repayments.keys()[0]
+    expect japan.bo.send(Server.repayments.remove(japan.id, repayment)) fails e
+      and e.kind is :not_found
+    expect japan.bo.get("/downloads/{japan.id}").status() == 404
+  })
+}
+
+test "a stranger is told the same as for a trip that doesn't exist" {
+  play(() => {
+    (japan, mal) = (without_bo(), joined("Mal"))
+    (real, made_up) = (
+      mal.post_call(Server.statements.one(japan.id)),
+      mal.post_call(Server.statements.one("nowhere")),
+    )
+    expect real.status() == 404 and made_up.status() == 404 and real.body == made_up.body
+    expect mal.send(Server.statements.mine()).is_empty()
+  })
+}
+
+test "there's no statement for someone who has come back, or whose name was freed" {
+  play(() => {
+    japan = without_bo()
+    japan.bo.send(Server.travelers.join(japan.id, japan.trip().invite_code, "Bo"))
+    if each(true, false) { japan.ann.send(Server.travelers.remove(japan.id, 2)) }
+    japan.ann.send(Server.travelers.free_name(japan.id, 2))
+    for client in [japan.bo, japan.cy] {
+      expect client.send(Server.statements.mine()).is_empty()
+      expect client.send(Server.statements.one(japan.id)) fails e and e.kind is :not_found
+    }
+  })
+}
+
+test "a statement doesn't count toward the 100 trips" {
+  play(() => {
+    (japan, starting) = (without_bo(), Server.trips.start("Peru", "USD", "PEN"))
+    for _ in 0..100 { _ = japan.bo.send(starting) }
+    expect japan.bo.send(starting) fails e and e.message.contains("already on 100 trips")
+    expect japan.bo.send(Server.statements.mine()).size == 1
+  })
+}
+
 type Who = Int where 0 <= it <= 2
-type SomeSharers = List<Who> where 1 <= it.size <= 3
 
 type Step =
   | exchange(who: Who, day: Day, cash: Few, cost: Few, is_accepted: Bool)
-  | buy(day: Day, cash: Few, sharers: SomeSharers)
+  | buy(day: Day, cash: Few, first_sharer: Who, last_sharer: Who)
   | repay(payer: Who, payee: Who, amount: Few)
 
 type Steps = List<Step> where it.size <= 12
@@ -38,9 +104,9 @@ fn take_step(japan: Group, step: Step) {
       id = japan.record(clients[who], day, "{cash}", "{cost}")
       if who != 0 and is_accepted { japan.accept(id) }
     }
-    :buy(day, cash, sharers) => {
+    :buy(day, cash, first, last) => {
       var details = bought("Tea", day, "{cash}")
-      details.sharers = sharers.map(it => Size(it))
+      details.sharers.retain(it => min(first, last) <= it <= max(first, last))
       _ = japan.ann.post_call(Server.purchases.record(japan.id, details))
     }
     :repay(payer, payee, amount) => {
@@ -52,7 +118,7 @@ fn take_step(japan: Group, step: Step) {
 }
 
 // The rate leaves odd cents, and the first purchase is one that Bo shares.
-const opening: List<Step> = [:exchange(1, 2, 37, 11, true), :buy(2, 10, [0, 1, 2])]
+const opening: List<Step> = [:exchange(1, 2, 37, 11, true), :buy(2, 10, 0, 2)]
 
 fn with_bo_gone(before: Steps, is_removed: Bool, after: Steps) -> Group {
   japan = to_japan()
@@ -61,6 +127,29 @@ fn with_bo_gone(before: Steps, is_removed: Bool, after: Steps) -> Group {
   remover.send(Server.travelers.remove(japan.id, 1))
   for step in after { take_step(japan, step) }
   japan
+}
+
+test "a statement lists each of Bo's entries, and they add up to his balance" (
+  before: Steps,
+  after: Steps,
+) {
+  set_time_limit(2m)
+  play(() => {
+    japan = with_bo_gone(before, true, after)
+    (his, entries) = (japan.bo.send(Server.statements.one(japan.id)), japan.trip().book)
+    expect his.exchanges.size == entries.all_exchanges().count((_, it) => it.contributor == 1)
+    expect his.purchases.size == entries.purchases.count((_, it) => it.sharers.has(1))
+    expect his.repayments.size
+      == entries.repayments.count((_, it) => it.payer == 1 or it.payee == 1)
+    expect his.exchanges.sum(it => it.cost_spent)
+        - his.purchases.sum(it => it.share)
+        + his.repayments.sum(it => it.amount)
+      == japan.nets()[1]
+
+    accepted = his.exchanges.filter(it => not it.is_waiting)
+    expect accepted.sum(it => it.exchange.cash - it.cash_spent) == his.cash_left
+    expect accepted.sum(it => it.exchange.cost - it.cost_spent) == his.cost_left
+  })
 }
 
 // ## Through the page

@@ -5,6 +5,7 @@ import text_search
 import widgets/combobox
 import widgets/dialog
 import ../../share/currencies
+import ../../src/statements { Statement }
 import ../../src/trips { TripView }
 import ./figures
 import ./layout { Field, FormButtons, HomeLayout }
@@ -13,6 +14,7 @@ import ./people { Face }
 
 view TripsScreen() at "/" in HomeLayout {
   live my_trips = await Server.trips.mine()
+  live my_statements = await Server.statements.mine()
   var is_starting = false
 
   <title>"Your trips · Kitty"</title>
@@ -22,7 +24,7 @@ view TripsScreen() at "/" in HomeLayout {
       <Icon name={icons.plus}/>"New trip"
     </button>
   </header>
-  if @my_trips.is_empty() {
+  if @my_trips.is_empty() and @my_statements.is_empty() {
     <div class="empty">
       <Icon name={icons.plane}/>
       <h2>"Where are you off to?"</h2>
@@ -33,6 +35,7 @@ view TripsScreen() at "/" in HomeLayout {
   }
   <ul class="trip-cards">
     for trip in @my_trips { <TripCard trip={trip}/> }
+    for statement in @my_statements { <StatementCard statement={statement}/> }
   </ul>
   if @is_starting { <NewTripDialog on.close={@is_starting = false}/> }
 }
@@ -57,6 +60,28 @@ view TripCard(trip: TripView) {
       </div>
       <div>
         <dt>"In the purse"</dt><dd class="figure">{money.cash(trip, @priced.cash_left())}</dd>
+      </div>
+    </dl>
+  </li>
+}
+
+view StatementCard(statement: Statement) {
+  live net = statement.balance.net()
+
+  <li class="card">
+    <div class="line">
+      <h2>{statement.trip_name}</h2>
+      <span class="badge">"Statement"</span>
+    </div>
+    <p class="muted">"You're no longer on this trip."</p>
+    <dl class="pair">
+      <div>
+        <dt>{money.my_standing(@net)}</dt>
+        <dd class="figure">{money.written(@net.abs(), statement.home)}</dd>
+      </div>
+      <div>
+        <dt>"Yours in the purse"</dt>
+        <dd class="figure">{money.written(statement.cash_left, statement.foreign)}</dd>
       </div>
     </dl>
   </li>

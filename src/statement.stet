@@ -1,0 +1,89 @@
+// All that someone who has gone from a trip may see of it. Its lines have no ids, since the gaps
+// between those would count the other entries.
+import time { Date }
+import ../share/balances { Balance }
+import ../share/book { Book, Exchange, TravelerId }
+import ../share/currencies { Currency }
+import ../share/ledger { Ledger }
+import ./saved_trip { Trip }
+
+pub data ExchangeLine { exchange: Exchange, is_waiting: Bool, cash_spent: Int, cost_spent: Int }
+pub data PurchaseLine { date: Date, description: Text, share: Int }
+
+// `amount` is negative if they were the one who was paid.
+pub data RepaymentLine { date: Date, other_side: Text, amount: Int }
+
+pub data Statement {
+  key trip_id: Text,
+  trip_name: Text,
+  holder_name: Text,
+  home: Currency,
+  foreign: Currency,
+  balance: Balance,
+  cash_left: Int,
+  cost_left: Int,
+  exchanges: List<ExchangeLine>,
+  purchases: List<PurchaseLine>,
+  repayments: List<RepaymentLine>,
+}
+
+pub fn of(trip_id: Str, trip: Trip, me: TravelerId) -> Statement {
+  priced = ledger.price(trip.book) catch _ { panic("the rules keep every purchase covered") }
+  everyone = balances.of_travelers(trip.travelers.size, priced.receipts, trip.book.repayments.values())
+  holding = priced.holding(me)
+  Statement {
+    trip_id,
+    trip_name: trip.name,
+    holder_name: trip.holder_name(),
+    home: trip.home,
+    foreign: trip.foreign,
+    balance: everyone[me],
+    cash_left: holding.cash,
+    cost_left: holding.cost,
+    exchanges: accepted_lines(priced, me) + waiting_lines(trip.book, me),
+    purchases: purchase_lines(priced, me),
+    repayments: repayment_lines(trip, me),
+  }
+}
+
+fn accepted_lines(priced: Ledger, me: TravelerId) -> List<ExchangeLine> {
+  priced.lots
+    .filter(lot => lot.exchange.contributor == me)
+    .map(lot => ExchangeLine {
+      exchange: lot.exchange,
+      is_waiting: false,
+      cash_spent: lot.spent,
+      cost_spent: lot.cost_spent(),
+    })
+}
+
+fn waiting_lines(entries: Book, me: TravelerId) -> List<ExchangeLine> {
+  entries.waiting.values()
+    .filter(exchange => exchange.contributor == me)
+    .map(exchange => ExchangeLine { exchange, is_waiting: true, cash_spent: 0, cost_spent: 0 })
+}
+
+fn purchase_lines(priced: Ledger, me: TravelerId) -> List<PurchaseLine> {
+  priced.receipts
+    .filter(receipt => receipt.purchase.sharers.has(me))
+    .map(receipt => PurchaseLine {
+      date: receipt.purchase.date,
+      description: receipt.purchase.description,
+      share: balances.shares(receipt).sum(it => if it.traveler == me { it.cost } else { 0 }),
+    })
+}
+
+fn repayment_lines(trip: Trip, me: TravelerId) -> List<RepaymentLine> {
+  var lines = List<RepaymentLine>()
+  for it in trip.book.repayments.values() {
+    if it.payer == me {
+      lines.push(RepaymentLine { date: it.date, other_side: trip.travelers[it.payee].name, amount: it.amount })
+    }
+
+    if it.payee == me {
+      lines.push(RepaymentLine { date: it.date, other_side: trip.travelers[it.payer].name, amount: -it.amount })
+    }
+  }
+
+  lines
+}
