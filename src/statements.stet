@@ -5,6 +5,8 @@ import ./state { State }
 import ./statement
 
 pub type Statement = statement.Statement
+pub type ExchangeLine = statement.ExchangeLine
+pub type PurchaseLine = statement.PurchaseLine
 
 export query one(user: User, db: State, trip_id: Text) -> Statement {
   access.statement_for(db, user.id, trip_id)

@@ -1,5 +1,5 @@
 import test_tabs { css }
-import server/scenarios
+import server/scenarios { becomes_true }
 import ../share/amounts
 import ../share/forms { RepaymentForm }
 import ../share/ledger { Day, Few }
@@ -22,17 +22,16 @@ fn without_bo() -> Group {
 }
 
 // Ann goes on to charge him for a taxi, buys tea for herself, and repays him a little.
-fn after_bo_has_gone() -> Group {
-  japan = without_bo()
+fn charge_bo(japan: Group) {
   _ = (japan.buy("Taxi", 4, "2000", [1]), japan.buy("Tea", 4, "1000", [0]))
   repayment = RepaymentForm { payer: 0, payee: 1, date: february(4), amount: "5" }
   _ = japan.ann.send(Server.repayments.record(japan.id, 1_000, repayment))
-  japan
 }
 
 test "Bo is sent his own entries and nothing else, and can change nothing" {
   play(() => {
-    japan = after_bo_has_gone()
+    japan = without_bo()
+    charge_bo(japan)
     _ = japan.exchange(japan.cy, 5, "777", "5")
     for reply in [
       japan.bo.post_call(Server.statements.one(japan.id)),
@@ -174,5 +173,54 @@ test "someone who's removed finds what they're owed among their trips" with test
     tab = without_bo().bo.open_tab("/")
     expect tab.texts(css(".trip-cards h2, dt, dd"))
       == ["Japan", "You're owed", "$21.00", "Yours in the purse", "¥4,000"]
+  })
+}
+
+test "Bo's statement follows what Ann does after he has gone" with test_tabs {
+  play(() => {
+    japan = without_bo()
+    tab = japan.bo.open_tab("/")
+    tab.click("Japan")
+    figures = css(".my-balance h2, .headline, dd, .purse .muted")
+    expect tab.texts(figures) == [
+      "You're owed",
+      "$21.00",
+      "+$42.00",
+      "−$21.00",
+      "¥4,000",
+      "It cost you $28.00, and isn't counted in your balance.",
+    ]
+
+    charge_bo(japan)
+    expect becomes_true(15s, () => tab.is_visible("Ann paid you"))
+    expect tab.texts(figures) == [
+      "You're owed",
+      "$23.00",
+      "+$63.00",
+      "−$35.00",
+      "−$5.00",
+      "¥1,000",
+      "It cost you $7.00, and isn't counted in your balance.",
+    ]
+    expect tab.texts(css(".my-exchanges tbody td"))
+      == ["Feb 2, 2027", "¥10,000", "$70.00", "¥9,000", "+$63.00"]
+    expect tab.texts(css(".my-shares tbody td"))
+      == ["Taxi", "Feb 4, 2027", "−$14.00", "Dinner", "Feb 3, 2027", "−$21.00"]
+    expect tab.texts(css(".repayments small, .repayments strong")) == ["Feb 4, 2027", "−$5.00"]
+    expect tab.has_text(css("hgroup"), "Ann holds the purse.")
+  })
+}
+
+test "the trip's old address leads to the statement, which marks cash that's waiting"
+    with test_tabs {
+  play(() => {
+    japan = to_japan()
+    _ = japan.record(japan.bo, 2, "5000", "40")
+    japan.ann.send(Server.travelers.remove(japan.id, 1))
+    expect not japan.open(joined("Mal")).is_visible("Read your statement")
+    tab = japan.open(japan.bo, each("", "/settle"))
+    tab.click("Read your statement")
+    expect tab.texts(css(".headline")) == ["$0.00", "¥0"] and tab.is_visible("Waiting")
+    expect tab.is_visible("You share no purchases.")
   })
 }

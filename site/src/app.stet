@@ -1,5 +1,6 @@
 // The page. Each screen is a view with an address. Their files are imported here.
 import calls { CallError }
+import router
 import site
 import ./layout { Layout }
 import ./account_screen
@@ -10,6 +11,7 @@ import ./overview_screen
 import ./purchases_screen
 import ./reset_screens
 import ./settle_screen
+import ./statement_screen { StatementLink }
 import ./travelers_screen
 import ./trips_screen
 import ./welcome { Welcome }
@@ -26,6 +28,9 @@ view ErrorPage(error: CallError) at else in Layout {
   } else {
     <main class="flow narrow">
       <h1>{error.message}</h1>
+      if error.kind is :not_found and router.segments() is ["trips", trip_id, ..] {
+        <StatementLink trip_id={trip_id}/>
+      }
       <a href="/">"Go to your trips"</a>
     </main>
   }

@@ -2,6 +2,7 @@
 import icons { Icon }
 import ../../share/balances { Balance }
 import ../../share/book { Category }
+import ../../share/currencies { Currency }
 import ../../share/ledger { Ledger }
 import ../../src/trips { TripView }
 import ./exchange_forms { NewExchangeDialog }
@@ -43,7 +44,7 @@ view OverviewScreen(trip_id: Text) at "/trips/{trip_id}" in TripLayout {
     <FirstSteps trip_id={trip_id}/>
   } else {
     <div class="panels even">
-      <MyBalance trip={@trip} balance={@standings[@trip.me]}/>
+      <MyBalance home={@trip.home} balance={@standings[@trip.me]}/>
       <PurseCard trip={@trip} priced={@priced}/>
     </div>
     <CashQueue trip={@trip} priced={@priced}/>
@@ -77,19 +78,19 @@ view FirstSteps(trip_id: Text) {
   </ol>
 }
 
-view MyBalance(trip: TripView, balance: Balance) {
+pub view MyBalance(home: Currency, balance: Balance) {
   <section class="card my-balance">
     <h2>{money.my_standing(balance.net())}</h2>
-    <p class="headline">{money.cost(trip, balance.net().abs())}</p>
+    <p class="headline">{money.written(balance.net().abs(), home)}</p>
     <dl>
       <div class="line">
-        <dt>"Your cash that's been spent"</dt><dd>{money.signed(trip, balance.paid)}</dd>
+        <dt>"Your cash that's been spent"</dt><dd>{money.signed_in(balance.paid, home)}</dd>
       </div>
       <div class="line">
-        <dt>"Your share of the purchases"</dt><dd>{money.signed(trip, -balance.share)}</dd>
+        <dt>"Your share of the purchases"</dt><dd>{money.signed_in(-balance.share, home)}</dd>
       </div>
       if balance.repaid != 0 {
-        <div class="line"><dt>"Repayments"</dt><dd>{money.signed(trip, balance.repaid)}</dd></div>
+        <div class="line"><dt>"Repayments"</dt><dd>{money.signed_in(balance.repaid, home)}</dd></div>
       }
     </dl>
   </section>

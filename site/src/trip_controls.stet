@@ -25,7 +25,7 @@ pub view TravelerMenu(trip_id: Text, traveler: TravelerView, has_put_cash_in: Bo
   }
 
   fn remove() {
-    detail = "They won't be able to see the trip, and it gets a new link. Their cash and what they owe or are owed stay."
+    detail = "Their cash and what they owe or are owed stay, and they'll see only a statement of that. The trip gets a new link."
     if await dialog.confirm(
       "Remove {traveler.name}?",
       detail,
@@ -62,7 +62,7 @@ pub view LeaveButton(trip: TripView) {
 action leave(trip_id: Text, me: Size) {
   skip if running
 
-  detail = "Your cash and what you owe or are owed stay, but you'll need a new link to see them."
+  detail = "Your cash and what you owe or are owed stay, and you'll see only a statement of that. To come back, you'll need a new link."
   if await dialog.confirm("Leave this trip?", detail, accept: "Leave", is_destructive: true) {
     await Server.travelers.remove(trip_id, me)
     router.replace("/")

@@ -70,7 +70,7 @@ view StatementCard(statement: Statement) {
 
   <li class="card">
     <div class="line">
-      <h2>{statement.trip_name}</h2>
+      <h2><a href="/statements/{statement.trip_id}">{statement.trip_name}</a></h2>
       <span class="badge">"Statement"</span>
     </div>
     <p class="muted">"You're no longer on this trip."</p>
