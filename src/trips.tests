@@ -1,8 +1,10 @@
 import test_tabs { BrowserTab, css, open_tab }
-import server/scenarios
+import server/scenarios { TestClient }
+import ../share/forms { RepaymentForm }
 import ./account { join_by_form, joined }
-import ./group { after_three_days, to_japan }
+import ./group { Group, after_three_days, february, to_japan }
 import ./main { play }
+import ./repayments
 
 with scenarios
 
@@ -49,6 +51,29 @@ test "only the holder renames a trip, or deletes an empty one" with test_tabs {
     tab.click("Delete this trip")
     tab.click("Delete")
     expect tab.is_visible("Where are you off to?") and japan.bo.send(Server.trips.mine()).is_empty()
+  })
+}
+
+fn check_is_kept(japan: Group, holder: TestClient) {
+  expect holder.send(Server.trips.delete(japan.id)) fails e
+    and e.message.contains("can't be deleted")
+}
+
+test "the record of an advance can't be wiped out with the trip" {
+  play(() => {
+    japan = to_japan()
+    advance = RepaymentForm { payer: 1, payee: 0, date: february(1), amount: "200" }
+    id = each(japan.bo, japan.ann).send(Server.repayments.record(japan.id, 1, advance))
+    japan.ann.send(Server.repayments.remove(japan.id, id))
+    check_is_kept(japan, japan.ann)
+  })
+}
+
+test "nor can that of an exchange that was turned down" {
+  play(() => {
+    japan = to_japan()
+    japan.turn_down(japan.record(japan.cy, 1, "10000", "70"))
+    check_is_kept(japan, japan.ann)
   })
 }
 
