@@ -17,6 +17,15 @@ pub type Deed =
 
 pub data Event { at: Moment, who: TravelerId, deed: Deed }
 
+// Whether someone other than this holder may need the event, to show that money changed hands.
+pub fn Event.concerns_others(self, holder: TravelerId) -> Bool {
+  match @deed {
+    :added(:repayment(_)) => true
+    :added(:exchange(it)) => it.contributor != holder
+    else => false
+  }
+}
+
 pub fn between(was: Trip, now: Trip, account: Str, at: Moment) -> List<Event> {
   // Nothing is put down to anyone but the caller.
   claim every event in result {

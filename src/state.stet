@@ -1,9 +1,10 @@
 // What the server saves, and the rules that every change has to follow. Rows are held in memory,
 // and each change is synced to a log on disk before the reply is sent.
 import server/members
-import server/private_rows { Private }
+import server/private_rows { Private, Reader }
 import server/saved_state
 import server/store
+import ../share/book { TravelerId }
 import ./events { Event }
 import ./saved_trip { PersonName, Trip }
 import ./trip_rules
@@ -26,6 +27,15 @@ pub fn State.save_trip(edit self, id: Str, take trip: Trip) { @trips.put(id, Pri
 pub fn State.delete_trip(edit self, id: Str) {
   @trips.remove(id)
   for key in @history.all().under(id).keys() { @history.remove(key) }
+}
+
+// This looks at the history of the trip that `reader` is for.
+pub fn State.history_concerns_others(self, reader: Reader, holder: TravelerId) -> Bool {
+  for row in @history.all().under(reader.owner) {
+    if row.value().read(reader) is some(event) and event.concerns_others(holder) { return true }
+  }
+
+  false
 }
 
 pub data TripIndexes { account: store.Index<Text>, former_account: store.Index<Text> }
@@ -94,6 +104,21 @@ pub State is saved_state.Stored {
     kept_is_clean =
       tx.keeps_rule("only its holder starts or deletes a trip, and it has no money then", is_clean)
     proved require kept_is_clean
+
+    is_unneeded = trips.all_changes(
+      before.trips,
+      (id, old_row, new_row) => match (old_row, new_row) {
+        (some(row), none) =>
+          not before.history_concerns_others(private_rows.read_as(id), opened(row).holder)
+        else => true
+      },
+    )
+
+    kept_is_unneeded = tx.keeps_rule(
+      "no trip is deleted that has had a repayment or another's exchange",
+      is_unneeded,
+    )
+    proved require kept_is_unneeded
 
     is_fresh = trips.all_changes(before.trips, (_, old_row, new_row) => match (old_row, new_row) {
       (none, some(row)) => trip_rules.starts_afresh(opened(row))

@@ -37,13 +37,18 @@ fn sample_trip() -> Trip {
 }
 
 // Returns the name of the rule that `caller` would break by this edit, or "" if there's none.
-fn broken_by(caller: Str, make_edit: fn(edit State), from: Trip = sample_trip()) -> Text {
+fn broken_by(
+  caller: Str,
+  make_edit: fn(edit State),
+  from: Trip = sample_trip(),
+  deed: events.Deed = :joined,
+) -> Text {
   var before = State {}
   before.trips.insert("japan", Private("japan", from))
   before.history.insert(("japan", "1"), Private("japan", Event {
     at: Moment.epoch(),
     who: 1,
-    deed: :joined,
+    deed,
   }))
 
   var after = copy before, tx = saved_state.fake_tx(caller, Moment.epoch())
@@ -78,6 +83,16 @@ test "only its holder starts or deletes a trip, and it has no money then" {
   expect broken_by("bo", db => db.save_trip("new", new_trip())).contains("starts or deletes")
   expect broken_by("ann", db => db.save_trip("new", with_money)).contains("starts or deletes")
   expect broken_by("ann", db => db.trips.remove("japan")).contains("starts or deletes")
+}
+
+fn deleting_after(entry: events.Entry) -> Text {
+  broken_by("ann", db => db.delete_trip("japan"), from: new_trip(), deed: :added(entry))
+}
+
+test "no trip is deleted that has had a repayment or another's exchange" {
+  advance = Repayment { payer: 1, payee: 0, date: march(1), amount: 200_00 }
+  expect deleting_after(each(:exchange(exchange(0, 1)), :purchase(purchase(1, 1)))) == ""
+  expect deleting_after(each(:exchange(exchange(1, 1)), :repayment(advance))).contains("has had")
 }
 
 test "a new trip has no account but its holder's, and nothing locked" {
