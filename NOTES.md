@@ -1,7 +1,6 @@
 # Notes
 
 ## Open questions
-- **May the holder delete a trip that once had money in it?** We say yes, for a false start. So a holder who was paid in advance can remove that repayment and delete the trip with its history, if nobody else has put cash in. The alternative is to keep any trip in which someone else has recorded money.
 - **How much may one account store?** Anyone can make one, and a history has no limit. Only Stet's own limit of 100,000 changes a day holds an account back, which is some 30 MB of memory for the smallest entries. A site that's open to the public may want a quota.
 
 ## Rules that always hold
@@ -46,6 +45,6 @@
 - Anyone but the holder can leave. When someone leaves or is removed, the trip's link is replaced. With the new one, they come back as who they were.
 - The holder may remove, and still charge, someone who owes or is owed.
 - Someone who has gone finds an up-to-date statement among their trips. It has the trip's name, its holder, their balance, and their cash in the purse with its cost. It lists their exchanges (even waiting ones) with what's been spent, their shares of purchases, and their repayments with the other side's name. Someone whose name was freed gets none.
-- The holder can rename a trip, and can delete one that has no money recorded. Its history goes with it.
+- The holder can rename a trip, and can delete it just when it has no purchases now, and has never had a repayment or anyone else's exchange, even a waiting one. That means anyone but whoever holds the purse now, and includes an earlier owner of their name. Its history and its statements go with it.
 - An amount can be typed as 1,250.50 or 1.250,50. One that could be read two ways is refused, except that in a currency with three decimals, 1.250 always means one and a quarter.
 - A trip has room for 30 travelers, 300 exchanges (with those that are waiting), 2,000 purchases and 300 repayments. An amount has at most nine digits. Someone who is on 100 trips can't start another, though they can join one. Statements don't count toward that.

@@ -8,6 +8,7 @@ import ./events { Event }
 import ./saved_trip { Trip }
 import ./state { State }
 import ./statement { Statement }
+import ./trip_rules
 
 // A copy of a trip, opened by one of its travelers.
 pub data Visit { trip_id: Text, trip: Trip, me: TravelerId }
@@ -137,6 +138,15 @@ pub fn history(db: State, account: Str, trip_id: Str, cursor: Str) -> store.Page
   reader = private_rows.read_as(visit(db, account, trip_id).trip_id)
   newest_first = db.history.all().under(trip_id).reversed()
   newest_first.page(cursor, events_per_page, (_, event) => event.read(reader).map(it => copy it))
+}
+
+// The history is asked too, since it remembers what has been removed from the book.
+pub fn may_delete(db: State, account: Str, trip_id: Str) -> Bool {
+  claim if succeeds { visit(account: account, trip_id: trip_id) returned _ }
+
+  trip = visit(db, account, trip_id).trip
+  trip_rules.may_delete(trip, account)
+    and not db.history_concerns_others(private_rows.read_as(trip_id), trip.holder, account)
 }
 
 // Opens a trip for someone who has its link.

@@ -15,13 +15,20 @@ pub type Deed =
   | handed_purse_to(TravelerId)
   | accepted(Exchange)
 
-pub data Event { at: Moment, who: TravelerId, deed: Deed }
+pub data Event {
+  at: Moment,
+  who: TravelerId,
+  deed: Deed,
+
+  // A name that's freed passes to someone else, and this tells them apart. Older events have none.
+  account: Text? = none,
+}
 
 // Whether someone other than this holder may need the event, to show that money changed hands.
-pub fn Event.concerns_others(self, holder: TravelerId) -> Bool {
+pub fn Event.concerns_others(self, holder: TravelerId, holder_account: Str) -> Bool {
   match @deed {
     :added(:repayment(_)) => true
-    :added(:exchange(it)) => it.contributor != holder
+    :added(:exchange(it)) => it.contributor != holder or (@account is some(recorder) and recorder != holder_account)
     else => false
   }
 }
@@ -29,7 +36,7 @@ pub fn Event.concerns_others(self, holder: TravelerId) -> Bool {
 pub fn between(was: Trip, now: Trip, account: Str, at: Moment) -> List<Event> {
   // Nothing is put down to anyone but the caller.
   claim every event in result {
-    event.at == at and (was.signs_in_as(account, event.who) or now.signs_in_as(account, event.who))
+    event.at == at and event.account == account and (was.signs_in_as(account, event.who) or now.signs_in_as(account, event.who))
   }
 
   // Each change to the money is told, and none is made up.
@@ -51,7 +58,7 @@ pub fn between(was: Trip, now: Trip, account: Str, at: Moment) -> List<Event> {
   // The rules refuse a change by anyone else.
   who = was.traveler_with(account) else now.traveler_with(account) else return []
   deeds = to_money(was.book, now.book) + acceptances(was.book, now.book) + to_people(was, now)
-  deeds.map(deed => Event { at, who, deed })
+  deeds.map(deed => Event { at, who, deed, account })
 }
 
 spec fn was_done(deed: Deed, was: Book, now: Book) -> Bool {

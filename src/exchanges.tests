@@ -53,7 +53,8 @@ test "the holder can't make someone's cash vanish with the trip, or give it to a
     japan = to_japan()
     id = japan.record(japan.bo, 20, "10000", "80")
     if each(true, false) { japan.accept(id) }
-    expect japan.ann.send(Server.trips.delete(japan.id)) fails e and e.message.contains("has money")
+    expect japan.ann.send(Server.trips.delete(japan.id)) fails e
+      and e.message.contains("someone else's exchange")
     expect japan.ann.send(Server.travelers.free_name(japan.id, 1)) fails e
       and e.message.contains("put cash in")
   })

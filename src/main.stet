@@ -23,6 +23,7 @@ claim never uses private_rows.read_as except [
   access.by_invitation,
   access.statement_for,
   access.history,
+  access.may_delete,
   state.State.rules,
   state.State.invariants,
   state.State.add_to_change,

@@ -30,9 +30,16 @@ pub fn State.delete_trip(edit self, id: Str) {
 }
 
 // This looks at the history of the trip that `reader` is for.
-pub fn State.history_concerns_others(self, reader: Reader, holder: TravelerId) -> Bool {
+pub fn State.history_concerns_others(
+  self,
+  reader: Reader,
+  holder: TravelerId,
+  holder_account: Str,
+) -> Bool {
   for row in @history.all().under(reader.owner) {
-    if row.value().read(reader) is some(event) and event.concerns_others(holder) { return true }
+    if row.value().read(reader) is some(event) and event.concerns_others(holder, holder_account) {
+      return true
+    }
   }
 
   false
@@ -97,19 +104,22 @@ pub State is saved_state.Stored {
     proved require kept_is_fixed
 
     is_clean = trips.all_changes(before.trips, (_, old_row, new_row) => match (old_row, new_row) {
-      (none, some(row)) | (some(row), none) => trip_rules.may_start_or_delete(opened(row), caller)
+      (none, some(row)) => trip_rules.may_start(opened(row), caller)
+      (some(row), none) => trip_rules.may_delete(opened(row), caller)
       else => true
     })
 
-    kept_is_clean =
-      tx.keeps_rule("only its holder starts or deletes a trip, and it has no money then", is_clean)
+    kept_is_clean = tx.keeps_rule(
+      "only its holder starts or deletes a trip, with no money in it but their own cash",
+      is_clean,
+    )
     proved require kept_is_clean
 
     is_unneeded = trips.all_changes(
       before.trips,
       (id, old_row, new_row) => match (old_row, new_row) {
         (some(row), none) =>
-          not before.history_concerns_others(private_rows.read_as(id), opened(row).holder)
+          not before.history_concerns_others(private_rows.read_as(id), opened(row).holder, caller)
         else => true
       },
     )

@@ -77,12 +77,26 @@ fn new_trip() -> Trip {
   Trip { ..sample_trip(), book: Book {}, travelers: [Traveler { name: "Ann", account: "ann" }] }
 }
 
-test "only its holder starts or deletes a trip, and it has no money then" {
+test "only its holder starts or deletes a trip, with no money in it but their own cash" {
   with_money = Trip { ..new_trip(), book: sample_trip().book }
   expect broken_by("ann", db => db.save_trip("new", new_trip())) == ""
   expect broken_by("bo", db => db.save_trip("new", new_trip())).contains("starts or deletes")
   expect broken_by("ann", db => db.save_trip("new", with_money)).contains("starts or deletes")
   expect broken_by("ann", db => db.trips.remove("japan")).contains("starts or deletes")
+}
+
+test "a trip isn't deleted with any entry but the holder's own exchanges" {
+  var from = Trip { ..sample_trip(), book: Book { exchanges: Map.of_pairs([(1, exchange(0, 1))]) } }
+  expect broken_by("ann", db => db.delete_trip("japan"), from: from) == ""
+  expect broken_by("bo", db => db.delete_trip("japan"), from: from).contains("starts or deletes")
+  match each(0, 1, 2, 3) {
+    0 => from.book.exchanges[2] = exchange(1, 1)
+    1 => from.book.waiting[2] = exchange(1, 1)
+    2 => from.book.purchases[2] = purchase(1, 1)
+    else => from.book.repayments = sample_trip().book.repayments
+  }
+
+  expect broken_by("ann", db => db.delete_trip("japan"), from: from).contains("starts or deletes")
 }
 
 fn deleting_after(entry: events.Entry) -> Text {
@@ -347,8 +361,9 @@ test "nobody adds a made-up event to a history" {
 test "a change is told even if another kind of entry has its id" {
   var changed = sample_trip()
   changed.book.exchanges[4] = exchange(1, 9)
-  expect events.between(sample_trip(), changed, "bo", Moment.epoch())
-    == [Event { at: Moment.epoch(), who: 1, deed: :added(:exchange(exchange(1, 9))) }]
+  expect events.between(sample_trip(), changed, "bo", Moment.epoch()) == [
+    Event { at: Moment.epoch(), who: 1, deed: :added(:exchange(exchange(1, 9))), account: "bo" },
+  ]
 }
 
 test "the holder and everyone in the book are travelers" {

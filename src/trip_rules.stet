@@ -4,8 +4,16 @@ import ../share/book { Book, Repayment, TravelerId }
 import ../share/ledger { Receipt }
 import ./saved_trip { Traveler, Trip }
 
-pub fn may_start_or_delete(trip: Trip, caller: Str) -> Bool {
+pub fn may_start(trip: Trip, caller: Str) -> Bool {
   trip.signs_in_as(caller, trip.holder) and trip.book.is_empty()
+}
+
+pub fn may_delete(trip: Trip, caller: Str) -> Bool {
+  trip.signs_in_as(caller, trip.holder)
+    and trip.book.purchases.is_empty()
+    and trip.book.repayments.is_empty()
+    and trip.book.exchanges.all((_, it) => it.contributor == trip.holder)
+    and trip.book.waiting.all((_, it) => it.contributor == trip.holder)
 }
 
 // The rules below only see edits, so a trip mustn't start with what they would refuse.

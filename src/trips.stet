@@ -99,10 +99,18 @@ export mutation rename(
   trip.name
 }
 
+// This isn't in a TripView, since it may take a walk through the whole history.
+export query may_delete(user: User, db: State, trip_id: Text) -> Bool {
+  access.may_delete(db, user.id, trip_id)
+}
+
 // This is for a false start, such as the wrong currency.
 export mutation delete(edit db: State, edit tx: Tx, trip_id: Text) {
-  if not access.as_holder(db, tx.user_id, trip_id).trip.book.is_empty() {
-    fail calls.invalid("This trip has money recorded, so it can't be deleted.")
+  _ = access.as_holder(db, tx.user_id, trip_id)
+  if not access.may_delete(db, tx.user_id, trip_id) {
+    fail calls.invalid(
+      "This trip has purchases, or has had a repayment or someone else's exchange, so it can't be deleted."
+    )
   }
 
   db.delete_trip(trip_id)

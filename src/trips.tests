@@ -1,10 +1,11 @@
 import test_tabs { BrowserTab, css, open_tab }
-import server/scenarios { TestClient }
+import server/scenarios { TestClient, becomes_true }
 import ../share/forms { RepaymentForm }
 import ./account { join_by_form, joined }
 import ./group { Group, after_three_days, february, to_japan }
 import ./main { play }
 import ./repayments
+import ./travelers
 
 with scenarios
 
@@ -59,13 +60,14 @@ fn check_is_kept(japan: Group, holder: TestClient) {
     and e.message.contains("can't be deleted")
 }
 
-test "the record of an advance can't be wiped out with the trip" {
+test "the record of an advance can't be wiped out with the trip" with test_tabs {
   play(() => {
     japan = to_japan()
     advance = RepaymentForm { payer: 1, payee: 0, date: february(1), amount: "200" }
     id = each(japan.bo, japan.ann).send(Server.repayments.record(japan.id, 1, advance))
     japan.ann.send(Server.repayments.remove(japan.id, id))
     check_is_kept(japan, japan.ann)
+    expect not japan.open(japan.ann, "/travelers").is_visible("Delete this trip")
   })
 }
 
@@ -74,6 +76,46 @@ test "nor can that of an exchange that was turned down" {
     japan = to_japan()
     japan.turn_down(japan.record(japan.cy, 1, "10000", "70"))
     check_is_kept(japan, japan.ann)
+  })
+}
+
+test "handing the purse on doesn't get round that, even to whoever takes the contributor's name" {
+  play(() => {
+    (japan, mal) = (to_japan(), joined("Mal"))
+    japan.turn_down(japan.record(japan.cy, 1, "10000", "70"))
+    japan.ann.send(Server.travelers.free_name(japan.id, 2))
+    mal.send(Server.travelers.join(japan.id, japan.trip().invite_code, each("Mal", "Cy")))
+    japan.ann.send(
+      Server.travelers.hand_over_purse(japan.id, mal.send(Server.trips.one(japan.id)).me)
+    )
+    check_is_kept(japan, mal)
+  })
+}
+
+test "whose exchanges are someone else's depends on who holds the purse now" {
+  play(() => {
+    japan = to_japan()
+    id = japan.record(japan.bo, 1, "10000", "70")
+    check_is_kept(japan, japan.ann)
+    japan.ann.send(Server.travelers.hand_over_purse(japan.id, 1))
+    expect japan.trip().book.waiting.has(id)
+    japan.bo.send(Server.trips.delete(japan.id))
+  })
+}
+
+test "the holder's own locked cash doesn't keep a trip that has no purchases now" with test_tabs {
+  play(() => {
+    japan = to_japan()
+    (_, dinner) = (japan.exchange(japan.ann, 2, "10000", "70"), japan.dine())
+    check_is_kept(japan, japan.ann)
+    tab = japan.open(japan.ann, "/travelers")
+    expect not tab.is_visible("Delete this trip")
+
+    japan.remove_purchase(dinner)
+    expect becomes_true(15s, () => tab.is_visible("Delete this trip"))
+    tab.click("Delete this trip")
+    tab.click("Delete")
+    expect tab.is_visible("Where are you off to?") and japan.bo.send(Server.trips.mine()).is_empty()
   })
 }
 

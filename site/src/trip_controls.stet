@@ -84,6 +84,7 @@ action delete(trip_id: Text) {
 
 pub view TripSettings(trip: TripView) {
   var draft = Draft.of(trip.name)
+  live may_delete = Server.trips.may_delete(trip.id)
 
   <section class="card">
     <h2>"This trip"</h2>
@@ -96,7 +97,7 @@ pub view TripSettings(trip: TripView) {
       <div><input aria-label="Trip name" value={edit @draft} required/></div>
       <button>"Rename"</button>
     </form>
-    if trip.book.is_empty() {
+    if @may_delete == true {
       <button class="link danger" on.click={delete(trip.id)}>"Delete this trip"</button>
     }
   </section>
