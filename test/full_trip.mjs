@@ -2,20 +2,18 @@
 // Fills a trip to its limits, and checks that one more of each is refused, that the spreadsheet
 // adds up, that it's all there after a restart, and that it's still quick.
 import assert from "node:assert/strict"
-import { spawn } from "node:child_process"
-import { once } from "node:events"
-import { setTimeout as sleep } from "node:timers/promises"
+import { signUp, start, stop } from "./support/server.mjs"
 
-const site = process.env.URL
 const day = n => new Date(Date.UTC(2020, 0, 1 + n)).toISOString().slice(0, 10)
 const exchange = n => ({ date: day(n), cash: "999999999", cost: "9999999.99", place: "x".repeat(60) })
 const sharers = [...Array(30).keys()]
 const purchase = n => ({ description: "x".repeat(80), category: "other", date: day(n), cash: "149000001", sharers })
-let server, log = "", cookie = ""
+const call = (name, body) => ann.call(name, body)
+let ann
 
 try {
   await start()
-  await signUp()
+  ann = await signUp("Ann")
   const trip_id = await call("trips/start", { name: "World", home_code: "USD", foreign_code: "VND" })
   await fill(trip_id)
   await stop()
@@ -45,7 +43,7 @@ async function toLimit(limit, name, argumentsFor) {
 }
 
 async function checkSpreadsheet(trip_id) {
-  const text = await (await fetch(`${site}/downloads/${trip_id}`, { headers: { cookie } })).text()
+  const text = await ann.download(`/downloads/${trip_id}`)
   const rows = text.trim().replaceAll('"', "").split("\r\n").slice(1)
   assert.equal(rows.length, 2_600)
   for (const row of rows) {
@@ -100,38 +98,4 @@ async function timesAsLong(work, measure) {
     }
   }
   return best[0] / best[1]
-}
-
-async function call(name, body) {
-  const headers = { "content-type": "application/json", "idempotency-key": crypto.randomUUID(), origin: site, cookie }
-  const reply = await fetch(`${site}/_calls/${name}`, { method: "POST", headers, body: JSON.stringify(body) })
-  if (!reply.ok) throw new Error(`${name}: ${reply.status} ${await reply.text()}`)
-  cookie = reply.headers.getSetCookie().map(line => line.split(";")[0]).join("; ") || cookie
-  return reply.json()
-}
-
-async function signUp() {
-  const account = { name: "Ann", email: "ann@example.com", password: "a-long-password" }
-  await call("account/join", account)
-  const code = await eventually(() => log.match(/\b\w{4}-\w{4}-\w{4}\b/)?.[0])
-  await call("account/join", { ...account, code })
-}
-
-async function start() {
-  server = spawn(process.env.PROGRAM, { env: { ...process.env, SMTP: "log" }, timeout: 600_000 })
-  for (const stream of [server.stdout, server.stderr]) stream.on("data", text => log += text)
-  await eventually(() => fetch(`${site}/healthz`).then(reply => reply.ok, () => false))
-}
-
-async function stop() {
-  if (server.kill("SIGKILL")) await once(server, "exit")
-}
-
-async function eventually(find) {
-  for (let tries = 0; tries < 600; tries++) {
-    const found = await find()
-    if (found) return found
-    await sleep(100)
-  }
-  throw new Error(`Gave up waiting. The server said:\n${log.slice(-2_000)}`)
 }
