@@ -1,32 +1,38 @@
 #!/usr/bin/env node
-// Fills a trip to its limits, and checks that one more of each is refused, that the spreadsheet
-// adds up, that it's all there after a restart, and that it's still quick.
+// Fills a trip to its limits, and checks that one more of each is refused, that the spreadsheet and
+// a statement add up, that it's all there after a restart, and that it's still quick.
 import assert from "node:assert/strict"
 import { signUp, start, stop } from "./support/server.mjs"
 
 const day = n => new Date(Date.UTC(2020, 0, 1 + n)).toISOString().slice(0, 10)
 const exchange = n => ({ date: day(n), cash: "999999999", cost: "9999999.99", place: "x".repeat(60) })
 const sharers = [...Array(30).keys()]
-const purchase = n => ({ description: "x".repeat(80), category: "other", date: day(n), cash: "149000001", sharers })
+const purchase = n => ({ description: "x".repeat(80), category: "other", date: day(n), cash: "148000001", sharers })
 const call = (name, body) => ann.call(name, body)
-let ann
+let ann, bo
 
 try {
   await start()
   ann = await signUp("Ann")
+  bo = await signUp("Bo")
   const trip_id = await call("trips/start", { name: "World", home_code: "USD", foreign_code: "VND" })
   await fill(trip_id)
   await stop()
   await start()
-  await checkSpreadsheet(trip_id)
-  await checkSpeed(trip_id)
+  const balances = await checkSpreadsheet(trip_id)
+  await checkSpeed(trip_id, travelersUses(trip_id))
+  await call("travelers/remove", { trip_id, traveler: 1 })
+  await checkStatement(trip_id, balances[1])
 } finally {
   await stop()
 }
 
 async function fill(trip_id) {
-  await toLimit(29, "travelers/add", n => ({ trip_id, name: `Traveler ${n}` }))
-  await toLimit(300, "exchanges/record", n => ({ trip_id, details: exchange(n) }))
+  const code = (await call("trips/one", { trip_id })).invite_code
+  await bo.call("travelers/join", { trip_id, code, name: "Bo" })
+  await toLimit(28, "travelers/add", n => ({ trip_id, name: `Traveler ${n}` }))
+  await toLimit(300, "exchanges/record", n => ({ trip_id, details: exchange(n) }), n => n < 299 ? bo : ann)
+  await acceptAll(trip_id)
   await toLimit(300, "repayments/record", n => ({
     trip_id,
     first_unseen: 10_000,
@@ -35,37 +41,76 @@ async function fill(trip_id) {
   await toLimit(2_000, "purchases/record", n => ({ trip_id, details: purchase(n) }))
 }
 
-async function toLimit(limit, name, argumentsFor) {
+// All but the last exchange are Bo's, and a purchase that needs them names each one.
+async function acceptAll(trip_id) {
+  const refusal = await call("purchases/record", { trip_id, details: purchase(298) }).catch(error => error)
+  assert.equal(refusal.message.match(/Bo's 999,999,999 VND/g).length, 299)
+  for (const [id, seen] of (await call("trips/one", { trip_id })).book.waiting) {
+    await call("exchanges/accept", { trip_id, id, seen })
+  }
+}
+
+async function toLimit(limit, name, argumentsFor, caller = () => ann) {
   const began = Date.now()
-  for (let n = 0; n < limit; n++) await call(name, argumentsFor(n))
+  for (let n = 0; n < limit; n++) await caller(n).call(name, argumentsFor(n))
   await assert.rejects(call(name, argumentsFor(limit)), /no room|more than 30/)
   console.log(`${name}: ${limit} calls in ${Date.now() - began} ms`)
 }
 
+// Returns each traveler's balance.
 async function checkSpreadsheet(trip_id) {
   const text = await ann.download(`/downloads/${trip_id}`)
   const rows = text.trim().replaceAll('"', "").split("\r\n").slice(1)
   assert.equal(rows.length, 2_600)
+  const balances = sharers.map(() => 0)
   for (const row of rows) {
     const cents = row.split(",").slice(5).map(cell => Number(cell.replace(".", "")))
     assert.equal(cents.reduce((sum, each) => sum + each), 0)
+    cents.forEach((amount, who) => balances[who] += amount)
   }
+  return balances
 }
 
-// Changes are made one at a time, so a slow one holds up every trip. A rename does nothing but
-// check the trip and save it, which makes it a measure that suits any machine.
-async function checkSpeed(trip_id) {
-  const rename = editing("trips/rename", { trip_id }, "name", "World", "Earth")
-  const uses = {
+async function checkStatement(trip_id, balance) {
+  const { exchanges, purchases, repayments } = await bo.call("statements/one", { trip_id })
+  const total = (lines, field) => lines.reduce((sum, line) => sum + line[field], 0)
+  assert.deepEqual([exchanges.length, purchases.length, repayments.length], [299, 2_000, 300])
+  assert.equal(total(exchanges, "cost_spent") - total(purchases, "share") + total(repayments, "amount"), balance)
+  await checkSpeed(trip_id, {
+    "reading a statement": twice(() => bo.call("statements/one", { trip_id })),
+    "listing the statements": twice(() => bo.call("statements/mine", {})),
+  })
+}
+
+function travelersUses(trip_id) {
+  return {
     "correcting an exchange":
       editing("exchanges/correct", { trip_id, id: 300 }, "change", exchange(299), exchange(300)),
+    "correcting another's exchange and accepting it": correctingAndAccepting(trip_id, 299),
     "correcting a purchase":
       editing("purchases/correct", { trip_id, id: 2_600 }, "change", purchase(1_999), purchase(2_000)),
     "reading the trip": twice(() => call("trips/one", { trip_id })),
     "listing the trips": twice(() => call("trips/mine", {})),
     "reading the history": twice(() => call("history/page", { trip_id })),
   }
+}
 
+// Bo changes only the place, so that the figures stay as they are.
+function correctingAndAccepting(trip_id, id) {
+  let was = exchange(id - 1)
+  return async () => {
+    const now = { ...was, place: crypto.randomUUID() }
+    await bo.call("exchanges/correct", { trip_id, id, change: { was, now } })
+    const seen = { ...now, contributor: 1, cash: 999_999_999, cost: 999_999_999 }
+    await call("exchanges/accept", { trip_id, id, seen })
+    was = now
+  }
+}
+
+// Changes are made one at a time, so a slow one holds up every trip. A rename does nothing but
+// check the trip and save it, which makes it a measure that suits any machine.
+async function checkSpeed(trip_id, uses) {
+  const rename = editing("trips/rename", { trip_id }, "name", "World", "Earth")
   const slow = []
   for (const [what, use] of Object.entries(uses)) {
     const ratio = await timesAsLong(use, rename)
