@@ -49,14 +49,28 @@ spec fn share_at(receipt: Receipt, at: Int) -> Int {
   first_shares(receipt, at + 1) - first_shares(receipt, at)
 }
 
+pub fn share_for(receipt: Receipt, traveler: TravelerId) -> Int {
+  claim result == charged_to(receipt, traveler)
+
+  var due = 0
+  for at, share in shares(receipt) {
+    invariant due == range_list(0, at)
+      .sum(i => if receipt.purchase.sharers[i] == traveler { share_at(receipt, i) } else { 0 })
+
+    if share.traveler == traveler { due += share.cost }
+  }
+
+  due
+}
+
 // This is nothing for someone who wasn't ticked.
-spec fn charged_to(receipt: Receipt, traveler: Int) -> Int {
+pub spec fn charged_to(receipt: Receipt, traveler: Int) -> Int {
   sharers = receipt.purchase.sharers
   range_list(0, sharers.size)
     .sum(at => if sharers[at] == traveler { share_at(receipt, at) } else { 0 })
 }
 
-spec fn repaid_by(repayment: Repayment, traveler: Int) -> Int {
+pub spec fn repaid_by(repayment: Repayment, traveler: Int) -> Int {
   given = if repayment.payer == traveler { repayment.amount } else { 0 }
   got = if repayment.payee == traveler { repayment.amount } else { 0 }
   given - got

@@ -54,6 +54,24 @@ pub proof fn holdings_add_up(priced: Ledger, traveler_count: Size) {
   )
 }
 
+// What has gone from one traveler's lots cost them this.
+pub spec fn cost_gone(lots: [Lot], owner: Int) -> Int {
+  lots.sum(lot => if lot.exchange.contributor == owner { lot.cost_spent() } else { 0 })
+}
+
+// That's just what the receipts credit them with.
+pub proof fn spent_is_drawn(entries: Book, priced: Ledger, owner: TravelerId) {
+  require are_lots_of(priced.lots, entries) and keeps_owners(entries, priced.lots, priced.receipts)
+  claim cost_gone(priced.lots, owner) == priced.receipts.sum(it => cost_drawn(it.draws, owner))
+
+  sum_of_lots(
+    priced.lots,
+    entries,
+    lot => if lot.exchange.contributor == owner { lot.exchange.cost } else { 0 },
+    it => if it.value.contributor == owner { it.value.cost } else { 0 },
+  )
+}
+
 // The first purchase that the purse can't pay for, and the cash that it had then.
 pub data Shortfall { id: EntryId, purchase: Purchase, available: Int }
 

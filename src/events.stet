@@ -28,7 +28,8 @@ pub data Event {
 pub fn Event.concerns_others(self, holder: TravelerId, holder_account: Str) -> Bool {
   match @deed {
     :added(:repayment(_)) => true
-    :added(:exchange(it)) => it.contributor != holder or (@account is some(recorder) and recorder != holder_account)
+    :added(:exchange(it)) =>
+      it.contributor != holder or (@account is some(recorder) and recorder != holder_account)
     else => false
   }
 }
@@ -36,7 +37,9 @@ pub fn Event.concerns_others(self, holder: TravelerId, holder_account: Str) -> B
 pub fn between(was: Trip, now: Trip, account: Str, at: Moment) -> List<Event> {
   // Nothing is put down to anyone but the caller.
   claim every event in result {
-    event.at == at and event.account == account and (was.signs_in_as(account, event.who) or now.signs_in_as(account, event.who))
+    event.at == at
+      and event.account == account
+      and (was.signs_in_as(account, event.who) or now.signs_in_as(account, event.who))
   }
 
   // Each change to the money is told, and none is made up.
@@ -49,9 +52,8 @@ pub fn between(was: Trip, now: Trip, account: Str, at: Moment) -> List<Event> {
 
   claim every exchange: Exchange {
     if trip_rules.is_by_traveler(was, now, account) {
-      result.any(event => event.deed == :accepted(exchange)) == any id: EntryId {
-        was.book.waiting.has(id) and now.book.exchanges.get(id) == exchange
-      }
+      result.any(event => event.deed == :accepted(exchange))
+        == was_accepted(exchange, was.book, now.book)
     }
   }
 
@@ -147,18 +149,35 @@ fn to_entries<T: Equal + Copy>(
 }
 
 fn acceptances(was: Book, now: Book) -> List<Deed> {
-  claim every deed: Deed {
-    result.has(deed)
-      == (deed is :accepted(exchange)
-        and any id: EntryId { was.waiting.has(id) and now.exchanges.get(id) == exchange })
+  claim every deed in result { deed is :accepted(_) }
+  claim every exchange: Exchange {
+    result.has(:accepted(exchange)) == was_accepted(exchange, was, now)
   }
 
   var deeds = List<Deed>()
   for id, _ in was.waiting {
+    invariant every deed in deeds {
+      deed is :accepted(exchange) and was_accepted(exchange, was, now)
+    }
+
+    invariant every done: EntryId {
+      if was.waiting.has(done)
+          and not _rest.has(done)
+          and now.exchanges.get(done) is some(exchange) {
+        deeds.has(:accepted(exchange))
+      }
+    }
+
     if now.exchanges.get(id) is some(exchange) { deeds.push(:accepted(exchange)) }
   }
 
   deeds
+}
+
+spec fn was_accepted(exchange: Exchange, was: Book, now: Book) -> Bool {
+  opaque
+
+  any id: EntryId { was.waiting.has(id) and now.exchanges.get(id) == exchange }
 }
 
 fn to_people(was: Trip, now: Trip) -> List<Deed> {

@@ -22,8 +22,15 @@ export mutation record(
     fail calls.invalid("This trip has no room for more exchanges. Carry on in a new one.")
   }
 
+  spec was = visit.trip
   id = visit.trip.book.new_id()
   enter(edit visit, id, exchange)
+
+  // These help to prove State.rules.
+  prove not book.is_reached(was.book.exchanges, was.book.purchases, id)
+  prove visit.trip.book.is_covered() or not was.book.is_covered()
+  prove trip_rules.changes_only_own_exchanges(was, visit.trip, tx.user_id)
+  prove trip_rules.changes_only_own_repayments(was, visit.trip, tx.user_id)
   db.save_trip(trip_id, visit.trip)
   id
 }
@@ -47,6 +54,7 @@ export mutation correct(
   prove trip_rules.changes_only_own_exchanges(was, visit.trip, tx.user_id)
   prove trip_rules.changes_only_own_repayments(was, visit.trip, tx.user_id)
   prove trip_rules.keeps_once_spent(was, visit.trip)
+  prove trip_rules.keeps_locks(was, visit.trip)
   db.save_trip(trip_id, visit.trip)
   ExchangeForm(exchange, home, foreign)
 }
@@ -61,8 +69,12 @@ export mutation remove(
   var visit = access.visit(db, tx.user_id, trip_id)
   saved = visit.exchange_to_correct(id)
   seen.check_unchanged(saved)
+  spec was = visit.trip
   visit.trip.book.remove_exchange(id)
   visit.trip.book.waiting.swap_remove(id)
+
+  // This helps to prove State.rules.
+  prove trip_rules.changes_only_own_exchanges(was, visit.trip, tx.user_id)
   db.save_trip(trip_id, visit.trip)
 }
 

@@ -36,8 +36,16 @@ pub fn State.history_concerns_others(
   holder: TravelerId,
   holder_account: Str,
 ) -> Bool {
+  claim result == any key: (Text, Text) {
+    key.0 == reader.owner
+      and @history.row(key) is some(row)
+      and row.read(reader) is some(event)
+      and event.concerns_others(holder, holder_account)
+  }
+
   for row in @history.all().under(reader.owner) {
     if row.value().read(reader) is some(event) and event.concerns_others(holder, holder_account) {
+      prove row.key().0 == reader.owner and @history.row(row.key()) == row.value()
       return true
     }
   }

@@ -28,8 +28,23 @@ pub data Statement {
 }
 
 pub fn of(trip_id: Str, trip: Trip, me: TravelerId) -> Statement {
+  // Its lines add up to its balance.
+  claim result.exchanges.sum(line => line.cost_spent) == result.balance.paid
+  claim result.purchases.sum(line => line.share) == result.balance.share
+  claim result.repayments.sum(line => line.amount) == result.balance.repaid
+
+  // That's the balance which the travelers' screens work out.
+  claim result.balance
+    == balances.of_travelers(
+      trip.travelers.size,
+      ledger.price(trip.book).receipts,
+      trip.book.repayments.values(),
+    )[me]
+
   priced = ledger.price(trip.book) catch _ { panic("the rules keep every purchase covered") }
-  everyone = balances.of_travelers(trip.travelers.size, priced.receipts, trip.book.repayments.values())
+  everyone =
+    balances.of_travelers(trip.travelers.size, priced.receipts, trip.book.repayments.values())
+  proof ledger.spent_is_drawn(trip.book, priced, me)
   holding = priced.holding(me)
   Statement {
     trip_id,
@@ -47,14 +62,14 @@ pub fn of(trip_id: Str, trip: Trip, me: TravelerId) -> Statement {
 }
 
 fn accepted_lines(priced: Ledger, me: TravelerId) -> List<ExchangeLine> {
-  priced.lots
-    .filter(lot => lot.exchange.contributor == me)
-    .map(lot => ExchangeLine {
-      exchange: lot.exchange,
-      is_waiting: false,
-      cash_spent: lot.spent,
-      cost_spent: lot.cost_spent(),
-    })
+  claim result.sum(line => line.cost_spent) == ledger.cost_gone(priced.lots, me)
+
+  priced.lots.filter(lot => lot.exchange.contributor == me).map(lot => ExchangeLine {
+    exchange: lot.exchange,
+    is_waiting: false,
+    cash_spent: lot.spent,
+    cost_spent: lot.cost_spent(),
+  })
 }
 
 fn waiting_lines(entries: Book, me: TravelerId) -> List<ExchangeLine> {
@@ -64,24 +79,38 @@ fn waiting_lines(entries: Book, me: TravelerId) -> List<ExchangeLine> {
 }
 
 fn purchase_lines(priced: Ledger, me: TravelerId) -> List<PurchaseLine> {
-  priced.receipts
-    .filter(receipt => receipt.purchase.sharers.has(me))
-    .map(receipt => PurchaseLine {
-      date: receipt.purchase.date,
-      description: receipt.purchase.description,
-      share: balances.shares(receipt).sum(it => if it.traveler == me { it.cost } else { 0 }),
-    })
+  claim result.sum(line => line.share) == priced.receipts.sum(it => balances.charged_to(it, me))
+
+  priced.receipts.filter(receipt => receipt.purchase.sharers.has(me)).map(receipt => PurchaseLine {
+    date: receipt.purchase.date,
+    description: receipt.purchase.description,
+    share: balances.share_for(receipt, me),
+  })
 }
 
 fn repayment_lines(trip: Trip, me: TravelerId) -> List<RepaymentLine> {
+  claim result.sum(line => line.amount)
+    == trip.book.repayments.values().sum(it => balances.repaid_by(it, me))
+
   var lines = List<RepaymentLine>()
-  for it in trip.book.repayments.values() {
+  all = trip.book.repayments.values()
+  for at, it in all {
+    invariant lines.sum(line => line.amount) == all[..at].sum(done => balances.repaid_by(done, me))
+
     if it.payer == me {
-      lines.push(RepaymentLine { date: it.date, other_side: trip.travelers[it.payee].name, amount: it.amount })
+      lines.push(RepaymentLine {
+        date: it.date,
+        other_side: trip.travelers[it.payee].name,
+        amount: it.amount,
+      })
     }
 
     if it.payee == me {
-      lines.push(RepaymentLine { date: it.date, other_side: trip.travelers[it.payer].name, amount: -it.amount })
+      lines.push(RepaymentLine {
+        date: it.date,
+        other_side: trip.travelers[it.payer].name,
+        amount: -it.amount,
+      })
     }
   }
 

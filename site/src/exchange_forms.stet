@@ -81,7 +81,8 @@ view ExchangeFields(trip: TripView, edit draft: Draft<ExchangeForm>, id: EntryId
     if not trip.is_holder {
       <p>"This will wait until {people.name(trip, trip.holder)} accepts it."</p>
     }
-    if @draft.date.value() is some(date) and figures.goes_ahead_of_spent_cash(figures.priced(trip), id, date) {
+    if @draft.date.value() is some(date)
+        and figures.goes_ahead_of_spent_cash(figures.priced(trip), id, date) {
       <p class="warning">
         "This is older than cash that's been spent. Once it's in the purse, purchases will be priced again, and you won't be able to correct it."
       </p>

@@ -90,7 +90,9 @@ pub view MyBalance(home: Currency, balance: Balance) {
         <dt>"Your share of the purchases"</dt><dd>{money.signed_in(-balance.share, home)}</dd>
       </div>
       if balance.repaid != 0 {
-        <div class="line"><dt>"Repayments"</dt><dd>{money.signed_in(balance.repaid, home)}</dd></div>
+        <div class="line">
+          <dt>"Repayments"</dt><dd>{money.signed_in(balance.repaid, home)}</dd>
+        </div>
       }
     </dl>
   </section>

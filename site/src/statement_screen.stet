@@ -52,7 +52,11 @@ ExchangeRow is fields.Fields
 ShareRow is fields.Fields
 
 view Exchanges(statement: Statement) {
-  live rows = List.filled_by(statement.exchanges.size, at => ExchangeRow { at, line: statement.exchanges[at] })
+  live rows = List.filled_by(statement.exchanges.size, at => ExchangeRow {
+    at,
+    line: statement.exchanges[at],
+  })
+
   live columns = [
     data_table.column("line.exchange.date", "Date", cell_class: "card-top"),
     data_table.column("line.exchange.cash", "Cash"),
@@ -82,7 +86,9 @@ view Exchanges(statement: Statement) {
 }
 
 view Shares(statement: Statement) {
-  live rows = List.filled_by(statement.purchases.size, at => ShareRow { at, line: statement.purchases[at] }).reversed()
+  live rows = List
+    .filled_by(statement.purchases.size, at => ShareRow { at, line: statement.purchases[at] })
+    .reversed()
   live columns = [
     data_table.column("line.description", "Purchase", cell_class: "card-top"),
     data_table.column("line.date", "Date"),
@@ -109,7 +115,11 @@ view Repayments(statement: Statement) {
       <li>
         <div>
           <span>
-            if line.amount > 0 { "You paid {line.other_side}" } else { "{line.other_side} paid you" }
+            if line.amount > 0 {
+              "You paid {line.other_side}"
+            } else {
+              "{line.other_side} paid you"
+            }
           </span>
           <small>{locale.date(line.date)}</small>
         </div>

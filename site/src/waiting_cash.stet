@@ -37,7 +37,12 @@ view WaitingRow(trip: TripView, priced: Ledger, id: EntryId, exchange: Exchange)
 
   fn turn_down() {
     detail = "The exchange will be removed, and the history will say so."
-    if await dialog.confirm("Turn down {@what}?", detail, accept: "Turn it down", is_destructive: true) {
+    if await dialog.confirm(
+      "Turn down {@what}?",
+      detail,
+      accept: "Turn it down",
+      is_destructive: true,
+    ) {
       await Server.exchanges.turn_down(trip.id, id, @decision.seen)
     }
   }
