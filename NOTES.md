@@ -1,7 +1,8 @@
 # Notes
 
 ## Open questions
-- **How much may one account store?** Anyone can make one, and a history has no limit. Only Stet's own limit of 100,000 changes a day holds an account back, which is some 30 MB of memory for the smallest entries. A site that's open to the public may want a quota.
+- **Should the holder be able to free the name of someone who has a repayment or a share?** Today they can, unless that person has an exchange recorded, and a freed person gets no statement. So Ann can still hide from Bo the advance that he paid her, though the trip and its history stay. The alternative is to refuse once they've recorded a repayment themselves, but then a wrong person could make a name theirs for good.
+- **Should a statement show what's been removed?** Today it has only the entries that stand. The holder can turn down the waiting cash of someone who has gone, or remove their repayment, and the line just goes. Only the travelers see that in the history.
 
 ## Rules that always hold
 ### Who may see and do what
@@ -35,6 +36,7 @@
 - A date can't be before 2000, or later than today is anywhere on Earth.
 - An exchange may be recorded late, with its true date. Purchases are then priced again.
 - A mistake in a spent exchange stands, and a mistyped purchase can lock one. The form shows the rate as it's typed, and warns of an odd one.
+- Exchanges that were saved before any had to wait count as accepted. One that had been unlocked by then stays so, until a purchase draws on it again.
 - Cash that's left at the end is still its contributors', and is no part of what anyone owes. To divide it any other way, the holder enters what each person takes as a purchase of the kind "Cash handed out".
 - A purchase is split equally. Odd cents go to different sharers from one purchase to the next.
 - A traveler's balance is the cost of their cash that's been spent, less their shares, plus what they've repaid, less what they've been repaid.
@@ -48,3 +50,4 @@
 - The holder can rename a trip, and can delete it just when it has no purchases now, and has never had a repayment or anyone else's exchange, even a waiting one. That means anyone but whoever holds the purse now, and includes an earlier owner of their name. Its history and its statements go with it.
 - An amount can be typed as 1,250.50 or 1.250,50. One that could be read two ways is refused, except that in a currency with three decimals, 1.250 always means one and a quarter.
 - A trip has room for 30 travelers, 300 exchanges (with those that are waiting), 2,000 purchases and 300 repayments. An amount has at most nine digits. Someone who is on 100 trips can't start another, though they can join one. Statements don't count toward that.
+- There's no storage quota.
