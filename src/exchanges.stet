@@ -55,6 +55,7 @@ export mutation correct(
   prove trip_rules.changes_only_own_repayments(was, visit.trip, tx.user_id)
   prove trip_rules.keeps_once_spent(was, visit.trip)
   prove trip_rules.keeps_locks(was, visit.trip)
+  prove trip_rules.keeps_locked_exchanges(was, visit.trip)
   db.save_trip(trip_id, visit.trip)
   ExchangeForm(exchange, home, foreign)
 }
@@ -89,8 +90,13 @@ export mutation accept(
   var visit = access.as_holder(db, tx.user_id, trip_id)
   saved = visit.exchange_to_decide_on(id)
   seen.check_unchanged(saved)
+  spec was = visit.trip
   visit.trip.book.waiting.swap_remove(id)
   visit.trip.book.put_exchange(id, saved)
+
+  // These help to prove State.rules.
+  prove was.book.waiting.get(id) == saved and not was.book.exchanges.has(id)
+  prove trip_rules.changes_only_own_exchanges(was, visit.trip, tx.user_id)
   db.save_trip(trip_id, visit.trip)
 }
 
