@@ -1,29 +1,31 @@
 # Notes
 
 ## Open questions
-- **Should the holder be able to free the name of someone who has a repayment or a share?** Today they can, unless that person has an exchange recorded, and a freed person gets no statement. So Ann can still hide from Bo the advance that he paid her, though the trip and its history stay. The alternative is to refuse once they've recorded a repayment themselves, but then a wrong person could make a name theirs for good.
-- **Should a statement show what's been removed?** Today it has only the entries that stand. The holder can turn down the waiting cash of someone who has gone, or remove their repayment, and the line just goes. Only the travelers see that in the history.
+- **May a closing's amounts have more than nine digits?** They may have twelve. A purse can hold 300 exchanges of nine digits each, and the ticket says that a trip at its limits can be closed, and that one tap fills in everyone's own cash. A repayment still has nine, so a larger debt is paid in parts.
 
 ## Rules that always hold
 ### Who may see and do what
 - **Anyone** can make an account and start a trip, and then holds its purse. Nobody is in charge of the site.
 - **Someone with a trip's link** sees its name, its currencies, who holds the purse and the names that are waiting to be taken, and can join it.
 - **A traveler** sees all of their trip. They record their own exchanges, and repayments that they made or got.
-- **The purse holder** is a traveler who also enters, corrects and removes purchases, accepts or turns down waiting exchanges, adds and removes travelers, and can hand the purse on. Nobody else can, or can take their place. Not even the holder can put someone's account on the trip.
-- **Someone who has left or been removed** can only read their own statement. Its figures may move with the others' spending, but they're sent no link, history, spreadsheet, other entry or other balance.
+- **The purse holder** is a traveler who also enters, corrects and removes purchases, accepts or turns down waiting exchanges, adds and removes travelers, closes and reopens the purse, and can hand it on. Nobody else can, or can take their place. Not even the holder can put someone's account on the trip.
+- **Someone who has left or been removed** can only read their own statement. Its figures may move with the others' spending, but they're sent no link, history, spreadsheet, other entry or other balance. Of a closing they're sent only that there is one, and their own part in it.
 - **Anyone else** sees nothing of a trip, and can't tell that it exists. Nobody sees another's email address.
 
 ### Money
-1. What everyone put in equals the spending plus the cash left, in both currencies, to the cent.
+1. What everyone put in equals the spending plus the cash left, in both currencies, to the cent. Once the purse is closed, that's what was left at the closing.
 2. The oldest cash is spent first, and costs what its contributor paid for it.
 3. No purchase exceeds the cash in the purse on its date. An earlier one can't leave a later one short.
 4. Nobody can record, correct or remove an exchange for someone else, except that the holder can turn down one that's waiting.
-5. An exchange that a saved purchase has ever drawn on never changes, whatever becomes of the purchases, and only goes when its trip is deleted.
+5. An exchange that a saved purchase has ever drawn on, or that the purse was ever closed with, never changes, whatever becomes of the purchases or the closing, and only goes when its trip is deleted.
 6. The shares of a purchase add up to its price, and what some owe is exactly what the others are owed.
 7. A trip's currencies never change.
 8. Every change to the money goes in the trip's history, in the name of whoever made it. Nobody can edit the history, or add to it in any other way.
 9. Nobody but the holder can change what a purchase costs.
 10. Someone who has gone from a trip sees the same balance for themselves as its travelers see for them.
+11. A closing accounts for all the cash that was left, exactly, in both currencies.
+12. While the purse is closed, only a repayment or reopening changes anyone's balance.
+13. Closing changes no purchase's price. If everyone takes back just their own cash, it changes no balance.
 
 ## Other rules
 - A trip has one home currency and one foreign one. For a second country, start a second trip.
@@ -37,17 +39,25 @@
 - An exchange may be recorded late, with its true date. Purchases are then priced again.
 - A mistake in a spent exchange stands, and a mistyped purchase can lock one. The form shows the rate as it's typed, and warns of an odd one.
 - Exchanges that were saved before any had to wait count as accepted. One that had been unlocked by then stays so, until a purchase draws on it again.
-- Cash that's left at the end is still its contributors', and is no part of what anyone owes. To divide it any other way, the holder enters what each person takes as a purchase of the kind "Cash handed out".
+- Until the purse is closed, its cash is still its contributors', and is no part of what anyone owes. Cash that someone is given during the trip is a purchase of the kind "Cash handed out".
 - A purchase is split equally. Odd cents go to different sharers from one purchase to the next.
-- A traveler's balance is the cost of their cash that's been spent, less their shares, plus what they've repaid, less what they've been repaid.
+- A traveler's balance is the cost of their cash that's been spent, less their shares, plus what they've repaid, less what they've been repaid. A closing adds the cost of their cash that was left, and takes off the cash that they took, any home money that they have, and their share of the loss.
 - A repayment can be recorded or removed by either side, or by the holder if one side can't sign in to the trip. If both sides record it at once, the second is refused.
 - The holder can add someone by name, who then shares purchases without an account. Whoever joins under that name becomes them. The holder can undo that, or free anyone else's name, unless that person has an exchange recorded, even a waiting one.
 - Nobody can join under a name that was removed before it was taken, until the holder adds it again.
 - No two travelers on a trip have the same name, leaving aside case, extra spaces and invisible characters. Letters that only look alike, such as a Latin and a Cyrillic B, count as different. A new name can't be wholly invisible, or set the direction of text.
 - Anyone but the holder can leave. When someone leaves or is removed, the trip's link is replaced. With the new one, they come back as who they were.
 - The holder may remove, and still charge, someone who owes or is owed.
-- Someone who has gone finds an up-to-date statement among their trips. It has the trip's name, its holder, their balance, and their cash in the purse with its cost. It lists their exchanges (even waiting ones) with what's been spent, their shares of purchases, and their repayments with the other side's name. Someone whose name was freed gets none.
-- The holder can rename a trip, and can delete it just when it has no purchases now, and has never had a repayment or anyone else's exchange, even a waiting one. That means anyone but whoever holds the purse now, and includes an earlier owner of their name. Its history and its statements go with it.
+- Someone who has gone finds an up-to-date statement among their trips. It has the trip's name, its holder, their balance, and their cash in the purse with its cost. It lists their exchanges (even waiting ones) with what's been spent, their shares of purchases, and their repayments with the other side's name. It has only the entries that stand. Someone whose name was freed gets none.
+- The holder can rename a trip, and can delete it just when its purse isn't closed, it has no purchases now, and has never had a repayment or anyone else's exchange, even a waiting one. That means anyone but whoever holds the purse now, and includes an earlier owner of their name. Its history and its statements go with it.
 - An amount can be typed as 1,250.50 or 1.250,50. One that could be read two ways is refused, except that in a currency with three decimals, 1.250 always means one and a quarter.
-- A trip has room for 30 travelers, 300 exchanges (with those that are waiting), 2,000 purchases and 300 repayments. An amount has at most nine digits. Someone who is on 100 trips can't start another, though they can join one. Statements don't count toward that.
+- A trip has room for 30 travelers, 300 exchanges (with those that are waiting), 2,000 purchases and 300 repayments. An amount has at most nine digits, or twelve in a closing. Someone who is on 100 trips can't start another, though they can join one. Statements don't count toward that.
 - There's no storage quota.
+
+### Closing the purse
+- The holder closes it from Settle up. They give a date, the cash that each traveler takes, any cash that was changed back with the home money that it fetched and who has that, and who shares the loss. Any other cash is missing. Anyone who can share a purchase can be named, and a blank or a zero means none.
+- Everyone first takes from their own cash, oldest first. Those who take more then draw on the oldest that remains, in the order that they were first on the trip. Each pays at the exchange's rate, rounded as for a purchase.
+- The loss is the cost of the cash that nobody took, less the home money, and may be a gain. It's split equally, and the odd cents fall as they did in the figures that the holder saw. None of this is spending.
+- A closing is refused if it's dated before an exchange or a purchase, takes and changes back more than the purse has, has only one of the cash changed back and its home money, or has nobody ticked. It's also refused while an exchange is waiting, or if the exchanges or purchases aren't as the holder saw them. A new repayment or traveler doesn't stop it.
+- While it's closed, the purse is empty, the trip is marked, and no exchange or purchase can be recorded, corrected or removed.
+- Reopening takes the closing away and keeps the repayments. It's refused if the closing isn't the one that the holder saw. The history keeps each closing's figures as they were.
