@@ -7,6 +7,9 @@ const max_amount = 999_999_999
 // A count of a currency's smallest unit, such as cents or yen.
 pub type Amount = Int where 1 <= it <= max_amount
 
+// A full purse holds hundreds of amounts, so a sum of them needs twelve digits. It may be nothing.
+pub type Total = Int where 0 <= it <= 999_999_999_999
+
 // Reads an amount that's written in either common way, as 1,250.50 or 1.250,50. Returns none if it
 // could mean two things, since a wrong guess would be out by a factor of a thousand. The exception
 // is 1.250 with three decimals, which is read as `plain` writes it.

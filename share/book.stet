@@ -2,7 +2,7 @@
 // from this (ledger.stet), so they can't disagree with it.
 import bytes { Bytes }
 import time { Date }
-import ./amounts { Amount }
+import ./amounts { Amount, Total }
 
 part proofs/book
 
@@ -48,6 +48,17 @@ pub data Purchase {
 
 // Home currency that one traveler has paid another, to settle up.
 pub data Repayment { payer: TravelerId, payee: TravelerId, date: Date, amount: Amount }
+
+// What became of the cash that was left at the end. Any that this doesn't mention is missing.
+pub data Closing {
+  date: Date,
+  taken: List<Total> = [],  // The cash that each traveler took, by id. It may stop short.
+  changed_back: Total = 0,
+  home_money: Total = 0,    // What that fetched.
+  keeper: TravelerId = 0,   // Who has the home money.
+  sharers: Sharers,         // Who shares the loss.
+}
+  where (changed_back == 0) == (home_money == 0)
 
 pub data Book {
   exchanges: Map<EntryId, Exchange> = Map(),  // Only those whose cash counts.

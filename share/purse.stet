@@ -64,7 +64,7 @@ pub spec fn is_drawn_from(draw: Draw, before: Lot, after: Lot) -> Bool {
     and draw.cost == cost_of(after.exchange, after.spent) - cost_of(after.exchange, before.spent)
 }
 
-fn Lot.draw(edit self, cash: Int) -> Draw {
+pub fn Lot.draw(edit self, cash: Int) -> Draw {
   require 0 < cash <= @cash_left()
   claim self == Lot { ..old self, spent: old @spent + cash }
   claim result.cash == cash and result.cost == @cost_spent() - old @cost_spent()
