@@ -1,5 +1,6 @@
 // What each traveler owes or is owed at home, and how to settle it.
-import ./book { Book, Repayment, TravelerId }
+import ./book { Book, Repayment, Sharers, TravelerId }
+import ./leftovers { Reckoning }
 import ./ledger { Ledger, Receipt }
 import ./purse { cost_drawn }
 
@@ -14,39 +15,65 @@ pub fn shares(receipt: Receipt) -> List<Share> {
   claim result.sum(share => share.cost) == receipt.cost
   claim every at, share in result { share.cost == share_at(receipt, at) }
 
-  count = receipt.purchase.sharers.size
-  (part, odd_cents) = (receipt.cost.floor_div(count), receipt.cost.floor_mod(count))
-
   // Starting from the purchase's number keeps the odd cents from always going to the same people.
-  var found = List<Share>(), carry = receipt.id.floor_mod(count)
-  for at, traveler in receipt.purchase.sharers {
+  split(receipt.cost, receipt.purchase.sharers, receipt.id)
+}
+
+// These are negative for a gain. The odd cents depend on nothing but the closing, so they fall as
+// they did when the holder saw the figures.
+pub fn loss_shares(reckoning: Reckoning) -> List<Share> {
+  spec sharers = reckoning.closing.sharers
+  claim result.map(share => share.traveler) == sharers
+  claim every share in result {
+    0 <= share.cost - reckoning.loss.floor_div(sharers.size) <= 1
+  }
+
+  claim result.sum(share => share.cost) == reckoning.loss
+
+  split(reckoning.loss, reckoning.closing.sharers, 0)
+}
+
+// `turn` decides who gets the odd cents.
+fn split(cost: Int, sharers: Sharers, turn: Int) -> List<Share> {
+  claim result.map(share => share.traveler) == sharers
+  claim every share in result { 0 <= share.cost - cost.floor_div(sharers.size) <= 1 }
+  claim result.sum(share => share.cost) == cost
+  claim every at, share in result { share.cost == part_at(cost, sharers, turn, at) }
+
+  count = sharers.size
+  (part, odd_cents) = (cost.floor_div(count), cost.floor_mod(count))
+  var found = List<Share>(), carry = turn.floor_mod(count)
+  for at, traveler in sharers {
     invariant 0 <= carry < count
-    invariant found.sum(share => share.cost) * count + carry
-      == receipt.cost * at + receipt.id.floor_mod(count)
-    invariant found.sum(share => share.cost) == first_shares(receipt, at)
-    invariant found.size == at and every i, share in found { share.cost == share_at(receipt, i) }
+    invariant found.sum(share => share.cost) * count + carry == cost * at + turn.floor_mod(count)
+    invariant found.sum(share => share.cost) == first_parts(cost, sharers, turn, at)
+    invariant found.size == at
+      and every i, share in found { share.cost == part_at(cost, sharers, turn, i) }
 
     carry += odd_cents
     extra = if carry >= count { 1 } else { 0 }
     carry -= extra * count
     found.push(Share { traveler, cost: part + extra })
-    prove found.sum(share => share.cost) == first_shares(receipt, at + 1)
-    prove part + extra == share_at(receipt, at)
+    prove found.sum(share => share.cost) == first_parts(cost, sharers, turn, at + 1)
+    prove part + extra == part_at(cost, sharers, turn, at)
   }
 
   found
 }
 
 // What the first few sharers pay between them.
-spec fn first_shares(receipt: Receipt, few: Int) -> Int {
-  count = receipt.purchase.sharers.size
-  (receipt.cost * few + receipt.id.floor_mod(count)).floor_div(count)
+spec fn first_parts(cost: Int, sharers: Sharers, turn: Int, few: Int) -> Int {
+  (cost * few + turn.floor_mod(sharers.size)).floor_div(sharers.size)
+}
+
+spec fn part_at(cost: Int, sharers: Sharers, turn: Int, at: Int) -> Int {
+  opaque
+
+  first_parts(cost, sharers, turn, at + 1) - first_parts(cost, sharers, turn, at)
 }
 
 spec fn share_at(receipt: Receipt, at: Int) -> Int {
-  opaque
-
-  first_shares(receipt, at + 1) - first_shares(receipt, at)
+  part_at(receipt.cost, receipt.purchase.sharers, receipt.id, at)
 }
 
 pub fn share_for(receipt: Receipt, traveler: TravelerId) -> Int {
@@ -81,18 +108,62 @@ pub data Balance {
   paid: Int = 0,    // What their cash that's been spent cost them.
   share: Int = 0,   // Their part of the purchases.
   repaid: Int = 0,  // What they've paid back, less what they've been paid back.
+  closing: ClosingPart = ClosingPart {},
 }
+
+// One traveler's part in a closing. It's all zero while the purse is open.
+pub data ClosingPart {
+  left: Int = 0,        // What their cash that was left cost them.
+  taken: Int = 0,       // What the cash that they took cost.
+  home_money: Int = 0,  // What the cash that was changed back fetched, if they have that.
+  loss: Int = 0,        // Their part of the loss, which is negative for a gain.
+}
+
+pub fn ClosingPart.net(self) -> Int { @left - @taken - @home_money - @loss }
 
 // This is positive for someone who is owed money.
 pub fn Balance.net(self) -> Int {
   claim result == net_of(self)
 
-  @paid - @share + @repaid
+  @paid - @share + @repaid + @closing.net()
 }
 
-spec fn net_of(balance: Balance) -> Int { balance.paid - balance.share + balance.repaid }
+spec fn net_of(balance: Balance) -> Int {
+  ClosingPart { left, taken, home_money, loss } = balance.closing
+  balance.paid - balance.share + balance.repaid + left - taken - home_money - loss
+}
 
-// Returns a balance for each traveler, by id.
+// Returns a balance for each traveler, by id. `priced` is what `ledger.price` gives for the book.
+pub fn of_book(count: Size, entries: Book, priced: Ledger) -> List<Balance> {
+  // What some owe is exactly what the others are owed.
+  claim total(result) == 0 and result.size == count
+
+  all = of_travelers(count, priced.receipts, entries.repayments.values())
+  reckoning = leftovers.of_book(entries, priced) else return all
+  after_closing(all, priced, reckoning)
+}
+
+// Gives what the balances become if the purse is closed like this.
+pub fn after_closing(
+  take all: List<Balance>,
+  priced: Ledger,
+  reckoning: Reckoning,
+) -> List<Balance> {
+  for who, part in closing_parts(all.size, priced, reckoning) { all[who].closing = part }
+  all
+}
+
+// Returns a part for each traveler, by id.
+pub fn closing_parts(count: Size, priced: Ledger, reckoning: Reckoning) -> List<ClosingPart> {
+  var parts = List.filled(count, ClosingPart {})
+  for lot in priced.lots { parts[lot.exchange.contributor].left += lot.cost_left() }
+  for who, cost in reckoning.cost_taken { parts[who].taken = cost }
+  parts[reckoning.closing.keeper].home_money = reckoning.closing.home_money
+  for share in loss_shares(reckoning) { parts[share.traveler].loss += share.cost }
+  parts
+}
+
+// Gives what just these entries do to each traveler's balance, by id.
 pub fn of_travelers(count: Size, receipts: [Receipt], repayments: [Repayment]) -> List<Balance> {
   // What some owe is exactly what the others are owed.
   claim total(result) == 0

@@ -1,4 +1,6 @@
-import ./ledger { Entry, book_of, covered_book_of }
+import ./amounts
+import ./book { Closing }
+import ./ledger { Entry, Few, Who, book_of, covered_book_of }
 import ./purse { march }
 
 test "someone is owed for their cash that's been spent, and not for what's still in the purse" {
@@ -41,4 +43,54 @@ test "all that someone put in is either credited to them or still theirs" (entri
     left = priced.lots.filter(lot => lot.exchange.contributor == who).sum(lot => lot.cost_left())
     expect put_in == balance.paid + left and priced.holding(who).cost == left
   }
+}
+
+fn nets_when_closed(entries: Book, closing: Closing?) -> List<Int> {
+  of_book(4, Book { ..entries, closing }, ledger.price(entries)).map(it => it.net())
+}
+
+test "a closing credits what was left, and charges the cash, the home money and the loss" {
+  made = book_of([:exchange(1, 1, 40, 20), :purchase(1, 1, 12)])
+  closing = Closing {
+    date: march(9),
+    taken: [4],
+    changed_back: 20,
+    home_money: 61,
+    keeper: 2,
+    sharers: [0, 3],
+  }
+
+  expect of_book(4, Book { ..made, closing }, ledger.price(made)).map(it => it.closing) == [
+    ClosingPart { taken: 14, loss: 11 },
+    ClosingPart { left: 98 },
+    ClosingPart { home_money: 61 },
+    ClosingPart { loss: 12 },
+  ]
+  expect nets_when_closed(made, closing) == [-46, 119, -61, -12]
+}
+
+test "if everyone takes back their own cash, no balance changes" (entries: List<Entry>) {
+  made = covered_book_of(entries)
+  own = List.filled_by(4, who => amounts.Total(ledger.price(made).holding(who).cash))
+  expect nets_when_closed(made, Closing { date: march(9), taken: own, sharers: [3] })
+    == nets_when_closed(made, none)
+}
+
+test "after a loss or a gain, what some owe is what the others are owed" (
+  entries: List<Entry>,
+  taker: Who,
+  home_money: Few,
+) {
+  made = covered_book_of(
+    [Entry.exchange(0, 5, 2, 1)] + entries.filter(it => it is not :purchase(_, 5, _))
+  )
+  var closing = Closing {
+    date: march(9),
+    changed_back: 1,
+    home_money: home_money * 9,
+    sharers: [0, 2, 3],
+  }
+
+  closing.taken = List.filled_by(4, who => if who == taker { 1 } else { 0 })
+  expect nets_when_closed(made, closing).sum() == 0
 }

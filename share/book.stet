@@ -54,11 +54,10 @@ pub data Closing {
   date: Date,
   taken: List<Total> = [],  // The cash that each traveler took, by id. It may stop short.
   changed_back: Total = 0,
-  home_money: Total = 0,    // What that fetched.
-  keeper: TravelerId = 0,   // Who has the home money.
-  sharers: Sharers,         // Who shares the loss.
-}
-  where (changed_back == 0) == (home_money == 0)
+  home_money: Total = 0,   // What that fetched.
+  keeper: TravelerId = 0,  // Who has the home money.
+  sharers: Sharers,        // Who shares the loss.
+} where (changed_back == 0) == (home_money == 0)
 
 pub data Book {
   exchanges: Map<EntryId, Exchange> = Map(),  // Only those whose cash counts.
@@ -72,6 +71,8 @@ pub data Book {
 
   // Exchanges that the holder has yet to accept. No price or total looks at these.
   waiting: Map<EntryId, Exchange> = Map(),
+
+  closing: Closing? = none,  // This is none while the purse is open.
 }
 
 pub Book is Bytes { once_spent as "overtaken" }
@@ -87,8 +88,14 @@ pub fn Book.new_id(edit self) -> EntryId {
 }
 
 pub fn Book.is_empty(self) -> Bool {
-  @exchanges.is_empty() and @waiting.is_empty() and @purchases.is_empty() and @repayments.is_empty()
+  @exchanges.is_empty()
+    and @waiting.is_empty()
+    and @purchases.is_empty()
+    and @repayments.is_empty()
+    and not @is_closed()
 }
+
+pub fn Book.is_closed(self) -> Bool { @closing is not none }
 
 // Finds an exchange, whether or not it's waiting.
 pub fn Book.exchange(self, id: EntryId) -> Exchange? {

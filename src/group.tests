@@ -38,8 +38,7 @@ pub fn Group.costs(self) -> List<Int> { @priced().receipts.map(receipt => receip
 // What each traveler is owed.
 pub fn Group.nets(self) -> List<Int> {
   trip = @trip()
-  balances.of_travelers(trip.travelers.size, @priced().receipts, trip.book.repayments.values())
-    .map(balance => balance.net())
+  balances.of_book(trip.travelers.size, trip.book, @priced()).map(balance => balance.net())
 }
 
 pub fn Group.open(self, who: TestClient, screen: Str = "") -> BrowserTab {

@@ -35,15 +35,10 @@ pub fn of(trip_id: Str, trip: Trip, me: TravelerId) -> Statement {
 
   // That's the balance which the travelers' screens work out.
   claim result.balance
-    == balances.of_travelers(
-      trip.travelers.size,
-      ledger.price(trip.book).receipts,
-      trip.book.repayments.values(),
-    )[me]
+    == balances.of_book(trip.travelers.size, trip.book, ledger.price(trip.book))[me]
 
   priced = ledger.price(trip.book) catch _ { panic("the rules keep every purchase covered") }
-  everyone =
-    balances.of_travelers(trip.travelers.size, priced.receipts, trip.book.repayments.values())
+  everyone = balances.of_book(trip.travelers.size, trip.book, priced)
   proof ledger.spent_is_drawn(trip.book, priced, me)
   holding = priced.holding(me)
   Statement {

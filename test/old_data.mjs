@@ -43,5 +43,6 @@ async function checkIsLocked(trip) {
 // He was removed from this one, after the same dinner.
 async function checkStatement() {
   const found = await bo.call("statements/mine", {})
-  assert.deepEqual(found.map(it => [it.trip_name, it.balance]), [["Removed", { paid: 4200, share: 2100, repaid: 0 }]])
+  const closing = { left: 0, taken: 0, home_money: 0, loss: 0 }
+  assert.deepEqual(found.map(it => [it.trip_name, it.balance]), [["Removed", { paid: 4200, share: 2100, repaid: 0, closing }]])
 }

@@ -20,7 +20,7 @@ pub fn waiting(trip: TripView) -> List<Lot> {
 
 // Each traveler's balance, by id.
 pub fn standings(trip: TripView, prices: Ledger) -> List<Balance> {
-  balances.of_travelers(trip.travelers.size, prices.receipts, trip.book.repayments.values())
+  balances.of_book(trip.travelers.size, trip.book, prices)
 }
 
 // Returns none if they didn't share it.

@@ -1,6 +1,6 @@
 // Prices a closing, from the cash that the purchases have left in the purse.
 import ./amounts { Total }
-import ./book { Closing, TravelerId }
+import ./book { Book, Closing, TravelerId }
 import ./ledger { Ledger }
 import ./purse { Lot, cash_held, cost_held }
 
@@ -66,6 +66,11 @@ pub fn price(closing: Closing, priced: Ledger) -> Reckoning fails Excess {
     cash_missing,
     loss: lots.sum(lot => lot.cost_left()) - closing.home_money,
   }
+}
+
+// Returns none while the purse is open.
+pub fn of_book(entries: Book, priced: Ledger) -> Reckoning? {
+  price(try entries.closing, priced) catch _ { panic("the rules keep a closing within the purse") }
 }
 
 data Taking { cash: Int = 0, cost: Int = 0 }
