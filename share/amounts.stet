@@ -14,7 +14,13 @@ pub type Total = Int where 0 <= it <= 999_999_999_999
 // could mean two things, since a wrong guess would be out by a factor of a thousand. The exception
 // is 1.250 with three decimals, which is read as `plain` writes it.
 pub fn read(typed: Str, decimals: Decimals) -> Amount? {
+  Amount.of(try read_total(typed, decimals))
+}
+
+// A blank is nothing.
+pub fn read_total(typed: Str, decimals: Decimals) -> Total? {
   text = typed.trim()
+  if text.is_empty() { return 0 }
   with_point = read_with(text, decimals, mark: '.', separator: ",")
 
   // "12.500" is likelier a slip for 12.50 than a way to write 12,500.00.
@@ -28,12 +34,12 @@ pub fn read(typed: Str, decimals: Decimals) -> Amount? {
   }
 }
 
-fn read_with(text: Str, decimals: Decimals, mark: u8, separator: Str) -> Amount? {
+fn read_with(text: Str, decimals: Decimals, mark: u8, separator: Str) -> Total? {
   (whole, after_mark) = text.cut(mark)
   fraction = after_mark else ""
   if fraction.size > decimals { return none }
   digits = "{try ungrouped(whole.replace(" ", separator), separator)}{fraction}"
-  Amount.of(try (digits + "0".repeat(decimals - fraction.size)).parse_digits(10))
+  Total.of(try (digits + "0".repeat(decimals - fraction.size)).parse_digits(10))
 }
 
 // Takes the separators out of a whole number, if they mark off its thousands.

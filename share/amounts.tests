@@ -14,6 +14,12 @@ test "what isn't clearly an amount is refused" {
   expect read("1,250", 3) is none
 }
 
+test "a total may be nothing, or have twelve digits" {
+  expect read_total(each("", " ", "0"), each(0, 2)) == 0
+  expect read_total("9,999,999,999.99", 2) == 999_999_999_999
+  expect read_total(each("10000000000.00", "-5", "ten"), 2) is none
+}
+
 test "a field reads back what it's filled with" (amount: Amount, decimals: Decimals) {
   expect read(plain(amount, decimals), decimals) == amount
 }

@@ -1,6 +1,8 @@
 // What's written down about a trip's money. Prices and balances are never saved, but are worked out
 // from this (ledger.stet), so they can't disagree with it.
 import bytes { Bytes }
+import codec
+import sha256
 import time { Date }
 import ./amounts { Amount, Total }
 
@@ -65,8 +67,8 @@ pub data Book {
   repayments: Map<EntryId, Repayment> = Map(),
   next_id: EntryId = 1,
 
-  // Exchanges that purchases drew on before some later change. They stay locked, along with any
-  // that are spent now.
+  // Exchanges that purchases drew on before some later change, or that the purse was ever closed
+  // with. They stay locked, along with any that are spent now.
   once_spent: Set<EntryId> = Set(),
 
   // Exchanges that the holder has yet to accept. No price or total looks at these.
@@ -264,6 +266,27 @@ pub fn Book.remove_exchange(edit self, id: EntryId) {
 
   @exchanges.swap_remove(id)
   proof unspent_is_spare(old @exchanges, @exchanges, @purchases, id)
+}
+
+pub fn Book.close(edit self, closing: Closing) {
+  claim identical(self, Book { ..old self, closing, once_spent: @once_spent })
+  claim every id: EntryId {
+    @once_spent.has(id) == ((old @once_spent).has(id) or @exchanges.has(id))
+  }
+
+  for id, _ in @exchanges { @once_spent.add(id) }
+  @closing = closing
+}
+
+// The date of the latest exchange or purchase, if there are any.
+pub fn Book.last_date(self) -> Date? {
+  (@exchanges.map((_, it) => it.date) + @purchases.map((_, it) => it.date)).max()
+}
+
+// Stands for the exchanges and purchases that someone saw, which may be too many to send back.
+pub fn Book.fingerprint(self) -> Text {
+  seen = Book { exchanges: @exchanges, purchases: @purchases, closing: none }
+  codec.hex(sha256.sha256(bytes.encode(seen)))
 }
 
 // The cash that had been put in, and that had been spent, by the end of a day.

@@ -60,6 +60,14 @@ pub fn statements(db: State, account: Str) -> List<Statement> {
 
 pub fn Visit.is_holder(self) -> Bool { @me == @trip.holder }
 
+pub fn Visit.check_is_open(self) {
+  claim succeeds == (@trip.book.closing is none)
+
+  if @trip.book.is_closed() {
+    fail calls.invalid("The purse is closed. {@trip.holder_name()} can reopen it from Settle up.")
+  }
+}
+
 pub fn as_holder(db: State, account: Str, trip_id: Str) -> Visit {
   claim if succeeds { result.trip.signs_in_as(account, result.trip.holder) }
 
@@ -97,7 +105,9 @@ pub fn Visit.exchange_to_correct(self, id: EntryId) -> Exchange {
   saved = @exchange(id)
   if @may_correct(id) { return saved }
   if saved.contributor == @me {
-    fail calls.forbidden("Some of this cash has been spent, so the exchange can't be changed.")
+    fail calls.forbidden(
+      "Some of this cash has been spent or was in a closing, so the exchange can't be changed."
+    )
   }
 
   contributor = @trip.travelers[saved.contributor].name

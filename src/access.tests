@@ -3,10 +3,11 @@ import server/access_test { Customer }
 import server/request_search
 import server/scenarios { TestClient, anonymous }
 import server/two_worlds
-import ../share/book { EntryId, Exchange }
+import ../share/book { Closing, EntryId, Exchange }
 import ../share/currencies
-import ../share/forms { ExchangeForm, PurchaseForm, RepaymentForm }
+import ../share/forms { ClosingForm, ExchangeForm, PurchaseForm, RepaymentForm }
 import ./account { joined }
+import ./closings
 import ./exchanges
 import ./group { bought, bring, february, to_japan }
 import ./main { play }
@@ -52,6 +53,7 @@ test "nobody who is off a trip can tell what it spends, unless it's their cash o
 
     for outsider in [japan.cy, di, stranger] {
       guess_at(outsider, japan.id, unwanted + 1, sake)
+      guess_at_closing(outsider, japan.id, japan.trip().book.fingerprint())
       turning_down = Server.exchanges.turn_down(japan.id, unwanted, japan.seen(unwanted))
       expect outsider.post_call(turning_down).status() == 404
     }
@@ -66,6 +68,14 @@ fn guess_at(outsider: TestClient, trip_id: Str, id: EntryId, sake: PurchaseForm)
     == 404
   expect outsider.post_call(Server.purchases.remove(trip_id, id, seen)).status() == 404
   expect outsider.post_call(Server.repayments.record(trip_id, 1, repayment)).status() == 404
+}
+
+fn guess_at_closing(outsider: TestClient, trip_id: Str, fingerprint: Text) {
+  details = ClosingForm { date: february(22), sharers: [0] }
+  seen = Seen.of(Closing { date: february(22), sharers: [0] })
+  expect outsider.post_call(Server.closings.close(trip_id, Seen.of(fingerprint), details)).status()
+    == 404
+  expect outsider.post_call(Server.closings.reopen(trip_id, seen)).status() == 404
 }
 
 test "travelers aren't sent each other's email addresses" with scenarios {
@@ -88,6 +98,7 @@ fn set_up_users(name: Str) -> Customer {
   holder.send(Server.travelers.hand_over_purse(trip_id, 0))
   holder.send(Server.travelers.remove(trip_id, 2))
   holder.send(Server.travelers.add(trip_id, "child-{name}"))
+  close_and_reopen(holder, trip_id)
   change_money(holder, friend, trip_id, name)
   go_shopping(holder, trip_id, name)
   settle_up(friend, trip_id)
@@ -97,6 +108,14 @@ fn set_up_users(name: Str) -> Customer {
     // `leavers` doesn't fit here, since someone who is put off one trip keeps their others.
     refused: [(signed_out, "/_calls/account/my_name"), (leaver, only_for_travelers)],
   }
+}
+
+fn close_and_reopen(holder: TestClient, trip_id: Str) {
+  seen = Seen.of(holder.send(Server.trips.one(trip_id)).book.fingerprint())
+  details = ClosingForm { date: february(1), taken: ["0", "0"], sharers: [0, 1] }
+  holder.send(Server.closings.close(trip_id, seen, details))
+  closing = holder.send(Server.trips.one(trip_id)).book.closing else panic("it's closed")
+  holder.send(Server.closings.reopen(trip_id, Seen.of(closing)))
 }
 
 fn change_money(holder: TestClient, traveler: TestClient, trip_id: Str, name: Str) {

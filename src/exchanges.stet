@@ -17,6 +17,7 @@ export mutation record(
   details: ExchangeForm,
 ) -> EntryId {
   var visit = access.visit(db, tx.user_id, trip_id)
+  visit.check_is_open()
   exchange = checked(visit, details, tx.now)
   if visit.trip.book.exchanges.size + visit.trip.book.waiting.size >= max_exchanges {
     fail calls.invalid("This trip has no room for more exchanges. Carry on in a new one.")
@@ -43,6 +44,7 @@ export mutation correct(
   change: Edit<ExchangeForm>,
 ) -> ExchangeForm {
   var visit = access.visit(db, tx.user_id, trip_id)
+  visit.check_is_open()
   saved = visit.exchange_to_correct(id)
   (home, foreign) = (visit.trip.home, visit.trip.foreign)
   exchange = checked(visit, change.over(ExchangeForm(saved, home, foreign)), tx.now)
@@ -68,6 +70,7 @@ export mutation remove(
   seen: Seen<Exchange>,
 ) {
   var visit = access.visit(db, tx.user_id, trip_id)
+  visit.check_is_open()
   saved = visit.exchange_to_correct(id)
   seen.check_unchanged(saved)
   spec was = visit.trip
@@ -88,6 +91,7 @@ export mutation accept(
   seen: Seen<Exchange>,
 ) {
   var visit = access.as_holder(db, tx.user_id, trip_id)
+  visit.check_is_open()
   saved = visit.exchange_to_decide_on(id)
   seen.check_unchanged(saved)
   spec was = visit.trip
@@ -108,6 +112,7 @@ export mutation turn_down(
   seen: Seen<Exchange>,
 ) {
   var visit = access.as_holder(db, tx.user_id, trip_id)
+  visit.check_is_open()
   seen.check_unchanged(visit.exchange_to_decide_on(id))
   visit.trip.book.waiting.swap_remove(id)
   db.save_trip(trip_id, visit.trip)

@@ -5,11 +5,13 @@ import time { Date }
 import server/scenarios { TestClient }
 import ../share/balances
 import ../share/book { Category, EntryId, Exchange, TravelerId }
-import ../share/forms { ExchangeForm, PurchaseForm }
+import ../share/forms { ClosingForm, ExchangeForm, PurchaseForm, RepaymentForm }
 import ../share/ledger { Ledger }
 import ./account { joined }
+import ./closings
 import ./exchanges
 import ./purchases
+import ./repayments
 import ./travelers
 import ./trips { TripView }
 
@@ -108,6 +110,45 @@ pub fn after_three_days() -> Group {
   _ = japan.buy("Train", 20, "4000", [0, 1], :transport)
   _ = japan.buy("Temple", 22, "1500", [0], :sights)
   japan
+}
+
+// The purse has ¥19,000 that cost $153. Ann and Cy each owe $14, and Bo is owed $28.
+pub fn at_the_end() -> Group {
+  japan = to_japan()
+  _ = japan.exchange(japan.bo, 1, "10000", "70")
+  _ = japan.exchange(japan.cy, 2, "10000", "80")
+  _ = japan.exchange(japan.ann, 3, "5000", "45")
+  _ = japan.buy("Dinner", 3, "6000")
+  japan
+}
+
+// All that's left then is changed back, for a loss of $30.
+pub fn all_changed_back() -> ClosingForm {
+  ClosingForm { date: february(5), changed_back: "19000", home_money: "123", sharers: everyone }
+}
+
+// Or Ann and Bo take some, Cy has the home money, and ¥1,000 is missing, for a loss of $27.
+pub fn some_of_each() -> ClosingForm {
+  ClosingForm {
+    ..all_changed_back(),
+    taken: ["7000", "1000"],
+    changed_back: "10000",
+    home_money: "60",
+    keeper: 2,
+  }
+}
+
+pub fn Group.close(self, who: TestClient, details: ClosingForm) {
+  who.send(Server.closings.close(@id, Seen.of(@trip().book.fingerprint()), details))
+}
+
+pub fn Group.reopen(self, who: TestClient) {
+  who.send(Server.closings.reopen(@id, Seen.of(@trip().book.closing else panic("it's closed"))))
+}
+
+pub fn Group.ann_pays_bo(self, amount: Str) {
+  details = RepaymentForm { payer: 0, payee: 1, date: february(6), amount }
+  _ = @ann.send(Server.repayments.record(@id, @trip().book.next_id, details))
 }
 
 // Counts the columns from 1.

@@ -1,10 +1,9 @@
 // Spending from the purse, which only its holder does.
 import calls { Edit, Seen }
-import time { Date }
 import zone
 import server/backend { Tx }
 import ../share/amounts
-import ../share/book { EntryId, Purchase }
+import ../share/book { EntryId, Exchange, Purchase }
 import ../share/forms { PurchaseForm }
 import ../share/ledger { Shortfall }
 import ./access
@@ -21,6 +20,7 @@ export mutation record(
   details: PurchaseForm,
 ) -> EntryId {
   var visit = access.as_holder(db, tx.user_id, trip_id)
+  visit.check_is_open()
   purchase = checked(visit.trip, details, tx.now)
   if visit.trip.book.purchases.size >= max_purchases {
     fail calls.invalid("This trip has no room for more purchases. Carry on in a new one.")
@@ -41,6 +41,7 @@ export mutation correct(
   change: Edit<PurchaseForm>,
 ) -> PurchaseForm {
   var visit = access.as_holder(db, tx.user_id, trip_id)
+  visit.check_is_open()
   saved = find(visit.trip, id)
   purchase = checked(visit.trip, change.over(PurchaseForm(saved, visit.trip.foreign)), tx.now)
   visit.trip.book.put_purchase(id, purchase)
@@ -57,6 +58,7 @@ export mutation remove(
   seen: Seen<Purchase>,
 ) {
   var visit = access.as_holder(db, tx.user_id, trip_id)
+  visit.check_is_open()
   saved = find(visit.trip, id)
   seen.check_unchanged(saved)
   visit.trip.book.remove_purchase(id)
@@ -80,7 +82,8 @@ fn check_covered(trip: Trip, changed: EntryId) {
   claim succeeds == book.never_short(trip.book.exchanges, trip.book.purchases)
 
   _ = ledger.price(trip.book) catch short {
-    waiting = name_waiting_cash(trip, trip.book.purchases[changed].date)
+    date = trip.book.purchases[changed].date
+    waiting = name_waiting_cash(trip, trip.book.waiting.values().filter(it => it.date <= date))
     fail calls.invalid(explain(trip, short, changed) + waiting, field: "cash")
   }
 }
@@ -96,12 +99,12 @@ fn explain(trip: Trip, short: Shortfall, changed: EntryId) -> Text {
   "That would leave the purse {missing} short for “{short.purchase.description}” on {day}."
 }
 
-fn name_waiting_cash(trip: Trip, date: Date) -> Text {
-  in_time = trip.book.waiting.values().filter(it => it.date <= date).sorted_by(it => it.date)
-  if in_time.is_empty() { return "" }
-  named = in_time.map(
-    it => "{trip.travelers[it.contributor].name}'s {amounts.with_code(it.cash, trip.foreign)}"
-  )
+// This goes on the end of a refusal.
+pub fn name_waiting_cash(trip: Trip, waiting: [Exchange]) -> Text {
+  if waiting.is_empty() { return "" }
+  named = waiting
+    .sorted_by(it => it.date)
+    .map(it => "{trip.travelers[it.contributor].name}'s {amounts.with_code(it.cash, trip.foreign)}")
 
   " Waiting for you to accept: {named.join(", ")}."
 }

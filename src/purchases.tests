@@ -88,7 +88,8 @@ test "one yen spent locks an exchange, even once that purchase is removed" {
     (id, gum) = (japan.exchange(japan.bo, 20, "10000", "80"), japan.buy("Gum", 20, "1"))
     was = ExchangeForm { date: february(20), cash: "10000", cost: "80.00" }
     dearer = Edit.of(was, ExchangeForm { ..was, cost: "90" })
-    refusal = "Some of this cash has been spent, so the exchange can't be changed."
+    refusal =
+      "Some of this cash has been spent or was in a closing, so the exchange can't be changed."
     expect japan.bo.send(Server.exchanges.correct(japan.id, id, dearer)) fails e
       and e.message == refusal
     expect remove_as_bo(japan, id) fails e and e.message == refusal

@@ -228,7 +228,8 @@ pub State is saved_state.Stored {
     proved require kept_for_good
 
     only_spent = all_edits(before, after, trip_rules.locks_only_spent)
-    kept_only_spent = tx.keeps_rule("an exchange is only locked by being spent", only_spent)
+    kept_only_spent =
+      tx.keeps_rule("an exchange is only locked by being spent, or by a closing", only_spent)
     proved require kept_only_spent
 
     by_parties = all_edits(

@@ -10,6 +10,7 @@ pub fn may_start(trip: Trip, caller: Str) -> Bool {
 
 pub fn may_delete(trip: Trip, caller: Str) -> Bool {
   trip.signs_in_as(caller, trip.holder)
+    and not trip.book.is_closed()
     and trip.book.purchases.is_empty()
     and trip.book.repayments.is_empty()
     and trip.book.exchanges.all((_, it) => it.contributor == trip.holder)
@@ -160,9 +161,11 @@ pub fn keeps_once_spent(was: Trip, now: Trip) -> Bool {
   was.book.once_spent.all(id => now.book.once_spent.has(id))
 }
 
-// Otherwise someone could be kept from correcting cash that was never spent.
+// Otherwise someone could be kept from correcting cash that was never spent or in a closing.
 pub fn locks_only_spent(was: Trip, now: Trip) -> Bool {
-  now.book.once_spent.all(id => was.book.is_locked(id))
+  now.book.once_spent.all(
+    id => was.book.is_locked(id) or (now.book.is_closed() and now.book.exchanges.has(id))
+  )
 }
 
 pub fn changes_only_own_repayments(was: Trip, now: Trip, caller: Str) -> Bool {

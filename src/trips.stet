@@ -106,7 +106,10 @@ export query may_delete(user: User, db: State, trip_id: Text) -> Bool {
 
 // This is for a false start, such as the wrong currency.
 export mutation delete(edit db: State, edit tx: Tx, trip_id: Text) {
-  _ = access.as_holder(db, tx.user_id, trip_id)
+  if access.as_holder(db, tx.user_id, trip_id).trip.book.is_closed() {
+    fail calls.invalid("This trip can't be deleted while its purse is closed.")
+  }
+
   if not access.may_delete(db, tx.user_id, trip_id) {
     fail calls.invalid(
       "This trip has purchases, or has had a repayment or someone else's exchange, so it can't be deleted."
