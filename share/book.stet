@@ -61,6 +61,12 @@ pub data Closing {
   sharers: Sharers,        // Who shares the loss.
 } where (changed_back == 0) == (home_money == 0)
 
+pub fn Closing.names_only_first(self, traveler_count: Size) -> Bool {
+  @taken.size <= traveler_count
+    and @keeper < traveler_count
+    and @sharers.all(it => it < traveler_count)
+}
+
 pub data Book {
   exchanges: Map<EntryId, Exchange> = Map(),  // Only those whose cash counts.
   purchases: Map<EntryId, Purchase> = Map(),

@@ -52,14 +52,11 @@ fn checked(trip: Trip, details: ClosingForm, now: Moment) -> Closing {
     fail calls.invalid("It can't be before the last exchange or purchase, on {day}.", field: "date")
   }
 
-  count = trip.travelers.size
-  if details.taken.size > count
-      or details.keeper >= count
-      or details.sharers.any(it => it >= count) {
+  closing = details.to_closing(trip.home, trip.foreign)
+  if not closing.names_only_first(trip.travelers.size) {
     fail calls.invalid("Only people on this trip can be named in a closing.")
   }
 
-  closing = details.to_closing(trip.home, trip.foreign)
   priced = ledger.price(trip.book) catch _ { panic("the rules keep every purchase covered") }
   _ = leftovers.price(closing, priced) catch excess {
     (over, left) = (

@@ -232,6 +232,20 @@ pub State is saved_state.Stored {
       tx.keeps_rule("an exchange is only locked by being spent, or by a closing", only_spent)
     proved require kept_only_spent
 
+    holder_closes =
+      all_edits(before, after, (was, now) => trip_rules.only_holder_closes(was, now, caller))
+    kept_holder_closes = tx.keeps_rule("only the holder closes or reopens the purse", holder_closes)
+    proved require kept_holder_closes
+
+    stays_closed = all_edits(before, after, trip_rules.keeps_closed_book)
+    kept_stays_closed =
+      tx.keeps_rule("a closed purse's exchanges, purchases and closing don't change", stays_closed)
+    proved require kept_stays_closed
+
+    all_locked = all_edits(before, after, trip_rules.closing_locks_all)
+    kept_all_locked = tx.keeps_rule("closing locks every exchange", all_locked)
+    proved require kept_all_locked
+
     by_parties = all_edits(
       before,
       after,
@@ -253,6 +267,9 @@ pub State is saved_state.Stored {
 
     is_apart = all_saved(before, after, trip_rules.keeps_waiting_cash_out)
     checks.guard_rule("waiting cash isn't in the purse", is_apart)
+
+    is_possible = all_saved(before, after, trip_rules.has_possible_closing)
+    checks.guard_rule("a closing comes after every entry, and is within the purse", is_possible)
 
     all_known = all_saved(before, after, trip_rules.names_only_travelers)
     checks.guard_rule("the holder and everyone in the book are travelers", all_known)

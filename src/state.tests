@@ -1,6 +1,6 @@
 // These tests break each rule in `State.rules` on purpose. The mutations never do, so nothing else
 // would notice if a rule were weakened or removed.
-import ../share/book { Book, Exchange, Purchase, Repayment, TravelerId }
+import ../share/book { Book, Closing, Exchange, Purchase, Repayment, TravelerId }
 import ../share/currencies { Currency }
 import ../share/purse { march }
 import ./saved_trip { Traveler }
@@ -323,6 +323,85 @@ test "an exchange is only locked by being spent" {
   id = each(2, 5, 9)
   expect broken_in_trip("ann", trip => { _ = trip.book.once_spent.add(1) }) == ""
   expect broken_in_trip("ann", trip => { _ = trip.book.once_spent.add(id) }).contains("only locked")
+}
+
+// The purse has 1,400 left.
+fn closing() -> Closing {
+  Closing { date: march(4), taken: [400, 1_000], sharers: [0] }
+}
+
+fn ready_to_close() -> Trip {
+  var trip = sample_trip()
+  trip.book.waiting.clear()
+  trip
+}
+
+fn closed_trip() -> Trip {
+  var trip = ready_to_close()
+  trip.book.close(closing())
+  trip
+}
+
+fn broken_by_closing(caller: Str, it: Closing, from: Trip = ready_to_close()) -> Text {
+  broken_in_trip(caller, trip => trip.book.close(it), from: from)
+}
+
+test "only the holder closes or reopens the purse" {
+  expect broken_by_closing("ann", closing()) == ""
+  expect broken_by_closing("bo", closing()).contains("closes or reopens")
+  expect broken_in_trip("ann", trip => { trip.book.closing = none }, from: closed_trip()) == ""
+  expect broken_in_trip("bo", trip => { trip.book.closing = none }, from: closed_trip())
+    .contains("closes or reopens")
+}
+
+test "a closed purse's exchanges, purchases and closing don't change" {
+  var changed = closed_trip()
+  expect broken_in_trip("bo", trip => trip.book.repayments.clear(), from: changed) == ""
+  match each(0, 1, 2, 3) {
+    0 => changed.book.put_exchange(9, exchange(0, 4))
+    1 => changed.book.purchases[3].sharers = [0]
+    2 => changed.book.waiting[9] = exchange(0, 4)
+    else => changed.book.closing = Closing { ..closing(), sharers: [1] }
+  }
+
+  expect broken_by("ann", db => db.save_trip("japan", changed), from: closed_trip())
+    .contains("a closed purse's")
+}
+
+test "nor does a purchase change as the purse is closed or reopened" {
+  (from, to) = each(
+    (ready_to_close(), closed_trip()),
+    (closed_trip(), Trip { ..closed_trip(), book: Book { ..closed_trip().book, closing: none } }),
+  )
+  var changed = copy to
+  changed.book.purchases[3].sharers = [0]
+  expect broken_by("ann", db => db.save_trip("japan", changed), from: from)
+    .contains("a closed purse's")
+}
+
+test "closing locks every exchange, and nothing else" {
+  var changed = closed_trip()
+  changed.book.once_spent.add(9)
+  expect broken_by("ann", db => db.save_trip("japan", changed), from: ready_to_close())
+    .contains("only locked")
+  expect broken_in_trip("ann", trip => { trip.book.closing = closing() }, from: ready_to_close())
+    .contains("locks every")
+}
+
+test "a closing comes after every entry, is within the purse, and names only travelers" {
+  impossible = each(
+    Closing { ..closing(), date: march(3) },
+    Closing { ..closing(), changed_back: 1, home_money: 1 },
+  )
+  expect broken_by_closing("ann", impossible).contains("within the purse")
+  expect broken_by_closing("ann", closing(), from: sample_trip()).contains("within the purse")
+  expect broken_by_closing("ann", Closing { ..closing(), sharers: [3] }).contains("are travelers")
+}
+
+test "no trip is started or deleted with its purse closed" {
+  closed = Trip { ..new_trip(), book: Book { closing: Closing { date: march(4), sharers: [0] } } }
+  expect broken_by("ann", db => db.save_trip("new", closed)).contains("starts or deletes")
+  expect broken_by("ann", db => db.delete_trip("japan"), from: closed).contains("starts or deletes")
 }
 
 test "no purchase exceeds the cash in the purse on its date" {

@@ -168,6 +168,28 @@ pub fn locks_only_spent(was: Trip, now: Trip) -> Bool {
   )
 }
 
+pub fn only_holder_closes(was: Trip, now: Trip, caller: Str) -> Bool {
+  was.signs_in_as(caller, was.holder) or now.book.closing == was.book.closing
+}
+
+// Apart from the repayments, this is all that a balance is worked out from. It covers the change
+// that closes the purse too, so that can't move a price.
+pub fn keeps_closed_book(was: Trip, now: Trip) -> Bool {
+  match (was.book.closing, now.book.closing) {
+    (none, none) => true
+    (some(earlier), some(later)) if earlier != later => false
+    else => now.book.exchanges == was.book.exchanges
+      and now.book.purchases == was.book.purchases
+      and now.book.waiting == was.book.waiting
+  }
+}
+
+pub fn closing_locks_all(was: Trip, now: Trip) -> Bool {
+  was.book.is_closed()
+    or not now.book.is_closed()
+    or now.book.exchanges.all((id, _) => now.book.once_spent.has(id))
+}
+
 pub fn changes_only_own_repayments(was: Trip, now: Trip, caller: Str) -> Bool {
   was.book.repayments.all((id, repayment) => {
     now.book.repayments.get(id) == repayment or is_party(was, repayment, caller)
@@ -189,10 +211,20 @@ pub fn keeps_waiting_cash_out(trip: Trip) -> Bool {
   trip.book.waiting.all((id, _) => not trip.book.exchanges.has(id))
 }
 
+pub fn has_possible_closing(trip: Trip) -> Bool {
+  closing = trip.book.closing else return true
+  trip.book.waiting.is_empty()
+    and trip.book.exchanges.all((_, it) => it.date <= closing.date)
+    and trip.book.purchases.all((_, it) => it.date <= closing.date)
+    and closing.taken.sum() + closing.changed_back
+      <= trip.book.cash_put_in() - trip.book.cash_spent()
+}
+
 pub fn names_only_travelers(trip: Trip) -> Bool {
   count = trip.travelers.size
   trip.can_sign_in(trip.holder)
     and trip.book.all_exchanges().all((_, it) => it.contributor < count)
     and trip.book.purchases.all((_, it) => it.sharers.all(sharer => sharer < count))
     and trip.book.repayments.all((_, it) => it.payer < count and it.payee < count)
+    and trip.book.closing?.names_only_first(count) != false
 }
