@@ -132,6 +132,10 @@ dialog [role=combobox] { width: 100%; max-width: none }
 .seesaw > .owes { inset-inline: auto 50%; border-radius: 0.3rem 0 0 0.3rem; background: #c9892b }
 
 /* Settling up, and the history */
+.closing-figures > :first-child { padding-bottom: 0.4rem; border-bottom: 1px dashed var(--input) }
+.closing-figures span { overflow-wrap: anywhere }
+.history .closing-figures { max-width: 32rem; margin-top: 0.3rem; font-size: 0.85rem }
+.history .closing-figures strong { flex: none }
 .transfers .number, .repayments .number { min-width: 4rem; text-align: end }
 .history :is(strong, small) { white-space: normal; overflow-wrap: anywhere }
 .history time { font-size: 0.85rem }

@@ -1,6 +1,8 @@
 // A trip's history. It's found by comparing the trip before and after each change, so no mutation
 // can leave anything out.
 import ../share/book { Book, EntryId, Exchange, Purchase, Repayment, TravelerId }
+import ../share/ledger
+import ../share/leftovers { Reckoning }
 import ./saved_trip { Trip }
 import ./trip_rules
 
@@ -14,6 +16,8 @@ pub type Deed =
   | took_off(TravelerId)
   | handed_purse_to(TravelerId)
   | accepted(Exchange)
+  | closed(Reckoning)  // Its figures are saved, since the entries may change after a reopening.
+  | reopened
 
 pub data Event {
   at: Moment,
@@ -59,7 +63,10 @@ pub fn between(was: Trip, now: Trip, account: Str, at: Moment) -> List<Event> {
 
   // The rules refuse a change by anyone else.
   who = was.traveler_with(account) else now.traveler_with(account) else return []
-  deeds = to_money(was.book, now.book) + acceptances(was.book, now.book) + to_people(was, now)
+  deeds = to_money(was.book, now.book)
+    + acceptances(was.book, now.book)
+    + to_purse(was.book, now.book)
+    + to_people(was, now)
   deeds.map(deed => Event { at, who, deed, account })
 }
 
@@ -178,6 +185,17 @@ spec fn was_accepted(exchange: Exchange, was: Book, now: Book) -> Bool {
   opaque
 
   any id: EntryId { was.waiting.has(id) and now.exchanges.get(id) == exchange }
+}
+
+fn to_purse(was: Book, now: Book) -> List<Deed> {
+  claim every deed in result { deed is :closed(_) | :reopened }
+
+  if now.closing == was.closing { return [] }
+  closing = now.closing else return [:reopened]
+
+  // The rules refuse a change that can't be priced.
+  reckoning = leftovers.price(closing, ledger.price(now)) catch _ { return [] }
+  [:closed(reckoning)]
 }
 
 fn to_people(was: Trip, now: Trip) -> List<Deed> {

@@ -1,8 +1,8 @@
 import calls { Edit, Seen }
 import test_tabs { css }
 import server/scenarios
-import ../share/forms { RepaymentForm }
-import ./group { bought, february, to_japan }
+import ../share/forms { ClosingForm, RepaymentForm }
+import ./group { all_changed_back, at_the_end, bought, february, to_japan }
 import ./main { play }
 import ./purchases
 import ./repayments
@@ -57,6 +57,45 @@ test "everyone can see who recorded a false exchange, and who turned it down" wi
       "¥1 for $9,000.00 · Feb 1, 2027",
       "Cy recorded an exchange",
       "¥1 for $9,000.00 · Feb 1, 2027",
+    ]
+  })
+}
+
+test "each closing is told with the figures that it had, and each reopening" with test_tabs {
+  play(() => {
+    japan = at_the_end()
+    japan.close(japan.ann, all_changed_back())
+    japan.ann.send(Server.travelers.hand_over_purse(japan.id, 2))
+    japan.reopen(japan.cy)
+    _ = japan.cy.send(Server.purchases.record(japan.id, bought("Taxi", 4, "3000")))
+    japan.close(japan.cy, ClosingForm {
+      ..all_changed_back(),
+      date: february(6),
+      changed_back: "16000",
+    })
+
+    tab = japan.open(japan.bo, "/history")
+    expect tab.texts(css(".history li > div > strong"))[..5] == [
+      "Cy closed the purse",
+      "Cy recorded a purchase",
+      "Cy reopened the purse",
+      "Ann handed the purse to Cy",
+      "Ann closed the purse",
+    ]
+    expect tab.texts(css(".history small"))[0] == "Feb 6, 2027"
+    expect tab.texts(css(".closing-figures .line > *")) == [
+      "¥16,000 was left",
+      "$132.00",
+      "¥16,000 was changed back, and Ann has the money",
+      "$123.00",
+      "A loss, shared by Ann, Bo, Cy",
+      "$9.00",
+      "¥19,000 was left",
+      "$153.00",
+      "¥19,000 was changed back, and Ann has the money",
+      "$123.00",
+      "A loss, shared by Ann, Bo, Cy",
+      "$30.00",
     ]
   })
 }

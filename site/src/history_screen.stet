@@ -4,6 +4,7 @@ import locale
 import widgets/relative_time { RelativeTime }
 import ../../src/history { Entry, ListedEvent }
 import ../../src/trips { TripView }
+import ./closing_figures { ClosingFigures }
 import ./money
 import ./people { Face }
 import ./trip_layout { TripLayout }
@@ -50,6 +51,10 @@ view EventRow(trip: TripView, event: ListedEvent) {
           <small><del>{describe(trip, was)}</del></small>
           <small>{describe(trip, now)}</small>
         }
+        :closed(reckoning) => {
+          <small>{locale.date(reckoning.closing.date)}</small>
+          <ClosingFigures trip={trip} reckoning={reckoning}/>
+        }
         else => {}
       }
     </div>
@@ -65,6 +70,8 @@ fn headline(trip: TripView, event: ListedEvent) -> Text {
     :removed(:exchange(it)) if it.contributor != event.who =>
       "turned down {people.name(trip, it.contributor)}'s exchange"
     :removed(entry) => "removed {noun(entry)}"
+    :closed(_) => "closed the purse"
+    :reopened => "reopened the purse"
     :joined => "joined the trip"
     :took_off(id) if id == event.who => "left the trip"
     :took_off(id) => "took {people.name(trip, id)} off the trip"

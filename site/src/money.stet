@@ -23,6 +23,10 @@ pub fn my_standing(net: Int) -> Str {
   if net > 0 { "You're owed" } else if net < 0 { "You owe" } else { "You're even" }
 }
 
+pub fn loss_or_gain(loss: Int) -> Str {
+  if loss < 0 { "gain" } else { "loss" }
+}
+
 pub fn written(amount: Int, currency: Currency) -> Text {
   exact = Thousandths.units(amount * 10.pow(3 - currency.decimals))
   locale.money(exact, currency.code, decimals: currency.decimals)
