@@ -1,6 +1,7 @@
 import calls { Edit }
 import tasks
-import server/scenarios { kill, start }
+import test_tabs { BrowserTab, css }
+import server/scenarios { becomes_true, kill, start, wait }
 import ./exchanges
 import ./group {
   Group, all_changed_back, at_the_end, bought, bring, february, some_of_each, to_japan,
@@ -187,5 +188,147 @@ test "if Ann closes the purse while Cy takes her cash out, only one of them succ
       expect replies.count(reply => reply.status() == 200) == 1
       expect japan.trip().book.is_closed() == japan.trip().book.exchanges.has(cys_cash)
     })
+  })
+}
+
+// ## Through the page
+
+fn begin_closing(japan: Group) -> BrowserTab {
+  tab = japan.open(japan.ann, "/settle")
+  tab.click("Close the purse")
+  tab.type("Date", "2027-02-05")
+  tab
+}
+
+fn change_back(tab: BrowserTab, cash: Str, home_money: Str, keeper: Str) {
+  tab.type("Changed back", cash)
+  tab.type("It fetched", home_money)
+  tab.type("Who has that money", keeper)
+}
+
+fn enter_some_of_each(tab: BrowserTab) {
+  tab.type("Ann takes", "7,000")
+  tab.type("Bo takes", "1000")
+  change_back(tab, "10000", "60", "Cy")
+}
+
+fn figures(tab: BrowserTab) -> List<Text> {
+  tab.texts(css(".closing-figures :is(.line > *, p:not(.line))"))
+}
+
+fn new_balances(tab: BrowserTab) -> List<Text> { tab.texts(css(".new-balances .line > *")) }
+
+test "all the cash is changed back, and Ann pays the others" with test_tabs {
+  play(() => {
+    japan = at_the_end()
+    expect not japan.open(japan.bo, "/settle").is_visible("Close the purse")
+    tab = begin_closing(japan)
+    change_back(tab, "19000", "123", "Ann")
+    expect figures(tab)[4..] == ["Nothing is missing", "A loss, shared by Ann, Bo, Cy", "$30.00"]
+    expect new_balances(tab)
+      == ["Ann owes", "$102.00", "Bo is owed", "$46.00", "Cy is owed", "$56.00"]
+    tab.click("Close it")
+    expect tab.texts(css(".transfers div, .transfers strong"))
+      == ["Ann pays Cy", "$56.00", "Ann pays Bo", "$46.00"]
+    expect not tab.is_visible("Close the purse")
+  })
+}
+
+test "one tap fills in everyone's own cash, which changes no balance" with test_tabs {
+  play(() => {
+    japan = at_the_end()
+    tab = begin_closing(japan)
+    tab.click("Fill in everyone's own")
+    expect ["Ann", "Bo", "Cy"].map(name => tab.value("{name} takes")) == ["5000", "4000", "10000"]
+    expect tab.is_visible("Nothing is missing") and tab.is_visible("There's no loss")
+    tab.click("Close it")
+    expect japan.trip().book.is_closed() and japan.nets() == [-14_00, 28_00, -14_00]
+  })
+}
+
+test "Ann sees what's missing, the loss and the new balances before she confirms" with test_tabs {
+  play(() => {
+    japan = at_the_end()
+    tab = begin_closing(japan)
+    enter_some_of_each(tab)
+    expect figures(tab) == [
+      "¥19,000 was left",
+      "$153.00",
+      "Ann took ¥7,000",
+      "$59.00",
+      "Bo took ¥1,000",
+      "$7.00",
+      "¥10,000 was changed back, and Cy has the money",
+      "$60.00",
+      "¥1,000 is missing",
+      "A loss, shared by Ann, Bo, Cy",
+      "$27.00",
+    ]
+    expect new_balances(tab) == ["Ann owes", "$37.00", "Bo is owed", "$40.00", "Cy owes", "$3.00"]
+    tab.click("Close it")
+    expect japan.nets() == [-37_00, 40_00, -3_00]
+  })
+}
+
+test "a gain is shared just as Ann saw, with Di added meanwhile" with test_tabs {
+  play(() => {
+    japan = at_the_end()
+    tab = begin_closing(japan)
+    tab.type("Ann takes", "7000")
+    japan.ann.send(Server.travelers.add(japan.id, "Di"))
+    expect becomes_true(15s, () => tab.is_visible("Di takes"))
+    tab.type("Di takes", "3000")
+    change_back(tab, "9000", "73.01", "Bo")
+    tab.click(css(".ticks label", text: "Cy"))
+    expect figures(tab)[2..6] == ["Ann took ¥7,000", "$59.00", "Di took ¥3,000", "$22.00"]
+    expect figures(tab)[9..] == ["A gain, shared by Ann, Bo", "$1.01"]
+    expect new_balances(tab)
+      == ["Ann owes", "$27.49", "Bo owes", "$16.51", "Cy is owed", "$66.00", "Di owes", "$22.00"]
+
+    // This uses up an entry's number, which is what moves a purchase's odd cent.
+    japan.turn_down(japan.record(japan.bo, 4, "1", "1"))
+    tab.click("Close it")
+    expect japan.nets() == [-27_49, -16_51, 66_00, -22_00]
+  })
+}
+
+test "the form says why it can't be confirmed" with test_tabs {
+  play(() => {
+    japan = at_the_end()
+    japan.ann.send(Server.travelers.remove(japan.id, 2))
+    tab = begin_closing(japan)
+    expect tab.is_checked("Ann") and tab.is_checked("Bo") and not tab.is_checked("Cy (left)")
+    tab.type("Bo takes", "9001")
+    change_back(tab, "10000", "60", "Cy")
+    expect tab.is_visible("That's ¥1 more than the purse has.")
+    tab.click("Close it")
+    expect tab.has_text(css("dialog"), "That's 1 JPY too much.")
+
+    tab.type("Bo takes", "lots")
+    tab.click("Close it")
+    expect tab.attribute("Bo takes", "aria-invalid") == "true"
+
+    tab.type("Bo takes", "")
+    for name in ["Ann", "Bo"] { tab.click(css(".ticks label", text: name)) }
+    tab.click("Close it")
+    expect tab.is_visible("Tick at least one person.")
+    expect not japan.trip().book.is_closed() and japan.trip().changeable == [anns_cash]
+  })
+}
+
+test "figures that have changed on Ann's screen, or behind it, aren't confirmed" with test_tabs {
+  play(() => {
+    japan = at_the_end()
+    tab = begin_closing(japan)
+    enter_some_of_each(tab)
+    japan.cy.send(Server.exchanges.remove(japan.id, cys_cash, japan.seen(cys_cash)))
+    _ = japan.exchange(japan.cy, 2, "10000", "90")
+    wait(each(0s, 20s, 20m))
+    tab.click("Close it")
+    expect not japan.trip().book.is_closed() and tab.has_text(css("dialog"), "changed")
+
+    expect becomes_true(15s, () => figures(tab).last() == "$37.00")
+    tab.click("Close it")
+    expect japan.nets() == [-40_33, 36_67, 3_66]
   })
 }

@@ -10,7 +10,7 @@ import ../../share/forms { PurchaseForm }
 import ../../share/ledger { Receipt, Shortfall }
 import ../../src/purchases
 import ../../src/trips { TripView }
-import ./entry_fields { AmountField, DateField }
+import ./entry_fields { AmountField, DateField, SharersField }
 import ./figures
 import ./layout { Field, FormButtons }
 import ./money
@@ -87,16 +87,7 @@ view PurchaseFields(trip: TripView, edit draft: Draft<PurchaseForm>, id: EntryId
       </select>
     </label>
   </div>
-  <fieldset name="sharers" class="ticks">
-    <legend>"Who shared it"</legend>
-    for traveler in trip.travelers {
-      <label>
-        <input type="checkbox" value={traveler.id} checked={edit @draft.sharers}/>
-        {traveler.name}
-        if traveler.has_left { " (left)" }
-      </label>
-    }
-  </fieldset>
+  <SharersField legend="Who shared it" trip={trip} sharers={edit @draft.sharers}/>
   <div class="preview">
     if amounts.read(@draft.cash.text(), trip.foreign.decimals) is some(cash)
         and @draft.date.value() is some(date) {

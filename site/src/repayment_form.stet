@@ -3,11 +3,10 @@ import editing { Draft }
 import widgets/dialog
 import ../../share/amounts
 import ../../share/balances { Transfer }
-import ../../share/book { TravelerId }
 import ../../share/forms { RepaymentForm }
 import ../../src/repayments
 import ../../src/trips { TripView }
-import ./entry_fields { AmountField, DateField }
+import ./entry_fields { AmountField, DateField, TravelerField }
 import ./figures
 import ./layout { FormButtons }
 
@@ -54,15 +53,4 @@ pub view RepaymentDialog(trip: TripView, suggested: Transfer, on.close) {
       <FormButtons submit="Record it" on.cancel={on.close()}/>
     </form>
   </dialog.Dialog>
-}
-
-view TravelerField(label: Str, trip: TripView, edit chosen: Draft<TravelerId>) {
-  <div>
-    <label>
-      {label}
-      <select value={edit @chosen}>
-        for traveler in trip.travelers { <option value={traveler.id}>{traveler.name}</option> }
-      </select>
-    </label>
-  </div>
 }

@@ -9,6 +9,7 @@ import ../../share/book { EntryId, Repayment, TravelerId }
 import ../../share/ledger { Ledger }
 import ../../src/repayments
 import ../../src/trips { TripView }
+import ./closing_form { ClosePurseButton }
 import ./figures
 import ./money
 import ./people { Face }
@@ -31,6 +32,9 @@ view SettleScreen(trip_id: Text) at "/trips/{trip_id}/settle" in TripLayout {
       <button on.click={@recording = Transfer { payer: @trip.me, payee: other.id, amount: 0 }}>
         <Icon name={icons.plus}/>"New repayment"
       </button>
+    }
+    if @trip.is_holder and not @trip.book.is_closed() {
+      <ClosePurseButton trip={@trip} priced={@priced}/>
     }
   </header>
   <div class="panels even">
@@ -56,9 +60,9 @@ view SettleScreen(trip_id: Text) at "/trips/{trip_id}/settle" in TripLayout {
       </ul>
     </section>
   </div>
-  if @priced.cash_left() > 0 {
+  if @priced.cash_left() > 0 and not @trip.book.is_closed() {
     <p class="alert">
-      "The {money.cash(@trip, @priced.cash_left())} in the purse isn't counted, since everyone can take their own back. To divide it any other way, the holder enters all that each person takes as a purchase of the kind “Cash handed out”."
+      "The {money.cash(@trip, @priced.cash_left())} in the purse isn't counted yet. At the end of the trip, the holder closes the purse and says what became of it."
     </p>
   }
   <section>
