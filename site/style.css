@@ -34,6 +34,7 @@ dt { color: var(--muted-foreground) }
 .brand { font-family: var(--font-heading); font-size: 1.3rem; color: var(--primary-text) }
 .trip-name { display: grid; min-width: 0; margin: 0; padding-inline: 0.6rem }
 .trip-name strong { overflow: hidden; text-overflow: ellipsis; white-space: nowrap }
+.trip-name .closed { justify-self: start }
 .flow > .alert { max-width: none }
 .flow > section:not(.card) { border-top: 0; padding-top: 0 }
 
@@ -84,6 +85,7 @@ dialog [role=combobox] { width: 100%; max-width: none }
 .trip-cards, .steps { display: grid; grid-template-columns: repeat(auto-fill, minmax(min(19rem, 100%), 1fr)); gap: 1rem; padding: 0; list-style: none }
 .trip-cards li { position: relative; display: grid; gap: 1rem; margin: 0; overflow-wrap: anywhere }
 .trip-cards li:hover { outline: 2px solid var(--primary) }
+.trip-cards .closed { flex: none; margin-inline-start: auto }
 .trip-cards a { color: inherit; text-decoration: none }
 .trip-cards a::after { content: ""; position: absolute; inset: 0 }
 .trip-cards dl { padding-top: 1rem; border-top: 1px dashed var(--input) }

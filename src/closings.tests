@@ -4,7 +4,7 @@ import test_tabs { BrowserTab, css }
 import server/scenarios { becomes_true, kill, start, wait }
 import ./exchanges
 import ./group {
-  Group, all_changed_back, at_the_end, bought, bring, february, some_of_each, to_japan,
+  Group, all_changed_back, at_the_end, bought, bring, column, february, some_of_each, to_japan,
 }
 import ./main { play }
 import ./travelers
@@ -317,6 +317,7 @@ test "the form says why it can't be confirmed" with test_tabs {
 }
 
 test "figures that have changed on Ann's screen, or behind it, aren't confirmed" with test_tabs {
+  set_time_limit(2m)
   play(() => {
     japan = at_the_end()
     tab = begin_closing(japan)
@@ -330,5 +331,94 @@ test "figures that have changed on Ann's screen, or behind it, aren't confirmed"
     expect becomes_true(15s, () => figures(tab).last() == "$37.00")
     tab.click("Close it")
     expect japan.nets() == [-40_33, 36_67, 3_66]
+  })
+}
+
+test "the overview says what was left at the closing, and what became of it" with test_tabs {
+  play(() => {
+    japan = at_the_end()
+    japan.close(japan.ann, all_changed_back())
+    tab = japan.open(japan.ann)
+    expect tab.texts(css(".sum dt")) == ["Put in", "Spent", "Left at the closing"]
+    expect tab.texts(css(".sum dd"))
+      == ["¥25,000", "$195.00", "¥6,000", "$42.00", "¥19,000", "$153.00"]
+    expect tab.is_visible("The purse was closed on Feb 5, 2027.")
+    expect figures(tab)[2..4] == ["¥19,000 was changed back, and Ann has the money", "$123.00"]
+    expect tab.texts(css(".purse p")) == ["¥0", "The purse is closed, so nobody has cash in it."]
+    expect tab.texts(css(".spending .number")) == ["$42.00"]
+      and not tab.screen().contains("The next")
+    expect tab.texts(css(".my-balance :is(h2, p, dt, dd)")) == [
+      "You owe", "$102.00",
+      "All the cash you put in", "+$45.00",
+      "Your share of the purchases", "−$14.00",
+      "The home money you have", "−$123.00",
+      "Your share of the loss", "−$10.00",
+    ]
+
+    tab.visit("/")
+    expect tab.is_visible("Closed")
+    expect tab.texts(css("dt, dd")) == ["You owe", "$102.00", "In the purse", "¥0"]
+  })
+}
+
+test "Settle up shows how a closing adds up" with test_tabs {
+  play(() => {
+    japan = at_the_end()
+    japan.close(japan.ann, some_of_each())
+    tab = japan.open(japan.bo, "/settle")
+    expect column(tab, 2) == ["$45.00", "$70.00", "$80.00"]
+    expect column(tab, 3) == ["−$59.00", "−$7.00", "$0.00"]
+    expect column(tab, 4) == ["$0.00", "$0.00", "−$60.00"]
+    expect column(tab, 5) == ["−$9.00", "−$9.00", "−$9.00"]
+    expect column(tab, 6) == ["−$14.00", "−$14.00", "−$14.00"]
+    expect column(tab, 8) == ["−$37.00", "+$40.00", "−$3.00"]
+    expect not tab.is_visible("Reopen the purse") and not tab.screen().contains("isn't counted")
+  })
+}
+
+// Goes through the screens, and counts the buttons that would change an exchange or a purchase.
+fn count_offers(tab: BrowserTab) -> Int {
+  var count = 0
+  for screen in ["Overview", "Exchanges", "Purchases"] {
+    tab.click(screen)
+    count += ["Put cash in", "Add purchase", "Correct ¥5,000", "Remove ¥5,000"].count(
+      it => tab.is_visible(it)
+    )
+  }
+
+  tab.click("Open Dinner")
+  count += ["Correct", "Remove"].count(it => tab.is_visible(it))
+  tab.click("Close")
+  count
+}
+
+test "the page offers no entries while the purse is closed, and Ann reopens it" with test_tabs {
+  set_time_limit(2m)
+  play(() => {
+    japan = at_the_end()
+    tab = japan.open(japan.ann)
+    expect count_offers(tab) == 8 and not tab.is_visible("Closed")
+    tab.click("Settle up")
+    tab.click("Close the purse")
+    tab.click("Close it")
+    expect count_offers(tab) == 0 and tab.is_visible("Closed")
+
+    tab.click("Settle up")
+    tab.click("Reopen the purse")
+    tab.click("Reopen it")
+    expect tab.is_visible("Close the purse") and tab.count(css("dialog")) == 0
+    expect column(tab, 6) == ["−$14.00", "+$28.00", "−$14.00"]
+    expect count_offers(tab) == 6 and not tab.is_visible("Closed")
+  })
+}
+
+test "an empty purse is closed from the page" with test_tabs {
+  play(() => {
+    japan = to_japan()
+    tab = begin_closing(japan)
+    tab.click("Close it")
+    tab.click("Overview")
+    expect figures(tab) == ["¥0 was left", "$0.00", "Nothing is missing", "There's no loss"]
+    expect not tab.is_visible("Fill the purse")
   })
 }

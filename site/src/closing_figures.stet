@@ -1,8 +1,48 @@
 // What became of the cash that was left at a closing.
+import calls
+import icons { Icon }
+import locale
+import widgets/dialog
+import ../../share/book { Closing }
+import ../../share/ledger { Ledger }
 import ../../share/leftovers { Reckoning }
+import ../../src/closings
 import ../../src/trips { TripView }
 import ./money
 import ./people
+
+pub view ClosedBadge() {
+  <span class="badge primary closed"><Icon name={icons.lock}/>"Closed"</span>
+}
+
+// This draws nothing while the purse is open.
+pub view ClosingCard(trip: TripView, priced: Ledger, offers_reopening: Bool = false) {
+  if leftovers.of_book(trip.book, priced) is some(reckoning) {
+    <section class="card closing">
+      <hgroup>
+        <h2>"What became of the cash that was left"</h2>
+        <p>"The purse was closed on {locale.date(reckoning.closing.date)}."</p>
+      </hgroup>
+      <ClosingFigures trip={trip} reckoning={reckoning}/>
+      if offers_reopening {
+        <ReopenButton trip_id={trip.id} closing={reckoning.closing}/>
+      }
+    </section>
+  }
+}
+
+view ReopenButton(trip_id: Text, closing: Closing) {
+  live decision = calls.deciding_on(closing)
+
+  fn reopen() {
+    detail = "The closing is taken away, so balances may change. The repayments stay, and the exchanges stay locked."
+    if await dialog.confirm("Reopen the purse?", detail, accept: "Reopen it") {
+      await Server.closings.reopen(trip_id, @decision.seen)
+    }
+  }
+
+  <button on.click={await reopen()}><Icon name={icons.lock_open}/>"Reopen the purse"</button>
+}
 
 // The lines after the first add up to it, in both currencies.
 pub view ClosingFigures(trip: TripView, reckoning: Reckoning) {

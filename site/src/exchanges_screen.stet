@@ -26,15 +26,19 @@ view ExchangesScreen(trip_id: Text) at "/trips/{trip_id}/exchanges" in TripLayou
       <h1>"Exchanges"</h1>
       <p>"The cash that each of you put in, and what it really cost."</p>
     </hgroup>
-    <button class="primary" on.click={@is_adding = true}>
-      <Icon name={icons.banknote}/>"Put cash in"
-    </button>
+    if not @trip.book.is_closed() {
+      <button class="primary" on.click={@is_adding = true}>
+        <Icon name={icons.banknote}/>"Put cash in"
+      </button>
+    }
   </header>
   if @lots.is_empty() {
     <div class="empty">
       <Icon name={icons.banknote}/>
       <h2>"The purse is empty"</h2>
-      <p>"When you change money or use an ATM, record what you got and what you paid."</p>
+      if not @trip.book.is_closed() {
+        <p>"When you change money or use an ATM, record what you got and what you paid."</p>
+      }
     </div>
   } else {
     <ExchangeTable trip={@trip} lots={@lots}/>
@@ -63,7 +67,7 @@ view ExchangeTable(trip: TripView, lots: [Lot]) {
     data_table.column("lot.exchange.cash", "Cash"),
     data_table.column("lot.exchange.cost", "Cost"),
     data_table.column("rate", "Rate"),
-    data_table.column("left", "Left"),
+    data_table.column("left", if trip.book.is_closed() { "Left at the closing" } else { "Left" }),
     data_table.actions_column("Changes", width: 104),
   ]
   live table = data_table.table(@rows, row => "{row.lot.id}", @columns, is_paged: false)
@@ -136,7 +140,7 @@ view ExchangeButtons(trip: TripView, id: EntryId, exchange: Exchange, on.correct
       <Icon name={icons.trash_2}/>
     </button>
   } else if trip.book.is_locked(id) {
-    <span class="badge" data-tip="It can't be changed, since purchases have drawn on it.">
+    <span class="badge" data-tip="It can't be changed, since it was spent or in a closing.">
       <Icon name={icons.lock}/>"Locked"
     </span>
   }

@@ -3,7 +3,7 @@ import locale
 import time { Date }
 import ../../share/balances { Balance }
 import ../../share/book { Book, EntryId, TravelerId }
-import ../../share/ledger { Ledger, Receipt }
+import ../../share/ledger { Holding, Ledger, Receipt }
 import ../../share/purse { Lot }
 import ../../src/trips { TripView }
 
@@ -21,6 +21,12 @@ pub fn waiting(trip: TripView) -> List<Lot> {
 // Each traveler's balance, by id.
 pub fn standings(trip: TripView, prices: Ledger) -> List<Balance> {
   balances.of_book(trip.travelers.size, trip.book, prices)
+}
+
+// A closed purse is empty, whatever the purchases left in it.
+pub fn in_purse(trip: TripView, prices: Ledger) -> List<Holding> {
+  if trip.book.is_closed() { return [] }
+  trip.travelers.map(it => prices.holding(it.id)).filter(it => it.cash > 0)
 }
 
 // Returns none if they didn't share it.

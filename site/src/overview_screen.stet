@@ -5,6 +5,7 @@ import ../../share/book { Category }
 import ../../share/currencies { Currency }
 import ../../share/ledger { Ledger }
 import ../../src/trips { TripView }
+import ./closing_figures { ClosingCard }
 import ./exchange_forms { NewExchangeDialog }
 import ./figures
 import ./money
@@ -33,21 +34,28 @@ view OverviewScreen(trip_id: Text) at "/trips/{trip_id}" in TripLayout {
         }
       </p>
     </hgroup>
-    can_buy = @trip.is_holder and not @priced.lots.is_empty()
-    <button class.primary={not can_buy} on.click={@is_adding_cash = true}>
-      <Icon name={icons.banknote}/>"Put cash in"
-    </button>
-    if can_buy { <AddPurchaseButton trip={@trip}/> }
+    if not @trip.book.is_closed() {
+      can_buy = @trip.is_holder and not @priced.lots.is_empty()
+      <button class.primary={not can_buy} on.click={@is_adding_cash = true}>
+        <Icon name={icons.banknote}/>"Put cash in"
+      </button>
+      if can_buy { <AddPurchaseButton trip={@trip}/> }
+    }
   </header>
   if not @trip.book.waiting.is_empty() { <WaitingCash trip={@trip} priced={@priced}/> }
-  if @priced.lots.is_empty() and @trip.book.repayments.is_empty() {
+  if @priced.lots.is_empty() and @trip.book.repayments.is_empty() and not @trip.book.is_closed() {
     <FirstSteps trip_id={trip_id}/>
   } else {
     <div class="panels even">
-      <MyBalance home={@trip.home} balance={@standings[@trip.me]}/>
+      <MyBalance
+        home={@trip.home}
+        balance={@standings[@trip.me]}
+        is_closed={@trip.book.is_closed()}
+      />
       <PurseCard trip={@trip} priced={@priced}/>
     </div>
     <CashQueue trip={@trip} priced={@priced}/>
+    <ClosingCard trip={@trip} priced={@priced}/>
     <div class="panels even">
       <Everyone trip={@trip} standings={@standings}/>
       <Spending trip={@trip} priced={@priced}/>
@@ -78,24 +86,34 @@ view FirstSteps(trip_id: Text) {
   </ol>
 }
 
-pub view MyBalance(home: Currency, balance: Balance) {
+pub view MyBalance(home: Currency, balance: Balance, is_closed: Bool) {
+  live closing = balance.closing
+
   <section class="card my-balance">
     <h2>{money.my_standing(balance.net())}</h2>
     <p class="headline">{money.written(balance.net().abs(), home)}</p>
     <dl>
-      <div class="line">
-        <dt>"Your cash that's been spent"</dt><dd>{money.signed_in(balance.paid, home)}</dd>
-      </div>
-      <div class="line">
-        <dt>"Your share of the purchases"</dt><dd>{money.signed_in(-balance.share, home)}</dd>
-      </div>
-      if balance.repaid != 0 {
-        <div class="line">
-          <dt>"Repayments"</dt><dd>{money.signed_in(balance.repaid, home)}</dd>
-        </div>
+      <Term
+        label={if is_closed { "All the cash you put in" } else { "Your cash that's been spent" }}
+        home={home}
+        amount={balance.paid + @closing.left}
+      />
+      <Term label="Your share of the purchases" home={home} amount={-balance.share}/>
+      for (label, amount) in [
+        ("The cash you took", -@closing.taken),
+        ("The home money you have", -@closing.home_money),
+        ("Your share of the {money.loss_or_gain(@closing.loss)}", -@closing.loss),
+        ("Repayments", balance.repaid),
+      ]
+          key label {
+        if amount != 0 { <Term label={label} home={home} amount={amount}/> }
       }
     </dl>
   </section>
+}
+
+view Term(label: Str, home: Currency, amount: Int) {
+  <div class="line"><dt>{label}</dt><dd>{money.signed_in(amount, home)}</dd></div>
 }
 
 view Everyone(trip: TripView, standings: [Balance]) {

@@ -25,13 +25,15 @@ view PurchasesScreen(trip_id: Text) at "/trips/{trip_id}/purchases" in TripLayou
       <h1>"Purchases"</h1>
       <p>"Each is priced by the cash that paid for it. Open one to see how."</p>
     </hgroup>
-    if @trip.is_holder { <AddPurchaseButton trip={@trip}/> }
+    if @trip.is_holder and not @trip.book.is_closed() { <AddPurchaseButton trip={@trip}/> }
   </header>
   if @newest_first.is_empty() {
     <div class="empty">
       <Icon name={icons.receipt_text}/>
       <h2>"Nothing has been spent yet"</h2>
-      <p>"{people.name(@trip, @trip.holder)} holds the purse, and enters each purchase here."</p>
+      if not @trip.book.is_closed() {
+        <p>"{people.name(@trip, @trip.holder)} holds the purse, and enters each purchase here."</p>
+      }
     </div>
   } else {
     <PurchaseTable trip={@trip} listed={@newest_first} on.open={@opened = value}/>

@@ -3,16 +3,17 @@ import locale
 import ../../share/ledger { Ledger }
 import ../../share/purse { Lot }
 import ../../src/trips { TripView }
+import ./figures
 import ./money
 import ./people
 
 // Whose money is still in the purse.
 pub view PurseCard(trip: TripView, priced: Ledger) {
-  live holdings = trip.travelers.map(it => priced.holding(it.id)).filter(it => it.cash > 0)
+  live holdings = figures.in_purse(trip, priced)
 
   <section class="card purse">
     <h2>"In the purse"</h2>
-    <p class="headline">{money.cash(trip, priced.cash_left())}</p>
+    <p class="headline">{money.cash(trip, @holdings.sum(it => it.cash))}</p>
     <div class="holdings">
       for holding in @holdings {
         <p class="line">
@@ -23,7 +24,11 @@ pub view PurseCard(trip: TripView, priced: Ledger) {
           <span class="muted">"cost {money.cost(trip, holding.cost)}"</span>
         </p>
       }
-      if @holdings.is_empty() { <p class="muted">"It's all been spent."</p> }
+      if trip.book.is_closed() {
+        <p class="muted">"The purse is closed, so nobody has cash in it."</p>
+      } else if @holdings.is_empty() {
+        <p class="muted">"It's all been spent."</p>
+      }
     </div>
   </section>
 }
@@ -33,7 +38,8 @@ pub view CashQueue(trip: TripView, priced: Ledger) {
   <section class="card">
     <hgroup>
       <h2>"Oldest cash first"</h2>
-      if priced.lots.first_where(lot => lot.cash_left() > 0) is some(next) {
+      if not trip.book.is_closed()
+          and priced.lots.first_where(lot => lot.cash_left() > 0) is some(next) {
         (whose, rate) = (
           people.name(trip, next.exchange.contributor),
           money.rate(trip, next.exchange.cash, next.exchange.cost),
@@ -56,7 +62,7 @@ pub view CashQueue(trip: TripView, priced: Ledger) {
         cost={money.cost(trip, priced.cost_spent())}
       />
       <Term
-        label="Left"
+        label={if trip.book.is_closed() { "Left at the closing" } else { "Left" }}
         cash={money.cash(trip, priced.cash_left())}
         cost={money.cost(trip, priced.cost_left())}
       />
@@ -68,7 +74,9 @@ pub view CashQueue(trip: TripView, priced: Ledger) {
 view Note(trip: TripView, lot: Lot) {
   live exchange = lot.exchange
   live whose = people.name(trip, @exchange.contributor)
-  live left = "{money.cash(trip, lot.cash_left())} left of {money.cash(trip, @exchange.cash)}"
+  live when = if trip.book.is_closed() { " at the closing" } else { "" }
+  live left =
+    "{money.cash(trip, lot.cash_left())} left of {money.cash(trip, @exchange.cash)}{@when}"
 
   <li
     class="person-{people.color(@exchange.contributor)}"

@@ -30,7 +30,7 @@ pub view ReceiptDialog(trip: TripView, receipt: Receipt, on.close) {
       <div class="stack">
         <ReceiptDetails trip={trip} receipt={receipt}/>
         <footer class="row">
-          if trip.is_holder {
+          if trip.is_holder and not trip.book.is_closed() {
             <button on.click={@is_correcting = true}>"Correct"</button>
             <button class="ghost danger" on.click={await remove()}>"Remove"</button>
           }

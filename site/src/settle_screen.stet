@@ -7,8 +7,10 @@ import widgets/dialog
 import ../../share/balances { Balance, Transfer }
 import ../../share/book { EntryId, Repayment, TravelerId }
 import ../../share/ledger { Ledger }
+import ../../share/leftovers
 import ../../src/repayments
 import ../../src/trips { TripView }
+import ./closing_figures { ClosingCard }
 import ./closing_form { ClosePurseButton }
 import ./figures
 import ./money
@@ -60,6 +62,7 @@ view SettleScreen(trip_id: Text) at "/trips/{trip_id}/settle" in TripLayout {
       </ul>
     </section>
   </div>
+  <ClosingCard trip={@trip} priced={@priced} offers_reopening={@trip.is_holder}/>
   if @priced.cash_left() > 0 and not @trip.book.is_closed() {
     <p class="alert">
       "The {money.cash(@trip, @priced.cash_left())} in the purse isn't counted yet. At the end of the trip, the holder closes the purse and says what became of it."
@@ -122,12 +125,12 @@ Row is fields.Fields
 fn rows_for(trip: TripView, priced: Ledger) -> List<Row> {
   var rows = List<Row>()
   for id, balance in figures.standings(trip, priced) {
-    (name, in_purse) = (people.name(trip, id), priced.holding(id).cost)
+    (name, left) = (people.name(trip, id), priced.holding(id).cost)
     rows.push(Row {
       id,
       name,
-      put_in: balance.paid + in_purse,
-      in_purse,
+      put_in: balance.paid + left,
+      in_purse: left - balance.closing.left,
       balance,
       net: balance.net(),
     })
@@ -136,15 +139,30 @@ fn rows_for(trip: TripView, priced: Ledger) -> List<Row> {
   rows
 }
 
-view Workings(trip: TripView, priced: Ledger) {
-  live columns = [
+fn columns_for(trip: TripView, priced: Ledger) -> List<data_table.Column> {
+  var columns: List<data_table.Column> = [
     data_table.column("name", "Traveler", cell_class: "card-top"),
     data_table.column("put_in", "Put in"),
-    data_table.column("in_purse", "In the purse"),
+  ]
+  if leftovers.of_book(trip.book, priced) is some(reckoning) {
+    columns += [
+      data_table.column("balance.closing.taken", "Cash taken"),
+      data_table.column("balance.closing.home_money", "Home money"),
+      data_table.column("balance.closing.loss", if reckoning.loss < 0 { "Gain" } else { "Loss" }),
+    ]
+  } else {
+    columns.push(data_table.column("in_purse", "In the purse"))
+  }
+
+  columns + [
     data_table.column("balance.share", "Shares"),
     data_table.column("balance.repaid", "Repaid"),
     data_table.column("net", "Balance", cell_class: "card-top"),
   ]
+}
+
+view Workings(trip: TripView, priced: Ledger) {
+  live columns = columns_for(trip, priced)
   live table =
     data_table.table(rows_for(trip, priced), row => "{row.id}", @columns, is_paged: false)
 
@@ -156,6 +174,9 @@ view Workings(trip: TripView, priced: Ledger) {
         </span>
         "put_in" => "{money.cost(trip, row.put_in)}"
         "in_purse" => "{money.signed(trip, -row.in_purse)}"
+        "balance.closing.taken" => "{money.signed(trip, -row.balance.closing.taken)}"
+        "balance.closing.home_money" => "{money.signed(trip, -row.balance.closing.home_money)}"
+        "balance.closing.loss" => "{money.signed(trip, -row.balance.closing.loss)}"
         "balance.share" => "{money.signed(trip, -row.balance.share)}"
         "balance.repaid" => "{money.signed(trip, row.balance.repaid)}"
         else => <strong>{money.signed(trip, row.net)}</strong>

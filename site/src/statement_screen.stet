@@ -21,7 +21,7 @@ view StatementScreen(trip_id: Text) at "/statements/{trip_id}" in HomeLayout {
     </hgroup>
   </header>
   <div class="panels even">
-    <MyBalance home={@statement.home} balance={@statement.balance}/>
+    <MyBalance home={@statement.home} balance={@statement.balance} is_closed={false}/>
     <section class="card purse">
       <h2>"Yours in the purse"</h2>
       <p class="headline">{money.written(@statement.cash_left, @statement.foreign)}</p>

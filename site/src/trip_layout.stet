@@ -2,6 +2,7 @@
 import icons { Icon }
 import router
 import ../../src/trips
+import ./closing_figures { ClosedBadge }
 import ./layout { AccountMenu, Brand, Layout }
 import ./people
 
@@ -17,6 +18,7 @@ pub view TripLayout(trip_id: Text, children: view()) at "/trips/{trip_id}" in La
       <p class="trip-name">
         <strong>{@trip.name}</strong>
         <small class="muted wide-only">"{@trip.home.code} → {@trip.foreign.code}"</small>
+        if @trip.book.is_closed() { <ClosedBadge/> }
       </p>
       <nav>
         <NavLink href="/trips/{trip_id}" screen=""><Icon name={icons.compass}/>"Overview"</NavLink>

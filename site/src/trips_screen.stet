@@ -7,6 +7,7 @@ import widgets/dialog
 import ../../share/currencies
 import ../../src/statements { Statement }
 import ../../src/trips { TripView }
+import ./closing_figures { ClosedBadge }
 import ./figures
 import ./layout { Field, FormButtons, HomeLayout }
 import ./money
@@ -47,6 +48,7 @@ view TripCard(trip: TripView) {
   <li class="card">
     <div class="line">
       <h2><a href="/trips/{trip.id}">{trip.name}</a></h2>
+      if trip.book.is_closed() { <ClosedBadge/> }
       <span class="badge">"{trip.home.code} → {trip.foreign.code}"</span>
     </div>
     <div class="faces">
@@ -59,7 +61,10 @@ view TripCard(trip: TripView) {
         <dt>{money.my_standing(@net)}</dt><dd class="figure">{money.cost(trip, @net.abs())}</dd>
       </div>
       <div>
-        <dt>"In the purse"</dt><dd class="figure">{money.cash(trip, @priced.cash_left())}</dd>
+        <dt>"In the purse"</dt>
+        <dd class="figure">
+          {money.cash(trip, figures.in_purse(trip, @priced).sum(it => it.cash))}
+        </dd>
       </div>
     </dl>
   </li>
