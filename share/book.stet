@@ -61,6 +61,9 @@ pub data Closing {
   sharers: Sharers,        // Who shares the loss.
 } where (changed_back == 0) == (home_money == 0)
 
+// Someone who has come on the trip since took nothing.
+pub fn Closing.taken_by(self, traveler: TravelerId) -> Total { @taken.get(traveler) else 0 }
+
 pub fn Closing.names_only_first(self, traveler_count: Size) -> Bool {
   @taken.size <= traveler_count
     and @keeper < traveler_count

@@ -13,6 +13,9 @@ pub data PurchaseLine { date: Date, description: Text, share: Int }
 // `amount` is negative if they were the one who was paid.
 pub data RepaymentLine { date: Date, other_side: Text, amount: Int }
 
+// Their own cash in a closing. What it comes to at home is in their balance.
+pub data ClosingLine { cash_left: Int, cash_taken: Int }
+
 pub data Statement {
   key trip_id: Text,
   trip_name: Text,
@@ -25,6 +28,7 @@ pub data Statement {
   exchanges: List<ExchangeLine>,
   purchases: List<PurchaseLine>,
   repayments: List<RepaymentLine>,
+  closing: ClosingLine?,  // This is none while the purse is open.
 }
 
 pub fn of(trip_id: Str, trip: Trip, me: TravelerId) -> Statement {
@@ -41,6 +45,11 @@ pub fn of(trip_id: Str, trip: Trip, me: TravelerId) -> Statement {
   everyone = balances.of_book(trip.travelers.size, trip.book, priced)
   proof ledger.spent_is_drawn(trip.book, priced, me)
   holding = priced.holding(me)
+  closing = trip.book.closing.map(it => ClosingLine {
+    cash_left: holding.cash,
+    cash_taken: it.taken_by(me),
+  })
+
   Statement {
     trip_id,
     trip_name: trip.name,
@@ -48,11 +57,12 @@ pub fn of(trip_id: Str, trip: Trip, me: TravelerId) -> Statement {
     home: trip.home,
     foreign: trip.foreign,
     balance: everyone[me],
-    cash_left: holding.cash,
-    cost_left: holding.cost,
+    cash_left: if closing is none { holding.cash } else { 0 },
+    cost_left: if closing is none { holding.cost } else { 0 },
     exchanges: accepted_lines(priced, me) + waiting_lines(trip.book, me),
     purchases: purchase_lines(priced, me),
     repayments: repayment_lines(trip, me),
+    closing,
   }
 }
 

@@ -5,6 +5,7 @@ import ./state { State }
 import ./statement
 
 pub type Statement = statement.Statement
+pub type ClosingLine = statement.ClosingLine
 pub type ExchangeLine = statement.ExchangeLine
 pub type PurchaseLine = statement.PurchaseLine
 

@@ -1,10 +1,13 @@
+import calls { Seen }
 import test_tabs { css }
 import server/scenarios { becomes_true }
 import ../share/amounts
-import ../share/forms { RepaymentForm }
+import ../share/balances { ClosingPart }
+import ../share/forms { ClosingForm, RepaymentForm }
 import ../share/ledger { Day, Few }
 import ./account { joined }
-import ./group { Group, bought, february, to_japan }
+import ./closings
+import ./group { Group, at_the_end, bought, february, some_of_each, to_japan }
 import ./main { play }
 import ./purchases
 import ./repayments
@@ -51,6 +54,38 @@ test "Bo is sent his own entries and nothing else, and can change nothing" {
   })
 }
 
+fn closed_without_bo() -> Group {
+  japan = at_the_end()
+  japan.ann.send(Server.travelers.remove(japan.id, 1))
+  japan.close(japan.ann, some_of_each())
+  japan
+}
+
+test "Bo is sent the same for any closing in which his own part is the same" {
+  play(() => {
+    japan = closed_without_bo()
+    first = japan.bo.post_call(Server.statements.one(japan.id)).body
+    for secret in ["5900", "2700", "02-05"] {
+      expect not first.replace(japan.id, "").contains(secret)
+    }
+
+    // Ann's cash costs $45, Cy's $16 and the rest $85, so there's a loss of $18 for two to share.
+    japan.reopen(japan.ann)
+    japan.close(japan.ann, ClosingForm {
+      date: february(9),
+      taken: ["5000", "1000", "2000"],
+      changed_back: "8000",
+      home_money: "67",
+      keeper: 0,
+      sharers: [1, 2],
+    })
+
+    expect japan.bo.post_call(Server.statements.one(japan.id)).body == first
+    expect japan.bo.send(Server.statements.mine())
+      == [japan.bo.send(Server.statements.one(japan.id))]
+  })
+}
+
 test "a stranger is told the same as for a trip that doesn't exist" {
   play(() => {
     (japan, mal) = (without_bo(), joined("Mal"))
@@ -91,15 +126,17 @@ type Step =
   | exchange(who: Who, day: Day, cash: Few, cost: Few, is_accepted: Bool)
   | buy(day: Day, cash: Few, first_sharer: Who, last_sharer: Who)
   | repay(payer: Who, payee: Who, amount: Few)
+  | close(taken: (Few, Few), home_money: Few, keeper: Who, first_sharer: Who)
+  | reopen
 
 type Steps = List<Step> where it.size <= 12
 
-// The server may refuse a purchase or a repayment.
+// The server may refuse a purchase, a repayment or a closing.
 fn take_step(japan: Group, step: Step) {
   clients = [japan.ann, japan.bo, japan.cy]
   match step {
     :exchange(who, day, cash, cost, is_accepted) => {
-      if japan.trip().travelers[who].has_left { return }
+      if japan.trip().travelers[who].has_left or japan.trip().book.is_closed() { return }
       id = japan.record(clients[who], day, "{cash}", "{cost}")
       if who != 0 and is_accepted { japan.accept(id) }
     }
@@ -113,6 +150,20 @@ fn take_step(japan: Group, step: Step) {
       recorder = if payer == 1 { payee } else { payer }
       _ = clients[recorder].post_call(Server.repayments.record(japan.id, 1_000, details))
     }
+    :close((anns, bos), home_money, keeper, first) => {
+      details = ClosingForm {
+        date: february(9),
+        taken: ["{anns / 4}", "{bos / 4}"],
+        changed_back: "1",
+        home_money: "{home_money}",
+        keeper,
+        sharers: List.filled_by(3 - first, at => first + at),
+      }
+
+      seen = Seen.of(japan.trip().book.fingerprint())
+      _ = japan.ann.post_call(Server.closings.close(japan.id, seen, details))
+    }
+    :reopen => if japan.trip().book.is_closed() { japan.reopen(japan.ann) }
   }
 }
 
@@ -143,11 +194,19 @@ test "a statement lists each of Bo's entries, and they add up to his balance" (
     expect his.exchanges.sum(it => it.cost_spent)
         - his.purchases.sum(it => it.share)
         + his.repayments.sum(it => it.amount)
+        + his.balance.closing.net()
       == japan.nets()[1]
 
     accepted = his.exchanges.filter(it => not it.is_waiting)
-    expect accepted.sum(it => it.exchange.cash - it.cash_spent) == his.cash_left
-    expect accepted.sum(it => it.exchange.cost - it.cost_spent) == his.cost_left
+    expect accepted.sum(it => it.exchange.cash - it.cash_spent)
+      == his.cash_left + (his.closing?.cash_left else 0)
+    expect accepted.sum(it => it.exchange.cost - it.cost_spent)
+      == his.cost_left + his.balance.closing.left
+    expect if entries.is_closed() {
+      (his.cash_left, his.cost_left) == (0, 0)
+    } else {
+      his.closing is none and his.balance.closing == ClosingPart {}
+    }
   })
 }
 
@@ -208,6 +267,27 @@ test "Bo's statement follows what Ann does after he has gone" with test_tabs {
       == ["Taxi", "Feb 4, 2027", "−$14.00", "Dinner", "Feb 3, 2027", "−$21.00"]
     expect tab.texts(css(".repayments small, .repayments strong")) == ["Feb 4, 2027", "−$5.00"]
     expect tab.has_text(css("hgroup"), "Ann holds the purse.")
+  })
+}
+
+test "Bo's statement says that the purse is closed, and gives his part in that" with test_tabs {
+  play(() => {
+    tab = closed_without_bo().bo.open_tab("/")
+    expect tab.is_visible("Closed")
+    tab.click("Japan")
+    expect tab.texts(css(".my-balance :is(h2, p, dt, dd)")) == [
+      "You're owed", "$40.00",
+      "All the cash you put in", "+$70.00",
+      "Your share of the purchases", "−$14.00",
+      "The cash you took", "−$7.00",
+      "Your share of the loss", "−$9.00",
+    ]
+    expect tab.texts(css(".purse p")) == [
+      "¥0",
+      "The purse is closed, and you have no cash in it.",
+      "¥4,000 of yours was left. You're credited with the $28.00 that it cost.",
+      "You took ¥1,000, and are charged $7.00 for it.",
+    ]
   })
 }
 

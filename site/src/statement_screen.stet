@@ -3,7 +3,7 @@ import fields
 import icons { Icon }
 import locale
 import extra/data_table
-import ../../src/statements { ExchangeLine, PurchaseLine, Statement }
+import ../../src/statements { ClosingLine, ExchangeLine, PurchaseLine, Statement }
 import ./layout { HomeLayout }
 import ./money
 import ./overview_screen { MyBalance }
@@ -21,13 +21,21 @@ view StatementScreen(trip_id: Text) at "/statements/{trip_id}" in HomeLayout {
     </hgroup>
   </header>
   <div class="panels even">
-    <MyBalance home={@statement.home} balance={@statement.balance} is_closed={false}/>
+    <MyBalance
+      home={@statement.home}
+      balance={@statement.balance}
+      is_closed={@statement.closing is not none}
+    />
     <section class="card purse">
       <h2>"Yours in the purse"</h2>
       <p class="headline">{money.written(@statement.cash_left, @statement.foreign)}</p>
-      <p class="muted">
-        "It cost you {money.written(@statement.cost_left, @statement.home)}, and isn't counted in your balance."
-      </p>
+      if @statement.closing is some(closing) {
+        <ClosingWords statement={@statement} closing={closing}/>
+      } else {
+        <p class="muted">
+          "It cost you {money.written(@statement.cost_left, @statement.home)}, and isn't counted in your balance."
+        </p>
+      }
     </section>
   </div>
   <section class="my-exchanges">
@@ -42,6 +50,22 @@ view StatementScreen(trip_id: Text) at "/statements/{trip_id}" in HomeLayout {
     <h2>"Your repayments"</h2>
     <Repayments statement={@statement}/>
   </section>
+}
+
+view ClosingWords(statement: Statement, closing: ClosingLine) {
+  live part = statement.balance.closing
+
+  <p>"The purse is closed, and you have no cash in it."</p>
+  if closing.cash_left > 0 {
+    <p class="muted">
+      "{money.written(closing.cash_left, statement.foreign)} of yours was left. You're credited with the {money.written(@part.left, statement.home)} that it cost."
+    </p>
+  }
+  if closing.cash_taken > 0 {
+    <p class="muted">
+      "You took {money.written(closing.cash_taken, statement.foreign)}, and are charged {money.written(@part.taken, statement.home)} for it."
+    </p>
+  }
 }
 
 // A line has no id, so its row goes by its position.

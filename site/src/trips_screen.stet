@@ -76,6 +76,7 @@ view StatementCard(statement: Statement) {
   <li class="card">
     <div class="line">
       <h2><a href="/statements/{statement.trip_id}">{statement.trip_name}</a></h2>
+      if statement.closing is not none { <ClosedBadge/> }
       <span class="badge">"Statement"</span>
     </div>
     <p class="muted">"You're no longer on this trip."</p>
