@@ -7,9 +7,10 @@ import server/http { Request, SignedIn }
 import server/sheets
 import server/verbs { Verbs }
 import ../share/amounts
-import ../share/balances { Balance }
+import ../share/balances { Balance, ClosingPart }
 import ../share/book { Purchase }
-import ../share/ledger
+import ../share/ledger { Ledger }
+import ../share/leftovers { Reckoning }
 import ./access
 import ./saved_trip { Trip }
 import ./state { database }
@@ -69,6 +70,10 @@ fn lines(trip: Trip) -> List<Line> {
     found.push(Line { date, kind: category.label, what, cash, cost: receipt.cost, effects })
   }
 
+  if leftovers.of_book(trip.book, priced) is some(reckoning) {
+    found += closing_lines(trip, priced, reckoning)
+  }
+
   for _, it in trip.book.repayments {
     what = "{trip.travelers[it.payer].name} paid {trip.travelers[it.payee].name}"
     effects = balances.of_travelers(count, [], [it])
@@ -76,4 +81,52 @@ fn lines(trip: Trip) -> List<Line> {
   }
 
   found
+}
+
+// The first line credits what was left, and the others charge for what became of it.
+fn closing_lines(trip: Trip, priced: Ledger, reckoning: Reckoning) -> List<Line> {
+  Reckoning { closing, cash_left, cost_left, cost_taken, cash_missing, loss } = reckoning
+  (date, count) = (closing.date, trip.travelers.size)
+  parts = balances.closing_parts(count, priced, reckoning)
+
+  credits = parts.map(it => ClosingPart { left: it.left })
+  var found: List<Line> = [closing_line(date, "Left in the purse", cash_left, cost_left, credits)]
+  for who, cash in closing.taken {
+    if cash == 0 { continue }
+    charges = List.filled_by(count, id => ClosingPart {
+      taken: if id == who { parts[id].taken } else { 0 },
+    })
+
+    found.push(
+      closing_line(date, "{trip.travelers[who].name} took cash", cash, cost_taken[who], charges)
+    )
+  }
+
+  if closing.changed_back > 0 {
+    what = "Changed back, and {trip.travelers[closing.keeper].name} has the money"
+    charges = parts.map(it => ClosingPart { home_money: it.home_money })
+    found.push(closing_line(date, what, closing.changed_back, closing.home_money, charges))
+  }
+
+  if cash_missing > 0 {
+    found.push(closing_line(date, "Missing", cash_missing, 0, List.filled(count, ClosingPart {})))
+  }
+
+  if loss != 0 {
+    charges = parts.map(it => ClosingPart { loss: it.loss })
+    found.push(closing_line(date, if loss < 0 { "Gain" } else { "Loss" }, 0, loss.abs(), charges))
+  }
+
+  found
+}
+
+fn closing_line(date: Date, what: Str, cash: Int, cost: Int, parts: [ClosingPart]) -> Line {
+  Line {
+    date,
+    kind: "Closing",
+    what,
+    cash,
+    cost,
+    effects: parts.map(closing => Balance { closing }),
+  }
 }

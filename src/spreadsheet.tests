@@ -1,10 +1,15 @@
 import test_tabs { css }
 import server/scenarios
-import ../share/forms { RepaymentForm }
+import ../share/forms { ClosingForm, RepaymentForm }
 import ./account { joined }
-import ./group { after_three_days, february }
+import ./group { Group, after_three_days, all_changed_back, at_the_end, february, some_of_each }
 import ./main { play }
 import ./repayments
+
+fn rows(japan: Group) -> List<Text> {
+  sheet = japan.bo.get("/downloads/{japan.id}").body.replace("\u{feff}", "").replace(`"`, "")
+  sheet.lines().map(line => Text(line))
+}
 
 test "the spreadsheet has every entry, and is only for the travelers" with scenarios, test_tabs {
   play(() => {
@@ -13,7 +18,7 @@ test "the spreadsheet has every entry, and is only for the travelers" with scena
     _ = japan.bo.send(Server.repayments.record(japan.id, 1, repayment))
     link = "/downloads/{japan.id}"
     expect japan.open(japan.bo, "/history").attribute(css("a[download]"), "href") == link
-    expect japan.bo.get(link).body.replace("\u{feff}", "").replace(`"`, "").lines() == [
+    expect rows(japan) == [
       "Date,Kind,What,JPY,USD,Ann,Bo,Cy",
       "2027-02-20,Exchange,Bo's cash,10000,80.00,0.00,0.00,0.00",
       "2027-02-20,Transport,Train,4000,32.00,-16.00,16.00,0.00",
@@ -24,5 +29,26 @@ test "the spreadsheet has every entry, and is only for the travelers" with scena
       "2027-02-28,Repayment,Ann paid Bo,0,40.00,40.00,-40.00,0.00",
     ]
     expect joined("Mal").get(link).status() == 404
+  })
+}
+
+test "a closing has rows of its own, so each column adds up to a balance" with scenarios {
+  play(() => {
+    japan = at_the_end()
+    japan.close(japan.ann, some_of_each())
+    expect rows(japan)[4..] == [
+      "2027-02-03,Food & drink,Dinner,6000,42.00,-14.00,28.00,-14.00",
+      "2027-02-05,Closing,Left in the purse,19000,153.00,45.00,28.00,80.00",
+      "2027-02-05,Closing,Ann took cash,7000,59.00,-59.00,0.00,0.00",
+      "2027-02-05,Closing,Bo took cash,1000,7.00,0.00,-7.00,0.00",
+      "2027-02-05,Closing,Changed back, and Cy has the money,10000,60.00,0.00,0.00,-60.00",
+      "2027-02-05,Closing,Missing,1000,0.00,0.00,0.00,0.00",
+      "2027-02-05,Closing,Loss,0,27.00,-9.00,-9.00,-9.00",
+    ]
+
+    japan.reopen(japan.ann)
+    expect rows(japan).size == 5
+    japan.close(japan.ann, ClosingForm { ..all_changed_back(), home_money: "154", sharers: [1, 2] })
+    expect rows(japan)[7..] == ["2027-02-05,Closing,Gain,0,1.00,0.00,0.50,0.50"]
   })
 }
