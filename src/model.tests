@@ -2,8 +2,10 @@
 // state.stet would hold if everything were refused, so this checks what's accepted too.
 import calls { Edit, Seen }
 import server/scenarios { TestClient }
-import ../share/book { EntryId, Exchange, Purchase }
-import ../share/forms { ExchangeForm, PurchaseForm }
+import ../share/book { Closing, EntryId, Exchange, Purchase }
+import ../share/forms { ClosingForm, ExchangeForm, PurchaseForm }
+import ../share/leftovers { Reckoning }
+import ./closings
 import ./events { Deed, Entry }
 import ./exchanges
 import ./group { bought, february, to_japan }
@@ -26,6 +28,8 @@ type Step =
   | remove(pick: u8)
   | decide(pick: u8, accepts: Bool)
   | hand_over(to: Who)
+  | close(day: Day, taken: Few)
+  | reopen
 
 type Steps = List<(Who, Step)> where it.size <= 24
 
@@ -38,6 +42,8 @@ data Model {
   next_id: EntryId = 1,
   waiting: List<EntryId> = [],
   drawn_on: List<EntryId> = [],
+  closed_with: List<EntryId> = [],
+  is_closed: Bool = false,
   told: List<(Int, Deed)> = [(1, :joined), (2, :joined)],
 }
 
@@ -59,8 +65,9 @@ fn spent_coins(lines: [Line], waiting: [EntryId]) -> List<EntryId>? {
 }
 
 fn Model.may_change(self, who: Who, line: Line) -> Bool {
+  if @is_closed { return false }
   contributor = line.contributor else return who == @holder
-  who == contributor and not @drawn_on.has(line.id)
+  who == contributor and not @drawn_on.has(line.id) and not @closed_with.has(line.id)
 }
 
 // Puts `now` in the place of `was`, if that's allowed. Either may be none.
@@ -90,6 +97,37 @@ fn Model.decide(edit self, who: Who, id: EntryId, exchange: Exchange, accepts: B
   if not accepts { @lines.retain(line => line.id != id) }
   @drawn_on += spent_coins(@lines, @waiting) else panic("no cash has left the purse")
   @told.push((who, if accepts { :accepted(exchange) } else { :removed(:exchange(exchange)) }))
+  true
+}
+
+// Ann takes some cash, and the rest is missing.
+fn closing_of(day: Day, taken: Few) -> Closing {
+  Closing { date: february(day), taken: [taken], sharers: [0, 1, 2] }
+}
+
+fn Model.close(edit self, who: Who, day: Day, taken: Few) -> Bool {
+  left = @lines.sum(line => if line.contributor is none { -line.cash } else { line.cash })
+  if who != @holder or @is_closed or taken > left { return false }
+  if @lines.any(line => line.day > day or @waiting.has(line.id)) { return false }
+  @is_closed = true
+  @closed_with += @lines.map(line => line.id)
+  @told.push((who, closed(closing_of(day, taken), left, left - taken)))
+  true
+}
+
+// This leaves out the costs, which share/leftovers.tests has a model of.
+fn closed(closing: Closing, cash_left: Int, cash_missing: Int) -> Deed {
+  :closed(Reckoning { closing, cash_left, cash_missing, cost_left: 0, cost_taken: [], loss: 0 })
+}
+
+fn without_costs(deed: Deed) -> Deed {
+  if deed is :closed(it) { closed(it.closing, it.cash_left, it.cash_missing) } else { deed }
+}
+
+fn Model.reopen(edit self, who: Who) -> Bool {
+  if who != @holder or not @is_closed { return false }
+  @is_closed = false
+  @told.push((who, :reopened))
   true
 }
 
@@ -172,6 +210,16 @@ fn take_step(
 
       return (model.decide(who, line.id, exchange, accepts), reply.status())
     }
+    :close(day, taken) => {
+      seen = Seen.of(client.send(Server.trips.one(trip_id)).book.fingerprint())
+      details = ClosingForm { date: february(day), taken: ["{taken}"], sharers: [0, 1, 2] }
+      reply = client.post_call(Server.closings.close(trip_id, seen, details))
+      return (model.close(who, day, taken), reply.status())
+    }
+    :reopen => {
+      seen = Seen.of(client.send(Server.trips.one(trip_id)).book.closing else closing_of(1, 1))
+      return (model.reopen(who), client.post_call(Server.closings.reopen(trip_id, seen)).status())
+    }
     :hand_over(to) => {
       is_allowed = who == model.holder
       if is_allowed and to != who {
@@ -197,22 +245,29 @@ const opening: List<(Who, Step)> = [
   (2, :exchange(1, 2)),
 ]
 
-test "the server accepts, saves and tells just what a plain model does" (steps: Steps)
-    with scenarios {
+// Chance seldom gets as far as a closing, so some runs have one next.
+const ending: List<(Who, Step)> = [(0, :decide(3, true)), (0, :close(3, 2))]
+
+test "the server accepts, saves and tells just what a plain model does" (
+  steps: Steps,
+  starts_closed: Bool,
+) with scenarios {
   set_time_limit(2m)
   play(() => {
     japan = to_japan()
     clients = [japan.ann, japan.bo, japan.cy]
     var model = Model {}
-    for (who, step) in opening + steps {
+    for (who, step) in opening + (if starts_closed { ending } else { [] }) + steps {
       if model.lines.is_empty() and step is :correct(_, _, _) | :remove(_) | :decide(_, _) {
         continue
       }
 
-      (holder, costs) = (model.holder, japan.costs())
+      (holder, was_closed, costs, nets) =
+        (model.holder, model.is_closed, japan.costs(), japan.nets())
       (is_allowed, status) = take_step(edit model, clients[who], japan.id, who, step)
       expect if is_allowed { status == 200 } else { status is 400 | 403 }
-      expect who == holder or japan.costs() == costs
+      expect (who == holder and step is not :close(_, _) | :reopen) or japan.costs() == costs
+      if was_closed and model.is_closed { expect japan.nets() == nets }
     }
 
     for who in 0..=2 {
@@ -230,6 +285,6 @@ test "the server accepts, saves and tells just what a plain model does" (steps: 
     expect Map.of_pairs(entries) == Map.of(model.lines, line => (line.id, line.entry()))
 
     told = japan.ann.send(Server.history.page(japan.id, none)).events.reversed()
-    expect told.map(event => (Int(event.who), event.deed)) == model.told
+    expect told.map(event => (Int(event.who), without_costs(event.deed))) == model.told
   })
 }
