@@ -109,9 +109,11 @@ dialog [role=combobox] { width: 100%; max-width: none }
 .queue { display: flex; padding: 0; list-style: none }
 .queue li { container-type: inline-size; margin: 0; min-width: 0 }
 .queue :is(strong, small) { display: block; overflow: hidden; font-size: 0.8rem; text-overflow: ellipsis; white-space: nowrap }
-.queue small { color: var(--muted-foreground) }
-@container (width < 5rem) { .queue small { visibility: hidden } }
-@container (width < 1.4rem) { .queue strong { visibility: hidden } }
+.queue small { padding-inline-end: 0.4rem; color: var(--muted-foreground); white-space: normal; overflow-wrap: anywhere }
+@media (width >= 40rem) {
+  @container (width < 5rem) { .queue small { display: none } }
+  @container (width < 1.4rem) { .queue strong { visibility: hidden } }
+}
 .note { display: flex; height: 2.75rem; margin: 0 min(3px, 20%) 0.35rem 0; overflow: hidden; border-radius: 0.35rem; background: var(--person) }
 .note > span {
   --faded: color-mix(in srgb, var(--person) 18%, var(--card));
@@ -124,6 +126,17 @@ dialog [role=combobox] { width: 100%; max-width: none }
 .sum .figure { font-size: clamp(0.9rem, 4vw, 1.4rem) }
 .sum > div + div::before { content: "+"; position: absolute; top: 1.2rem; left: -1rem; width: 1rem; font-size: 1.3rem; color: var(--muted-foreground) }
 .sum > div:nth-child(2)::before { content: "=" }
+
+/* A phone has no room for these side by side, so each exchange and each total gets its own row. */
+@media (width < 40rem) {
+  .queue { flex-direction: column; gap: 0.5rem }
+  .queue :is(strong, small) { width: max-content; max-width: calc(100vw - 5rem) }
+  .note { min-width: 3px; height: 1rem; margin: 0 0 0.15rem }
+  .sum { grid-template-columns: 1fr; gap: 0.5rem; text-align: end }
+  .sum > div { display: grid; grid-template-columns: 1fr auto; column-gap: 0.75rem; padding-inline-start: 1.3rem }
+  .sum dt { grid-row: span 2; text-align: start }
+  .sum > div + div::before { top: 0; left: 0; font-size: 1rem }
+}
 
 .chart { display: grid; grid-template-columns: minmax(0, 10rem) minmax(2rem, 1fr) auto; align-items: center; gap: 0.6rem 0.8rem; padding: 0 }
 .chart li { display: contents }

@@ -2,7 +2,7 @@ import test_tabs { BrowserTab, css, open_tab }
 import server/scenarios { TestClient, becomes_true }
 import ../share/forms { RepaymentForm }
 import ./account { join_by_form, joined }
-import ./group { Group, after_three_days, february, to_japan }
+import ./group { Group, after_three_days, bring, february, to_japan }
 import ./main { play }
 import ./repayments
 import ./travelers
@@ -177,5 +177,24 @@ test "the overview's drawings are to scale" with test_tabs {
     expect widths(tab, ".standings", ".seesaw span") == ["50%", "42.4%", "7.5%"]
     expect tab.count(css(".owes")) == 1 and tab.count(css(".standings li:first-child .owes")) == 1
     expect widths(tab, ".spending", ".bar span") == ["61.8%", "29%", "9%"]
+  })
+}
+
+test "on a phone, every rate can be read, and the three totals are apart" with test_tabs {
+  play(() => {
+    ann = joined("Ann")
+    id = ann.send(Server.trips.start("Morocco", "GBP", "MAD"))
+    morocco = Group { id, ann, bo: bring(ann, id, "Bo"), cy: bring(ann, id, "Cy") }
+    _ = morocco.exchange(morocco.bo, 1, "3500", "280.15")
+    _ = morocco.exchange(morocco.cy, 2, "300", "25")
+    _ = morocco.exchange(ann, 3, "8950.50", "718.73")
+    _ = morocco.buy("Riad", 3, "10040")
+    tab = morocco.open(ann)
+    tab.resize(each(320, 390), 800)
+    expect tab.texts(css(".queue small")).size == 3
+    expect not tab.overflows_horizontally(css(".queue small, .card, .sum, .sum dd, html"))
+    for boxes in [tab.bounding_boxes(css(".queue small")), tab.bounding_boxes(css(".sum > div"))] {
+      expect [1, 2].all(at => boxes[at].y >= boxes[at - 1].y + boxes[at - 1].height)
+    }
   })
 }
