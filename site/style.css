@@ -85,6 +85,7 @@ dialog [role=combobox] { width: 100%; max-width: none }
 .trip-cards, .steps { display: grid; grid-template-columns: repeat(auto-fill, minmax(min(19rem, 100%), 1fr)); gap: 1rem; padding: 0; list-style: none }
 .trip-cards li { position: relative; display: grid; gap: 1rem; margin: 0; overflow-wrap: anywhere }
 .trip-cards li:hover { outline: 2px solid var(--primary) }
+.trip-cards .line:has(.closed) { flex-wrap: wrap }
 .trip-cards .closed { flex: none; margin-inline-start: auto }
 .trip-cards a { color: inherit; text-decoration: none }
 .trip-cards a::after { content: ""; position: absolute; inset: 0 }
@@ -148,6 +149,7 @@ dialog [role=combobox] { width: 100%; max-width: none }
 
 /* Settling up, and the history */
 .closing-figures > :first-child { padding-bottom: 0.4rem; border-bottom: 1px dashed var(--input) }
+.closing-figures p { max-width: none }
 .closing-figures span { overflow-wrap: anywhere }
 .history .closing-figures { max-width: 32rem; margin-top: 0.3rem; font-size: 0.85rem }
 .history .closing-figures strong { flex: none }

@@ -203,7 +203,7 @@ fn begin_closing(japan: Group) -> BrowserTab {
 fn change_back(tab: BrowserTab, cash: Str, home_money: Str, keeper: Str) {
   tab.type("Changed back", cash)
   tab.type("It fetched", home_money)
-  tab.type("Who has that money", keeper)
+  tab.type("Who has the money", keeper)
 }
 
 fn enter_some_of_each(tab: BrowserTab) {
@@ -367,11 +367,10 @@ test "Settle up shows how a closing adds up" with test_tabs {
     japan.close(japan.ann, some_of_each())
     tab = japan.open(japan.bo, "/settle")
     expect column(tab, 2) == ["$45.00", "$70.00", "$80.00"]
-    expect column(tab, 3) == ["−$59.00", "−$7.00", "$0.00"]
-    expect column(tab, 4) == ["$0.00", "$0.00", "−$60.00"]
-    expect column(tab, 5) == ["−$9.00", "−$9.00", "−$9.00"]
-    expect column(tab, 6) == ["−$14.00", "−$14.00", "−$14.00"]
-    expect column(tab, 8) == ["−$37.00", "+$40.00", "−$3.00"]
+    expect column(tab, 3) == ["−$68.00", "−$16.00", "−$69.00"]
+    expect column(tab, 4) == ["−$14.00", "−$14.00", "−$14.00"]
+    expect column(tab, 6) == ["−$37.00", "+$40.00", "−$3.00"]
+    expect tab.has_text(css("thead"), "Closing") and tab.is_visible("Cy pays Bo")
     expect not tab.is_visible("Reopen the purse") and not tab.screen().contains("isn't counted")
   })
 }
@@ -408,6 +407,7 @@ test "the page offers no entries while the purse is closed, and Ann reopens it" 
     tab.click("Reopen it")
     expect tab.is_visible("Close the purse") and tab.count(css("dialog")) == 0
     expect column(tab, 6) == ["−$14.00", "+$28.00", "−$14.00"]
+    expect tab.has_text(css("thead"), "In the purse")
     expect count_offers(tab) == 6 and not tab.is_visible("Closed")
   })
 }

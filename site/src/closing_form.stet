@@ -93,6 +93,7 @@ view ClosingFields(trip: TripView, priced: Ledger, edit draft: Draft<ClosingForm
     }))
   }
 
+  <DateField date={edit @draft.date}/>
   <div class="line">
     <h3>"Cash that's taken"</h3>
     <button type="button" class="small" on.click={fill_in_own()}>"Fill in everyone's own"</button>
@@ -122,10 +123,7 @@ view ClosingFields(trip: TripView, priced: Ledger, edit draft: Draft<ClosingForm
       is_required={false}
     />
   </div>
-  <div class="pair">
-    <TravelerField label="Who has that money" trip={trip} chosen={edit @draft.keeper}/>
-    <DateField date={edit @draft.date}/>
-  </div>
+  <TravelerField label="Who has the money" trip={trip} chosen={edit @draft.keeper}/>
   <SharersField legend="Who shares the loss" trip={trip} sharers={edit @draft.sharers}/>
 }
 

@@ -67,7 +67,7 @@ view ExchangeTable(trip: TripView, lots: [Lot]) {
     data_table.column("lot.exchange.cash", "Cash"),
     data_table.column("lot.exchange.cost", "Cost"),
     data_table.column("rate", "Rate"),
-    data_table.column("left", if trip.book.is_closed() { "Left at the closing" } else { "Left" }),
+    data_table.column("left", if trip.book.is_closed() { "Was left" } else { "Left" }),
     data_table.actions_column("Changes", width: 104),
   ]
   live table = data_table.table(@rows, row => "{row.lot.id}", @columns, is_paged: false)

@@ -7,7 +7,6 @@ import widgets/dialog
 import ../../share/balances { Balance, Transfer }
 import ../../share/book { EntryId, Repayment, TravelerId }
 import ../../share/ledger { Ledger }
-import ../../share/leftovers
 import ../../src/repayments
 import ../../src/trips { TripView }
 import ./closing_figures { ClosingCard }
@@ -118,7 +117,8 @@ view RepaymentRow(trip: TripView, id: EntryId, repayment: Repayment) {
   </li>
 }
 
-data Row { id: TravelerId, name: Text, put_in: Int, in_purse: Int, balance: Balance, net: Int }
+// `set_aside` is the cost of their cash in the purse, or else all that the closing charges them.
+data Row { id: TravelerId, name: Text, put_in: Int, set_aside: Int, balance: Balance, net: Int }
 
 Row is fields.Fields
 
@@ -130,7 +130,7 @@ fn rows_for(trip: TripView, priced: Ledger) -> List<Row> {
       id,
       name,
       put_in: balance.paid + left,
-      in_purse: left - balance.closing.left,
+      set_aside: left - balance.closing.net(),
       balance,
       net: balance.net(),
     })
@@ -139,30 +139,15 @@ fn rows_for(trip: TripView, priced: Ledger) -> List<Row> {
   rows
 }
 
-fn columns_for(trip: TripView, priced: Ledger) -> List<data_table.Column> {
-  var columns: List<data_table.Column> = [
+view Workings(trip: TripView, priced: Ledger) {
+  live columns = [
     data_table.column("name", "Traveler", cell_class: "card-top"),
     data_table.column("put_in", "Put in"),
-  ]
-  if leftovers.of_book(trip.book, priced) is some(reckoning) {
-    columns += [
-      data_table.column("balance.closing.taken", "Cash taken"),
-      data_table.column("balance.closing.home_money", "Home money"),
-      data_table.column("balance.closing.loss", if reckoning.loss < 0 { "Gain" } else { "Loss" }),
-    ]
-  } else {
-    columns.push(data_table.column("in_purse", "In the purse"))
-  }
-
-  columns + [
+    data_table.column("set_aside", if trip.book.is_closed() { "Closing" } else { "In the purse" }),
     data_table.column("balance.share", "Shares"),
     data_table.column("balance.repaid", "Repaid"),
     data_table.column("net", "Balance", cell_class: "card-top"),
   ]
-}
-
-view Workings(trip: TripView, priced: Ledger) {
-  live columns = columns_for(trip, priced)
   live table =
     data_table.table(rows_for(trip, priced), row => "{row.id}", @columns, is_paged: false)
 
@@ -173,10 +158,7 @@ view Workings(trip: TripView, priced: Ledger) {
           <Face trip={trip} id={row.id}/><strong>{row.name}</strong>
         </span>
         "put_in" => "{money.cost(trip, row.put_in)}"
-        "in_purse" => "{money.signed(trip, -row.in_purse)}"
-        "balance.closing.taken" => "{money.signed(trip, -row.balance.closing.taken)}"
-        "balance.closing.home_money" => "{money.signed(trip, -row.balance.closing.home_money)}"
-        "balance.closing.loss" => "{money.signed(trip, -row.balance.closing.loss)}"
+        "set_aside" => "{money.signed(trip, -row.set_aside)}"
         "balance.share" => "{money.signed(trip, -row.balance.share)}"
         "balance.repaid" => "{money.signed(trip, row.balance.repaid)}"
         else => <strong>{money.signed(trip, row.net)}</strong>
