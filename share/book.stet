@@ -2,6 +2,7 @@
 // from this (ledger.stet), so they can't disagree with it.
 import bytes { Bytes }
 import codec
+import json { Json }
 import sha256
 import time { Date }
 import ./amounts { Amount, Total }
@@ -86,6 +87,9 @@ pub data Book {
   closing: Closing? = none,  // This is none while the purse is open.
 }
 
+pub Exchange is Json
+pub Category is Json
+pub Purchase is Json
 pub Book is Bytes { once_spent as "overtaken" }
 
 pub fn Book.new_id(edit self) -> EntryId {
@@ -294,8 +298,7 @@ pub fn Book.last_date(self) -> Date? {
 
 // Stands for the exchanges and purchases that someone saw, which may be too many to send back.
 pub fn Book.fingerprint(self) -> Text {
-  seen = Book { exchanges: @exchanges, purchases: @purchases, closing: none }
-  codec.hex(sha256.sha256(bytes.encode(seen)))
+  codec.hex(sha256.sha256(json.encode(@exchanges) + json.encode(@purchases)))
 }
 
 // The cash that had been put in, and that had been spent, by the end of a day.

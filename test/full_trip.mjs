@@ -1,8 +1,9 @@
 #!/usr/bin/env node
 // Fills a trip to its limits, and checks that one more of each is refused, that the spreadsheet and
-// a statement add up, that it's all there after a restart, and that it's still quick.
+// a statement add up, that it's all there after a restart, that it can be closed, and that it's
+// still quick.
 import assert from "node:assert/strict"
-import { signUp, start, stop } from "./support/server.mjs"
+import { fingerprint, signUp, start, stop } from "./support/server.mjs"
 
 const day = n => new Date(Date.UTC(2020, 0, 1 + n)).toISOString().slice(0, 10)
 const exchange = n => ({ date: day(n), cash: "999999999", cost: "9999999.99", place: "x".repeat(60) })
@@ -23,6 +24,7 @@ try {
   await checkSpeed(trip_id, travelersUses(trip_id))
   await call("travelers/remove", { trip_id, traveler: 1 })
   await checkStatement(trip_id, balances[1])
+  await checkClosing(trip_id, balances)
 } finally {
   await stop()
 }
@@ -57,10 +59,14 @@ async function toLimit(limit, name, argumentsFor, caller = () => ann) {
   console.log(`${name}: ${limit} calls in ${Date.now() - began} ms`)
 }
 
+async function spreadsheetRows(trip_id) {
+  const text = await ann.download(`/downloads/${trip_id}`)
+  return text.trim().replaceAll('"', "").split("\r\n").slice(1)
+}
+
 // Returns each traveler's balance.
 async function checkSpreadsheet(trip_id) {
-  const text = await ann.download(`/downloads/${trip_id}`)
-  const rows = text.trim().replaceAll('"', "").split("\r\n").slice(1)
+  const rows = await spreadsheetRows(trip_id)
   assert.equal(rows.length, 2_600)
   const balances = sharers.map(() => 0)
   for (const row of rows) {
@@ -79,6 +85,32 @@ async function checkStatement(trip_id, balance) {
   await checkSpeed(trip_id, {
     "reading a statement": twice(() => bo.call("statements/one", { trip_id })),
     "listing the statements": twice(() => bo.call("statements/mine", {})),
+  })
+}
+
+// The purse has 3,999,997,700 left, at a cent each. Ann's exchange is whole, and the rest is Bo's.
+async function checkClosing(trip_id, before) {
+  const seen = fingerprint((await call("trips/one", { trip_id })).book)
+  const taken = sharers.map(who => who === 1 ? "1,000,000,000" : "1000")
+  const details = { date: day(2_000), taken, changed_back: "2,000,000,000", home_money: "20,000,000.00", keeper: 2, sharers }
+  await call("closings/close", { trip_id, seen, details })
+
+  // 999,968,700 is missing, which is 33,332,290 each.
+  const credited = [999_999_999, 2_999_997_701]
+  const charged = who => (who === 1 ? 1_000_000_000 : 1_000) + (who === 2 ? 2_000_000_000 : 0) + 33_332_290
+  const expected = before.map((balance, who) => balance + (credited[who] ?? 0) - charged(who))
+  const rows = (await spreadsheetRows(trip_id)).map(row => row.split(",").slice(-30))
+  assert.deepEqual(sharers.map(who => rows.reduce((sum, row) => sum + Number(row[who].replace(".", "")), 0)), expected)
+  assert.deepEqual((await bo.call("statements/one", { trip_id })).balance.closing,
+    { left: credited[1], taken: 1_000_000_000, home_money: 0, loss: 33_332_290 })
+
+  const { closing } = (await call("trips/one", { trip_id })).book
+  await checkSpeed(trip_id, {
+    "reopening and closing": async () => {
+      await call("closings/reopen", { trip_id, seen: closing })
+      await call("closings/close", { trip_id, seen, details })
+    },
+    "reading a closed trip's statement": twice(() => bo.call("statements/one", { trip_id })),
   })
 }
 

@@ -1,25 +1,35 @@
 #!/usr/bin/env node
-// Starts the server on trips that were saved before exchanges had to wait (commit 7043a93). In
-// each, Ann holds the purse and Bo has joined.
+// Starts the server on trips that were saved before exchanges had to wait (commit 7043a93), and
+// then on one from before a purse could be closed (6432a92). In each, Ann holds the purse and Bo has joined.
 import assert from "node:assert/strict"
 import { execFileSync } from "node:child_process"
-import { signIn, start, stop } from "./support/server.mjs"
+import { rmSync } from "node:fs"
+import { fingerprint, signIn, start, stop } from "./support/server.mjs"
 
-execFileSync("tar", ["-xzf", `${import.meta.dirname}/support/before_waiting.tgz`])
 let ann, bo
 
 try {
-  await start()
-  ann = await signIn("Ann")
-  bo = await signIn("Bo")
+  await startOn("before_waiting.tgz")
   const trips = Object.fromEntries((await ann.call("trips/mine", {})).map(trip => [trip.name, trip]))
   await checkDinner(trips["Dinner"])
   await checkIsLocked(trips["Overtaken"])
   await checkStatement()
   await assert.rejects(ann.call("trips/delete", { trip_id: trips["Advance"].id }), /can't be deleted/)
   await ann.call("trips/delete", { trip_id: trips["False start"].id })
+  await stop()
+
+  await startOn("before_closing.tgz")
+  await checkClosing()
 } finally {
   await stop()
+}
+
+async function startOn(archive) {
+  rmSync("data", { recursive: true, force: true })
+  execFileSync("tar", ["-xzf", `${import.meta.dirname}/support/${archive}`])
+  await start()
+  ann = await signIn("Ann")
+  bo = await signIn("Bo")
 }
 
 // Bo's ¥10,000 for $70.00 has paid for a dinner of ¥6,000, which they shared.
@@ -45,4 +55,24 @@ async function checkStatement() {
   const found = await bo.call("statements/mine", {})
   const closing = { left: 0, taken: 0, home_money: 0, loss: 0 }
   assert.deepEqual(found.map(it => [it.trip_name, it.balance]), [["Removed", { paid: 4200, share: 2100, repaid: 0, closing }]])
+}
+
+// The only entry is Ann's ¥10,000 for $70.00, and it all goes missing.
+async function checkClosing() {
+  const [{ id: trip_id, book }] = await ann.call("trips/mine", {})
+  assert.equal(book.closing, undefined)
+  const details = { date: "2026-12-05", taken: [], changed_back: "", home_money: "", keeper: 0, sharers: [0, 1] }
+  await ann.call("closings/close", { trip_id, seen: fingerprint(book), details })
+  await stop()
+  await start()
+  const sheet = await bo.download(`/downloads/${trip_id}`)
+  assert.deepEqual(sheet.trim().replaceAll('"', "").split("\r\n").slice(2), [
+    "2026-12-05,Closing,Left in the purse,10000,70.00,70.00,0.00",
+    "2026-12-05,Closing,Missing,10000,0.00,0.00,0.00",
+    "2026-12-05,Closing,Loss,0,70.00,-35.00,-35.00",
+  ])
+
+  await assert.rejects(ann.call("trips/delete", { trip_id }), /while its purse is closed/)
+  await ann.call("closings/reopen", { trip_id, seen: (await ann.call("trips/one", { trip_id })).book.closing })
+  await ann.call("trips/delete", { trip_id })
 }

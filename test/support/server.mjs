@@ -1,5 +1,6 @@
 // Runs the built server for a script, and calls it as the page would.
 import { spawn } from "node:child_process"
+import { createHash } from "node:crypto"
 import { once } from "node:events"
 import { setTimeout as sleep } from "node:timers/promises"
 
@@ -46,6 +47,11 @@ export async function signIn(name) {
   const person = new Person()
   await person.call("account/sign_in", login(name))
   return person
+}
+
+// This is `Book.fingerprint`, which a closing has to send.
+export function fingerprint(book) {
+  return createHash("sha256").update(JSON.stringify(book.exchanges) + JSON.stringify(book.purchases)).digest("hex")
 }
 
 async function eventually(find) {
