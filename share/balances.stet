@@ -1,8 +1,8 @@
 // What each traveler owes or is owed at home, and how to settle it.
-import ./book { Book, Repayment, Sharers, TravelerId }
+import ./book { Book, Closing, Repayment, Sharers, TravelerId }
 import ./leftovers { Reckoning }
 import ./ledger { Ledger, Receipt }
-import ./purse { cost_drawn }
+import ./purse { cash_held, cost_drawn, cost_held }
 
 pub data Share { key traveler: TravelerId, cost: Int }
 
@@ -138,6 +138,21 @@ pub fn of_book(count: Size, entries: Book, priced: Ledger) -> List<Balance> {
   // What some owe is exactly what the others are owed.
   claim total(result) == 0 and result.size == count
 
+  // A closing changes nothing but its own part of a balance.
+  claim every who, balance in result {
+    balance.paid == priced.receipts.sum(it => cost_drawn(it.draws, who))
+      and balance.share == priced.receipts.sum(it => charged_to(it, who))
+      and balance.repaid == entries.repayments.values().sum(it => repaid_by(it, who))
+  }
+
+  claim every who, balance in result {
+    if leftovers.of_book(entries, priced) is some(it) {
+      is_part_in(it, priced, who, balance.closing)
+    } else {
+      balance.closing == ClosingPart {}
+    }
+  }
+
   all = of_travelers(count, priced.receipts, entries.repayments.values())
   reckoning = leftovers.of_book(entries, priced) else return all
   after_closing(all, priced, reckoning)
@@ -149,18 +164,118 @@ pub fn after_closing(
   priced: Ledger,
   reckoning: Reckoning,
 ) -> List<Balance> {
-  for who, part in closing_parts(all.size, priced, reckoning) { all[who].closing = part }
+  claim result.size == old all.size
+  claim every who, balance in result {
+    balance == Balance { ..(old all)[who], closing: balance.closing }
+      and is_part_in(reckoning, priced, who, balance.closing)
+  }
+
+  claim if (old all).all(it => it.closing == ClosingPart {}) {
+    total(result) == total(old all) + unaccounted(reckoning, priced)
+  }
+
+  parts = closing_parts(all.size, priced, reckoning)
+  for who, part in parts {
+    invariant all.size == parts.size
+    invariant every id, was in old all {
+      all[id] == if id < who { Balance { ..was, closing: parts[id] } } else { was }
+    }
+
+    invariant if (old all).all(it => it.closing == ClosingPart {}) {
+      total(all) == total(old all) + parts_total(parts[..who])
+    }
+
+    all[who].closing = part
+  }
+
   all
 }
 
 // Returns a part for each traveler, by id.
 pub fn closing_parts(count: Size, priced: Ledger, reckoning: Reckoning) -> List<ClosingPart> {
+  claim result.size == count and parts_total(result) == unaccounted(reckoning, priced)
+  claim every who, part in result { is_part_in(reckoning, priced, who, part) }
+
   var parts = List.filled(count, ClosingPart {})
-  for lot in priced.lots { parts[lot.exchange.contributor].left += lot.cost_left() }
-  for who, cost in reckoning.cost_taken { parts[who].taken = cost }
+  for at, lot in priced.lots {
+    invariant parts_total(parts) == priced.lots[..at].sum(it => it.cost_left())
+    invariant parts.size == count and every who, part in parts {
+      part == ClosingPart { left: part.left } and part.left == cost_held(priced.lots[..at], who)
+    }
+
+    parts[lot.exchange.contributor].left += lot.cost_left()
+  }
+
+  spec credited = parts
+  for at, cost in reckoning.cost_taken {
+    invariant parts_total(parts) == priced.cost_left() - reckoning.cost_taken[..at].sum()
+    invariant parts.size == count and every who, part in parts {
+      part == ClosingPart {
+        ..credited[who],
+        taken: if who < at { reckoning.cost_taken[who] } else { 0 },
+      }
+    }
+
+    parts[at].taken = cost
+  }
+
   parts[reckoning.closing.keeper].home_money = reckoning.closing.home_money
-  for share in loss_shares(reckoning) { parts[share.traveler].loss += share.cost }
+
+  spec charged = parts
+  losses = loss_shares(reckoning)
+  for at, share in losses {
+    invariant parts_total(parts) == parts_total(charged) - losses[..at].sum(it => it.cost)
+    invariant parts.size == count and every who, part in parts {
+      part == ClosingPart { ..charged[who], loss: part.loss }
+        and part.loss == losses[..at].sum(it => if it.traveler == who { it.cost } else { 0 })
+    }
+
+    parts[share.traveler].loss += share.cost
+  }
+
   parts
+}
+
+// They're credited with their own cash, and charged with just what the closing gives them.
+spec fn is_part_in(reckoning: Reckoning, priced: Ledger, who: Int, part: ClosingPart) -> Bool {
+  part.left == cost_held(priced.lots, who)
+    and part.taken == (reckoning.cost_taken.get(who) else 0)
+    and part.home_money
+      == (if who == reckoning.closing.keeper { reckoning.closing.home_money } else { 0 })
+    and part.loss == loss_shares(reckoning).sum(it => if it.traveler == who { it.cost } else { 0 })
+}
+
+spec fn parts_total(parts: [ClosingPart]) -> Int {
+  parts.sum(it => it.left - it.taken - it.home_money - it.loss)
+}
+
+// `leftovers.price` claims that this is nothing.
+spec fn unaccounted(reckoning: Reckoning, priced: Ledger) -> Int {
+  priced.cost_left() - reckoning.cost_taken.sum() - reckoning.closing.home_money - reckoning.loss
+}
+
+// If everyone takes back just their own cash, the closing changes nobody's balance.
+pub proof fn own_cash_changes_nothing(
+  closing: Closing,
+  priced: Ledger,
+  who: TravelerId,
+  part: ClosingPart,
+) {
+  require every lot in priced.lots { lot.exchange.contributor < closing.taken.size }
+  require every owner, cash in closing.taken { cash == cash_held(priced.lots, owner) }
+  claim if leftovers.price(closing, priced) returns reckoning {
+    if is_part_in(reckoning, priced, who, part) {
+      part.left == part.taken and part.home_money == 0 and part.loss == 0
+    }
+  }
+
+  ledger.holdings_add_up(priced, closing.taken.size)
+  prove identical(
+    closing.taken,
+    range_list(0, closing.taken.size).map(owner => cash_held(priced.lots, owner)),
+  )
+  prove closing.taken.sum()
+    == range_list(0, closing.taken.size).sum(owner => cash_held(priced.lots, owner))
 }
 
 // Gives what just these entries do to each traveler's balance, by id.

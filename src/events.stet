@@ -189,6 +189,10 @@ spec fn was_accepted(exchange: Exchange, was: Book, now: Book) -> Bool {
 
 fn to_purse(was: Book, now: Book) -> List<Deed> {
   claim every deed in result { deed is :closed(_) | :reopened }
+  claim result.has(:reopened) == (was.is_closed() and not now.is_closed())
+  claim every deed in result {
+    if deed is :closed(told) { now.closing == told.closing and was.closing != now.closing }
+  }
 
   if now.closing == was.closing { return [] }
   closing = now.closing else return [:reopened]
