@@ -10,6 +10,7 @@ import ./access
 import ./dates
 import ./saved_trip { Trip }
 import ./state { State }
+import ./trip_rules
 
 const max_purchases = 2_000
 
@@ -26,9 +27,14 @@ export mutation record(
     fail calls.invalid("This trip has no room for more purchases. Carry on in a new one.")
   }
 
+  spec was = visit.trip
   id = visit.trip.book.new_id()
   visit.trip.book.put_purchase(id, purchase)
   check_covered(visit.trip, id)
+
+  // These help to prove State.rules.
+  prove trip_rules.changes_only_own_exchanges(was, visit.trip, tx.user_id)
+  prove trip_rules.changes_only_own_repayments(was, visit.trip, tx.user_id)
   db.save_trip(trip_id, visit.trip)
   id
 }
@@ -44,8 +50,13 @@ export mutation correct(
   visit.check_is_open()
   saved = find(visit.trip, id)
   purchase = checked(visit.trip, change.over(PurchaseForm(saved, visit.trip.foreign)), tx.now)
+  spec was = visit.trip
   visit.trip.book.put_purchase(id, purchase)
   check_covered(visit.trip, id)
+
+  // These help to prove State.rules.
+  prove trip_rules.changes_only_own_exchanges(was, visit.trip, tx.user_id)
+  prove trip_rules.changes_only_own_repayments(was, visit.trip, tx.user_id)
   db.save_trip(trip_id, visit.trip)
   PurchaseForm(purchase, visit.trip.foreign)
 }

@@ -27,9 +27,13 @@ export mutation record(
     fail calls.invalid("This trip has no room for more repayments.")
   }
 
-  prove trip_rules.is_party(visit.trip, repayment, tx.user_id)  // This helps to prove State.rules.
+  spec was = visit.trip
   id = visit.trip.book.new_id()
   visit.trip.book.repayments[id] = repayment
+
+  // These help to prove State.rules.
+  prove trip_rules.is_party(was, repayment, tx.user_id)
+  prove trip_rules.changes_only_own_exchanges(was, visit.trip, tx.user_id)
   db.save_trip(trip_id, visit.trip)
   id
 }
