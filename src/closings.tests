@@ -422,3 +422,16 @@ test "an empty purse is closed from the page" with test_tabs {
     expect not tab.is_visible("Fill the purse")
   })
 }
+
+test "the page and the server agree on what was seen, whatever its words and order" with test_tabs {
+  play(() => {
+    japan = at_the_end()
+    late = japan.record(japan.bo, 1, "300", "2")
+    _ = japan.exchange(japan.ann, 2, "300", "2")
+    japan.accept(late)
+    for what in ["Thé 🍵 \"</>\" \\ \u{2028}\u{7f}\u{1}", "寿司"] { _ = japan.buy(what, 4, "100") }
+    japan.remove_purchase(dinner)
+    begin_closing(japan).click("Close it")
+    expect japan.trip().book.is_closed()
+  })
+}
