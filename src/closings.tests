@@ -251,6 +251,8 @@ test "Ann sees what's missing, the loss and the new balances before she confirms
     japan = at_the_end()
     tab = begin_closing(japan)
     enter_some_of_each(tab)
+    tab.press_in("It fetched", "enter")
+    expect not japan.trip().book.is_closed()
     expect figures(tab) == [
       "¥19,000 was left",
       "$153.00",

@@ -56,6 +56,9 @@ view ClosingDialog(trip: TripView, priced: Ledger, on.close) {
         on.close()
       }
     >
+      // Enter presses a form's first button. This one keeps it from closing the purse before the
+      // figures, which may be off the screen, have been seen.
+      <button hidden disabled>"Not yet"</button>
       <h2>"Close the purse"</h2>
       <p class="muted">
         "It has {money.cash(trip, priced.cash_left())}. Any that isn't taken or changed back is missing."
