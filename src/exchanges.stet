@@ -32,6 +32,7 @@ export mutation record(
   prove visit.trip.book.is_covered() or not was.book.is_covered()
   prove trip_rules.changes_only_own_exchanges(was, visit.trip, tx.user_id)
   prove trip_rules.changes_only_own_repayments(was, visit.trip, tx.user_id)
+  prove trip_rules.keeps_locks(was, visit.trip)
   db.save_trip(trip_id, visit.trip)
   id
 }
@@ -48,10 +49,13 @@ export mutation correct(
   saved = visit.exchange_to_correct(id)
   (home, foreign) = (visit.trip.home, visit.trip.foreign)
   exchange = checked(visit, change.over(ExchangeForm(saved, home, foreign)), tx.now)
+  if exchange == saved { return ExchangeForm(saved, home, foreign) }
   spec was = visit.trip
-  if exchange != saved { enter(edit visit, id, exchange) }
+  enter(edit visit, id, exchange)
 
   // These help to prove State.rules.
+  prove not book.is_reached(was.book.exchanges, was.book.purchases, id)
+  prove visit.trip.book.is_covered() or not was.book.is_covered()
   prove trip_rules.respects_holder(was, visit.trip, tx.user_id)
   prove trip_rules.changes_only_own_exchanges(was, visit.trip, tx.user_id)
   prove trip_rules.changes_only_own_repayments(was, visit.trip, tx.user_id)
