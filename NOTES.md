@@ -1,15 +1,15 @@
 # Notes
 
 ## Open questions
-- **May a closing's amounts have more than nine digits?** They may have twelve. A purse can hold 300 exchanges of nine digits each, and the ticket says that a trip at its limits can be closed, and that one tap fills in everyone's own cash. A repayment still has nine, so a larger debt is paid in parts.
+- **May a headcount change while the purse is closed?** Only if that changes no balance. The ticket says that a new number goes for what's already entered, but it doesn't mention rule 12, which is kept. So the holder reopens the purse, sets the number and closes it again.
 
 ## Rules that always hold
 ### Who may see and do what
 - **Anyone** can make an account and start a trip, and then holds its purse. Nobody is in charge of the site.
 - **Someone with a trip's link** sees its name, its currencies, who holds the purse and the names that are waiting to be taken, and can join it.
 - **A traveler** sees all of their trip. They record their own exchanges, and repayments that they made or got.
-- **The purse holder** is a traveler who also enters, corrects and removes purchases, accepts or turns down waiting exchanges, adds and removes travelers, closes and reopens the purse, and can hand it on. Nobody else can, or can take their place. Not even the holder can put someone's account on the trip.
-- **Someone who has left or been removed** can only read their own statement. Its figures may move with the others' spending, but they're sent no link, history, spreadsheet, other entry or other balance. Of a closing they're sent only that there is one, and their own part in it.
+- **The purse holder** is a traveler who also enters, corrects and removes purchases, accepts or turns down waiting exchanges, adds and removes travelers, sets how many people each counts as, closes and reopens the purse, and can hand it on. Nobody else can, or can take their place. Not even the holder can put someone's account on the trip.
+- **Someone who has left or been removed** can only read their own statement. Its figures may move with the others' spending, but they're sent no link, history, spreadsheet, other entry, other headcount or other balance. Of a closing they're sent only that there is one, and their own part in it.
 - **Anyone else** sees nothing of a trip, and can't tell that it exists. Nobody sees another's email address.
 
 ### Money
@@ -18,7 +18,7 @@
 3. No purchase exceeds the cash in the purse on its date. An earlier one can't leave a later one short.
 4. Nobody can record, correct or remove an exchange for someone else, except that the holder can turn down one that's waiting.
 5. An exchange that a saved purchase has ever drawn on, or that the purse was ever closed with, never changes, whatever becomes of the purchases or the closing, and only goes when its trip is deleted.
-6. The shares of a purchase add up to its price, and what some owe is exactly what the others are owed.
+6. Each share of a purchase, or of a closing's loss, is its exact part, rounded up or down to a cent. The shares add up to the whole, and what some owe is exactly what the others are owed.
 7. A trip's currencies never change.
 8. Every change to the money goes in the trip's history, in the name of whoever made it. Nobody can edit the history, or add to it in any other way.
 9. Nobody but the holder can change what a purchase costs.
@@ -26,6 +26,8 @@
 11. A closing accounts for all the cash that was left, exactly, in both currencies.
 12. While the purse is closed, only a repayment or reopening changes anyone's balance.
 13. Closing changes no purchase's price. If everyone takes back just their own cash, it changes no balance.
+14. Setting a headcount changes no purchase's price, and nobody's cash in the purse.
+15. While everyone counts as 1, every figure is what it was before there were headcounts, even the odd cents.
 
 ## Other rules
 - A trip has one home currency and one foreign one. For a second country, start a second trip.
@@ -40,7 +42,7 @@
 - A mistake in a spent exchange stands, and a mistyped purchase can lock one. The form shows the rate as it's typed, and warns of an odd one.
 - Exchanges that were saved before any had to wait count as accepted. One that had been unlocked by then stays so, until a purchase draws on it again.
 - Until the purse is closed, its cash is still its contributors', and is no part of what anyone owes. Cash that someone is given during the trip is a purchase of the kind "Cash handed out".
-- A purchase is split equally. Odd cents go to different sharers from one purchase to the next.
+- A purchase of any kind is split among those who are ticked, in proportion to their headcounts. The odd cents move on from one purchase to the next, so they go round the sharers.
 - A traveler's balance is the cost of their cash that's been spent, less their shares, plus what they've repaid, less what they've been repaid. A closing adds the cost of their cash that was left, and takes off the cash that they took, any home money that they have, and their share of the loss.
 - A repayment can be recorded or removed by either side, or by the holder if one side can't sign in to the trip. If both sides record it at once, the second is refused.
 - The holder can add someone by name, who then shares purchases without an account. Whoever joins under that name becomes them. The holder can undo that, or free anyone else's name, unless that person has an exchange recorded, even a waiting one.
@@ -51,13 +53,19 @@
 - Someone who has gone finds an up-to-date statement among their trips. It has the trip's name, its holder, their balance, and their cash in the purse with its cost. It lists their exchanges (even waiting ones) with what's been spent, their shares of purchases, and their repayments with the other side's name. It has only the entries that stand. Someone whose name was freed gets none.
 - The holder can rename a trip, and can delete it just when its purse isn't closed, it has no purchases now, and has never had a repayment or anyone else's exchange, even a waiting one. That means anyone but whoever holds the purse now, and includes an earlier owner of their name. Its history and its statements go with it.
 - An amount can be typed as 1,250.50 or 1.250,50. One that could be read two ways is refused, except that in a currency with three decimals, 1.250 always means one and a quarter.
-- A trip has room for 30 travelers, 300 exchanges (with those that are waiting), 2,000 purchases and 300 repayments. An amount has at most nine digits, or twelve in a closing. Someone who is on 100 trips can't start another, though they can join one. Statements don't count toward that.
+- A trip has room for 30 travelers (however many people they count as), 300 exchanges (with those that are waiting), 2,000 purchases and 300 repayments. An amount has at most nine digits, even in a repayment, or twelve in a closing. Someone who is on 100 trips can't start another, though they can join one. Statements don't count toward that.
 - There's no storage quota.
+
+### Counting as more than one
+- A traveler's headcount is how many people they count as. It's a whole number from 1 to 9, and starts at 1. The holder sets it on Travelers, for anyone who can share a purchase, even someone who has gone or has no account.
+- It goes for every purchase, including those that are already entered. It stays with the name when someone leaves, comes back or joins under it, and when the name is freed.
+- The history tells of each change, with the old number and the new. If the number has changed since the holder saw it, they're asked which to keep.
+- A headcount above 1 is shown beside the name on Travelers, wherever sharers are ticked, and on a receipt. A statement gives its reader's if it's above 1. The purchase form gives the amount for one person, if more than one name is ticked.
 
 ### Closing the purse
 - The holder closes it from Settle up. They give a date, the cash that each traveler takes, any cash that was changed back with the home money that it fetched and who has that, and who shares the loss. Any other cash is missing. Anyone who can share a purchase can be named, and a blank or a zero means none.
 - Everyone first takes from their own cash, oldest first. Those who take more then draw on the oldest that remains, in the order that they were first on the trip. Each pays at the exchange's rate, rounded as for a purchase.
-- The loss is the cost of the cash that nobody took, less the home money, and may be a gain. It's split equally, and the odd cents fall as they did in the figures that the holder saw. None of this is spending.
-- A closing is refused if it's dated before an exchange or a purchase, takes and changes back more than the purse has, has only one of the cash changed back and its home money, or has nobody ticked. It's also refused while an exchange is waiting, or if the exchanges or purchases aren't as the holder saw them. A new repayment or traveler doesn't stop it.
-- While it's closed, the purse is empty, the trip is marked, and no exchange or purchase can be recorded, corrected or removed.
+- The loss is the cost of the cash that nobody took, less the home money, and may be a gain. It's split in proportion to the headcounts of those who are ticked, and the odd cents fall as they did in the figures that the holder saw. None of this is spending.
+- A closing is refused if it's dated before an exchange or a purchase, takes and changes back more than the purse has, has only one of the cash changed back and its home money, or has nobody ticked. It's also refused while an exchange is waiting, or if the exchanges, purchases or headcounts aren't as the holder saw them. A new repayment or traveler doesn't stop it.
+- While it's closed, the purse is empty, the trip is marked, and no exchange or purchase can be recorded, corrected or removed. A new headcount is refused if it would change a balance.
 - Reopening takes the closing away and keeps the repayments. It's refused if the closing isn't the one that the holder saw. The history keeps each closing's figures as they were.
