@@ -1,88 +1,101 @@
 // What each traveler owes or is owed at home, and how to settle it.
-import ./book { Book, Closing, Repayment, Sharers, TravelerId }
+import ./book { Book, Closing, Headcounts, Repayment, Sharers, TravelerId }
 import ./leftovers { Reckoning }
 import ./ledger { Ledger, Receipt }
 import ./purse { cash_held, cost_drawn, cost_held }
 
 pub data Share { key traveler: TravelerId, cost: Int }
 
-pub fn shares(receipt: Receipt) -> List<Share> {
-  // Just those who were ticked pay, each within a cent of an equal part, and together they pay it
-  // all.
+pub fn shares(receipt: Receipt, headcounts: Headcounts) -> List<Share> {
+  // Just those who were ticked pay, each their own part, and together they pay it all.
   spec sharers = receipt.purchase.sharers
   claim result.map(share => share.traveler) == sharers
-  claim every share in result { 0 <= share.cost - receipt.cost.floor_div(sharers.size) <= 1 }
+  claim every share in result { is_fair(share, receipt.cost, sharers, headcounts) }
   claim result.sum(share => share.cost) == receipt.cost
-  claim every at, share in result { share.cost == share_at(receipt, at) }
+  claim every at, share in result { share.cost == share_at(receipt, headcounts, at) }
 
   // Starting from the purchase's number keeps the odd cents from always going to the same people.
-  split(receipt.cost, receipt.purchase.sharers, receipt.id)
+  split(receipt.cost, receipt.purchase.sharers, headcounts, receipt.id)
 }
 
-// These are negative for a gain. The odd cents depend on nothing but the closing, so they fall as
-// they did when the holder saw the figures.
-pub fn loss_shares(reckoning: Reckoning) -> List<Share> {
+// These are negative for a gain. The odd cents depend on nothing but the closing and the
+// headcounts, so they fall as they did when the holder saw the figures.
+pub fn loss_shares(reckoning: Reckoning, headcounts: Headcounts) -> List<Share> {
   spec sharers = reckoning.closing.sharers
   claim result.map(share => share.traveler) == sharers
-  claim every share in result {
-    0 <= share.cost - reckoning.loss.floor_div(sharers.size) <= 1
-  }
-
+  claim every share in result { is_fair(share, reckoning.loss, sharers, headcounts) }
   claim result.sum(share => share.cost) == reckoning.loss
 
-  split(reckoning.loss, reckoning.closing.sharers, 0)
+  split(reckoning.loss, reckoning.closing.sharers, headcounts, 0)
+}
+
+// It's less than a cent from its exact part of the whole, so it's that rounded up or down.
+spec fn is_fair(share: Share, whole: Int, sharers: Sharers, headcounts: Headcounts) -> Bool {
+  people = sharers.sum(it => headcounts.get(it))
+  -people < share.cost * people - whole * headcounts.get(share.traveler) < people
 }
 
 // `turn` decides who gets the odd cents.
-fn split(cost: Int, sharers: Sharers, turn: Int) -> List<Share> {
+fn split(cost: Int, sharers: Sharers, headcounts: Headcounts, turn: Int) -> List<Share> {
   claim result.map(share => share.traveler) == sharers
-  claim every share in result { 0 <= share.cost - cost.floor_div(sharers.size) <= 1 }
+  claim every share in result { is_fair(share, cost, sharers, headcounts) }
   claim result.sum(share => share.cost) == cost
-  claim every at, share in result { share.cost == part_at(cost, sharers, turn, at) }
+  claim every at, share in result { share.cost == part_at(cost, sharers, headcounts, turn, at) }
 
-  count = sharers.size
-  (part, odd_cents) = (cost.floor_div(count), cost.floor_mod(count))
-  var found = List<Share>(), carry = turn.floor_mod(count)
+  people = headcounts.total(sharers)
+  var found = List<Share>(), carry = turn.floor_mod(people)
   for at, traveler in sharers {
-    invariant 0 <= carry < count
-    invariant found.sum(share => share.cost) * count + carry == cost * at + turn.floor_mod(count)
-    invariant found.sum(share => share.cost) == first_parts(cost, sharers, turn, at)
+    invariant 0 <= carry < people
+    invariant found.sum(share => share.cost) * people + carry
+      == cost * sharers[..at].sum(it => headcounts.get(it)) + turn.floor_mod(people)
+    invariant found.sum(share => share.cost) == first_parts(cost, sharers, headcounts, turn, at)
     invariant found.size == at
-      and every i, share in found { share.cost == part_at(cost, sharers, turn, i) }
+      and every i, share in found { share.cost == part_at(cost, sharers, headcounts, turn, i) }
 
-    carry += odd_cents
-    extra = if carry >= count { 1 } else { 0 }
-    carry -= extra * count
-    found.push(Share { traveler, cost: part + extra })
-    prove found.sum(share => share.cost) == first_parts(cost, sharers, turn, at + 1)
-    prove part + extra == part_at(cost, sharers, turn, at)
+    due = cost * headcounts.get(traveler) + carry
+    part = due.floor_div(people)
+    carry = due - part * people
+    found.push(Share { traveler, cost: part })
+    prove found.sum(share => share.cost) == first_parts(cost, sharers, headcounts, turn, at + 1)
+    prove part == part_at(cost, sharers, headcounts, turn, at)
   }
 
   found
 }
 
 // What the first few sharers pay between them.
-spec fn first_parts(cost: Int, sharers: Sharers, turn: Int, few: Int) -> Int {
-  (cost * few + turn.floor_mod(sharers.size)).floor_div(sharers.size)
+spec fn first_parts(
+  cost: Int,
+  sharers: Sharers,
+  headcounts: Headcounts,
+  turn: Int,
+  few: Int,
+) -> Int {
+  people = sharers.sum(it => headcounts.get(it))
+  (cost * sharers[..few].sum(it => headcounts.get(it)) + turn.floor_mod(people)).floor_div(people)
 }
 
-spec fn part_at(cost: Int, sharers: Sharers, turn: Int, at: Int) -> Int {
+spec fn part_at(cost: Int, sharers: Sharers, headcounts: Headcounts, turn: Int, at: Int) -> Int {
   opaque
 
-  first_parts(cost, sharers, turn, at + 1) - first_parts(cost, sharers, turn, at)
+  first_parts(cost, sharers, headcounts, turn, at + 1)
+    - first_parts(cost, sharers, headcounts, turn, at)
 }
 
-spec fn share_at(receipt: Receipt, at: Int) -> Int {
-  part_at(receipt.cost, receipt.purchase.sharers, receipt.id, at)
+spec fn share_at(receipt: Receipt, headcounts: Headcounts, at: Int) -> Int {
+  part_at(receipt.cost, receipt.purchase.sharers, headcounts, receipt.id, at)
 }
 
-pub fn share_for(receipt: Receipt, traveler: TravelerId) -> Int {
-  claim result == charged_to(receipt, traveler)
+pub fn share_for(receipt: Receipt, headcounts: Headcounts, traveler: TravelerId) -> Int {
+  claim result == charged_to(receipt, headcounts, traveler)
 
   var due = 0
-  for at, share in shares(receipt) {
-    invariant due == range_list(0, at)
-      .sum(i => if receipt.purchase.sharers[i] == traveler { share_at(receipt, i) } else { 0 })
+  for at, share in shares(receipt, headcounts) {
+    invariant due == range_list(0, at).sum(i => if receipt.purchase.sharers[i] == traveler {
+      share_at(receipt, headcounts, i)
+    } else {
+      0
+    })
 
     if share.traveler == traveler { due += share.cost }
   }
@@ -91,10 +104,10 @@ pub fn share_for(receipt: Receipt, traveler: TravelerId) -> Int {
 }
 
 // This is nothing for someone who wasn't ticked.
-pub spec fn charged_to(receipt: Receipt, traveler: Int) -> Int {
+pub spec fn charged_to(receipt: Receipt, headcounts: Headcounts, traveler: Int) -> Int {
   sharers = receipt.purchase.sharers
   range_list(0, sharers.size)
-    .sum(at => if sharers[at] == traveler { share_at(receipt, at) } else { 0 })
+    .sum(at => if sharers[at] == traveler { share_at(receipt, headcounts, at) } else { 0 })
 }
 
 pub spec fn repaid_by(repayment: Repayment, traveler: Int) -> Int {
@@ -141,21 +154,21 @@ pub fn of_book(count: Size, entries: Book, priced: Ledger) -> List<Balance> {
   // A closing changes nothing but its own part of a balance.
   claim every who, balance in result {
     balance.paid == priced.receipts.sum(it => cost_drawn(it.draws, who))
-      and balance.share == priced.receipts.sum(it => charged_to(it, who))
+      and balance.share == priced.receipts.sum(it => charged_to(it, entries.headcounts, who))
       and balance.repaid == entries.repayments.values().sum(it => repaid_by(it, who))
   }
 
   claim every who, balance in result {
     if leftovers.of_book(entries, priced) is some(it) {
-      is_part_in(it, priced, who, balance.closing)
+      is_part_in(it, priced, entries.headcounts, who, balance.closing)
     } else {
       balance.closing == ClosingPart {}
     }
   }
 
-  all = of_travelers(count, priced.receipts, entries.repayments.values())
+  all = of_travelers(count, priced.receipts, entries.repayments.values(), entries.headcounts)
   reckoning = leftovers.of_book(entries, priced) else return all
-  after_closing(all, priced, reckoning)
+  after_closing(all, priced, reckoning, entries.headcounts)
 }
 
 // Gives what the balances become if the purse is closed like this.
@@ -163,18 +176,19 @@ pub fn after_closing(
   take all: List<Balance>,
   priced: Ledger,
   reckoning: Reckoning,
+  headcounts: Headcounts,
 ) -> List<Balance> {
   claim result.size == old all.size
   claim every who, balance in result {
     balance == Balance { ..(old all)[who], closing: balance.closing }
-      and is_part_in(reckoning, priced, who, balance.closing)
+      and is_part_in(reckoning, priced, headcounts, who, balance.closing)
   }
 
   claim if (old all).all(it => it.closing == ClosingPart {}) {
     total(result) == total(old all) + unaccounted(reckoning, priced)
   }
 
-  parts = closing_parts(all.size, priced, reckoning)
+  parts = closing_parts(all.size, priced, reckoning, headcounts)
   for who, part in parts {
     invariant all.size == parts.size
     invariant every id, was in old all {
@@ -192,9 +206,14 @@ pub fn after_closing(
 }
 
 // Returns a part for each traveler, by id.
-pub fn closing_parts(count: Size, priced: Ledger, reckoning: Reckoning) -> List<ClosingPart> {
+pub fn closing_parts(
+  count: Size,
+  priced: Ledger,
+  reckoning: Reckoning,
+  headcounts: Headcounts,
+) -> List<ClosingPart> {
   claim result.size == count and parts_total(result) == unaccounted(reckoning, priced)
-  claim every who, part in result { is_part_in(reckoning, priced, who, part) }
+  claim every who, part in result { is_part_in(reckoning, priced, headcounts, who, part) }
 
   var parts = List.filled(count, ClosingPart {})
   for at, lot in priced.lots {
@@ -222,7 +241,7 @@ pub fn closing_parts(count: Size, priced: Ledger, reckoning: Reckoning) -> List<
   parts[reckoning.closing.keeper].home_money = reckoning.closing.home_money
 
   spec charged = parts
-  losses = loss_shares(reckoning)
+  losses = loss_shares(reckoning, headcounts)
   for at, share in losses {
     invariant parts_total(parts) == parts_total(charged) - losses[..at].sum(it => it.cost)
     invariant parts.size == count and every who, part in parts {
@@ -237,12 +256,19 @@ pub fn closing_parts(count: Size, priced: Ledger, reckoning: Reckoning) -> List<
 }
 
 // They're credited with their own cash, and charged with just what the closing gives them.
-spec fn is_part_in(reckoning: Reckoning, priced: Ledger, who: Int, part: ClosingPart) -> Bool {
+spec fn is_part_in(
+  reckoning: Reckoning,
+  priced: Ledger,
+  headcounts: Headcounts,
+  who: Int,
+  part: ClosingPart,
+) -> Bool {
   part.left == cost_held(priced.lots, who)
     and part.taken == (reckoning.cost_taken.get(who) else 0)
     and part.home_money
       == (if who == reckoning.closing.keeper { reckoning.closing.home_money } else { 0 })
-    and part.loss == loss_shares(reckoning).sum(it => if it.traveler == who { it.cost } else { 0 })
+    and part.loss
+      == loss_shares(reckoning, headcounts).sum(it => if it.traveler == who { it.cost } else { 0 })
 }
 
 spec fn parts_total(parts: [ClosingPart]) -> Int {
@@ -258,13 +284,14 @@ spec fn unaccounted(reckoning: Reckoning, priced: Ledger) -> Int {
 pub proof fn own_cash_changes_nothing(
   closing: Closing,
   priced: Ledger,
+  headcounts: Headcounts,
   who: TravelerId,
   part: ClosingPart,
 ) {
   require every lot in priced.lots { lot.exchange.contributor < closing.taken.size }
   require every owner, cash in closing.taken { cash == cash_held(priced.lots, owner) }
   claim if leftovers.price(closing, priced) returns reckoning {
-    if is_part_in(reckoning, priced, who, part) {
+    if is_part_in(reckoning, priced, headcounts, who, part) {
       part.left == part.taken and part.home_money == 0 and part.loss == 0
     }
   }
@@ -279,7 +306,12 @@ pub proof fn own_cash_changes_nothing(
 }
 
 // Gives what just these entries do to each traveler's balance, by id.
-pub fn of_travelers(count: Size, receipts: [Receipt], repayments: [Repayment]) -> List<Balance> {
+pub fn of_travelers(
+  count: Size,
+  receipts: [Receipt],
+  repayments: [Repayment],
+  headcounts: Headcounts,
+) -> List<Balance> {
   // What some owe is exactly what the others are owed.
   claim total(result) == 0
 
@@ -287,7 +319,7 @@ pub fn of_travelers(count: Size, receipts: [Receipt], repayments: [Repayment]) -
   claim result.size == count
   claim every who, balance in result {
     balance.paid == receipts.sum(it => cost_drawn(it.draws, who))
-      and balance.share == receipts.sum(it => charged_to(it, who))
+      and balance.share == receipts.sum(it => charged_to(it, headcounts, who))
       and balance.repaid == repayments.sum(it => repaid_by(it, who))
   }
 
@@ -295,11 +327,11 @@ pub fn of_travelers(count: Size, receipts: [Receipt], repayments: [Repayment]) -
   for at, receipt in receipts {
     invariant all.size == count and every who, balance in all {
       balance.paid == receipts[..at].sum(it => cost_drawn(it.draws, who))
-        and balance.share == receipts[..at].sum(it => charged_to(it, who))
+        and balance.share == receipts[..at].sum(it => charged_to(it, headcounts, who))
         and balance.repaid == 0
     }
 
-    add_receipt(edit all, receipt)
+    add_receipt(edit all, receipt, headcounts)
   }
 
   spec before = all
@@ -317,12 +349,12 @@ pub fn of_travelers(count: Size, receipts: [Receipt], repayments: [Repayment]) -
   all
 }
 
-fn add_receipt(edit all: List<Balance>, receipt: Receipt) {
+fn add_receipt(edit all: List<Balance>, receipt: Receipt, headcounts: Headcounts) {
   claim total(all) == total(old all)
   claim all.size == old all.size
   claim every who, was in old all {
     all[who].paid == was.paid + cost_drawn(receipt.draws, who)
-      and all[who].share == was.share + charged_to(receipt, who)
+      and all[who].share == was.share + charged_to(receipt, headcounts, who)
       and all[who].repaid == was.repaid
   }
 
@@ -337,14 +369,17 @@ fn add_receipt(edit all: List<Balance>, receipt: Receipt) {
     all[draw.contributor].paid += draw.cost
   }
 
-  parts = shares(receipt)
+  parts = shares(receipt, headcounts)
   for at, share in parts {
     invariant total(all) == total(old all) + receipt.cost - parts[..at].sum(it => it.cost)
     invariant all.size == old all.size and every who, was in old all {
       all[who].paid == was.paid + cost_drawn(receipt.draws, who)
         and all[who].share
-          == was.share + range_list(0, at)
-            .sum(i => if receipt.purchase.sharers[i] == who { share_at(receipt, i) } else { 0 })
+          == was.share + range_list(0, at).sum(i => if receipt.purchase.sharers[i] == who {
+            share_at(receipt, headcounts, i)
+          } else {
+            0
+          })
         and all[who].repaid == was.repaid
     }
 

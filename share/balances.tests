@@ -1,26 +1,26 @@
 import ./amounts
-import ./book { Closing }
+import ./book { Closing, Headcount }
 import ./ledger { Entry, Few, Who, book_of, covered_book_of }
 import ./purse { march }
 
 test "someone is owed for their cash that's been spent, and not for what's still in the purse" {
   receipts = ledger.price(book_of([:exchange(1, 1, 40, 20), :purchase(1, 1, 12)])).receipts
-  expect of_travelers(3, receipts, []).map(it => it.net()) == [-21, 21, 0]
+  expect of_travelers(3, receipts, [], Headcounts {}).map(it => it.net()) == [-21, 21, 0]
 
   repayment = Repayment { payer: 0, payee: 1, date: march(9), amount: 20 }
-  expect of_travelers(3, receipts, [repayment]).map(it => it.net()) == [-1, 1, 0]
+  expect of_travelers(3, receipts, [repayment], Headcounts {}).map(it => it.net()) == [-1, 1, 0]
 }
 
 test "the odd cent goes to each sharer in turn" {
   tea = Entry.purchase(2, 1, 1)
   receipts = ledger.price(book_of([:exchange(0, 1, 3, 3), tea, tea, tea])).receipts
   expect receipts.all(receipt => receipt.cost == 7)
-  expect of_travelers(3, receipts, []).map(it => it.share) == [7, 7, 7]
+  expect of_travelers(3, receipts, [], Headcounts {}).map(it => it.share) == [7, 7, 7]
 }
 
 test "the suggested repayments leave everyone even" (entries: List<Entry>) {
   receipts = ledger.price(covered_book_of(entries)).receipts
-  before = of_travelers(4, receipts, [])
+  before = of_travelers(4, receipts, [], Headcounts {})
   transfers = settle(before)
   expect transfers.size <= 3
   expect transfers.all(it => before[it.payer].net() < 0 < before[it.payee].net())
@@ -32,13 +32,13 @@ test "the suggested repayments leave everyone even" (entries: List<Entry>) {
     amount: it.amount,
   })
 
-  expect of_travelers(4, receipts, repayments).all(balance => balance.net() == 0)
+  expect of_travelers(4, receipts, repayments, Headcounts {}).all(balance => balance.net() == 0)
 }
 
 test "all that someone put in is either credited to them or still theirs" (entries: List<Entry>) {
   made = covered_book_of(entries)
   priced = ledger.price(made)
-  for who, balance in of_travelers(4, priced.receipts, []) {
+  for who, balance in of_travelers(4, priced.receipts, [], Headcounts {}) {
     put_in = made.exchanges.values().filter(it => it.contributor == who).sum(it => it.cost)
     left = priced.lots.filter(lot => lot.exchange.contributor == who).sum(lot => lot.cost_left())
     expect put_in == balance.paid + left and priced.holding(who).cost == left
@@ -93,4 +93,66 @@ test "after a loss or a gain, what some owe is what the others are owed" (
 
   closing.taken = List.filled_by(4, who => if who == taker { 1 } else { 0 })
   expect nets_when_closed(made, closing).sum() == 0
+}
+
+// ## Counting as more than one
+
+fn counting_as(numbers: [Headcount]) -> Headcounts {
+  var headcounts = Headcounts {}
+  for who, number in numbers { headcounts.set(who, number) }
+  headcounts
+}
+
+test "a purchase and a closing's loss are split in proportion to the headcounts" {
+  var made = book_of([:exchange(1, 1, 40, 20), :purchase(1, 1, 12)])
+  made.headcounts = counting_as([1, 2, 9, 4])
+  made.closing = Closing { date: march(9), changed_back: 28, home_money: 48, sharers: [0, 3] }
+  all = of_book(4, made, ledger.price(made))
+  expect all.map(it => it.share) == [14, 28, 0, 0]
+  expect all.map(it => it.closing.loss) == [10, 0, 0, 40]
+}
+
+test "over enough purchases, the odd cents even out" {
+  var paid = [0, 0, 0]
+  for turn in 0..7 {
+    for share in split(100, [0, 1, 2], counting_as([1, 2, 4]), turn) {
+      paid[share.traveler] += share.cost
+    }
+  }
+
+  expect paid == [100, 200, 400]
+}
+
+test "the largest group shares the largest loss or gain" {
+  (sharers, headcounts) = (List.filled_by(30, who => Size(who)), counting_as([Headcount(9); 30]))
+  sign = each(1, -1)
+  parts = split(sign * 999_999_999_999, sharers, headcounts, 0).map(it => sign * it.cost)
+  expect (parts.count(it => it == 33_333_333_333), parts.count(it => it == 33_333_333_334))
+    == (21, 9)
+}
+
+// This is how a cost was split before there were headcounts.
+fn equal_parts(cost: Int, count: Int, turn: Int) -> List<Int> {
+  var parts = List<Int>(), carry = turn.floor_mod(count)
+  for _ in 0..count {
+    carry += cost.floor_mod(count)
+    extra = if carry >= count { 1 } else { 0 }
+    carry -= extra * count
+    parts.push(cost.floor_div(count) + extra)
+  }
+
+  parts
+}
+
+type GroupSize = Int where 1 <= it <= 30
+
+test "if the sharers all count as 1, the odd cents fall as they always have" (
+  cost: i32,
+  count: GroupSize,
+  turn: u16,
+  bystander: Headcount,
+) {
+  sharers = List.filled_by(count, at => Size(at + 1))
+  expect split(cost, sharers, counting_as([bystander]), turn).map(it => it.cost)
+    == equal_parts(cost, count, turn)
 }

@@ -71,6 +71,23 @@ pub fn Closing.names_only_first(self, traveler_count: Size) -> Bool {
     and @sharers.all(it => it < traveler_count)
 }
 
+pub type Headcount = Int where 1 <= it <= 9, "Enter a whole number from 1 to 9."
+
+// How many people each traveler counts as. Anyone who isn't listed counts as 1.
+pub data Headcounts { above_one: Map<TravelerId, Headcount> = Map() }
+
+pub fn Headcounts.get(self, traveler: TravelerId) -> Headcount { @above_one.get(traveler) else 1 }
+
+pub fn Headcounts.total(self, travelers: [TravelerId]) -> Int { travelers.sum(it => @get(it)) }
+
+pub fn Headcounts.set(edit self, traveler: TravelerId, headcount: Headcount) {
+  claim every who: TravelerId {
+    @get(who) == if who == traveler { headcount } else { old @get(who) }
+  }
+
+  if headcount == 1 { @above_one.swap_remove(traveler) } else { @above_one[traveler] = headcount }
+}
+
 pub data Book {
   exchanges: Map<EntryId, Exchange> = Map(),  // Only those whose cash counts.
   purchases: Map<EntryId, Purchase> = Map(),
@@ -85,6 +102,7 @@ pub data Book {
   waiting: Map<EntryId, Exchange> = Map(),
 
   closing: Closing? = none,  // This is none while the purse is open.
+  headcounts: Headcounts = Headcounts {},
 }
 
 pub Exchange is Json

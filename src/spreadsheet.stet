@@ -48,12 +48,12 @@ fn sheet_for(trip: Trip) -> csv.Writer {
 
 fn lines(trip: Trip) -> List<Line> {
   priced = ledger.price(trip.book) catch _ { panic("the rules keep every purchase covered") }
-  count = trip.travelers.size
+  (count, headcounts) = (trip.travelers.size, trip.book.headcounts)
   var found = List<Line>()
   for lot in priced.lots {
     it = lot.exchange
     what = "{trip.travelers[it.contributor].name}'s cash"
-    effects = balances.of_travelers(count, [], [])
+    effects = balances.of_travelers(count, [], [], headcounts)
     found.push(Line {
       date: it.date,
       kind: "Exchange",
@@ -66,7 +66,7 @@ fn lines(trip: Trip) -> List<Line> {
 
   for receipt in priced.receipts {
     Purchase { date, category, description: what, cash, .. } = receipt.purchase
-    effects = balances.of_travelers(count, [receipt], [])
+    effects = balances.of_travelers(count, [receipt], [], headcounts)
     found.push(Line { date, kind: category.label, what, cash, cost: receipt.cost, effects })
   }
 
@@ -76,7 +76,7 @@ fn lines(trip: Trip) -> List<Line> {
 
   for _, it in trip.book.repayments {
     what = "{trip.travelers[it.payer].name} paid {trip.travelers[it.payee].name}"
-    effects = balances.of_travelers(count, [], [it])
+    effects = balances.of_travelers(count, [], [it], headcounts)
     found.push(Line { date: it.date, kind: "Repayment", what, cash: 0, cost: it.amount, effects })
   }
 
@@ -87,7 +87,7 @@ fn lines(trip: Trip) -> List<Line> {
 fn closing_lines(trip: Trip, priced: Ledger, reckoning: Reckoning) -> List<Line> {
   Reckoning { closing, cash_left, cost_left, cost_taken, cash_missing, loss } = reckoning
   (date, count) = (closing.date, trip.travelers.size)
-  parts = balances.closing_parts(count, priced, reckoning)
+  parts = balances.closing_parts(count, priced, reckoning, trip.book.headcounts)
 
   credits = parts.map(it => ClosingPart { left: it.left })
   var found: List<Line> = [closing_line(date, "Left in the purse", cash_left, cost_left, credits)]

@@ -2,7 +2,7 @@
 // between those would count the other entries.
 import time { Date }
 import ../share/balances { Balance }
-import ../share/book { Book, Exchange, TravelerId }
+import ../share/book { Book, Exchange, Headcounts, TravelerId }
 import ../share/currencies { Currency }
 import ../share/ledger { Ledger }
 import ./saved_trip { Trip }
@@ -60,7 +60,7 @@ pub fn of(trip_id: Str, trip: Trip, me: TravelerId) -> Statement {
     cash_left: if closing is none { holding.cash } else { 0 },
     cost_left: if closing is none { holding.cost } else { 0 },
     exchanges: accepted_lines(priced, me) + waiting_lines(trip.book, me),
-    purchases: purchase_lines(priced, me),
+    purchases: purchase_lines(priced, trip.book.headcounts, me),
     repayments: repayment_lines(trip, me),
     closing,
   }
@@ -83,13 +83,13 @@ fn waiting_lines(entries: Book, me: TravelerId) -> List<ExchangeLine> {
     .map(exchange => ExchangeLine { exchange, is_waiting: true, cash_spent: 0, cost_spent: 0 })
 }
 
-fn purchase_lines(priced: Ledger, me: TravelerId) -> List<PurchaseLine> {
-  claim result.sum(line => line.share) == priced.receipts.sum(it => balances.charged_to(it, me))
+fn purchase_lines(priced: Ledger, headcounts: Headcounts, me: TravelerId) -> List<PurchaseLine> {
+  claim result.sum(line => line.share) == priced.receipts.sum(it => balances.charged_to(it, headcounts, me))
 
   priced.receipts.filter(receipt => receipt.purchase.sharers.has(me)).map(receipt => PurchaseLine {
     date: receipt.purchase.date,
     description: receipt.purchase.description,
-    share: balances.share_for(receipt, me),
+    share: balances.share_for(receipt, headcounts, me),
   })
 }
 

@@ -72,7 +72,7 @@ view ClosingDialog(trip: TripView, priced: Ledger, on.close) {
           <ClosingFigures trip={trip} reckoning={reckoning}/>
           <NewBalances
             trip={trip}
-            standings={balances.after_closing(@standings, priced, reckoning)}
+            standings={balances.after_closing(@standings, priced, reckoning, trip.book.headcounts)}
           />
         }
         :too_much(excess) => <p class="preview danger">

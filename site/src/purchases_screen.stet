@@ -54,7 +54,7 @@ fn row_for(trip: TripView, receipt: Receipt) -> Row {
     category: receipt.purchase.category.label,
     sharers: people.names(trip, receipt.purchase.sharers),
     sources: people.names(trip, receipt.draws.map(draw => draw.contributor)),
-    my_share: figures.share_of(receipt, trip.me),
+    my_share: figures.share_of(trip, receipt, trip.me),
   }
 }
 

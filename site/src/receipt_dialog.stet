@@ -57,7 +57,7 @@ view ReceiptDetails(trip: TripView, receipt: Receipt) {
   <div class="preview"><Draws trip={trip} receipt={receipt}/></div>
   <h3>"Shared by"</h3>
   <ul class="list shares">
-    for share in balances.shares(receipt) {
+    for share in balances.shares(receipt, trip.book.headcounts) {
       <li>
         <Face trip={trip} id={share.traveler}/>
         <div>{people.name(trip, share.traveler)}</div>
