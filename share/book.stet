@@ -126,6 +126,7 @@ pub fn Book.is_empty(self) -> Bool {
     and @purchases.is_empty()
     and @repayments.is_empty()
     and not @is_closed()
+    and @headcounts.above_one.is_empty()
 }
 
 pub fn Book.is_closed(self) -> Bool { @closing is not none }

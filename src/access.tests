@@ -48,12 +48,15 @@ test "nobody who is off a trip can tell what it spends, unless it's their cash o
     sake = PurchaseForm { ..bought("Sake", 20, "900"), sharers: [0, 1, 3] }
     outsiders = [japan.cy, di, stranger, anonymous()]
     _ = worlds.secretly(owner: japan.ann, outsiders: outsiders, () => {
+      japan.count_as(japan.ann, 1, 7)
       japan.ann.post_call(Server.purchases.record(japan.id, sake))
     })
 
     for outsider in [japan.cy, di, stranger] {
       guess_at(outsider, japan.id, unwanted + 1, sake)
       guess_at_closing(outsider, japan.id, japan.trip().book.fingerprint())
+      counting = Server.travelers.set_headcount(japan.id, 1, Edit.of(7, 2))
+      expect outsider.post_call(counting).status() == 404
       turning_down = Server.exchanges.turn_down(japan.id, unwanted, japan.seen(unwanted))
       expect outsider.post_call(turning_down).status() == 404
     }
@@ -98,6 +101,7 @@ fn set_up_users(name: Str) -> Customer {
   holder.send(Server.travelers.hand_over_purse(trip_id, 0))
   holder.send(Server.travelers.remove(trip_id, 2))
   holder.send(Server.travelers.add(trip_id, "child-{name}"))
+  _ = holder.send(Server.travelers.set_headcount(trip_id, 1, Edit.of(1, 2)))
   close_and_reopen(holder, trip_id)
   change_money(holder, friend, trip_id, name)
   go_shopping(holder, trip_id, name)

@@ -1,10 +1,10 @@
 // The group that most scenes are about. Scenes take place on March 1, 2027.
-import calls { Seen }
+import calls { Edit, Seen }
 import test_tabs { BrowserTab, css }
 import time { Date }
 import server/scenarios { TestClient }
 import ../share/balances
-import ../share/book { Category, EntryId, Exchange, TravelerId }
+import ../share/book { Category, EntryId, Exchange, Headcount, TravelerId }
 import ../share/forms { ClosingForm, ExchangeForm, PurchaseForm, RepaymentForm }
 import ../share/ledger { Ledger }
 import ./account { joined }
@@ -144,6 +144,11 @@ pub fn Group.close(self, who: TestClient, details: ClosingForm) {
 
 pub fn Group.reopen(self, who: TestClient) {
   who.send(Server.closings.reopen(@id, Seen.of(@trip().book.closing else panic("it's closed"))))
+}
+
+pub fn Group.count_as(self, who: TestClient, traveler: TravelerId, headcount: Headcount) {
+  saved = who.send(Server.trips.one(@id)).book.headcounts.get(traveler)
+  _ = who.send(Server.travelers.set_headcount(@id, traveler, Edit.of(saved, headcount)))
 }
 
 pub fn Group.ann_pays_bo(self, amount: Str) {

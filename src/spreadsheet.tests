@@ -52,3 +52,26 @@ test "a closing has rows of its own, so each column adds up to a balance" with s
     expect rows(japan)[7..] == ["2027-02-05,Closing,Gain,0,1.00,0.00,0.50,0.50"]
   })
 }
+
+test "the spreadsheet's columns follow the headcounts" with scenarios {
+  play(() => {
+    japan = at_the_end()
+    japan.count_as(japan.ann, 1, 2)
+    japan.count_as(japan.ann, 2, 3)
+    _ = (japan.buy("Taxi", 4, "5000", [0, 1], :transport), japan.buy("Tea", 4, "500", [2]))
+    expect rows(japan)[4..] == [
+      "2027-02-03,Food & drink,Dinner,6000,42.00,-7.00,28.00,-21.00",
+      "2027-02-04,Transport,Taxi,5000,36.00,-12.00,4.00,8.00",
+      "2027-02-04,Food & drink,Tea,500,4.00,0.00,0.00,0.00",
+    ]
+    expect japan.nets() == [-19_00, 32_00, -13_00]
+
+    japan.close(japan.ann, ClosingForm {
+      ..all_changed_back(),
+      changed_back: "13500",
+      home_money: "83",
+    })
+
+    expect rows(japan).last() == "2027-02-05,Closing,Loss,0,30.00,-5.00,-10.00,-15.00"
+  })
+}

@@ -161,8 +161,10 @@ pub State is saved_state.Stored {
 
     holder_decides =
       all_edits(before, after, (was, now) => trip_rules.respects_holder(was, now, caller))
-    kept_holder_decides =
-      tx.keeps_rule("only the holder changes the purchases, the name or the holder", holder_decides)
+    kept_holder_decides = tx.keeps_rule(
+      "only the holder changes the purchases, a headcount, the name or the holder",
+      holder_decides,
+    )
     proved require kept_holder_decides
 
     same_costs =
@@ -241,6 +243,14 @@ pub State is saved_state.Stored {
     kept_stays_closed =
       tx.keeps_rule("a closed purse's exchanges, purchases and closing don't change", stays_closed)
     proved require kept_stays_closed
+
+    set_alone = all_edits(before, after, trip_rules.sets_headcounts_alone)
+    kept_set_alone =
+      tx.keeps_rule("a new headcount changes no exchange, purchase or closing", set_alone)
+    proved require kept_set_alone
+
+    same_balances = all_edits(before, after, trip_rules.keeps_closed_balances)
+    tx.guard_rule("no headcount changes a balance while the purse is closed", same_balances)
 
     all_locked = all_edits(before, after, trip_rules.closing_locks_all)
     kept_all_locked = tx.keeps_rule("closing locks every exchange", all_locked)

@@ -398,6 +398,36 @@ test "a closing comes after every entry, is within the purse, and names only tra
   expect broken_by_closing("ann", Closing { ..closing(), sharers: [3] }).contains("are travelers")
 }
 
+test "only the holder sets a headcount, and only a traveler's" {
+  expect broken_in_trip("ann", trip => trip.book.headcounts.set(1, 2)) == ""
+  expect broken_in_trip(each("bo", "cy"), trip => trip.book.headcounts.set(1, 2))
+    .contains("only the holder")
+  expect broken_in_trip("ann", trip => trip.book.headcounts.set(3, 2)).contains("are travelers")
+
+  var trip = new_trip()
+  trip.book.headcounts.set(0, 2)
+  expect broken_by("ann", db => db.save_trip("new", trip)).contains("starts or deletes")
+}
+
+test "a new headcount changes no exchange, purchase or closing" {
+  var changed = ready_to_close()
+  changed.book.headcounts.set(1, 2)
+  match each(0, 1, 2) {
+    0 => changed.book.put_exchange(9, exchange(0, 4))
+    1 => changed.book.purchases[3].cash = 700
+    else => changed.book.close(closing())
+  }
+
+  expect broken_by("ann", db => db.save_trip("japan", changed), from: ready_to_close())
+    .contains("a new headcount")
+}
+
+test "no headcount changes a balance while the purse is closed" {
+  expect broken_in_trip("ann", trip => trip.book.headcounts.set(2, 2), from: closed_trip()) == ""
+  expect broken_in_trip("ann", trip => trip.book.headcounts.set(1, 2), from: closed_trip())
+    .contains("changes a balance")
+}
+
 test "no trip is started or deleted with its purse closed" {
   closed = Trip { ..new_trip(), book: Book { closing: Closing { date: march(4), sharers: [0] } } }
   expect broken_by("ann", db => db.save_trip("new", closed)).contains("starts or deletes")

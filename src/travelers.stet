@@ -1,7 +1,7 @@
 // Who is on a trip.
-import calls
+import calls { Edit }
 import server/backend { Tx, User }
-import ../share/book { TravelerId }
+import ../share/book { Headcount, TravelerId }
 import ../share/currencies { Currency }
 import ./access
 import ./names
@@ -80,6 +80,29 @@ export mutation hand_over_purse(edit db: State, edit tx: Tx, trip_id: Text, to: 
   db.save_trip(trip_id, trip)
 }
 
+// This goes for the purchases that are already entered too.
+export mutation set_headcount(
+  edit db: State,
+  edit tx: Tx,
+  trip_id: Text,
+  traveler: TravelerId,
+  change: Edit<Headcount>,
+) -> Headcount {
+  was = access.as_holder(db, tx.user_id, trip_id).trip
+  check_is_listed(was, traveler)
+  headcount = change.over(was.book.headcounts.get(traveler))
+  var trip = copy was
+  trip.book.headcounts.set(traveler, headcount)
+  if not trip_rules.keeps_closed_balances(was, trip) {
+    fail calls.invalid(
+      "The purse is closed, and that would change the balances. Reopen it from Settle up first."
+    )
+  }
+
+  db.save_trip(trip_id, trip)
+  headcount
+}
+
 // Their entries and their balance stay. The link is replaced, or they could come straight back.
 export mutation remove(edit db: State, edit tx: Tx, trip_id: Text, traveler: TravelerId) {
   var trip = access.to_remove(db, tx.user_id, trip_id, traveler).trip
@@ -118,8 +141,12 @@ export mutation free_name(edit db: State, edit tx: Tx, trip_id: Text, traveler: 
   db.save_trip(trip_id, trip)
 }
 
-fn check_can_go(trip: Trip, traveler: TravelerId) {
+fn check_is_listed(trip: Trip, traveler: TravelerId) {
   if traveler >= trip.travelers.size { fail calls.not_found("They aren't on this trip.") }
+}
+
+fn check_can_go(trip: Trip, traveler: TravelerId) {
+  check_is_listed(trip, traveler)
   if traveler == trip.holder { fail calls.invalid("Hand the purse to someone else first.") }
 }
 

@@ -1,5 +1,6 @@
 // What any change to a trip has to respect. `State.rules` applies these to the trip as it `was` and
 // as it is `now`.
+import ../share/balances { Balance }
 import ../share/book { Book, Repayment, TravelerId }
 import ../share/ledger { Receipt }
 import ./saved_trip { Traveler, Trip }
@@ -32,7 +33,8 @@ pub fn respects_holder(was: Trip, now: Trip, caller: Str) -> Bool {
   was.signs_in_as(caller, was.holder)
     or (now.holder == was.holder
       and now.name == was.name
-      and now.book.purchases == was.book.purchases)
+      and now.book.purchases == was.book.purchases
+      and now.book.headcounts == was.book.headcounts)
 }
 
 // Any new cash may be older than what's been spent, or be the next to go.
@@ -172,8 +174,8 @@ pub fn only_holder_closes(was: Trip, now: Trip, caller: Str) -> Bool {
   was.signs_in_as(caller, was.holder) or now.book.closing == was.book.closing
 }
 
-// Apart from the repayments, this is all that a balance is worked out from. It covers the change
-// that closes the purse too, so that can't move a price.
+// Apart from the repayments and the headcounts, this is all that a balance is worked out from. It
+// covers the change that closes the purse too, so that can't move a price.
 pub fn keeps_closed_book(was: Trip, now: Trip) -> Bool {
   match (was.book.closing, now.book.closing) {
     (none, none) => true
@@ -182,6 +184,26 @@ pub fn keeps_closed_book(was: Trip, now: Trip) -> Bool {
       and now.book.purchases == was.book.purchases
       and now.book.waiting == was.book.waiting
   }
+}
+
+// Prices, and everyone's cash in the purse, are worked out from just these.
+pub fn sets_headcounts_alone(was: Trip, now: Trip) -> Bool {
+  now.book.headcounts == was.book.headcounts
+    or (now.book.exchanges == was.book.exchanges
+      and now.book.purchases == was.book.purchases
+      and now.book.closing == was.book.closing)
+}
+
+// People settle up on a closed purse's balances, so a new headcount mustn't move them.
+pub fn keeps_closed_balances(was: Trip, now: Trip) -> Bool {
+  not was.book.is_closed()
+    or now.book.headcounts == was.book.headcounts
+    or standings(now) == standings(was)
+}
+
+fn standings(trip: Trip) -> List<Balance>? {
+  priced = ledger.price(trip.book) catch _ { return none }
+  balances.of_book(trip.travelers.size, trip.book, priced)
 }
 
 pub fn closing_locks_all(was: Trip, now: Trip) -> Bool {
@@ -226,5 +248,6 @@ pub fn names_only_travelers(trip: Trip) -> Bool {
     and trip.book.all_exchanges().all((_, it) => it.contributor < count)
     and trip.book.purchases.all((_, it) => it.sharers.all(sharer => sharer < count))
     and trip.book.repayments.all((_, it) => it.payer < count and it.payee < count)
+    and trip.book.headcounts.above_one.all((traveler, _) => traveler < count)
     and trip.book.closing?.names_only_first(count) != false
 }

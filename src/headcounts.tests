@@ -1,0 +1,147 @@
+// Counting a traveler as more than one person. In `at_the_end`, all three have shared a dinner that
+// cost $42.
+import calls { Edit }
+import tasks
+import server/scenarios { kill, start }
+import ../share/balances
+import ../share/book { Headcount }
+import ../share/forms { ClosingForm }
+import ./account { joined }
+import ./group { Group, all_changed_back, at_the_end, february }
+import ./main { play }
+import ./travelers
+
+with scenarios
+
+fn headcounts(japan: Group) -> List<Int> {
+  trip = japan.trip()
+  trip.travelers.map(it => Int(trip.book.headcounts.get(it.id)))
+}
+
+fn last_shares(japan: Group) -> List<Int> {
+  receipt = japan.priced().receipts.last() else panic("there's a purchase")
+  balances.shares(receipt, japan.trip().book.headcounts).map(share => share.cost)
+}
+
+test "a headcount goes for what's already entered, and moves no price and nobody's cash" {
+  play(() => {
+    japan = at_the_end()
+    (entries, priced) = (japan.trip().book, japan.priced())
+    japan.count_as(japan.ann, 1, 2)
+    kill()
+    start([])
+    expect japan.priced() == priced and last_shares(japan) == [10_50, 21_00, 10_50]
+    expect japan.nets() == [-10_50, 21_00, -10_50]
+
+    japan.count_as(japan.ann, 1, 1)
+    expect japan.trip().book == entries and japan.nets() == [-14_00, 28_00, -14_00]
+  })
+}
+
+test "each share is rounded up or down, and they add up" {
+  play(() => {
+    japan = at_the_end()
+    japan.count_as(japan.ann, 1, 2)
+    japan.count_as(japan.ann, 2, 4)
+    for _ in 0..7 {
+      _ = japan.buy("Snack", 4, "143")
+      [anns, bos, cys] = last_shares(japan) else panic("three shared it")
+      expect anns is 14 | 15 and bos is 28 | 29 and cys is 57 | 58
+      expect anns + bos + cys == japan.costs().last()
+    }
+  })
+}
+
+test "only whoever holds the purse sets a headcount" {
+  play(() => {
+    japan = at_the_end()
+    for traveler in 1..=2 {
+      expect japan.count_as(japan.bo, traveler, 2) fails e and e.kind is :forbidden
+    }
+
+    expect japan.count_as(japan.ann, 3, 2) fails e and e.kind is :not_found
+    expect headcounts(japan) == [1, 1, 1]
+
+    japan.count_as(japan.ann, 0, 9)
+    japan.ann.send(Server.travelers.hand_over_purse(japan.id, 2))
+    expect japan.count_as(japan.ann, 0, 1) fails e and e.kind is :forbidden
+    expect headcounts(japan) == [9, 1, 1]
+    japan.count_as(japan.cy, 0, 1)
+    expect headcounts(japan) == [1, 1, 1]
+  })
+}
+
+test "the server takes only a whole number from 1 to 9" {
+  play(() => {
+    japan = at_the_end()
+    for (sent, status) in [("0", 400), ("10", 400), ("1.5", 400), ("-2", 400), ("9", 200)] {
+      body = "\{\"trip_id\":\"{japan.id}\",\"traveler\":1,\"change\":\{\"was\":1,\"now\":{sent}}}"
+      expect japan.ann.post("/_calls/travelers/set_headcount", body).status() == status
+      expect headcounts(japan) == [1, if status == 200 { 9 } else { 1 }, 1]
+    }
+  })
+}
+
+test "a headcount stays with the name, whoever comes and goes" {
+  play(() => {
+    japan = at_the_end()
+    japan.count_as(japan.ann, 1, 2)
+    japan.bo.send(Server.travelers.remove(japan.id, 1))
+    japan.bo.send(Server.travelers.join(japan.id, japan.trip().invite_code, "Bo"))
+
+    japan.ann.send(Server.travelers.add(japan.id, "Di"))
+    japan.ann.send(Server.travelers.remove(japan.id, 3))
+    japan.count_as(japan.ann, 3, 3)
+    japan.ann.send(Server.travelers.add(japan.id, "Di"))
+    joined("Dinah").send(Server.travelers.join(japan.id, japan.trip().invite_code, "Di"))
+    japan.ann.send(Server.travelers.free_name(japan.id, 3))
+    expect headcounts(japan) == [1, 2, 1, 3]
+  })
+}
+
+test "the limit of 30 travelers counts names" {
+  play(() => {
+    japan = at_the_end()
+    for traveler in 0..3 { japan.count_as(japan.ann, traveler, 9) }
+    for number in 4..=30 {
+      japan.ann.send(Server.travelers.add(japan.id, "Scout {number}"))
+    }
+  })
+}
+
+test "while the purse is closed, a headcount is refused just if it would change a balance" {
+  play(() => {
+    japan = at_the_end()
+    for name in ["Di", "Ed"] { japan.ann.send(Server.travelers.add(japan.id, name)) }
+    japan.close(japan.ann, ClosingForm { ..all_changed_back(), sharers: [0, 3] })
+    nets = japan.nets()
+
+    // Bo shares only the dinner, Di only the loss, and Ed neither.
+    for traveler in [1, 3] {
+      expect japan.count_as(japan.ann, traveler, 2) fails e and e.message.contains("Reopen it")
+    }
+
+    japan.count_as(japan.ann, 4, 2)
+    expect headcounts(japan) == [1, 1, 1, 1, 2] and japan.nets() == nets
+
+    japan.reopen(japan.ann)
+    japan.count_as(japan.ann, 1, 2)
+    expect japan.nets() == [-10_50, 21_00, -10_50, 0, 0]
+  })
+}
+
+test "if Ann sets Bo's headcount from two screens at once, only one of them is saved" {
+  play(() => {
+    japan = at_the_end()
+    simulate(only: [], () => {
+      replies = tasks.map_index(2, i => {
+        japan.ann.post_call(
+          Server.travelers.set_headcount(japan.id, 1, Edit.of(1, Headcount(2 + i)))
+        )
+      })
+
+      expect replies.count(reply => reply.status() == 200) == 1
+      expect replies[headcounts(japan)[1] - 2].status() == 200
+    })
+  })
+}
