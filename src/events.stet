@@ -1,6 +1,6 @@
 // A trip's history. It's found by comparing the trip before and after each change, so no mutation
 // can leave anything out.
-import ../share/book { Book, EntryId, Exchange, Purchase, Repayment, TravelerId }
+import ../share/book { Book, EntryId, Exchange, Headcount, Purchase, Repayment, TravelerId }
 import ../share/ledger
 import ../share/leftovers { Reckoning }
 import ./saved_trip { Trip }
@@ -18,6 +18,7 @@ pub type Deed =
   | accepted(Exchange)
   | closed(Reckoning)  // Its figures are saved, since the entries may change after a reopening.
   | reopened
+  | counted(traveler: TravelerId, was: Headcount, now: Headcount)
 
 pub data Event {
   at: Moment,
@@ -67,6 +68,7 @@ pub fn between(was: Trip, now: Trip, account: Str, at: Moment) -> List<Event> {
     + acceptances(was.book, now.book)
     + to_purse(was.book, now.book)
     + to_people(was, now)
+    + to_headcounts(was, now)
   deeds.map(deed => Event { at, who, deed, account })
 }
 
@@ -212,5 +214,17 @@ fn to_people(was: Trip, now: Trip) -> List<Deed> {
   }
 
   if now.holder != was.holder { deeds.push(:handed_purse_to(now.holder)) }
+  deeds
+}
+
+fn to_headcounts(was: Trip, now: Trip) -> List<Deed> {
+  claim every deed in result { deed is :counted(_, _, _) }
+
+  var deeds = List<Deed>()
+  for id in 0..now.travelers.size {
+    (earlier, later) = (was.book.headcounts.get(id), now.book.headcounts.get(id))
+    if earlier != later { deeds.push(:counted(id, earlier, later)) }
+  }
+
   deeds
 }

@@ -100,6 +100,19 @@ test "each closing is told with the figures that it had, and each reopening" wit
   })
 }
 
+test "each new headcount is told, with what it was before" with test_tabs {
+  play(() => {
+    japan = to_japan()
+    for headcount in 1..=2 { japan.count_as(japan.ann, 1, headcount) }
+    japan.count_as(japan.ann, 1, 1)
+    expect japan.open(japan.bo, "/history").texts(css(".history strong"))[..3] == [
+      "Ann set Bo to count as 1 person, instead of 2",
+      "Ann set Bo to count as 2 people, instead of 1",
+      "Cy joined the trip",
+    ]
+  })
+}
+
 test "a long history comes in pages" with test_tabs {
   play(() => {
     japan = to_japan()
