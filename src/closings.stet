@@ -30,7 +30,7 @@ export mutation close(
 
   seen.check_unchanged(
     visit.trip.book.fingerprint(),
-    "The exchanges or purchases have changed since you saw these figures. Check them again.",
+    "The exchanges, the purchases or how many people someone counts as have changed since you saw these figures. Check them again.",
   )
   closing = checked(visit.trip, details, tx.now)
   visit.trip.book.close(closing)

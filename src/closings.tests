@@ -64,17 +64,18 @@ test "a closing that can't be right is refused, saying why, and locks nothing" {
   })
 }
 
-test "a closing is refused if an exchange or a purchase has changed since it was seen" {
+test "a closing is refused if an exchange, a purchase or a headcount has changed since it was seen" {
   play(() => {
     japan = at_the_end()
     closing =
       Server.closings.close(japan.id, Seen.of(japan.trip().book.fingerprint()), some_of_each())
-    match each(0, 1, 2) {
+    match each(0, 1, 2, 3) {
       0 => {
         japan.cy.send(Server.exchanges.remove(japan.id, cys_cash, japan.seen(cys_cash)))
         _ = japan.exchange(japan.cy, 2, "10000", "90")
       }
       1 => _ = japan.buy("Tea", 3, "1")
+      2 => japan.count_as(japan.ann, 1, 2)
       else => {
         was = bought("Dinner", 3, "6000")
         _ = japan.ann.send(
@@ -433,6 +434,8 @@ test "the page and the server agree on what was seen, whatever its words and ord
     japan.accept(late)
     for what in ["Thé 🍵 \"</>\" \\ \u{2028}\u{7f}\u{1}", "寿司"] { _ = japan.buy(what, 4, "100") }
     japan.remove_purchase(dinner)
+    japan.count_as(japan.ann, 2, 4)
+    japan.count_as(japan.ann, 0, 2)
     begin_closing(japan).click("Close it")
     expect japan.trip().book.is_closed()
   })

@@ -1,13 +1,14 @@
 // Counting a traveler as more than one person. In `at_the_end`, all three have shared a dinner that
 // cost $42.
-import calls { Edit }
+import calls { Edit, Seen }
 import tasks
 import server/scenarios { kill, start }
 import ../share/balances
 import ../share/book { Headcount }
 import ../share/forms { ClosingForm }
 import ./account { joined }
-import ./group { Group, all_changed_back, at_the_end, february }
+import ./closings
+import ./group { Group, all_changed_back, at_the_end }
 import ./main { play }
 import ./travelers
 
@@ -142,6 +143,28 @@ test "if Ann sets Bo's headcount from two screens at once, only one of them is s
 
       expect replies.count(reply => reply.status() == 200) == 1
       expect replies[headcounts(japan)[1] - 2].status() == 200
+    })
+  })
+}
+
+test "if Ann sets a headcount as she closes the purse, only one of them succeeds" {
+  play(() => {
+    japan = at_the_end()
+    seen = Seen.of(japan.trip().book.fingerprint())
+    simulate(only: [], () => {
+      replies = tasks.map_index(2, i => if i == 0 {
+        japan.ann.post_call(Server.closings.close(japan.id, seen, all_changed_back()))
+      } else {
+        japan.ann.post_call(Server.travelers.set_headcount(japan.id, 1, Edit.of(1, 2)))
+      })
+
+      expect replies.count(reply => reply.status() == 200) == 1
+      expect japan.nets()
+        == if japan.trip().book.is_closed() {
+          [-102_00, 46_00, 56_00]
+        } else {
+          [-10_50, 21_00, -10_50]
+        }
     })
   })
 }

@@ -51,7 +51,8 @@ export async function signIn(name) {
 
 // This is `Book.fingerprint`, which a closing has to send.
 export function fingerprint(book) {
-  return createHash("sha256").update(JSON.stringify(book.exchanges) + JSON.stringify(book.purchases)).digest("hex")
+  const counted = book.headcounts.above_one.map(pair => pair.join(":")).sort().join(" ")
+  return createHash("sha256").update(JSON.stringify(book.exchanges) + JSON.stringify(book.purchases) + counted).digest("hex")
 }
 
 async function eventually(find) {
