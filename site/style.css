@@ -29,6 +29,7 @@ dt { color: var(--muted-foreground) }
 .person-6 { --person: #b73855 }
 .person-7 { --person: #56677a }
 .face { background: var(--person); color: white }
+.headcount { flex: none; white-space: nowrap }
 
 /* The frame */
 .brand { font-family: var(--font-heading); font-size: 1.3rem; color: var(--primary-text) }

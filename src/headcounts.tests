@@ -2,7 +2,8 @@
 // cost $42.
 import calls { Edit, Seen }
 import tasks
-import server/scenarios { kill, start }
+import test_tabs { BrowserTab, css }
+import server/scenarios { becomes_true, kill, start }
 import ../share/balances
 import ../share/book { Headcount }
 import ../share/forms { ClosingForm }
@@ -166,5 +167,63 @@ test "if Ann sets a headcount as she closes the purse, only one of them succeeds
           [-10_50, 21_00, -10_50]
         }
     })
+  })
+}
+
+// ## Through the page
+
+fn begin_counting(tab: BrowserTab, name: Str, typed: Str) {
+  tab.click("Options for {name}")
+  tab.click("Set the number of people")
+  tab.type("People, from 1 to 9", typed)
+}
+
+fn count_as(tab: BrowserTab, name: Str, typed: Str) {
+  begin_counting(tab, name, typed)
+  tab.click("Save")
+}
+
+fn names(tab: BrowserTab) -> List<Text> { tab.texts(css(".travelers strong")) }
+
+test "Ann sets anyone's headcount on Travelers, where everyone sees it" with test_tabs {
+  play(() => {
+    japan = at_the_end()
+    japan.ann.send(Server.travelers.add(japan.id, "Di"))
+    japan.ann.send(Server.travelers.remove(japan.id, 3))
+    (ann, bo) = (japan.open(japan.ann, "/travelers"), japan.open(japan.bo, "/travelers"))
+    for (name, typed) in [("Ann", "9"), ("Bo", "2"), ("Di", "3")] { count_as(ann, name, typed) }
+    expect becomes_true(15s, () => names(bo) == ["Ann ×9", "Bo ×2", "Cy", "Di ×3"])
+    expect bo.count(css("[aria-label^='Options for']")) == 0
+
+    count_as(ann, "Ann", "1")
+    expect names(ann) == ["Ann", "Bo ×2", "Cy", "Di ×3"]
+    ann.click("Options for Ann")
+    expect ann.texts(css("[role=menuitem]")) == ["Set the number of people"]
+  })
+}
+
+test "the form says why a number is refused" with test_tabs {
+  play(() => {
+    japan = at_the_end()
+    tab = japan.open(japan.ann, "/travelers")
+    count_as(tab, "Bo", each("0", "10", "1.5", "two"))
+    expect tab.has_text(css("dialog"), "Enter a whole number")
+
+    japan.close(japan.ann, all_changed_back())
+    tab.type("People, from 1 to 9", "2")
+    tab.click("Save")
+    expect tab.has_text(css("dialog"), "that would change the balances")
+    expect headcounts(japan) == [1, 1, 1]
+  })
+}
+
+test "a headcount that's set elsewhere meanwhile isn't overwritten unseen" with test_tabs {
+  play(() => {
+    japan = at_the_end()
+    tab = japan.open(japan.ann, "/travelers")
+    begin_counting(tab, "Bo", "2")
+    japan.count_as(japan.ann, 1, 3)
+    tab.click("Save")
+    expect headcounts(japan) == [1, 3, 1] and tab.has_text(css("dialog"), "changed")
   })
 }

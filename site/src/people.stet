@@ -20,3 +20,13 @@ pub fn names(trip: TripView, ids: [TravelerId]) -> Text {
 pub view Face(trip: TripView, id: TravelerId) {
   <Avatar name={name(trip, id)} class="face person-{color(id)}" data-tip={name(trip, id)}/>
 }
+
+// This goes after a name, and draws nothing for someone who counts as 1.
+pub view HeadcountMark(trip: TripView, id: TravelerId) {
+  live headcount = trip.book.headcounts.get(id)
+
+  if @headcount > 1 {
+    " "
+    <span class="badge headcount" data-tip="Counts as {@headcount} people">"×{@headcount}"</span>
+  }
+}

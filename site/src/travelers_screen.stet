@@ -4,7 +4,7 @@ import icons { Icon }
 import widgets/toasts
 import ../../src/travelers
 import ../../src/trips { TravelerView, TripView }
-import ./people { Face }
+import ./people { Face, HeadcountMark }
 import ./trip_controls { LeaveButton, TravelerMenu, TripSettings }
 import ./trip_layout { TripLayout }
 
@@ -39,17 +39,14 @@ view TravelerRow(trip: TripView, traveler: TravelerView) {
   <li class.muted={traveler.has_left}>
     <Face trip={trip} id={traveler.id}/>
     <div>
-      <strong>{traveler.name}</strong>
+      <strong>{traveler.name}<HeadcountMark trip={trip} id={traveler.id}/></strong>
       <small>{status(traveler.id == trip.me, traveler.has_left, traveler.has_account)}</small>
     </div>
     if traveler.id == trip.holder {
       <span class="badge primary"><Icon name={icons.wallet}/>"Holds the purse"</span>
-    } else if trip.is_holder {
-      <TravelerMenu
-        trip_id={trip.id}
-        traveler={traveler}
-        has_put_cash_in={trip.book.has_cash_from(traveler.id)}
-      />
+    }
+    if trip.is_holder {
+      <TravelerMenu trip={trip} traveler={traveler}/>
     } else if traveler.id == trip.me {
       <LeaveButton trip={trip}/>
     }

@@ -6,21 +6,22 @@ import widgets/dialog
 import widgets/menus
 import ../../src/travelers
 import ../../src/trips { TravelerView, TripView }
+import ./layout { Field, FormButtons }
 
-pub view TravelerMenu(trip_id: Text, traveler: TravelerView, has_put_cash_in: Bool) {
-  live can_free_name = traveler.has_account and not has_put_cash_in
+pub view TravelerMenu(trip: TripView, traveler: TravelerView) {
+  var is_counting = false
 
   fn hand_over() {
     detail = "They'll enter the purchases from now on, and only they can hand it back."
     if await dialog.confirm("Hand the purse to {traveler.name}?", detail, accept: "Hand it over") {
-      await Server.travelers.hand_over_purse(trip_id, traveler.id)
+      await Server.travelers.hand_over_purse(trip.id, traveler.id)
     }
   }
 
   fn free_name() {
     detail = "Whoever took it will be off the trip. The name keeps its shares, and the trip gets a new link."
     if await dialog.confirm("Free the name {traveler.name}?", detail, accept: "Free it") {
-      await Server.travelers.free_name(trip_id, traveler.id)
+      await Server.travelers.free_name(trip.id, traveler.id)
     }
   }
 
@@ -32,17 +33,18 @@ pub view TravelerMenu(trip_id: Text, traveler: TravelerView, has_put_cash_in: Bo
       accept: "Remove",
       is_destructive: true,
     ) {
-      await Server.travelers.remove(trip_id, traveler.id)
+      await Server.travelers.remove(trip.id, traveler.id)
     }
   }
 
-  if @can_free_name or not traveler.has_left {
-    <menus.Menu class="ghost icon" aria-label="Options for {traveler.name}">
-      view label() { <Icon name={icons.ellipsis}/> }
+  <menus.Menu class="ghost icon" aria-label="Options for {traveler.name}">
+    view label() { <Icon name={icons.ellipsis}/> }
+    <menus.MenuItem on.click={@is_counting = true}>"Set the number of people"</menus.MenuItem>
+    if traveler.id != trip.holder {
       if traveler.has_account and not traveler.has_left {
         <menus.MenuItem on.click={await hand_over()}>"Hand over the purse"</menus.MenuItem>
       }
-      if @can_free_name {
+      if traveler.has_account and not trip.book.has_cash_from(traveler.id) {
         <menus.MenuItem on.click={await free_name()}>
           "The wrong person took this name"
         </menus.MenuItem>
@@ -50,8 +52,37 @@ pub view TravelerMenu(trip_id: Text, traveler: TravelerView, has_put_cash_in: Bo
       if not traveler.has_left {
         <menus.MenuItem on.click={await remove()}>"Remove from the trip"</menus.MenuItem>
       }
-    </menus.Menu>
+    }
+  </menus.Menu>
+  if @is_counting {
+    <HeadcountDialog trip={trip} traveler={traveler} on.close={@is_counting = false}/>
   }
+}
+
+view HeadcountDialog(trip: TripView, traveler: TravelerView, on.close) {
+  live question = "How many people does {traveler.name} count as?"
+  var draft = Draft.of(trip.book.headcounts.get(traveler.id))
+
+  <dialog.Dialog aria-label={@question} on.close={on.close()}>
+    <form
+      edits={edit @draft}
+      key="{trip.id} {traveler.id}"
+      on.submit={
+        await Server.travelers.set_headcount(trip.id, traveler.id, form)
+        on.close()
+      }
+    >
+      <h2>{@question}</h2>
+      <Field label="People, from 1 to 9" value={edit @draft} inputmode="numeric" autocomplete="off" required autofocus/>
+      <p class="muted">
+        "This goes for every purchase that they share, even those that are already entered, and for a closing's loss or gain."
+      </p>
+      if trip.book.is_closed() {
+        <p class="warning">"The purse is closed. If this would change a balance, reopen it first."</p>
+      }
+      <FormButtons submit="Save" on.cancel={on.close()}/>
+    </form>
+  </dialog.Dialog>
 }
 
 pub view LeaveButton(trip: TripView) {
