@@ -9,7 +9,7 @@ import ../share/book { Headcount }
 import ../share/forms { ClosingForm }
 import ./account { joined }
 import ./closings
-import ./group { Group, all_changed_back, at_the_end }
+import ./group { Group, all_changed_back, at_the_end, column }
 import ./main { play }
 import ./travelers
 
@@ -225,5 +225,77 @@ test "a headcount that's set elsewhere meanwhile isn't overwritten unseen" with 
     japan.count_as(japan.ann, 1, 3)
     tab.click("Save")
     expect headcounts(japan) == [1, 3, 1] and tab.has_text(css("dialog"), "changed")
+  })
+}
+
+fn receipt(tab: BrowserTab, description: Str) -> List<Text> {
+  tab.click("Open {description}")
+  found = tab.texts(css(".total strong, .shares li > :is(div, .number)"))
+  tab.click("Close")
+  found
+}
+
+test "the receipt, the list of purchases and Settle up follow a headcount" with test_tabs {
+  play(() => {
+    japan = at_the_end()
+    japan.count_as(japan.ann, 1, 2)
+    tab = japan.open(japan.bo, "/purchases")
+    expect column(tab, 6) == ["$21.00"]
+    expect receipt(tab, "Dinner") == ["$42.00", "Ann", "$10.50", "Bo ×2", "$21.00", "Cy", "$10.50"]
+
+    tab.click("Settle up")
+    expect tab.texts(css(".transfers div, .transfers strong"))
+      == ["Ann pays Bo", "$10.50", "Cy pays Bo", "$10.50"]
+  })
+}
+
+fn begin_purchase(tab: BrowserTab, what: Str, cash: Str, unticked: [Str]) {
+  tab.click("Add purchase")
+  tab.type("Cash paid", cash)
+  tab.type("Date", "2027-02-04")
+  tab.type("What for", what)
+  for label in unticked { tab.click(css(".ticks label", text: label)) }
+}
+
+test "the purchase form gives the amount for one person" with test_tabs {
+  play(() => {
+    japan = at_the_end()
+    japan.count_as(japan.ann, 1, 2)
+    japan.count_as(japan.ann, 2, 3)
+    tab = japan.open(japan.ann, "/purchases")
+    expect receipt(tab, "Dinner")[1..] == ["Ann", "$7.00", "Bo ×2", "$14.00", "Cy ×3", "$21.00"]
+
+    begin_purchase(tab, "Taxi", "5000", ["Cy ×3"])
+    expect tab.texts(css(".ticks label")) == ["Ann", "Bo ×2", "Cy ×3"]
+    expect tab.texts(css(".total strong")) == ["$36.00"] and tab.is_visible("about $12.00 a person")
+    tab.click("Pay from the purse")
+    expect receipt(tab, "Taxi") == ["$36.00", "Ann", "$12.00", "Bo ×2", "$24.00"]
+
+    begin_purchase(tab, "Tea", "500", ["Ann", "Bo ×2"])
+    expect not tab.screen().contains("Split")
+    tab.click("Pay from the purse")
+    expect receipt(tab, "Tea") == ["$4.00", "Cy ×3", "$4.00"]
+
+    tab.click("Settle up")
+    expect column(tab, 6) == ["−$19.00", "+$32.00", "−$13.00"]
+  })
+}
+
+test "a closing's loss or gain is split by headcount, just as Ann saw" with test_tabs {
+  play(() => {
+    japan = at_the_end()
+    japan.count_as(japan.ann, 1, 2)
+    (fetched, anns, bos, cys) =
+      each(("123", "$96.00", "$34.00", "$62.00"), ("163", "$126.00", "$54.00", "$72.00"))
+    tab = japan.open(japan.ann, "/settle")
+    tab.click("Close the purse")
+    tab.type("Date", "2027-02-05")
+    tab.type("Changed back", "19000")
+    tab.type("It fetched", fetched)
+    expect tab.texts(css(".ticks label")) == ["Ann", "Bo ×2", "Cy"]
+    expect tab.texts(css(".new-balances .line > *"))
+      == ["Ann owes", anns, "Bo is owed", bos, "Cy is owed", cys]
+    tab.click("Close it")
+    expect japan.trip().book.is_closed() and column(tab, 6) == ["−{anns}", "+{bos}", "+{cys}"]
   })
 }

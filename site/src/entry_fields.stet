@@ -4,6 +4,7 @@ import time { Date }
 import ../../share/book { Sharers, TravelerId }
 import ../../share/currencies { Currency }
 import ../../src/trips { TripView }
+import ./people { HeadcountMark }
 
 pub view AmountField(
   label: Str,
@@ -52,6 +53,7 @@ pub view SharersField(legend: Str, trip: TripView, edit sharers: Draft<Sharers>)
       <label>
         <input type="checkbox" value={traveler.id} checked={edit @sharers}/>
         {traveler.name}
+        <HeadcountMark trip={trip} id={traveler.id}/>
         if traveler.has_left { " (left)" }
       </label>
     }

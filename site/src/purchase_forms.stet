@@ -5,7 +5,7 @@ import locale
 import widgets/dialog
 import widgets/toasts
 import ../../share/amounts
-import ../../share/book { Category, EntryId, Purchase }
+import ../../share/book { Category, EntryId, Purchase, TravelerId }
 import ../../share/forms { PurchaseForm }
 import ../../share/ledger { Receipt, Shortfall }
 import ../../src/purchases
@@ -93,7 +93,7 @@ view PurchaseFields(trip: TripView, edit draft: Draft<PurchaseForm>, id: EntryId
         and @draft.date.value() is some(date) {
       // Only the date and the cash affect a price.
       trial = Purchase { description: "This", category: :other, date, cash, sharers: [trip.me] }
-      <Quote trip={trip} id={id} trial={trial} sharer_count={@draft.sharers.size}/>
+      <Quote trip={trip} id={id} trial={trial} sharers={@draft.sharers.value() else []}/>
     } else {
       <p class="muted">
         "The purse has {money.cash(trip, trip.book.cash_put_in() - trip.book.cash_spent())}."
@@ -111,14 +111,16 @@ fn try_out(trip: TripView, id: EntryId, trial: Purchase) -> Outcome {
   :priced(priced.receipts.first_where(it => it.id == id) else panic("it was just added"))
 }
 
-view Quote(trip: TripView, id: EntryId, trial: Purchase, sharer_count: Int) {
+view Quote(trip: TripView, id: EntryId, trial: Purchase, sharers: [TravelerId]) {
   match try_out(trip, id, trial) {
     :priced(receipt) => {
       <Draws trip={trip} receipt={receipt}/>
-      if sharer_count > 1 {
+      if sharers.size > 1 {
+        people = trip.book.headcounts.total(sharers)
+        for_one = money.cost(trip, receipt.cost.ceil_div(people))
         <p class="line muted">
-          "Split {sharer_count} ways"
-          <span>"about {money.cost(trip, receipt.cost.ceil_div(sharer_count))} each"</span>
+          "Split {people} ways"
+          <span>"about {for_one} {if people == sharers.size { "each" } else { "a person" }}"</span>
         </p>
       }
     }

@@ -7,7 +7,7 @@ import ../../share/ledger { Receipt }
 import ../../src/purchases
 import ../../src/trips { TripView }
 import ./money
-import ./people { Face }
+import ./people { Face, HeadcountMark }
 import ./purchase_forms { CorrectPurchaseForm }
 import ./receipts { CategoryIcon, Draws }
 
@@ -60,7 +60,7 @@ view ReceiptDetails(trip: TripView, receipt: Receipt) {
     for share in balances.shares(receipt, trip.book.headcounts) {
       <li>
         <Face trip={trip} id={share.traveler}/>
-        <div>{people.name(trip, share.traveler)}</div>
+        <div><span>{people.name(trip, share.traveler)}<HeadcountMark trip={trip} id={share.traveler}/></span></div>
         <span class="number">{money.cost(trip, share.cost)}</span>
       </li>
     }
