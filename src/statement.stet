@@ -2,7 +2,7 @@
 // between those would count the other entries.
 import time { Date }
 import ../share/balances { Balance }
-import ../share/book { Book, Exchange, Headcounts, TravelerId }
+import ../share/book { Book, Exchange, Headcount, Headcounts, TravelerId }
 import ../share/currencies { Currency }
 import ../share/ledger { Ledger }
 import ./saved_trip { Trip }
@@ -22,6 +22,7 @@ pub data Statement {
   holder_name: Text,
   home: Currency,
   foreign: Currency,
+  headcount: Headcount,
   balance: Balance,
   cash_left: Int,
   cost_left: Int,
@@ -56,6 +57,7 @@ pub fn of(trip_id: Str, trip: Trip, me: TravelerId) -> Statement {
     holder_name: trip.holder_name(),
     home: trip.home,
     foreign: trip.foreign,
+    headcount: trip.book.headcounts.get(me),
     balance: everyone[me],
     cash_left: if closing is none { holding.cash } else { 0 },
     cost_left: if closing is none { holding.cost } else { 0 },

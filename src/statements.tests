@@ -1,13 +1,14 @@
-import calls { Seen }
+import calls { Edit, Seen }
 import test_tabs { css }
 import server/scenarios { becomes_true }
 import ../share/amounts
 import ../share/balances { ClosingPart }
+import ../share/book { Headcount }
 import ../share/forms { ClosingForm, RepaymentForm }
 import ../share/ledger { Day, Few }
 import ./account { joined }
 import ./closings
-import ./group { Group, at_the_end, bought, february, some_of_each, to_japan }
+import ./group { Group, at_the_end, bought, bring, february, some_of_each, to_japan }
 import ./main { play }
 import ./purchases
 import ./repayments
@@ -128,10 +129,11 @@ type Step =
   | repay(payer: Who, payee: Who, amount: Few)
   | close(taken: (Few, Few), home_money: Few, keeper: Who, first_sharer: Who)
   | reopen
+  | count_as(who: Who, headcount: Headcount)
 
 type Steps = List<Step> where it.size <= 12
 
-// The server may refuse a purchase, a repayment or a closing.
+// The server may refuse a purchase, a repayment, a closing or a headcount.
 fn take_step(japan: Group, step: Step) {
   clients = [japan.ann, japan.bo, japan.cy]
   match step {
@@ -164,6 +166,10 @@ fn take_step(japan: Group, step: Step) {
       _ = japan.ann.post_call(Server.closings.close(japan.id, seen, details))
     }
     :reopen => if japan.trip().book.is_closed() { japan.reopen(japan.ann) }
+    :count_as(who, headcount) => {
+      change = Edit.of(japan.trip().book.headcounts.get(who), headcount)
+      _ = japan.ann.post_call(Server.travelers.set_headcount(japan.id, who, change))
+    }
   }
 }
 
@@ -188,6 +194,7 @@ test "a statement lists each of Bo's entries, and they add up to his balance" (
     japan = with_bo_gone(before, true, after)
     (his, entries) = (japan.bo.send(Server.statements.one(japan.id)), japan.trip().book)
     expect his.exchanges.size == entries.all_exchanges().count((_, it) => it.contributor == 1)
+    expect his.headcount == entries.headcounts.get(1)
     expect his.purchases.size == entries.purchases.count((_, it) => it.sharers.has(1))
     expect his.repayments.size
       == entries.repayments.count((_, it) => it.payer == 1 or it.payee == 1)
@@ -288,6 +295,25 @@ test "Bo's statement says that the purse is closed, and gives his part in that" 
       "¥4,000 of yours was left. You're credited with the $28.00 that it cost.",
       "You took ¥1,000, and are charged $7.00 for it.",
     ]
+  })
+}
+
+test "Di's statement says what she counts as, and follows that" with test_tabs {
+  play(() => {
+    japan = at_the_end()
+    japan.ann.send(Server.travelers.add(japan.id, "Di"))
+    japan.count_as(japan.ann, 3, 3)
+    _ = japan.buy("Museum", 4, "2000", [0, 3], :sights)
+    di = bring(japan.ann, japan.id, "Di")
+    di.send(Server.travelers.remove(japan.id, 3))
+    tab = di.open_tab("/statements/{japan.id}")
+    figures = css(".my-balance :is(h2, p), .my-shares td:last-child")
+    expect tab.has_text(css("hgroup"), "You count as 3 people.")
+    expect tab.texts(figures) == ["You owe", "$10.50", "−$10.50"]
+
+    japan.count_as(japan.ann, 3, 1)
+    expect becomes_true(15s, () => tab.texts(figures) == ["You owe", "$7.00", "−$7.00"])
+    expect not tab.screen().contains("You count as")
   })
 }
 

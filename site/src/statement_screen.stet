@@ -17,6 +17,7 @@ view StatementScreen(trip_id: Text) at "/statements/{trip_id}" in HomeLayout {
       <h1>{@statement.trip_name}</h1>
       <p>
         "You're no longer on this trip, but this statement stays up to date. {@statement.holder_name} holds the purse."
+        if @statement.headcount > 1 { " You count as {@statement.headcount} people." }
       </p>
     </hgroup>
   </header>
