@@ -156,3 +156,18 @@ test "if the sharers all count as 1, the odd cents fall as they always have" (
   expect split(cost, sharers, counting_as([bystander]), turn).map(it => it.cost)
     == equal_parts(cost, count, turn)
 }
+
+type Numbers = List<Headcount> where 1 <= it.size <= 30
+
+test "a traveler pays what that many people would, each ticked by name" (
+  cost: i32,
+  numbers: Numbers,
+  turn: u16,
+) {
+  singles = equal_parts(cost, numbers.sum(), turn)
+  sharers = List.filled_by(numbers.size, who => Size(who))
+  for who, share in split(cost, sharers, counting_as(numbers), turn) {
+    first = numbers[..who].sum()
+    expect share.cost == singles[first..first + numbers[who]].sum()
+  }
+}

@@ -2,8 +2,10 @@
 // state.stet would hold if everything were refused, so this checks what's accepted too.
 import calls { Edit, Seen }
 import server/scenarios { TestClient }
-import ../share/book { Closing, EntryId, Exchange, Purchase }
+import ../share/balances
+import ../share/book { Book, Closing, EntryId, Exchange, Headcount, Purchase }
 import ../share/forms { ClosingForm, ExchangeForm, PurchaseForm }
+import ../share/ledger
 import ../share/leftovers { Reckoning }
 import ./closings
 import ./events { Deed, Entry }
@@ -30,6 +32,7 @@ type Step =
   | hand_over(to: Who)
   | close(day: Day, taken: Few)
   | reopen
+  | count_as(traveler: Who, headcount: Headcount)
 
 type Steps = List<(Who, Step)> where it.size <= 24
 
@@ -44,6 +47,7 @@ data Model {
   drawn_on: List<EntryId> = [],
   closed_with: List<EntryId> = [],
   is_closed: Bool = false,
+  headcounts: List<Headcount> = [1, 1, 1],
   told: List<(Int, Deed)> = [(1, :joined), (2, :joined)],
 }
 
@@ -129,6 +133,27 @@ fn Model.reopen(edit self, who: Who) -> Bool {
   @is_closed = false
   @told.push((who, :reopened))
   true
+}
+
+fn Model.count_as(
+  edit self,
+  who: Who,
+  traveler: Who,
+  headcount: Headcount,
+  moves_balances: Bool,
+) -> Bool {
+  if who != @holder or (@is_closed and moves_balances) { return false }
+  was = replace(edit @headcounts[traveler], headcount)
+  if was != headcount { @told.push((who, :counted(traveler, was, headcount))) }
+  true
+}
+
+// The model has no costs, and share/balances.tests has one of the shares.
+fn would_move_balances(entries: Book, traveler: Who, headcount: Headcount) -> Bool {
+  var changed = copy entries
+  changed.headcounts.set(traveler, headcount)
+  priced = ledger.price(entries)
+  balances.of_book(3, changed, priced) != balances.of_book(3, entries, priced)
 }
 
 fn Line.entry(self) -> Entry {
@@ -220,6 +245,12 @@ fn take_step(
       seen = Seen.of(client.send(Server.trips.one(trip_id)).book.closing else closing_of(1, 1))
       return (model.reopen(who), client.post_call(Server.closings.reopen(trip_id, seen)).status())
     }
+    :count_as(traveler, headcount) => {
+      moves = would_move_balances(client.send(Server.trips.one(trip_id)).book, traveler, headcount)
+      change = Edit.of(model.headcounts[traveler], headcount)
+      reply = client.post_call(Server.travelers.set_headcount(trip_id, traveler, change))
+      return (model.count_as(who, traveler, headcount, moves), reply.status())
+    }
     :hand_over(to) => {
       is_allowed = who == model.holder
       if is_allowed and to != who {
@@ -262,11 +293,13 @@ test "the server accepts, saves and tells just what a plain model does" (
         continue
       }
 
-      (holder, was_closed, costs, nets) =
-        (model.holder, model.is_closed, japan.costs(), japan.nets())
+      (holder, was_closed, priced, nets) =
+        (model.holder, model.is_closed, japan.priced(), japan.nets())
+      costs = priced.receipts.map(receipt => receipt.cost)
       (is_allowed, status) = take_step(edit model, clients[who], japan.id, who, step)
       expect if is_allowed { status == 200 } else { status is 400 | 403 }
       expect (who == holder and step is not :close(_, _) | :reopen) or japan.costs() == costs
+      if step is :count_as(_, _) { expect japan.priced() == priced }
       if was_closed and model.is_closed { expect japan.nets() == nets }
     }
 
@@ -278,6 +311,7 @@ test "the server accepts, saves and tells just what a plain model does" (
     }
 
     saved = japan.trip().book
+    expect List.filled_by(3, who => saved.headcounts.get(who)) == model.headcounts
     expect saved.waiting.keys().sorted()
       == model.lines.map(line => line.id).filter(id => model.waiting.has(id)).sorted()
     entries = saved.all_exchanges().map((id, it) => (id, Entry.exchange(it)))
