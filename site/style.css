@@ -29,7 +29,8 @@ dt { color: var(--muted-foreground) }
 .person-6 { --person: #b73855 }
 .person-7 { --person: #56677a }
 .face { background: var(--person); color: white }
-.headcount { flex: none; white-space: nowrap }
+.headcount { padding-block: 0; white-space: nowrap }
+.travelers .holds { width: fit-content; margin-top: 0.2rem }
 
 /* The frame */
 .brand { font-family: var(--font-heading); font-size: 1.3rem; color: var(--primary-text) }

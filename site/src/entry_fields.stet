@@ -52,9 +52,11 @@ pub view SharersField(legend: Str, trip: TripView, edit sharers: Draft<Sharers>)
     for traveler in trip.travelers {
       <label>
         <input type="checkbox" value={traveler.id} checked={edit @sharers}/>
-        {traveler.name}
-        <HeadcountMark trip={trip} id={traveler.id}/>
-        if traveler.has_left { " (left)" }
+        <span>
+          {traveler.name}
+          <HeadcountMark trip={trip} id={traveler.id}/>
+          if traveler.has_left { " (left)" }
+        </span>
       </label>
     }
   </fieldset>

@@ -41,10 +41,10 @@ view TravelerRow(trip: TripView, traveler: TravelerView) {
     <div>
       <strong>{traveler.name}<HeadcountMark trip={trip} id={traveler.id}/></strong>
       <small>{status(traveler.id == trip.me, traveler.has_left, traveler.has_account)}</small>
+      if traveler.id == trip.holder {
+        <span class="badge primary holds"><Icon name={icons.wallet}/>"Holds the purse"</span>
+      }
     </div>
-    if traveler.id == trip.holder {
-      <span class="badge primary"><Icon name={icons.wallet}/>"Holds the purse"</span>
-    }
     if trip.is_holder {
       <TravelerMenu trip={trip} traveler={traveler}/>
     } else if traveler.id == trip.me {
