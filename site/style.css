@@ -29,7 +29,7 @@ dt { color: var(--muted-foreground) }
 .person-6 { --person: #b73855 }
 .person-7 { --person: #56677a }
 .face { background: var(--person); color: white }
-.headcount { padding-block: 0; white-space: nowrap }
+.headcount { white-space: nowrap }
 .travelers .holds { width: fit-content; margin-top: 0.2rem }
 
 /* The frame */
@@ -158,6 +158,13 @@ dialog [role=combobox] { width: 100%; max-width: none }
 .transfers .number, .repayments .number { min-width: 4rem; text-align: end }
 .history :is(strong, small) { white-space: normal; overflow-wrap: anywhere }
 .history time { font-size: 0.85rem }
+
+/* Each column is as wide as it needs to be, so only a very long name is broken. */
+.workings table { table-layout: auto }
+.workings .titled > strong { display: block; min-width: 0; max-width: 12rem; overflow-wrap: break-word }
+
+/* On a phone's card, an amount that doesn't fit goes whole to the next line. */
+:is(.workings, .my-exchanges) td:not(.card-top) { min-width: max-content }
 
 /* Signing in */
 .welcome { display: grid; grid-template-columns: repeat(auto-fit, minmax(min(26rem, 100%), 1fr)); min-height: 100dvh }

@@ -97,3 +97,16 @@ test "whoever keeps the cash that's left pays what it cost" with test_tabs {
     expect tab.texts(css(".transfers div")) == ["Bo pays Cy", "Bo pays Ann"]
   })
 }
+
+test "How it adds up keeps a long name whole" with test_tabs {
+  play(() => {
+    japan = after_three_days()
+    japan.ann.send(Server.travelers.add(japan.id, "Maximiliana"))
+    tab = japan.open(japan.ann, "/settle")
+    for width in [1_100, 900] {
+      tab.resize(width, 1_200)
+      [ann, _, _, maximiliana] = tab.bounding_boxes(css("td .titled strong")) else never
+      expect maximiliana.height == ann.height
+    }
+  })
+}

@@ -330,3 +330,22 @@ test "the trip's old address leads to the statement, which marks cash that's wai
     expect tab.is_visible("You share no purchases.")
   })
 }
+
+test "a phone's statement keeps each amount on one line" with test_tabs {
+  play(() => {
+    ann = joined("Ann")
+    id = ann.send(Server.trips.start("Morocco", "USD", "MAD"))
+    morocco = Group { id, ann, bo: bring(ann, id, "Bo"), cy: bring(ann, id, "Cy") }
+    _ = (morocco.exchange(morocco.bo, 1, "1150", "9"), morocco.buy("Rug", 2, "1150"))
+    ann.send(Server.travelers.remove(id, 1))
+    tab = morocco.bo.open_tab("/statements/{id}")
+    for width in [320, 390] {
+      tab.resize(width, 800)
+      cells = tab.bounding_boxes(css(".my-exchanges td:not(.card-top)"))
+
+      // A heading and one line are some 45 pixels high.
+      expect cells.size == 4 and cells.all(it => it.height < 55.0)
+      expect cells.all(it => it.x + it.width <= F64(width))
+    }
+  })
+}

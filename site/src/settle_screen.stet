@@ -151,7 +151,7 @@ view Workings(trip: TripView, priced: Ledger) {
   live table =
     data_table.table(rows_for(trip, priced), row => "{row.id}", @columns, is_paged: false)
 
-  <data_table.Table table={@table} label="Balances">
+  <data_table.Table table={@table} label="Balances" class="workings">
     view cell(row, field) {
       match field {
         "name" => <span class="titled">
