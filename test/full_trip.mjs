@@ -41,6 +41,7 @@ async function fill(trip_id) {
     details: { payer: 1, payee: 0, date: day(n), amount: "9999999.99" },
   }))
   await toLimit(2_000, "purchases/record", n => ({ trip_id, details: purchase(n) }))
+  for (const traveler of sharers) await call("travelers/set_headcount", { trip_id, traveler, change: { was: 1, now: 9 } })
 }
 
 // All but the last exchange are Bo's, and a purchase that needs them names each one.
@@ -110,6 +111,8 @@ async function checkClosing(trip_id, before) {
       await call("closings/reopen", { trip_id, seen: closing })
       await call("closings/close", { trip_id, seen, details })
     },
+    "refusing a headcount": twice(() => assert.rejects(
+      call("travelers/set_headcount", { trip_id, traveler: 1, change: { was: 9, now: 8 } }), /would change the balances/)),
     "reading a closed trip's statement": twice(() => bo.call("statements/one", { trip_id })),
   })
 }
@@ -121,6 +124,7 @@ function travelersUses(trip_id) {
     "correcting another's exchange and accepting it": correctingAndAccepting(trip_id, 299),
     "correcting a purchase":
       editing("purchases/correct", { trip_id, id: 2_600 }, "change", purchase(1_999), purchase(2_000)),
+    "setting a headcount": editing("travelers/set_headcount", { trip_id, traveler: 1 }, "change", 9, 8),
     "reading the trip": twice(() => call("trips/one", { trip_id })),
     "listing the trips": twice(() => call("trips/mine", {})),
     "reading the history": twice(() => call("history/page", { trip_id })),

@@ -1,6 +1,7 @@
 #!/usr/bin/env node
-// Starts the server on trips that were saved before exchanges had to wait (commit 7043a93), and
-// then on one from before a purse could be closed (6432a92). In each, Ann holds the purse and Bo has joined.
+// Starts the server on trips that were saved before exchanges had to wait (commit 7043a93), then
+// on one from before a purse could be closed (6432a92), and then on one from before there were
+// headcounts (a048c52). In each, Ann holds the purse and Bo has joined.
 import assert from "node:assert/strict"
 import { execFileSync } from "node:child_process"
 import { rmSync } from "node:fs"
@@ -20,6 +21,10 @@ try {
 
   await startOn("before_closing.tgz")
   await checkClosing()
+  await stop()
+
+  await startOn("before_headcounts.tgz")
+  await checkHeadcounts()
 } finally {
   await stop()
 }
@@ -75,4 +80,25 @@ async function checkClosing() {
   await assert.rejects(ann.call("trips/delete", { trip_id }), /while its purse is closed/)
   await ann.call("closings/reopen", { trip_id, seen: (await ann.call("trips/one", { trip_id })).book.closing })
   await ann.call("trips/delete", { trip_id })
+}
+
+// Ann, Bo and Cy have shared a dinner and a snack, which Bo's cash paid for.
+async function checkHeadcounts() {
+  const [{ id: trip_id, book }] = await ann.call("trips/mine", {})
+  assert.deepEqual(book.headcounts.above_one, [])
+  const purchases = async () => (await bo.download(`/downloads/${trip_id}`)).trim().replaceAll('"', "").split("\r\n").slice(4)
+
+  // These are the rows that the old build wrote, with the odd cent on Ann.
+  assert.deepEqual(await purchases(), [
+    "2026-12-03,Food & drink,Dinner,6000,42.00,-14.00,28.00,-14.00",
+    "2026-12-04,Food & drink,Snack,143,1.00,-0.34,0.67,-0.33",
+  ])
+
+  await ann.call("travelers/set_headcount", { trip_id, traveler: 1, change: { was: 1, now: 2 } })
+  await stop()
+  await start()
+  assert.deepEqual(await purchases(), [
+    "2026-12-03,Food & drink,Dinner,6000,42.00,-10.50,21.00,-10.50",
+    "2026-12-04,Food & drink,Snack,143,1.00,-0.25,0.50,-0.25",
+  ])
 }
