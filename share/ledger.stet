@@ -1,6 +1,6 @@
 // Prices a whole book, by spending its cash in order. The server and the page both use this.
 import time { Date }
-import ./book { Book, EntryId, Exchange, Purchase, TravelerId }
+import ./book { Book, EntryId, Exchange, Headcounts, Purchase, TravelerId }
 import ./purse { Draw, Lot, cash_drawn, cash_held, cost_drawn, cost_held, cost_of }
 
 part proofs/ledger
@@ -134,6 +134,13 @@ pub fn price(entries: Book) -> Ledger fails Shortfall {
   proof spent_if_reached(lots, entries)
   proof all_covered(entries, unpaid)
   Ledger { lots, receipts }
+}
+
+// The ledger has every price, and everyone's cash in the purse.
+pub proof fn headcounts_change_no_price(entries: Book, headcounts: Headcounts) {
+  claim if price(entries) returns priced {
+    price(Book { ..entries, headcounts }) returns again and again == priced
+  }
 }
 
 fn pay(edit lots: List<Lot>, id: EntryId, take purchase: Purchase) -> Receipt fails Shortfall {
