@@ -315,11 +315,11 @@ pub fn Book.last_date(self) -> Date? {
   (@exchanges.map((_, it) => it.date) + @purchases.map((_, it) => it.date)).max()
 }
 
-// Stands for the exchanges, purchases and headcounts that someone saw, which may be too many to send
-// back.
+// Stands for the exchanges, purchases and headcounts that someone saw, which may be too many to
+// send back.
 pub fn Book.fingerprint(self) -> Text {
-  counted = @headcounts.above_one.map((who, headcount) => "{who}:{headcount}").sorted().join(" ")
-  codec.hex(sha256.sha256(json.encode(@exchanges) + json.encode(@purchases) + counted))
+  seen = json.encode(@exchanges) + json.encode(@purchases) + json.encode(@headcounts.above_one)
+  codec.hex(sha256.sha256(seen))
 }
 
 // The cash that had been put in, and that had been spent, by the end of a day.

@@ -12,6 +12,7 @@ import ./dates
 import ./purchases
 import ./saved_trip { Trip }
 import ./state { State }
+import ./trip_rules
 
 // `seen` is the fingerprint of the book that the holder's figures came from.
 export mutation close(
@@ -33,7 +34,16 @@ export mutation close(
     "The exchanges, the purchases or how many people someone counts as have changed since you saw these figures. Check them again.",
   )
   closing = checked(visit.trip, details, tx.now)
+  spec was = visit.trip
   visit.trip.book.close(closing)
+
+  // These help to prove State.rules.
+  prove trip_rules.changes_only_own_exchanges(was, visit.trip, tx.user_id)
+  prove trip_rules.locks_only_spent(was, visit.trip)
+  prove trip_rules.keeps_closed_book(was, visit.trip)
+  prove trip_rules.closing_locks_all(was, visit.trip)
+  prove trip_rules.changes_only_own_repayments(was, visit.trip, tx.user_id)
+  prove trip_rules.sets_headcounts_alone(was, visit.trip)
   db.save_trip(trip_id, visit.trip)
 }
 

@@ -68,7 +68,6 @@ pub fn between(was: Trip, now: Trip, account: Str, at: Moment) -> List<Event> {
     + acceptances(was.book, now.book)
     + to_purse(was.book, now.book)
     + to_people(was, now)
-    + to_headcounts(was, now)
   deeds.map(deed => Event { at, who, deed, account })
 }
 
@@ -205,26 +204,18 @@ fn to_purse(was: Book, now: Book) -> List<Deed> {
 }
 
 fn to_people(was: Trip, now: Trip) -> List<Deed> {
-  claim every deed in result { deed is :joined | :took_off(_) | :handed_purse_to(_) }
+  claim every deed in result {
+    deed is :joined | :took_off(_) | :handed_purse_to(_) | :counted(_, _, _)
+  }
 
   var deeds = List<Deed>()
   for id in 0..now.travelers.size {
     if now.can_sign_in(id) and not was.can_sign_in(id) { deeds.push(:joined) }
     if was.can_sign_in(id) and not now.can_sign_in(id) { deeds.push(:took_off(id)) }
-  }
-
-  if now.holder != was.holder { deeds.push(:handed_purse_to(now.holder)) }
-  deeds
-}
-
-fn to_headcounts(was: Trip, now: Trip) -> List<Deed> {
-  claim every deed in result { deed is :counted(_, _, _) }
-
-  var deeds = List<Deed>()
-  for id in 0..now.travelers.size {
     (earlier, later) = (was.book.headcounts.get(id), now.book.headcounts.get(id))
     if earlier != later { deeds.push(:counted(id, earlier, later)) }
   }
 
+  if now.holder != was.holder { deeds.push(:handed_purse_to(now.holder)) }
   deeds
 }

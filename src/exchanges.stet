@@ -32,6 +32,7 @@ export mutation record(
   prove visit.trip.book.is_covered() or not was.book.is_covered()
   prove trip_rules.changes_only_own_exchanges(was, visit.trip, tx.user_id)
   prove trip_rules.changes_only_own_repayments(was, visit.trip, tx.user_id)
+  prove trip_rules.sets_headcounts_alone(was, visit.trip)
   prove trip_rules.keeps_locks(was, visit.trip)
   db.save_trip(trip_id, visit.trip)
   id
@@ -59,6 +60,7 @@ export mutation correct(
   prove trip_rules.respects_holder(was, visit.trip, tx.user_id)
   prove trip_rules.changes_only_own_exchanges(was, visit.trip, tx.user_id)
   prove trip_rules.changes_only_own_repayments(was, visit.trip, tx.user_id)
+  prove trip_rules.sets_headcounts_alone(was, visit.trip)
   prove trip_rules.keeps_once_spent(was, visit.trip)
   prove trip_rules.keeps_locks(was, visit.trip)
   prove trip_rules.keeps_locked_exchanges(was, visit.trip)

@@ -35,6 +35,7 @@ export mutation record(
   // These help to prove State.rules.
   prove trip_rules.changes_only_own_exchanges(was, visit.trip, tx.user_id)
   prove trip_rules.changes_only_own_repayments(was, visit.trip, tx.user_id)
+  prove trip_rules.sets_headcounts_alone(was, visit.trip)
   db.save_trip(trip_id, visit.trip)
   id
 }
@@ -57,6 +58,7 @@ export mutation correct(
   // These help to prove State.rules.
   prove trip_rules.changes_only_own_exchanges(was, visit.trip, tx.user_id)
   prove trip_rules.changes_only_own_repayments(was, visit.trip, tx.user_id)
+  prove trip_rules.sets_headcounts_alone(was, visit.trip)
   db.save_trip(trip_id, visit.trip)
   PurchaseForm(purchase, visit.trip.foreign)
 }

@@ -86,7 +86,8 @@ fn waiting_lines(entries: Book, me: TravelerId) -> List<ExchangeLine> {
 }
 
 fn purchase_lines(priced: Ledger, headcounts: Headcounts, me: TravelerId) -> List<PurchaseLine> {
-  claim result.sum(line => line.share) == priced.receipts.sum(it => balances.charged_to(it, headcounts, me))
+  claim result.sum(line => line.share)
+    == priced.receipts.sum(it => balances.charged_to(it, headcounts, me))
 
   priced.receipts.filter(receipt => receipt.purchase.sharers.has(me)).map(receipt => PurchaseLine {
     date: receipt.purchase.date,

@@ -31,7 +31,8 @@ pub fn in_purse(trip: TripView, prices: Ledger) -> List<Holding> {
 
 // Returns none if they didn't share it.
 pub fn share_of(trip: TripView, receipt: Receipt, traveler: TravelerId) -> Int? {
-  balances.shares(receipt, trip.book.headcounts).first_where(share => share.traveler == traveler)?.cost
+  balances.shares(receipt, trip.book.headcounts)
+    .first_where(share => share.traveler == traveler)?.cost
 }
 
 // A misplaced digit can't be corrected once the cash is spent, so it's worth a second look now.

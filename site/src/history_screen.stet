@@ -76,8 +76,7 @@ fn headline(trip: TripView, event: ListedEvent) -> Text {
     :took_off(id) if id == event.who => "left the trip"
     :took_off(id) => "took {people.name(trip, id)} off the trip"
     :handed_purse_to(id) => "handed the purse to {people.name(trip, id)}"
-    :counted(id, was, now) =>
-      "set {people.name(trip, id)} to count as {now.with_noun("person", "people")}, instead of {was}"
+    :counted(id, was, now) => "set {people.name(trip, id)} to count as {now.with_noun("person", "people")}, instead of {was}"
   }
 }
 

@@ -60,7 +60,11 @@ view ReceiptDetails(trip: TripView, receipt: Receipt) {
     for share in balances.shares(receipt, trip.book.headcounts) {
       <li>
         <Face trip={trip} id={share.traveler}/>
-        <div><span>{people.name(trip, share.traveler)}<HeadcountMark trip={trip} id={share.traveler}/></span></div>
+        <div>
+          <span>
+            {people.name(trip, share.traveler)}<HeadcountMark trip={trip} id={share.traveler}/>
+          </span>
+        </div>
         <span class="number">{money.cost(trip, share.cost)}</span>
       </li>
     }

@@ -73,12 +73,21 @@ view HeadcountDialog(trip: TripView, traveler: TravelerView, on.close) {
       }
     >
       <h2>{@question}</h2>
-      <Field label="People, from 1 to 9" value={edit @draft} inputmode="numeric" autocomplete="off" required autofocus/>
+      <Field
+        label="People, from 1 to 9"
+        value={edit @draft}
+        inputmode="numeric"
+        autocomplete="off"
+        required
+        autofocus
+      />
       <p class="muted">
         "This goes for every purchase that they share, even those that are already entered, and for a closing's loss or gain."
       </p>
       if trip.book.is_closed() {
-        <p class="warning">"The purse is closed. If this would change a balance, reopen it first."</p>
+        <p class="warning">
+          "The purse is closed. If this would change a balance, reopen it first."
+        </p>
       }
       <FormButtons submit="Save" on.cancel={on.close()}/>
     </form>

@@ -51,8 +51,8 @@ export async function signIn(name) {
 
 // This is `Book.fingerprint`, which a closing has to send.
 export function fingerprint(book) {
-  const counted = book.headcounts.above_one.map(pair => pair.join(":")).sort().join(" ")
-  return createHash("sha256").update(JSON.stringify(book.exchanges) + JSON.stringify(book.purchases) + counted).digest("hex")
+  const seen = [book.exchanges, book.purchases, book.headcounts.above_one].map(part => JSON.stringify(part))
+  return createHash("sha256").update(seen.join("")).digest("hex")
 }
 
 async function eventually(find) {
