@@ -37,3 +37,32 @@ NOTES.md allows each of these, and each was seen. They start from the trip in th
 3. **A repayment needs no word from whoever was paid.** Cy records that she paid Bo $1,000.00, and it counts at once, though her cash would have had to wait. Bo can remove it if he notices.
 4. **A headcount can be raised after someone has gone.** Ann removes Cy and sets her to 9, so her share of the dinner goes from $14.00 to $34.36. Her statement gives the new number, but not that it changed, or who changed it.
 5. **Odd cents go round slowly with large headcounts.** If two people each count as 9, the same one pays the odd cent on nine purchases in a row.
+
+## 2027-01-08, a second look, at 1fd6d33
+Again no wrong balance, lost entry, leak or panic was found. There are three more bugs, all small. The code hasn't changed, so those above still stand.
+
+### What was tried
+It was on the built server and in Chromium, and kept to what the first review left out.
+- Mail, through a relay that refused, stalled or was down, and across a restart. Joining with a wrong code, or an address that's taken. Reset links that were used twice, or after a change of password.
+- A session that ends under a half-filled form, Back after signing out, calls from another site's page, markup in names and descriptions, and plain HTTP on a local name.
+- Saving offline, reloading mid-entry, two tabs correcting one purchase, both sides marking one repayment paid, and a form that's open while its cash is spent or the purse is handed on.
+- Sorting, the history's pages, the currency picker, mistyped years, names that differ only by a mark, dark mode, and short screens.
+- Closing a purse whose entries have emoji or control characters. Full trips in Chinese characters and in emoji, an account with 100 trips, and deleting a trip with 12,000 lines of history.
+
+Backups and the Dockerfile weren't tried, since this copy of Stet lacks the tool that `stet deploy docker` needs. `stet release --verify` passed, but lacked the tool that verifies.
+
+### Bugs, worst first
+1. **Typing a currency's code can choose another currency.** In "Start a trip", type `RON` for the currency that you'll spend, and press Enter.
+   - It should choose the Romanian leu, since the field says "Search by name or code".
+   - It chooses "Danish krone (DKK)", and the leu is fourth in the list. Likewise `NAD` chooses the Canadian dollar. The field does show the wrong name, but if that's missed, the trip starts in it, and its currencies never change.
+2. **The odd cent can fall on the same person every time, though everyone counts as 1.** Ann and Bo are on a trip, and she has put in ¥100,000 for $1,000.00. On each of six days, she enters a dinner of ¥1,001 for both, and then a coffee of ¥400 for herself.
+   - Each should pay the odd cent about three times, since NOTES.md says that the odd cents go round the sharers.
+   - Bo pays $5.01 and Ann $5.00 for all six dinners.
+3. **A long receipt opens with its top out of sight.** On the trip in the ticket's cases, add five names, and enter a boat of ¥8,000 on the 4th for all eight. Open it from Purchases in a window of 390 by 664 pixels, or 1,366 by 650.
+   - It should open at its top, with what was bought, its date, its price and whose cash paid for it.
+   - It opens scrolled to its foot. So the holder sees Correct and Remove, but has to scroll up to see which purchase they're for.
+
+### For the owner to decide
+NOTES.md allows both, and both were seen. They start from the trip in the ticket's cases.
+1. **What the wrong person did is put down to the right one.** Ann adds Di by name. Ed joins as Di, and records that Bo paid Di $500.00. Ann chooses "The wrong person took this name", which warns only that the name keeps its shares. The real Di then joins, and owes $500.00. The history says "Di recorded a repayment", and nothing names Ed. Should it mark the lines of a name's earlier owner, and should Ann be told of their repayments?
+2. **Someone who has settled up and left can be put back in debt, and not only by the holder.** Cy records that she paid Bo her $14.00, and leaves. Bo removes that repayment. Her statement goes from "You're even" to "You owe $14.00", and under her repayments it says "None have been recorded". She can't read the history, or record it again. Should a repayment stay once one side has gone, or should a statement list those that were removed?
