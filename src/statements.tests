@@ -1,9 +1,9 @@
 import calls { Edit, Seen }
-import test_tabs { css }
-import server/scenarios { becomes_true }
+import test_tabs { BrowserTab, css, open_blank_tab }
+import server/scenarios { TestClient, becomes_true, kill, start, wait }
 import ../share/amounts
 import ../share/balances { ClosingPart }
-import ../share/book { Headcount }
+import ../share/book { EntryId, Headcount, TravelerId }
 import ../share/forms { ClosingForm, RepaymentForm }
 import ../share/ledger { Day, Few }
 import ./account { joined }
@@ -327,7 +327,7 @@ test "the trip's old address leads to the statement, which marks cash that's wai
     tab = japan.open(japan.bo, each("", "/settle"))
     tab.click("Read your statement")
     expect tab.texts(css(".headline")) == ["$0.00", "¥0"] and tab.is_visible("Waiting")
-    expect tab.is_visible("You share no purchases.")
+    expect tab.is_visible("You share no purchases.") and tab.is_visible("None have been recorded.")
   })
 }
 
@@ -347,5 +347,79 @@ test "a phone's statement keeps each amount on one line" with test_tabs {
       expect cells.size == 4 and cells.all(it => it.height < 55.0)
       expect cells.all(it => it.x + it.width <= F64(width))
     }
+  })
+}
+
+// ## Repayments that were removed
+
+fn record(
+  japan: Group,
+  recorder: TestClient,
+  payer: TravelerId,
+  payee: TravelerId,
+  day: Int,
+  amount: Str,
+) -> EntryId {
+  details = RepaymentForm { payer, payee, date: february(day), amount }
+  recorder.send(Server.repayments.record(japan.id, 1_000, details))
+}
+
+fn standing(tab: BrowserTab) -> List<Text> { tab.texts(css(".my-balance :is(h2, p)")) }
+
+fn repayment_words(tab: BrowserTab) -> List<Text> {
+  tab.texts(css(".repayments li :is(span, small, .number)"))
+}
+
+test "Cy's statement still lists her repayment once Bo has removed it" with test_tabs {
+  play(() => {
+    japan = at_the_end()
+    id = record(japan, japan.cy, 2, 1, 6, "14")
+    japan.cy.send(Server.travelers.remove(japan.id, 2))
+    japan.bo.send(Server.repayments.remove(japan.id, id))
+    kill()
+    start([])
+    tab = japan.cy.open_tab("/statements/{japan.id}")
+    removed: List<Text> = ["You paid Bo", "Feb 6, 2027", "Removed by Bo on Mar 1, 2027", "$14.00"]
+    expect standing(tab) == ["You owe", "$14.00"] and repayment_words(tab) == removed
+    expect not tab.is_visible("None have been recorded.")
+
+    _ = record(japan, japan.ann, 2, 1, 6, "14")
+    expect becomes_true(15s, () => standing(tab) == ["You're even", "$0.00"])
+    expect repayment_words(tab) == ["You paid Bo", "Feb 6, 2027", "+$14.00"] + removed
+  })
+}
+
+test "it lists one that she removed before she went, and none between other people" with test_tabs {
+  play(() => {
+    japan = at_the_end()
+    japan.cy.send(Server.repayments.remove(japan.id, record(japan, japan.bo, 1, 2, 4, "5")))
+    japan.ann.send(Server.travelers.remove(japan.id, 2))
+    sent = japan.cy.post_call(Server.statements.one(japan.id)).body
+
+    japan.cy.send(Server.travelers.join(japan.id, japan.trip().invite_code, "Cy"))
+    japan.ann.send(Server.repayments.remove(japan.id, record(japan, japan.ann, 0, 1, 5, "9")))
+    japan.ann.send(Server.travelers.remove(japan.id, 2))
+    expect japan.cy.post_call(Server.statements.one(japan.id)).body == sent
+    expect japan.cy.send(Server.statements.mine())
+      == [japan.cy.send(Server.statements.one(japan.id))]
+
+    tab = japan.cy.open_tab("/statements/{japan.id}")
+    expect standing(tab) == ["You owe", "$14.00"]
+    expect repayment_words(tab)
+      == ["Bo paid you", "Feb 4, 2027", "Removed by you on Mar 1, 2027", "$5.00"]
+  })
+}
+
+test "the day of a removal is the day that it was, where the reader is" with test_tabs {
+  play(() => {
+    // It's just after 09:00 UTC, which is 23:00 the day before in Hawaii.
+    japan = without_bo()
+    japan.ann.send(Server.repayments.remove(japan.id, record(japan, japan.ann, 0, 1, 6, "14")))
+    wait(48h)
+    japan.bo.open_tab("/", browser: "phone").close()  // This signs him in there.
+    tab = open_blank_tab(browser: "phone")
+    tab.set_time_zone("Pacific/Honolulu")
+    tab.visit("/statements/{japan.id}")
+    expect tab.is_visible("Removed by Ann on Feb 28, 2027")
   })
 }

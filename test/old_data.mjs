@@ -1,7 +1,8 @@
 #!/usr/bin/env node
 // Starts the server on trips that were saved before exchanges had to wait (commit 7043a93), then
-// on one from before a purse could be closed (6432a92), and then on one from before there were
-// headcounts (a048c52). In each, Ann holds the purse and Bo has joined.
+// on one from before a purse could be closed (6432a92), on one from before there were headcounts
+// (a048c52), and on one from before a statement listed removed repayments (be96535). In each, Ann
+// holds the purse and Bo has joined.
 import assert from "node:assert/strict"
 import { execFileSync } from "node:child_process"
 import { rmSync } from "node:fs"
@@ -25,6 +26,10 @@ try {
 
   await startOn("before_headcounts.tgz")
   await checkHeadcounts()
+  await stop()
+
+  await startOn("before_removals.tgz")
+  await checkRemovedRepayment()
 } finally {
   await stop()
 }
@@ -101,4 +106,14 @@ async function checkHeadcounts() {
     "2026-12-03,Food & drink,Dinner,6000,42.00,-10.50,21.00,-10.50",
     "2026-12-04,Food & drink,Snack,143,1.00,-0.25,0.50,-0.25",
   ])
+}
+
+// Cy owed $14.00. She recorded that she had paid it to Bo, and left, and then he removed that.
+async function checkRemovedRepayment() {
+  const [{ balance, repayments, removed_repayments }] = await (await signIn("Cy")).call("statements/mine", {})
+  assert.deepEqual([balance.paid, balance.share, balance.repaid, repayments], [0, 1400, 0, []])
+  assert.deepEqual(removed_repayments, [{
+    repayment: { date: "2026-12-06", other_side: "Bo", amount: 1400 },
+    removal: { by: "Bo", at: "2027-01-08T17:26:10.271Z" },
+  }])
 }
