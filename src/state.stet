@@ -264,6 +264,10 @@ pub State is saved_state.Stored {
     kept_by_parties =
       tx.keeps_rule("nobody records or removes other people's repayments", by_parties)
     proved require kept_by_parties
+
+    as_recorded = all_edits(before, after, trip_rules.edits_no_repayment)
+    kept_as_recorded = tx.keeps_rule("a repayment is never edited", as_recorded)
+    proved require kept_as_recorded
   }
 
   // These are checked after every change too, and on all the trips that another build has saved.

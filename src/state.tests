@@ -454,6 +454,11 @@ test "nobody records or removes other people's repayments" {
   expect broken_in_trip("ann", trip => { trip.book.repayments[9] = again }).contains("repayments")
 }
 
+test "a repayment is never edited, even by one of its sides" {
+  expect broken_in_trip(each("bo", "cy"), trip => { trip.book.repayments[4].amount = 1 })
+    .contains("never edited")
+}
+
 test "a trip's history is never edited" {
   expect broken_by("ann", db => db.history.remove(("japan", "1"))).contains("history")
   as_ann = Private("japan", Event { at: Moment.epoch(), who: 0, deed: :joined })
@@ -479,7 +484,8 @@ test "the holder and everyone in the book are travelers" {
   expect broken_in_trip("ann", trip => { trip.holder = 3 }).contains("are travelers")
   expect broken_in_trip("ann", trip => { trip.holder = 2 }, from: with_free_places())
     .contains("are travelers")
-  expect broken_in_trip("bo", trip => { trip.book.repayments[4].payee = 3 })
+  to_stranger = Repayment { payer: 1, payee: 3, date: march(5), amount: 50 }
+  expect broken_in_trip("bo", trip => { trip.book.repayments[9] = to_stranger })
     .contains("are travelers")
   expect broken_in_trip("ann", trip => { trip.book.purchases[3].sharers = [3] })
     .contains("are travelers")

@@ -423,3 +423,66 @@ test "the day of a removal is the day that it was, where the reader is" with tes
     expect tab.is_visible("Removed by Ann on Feb 28, 2027")
   })
 }
+
+// Ann, who holds the purse, never goes. `pick` counts around the repayments so far.
+type Deed = record(payer: Who, payee: Who, day: Day, amount: Few) | remove(pick: u8) | come_or_go
+
+type Deeds = List<(Who, Deed)> where it.size <= 16
+
+// A repayment that the server accepted, as someone who was watching would have noted it.
+data Noted { id: EntryId, payer: Who, payee: Who, day: Day, amount: Few, remover: Who? = none }
+
+// The server may refuse a repayment or its removal.
+fn do_and_note(japan: Group, edit notes: List<Noted>, who: Who, deed: Deed) {
+  (client, trip) = ([japan.ann, japan.bo, japan.cy][who], japan.trip())
+  match deed {
+    :record(payer, payee, day, amount) => {
+      id = record(japan, client, payer, payee, day, "{amount}") catch _ { return }
+      notes.push(Noted { id, payer, payee, day, amount })
+    }
+    :remove(pick) => {
+      edit noted = notes[Int(pick) % notes.size]
+      client.send(Server.repayments.remove(japan.id, noted.id)) catch _ { return }
+      noted.remover = who
+    }
+    :come_or_go if trip.travelers[who].has_left =>
+      client.send(Server.travelers.join(japan.id, trip.invite_code, "Me"))
+    :come_or_go => if who != 0 { client.send(Server.travelers.remove(japan.id, who)) }
+  }
+}
+
+// Two of these are alike in every way, and one is between other people.
+const first_deeds: List<(Who, Deed)> = [
+  (1, :record(1, 2, 1, 5)),
+  (1, :record(1, 2, 1, 5)),
+  (0, :record(0, 1, 2, 3)),
+  (2, :record(0, 2, 2, 4)),
+]
+
+// Returns none if it's no business of the reader's.
+fn Noted.line_for(self, reader: Who) -> Text? {
+  if reader != @payer and reader != @payee { return none }
+  var names: List<Text> = ["Ann", "Bo", "Cy"]
+  names[reader] = "you"
+  (payer, sign) = if @payer == reader { ("You", "+") } else { (names[@payer][..], "−") }
+  start = "{payer} paid {names[@payee]} Feb {@day}, 2027"
+  remover = @remover else return "{start} {sign}${@amount}.00"
+  "{start} Removed by {names[remover]} on Mar 1, 2027 ${@amount}.00"
+}
+
+test "a statement lists each repayment that its reader ever had just once, and nobody else's" (
+  deeds: Deeds,
+) with test_tabs {
+  set_time_limit(2m)
+  play(() => {
+    japan = to_japan()
+    var notes = List<Noted>()
+    for (who, deed) in first_deeds + deeds { do_and_note(japan, edit notes, who, deed) }
+    for (reader, client) in [(Who(1), japan.bo), (Who(2), japan.cy)] {
+      japan.ann.send(Server.travelers.remove(japan.id, reader))
+      tab = client.open_tab("/statements/{japan.id}")
+      expect tab.texts(css(".repayments li")).sorted()
+        == notes.filter_map(it => it.line_for(reader)).sorted()
+    }
+  })
+}

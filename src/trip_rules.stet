@@ -221,6 +221,13 @@ pub fn changes_only_own_repayments(was: Trip, now: Trip, caller: Str) -> Bool {
     })
 }
 
+// So one that's been recorded either stands as it was, or is in the history as removed.
+pub fn edits_no_repayment(was: Trip, now: Trip) -> Bool {
+  was.book.repayments.all(
+    (id, repayment) => now.book.repayments.get(id) == repayment or not now.book.repayments.has(id)
+  )
+}
+
 pub fn is_party(trip: Trip, repayment: Repayment, caller: Str) -> Bool {
   Repayment { payer, payee, .. } = repayment
   needs_holder = not trip.can_sign_in(payer) or not trip.can_sign_in(payee)
