@@ -9,7 +9,7 @@
 - **Someone with a trip's link** sees its name, its currencies, who holds the purse and the names that are waiting to be taken, and can join it.
 - **A traveler** sees all of their trip. They record their own exchanges, and repayments that they made or got.
 - **The purse holder** is a traveler who also enters, corrects and removes purchases, accepts or turns down waiting exchanges, adds and removes travelers, sets how many people each counts as, closes and reopens the purse, and can hand it on. Nobody else can, or can take their place. Not even the holder can put someone's account on the trip.
-- **Someone who has left or been removed** can only read their own statement. Its figures may move with the others' spending, but they're sent no link, history, spreadsheet, other entry, other headcount or other balance. Of a closing they're sent only that there is one, and their own part in it.
+- **Someone who has left or been removed** can only read their own statement. Its figures may move with the others' spending, but they're sent no link, spreadsheet, other entry, other headcount or other balance. Of the history they're sent only the removals of their own repayments. Of a closing they're sent only that there is one, and their own part in it.
 - **Anyone else** sees nothing of a trip, and can't tell that it exists. Nobody sees another's email address.
 
 ### Money
@@ -28,6 +28,7 @@
 13. Closing changes no purchase's price. If everyone takes back just their own cash, it changes no balance.
 14. Setting a headcount changes no purchase's price, and nobody's cash in the purse.
 15. While everyone counts as 1, every figure is what it was before there were headcounts, even the odd cents.
+16. A statement lists each repayment that was ever recorded to or from its reader's name just once, as standing or as removed, and none between other people. A repayment is never edited.
 
 ## Other rules
 - A trip has one home currency and one foreign one. For a second country, start a second trip.
@@ -50,7 +51,8 @@
 - No two travelers on a trip have the same name, leaving aside case, extra spaces and invisible characters. Letters that only look alike, such as a Latin and a Cyrillic B, count as different. A new name can't be wholly invisible, or set the direction of text.
 - Anyone but the holder can leave. When someone leaves or is removed, the trip's link is replaced. With the new one, they come back as who they were.
 - The holder may remove, and still charge, someone who owes or is owed.
-- Someone who has gone finds an up-to-date statement among their trips. It has the trip's name, its holder, their balance, and their cash in the purse with its cost. It lists their exchanges (even waiting ones) with what's been spent, their shares of purchases, and their repayments with the other side's name. It has only the entries that stand. Someone whose name was freed gets none.
+- Someone who has gone finds an up-to-date statement among their trips. It has the trip's name, its holder, their balance, and their cash in the purse with its cost. It lists their exchanges (even waiting ones) with what's been spent, their shares of purchases, and their repayments with the other side's name. It has only the exchanges and purchases that stand. Someone whose name was freed gets none.
+- After the repayments that stand, a statement lists those that were removed, whenever that was. Each says who removed it, and on what day in the reader's time zone. They count in no balance.
 - The holder can rename a trip, and can delete it just when its purse isn't closed, it has no purchases now, and has never had a repayment or anyone else's exchange, even a waiting one. That means anyone but whoever holds the purse now, and includes an earlier owner of their name. Its history and its statements go with it.
 - An amount can be typed as 1,250.50 or 1.250,50. One that could be read two ways is refused, except that in a currency with three decimals, 1.250 always means one and a quarter.
 - A trip has room for 30 travelers (however many people they count as), 300 exchanges (with those that are waiting), 2,000 purchases and 300 repayments. An amount has at most nine digits, even in a repayment, or twelve in a closing. Someone who is on 100 trips can't start another, though they can join one. Statements don't count toward that.

@@ -39,6 +39,13 @@ pub fn Event.concerns_others(self, holder: TravelerId, holder_account: Str) -> B
   }
 }
 
+pub data RemovedRepayment { repayment: Repayment, by: TravelerId, at: Moment }
+
+pub fn Event.removed_repayment(self) -> RemovedRepayment? {
+  :removed(:repayment(repayment)) = @deed else return none
+  RemovedRepayment { repayment, by: @who, at: @at }
+}
+
 pub fn between(was: Trip, now: Trip, account: Str, at: Moment) -> List<Event> {
   // Nothing is put down to anyone but the caller.
   claim every event in result {

@@ -5,7 +5,7 @@ import server/private_rows { Private, Reader }
 import server/saved_state
 import server/store
 import ../share/book { TravelerId }
-import ./events { Event }
+import ./events { Event, RemovedRepayment }
 import ./saved_trip { PersonName, Trip }
 import ./trip_rules
 
@@ -51,6 +51,16 @@ pub fn State.history_concerns_others(
   }
 
   false
+}
+
+// These are from the trip that `reader` is for, in the order that they were removed.
+pub fn State.removed_repayments(self, reader: Reader) -> List<RemovedRepayment> {
+  var found = List<RemovedRepayment>()
+  for row in @history.all().under(reader.owner) {
+    if row.value().read(reader)?.removed_repayment() is some(removed) { found.push(removed) }
+  }
+
+  found
 }
 
 pub data TripIndexes { account: store.Index<Text>, former_account: store.Index<Text> }

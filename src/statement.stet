@@ -2,9 +2,10 @@
 // between those would count the other entries.
 import time { Date }
 import ../share/balances { Balance }
-import ../share/book { Book, Exchange, Headcount, Headcounts, TravelerId }
+import ../share/book { Book, Exchange, Headcount, Headcounts, Repayment, TravelerId }
 import ../share/currencies { Currency }
 import ../share/ledger { Ledger }
+import ./events { RemovedRepayment }
 import ./saved_trip { Trip }
 
 pub data ExchangeLine { exchange: Exchange, is_waiting: Bool, cash_spent: Int, cost_spent: Int }
@@ -12,6 +13,10 @@ pub data PurchaseLine { date: Date, description: Text, share: Int }
 
 // `amount` is negative if they were the one who was paid.
 pub data RepaymentLine { date: Date, other_side: Text, amount: Int }
+
+// `by` is none if they removed it themselves.
+pub data Removal { by: Text?, at: Moment }
+pub data RemovedLine { repayment: RepaymentLine, removal: Removal }
 
 // Their own cash in a closing. What it comes to at home is in their balance.
 pub data ClosingLine { cash_left: Int, cash_taken: Int }
@@ -29,14 +34,19 @@ pub data Statement {
   exchanges: List<ExchangeLine>,
   purchases: List<PurchaseLine>,
   repayments: List<RepaymentLine>,
+  removed_repayments: List<RemovedLine>,  // These count in no balance.
   closing: ClosingLine?,  // This is none while the purse is open.
 }
 
-pub fn of(trip_id: Str, trip: Trip, me: TravelerId) -> Statement {
+pub fn of(trip_id: Str, trip: Trip, me: TravelerId, removed: [RemovedRepayment]) -> Statement {
   // Its lines add up to its balance.
   claim result.exchanges.sum(line => line.cost_spent) == result.balance.paid
   claim result.purchases.sum(line => line.share) == result.balance.share
   claim result.repayments.sum(line => line.amount) == result.balance.repaid
+
+  // It has as many removed repayments as its reader was a side of.
+  claim result.removed_repayments.size
+    == removed.count(it => it.repayment.payer == me or it.repayment.payee == me)
 
   // That's the balance which the travelers' screens work out.
   claim result.balance
@@ -64,6 +74,7 @@ pub fn of(trip_id: Str, trip: Trip, me: TravelerId) -> Statement {
     exchanges: accepted_lines(priced, me) + waiting_lines(trip.book, me),
     purchases: purchase_lines(priced, trip.book.headcounts, me),
     repayments: repayment_lines(trip, me),
+    removed_repayments: removed_lines(trip, me, removed),
     closing,
   }
 }
@@ -100,27 +111,24 @@ fn repayment_lines(trip: Trip, me: TravelerId) -> List<RepaymentLine> {
   claim result.sum(line => line.amount)
     == trip.book.repayments.values().sum(it => balances.repaid_by(it, me))
 
-  var lines = List<RepaymentLine>()
-  all = trip.book.repayments.values()
-  for at, it in all {
-    invariant lines.sum(line => line.amount) == all[..at].sum(done => balances.repaid_by(done, me))
+  trip.book.repayments.values().filter_map(it => line_for(trip, me, it))
+}
 
-    if it.payer == me {
-      lines.push(RepaymentLine {
-        date: it.date,
-        other_side: trip.travelers[it.payee].name,
-        amount: it.amount,
-      })
-    }
+fn removed_lines(trip: Trip, me: TravelerId, removed: [RemovedRepayment]) -> List<RemovedLine> {
+  removed.filter_map(it => RemovedLine {
+    repayment: try line_for(trip, me, it.repayment),
+    removal: Removal { by: if it.by == me { none } else { trip.travelers[it.by].name }, at: it.at },
+  })
+}
 
-    if it.payee == me {
-      lines.push(RepaymentLine {
-        date: it.date,
-        other_side: trip.travelers[it.payer].name,
-        amount: -it.amount,
-      })
-    }
-  }
+// Returns none if it's between other people.
+fn line_for(trip: Trip, me: TravelerId, repayment: Repayment) -> RepaymentLine? {
+  claim (result is none) == (repayment.payer != me and repayment.payee != me)
 
-  lines
+  Repayment { payer, payee, date, .. } = repayment
+  if payer != me and payee != me { return none }
+  other_side = trip.travelers[if payer == me { payee } else { payer }].name
+  given = if payer == me { Int(repayment.amount) } else { 0 }
+  got = if payee == me { Int(repayment.amount) } else { 0 }
+  RepaymentLine { date, other_side, amount: given - got }
 }

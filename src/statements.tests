@@ -451,12 +451,14 @@ fn do_and_note(japan: Group, edit notes: List<Noted>, who: Who, deed: Deed) {
   }
 }
 
-// Two of these are alike in every way, and one is between other people.
+// Two of these are alike in every way. Each reader has a removed one that the other mustn't see.
 const first_deeds: List<(Who, Deed)> = [
   (1, :record(1, 2, 1, 5)),
   (1, :record(1, 2, 1, 5)),
   (0, :record(0, 1, 2, 3)),
   (2, :record(0, 2, 2, 4)),
+  (0, :remove(2)),
+  (2, :remove(3)),
 ]
 
 // Returns none if it's no business of the reader's.

@@ -3,7 +3,8 @@ import fields
 import icons { Icon }
 import locale
 import extra/data_table
-import ../../src/statements { ClosingLine, ExchangeLine, PurchaseLine, Statement }
+import ../../share/currencies { Currency }
+import ../../src/statements { ClosingLine, ExchangeLine, PurchaseLine, Removal, RepaymentLine, Statement }
 import ./layout { HomeLayout }
 import ./money
 import ./overview_screen { MyBalance }
@@ -133,25 +134,39 @@ view Shares(statement: Statement) {
   if @table.page_count > 1 { <data_table.Footer table={@table}/> }
 }
 
+// Those that stand come first.
 view Repayments(statement: Statement) {
-  if statement.repayments.is_empty() { <p class="muted">"None have been recorded."</p> }
+  live standing = statement.repayments.sorted_by(it => it.date).reversed()
+  live removed = statement.removed_repayments.sorted_by(it => it.repayment.date).reversed()
+
+  if @standing.is_empty() and @removed.is_empty() {
+    <p class="muted">"None have been recorded."</p>
+  }
   <ul class="list repayments">
-    for at, line in statement.repayments.sorted_by(it => it.date).reversed() key at {
-      <li>
-        <div>
-          <span>
-            if line.amount > 0 {
-              "You paid {line.other_side}"
-            } else {
-              "{line.other_side} paid you"
-            }
-          </span>
-          <small>{locale.date(line.date)}</small>
-        </div>
-        <strong class="number">{money.signed_in(line.amount, statement.home)}</strong>
-      </li>
+    for at, line in @standing key at { <RepaymentRow home={statement.home} line={line}/> }
+    for at, line in @removed key at {
+      <RepaymentRow home={statement.home} line={line.repayment} removal={line.removal}/>
     }
   </ul>
+}
+
+view RepaymentRow(home: Currency, line: RepaymentLine, removal: Removal? = none) {
+  <li>
+    <div>
+      <span>
+        if line.amount > 0 { "You paid {line.other_side}" } else { "{line.other_side} paid you" }
+      </span>
+      <small>{locale.date(line.date)}</small>
+      if removal is some(it) {
+        <small class="warning">"Removed by {it.by else "you"} on {locale.moment_date(it.at)}"</small>
+      }
+    </div>
+    if removal is none {
+      <strong class="number">{money.signed_in(line.amount, home)}</strong>
+    } else {
+      <del class="number muted">{money.written(line.amount.abs(), home)}</del>
+    }
+  </li>
 }
 
 // For someone who comes to the address of a trip that they've gone from.
