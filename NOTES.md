@@ -1,7 +1,7 @@
 # Notes
 
 ## Open questions
-- **May a headcount change while the purse is closed?** Only if that changes no balance. The ticket says that a new number goes for what's already entered, but it doesn't mention rule 12, which is kept. So the holder reopens the purse, sets the number and closes it again.
+There are none.
 
 ## Rules that always hold
 ### Who may see and do what
@@ -43,7 +43,7 @@
 - A mistake in a spent exchange stands, and a mistyped purchase can lock one. The form shows the rate as it's typed, and warns of an odd one.
 - Exchanges that were saved before any had to wait count as accepted. One that had been unlocked by then stays so, until a purchase draws on it again.
 - Until the purse is closed, its cash is still its contributors', and is no part of what anyone owes. Cash that someone is given during the trip is a purchase of the kind "Cash handed out".
-- A purchase of any kind is split among those who are ticked, in proportion to their headcounts. The odd cents move on from one purchase to the next, so they go round the sharers.
+- A purchase of any kind is split among those who are ticked, in proportion to their headcounts. Who pays the odd cents goes by the number that the purchase was given when it was recorded, so one person may pay them many times running.
 - A traveler's balance is the cost of their cash that's been spent, less their shares, plus what they've repaid, less what they've been repaid. A closing adds the cost of their cash that was left, and takes off the cash that they took, any home money that they have, and their share of the loss.
 - A repayment can be recorded or removed by either side, or by the holder if one side can't sign in to the trip. If both sides record it at once, the second is refused.
 - The holder can add someone by name, who then shares purchases without an account. Whoever joins under that name becomes them. The holder can undo that, or free anyone else's name, unless that person has an exchange recorded, even a waiting one.
@@ -69,5 +69,5 @@
 - Everyone first takes from their own cash, oldest first. Those who take more then draw on the oldest that remains, in the order that they were first on the trip. Each pays at the exchange's rate, rounded as for a purchase.
 - The loss is the cost of the cash that nobody took, less the home money, and may be a gain. It's split in proportion to the headcounts of those who are ticked, and the odd cents fall as they did in the figures that the holder saw. None of this is spending.
 - A closing is refused if it's dated before an exchange or a purchase, takes and changes back more than the purse has, has only one of the cash changed back and its home money, or has nobody ticked. It's also refused while an exchange is waiting, or if the exchanges, purchases or headcounts aren't as the holder saw them. A new repayment or traveler doesn't stop it.
-- While it's closed, the purse is empty, the trip is marked, and no exchange or purchase can be recorded, corrected or removed. A new headcount is refused if it would change a balance.
+- While it's closed, the purse is empty, the trip is marked, and no exchange or purchase can be recorded, corrected or removed. Every new headcount is refused, even one that would move no balance.
 - Reopening takes the closing away and keeps the repayments. It's refused if the closing isn't the one that the holder saw. The history keeps each closing's figures as they were.

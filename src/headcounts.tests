@@ -6,7 +6,6 @@ import test_tabs { BrowserTab, css }
 import server/scenarios { becomes_true, kill, start }
 import ../share/balances
 import ../share/book { Headcount }
-import ../share/forms { ClosingForm }
 import ./account { joined }
 import ./closings
 import ./group { Group, all_changed_back, at_the_end, column }
@@ -111,24 +110,21 @@ test "the limit of 30 travelers counts names" {
   })
 }
 
-test "while the purse is closed, a headcount is refused just if it would change a balance" {
+test "a closed purse refuses every new headcount, even one that would move no balance" {
   play(() => {
     japan = at_the_end()
-    for name in ["Di", "Ed"] { japan.ann.send(Server.travelers.add(japan.id, name)) }
-    japan.close(japan.ann, ClosingForm { ..all_changed_back(), sharers: [0, 3] })
-    nets = japan.nets()
-
-    // Bo shares only the dinner, Di only the loss, and Ed neither.
-    for traveler in [1, 3] {
+    japan.close(japan.ann, all_changed_back())
+    japan.ann.send(Server.travelers.add(japan.id, "Di"))
+    for traveler in [3, 1] {
       expect japan.count_as(japan.ann, traveler, 2) fails e and e.message.contains("Reopen it")
     }
 
-    japan.count_as(japan.ann, 4, 2)
-    expect headcounts(japan) == [1, 1, 1, 1, 2] and japan.nets() == nets
+    japan.count_as(japan.ann, 1, 1)  // This one isn't new.
+    expect headcounts(japan) == [1, 1, 1, 1] and japan.nets() == [-102_00, 46_00, 56_00, 0]
 
     japan.reopen(japan.ann)
-    japan.count_as(japan.ann, 1, 2)
-    expect japan.nets() == [-10_50, 21_00, -10_50, 0, 0]
+    for traveler in [3, 1] { japan.count_as(japan.ann, traveler, 2) }
+    expect headcounts(japan) == [1, 2, 1, 2] and japan.nets() == [-10_50, 21_00, -10_50, 0]
   })
 }
 
@@ -212,7 +208,7 @@ test "the form says why a number is refused" with test_tabs {
     japan.close(japan.ann, all_changed_back())
     tab.type("People, from 1 to 9", "2")
     tab.click("Save")
-    expect tab.has_text(css("dialog"), "that would change the balances")
+    expect tab.has_text(css("dialog"), "Reopen it from Settle up first.")
     expect headcounts(japan) == [1, 1, 1]
   })
 }

@@ -2,10 +2,8 @@
 // state.stet would hold if everything were refused, so this checks what's accepted too.
 import calls { Edit, Seen }
 import server/scenarios { TestClient }
-import ../share/balances
-import ../share/book { Book, Closing, EntryId, Exchange, Headcount, Purchase }
+import ../share/book { Closing, EntryId, Exchange, Headcount, Purchase }
 import ../share/forms { ClosingForm, ExchangeForm, PurchaseForm }
-import ../share/ledger
 import ../share/leftovers { Reckoning }
 import ./closings
 import ./events { Deed, Entry }
@@ -135,25 +133,11 @@ fn Model.reopen(edit self, who: Who) -> Bool {
   true
 }
 
-fn Model.count_as(
-  edit self,
-  who: Who,
-  traveler: Who,
-  headcount: Headcount,
-  moves_balances: Bool,
-) -> Bool {
-  if who != @holder or (@is_closed and moves_balances) { return false }
+fn Model.count_as(edit self, who: Who, traveler: Who, headcount: Headcount) -> Bool {
+  if who != @holder or (@is_closed and headcount != @headcounts[traveler]) { return false }
   was = replace(edit @headcounts[traveler], headcount)
   if was != headcount { @told.push((who, :counted(traveler, was, headcount))) }
   true
-}
-
-// The model has no costs, and share/balances.tests has one of the shares.
-fn would_move_balances(entries: Book, traveler: Who, headcount: Headcount) -> Bool {
-  var changed = copy entries
-  changed.headcounts.set(traveler, headcount)
-  priced = ledger.price(entries)
-  balances.of_book(3, changed, priced) != balances.of_book(3, entries, priced)
 }
 
 fn Line.entry(self) -> Entry {
@@ -246,10 +230,9 @@ fn take_step(
       return (model.reopen(who), client.post_call(Server.closings.reopen(trip_id, seen)).status())
     }
     :count_as(traveler, headcount) => {
-      moves = would_move_balances(client.send(Server.trips.one(trip_id)).book, traveler, headcount)
       change = Edit.of(model.headcounts[traveler], headcount)
       reply = client.post_call(Server.travelers.set_headcount(trip_id, traveler, change))
-      return (model.count_as(who, traveler, headcount, moves), reply.status())
+      return (model.count_as(who, traveler, headcount), reply.status())
     }
     :hand_over(to) => {
       is_allowed = who == model.holder

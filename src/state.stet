@@ -250,17 +250,16 @@ pub State is saved_state.Stored {
     proved require kept_holder_closes
 
     stays_closed = all_edits(before, after, trip_rules.keeps_closed_book)
-    kept_stays_closed =
-      tx.keeps_rule("a closed purse's exchanges, purchases and closing don't change", stays_closed)
+    kept_stays_closed = tx.keeps_rule(
+      "a closed purse's exchanges, purchases, headcounts and closing don't change",
+      stays_closed,
+    )
     proved require kept_stays_closed
 
     set_alone = all_edits(before, after, trip_rules.sets_headcounts_alone)
     kept_set_alone =
       tx.keeps_rule("a new headcount changes no exchange, purchase or closing", set_alone)
     proved require kept_set_alone
-
-    same_balances = all_edits(before, after, trip_rules.keeps_closed_balances)
-    tx.guard_rule("no headcount changes a balance while the purse is closed", same_balances)
 
     all_locked = all_edits(before, after, trip_rules.closing_locks_all)
     kept_all_locked = tx.keeps_rule("closing locks every exchange", all_locked)

@@ -412,20 +412,20 @@ test "only the holder sets a headcount, and only a traveler's" {
 test "a new headcount changes no exchange, purchase or closing" {
   var changed = ready_to_close()
   changed.book.headcounts.set(1, 2)
-  match each(0, 1, 2) {
+  change = each(0, 1, 2)
+  match change {
     0 => changed.book.put_exchange(9, exchange(0, 4))
     1 => changed.book.purchases[3].cash = 700
     else => changed.book.close(closing())
   }
 
   expect broken_by("ann", db => db.save_trip("japan", changed), from: ready_to_close())
-    .contains("a new headcount")
+    .contains(if change == 2 { "a closed purse's" } else { "a new headcount" })
 }
 
-test "no headcount changes a balance while the purse is closed" {
-  expect broken_in_trip("ann", trip => trip.book.headcounts.set(2, 2), from: closed_trip()) == ""
-  expect broken_in_trip("ann", trip => trip.book.headcounts.set(1, 2), from: closed_trip())
-    .contains("changes a balance")
+test "no headcount changes while the purse is closed, whether or not it would move a balance" {
+  expect broken_in_trip("ann", trip => trip.book.headcounts.set(each(1, 2), 2), from: closed_trip())
+    .contains("a closed purse's")
 }
 
 test "no trip is started or deleted with its purse closed" {

@@ -88,17 +88,16 @@ export mutation set_headcount(
   traveler: TravelerId,
   change: Edit<Headcount>,
 ) -> Headcount {
-  was = access.as_holder(db, tx.user_id, trip_id).trip
-  check_is_listed(was, traveler)
-  headcount = change.over(was.book.headcounts.get(traveler))
-  var trip = copy was
-  trip.book.headcounts.set(traveler, headcount)
-  if not trip_rules.keeps_closed_balances(was, trip) {
-    fail calls.invalid(
-      "The purse is closed, and that would change the balances. Reopen it from Settle up first."
-    )
+  var trip = access.as_holder(db, tx.user_id, trip_id).trip
+  check_is_listed(trip, traveler)
+  saved = trip.book.headcounts.get(traveler)
+  headcount = change.over(saved)
+  if headcount == saved { return saved }
+  if trip.book.is_closed() {
+    fail calls.invalid("The purse is closed. Reopen it from Settle up first.")
   }
 
+  trip.book.headcounts.set(traveler, headcount)
   db.save_trip(trip_id, trip)
   headcount
 }

@@ -1,6 +1,5 @@
 // What any change to a trip has to respect. `State.rules` applies these to the trip as it `was` and
 // as it is `now`.
-import ../share/balances { Balance }
 import ../share/book { Book, Repayment, TravelerId }
 import ../share/ledger { Receipt }
 import ./saved_trip { Traveler, Trip }
@@ -174,8 +173,8 @@ pub fn only_holder_closes(was: Trip, now: Trip, caller: Str) -> Bool {
   was.signs_in_as(caller, was.holder) or now.book.closing == was.book.closing
 }
 
-// Apart from the repayments and the headcounts, this is all that a balance is worked out from. It
-// covers the change that closes the purse too, so that can't move a price.
+// Apart from the repayments, this is all that a balance is worked out from. It covers the change
+// that closes the purse too, so that can't move a price.
 pub fn keeps_closed_book(was: Trip, now: Trip) -> Bool {
   match (was.book.closing, now.book.closing) {
     (none, none) => true
@@ -183,6 +182,7 @@ pub fn keeps_closed_book(was: Trip, now: Trip) -> Bool {
     else => now.book.exchanges == was.book.exchanges
       and now.book.purchases == was.book.purchases
       and now.book.waiting == was.book.waiting
+      and now.book.headcounts == was.book.headcounts
   }
 }
 
@@ -192,18 +192,6 @@ pub fn sets_headcounts_alone(was: Trip, now: Trip) -> Bool {
     or (now.book.exchanges == was.book.exchanges
       and now.book.purchases == was.book.purchases
       and now.book.closing == was.book.closing)
-}
-
-// People settle up on a closed purse's balances, so a new headcount mustn't move them.
-pub fn keeps_closed_balances(was: Trip, now: Trip) -> Bool {
-  not was.book.is_closed()
-    or now.book.headcounts == was.book.headcounts
-    or standings(now) == standings(was)
-}
-
-fn standings(trip: Trip) -> List<Balance>? {
-  priced = ledger.price(trip.book) catch _ { return none }
-  balances.of_book(trip.travelers.size, trip.book, priced)
 }
 
 pub fn closing_locks_all(was: Trip, now: Trip) -> Bool {

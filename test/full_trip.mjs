@@ -112,7 +112,7 @@ async function checkClosing(trip_id, before) {
       await call("closings/close", { trip_id, seen, details })
     },
     "refusing a headcount": twice(() => assert.rejects(
-      call("travelers/set_headcount", { trip_id, traveler: 1, change: { was: 9, now: 8 } }), /would change the balances/)),
+      call("travelers/set_headcount", { trip_id, traveler: 1, change: { was: 9, now: 8 } }), /Reopen it/)),
     "reading a closed trip's statement": twice(() => bo.call("statements/one", { trip_id })),
   })
 }

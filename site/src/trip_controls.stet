@@ -85,9 +85,7 @@ view HeadcountDialog(trip: TripView, traveler: TravelerView, on.close) {
         "This goes for every purchase that they share, even those that are already entered, and for a closing's loss or gain."
       </p>
       if trip.book.is_closed() {
-        <p class="warning">
-          "The purse is closed. If this would change a balance, reopen it first."
-        </p>
+        <p class="warning">"This can't be changed until you reopen the purse."</p>
       }
       <FormButtons submit="Save" on.cancel={on.close()}/>
     </form>
