@@ -28,6 +28,46 @@ test "a newcomer starts a trip, which nobody else is shown" with test_tabs {
   })
 }
 
+const currency_fields: List<Text> = [
+  "Currency you'll spend there",
+  "Currency you'll settle up in at home",
+]
+
+fn starting_a_trip() -> BrowserTab {
+  tab = joined("Ann").open_tab("/")
+  tab.click("New trip")
+  tab
+}
+
+fn choose(tab: BrowserTab, field: Str, typed: Str) -> Text {
+  tab.type(field, typed)
+  tab.press("enter")
+  tab.value(field)
+}
+
+test "a currency's code comes before the names that have those letters" with test_tabs {
+  play(() => {
+    tab = starting_a_trip()
+    for field in currency_fields {
+      tab.type(field, "krone")
+      expect tab.texts(css("[role=option]")) == ["Danish krone (DKK)", "Norwegian krone (NOK)"]
+      tab.type(field, "ron")
+      expect tab.texts(css("[role=option]")) == [
+        "Romanian leu (RON)", "Danish krone (DKK)", "Icelandic króna (ISK)",
+        "Norwegian krone (NOK)", "Swedish krona (SEK)",
+      ]
+      expect choose(tab, field, "yen") == "Japanese yen (JPY)"
+    }
+
+    expect choose(tab, currency_fields[0], "RON") == "Romanian leu (RON)"
+    expect choose(tab, currency_fields[1], "NAD") == "Namibian dollar (NAD)"
+    tab.type("Trip name", "Romania")
+    tab.click("Start trip")
+    tab.visit("/")
+    expect tab.is_visible("NAD → RON")
+  })
+}
+
 test "a trip needs two different currencies from the list" {
   play(() => {
     ann = joined("Ann")
