@@ -1,5 +1,6 @@
 import test_tabs { BrowserTab, css, open_tab }
 import server/scenarios { TestClient, becomes_true }
+import ../share/currencies
 import ../share/forms { RepaymentForm }
 import ./account { join_by_form, joined }
 import ./group { Group, after_three_days, bring, february, to_japan }
@@ -65,6 +66,18 @@ test "a currency's code comes before the names that have those letters" with tes
     tab.click("Start trip")
     tab.visit("/")
     expect tab.is_visible("NAD → RON")
+  })
+}
+
+test "every code chooses its own currency, in capitals or small letters" with test_tabs {
+  set_time_limit(2m)
+  play(() => {
+    (tab, field) = (starting_a_trip(), currency_fields[each(0, 1)])
+    for currency in currencies.known {
+      for typed in [currency.code, currency.code.lower_ascii()] {
+        expect choose(tab, field, typed) == "{currency.name} ({currency.code})"
+      }
+    }
   })
 }
 
