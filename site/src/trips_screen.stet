@@ -113,7 +113,10 @@ view NewTripDialog(on.close) {
 
 view CurrencyField(label: Str, name: HtmlName) {
   var search = ""
+
+  // Enter chooses the first, and a code such as RON may be inside another's name, as in "krone".
   live options = currencies.known
+    .sorted_by(currency => not text_search.equals_no_case(currency.code, @search))
     .map(currency => combobox.Option {
       value: currency.code,
       label: "{currency.name} ({currency.code})",
