@@ -138,6 +138,22 @@ pub fn some_of_each() -> ClosingForm {
   }
 }
 
+// Maximiliana takes Cy's part, and Christopher was added by name. The dinner cost $42.55, the taxi
+// $8 and the riad $240.
+pub fn in_morocco() -> Group {
+  ann = joined("Ann")
+  id = ann.send(Server.trips.start("Morocco", "USD", "MAD"))
+  morocco = Group { id, ann, bo: bring(ann, id, "Bo"), cy: bring(ann, id, "Maximiliana") }
+  ann.send(Server.travelers.add(id, "Christopher"))
+  _ = morocco.exchange(morocco.bo, 1, "11500", "1150")
+  _ = morocco.exchange(ann, 2, "1000", "102.50")
+  _ = morocco.exchange(morocco.cy, 2, "2000", "201")
+  _ = morocco.buy("Dinner", 3, "425.50", [0, 1])
+  _ = morocco.buy("Taxi", 3, "80", [0, 1], :transport)
+  _ = morocco.buy("Riad in Marrakech", 3, "2400", [0, 1, 2, 3], :lodging)
+  morocco
+}
+
 pub fn Group.close(self, who: TestClient, details: ClosingForm) {
   who.send(Server.closings.close(@id, Seen.of(@trip().book.fingerprint()), details))
 }

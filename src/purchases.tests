@@ -1,10 +1,10 @@
 import tasks
-import test_tabs { css, open_blank_tab }
+import test_tabs { BrowserTab, css, open_blank_tab }
 import server/scenarios { becomes_true, kill, start, wait }
 import ../share/forms { ExchangeForm }
 import ./account { sign_in_by_form }
 import ./exchanges
-import ./group { Group, after_three_days, bought, column, february, to_japan }
+import ./group { Group, after_three_days, bought, column, february, in_morocco, to_japan }
 import ./main { play }
 import ./travelers
 
@@ -299,5 +299,35 @@ test "a new purchase starts with the local date, and those still on the trip" wi
     tab.click("Pay from the purse")
     tea = japan.trip().book.purchases[7]
     expect "{tea.date}" == "2027-03-02" and tea.sharers == [0, 1]
+  })
+}
+
+// ## Searching
+
+fn listed(tab: BrowserTab) -> List<Text> { tab.texts(css("tbody .titled strong")) }
+
+fn search(tab: BrowserTab, typed: Str) -> List<Text> {
+  tab.type(css("input[type=search]"), typed)
+  wait(1s)
+  listed(tab)
+}
+
+test "a purchase is found by its price, its cost or the reader's share, which sort by size"
+    with test_tabs {
+  play(() => {
+    morocco = in_morocco()
+    tab = morocco.open(morocco.ann, "/purchases")
+    for typed in ["425.50", "42.55"] { expect search(tab, typed) == ["Dinner"] }
+    expect search(tab, "80.00") == ["Taxi"]
+    for typed in ["2,400.00", "2400", "60.00", "marrakech"] {
+      expect search(tab, typed) == ["Riad in Marrakech"]
+    }
+
+    for typed in ["42,550", "42550", "8,000"] { expect search(tab, typed).is_empty() }
+    expect search(tab, "").size == 3
+    for heading in ["Price", "At home", "Your share"] {
+      tab.click(heading)
+      expect listed(tab) == ["Taxi", "Dinner", "Riad in Marrakech"]
+    }
   })
 }
