@@ -1,12 +1,14 @@
 import tasks
 import test_tabs { BrowserTab, css, open_blank_tab }
 import server/scenarios { becomes_true, kill, start, wait }
+import ../share/amounts
 import ../share/forms { ExchangeForm }
-import ./account { sign_in_by_form }
+import ./account { joined, sign_in_by_form }
 import ./exchanges
-import ./group { Group, after_three_days, bought, column, february, in_morocco, to_japan }
+import ./group { Group, after_three_days, bought, bring, column, february, in_morocco, to_japan }
 import ./main { play }
 import ./travelers
+import ./trips
 
 with scenarios
 
@@ -329,5 +331,54 @@ test "a purchase is found by its price, its cost or the reader's share, which so
       tab.click(heading)
       expect listed(tab) == ["Taxi", "Dinner", "Riad in Marrakech"]
     }
+  })
+}
+
+// There's a price and a cost of each length, from one digit to nine.
+fn with_every_size(home: Str, foreign: Str) -> Group {
+  ann = joined("Ann")
+  id = ann.send(Server.trips.start("World", home, foreign))
+  world = Group { id, ann, bo: bring(ann, id, "Bo"), cy: bring(ann, id, "Cy") }
+  trip = world.trip()
+  for shift in 0..9 {
+    price = amounts.plain(987_654_320 / 10.pow(shift), trip.foreign.decimals)
+    cost = amounts.plain(501_350_790 / 10.pow(8 - shift), trip.home.decimals)
+    _ = (world.exchange(ann, 1, price, cost), world.buy("Rug", 1, price))
+  }
+
+  world
+}
+
+test "each figure is found as it's shown, with or without its separators, and finds no other"
+    with test_tabs {
+  set_time_limit(2m)
+  play(() => {
+    (home, foreign, language, separator) =
+      each(("USD", "KWD", "en-US", ","), ("EUR", "JPY", "en-ZA", " "), ("VND", "MAD", "en-CH", "'"))
+    world = with_every_size(home, foreign)
+    world.ann.open_tab("/", browser: "phone").close()  // This signs her in there.
+    tab = open_blank_tab(browser: "phone")
+    tab.set_language(language)
+    tab.visit("/trips/{world.id}/purchases")
+    figures = css("tbody td:nth-child(n+4)")
+    shown = tab.texts(figures)
+    expect shown.size == 27
+    for figure in shown {
+      for typed in [figure, figure.replace(separator, "")] {
+        _ = search(tab, typed)
+        expect tab.texts(figures).has(figure)
+        expect tab.texts(figures).chunks(3).all(row => shows(row.join(" "), typed, separator))
+      }
+    }
+  })
+}
+
+// The table searches word by word, and reads the date too. It takes 9.876 for 9876 as well, since
+// that's how some people write it.
+fn shows(row: Str, typed: Str, separator: Str) -> Bool {
+  searched = "{row} {row.replace(separator, "")} 2027-02-01"
+  typed.split(' ').list().all(word => {
+    may_be_thousands = word.cut('.').1?.size == 3
+    searched.contains(word) or (may_be_thousands and searched.contains(word.replace(".", "")))
   })
 }
