@@ -32,6 +32,21 @@ pub fn written(amount: Int, currency: Currency) -> Text {
   locale.money(exact, currency.code, decimals: currency.decimals)
 }
 
+// What a search should find an amount by. That's how it's written, and the same with no thousands
+// separators, which differ by language.
+pub fn spellings(amount: Int, currency: Currency) -> Text {
+  shown = written(amount, currency)
+  digit_count = shown.bytes.count(it => it.is_digit())
+  var ungrouped = "", digits_seen = 0
+  for char in shown.chars {
+    is_in_whole_part = 0 < digits_seen < digit_count - currency.decimals
+    if char.is_digit() { digits_seen += 1 } else if is_in_whole_part { continue }
+    ungrouped.push_char(char)
+  }
+
+  "{shown} {ungrouped}"
+}
+
 // Gives what one unit of the home currency bought, as in "$1 = ¥150.25".
 pub fn rate(trip: TripView, got: Int, paid: Int) -> Text {
   bought = in_main_units(got, trip.foreign) / in_main_units(paid, trip.home)

@@ -43,18 +43,34 @@ view PurchasesScreen(trip_id: Text) at "/trips/{trip_id}/purchases" in TripLayou
   }
 }
 
-// The table sorts, searches and filters by these fields.
-data Row { receipt: Receipt, category: Text, sharers: Text, sources: Text, my_share: Int? }
+// The table sorts, searches and filters by these fields. An amount is a count of cents, so it's
+// sorted by that, but searched for in `amounts`, as it's written.
+data Row {
+  receipt: Receipt,
+  category: Text,
+  sharers: Text,
+  sources: Text,
+  my_share: Int?,
+  amounts: Text,
+}
 
 Row is fields.Fields
 
 fn row_for(trip: TripView, receipt: Receipt) -> Row {
+  my_share = figures.share_of(trip, receipt, trip.me)
+  amounts = [
+    money.spellings(receipt.purchase.cash, trip.foreign),
+    money.spellings(receipt.cost, trip.home),
+    my_share.map(share => money.spellings(share, trip.home)) else "",
+  ]
+
   Row {
     receipt,
     category: receipt.purchase.category.label,
     sharers: people.names(trip, receipt.purchase.sharers),
     sources: people.names(trip, receipt.draws.map(draw => draw.contributor)),
-    my_share: figures.share_of(trip, receipt, trip.me),
+    my_share,
+    amounts: amounts.join(" "),
   }
 }
 
@@ -65,14 +81,14 @@ view PurchaseTable(trip: TripView, listed: [Receipt], on.open: EntryId) {
       "receipt.purchase.description",
       "Purchase",
       cell_class: "card-top",
-      also_shows: ["sharers"],
+      also_shows: ["sharers", "amounts"],
     ),
     data_table.column("receipt.purchase.date", "Date", cell_class: "card-top"),
     data_table.column("category", "Kind", filter: true, hidden: true),
     data_table.column("sources", "Whose cash", cell_class: "wide-only"),
-    data_table.column("receipt.purchase.cash", "Price"),
-    data_table.column("receipt.cost", "At home"),
-    data_table.column("my_share", "Your share"),
+    data_table.column("receipt.purchase.cash", "Price", searchable: false),
+    data_table.column("receipt.cost", "At home", searchable: false),
+    data_table.column("my_share", "Your share", searchable: false),
   ]
   live table = data_table.table(@rows, row => "{row.receipt.id}", @columns)
 
