@@ -43,6 +43,7 @@ export mutation close(
   prove trip_rules.keeps_closed_book(was, visit.trip)
   prove trip_rules.closing_locks_all(was, visit.trip)
   prove trip_rules.changes_only_own_repayments(was, visit.trip, tx.user_id)
+  prove trip_rules.edits_no_repayment(was, visit.trip)
   prove trip_rules.sets_headcounts_alone(was, visit.trip)
   db.save_trip(trip_id, visit.trip)
 }

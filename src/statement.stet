@@ -35,7 +35,7 @@ pub data Statement {
   purchases: List<PurchaseLine>,
   repayments: List<RepaymentLine>,
   removed_repayments: List<RemovedLine>,  // These count in no balance.
-  closing: ClosingLine?,  // This is none while the purse is open.
+  closing: ClosingLine?,                  // This is none while the purse is open.
 }
 
 pub fn of(trip_id: Str, trip: Trip, me: TravelerId, removed: [RemovedRepayment]) -> Statement {

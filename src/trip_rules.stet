@@ -1,5 +1,6 @@
 // What any change to a trip has to respect. `State.rules` applies these to the trip as it `was` and
 // as it is `now`.
+import ../share/balances
 import ../share/book { Book, Repayment, TravelerId }
 import ../share/ledger { Receipt }
 import ./saved_trip { Traveler, Trip }
@@ -179,11 +180,43 @@ pub fn keeps_closed_book(was: Trip, now: Trip) -> Bool {
   match (was.book.closing, now.book.closing) {
     (none, none) => true
     (some(earlier), some(later)) if earlier != later => false
-    else => now.book.exchanges == was.book.exchanges
-      and now.book.purchases == was.book.purchases
+    else => is_untouched(was.book.exchanges, now.book.exchanges)
+      and is_untouched(was.book.purchases, now.book.purchases)
+      and is_untouched(was.book.headcounts.above_one, now.book.headcounts.above_one)
       and now.book.waiting == was.book.waiting
-      and now.book.headcounts == was.book.headcounts
   }
+}
+
+// Unlike `==`, this compares the order too, so whatever is worked out from them must be the same.
+fn is_untouched<K: Key + Copy, V: Equal + Copy>(was: Map<K, V>, now: Map<K, V>) -> Bool {
+  now.entry_list() == was.entry_list()
+}
+
+// People settle up on a closed purse's balances. In any change that keeps the rule above and
+// doesn't reopen the purse, they move by just what the repayments do, even if someone joins.
+pub proof fn only_repayments_move_balances(was: Trip, now: Trip) {
+  require was.book.is_closed() and now.book.is_closed() and keeps_closed_book(was, now)
+  claim if ledger.price(was.book) returns priced and ledger.price(now.book) returns again {
+    if balances.of_book(was.travelers.size, was.book, priced) returns before
+        and balances.of_book(now.travelers.size, now.book, again) returns after {
+      every who in 0..min(before.size, after.size) {
+        after[who].net() - repaid(now.book, who) == before[who].net() - repaid(was.book, who)
+      }
+    }
+  }
+
+  maps_go_by_entries()
+  prove identical(now.book.exchanges, was.book.exchanges)
+  prove identical(now.book.purchases, was.book.purchases)
+  prove identical(now.book.headcounts, was.book.headcounts)
+  prove identical(now.book.closing, was.book.closing)
+  prove if ledger.price(was.book) returns priced and ledger.price(now.book) returns again {
+    identical(again, priced)
+  }
+}
+
+spec fn repaid(entries: Book, who: Int) -> Int {
+  entries.repayments.values().sum(it => balances.repaid_by(it, who))
 }
 
 // Prices, and everyone's cash in the purse, are worked out from just these.

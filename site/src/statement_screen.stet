@@ -4,7 +4,9 @@ import icons { Icon }
 import locale
 import extra/data_table
 import ../../share/currencies { Currency }
-import ../../src/statements { ClosingLine, ExchangeLine, PurchaseLine, Removal, RepaymentLine, Statement }
+import ../../src/statements {
+  ClosingLine, ExchangeLine, PurchaseLine, Removal, RepaymentLine, Statement,
+}
 import ./layout { HomeLayout }
 import ./money
 import ./overview_screen { MyBalance }
@@ -158,7 +160,9 @@ view RepaymentRow(home: Currency, line: RepaymentLine, removal: Removal? = none)
       </span>
       <small>{locale.date(line.date)}</small>
       if removal is some(it) {
-        <small class="warning">"Removed by {it.by else "you"} on {locale.moment_date(it.at)}"</small>
+        <small class="warning">
+          "Removed by {it.by else "you"} on {locale.moment_date(it.at)}"
+        </small>
       }
     </div>
     if removal is none {
