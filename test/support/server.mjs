@@ -55,7 +55,7 @@ export function fingerprint(book) {
   return createHash("sha256").update(seen.join("")).digest("hex")
 }
 
-async function eventually(find) {
+export async function eventually(find) {
   for (let tries = 0; tries < 600; tries++) {
     const found = await find()
     if (found) return found
