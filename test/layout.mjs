@@ -4,12 +4,25 @@
 import assert from "node:assert/strict"
 import { Browser } from "./support/browser.mjs"
 import { misfits } from "./support/misfits.mjs"
-import { signUp, start, stop } from "./support/server.mjs"
+import { fingerprint, signUp, start, stop } from "./support/server.mjs"
 
 const browser = new Browser()
 const faults = []
 const day = n => `2026-12-0${n}`
-let ann, bo, max
+let ann, bo, max, stranger
+
+// These are the ends of the range, and the widths at which a layout has least room, just after the
+// side bar, a table or a second column comes in. EVERY=7 tries every seventh width instead.
+const every = Number(process.env.EVERY)
+const allWidths = every
+  ? Array.from({ length: 1_560 / every + 1 }, (_, at) => 360 + at * every)
+  : [360, 480, 640, 769, 900, 1_070, 1_120, 1_280, 1_440, 1_920]
+
+// Each of these makes a name or a description of at most `room` characters. W is the widest letter.
+const wordings = {
+  "twelve letters": (start, _) => start.padEnd(12, "W"),
+  "the longest names": (start, room) => `${start.padEnd(12, "W")} `.padEnd(room, "W"),
+}
 
 try {
   await start()
@@ -17,7 +30,9 @@ try {
   ann = await signUp("Ann")
   bo = await signUp("Bo")
   max = await signUp("Maximiliana")
+  stranger = await signUp("Di")
   await checkMorocco(await toMorocco())
+  for (const [kind, words] of Object.entries(wordings)) await checkEverything(kind, words)
   for (const fault of faults) console.log(fault)
   assert.equal(faults.length, 0)
 } finally {
@@ -85,7 +100,69 @@ async function checkMorocco(trip_id) {
     await browser.visit(ann, `/trips/${trip_id}${screen}`)
     await check(`Morocco${screen}`, widths, phrases)
   }
-  await browser.click("Open Riad")
+  await browser.press("Open Riad")
   await browser.waitFor("dialog[open]")
   await check("the riad's receipt", widths, ["Marrakech", "Maximiliana", "Christopher"])
+}
+
+// Every amount that's entered has nine digits or one, so the rates are as long as they can be too.
+async function toExtremes(words) {
+  const names = ["M", "Q", "O", "G"].map(start => words(start, 40))
+  const trip_id = await startTrip(words("T", 60), "KWD", "XPF", names)
+  const place = words("P", 60)
+  await exchange(trip_id, bo, 1, "999999999", "999999.999", place)
+  await exchange(trip_id, max, 2, "1", "999999.999", place)
+  await exchange(trip_id, ann, 2, "888888888", "0.001", place)
+  await exchange(trip_id, ann, 3, "888888888", "888888.888", place)
+  await acceptAll(trip_id)
+  await ann.call("travelers/set_headcount", { trip_id, traveler: 1, change: { was: 1, now: 9 } })
+  await buy(trip_id, words("D", 80), "888888888", [0, 1, 2, 3, 4], "handed_out")
+  await buy(trip_id, words("R", 80), "444444444", [0, 1])
+  const repay = () => bo.call("repayments/record", {
+    trip_id,
+    first_unseen: 1_000,
+    details: { payer: 1, payee: 0, date: day(4), amount: "999999.999" },
+  })
+  await repay()
+  await ann.call("repayments/remove", { trip_id, id: await repay() })
+  await exchange(trip_id, bo, 1, "999999999", "0.001", place)
+  return trip_id
+}
+
+// Visits every screen and dialog that shows a name or a figure.
+async function checkEverything(kind, words) {
+  ann = await signUp(words("A", 40), kind.replaceAll(" ", "-"))
+  const trip_id = await toExtremes(words), trip = `/trips/${trip_id}`
+  const amount = { KWD: "999,999.999", XPF: "999,999,999" }
+
+  // A step is a button's label, or a field's label and what to type there.
+  async function look(person, path, ...steps) {
+    await browser.visit(person, path)
+    for (const step of steps) await (Array.isArray(step) ? browser.type(...step) : browser.press(step))
+    if (steps.length > 0) await browser.waitFor("dialog[open]")
+    await check(`${kind}, ${[path.replace(trip_id, "ID"), ...steps].join(" > ")}`, allWidths)
+  }
+
+  for (const screen of ["", "/purchases", "/exchanges", "/settle", "/travelers"]) await look(ann, trip + screen)
+  await look(bo, trip)
+  await look(ann, trip, "Turn down")
+  await look(ann, trip, "Add purchase", ["Cash paid", amount.XPF])
+  await look(bo, trip, "Put cash in", ["Cash you put in", amount.XPF], ["Cost with fees", amount.KWD])
+  await look(ann, `${trip}/purchases`, "Open R")
+  await look(ann, `${trip}/settle`, "Mark paid", ["Amount", amount.KWD])
+  await look(ann, `${trip}/travelers`, "Options for M", "Set the number of people")
+  await look(ann, `${trip}/travelers`, "Options for M", "Remove from the trip")
+  await look(ann, `${trip}/settle`, "Close the purse", "Fill in", ["It fetched", amount.KWD], ["Changed back", "1"],
+    [`${words("A", 40)} takes`, "444,444,444"])
+
+  await acceptAll(trip_id)
+  const seen = fingerprint((await ann.call("trips/one", { trip_id })).book)
+  const details = { date: day(5), taken: ["0", amount.XPF], changed_back: amount.XPF, home_money: amount.KWD, keeper: 2, sharers: [0, 1] }
+  await ann.call("closings/close", { trip_id, seen, details })
+  await ann.call("travelers/remove", { trip_id, traveler: 1 })
+  for (const path of ["/", trip, `${trip}/settle`, `${trip}/history`]) await look(ann, path)
+  for (const path of ["/", `/statements/${trip_id}`]) await look(bo, path)
+
+  const link = `/join/${trip_id}/${(await ann.call("trips/one", { trip_id })).invite_code}`
+  for (const guest of [bo, stranger]) await look(guest, link)
 }

@@ -1,12 +1,14 @@
 // Drives one tab of Chromium for a script, over the DevTools protocol.
 import { spawn } from "node:child_process"
 import { once } from "node:events"
+import { setTimeout as sleep } from "node:timers/promises"
 import { eventually } from "./server.mjs"
 
 export class Browser {
   #waiting = new Map()
   #lastId = 0
   #process
+  #window
   #sessionId
 
   async start() {
@@ -16,9 +18,6 @@ export class Browser {
     this.#process = spawn(process.env.CHROME ?? "chromium", flags, { stdio, timeout: 900_000 })
     await once(this.#process, "spawn")
     this.#listen()
-    const { targetId } = await this.send("Target.createTarget", { url: "about:blank" })
-    this.#sessionId = (await this.send("Target.attachToTarget", { targetId, flatten: true })).sessionId
-    await this.send("Emulation.setEmulatedMedia", { features: [{ name: "prefers-reduced-motion", value: "reduce" }] })
   }
 
   async stop() {
@@ -37,7 +36,8 @@ export class Browser {
   async send(method, params) {
     const id = ++this.#lastId
     this.#process.stdio[3].write(`${JSON.stringify({ id, method, params, sessionId: this.#sessionId })}\0`)
-    const { result, error } = await new Promise(resolve => this.#waiting.set(id, resolve))
+    const reply = new Promise(resolve => this.#waiting.set(id, resolve))
+    const { result, error } = await Promise.race([reply, sleep(60_000, { error: { message: "no reply" } }, { ref: false })])
     this.#waiting.delete(id)
     if (error) throw new Error(`${method}: ${error.message}`)
     return result
@@ -51,27 +51,42 @@ export class Browser {
     return result.value
   }
 
+  // Each visit has a private window, since the page remembers who used it last, and what they typed.
+  async newWindow() {
+    this.#sessionId = undefined
+    if (this.#window) await this.send("Target.disposeBrowserContext", this.#window)
+    this.#window = await this.send("Target.createBrowserContext")
+    const { targetId } = await this.send("Target.createTarget", { url: "about:blank", ...this.#window })
+    this.#sessionId = (await this.send("Target.attachToTarget", { targetId, flatten: true })).sessionId
+    await this.send("Emulation.setEmulatedMedia", { features: [{ name: "prefers-reduced-motion", value: "reduce" }] })
+  }
+
   async visit(person, path) {
-    await this.send("Network.clearBrowserCookies")
+    await this.newWindow()
     for (const [, name, value] of person.cookie.matchAll(/([^\s=]+)=([^;]*)/g)) {
       await this.send("Network.setCookie", { name, value, url: process.env.URL })
     }
     await this.send("Page.navigate", { url: process.env.URL + path })
     await this.waitFor("h1")
+    await this.#redrawn()
   }
 
   waitFor(selector) {
     return eventually(() => this.run(it => document.querySelector(it) !== null, selector))
   }
 
-  // Presses the first button that has this label.
-  click(label) {
-    return eventually(() => this.run(label => {
+  // Presses Enter on the first button whose label starts with this.
+  async press(label) {
+    await eventually(() => this.run(label => {
       const buttons = [...document.querySelectorAll("button, [role=menuitem]")]
       const button = buttons.find(it => it.checkVisibility() && (it.ariaLabel ?? it.textContent).startsWith(label))
-      button?.click()
-      return button !== undefined
+      button?.focus()
+      return document.activeElement === button
     }, label))
+    const enter = { key: "Enter", code: "Enter", windowsVirtualKeyCode: 13 }
+    await this.send("Input.dispatchKeyEvent", { type: "keyDown", text: "\r", ...enter })
+    await this.send("Input.dispatchKeyEvent", { type: "keyUp", ...enter })
+    await this.#redrawn()
   }
 
   async type(label, text) {
@@ -82,8 +97,11 @@ export class Browser {
 
   async resize(width) {
     await this.send("Emulation.setDeviceMetricsOverride", { width, height: 2_000, deviceScaleFactor: 1, mobile: false })
+    await this.#redrawn()
+  }
 
-    // A page that measures itself does so in one frame, and is redrawn in the next.
-    await this.run(() => new Promise(resolve => requestAnimationFrame(() => requestAnimationFrame(() => setTimeout(resolve)))))
+  // A page that measures itself does so in one frame, and is redrawn in the next.
+  #redrawn() {
+    return this.run(() => new Promise(resolve => requestAnimationFrame(() => requestAnimationFrame(() => setTimeout(resolve)))))
   }
 }

@@ -29,13 +29,12 @@ export function misfits(phrases) {
 
   for (const control of [...top.querySelectorAll("button, select, input")].filter(isShown)) {
     const label = control.selectedOptions?.[0].text ?? control.ariaLabel ?? control.textContent
-    const isCut = control.matches("select, [inputmode=decimal]") && control.scrollWidth > control.clientWidth
     const box = control.getBoundingClientRect(), next = control.nextElementSibling?.getBoundingClientRect()
     if (control.matches("button:has(+ button)") && box.top === next.top && box.left < next.left && box.right > next.left + 1) {
       found.add(`"${label}" is covered`)
     }
     const clips = around(control.parentElement).filter(({ style }) => style.overflowX !== "visible")
-    if (isCut || !fits(box, clips)) found.add(`"${label}" doesn't fit`)
+    if (isCutInside(control) || !fits(box, clips)) found.add(`"${label}" doesn't fit`)
   }
 
   if (document.documentElement.scrollWidth > innerWidth) found.add("the page scrolls sideways")
@@ -46,6 +45,16 @@ export function misfits(phrases) {
     range.setStart(walker.currentNode, index)
     range.setEnd(walker.currentNode, index + part.length)
     return [...range.getClientRects()].filter(box => box.width > 0)
+  }
+
+  // A field's text has no boxes to ask about. One for words may scroll as it's typed in.
+  function isCutInside(control) {
+    if (!control.matches("select")) return control.inputMode === "decimal" && control.scrollWidth > control.clientWidth
+    const { font, whiteSpace, paddingLeft, paddingRight } = getComputedStyle(control)
+    if (whiteSpace === "normal") return control.scrollHeight > control.clientHeight
+    const pen = Object.assign(new OffscreenCanvas(1, 1).getContext("2d"), { font })
+    const room = control.clientWidth - parseFloat(paddingLeft) - parseFloat(paddingRight)
+    return pen.measureText(control.selectedOptions[0].text).width > room + 1
   }
 
   // What's only for screen readers is clipped to a single pixel.

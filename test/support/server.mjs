@@ -35,11 +35,11 @@ class Person {
 
 const login = name => ({ email: `${name}@example.com`, password: "a-long-password" })
 
-export async function signUp(name) {
+export async function signUp(name, mailbox = name) {
   const [person, since] = [new Person(), log.length]
-  await person.call("account/join", { name, ...login(name) })
+  await person.call("account/join", { name, ...login(mailbox) })
   const code = await eventually(() => log.slice(since).match(/(?<![\w-])\w{4}-\w{4}-\w{4}(?![\w-])/)?.[0])
-  await person.call("account/join", { name, ...login(name), code })
+  await person.call("account/join", { name, ...login(mailbox), code })
   return person
 }
 
