@@ -53,7 +53,7 @@ section.invitation > h2 { margin-top: 0.9rem }
 
 /* A picture, and then a title with a line under it */
 .titled { display: flex; align-items: center; gap: 0.7rem; text-align: start }
-.titled > :last-child { display: grid; white-space: normal; overflow-wrap: anywhere }
+.titled > :last-child { display: flex; flex-direction: column; white-space: normal; overflow-wrap: anywhere }
 td > .titled { margin-block: 0.2rem }
 .titled strong { font-weight: 550 }
 .titled small { color: var(--muted-foreground) }
@@ -80,7 +80,7 @@ dialog [role=combobox] { width: 100%; max-width: none }
 .bar > * { min-width: 3px; background: var(--person, var(--primary)) }
 .dot::before { content: ""; display: inline-block; width: 0.6em; height: 0.6em; margin-inline-end: 0.5em; border-radius: 50%; background: var(--person) }
 .draw small { white-space: nowrap }
-.sources { display: grid; gap: 0.2rem; width: 7rem; font-size: 0.85rem; white-space: normal }
+.sources { display: grid; gap: 0.2rem; width: min-content; min-width: 7rem; font-size: 0.85rem; white-space: normal }
 .category-icon { display: grid; flex: none; place-items: center; width: 2.1rem; height: 2.1rem; border-radius: 0.6rem; background: var(--muted); color: var(--primary-text) }
 
 /* The list of trips. A card's link covers it. */
@@ -159,12 +159,13 @@ dialog [role=combobox] { width: 100%; max-width: none }
 .history :is(strong, small) { white-space: normal; overflow-wrap: anywhere }
 .history time { font-size: 0.85rem }
 
-/* Each column is as wide as it needs to be, so only a very long name is broken. */
-.workings table { table-layout: auto }
-.workings .titled > strong { display: block; min-width: 0; max-width: 12rem; overflow-wrap: break-word }
-
-/* On a phone's card, an amount that doesn't fit goes whole to the next line. */
-:is(.workings, .my-exchanges) td:not(.card-top) { min-width: max-content }
+/* Tables. Each column is as wide as it needs to be, and if that's too wide, the rows become cards (fitted.stet). */
+.fitted table { table-layout: auto; min-width: 0 }
+.fitted.cramped { max-width: 47rem }
+.fitted td { min-width: auto; max-width: 100%; overflow: visible; overflow-wrap: break-word }
+.fitted td > .titled { max-width: 100% }
+.fitted td > .titled > :last-child { min-width: 0; overflow-wrap: break-word }
+.fitted .row { display: inline-flex; flex-wrap: nowrap; gap: 0 }
 
 /* Signing in */
 .welcome { display: grid; grid-template-columns: repeat(auto-fit, minmax(min(26rem, 100%), 1fr)); min-height: 100dvh }

@@ -100,9 +100,14 @@ async function checkMorocco(trip_id) {
     await browser.visit(ann, `/trips/${trip_id}${screen}`)
     await check(`Morocco${screen}`, widths, phrases)
   }
+  await check("Purchases as columns", [1_100, 1_280, 1_920], ["Whose cash"])
   await browser.press("Open Riad")
   await browser.waitFor("dialog[open]")
   await check("the riad's receipt", widths, ["Marrakech", "Maximiliana", "Christopher"])
+
+  // Cards always fit, so this checks that a table keeps its headings where there's room.
+  await browser.visit(ann, `/trips/${trip_id}/exchanges`)
+  await check("Exchanges as columns", [1_280, 1_920], ["From", "Rate"])
 }
 
 // Every amount that's entered has nine digits or one, so the rates are as long as they can be too.

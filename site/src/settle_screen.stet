@@ -12,6 +12,7 @@ import ../../src/trips { TripView }
 import ./closing_figures { ClosingCard }
 import ./closing_form { ClosePurseButton }
 import ./figures
+import ./fitted { Fitted }
 import ./money
 import ./people { Face }
 import ./repayment_form { RepaymentDialog }
@@ -151,18 +152,20 @@ view Workings(trip: TripView, priced: Ledger) {
   live table =
     data_table.table(rows_for(trip, priced), row => "{row.id}", @columns, is_paged: false)
 
-  <data_table.Table table={@table} label="Balances" class="workings">
-    view cell(row, field) {
-      match field {
-        "name" => <span class="titled">
-          <Face trip={trip} id={row.id}/><strong>{row.name}</strong>
-        </span>
-        "put_in" => "{money.cost(trip, row.put_in)}"
-        "set_aside" => "{money.signed(trip, -row.set_aside)}"
-        "balance.share" => "{money.signed(trip, -row.balance.share)}"
-        "balance.repaid" => "{money.signed(trip, row.balance.repaid)}"
-        else => <strong>{money.signed(trip, row.net)}</strong>
+  <Fitted>
+    <data_table.Table table={@table} label="Balances" class="in-pane">
+      view cell(row, field) {
+        match field {
+          "name" => <span class="titled">
+            <Face trip={trip} id={row.id}/><strong>{row.name}</strong>
+          </span>
+          "put_in" => "{money.cost(trip, row.put_in)}"
+          "set_aside" => "{money.signed(trip, -row.set_aside)}"
+          "balance.share" => "{money.signed(trip, -row.balance.share)}"
+          "balance.repaid" => "{money.signed(trip, row.balance.repaid)}"
+          else => <strong>{money.signed(trip, row.net)}</strong>
+        }
       }
-    }
-  </data_table.Table>
+    </data_table.Table>
+  </Fitted>
 }
