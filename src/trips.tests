@@ -225,7 +225,7 @@ test "the overview's drawings are to scale" with test_tabs {
   play(() => {
     japan = after_three_days()
     tab = japan.open(japan.cy)
-    expect widths(tab, ".queue") == ["20%", "48%", "32%"]
+    expect widths(tab, ".queue", ".note") == ["20%", "48%", "32%"]
     expect widths(tab, ".queue", ".note span") == ["100%", "18.7%", "0%"]
     expect widths(tab, ".standings", ".seesaw span") == ["50%", "42.4%", "7.5%"]
     expect tab.count(css(".owes")) == 1 and tab.count(css(".standings li:first-child .owes")) == 1

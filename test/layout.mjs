@@ -16,7 +16,7 @@ let ann, bo, max, stranger
 const every = Number(process.env.EVERY)
 const allWidths = every
   ? Array.from({ length: 1_560 / every + 1 }, (_, at) => 360 + at * every)
-  : [360, 480, 640, 769, 900, 1_070, 1_120, 1_280, 1_440, 1_920]
+  : [360, 480, 768, 769, 900, 1_070, 1_120, 1_280, 1_440, 1_920]
 
 // Each of these makes a name or a description of at most `room` characters. W is the widest letter.
 const wordings = {

@@ -50,7 +50,7 @@ pub view AccountMenu(name: Str, color: Int = 0) {
     <menus.Menu class="ghost" aria-label="Account menu">
       view label() {
         <Avatar name={name} class="face person-{color}"/>
-        <span class="wide-only">{name}</span>
+        <span class="wide-only account-name">{name}</span>
       }
       <menus.MenuLink href="/">"All your trips"</menus.MenuLink>
       <menus.MenuLink href="/account">"Your account"</menus.MenuLink>

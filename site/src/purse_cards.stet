@@ -78,16 +78,20 @@ view Note(trip: TripView, lot: Lot) {
   live left =
     "{money.cash(trip, lot.cash_left())} left of {money.cash(trip, @exchange.cash)}{@when}"
 
-  <li
-    class="person-{people.color(@exchange.contributor)}"
-    style.width="{money.percent(@exchange.cash, trip.book.cash_put_in())}%"
-    data-tip="{@whose}, {locale.date(@exchange.date, :month_and_day)}: {@left}"
-  >
-    <span class="note" role="img" aria-label={@left}>
+  <li class="person-{people.color(@exchange.contributor)}">
+    <span
+      class="note"
+      role="img"
+      aria-label={@left}
+      style.width="{money.percent(@exchange.cash, trip.book.cash_put_in())}%"
+      data-tip="{@whose}, {locale.date(@exchange.date, :month_and_day)}: {@left}"
+    >
       <span style.width="{money.percent(lot.spent, @exchange.cash)}%"></span>
     </span>
-    <strong>{@whose}</strong>
-    <small>{money.rate(trip, @exchange.cash, @exchange.cost)}</small>
+    <div class="dot">
+      <strong>{@whose}</strong>
+      <small>{money.rate(trip, @exchange.cash, @exchange.cost)}</small>
+    </div>
   </li>
 }
 

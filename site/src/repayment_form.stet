@@ -36,10 +36,8 @@ pub view RepaymentDialog(trip: TripView, suggested: Transfer, on.close) {
       }
     >
       <h2>"Record a repayment"</h2>
-      <div class="pair">
-        <TravelerField label="Who paid" trip={trip} chosen={edit @draft.payer}/>
-        <TravelerField label="Who was paid" trip={trip} chosen={edit @draft.payee}/>
-      </div>
+      <TravelerField label="Who paid" trip={trip} chosen={edit @draft.payer}/>
+      <TravelerField label="Who was paid" trip={trip} chosen={edit @draft.payee}/>
       <div class="pair">
         <AmountField
           label="Amount"

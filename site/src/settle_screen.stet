@@ -83,12 +83,14 @@ view TransferRow(trip: TripView, transfer: Transfer, on.record) {
   <li>
     <Face trip={trip} id={transfer.payer}/>
     <div>{@words}</div>
-    if trip.acts_for.has(transfer.payer) or trip.acts_for.has(transfer.payee) {
-      <button class="small" aria-label="Mark paid: {@words}" on.click={on.record()}>
-        "Mark paid"
-      </button>
-    }
-    <strong class="number">{money.cost(trip, transfer.amount)}</strong>
+    <span class="row">
+      if trip.acts_for.has(transfer.payer) or trip.acts_for.has(transfer.payee) {
+        <button class="small" aria-label="Mark paid: {@words}" on.click={on.record()}>
+          "Mark paid"
+        </button>
+      }
+      <strong class="number">{money.cost(trip, transfer.amount)}</strong>
+    </span>
   </li>
 }
 
@@ -104,17 +106,19 @@ view RepaymentRow(trip: TripView, id: EntryId, repayment: Repayment) {
   <li>
     <Face trip={trip} id={repayment.payer}/>
     <div><span>{@words}</span><small>{locale.date(repayment.date)}</small></div>
-    if trip.acts_for.has(repayment.payer) or trip.acts_for.has(repayment.payee) {
-      <button
-        class="ghost icon small"
-        aria-label="Remove: {@words}"
-        data-tip="Remove"
-        on.click={await remove()}
-      >
-        <Icon name={icons.trash_2}/>
-      </button>
-    }
-    <strong class="number">{money.cost(trip, repayment.amount)}</strong>
+    <span class="row">
+      if trip.acts_for.has(repayment.payer) or trip.acts_for.has(repayment.payee) {
+        <button
+          class="ghost icon small"
+          aria-label="Remove: {@words}"
+          data-tip="Remove"
+          on.click={await remove()}
+        >
+          <Icon name={icons.trash_2}/>
+        </button>
+      }
+      <strong class="number">{money.cost(trip, repayment.amount)}</strong>
+    </span>
   </li>
 }
 

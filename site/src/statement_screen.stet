@@ -177,9 +177,7 @@ view RepaymentRow(home: Currency, line: RepaymentLine, removal: Removal? = none)
       </span>
       <small>{locale.date(line.date)}</small>
       if removal is some(it) {
-        <small class="warning">
-          "Removed by {it.by else "you"} on {locale.moment_date(it.at)}"
-        </small>
+        <span class="warning">"Removed by {it.by else "you"} on {locale.moment_date(it.at)}"</span>
       }
     </div>
     if removal is none {

@@ -56,7 +56,7 @@ view TripCard(trip: TripView) {
         <Face trip={trip} id={traveler.id}/>
       }
     </div>
-    <dl class="pair">
+    <dl>
       <div>
         <dt>{money.my_standing(@net)}</dt><dd class="figure">{money.cost(trip, @net.abs())}</dd>
       </div>
@@ -80,7 +80,7 @@ view StatementCard(statement: Statement) {
       <span class="badge">"Statement"</span>
     </div>
     <p class="muted">"You're no longer on this trip."</p>
-    <dl class="pair">
+    <dl>
       <div>
         <dt>{money.my_standing(@net)}</dt>
         <dd class="figure">{money.written(@net.abs(), statement.home)}</dd>

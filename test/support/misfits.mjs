@@ -51,10 +51,11 @@ export function misfits(phrases) {
   function isCutInside(control) {
     if (!control.matches("select")) return control.inputMode === "decimal" && control.scrollWidth > control.clientWidth
     const { font, whiteSpace, paddingLeft, paddingRight } = getComputedStyle(control)
-    if (whiteSpace === "normal") return control.scrollHeight > control.clientHeight
     const pen = Object.assign(new OffscreenCanvas(1, 1).getContext("2d"), { font })
     const room = control.clientWidth - parseFloat(paddingLeft) - parseFloat(paddingRight)
-    return pen.measureText(control.selectedOptions[0].text).width > room + 1
+    const { text } = control.selectedOptions[0]
+    const wholes = whiteSpace === "normal" ? text.split(" ").filter(word => word.length <= 12) : [text]
+    return control.scrollHeight > control.clientHeight || wholes.some(it => pen.measureText(it).width > room + 1)
   }
 
   // What's only for screen readers is clipped to a single pixel.
