@@ -35,11 +35,11 @@ async function fill(trip_id) {
   await toLimit(28, "travelers/add", n => ({ trip_id, name: `Traveler ${n}` }))
   await toLimit(300, "exchanges/record", n => ({ trip_id, details: exchange(n) }), n => n < 299 ? bo : ann)
   await acceptAll(trip_id)
-  await toLimit(300, "repayments/record", n => ({
-    trip_id,
-    first_unseen: 10_000,
-    details: { payer: 1, payee: 0, date: day(n), amount: "9999999.99" },
-  }))
+  const repayment = n => ({ trip_id, first_unseen: 10_000, details: { payer: 1, payee: 0, date: day(n), amount: "9999999.99" } })
+
+  // There's no limit on those that are removed.
+  for (let n = 0; n < 1_000; n++) await call("repayments/remove", { trip_id, id: await bo.call("repayments/record", repayment(n)) })
+  await toLimit(300, "repayments/record", repayment)
   await toLimit(2_000, "purchases/record", n => ({ trip_id, details: purchase(n) }))
   for (const traveler of sharers) await call("travelers/set_headcount", { trip_id, traveler, change: { was: 1, now: 9 } })
 }
@@ -79,9 +79,9 @@ async function checkSpreadsheet(trip_id) {
 }
 
 async function checkStatement(trip_id, balance) {
-  const { exchanges, purchases, repayments } = await bo.call("statements/one", { trip_id })
+  const { exchanges, purchases, repayments, removed_repayments } = await bo.call("statements/one", { trip_id })
   const total = (lines, field) => lines.reduce((sum, line) => sum + line[field], 0)
-  assert.deepEqual([exchanges.length, purchases.length, repayments.length], [299, 2_000, 300])
+  assert.deepEqual([exchanges.length, purchases.length, repayments.length, removed_repayments.length], [299, 2_000, 300, 1_000])
   assert.equal(total(exchanges, "cost_spent") - total(purchases, "share") + total(repayments, "amount"), balance)
   await checkSpeed(trip_id, {
     "reading a statement": twice(() => bo.call("statements/one", { trip_id })),
@@ -123,7 +123,7 @@ function travelersUses(trip_id) {
       editing("exchanges/correct", { trip_id, id: 300 }, "change", exchange(299), exchange(300)),
     "correcting another's exchange and accepting it": correctingAndAccepting(trip_id, 299),
     "correcting a purchase":
-      editing("purchases/correct", { trip_id, id: 2_600 }, "change", purchase(1_999), purchase(2_000)),
+      editing("purchases/correct", { trip_id, id: 3_600 }, "change", purchase(1_999), purchase(2_000)),
     "setting a headcount": editing("travelers/set_headcount", { trip_id, traveler: 1 }, "change", 9, 8),
     "reading the trip": twice(() => call("trips/one", { trip_id })),
     "listing the trips": twice(() => call("trips/mine", {})),
