@@ -72,7 +72,8 @@ td > .titled { margin-block: 0.2rem }
 .titled small { color: var(--muted-foreground) }
 
 /* Forms */
-.pair { display: grid; grid-template-columns: repeat(auto-fit, minmax(11rem, 1fr)); gap: 0.75rem }
+dialog:has(.pair) { width: 30.5rem }
+.pair { display: grid; grid-template-columns: repeat(auto-fit, minmax(12.5rem, 1fr)); gap: 0.75rem }
 dialog :is(form, label, fieldset), .preview { grid-template-columns: minmax(0, 1fr); min-width: 0 }
 dialog select { height: auto; white-space: normal }
 dialog h2 { font-size: min(1.3rem, 4.8vw) }
@@ -81,8 +82,7 @@ dialog [role=combobox] { width: 100%; max-width: none }
 .inline-form > div { flex: 1 }
 .amount input { min-width: 0; font-weight: 600 }
 .ticks { display: flex; flex-flow: row wrap; gap: 0.5rem }
-.ticks label > span { min-width: 0 }
-.ticks label { flex-wrap: nowrap; max-width: 100%; padding: 0.45rem 0.85rem; border: 1px solid var(--border); border-radius: 2rem; cursor: pointer }
+.ticks label { grid-template-columns: auto minmax(0, 1fr); max-width: 100%; padding: 0.45rem 0.85rem; border: 1px solid var(--border); border-radius: 2rem; cursor: pointer }
 .ticks label:has(:checked) { border-color: var(--primary); background: color-mix(in srgb, var(--primary) 9%, transparent) }
 .ticks .field-error { flex-basis: 100% }
 .preview { display: grid; gap: 0.4rem; padding: 0.75rem 0.9rem; border-radius: var(--radius); background: var(--muted) }
@@ -185,6 +185,7 @@ dialog [role=combobox] { width: 100%; max-width: none }
 .fitted table { table-layout: auto; min-width: 0 }
 .fitted.cramped { max-width: 47rem }
 .fitted td { min-width: auto; max-width: 100%; overflow: visible; overflow-wrap: break-word }
+.fitted td.numeric:not(.rate) { white-space: nowrap }
 .fitted .row { display: inline-flex; flex-wrap: nowrap; gap: 0 }
 
 /* Signing in */

@@ -31,6 +31,8 @@ try {
   bo = await signUp("Bo")
   max = await signUp("Maximiliana")
   stranger = await signUp("Di")
+  await browser.visit({ cookie: "" }, "/")
+  await check("the welcome", allWidths)
   await checkMorocco(await toMorocco())
   for (const [kind, words] of Object.entries(wordings)) await checkEverything(kind, words)
   for (const fault of faults) console.log(fault)
@@ -108,6 +110,12 @@ async function checkMorocco(trip_id) {
   // Cards always fit, so this checks that a table keeps its headings where there's room.
   await browser.visit(ann, `/trips/${trip_id}/exchanges`)
   await check("Exchanges as columns", [1_280, 1_920], ["From", "Rate"])
+
+  // A browser would break "−$5.00" after its sign, though not "−MAD 5.00".
+  const details = { payer: 0, payee: 1, date: day(4), amount: "9999999.99" }
+  await ann.call("repayments/record", { trip_id, first_unseen: 1_000, details })
+  await browser.visit(ann, `/trips/${trip_id}/settle`)
+  await check("a signed amount", widths, ["−$9,999,999.99"])
 }
 
 // Every amount that's entered has nine digits or one, so the rates are as long as they can be too.
@@ -159,6 +167,7 @@ async function checkEverything(kind, words) {
   await look(ann, `${trip}/travelers`, "Options for M", "Remove from the trip")
   await look(ann, `${trip}/settle`, "Close the purse", "Fill in", ["It fetched", amount.KWD], ["Changed back", "1"],
     [`${words("A", 40)} takes`, "444,444,444"])
+  await look(ann, `${trip}/settle`, "Close the purse", ["Changed back", "999,999,999,999"], ["It fetched", "999,999,999.999"])
 
   await acceptAll(trip_id)
   const seen = fingerprint((await ann.call("trips/one", { trip_id })).book)

@@ -67,7 +67,7 @@ view ExchangeTable(trip: TripView, lots: [Lot]) {
     data_table.column("lot.exchange.date", "Date", cell_class: "card-top"),
     data_table.column("lot.exchange.cash", "Cash"),
     data_table.column("lot.exchange.cost", "Cost"),
-    data_table.column("rate", "Rate"),
+    data_table.column("rate", "Rate", cell_class: "rate"),
     data_table.column("left", if trip.book.is_closed() { "Was left" } else { "Left" }),
     data_table.actions_column("Changes", width: 104),
   ]
