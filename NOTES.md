@@ -30,7 +30,13 @@ There are none.
 15. While everyone counts as 1, every figure is what it was before there were headcounts, even the odd cents.
 16. A statement lists each repayment that was ever recorded to or from its reader's name just once, as standing or as removed, and none between other people. A repayment is never edited.
 
+### The page
+17. From 360 to 1,920 pixels wide, no screen cuts off an amount, a rate or a name, or breaks an amount of up to nine digits or a word of up to twelve letters.
+
 ## Other rules
+- A table's rows become cards when it's narrow, or when its columns wouldn't fit, so it never scrolls sideways. A rate may wrap at its "=", and a long name may scroll in the field where it's typed.
+- In "Start a trip", a whole code, in capitals or small letters, puts its own currency ahead of the other matches.
+- Searching Purchases finds a price, a cost at home or the reader's share as it's shown, with or without thousands separators. Those columns sort by size.
 - A trip has one home currency and one foreign one. For a second country, start a second trip.
 - Cash is in the purse from the start of its exchange's date. Entries with the same date go in the order that they were recorded.
 - An exchange that anyone but the holder records or corrects waits until the holder accepts it. Until then it counts in no price, balance, total or spreadsheet, every traveler sees that it's waiting, and its contributor can correct or remove it. Saving it unchanged isn't a correction.
