@@ -1,5 +1,6 @@
 import calls { Edit, Seen }
 import test_tabs { BrowserTab, css, open_blank_tab }
+import time { Date }
 import server/scenarios { TestClient, becomes_true, kill, start, wait }
 import ../share/amounts
 import ../share/balances { ClosingPart }
@@ -461,20 +462,25 @@ const first_deeds: List<(Who, Deed)> = [
   (2, :remove(3)),
 ]
 
+// This is what a line says: its date, the other side, its amount, and who removed it.
+type Told = (Date, Text, Int, Text?)
+
 // Returns none if it's no business of the reader's.
-fn Noted.line_for(self, reader: Who) -> Text? {
+fn Noted.told_to(self, reader: Who) -> Told? {
   if reader != @payer and reader != @payee { return none }
   var names: List<Text> = ["Ann", "Bo", "Cy"]
   names[reader] = "you"
-  (payer, sign) = if @payer == reader { ("You", "+") } else { (names[@payer][..], "−") }
-  start = "{payer} paid {names[@payee]} Feb {@day}, 2027"
-  remover = @remover else return "{start} {sign}${@amount}.00"
-  "{start} Removed by {names[remover]} on Mar 1, 2027 ${@amount}.00"
+  (other, cents) = if @payer == reader { (@payee, @amount * 100) } else { (@payer, @amount * -100) }
+  (february(@day), names[other], cents, @remover.map(who => copy names[who]))
+}
+
+fn told(line: RepaymentLine, remover: Text?) -> Told {
+  (line.date, line.other_side, line.amount, remover)
 }
 
 test "a statement lists each repayment that its reader ever had just once, and nobody else's" (
   deeds: Deeds,
-) with test_tabs {
+) {
   set_time_limit(2m)
   play(() => {
     japan = to_japan()
@@ -482,9 +488,13 @@ test "a statement lists each repayment that its reader ever had just once, and n
     for (who, deed) in first_deeds + deeds { do_and_note(japan, edit notes, who, deed) }
     for (reader, client) in [(Who(1), japan.bo), (Who(2), japan.cy)] {
       japan.ann.send(Server.travelers.remove(japan.id, reader))
-      tab = client.open_tab("/statements/{japan.id}")
-      expect tab.texts(css(".repayments li")).sorted()
-        == notes.filter_map(it => it.line_for(reader)).sorted()
+      sent = client.send(Server.statements.one(japan.id))
+      lines = sent.repayments.map(it => told(it, none))
+        + sent.removed_repayments.map(it => told(it.repayment, it.removal.by else "you"))
+      expected = notes.filter_map(it => it.told_to(reader))
+      for line in lines + expected {
+        expect lines.count(it => it == line) == expected.count(it => it == line)
+      }
     }
   })
 }
