@@ -107,8 +107,9 @@ async function checkMorocco(trip_id) {
   await browser.waitFor("dialog[open]")
   await check("the riad's receipt", widths, ["Marrakech", "Maximiliana", "Christopher"])
 
-  // Cards always fit, so this checks that a table keeps its headings where there's room.
+  // Cards always fit, so this checks that a table gets its headings back once there's room.
   await browser.visit(ann, `/trips/${trip_id}/exchanges`)
+  await check("Exchanges just too narrow for its columns", [1_100])
   await check("Exchanges as columns", [1_280, 1_920], ["From", "Rate"])
 
   // A browser would break "−$5.00" after its sign, though not "−MAD 5.00".

@@ -21,5 +21,8 @@ pub view Fitted(children: view()) {
     observer.observe(table)
   }
 
-  <div class="fitted" class.cramped={@needed > @room} on.mount={watch(element)}>children()</div>
+  // The frame keeps its width, to tell when there's room again.
+  <div class="fitted" on.mount={watch(element)}>
+    <div class.cramped={@needed > @room}>children()</div>
+  </div>
 }
