@@ -5,11 +5,11 @@ import server/scenarios { TestClient, anonymous }
 import server/two_worlds
 import ../share/book { Closing, EntryId, Exchange }
 import ../share/currencies
-import ../share/forms { ClosingForm, ExchangeForm, PurchaseForm, RepaymentForm }
+import ../share/forms { ClosingForm, ExchangeForm, PurchaseForm }
 import ./account { joined }
 import ./closings
 import ./exchanges
-import ./group { bought, bring, february, to_japan }
+import ./group { bought, bring, february, repay, to_japan }
 import ./main { play }
 import ./purchases
 import ./repayments
@@ -66,11 +66,10 @@ test "nobody who is off a trip can tell what it spends, unless it's their cash o
 // An exact guess at the purchase is refused just as a wrong one is.
 fn guess_at(outsider: TestClient, trip_id: Str, id: EntryId, sake: PurchaseForm) {
   seen = Seen.of(sake.to_purchase(currencies.with_code("JPY") else never))
-  repayment = RepaymentForm { payer: 0, payee: 2, date: february(21), amount: "1" }
   expect outsider.post_call(Server.purchases.correct(trip_id, id, Edit.of(sake, sake))).status()
     == 404
   expect outsider.post_call(Server.purchases.remove(trip_id, id, seen)).status() == 404
-  expect outsider.post_call(Server.repayments.record(trip_id, 1, repayment)).status() == 404
+  expect repay(outsider, trip_id, payer: 0, payee: 2, 21, "1") fails e and e.kind is :not_found
 }
 
 fn guess_at_closing(outsider: TestClient, trip_id: Str, fingerprint: Text) {
@@ -151,10 +150,9 @@ fn go_shopping(holder: TestClient, trip_id: Str, name: Str) {
 }
 
 fn settle_up(friend: TestClient, trip_id: Str) {
-  details = RepaymentForm { payer: 0, payee: 1, date: february(3), amount: "1.00" }
-  recording = Server.repayments.record(trip_id, 1_000, details)
-  _ = friend.send(recording)
-  friend.send(Server.repayments.remove(trip_id, friend.send(recording)))
+  _ = repay(friend, trip_id, payer: 0, payee: 1, 3, "1.00")
+  mistake = repay(friend, trip_id, payer: 0, payee: 1, 3, "1.00")
+  friend.send(Server.repayments.remove(trip_id, mistake))
 }
 
 // This gives the guest a statement.

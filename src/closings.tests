@@ -4,7 +4,8 @@ import test_tabs { BrowserTab, css }
 import server/scenarios { becomes_true, kill, start, wait }
 import ./exchanges
 import ./group {
-  Group, all_changed_back, at_the_end, bought, bring, column, february, some_of_each, to_japan,
+  Group, all_changed_back, at_the_end, bought, bring, column, february, repay, some_of_each,
+  to_japan,
 }
 import ./main { play }
 import ./travelers
@@ -97,7 +98,7 @@ test "but not for a repayment, a newcomer or a restart" {
     japan = at_the_end()
     closing =
       Server.closings.close(japan.id, Seen.of(japan.trip().book.fingerprint()), some_of_each())
-    japan.ann_pays_bo("10")
+    _ = repay(japan.ann, japan.id, payer: 0, payee: 1, 6, "10")
     _ = bring(japan.ann, japan.id, "Di")
     kill()
     start([])
@@ -131,7 +132,7 @@ test "a closed purse takes no entries, until its new holder reopens it" {
 
     expect japan.close(japan.ann, all_changed_back()) fails e and e.message.contains("is closed")
 
-    japan.ann_pays_bo("46")
+    _ = repay(japan.ann, japan.id, payer: 0, payee: 1, 6, "46")
     japan.ann.send(Server.travelers.hand_over_purse(japan.id, 2))
     expect japan.reopen(japan.ann) fails e and e.kind is :forbidden
     japan.reopen(japan.cy)

@@ -15,15 +15,17 @@ import ./repayments
 import ./travelers
 import ./trips { TripView }
 
-// Ann holds the purse. She, Bo and Cy are travelers 0, 1 and 2, and change dollars for yen.
+// Ann holds the purse. She, Bo and Cy are travelers 0, 1 and 2.
 pub data Group { id: Text, ann: TestClient, bo: TestClient, cy: TestClient }
 
-pub fn to_japan() -> Group {
+pub fn set_off(trip_name: Str, home: Str, foreign: Str, cys_name: Str = "Cy") -> Group {
   ann = joined("Ann")
-  id = ann.send(Server.trips.start("Japan", "USD", "JPY"))
-  (bo, cy) = (bring(ann, id, "Bo"), bring(ann, id, "Cy"))
+  id = ann.send(Server.trips.start(trip_name, home, foreign))
+  (bo, cy) = (bring(ann, id, "Bo"), bring(ann, id, cys_name))
   Group { id, ann, bo, cy }
 }
+
+pub fn to_japan() -> Group { set_off("Japan", "USD", "JPY") }
 
 // Has someone make an account, and join by the link that `host` gives them.
 pub fn bring(host: TestClient, trip_id: Str, name: Str) -> TestClient {
@@ -141,12 +143,10 @@ pub fn some_of_each() -> ClosingForm {
 // Maximiliana takes Cy's part, and Christopher was added by name. The dinner cost $42.55, the taxi
 // $8 and the riad $240.
 pub fn in_morocco() -> Group {
-  ann = joined("Ann")
-  id = ann.send(Server.trips.start("Morocco", "USD", "MAD"))
-  morocco = Group { id, ann, bo: bring(ann, id, "Bo"), cy: bring(ann, id, "Maximiliana") }
-  ann.send(Server.travelers.add(id, "Christopher"))
+  morocco = set_off("Morocco", "USD", "MAD", cys_name: "Maximiliana")
+  morocco.ann.send(Server.travelers.add(morocco.id, "Christopher"))
   _ = morocco.exchange(morocco.bo, 1, "11500", "1150")
-  _ = morocco.exchange(ann, 2, "1000", "102.50")
+  _ = morocco.exchange(morocco.ann, 2, "1000", "102.50")
   _ = morocco.exchange(morocco.cy, 2, "2000", "201")
   _ = morocco.buy("Dinner", 3, "425.50", [0, 1])
   _ = morocco.buy("Taxi", 3, "80", [0, 1], :transport)
@@ -167,9 +167,20 @@ pub fn Group.count_as(self, who: TestClient, traveler: TravelerId, headcount: He
   _ = who.send(Server.travelers.set_headcount(@id, traveler, Edit.of(saved, headcount)))
 }
 
-pub fn Group.ann_pays_bo(self, amount: Str) {
-  details = RepaymentForm { payer: 0, payee: 1, date: february(6), amount }
-  _ = @ann.send(Server.repayments.record(@id, @trip().book.next_id, details))
+// A repayment's form sends the number of the first entry that it hasn't seen, so that the server
+// can refuse a repeat. No scene has this many entries, so `repay` is never refused for that.
+const past_every_entry = 1_000
+
+pub fn repay(
+  recorder: TestClient,
+  trip_id: Str,
+  payer: TravelerId,
+  payee: TravelerId,
+  day: Int,
+  amount: Str,
+) -> EntryId {
+  details = RepaymentForm { payer, payee, date: february(day), amount }
+  recorder.send(Server.repayments.record(trip_id, past_every_entry, details))
 }
 
 // Counts the columns from 1.

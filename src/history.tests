@@ -1,11 +1,10 @@
 import calls { Edit, Seen }
 import test_tabs { css }
 import server/scenarios
-import ../share/forms { ClosingForm, RepaymentForm }
-import ./group { all_changed_back, at_the_end, bought, february, to_japan }
+import ../share/forms { ClosingForm }
+import ./group { all_changed_back, at_the_end, bought, february, repay, to_japan }
 import ./main { play }
 import ./purchases
-import ./repayments
 import ./travelers
 
 with scenarios
@@ -20,8 +19,7 @@ test "everyone can see what the holder changed, and what it was before" with tes
     japan.ann.send(
       Server.purchases.remove(japan.id, tea, Seen.of(japan.trip().book.purchases[tea]))
     )
-    repayment = RepaymentForm { payer: 2, payee: 1, date: february(22), amount: "5" }
-    _ = japan.bo.send(Server.repayments.record(japan.id, 1, repayment))
+    _ = repay(japan.bo, japan.id, payer: 2, payee: 1, 22, "5")
     japan.cy.send(Server.travelers.remove(japan.id, 2))
     japan.ann.send(Server.travelers.hand_over_purse(japan.id, 1))
 

@@ -5,10 +5,9 @@ import ../share/amounts
 import ../share/forms { ExchangeForm }
 import ./account { joined, sign_in_by_form }
 import ./exchanges
-import ./group { Group, after_three_days, bought, bring, column, february, in_morocco, to_japan }
+import ./group { Group, after_three_days, bought, column, february, in_morocco, set_off, to_japan }
 import ./main { play }
 import ./travelers
-import ./trips
 
 with scenarios
 
@@ -336,14 +335,12 @@ test "a purchase is found by its price, its cost or the reader's share, which so
 
 // There's a price and a cost of each length, from one digit to nine.
 fn with_every_size(home: Str, foreign: Str) -> Group {
-  ann = joined("Ann")
-  id = ann.send(Server.trips.start("World", home, foreign))
-  world = Group { id, ann, bo: bring(ann, id, "Bo"), cy: bring(ann, id, "Cy") }
+  world = set_off("World", home, foreign)
   trip = world.trip()
   for shift in 0..9 {
     price = amounts.plain(987_654_320 / 10.pow(shift), trip.foreign.decimals)
     cost = amounts.plain(501_350_790 / 10.pow(8 - shift), trip.home.decimals)
-    _ = (world.exchange(ann, 1, price, cost), world.buy("Rug", 1, price))
+    _ = (world.exchange(world.ann, 1, price, cost), world.buy("Rug", 1, price))
   }
 
   world

@@ -1,10 +1,9 @@
 import test_tabs { css }
 import server/scenarios
-import ../share/forms { ClosingForm, RepaymentForm }
+import ../share/forms { ClosingForm }
 import ./account { joined }
-import ./group { Group, after_three_days, all_changed_back, at_the_end, february, some_of_each }
+import ./group { Group, after_three_days, all_changed_back, at_the_end, repay, some_of_each }
 import ./main { play }
-import ./repayments
 
 fn rows(japan: Group) -> List<Text> {
   sheet = japan.bo.get("/downloads/{japan.id}").body.replace("\u{feff}", "").replace(`"`, "")
@@ -14,8 +13,7 @@ fn rows(japan: Group) -> List<Text> {
 test "the spreadsheet has every entry, and is only for the travelers" with scenarios, test_tabs {
   play(() => {
     japan = after_three_days()
-    repayment = RepaymentForm { payer: 0, payee: 1, date: february(28), amount: "40" }
-    _ = japan.bo.send(Server.repayments.record(japan.id, 1, repayment))
+    _ = repay(japan.bo, japan.id, payer: 0, payee: 1, 28, "40")
     link = "/downloads/{japan.id}"
     expect japan.open(japan.bo, "/history").attribute(css("a[download]"), "href") == link
     expect rows(japan) == [

@@ -5,11 +5,13 @@ import server/scenarios { TestClient, becomes_true, kill, start, wait }
 import ../share/amounts
 import ../share/balances { ClosingPart }
 import ../share/book { EntryId, Headcount, TravelerId }
-import ../share/forms { ClosingForm, RepaymentForm }
+import ../share/forms { ClosingForm }
 import ../share/ledger { Day, Few }
 import ./account { joined }
 import ./closings
-import ./group { Group, at_the_end, bought, bring, february, some_of_each, to_japan }
+import ./group {
+  Group, at_the_end, bought, bring, february, repay, set_off, some_of_each, to_japan,
+}
 import ./main { play }
 import ./purchases
 import ./repayments
@@ -29,8 +31,7 @@ fn without_bo() -> Group {
 // Ann goes on to charge him for a taxi, buys tea for herself, and repays him a little.
 fn charge_bo(japan: Group) {
   _ = (japan.buy("Taxi", 4, "2000", [1]), japan.buy("Tea", 4, "1000", [0]))
-  repayment = RepaymentForm { payer: 0, payee: 1, date: february(4), amount: "5" }
-  _ = japan.ann.send(Server.repayments.record(japan.id, 1_000, repayment))
+  _ = repay(japan.ann, japan.id, payer: 0, payee: 1, 4, "5")
 }
 
 test "Bo is sent his own entries and nothing else, and can change nothing" {
@@ -149,9 +150,8 @@ fn take_step(japan: Group, step: Step) {
       _ = japan.ann.post_call(Server.purchases.record(japan.id, details))
     }
     :repay(payer, payee, amount) => {
-      details = RepaymentForm { payer, payee, date: february(9), amount: "{amount}" }
       recorder = if payer == 1 { payee } else { payer }
-      _ = clients[recorder].post_call(Server.repayments.record(japan.id, 1_000, details))
+      _ = repay(clients[recorder], japan.id, payer, payee, 9, "{amount}") catch _ { return }
     }
     :close((anns, bos), home_money, keeper, first) => {
       details = ClosingForm {
@@ -334,12 +334,10 @@ test "the trip's old address leads to the statement, which marks cash that's wai
 
 test "a phone's statement keeps each amount on one line" with test_tabs {
   play(() => {
-    ann = joined("Ann")
-    id = ann.send(Server.trips.start("Morocco", "USD", "MAD"))
-    morocco = Group { id, ann, bo: bring(ann, id, "Bo"), cy: bring(ann, id, "Cy") }
+    morocco = set_off("Morocco", "USD", "MAD")
     _ = (morocco.exchange(morocco.bo, 1, "1150", "9"), morocco.buy("Rug", 2, "1150"))
-    ann.send(Server.travelers.remove(id, 1))
-    tab = morocco.bo.open_tab("/statements/{id}")
+    morocco.ann.send(Server.travelers.remove(morocco.id, 1))
+    tab = morocco.bo.open_tab("/statements/{morocco.id}")
     for width in [320, 390] {
       tab.resize(width, 800)
       cells = tab.bounding_boxes(css(".my-exchanges td:not(.card-top)"))
@@ -353,18 +351,6 @@ test "a phone's statement keeps each amount on one line" with test_tabs {
 
 // ## Repayments that were removed
 
-fn record(
-  japan: Group,
-  recorder: TestClient,
-  payer: TravelerId,
-  payee: TravelerId,
-  day: Int,
-  amount: Str,
-) -> EntryId {
-  details = RepaymentForm { payer, payee, date: february(day), amount }
-  recorder.send(Server.repayments.record(japan.id, 1_000, details))
-}
-
 fn standing(tab: BrowserTab) -> List<Text> { tab.texts(css(".my-balance :is(h2, p)")) }
 
 fn repayment_words(tab: BrowserTab) -> List<Text> {
@@ -374,7 +360,7 @@ fn repayment_words(tab: BrowserTab) -> List<Text> {
 test "Cy's statement still lists her repayment once Bo has removed it" with test_tabs {
   play(() => {
     japan = at_the_end()
-    id = record(japan, japan.cy, 2, 1, 6, "14")
+    id = repay(japan.cy, japan.id, payer: 2, payee: 1, 6, "14")
     japan.cy.send(Server.travelers.remove(japan.id, 2))
     japan.bo.send(Server.repayments.remove(japan.id, id))
     kill()
@@ -384,7 +370,7 @@ test "Cy's statement still lists her repayment once Bo has removed it" with test
     expect standing(tab) == ["You owe", "$14.00"] and repayment_words(tab) == removed
     expect not tab.is_visible("None have been recorded.")
 
-    _ = record(japan, japan.ann, 2, 1, 6, "14")
+    _ = repay(japan.ann, japan.id, payer: 2, payee: 1, 6, "14")
     expect becomes_true(15s, () => standing(tab) == ["You're even", "$0.00"])
     expect repayment_words(tab) == ["You paid Bo", "Feb 6, 2027", "+$14.00"] + removed
   })
@@ -393,12 +379,16 @@ test "Cy's statement still lists her repayment once Bo has removed it" with test
 test "it lists one that she removed before she went, and none between other people" with test_tabs {
   play(() => {
     japan = at_the_end()
-    japan.cy.send(Server.repayments.remove(japan.id, record(japan, japan.bo, 1, 2, 4, "5")))
+    japan.cy.send(
+      Server.repayments.remove(japan.id, repay(japan.bo, japan.id, payer: 1, payee: 2, 4, "5"))
+    )
     japan.ann.send(Server.travelers.remove(japan.id, 2))
     sent = japan.cy.post_call(Server.statements.one(japan.id)).body
 
     japan.cy.send(Server.travelers.join(japan.id, japan.trip().invite_code, "Cy"))
-    japan.ann.send(Server.repayments.remove(japan.id, record(japan, japan.ann, 0, 1, 5, "9")))
+    japan.ann.send(
+      Server.repayments.remove(japan.id, repay(japan.ann, japan.id, payer: 0, payee: 1, 5, "9"))
+    )
     japan.ann.send(Server.travelers.remove(japan.id, 2))
     expect japan.cy.post_call(Server.statements.one(japan.id)).body == sent
     expect japan.cy.send(Server.statements.mine())
@@ -415,7 +405,9 @@ test "the day of a removal is the day that it was, where the reader is" with tes
   play(() => {
     // It's just after 09:00 UTC, which is 23:00 the day before in Hawaii.
     japan = without_bo()
-    japan.ann.send(Server.repayments.remove(japan.id, record(japan, japan.ann, 0, 1, 6, "14")))
+    japan.ann.send(
+      Server.repayments.remove(japan.id, repay(japan.ann, japan.id, payer: 0, payee: 1, 6, "14"))
+    )
     wait(48h)
     japan.bo.open_tab("/", browser: "phone").close()  // This signs him in there.
     tab = open_blank_tab(browser: "phone")
@@ -438,7 +430,7 @@ fn do_and_note(japan: Group, edit notes: List<Noted>, who: Who, deed: Deed) {
   (client, trip) = ([japan.ann, japan.bo, japan.cy][who], japan.trip())
   match deed {
     :record(payer, payee, day, amount) => {
-      id = record(japan, client, payer, payee, day, "{amount}") catch _ { return }
+      id = repay(client, japan.id, payer, payee, day, "{amount}") catch _ { return }
       notes.push(Noted { id, payer, payee, day, amount })
     }
     :remove(pick) => {

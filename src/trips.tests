@@ -1,9 +1,8 @@
 import test_tabs { BrowserTab, css, open_tab }
 import server/scenarios { TestClient, becomes_true }
 import ../share/currencies
-import ../share/forms { RepaymentForm }
 import ./account { join_by_form, joined }
-import ./group { Group, after_three_days, bring, february, to_japan }
+import ./group { Group, after_three_days, repay, set_off, to_japan }
 import ./main { play }
 import ./repayments
 import ./travelers
@@ -116,8 +115,7 @@ fn check_is_kept(japan: Group, holder: TestClient) {
 test "the record of an advance can't be wiped out with the trip" with test_tabs {
   play(() => {
     japan = to_japan()
-    advance = RepaymentForm { payer: 1, payee: 0, date: february(1), amount: "200" }
-    id = each(japan.bo, japan.ann).send(Server.repayments.record(japan.id, 1, advance))
+    id = repay(each(japan.bo, japan.ann), japan.id, payer: 1, payee: 0, 1, "200")
     japan.ann.send(Server.repayments.remove(japan.id, id))
     check_is_kept(japan, japan.ann)
     expect not japan.open(japan.ann, "/travelers").is_visible("Delete this trip")
@@ -235,14 +233,12 @@ test "the overview's drawings are to scale" with test_tabs {
 
 test "on a phone, every rate can be read, and the three totals are apart" with test_tabs {
   play(() => {
-    ann = joined("Ann")
-    id = ann.send(Server.trips.start("Morocco", "GBP", "MAD"))
-    morocco = Group { id, ann, bo: bring(ann, id, "Bo"), cy: bring(ann, id, "Cy") }
+    morocco = set_off("Morocco", "GBP", "MAD")
     _ = morocco.exchange(morocco.bo, 1, "3500", "280.15")
     _ = morocco.exchange(morocco.cy, 2, "300", "25")
-    _ = morocco.exchange(ann, 3, "8950.50", "718.73")
+    _ = morocco.exchange(morocco.ann, 3, "8950.50", "718.73")
     _ = morocco.buy("Riad", 3, "10040")
-    tab = morocco.open(ann)
+    tab = morocco.open(morocco.ann)
     tab.resize(each(320, 390), 800)
     expect tab.texts(css(".queue small")).size == 3
     expect not tab.overflows_horizontally(css(".queue small, .card, .sum, .sum dd, html"))
