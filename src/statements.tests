@@ -123,117 +123,7 @@ test "a statement doesn't count toward the 100 trips" {
   })
 }
 
-type Who = Int where 0 <= it <= 2
-
-type Step =
-  | exchange(who: Who, day: Day, cash: Few, cost: Few, is_accepted: Bool)
-  | buy(day: Day, cash: Few, first_sharer: Who, last_sharer: Who)
-  | repay(payer: Who, payee: Who, amount: Few)
-  | close(taken: (Few, Few), home_money: Few, keeper: Who, first_sharer: Who)
-  | reopen
-  | count_as(who: Who, headcount: Headcount)
-
-type Steps = List<Step> where it.size <= 12
-
-// The server may refuse a purchase, a repayment, a closing or a headcount.
-fn take_step(japan: Group, step: Step) {
-  clients = [japan.ann, japan.bo, japan.cy]
-  match step {
-    :exchange(who, day, cash, cost, is_accepted) => {
-      if japan.trip().travelers[who].has_left or japan.trip().book.is_closed() { return }
-      id = japan.record(clients[who], day, "{cash}", "{cost}")
-      if who != 0 and is_accepted { japan.accept(id) }
-    }
-    :buy(day, cash, first, last) => {
-      var details = bought("Tea", day, "{cash}")
-      details.sharers.retain(it => min(first, last) <= it <= max(first, last))
-      _ = japan.ann.post_call(Server.purchases.record(japan.id, details))
-    }
-    :repay(payer, payee, amount) => {
-      recorder = if payer == 1 { payee } else { payer }
-      _ = repay(clients[recorder], japan.id, payer, payee, 9, "{amount}") catch _ { return }
-    }
-    :close((anns, bos), home_money, keeper, first) => {
-      details = ClosingForm {
-        date: february(9),
-        taken: ["{anns / 4}", "{bos / 4}"],
-        changed_back: "1",
-        home_money: "{home_money}",
-        keeper,
-        sharers: List.filled_by(3 - first, at => first + at),
-      }
-
-      seen = Seen.of(japan.trip().book.fingerprint())
-      _ = japan.ann.post_call(Server.closings.close(japan.id, seen, details))
-    }
-    :reopen => if japan.trip().book.is_closed() { japan.reopen(japan.ann) }
-    :count_as(who, headcount) => {
-      change = Edit.of(japan.trip().book.headcounts.get(who), headcount)
-      _ = japan.ann.post_call(Server.travelers.set_headcount(japan.id, who, change))
-    }
-  }
-}
-
-// The rate leaves odd cents, and the first purchase is one that Bo shares.
-const opening: List<Step> = [:exchange(1, 2, 37, 11, true), :buy(2, 10, 0, 2)]
-
-fn with_bo_gone(before: Steps, is_removed: Bool, after: Steps) -> Group {
-  japan = to_japan()
-  for step in opening + before { take_step(japan, step) }
-  remover = if is_removed { japan.ann } else { japan.bo }
-  remover.send(Server.travelers.remove(japan.id, 1))
-  for step in after { take_step(japan, step) }
-  japan
-}
-
-test "a statement lists each of Bo's entries, and they add up to his balance" (
-  before: Steps,
-  after: Steps,
-) {
-  set_time_limit(2m)
-  play(() => {
-    japan = with_bo_gone(before, true, after)
-    (his, entries) = (japan.bo.send(Server.statements.one(japan.id)), japan.trip().book)
-    expect his.exchanges.size == entries.all_exchanges().count((_, it) => it.contributor == 1)
-    expect his.headcount == entries.headcounts.get(1)
-    expect his.purchases.size == entries.purchases.count((_, it) => it.sharers.has(1))
-    expect his.repayments.size
-      == entries.repayments.count((_, it) => it.payer == 1 or it.payee == 1)
-    expect his.exchanges.sum(it => it.cost_spent)
-        - his.purchases.sum(it => it.share)
-        + his.repayments.sum(it => it.amount)
-        + his.balance.closing.net()
-      == japan.nets()[1]
-
-    accepted = his.exchanges.filter(it => not it.is_waiting)
-    expect accepted.sum(it => it.exchange.cash - it.cash_spent)
-      == his.cash_left + (his.closing?.cash_left else 0)
-    expect accepted.sum(it => it.exchange.cost - it.cost_spent)
-      == his.cost_left + his.balance.closing.left
-    expect if entries.is_closed() {
-      (his.cash_left, his.cost_left) == (0, 0)
-    } else {
-      his.closing is none and his.balance.closing == ClosingPart {}
-    }
-  })
-}
-
 // ## Through the page
-
-test "whatever happens before and after Bo goes, he sees the balance that the others do" (
-  before: Steps,
-  is_removed: Bool,
-  after: Steps,
-) with test_tabs {
-  set_time_limit(2m)
-  play(() => {
-    japan = with_bo_gone(before, is_removed, after)
-    net = japan.nets()[1]
-    standing = if net > 0 { "You're owed" } else if net < 0 { "You owe" } else { "You're even" }
-    expect japan.bo.open_tab("/").texts(css(".trip-cards dl > :first-child > *"))
-      == [standing, "${amounts.plain(net.abs(), 2)}"]
-  })
-}
 
 test "someone who's removed finds what they're owed among their trips" with test_tabs {
   play(() => {
@@ -417,42 +307,155 @@ test "the day of a removal is the day that it was, where the reader is" with tes
   })
 }
 
-// Ann, who holds the purse, never goes. `pick` counts around the repayments so far.
-type Deed = record(payer: Who, payee: Who, day: Day, amount: Few) | remove(pick: u8) | come_or_go
+// ## Whatever the group does
 
-type Deeds = List<(Who, Deed)> where it.size <= 16
+type Who = Int where 0 <= it <= 2
+
+// `pick` counts around the repayments so far.
+type Step =
+  | exchange(who: Who, day: Day, cash: Few, cost: Few, is_accepted: Bool)
+  | buy(day: Day, cash: Few, first_sharer: Who, last_sharer: Who)
+  | close(taken: (Few, Few), home_money: Few, keeper: Who, first_sharer: Who)
+  | reopen
+  | count_as(who: Who, headcount: Headcount)
+  | repay(recorder: Who, payer: Who, payee: Who, day: Day, amount: Few)
+  | remove_repayment(remover: Who, pick: u8)
+  | come_or_go(who: Who)
+
+type Steps = List<Step> where it.size <= 16
 
 // A repayment that the server accepted, as someone who was watching would have noted it.
 data Noted { id: EntryId, payer: Who, payee: Who, day: Day, amount: Few, remover: Who? = none }
 
-// The server may refuse a repayment or its removal.
-fn do_and_note(japan: Group, edit notes: List<Noted>, who: Who, deed: Deed) {
-  (client, trip) = ([japan.ann, japan.bo, japan.cy][who], japan.trip())
-  match deed {
-    :record(payer, payee, day, amount) => {
-      id = repay(client, japan.id, payer, payee, day, "{amount}") catch _ { return }
+fn take_steps(japan: Group, steps: [Step], edit notes: List<Noted>) {
+  for step in steps { take_step(japan, step, edit notes) }
+}
+
+// The server may refuse a purchase, a closing, a headcount, a repayment or its removal. Ann, who
+// holds the purse, never goes.
+fn take_step(japan: Group, step: Step, edit notes: List<Noted>) {
+  (clients, trip) = ([japan.ann, japan.bo, japan.cy], japan.trip())
+  match step {
+    :exchange(who, day, cash, cost, is_accepted) => {
+      if trip.travelers[who].has_left or trip.book.is_closed() { return }
+      id = japan.record(clients[who], day, "{cash}", "{cost}")
+      if who != 0 and is_accepted { japan.accept(id) }
+    }
+    :buy(day, cash, first, last) => {
+      var details = bought("Tea", day, "{cash}")
+      details.sharers.retain(it => min(first, last) <= it <= max(first, last))
+      _ = japan.ann.post_call(Server.purchases.record(japan.id, details))
+    }
+    :close((anns, bos), home_money, keeper, first) => {
+      details = ClosingForm {
+        date: february(9),
+        taken: ["{anns / 4}", "{bos / 4}"],
+        changed_back: "1",
+        home_money: "{home_money}",
+        keeper,
+        sharers: List.filled_by(3 - first, at => first + at),
+      }
+
+      seen = Seen.of(trip.book.fingerprint())
+      _ = japan.ann.post_call(Server.closings.close(japan.id, seen, details))
+    }
+    :reopen => if trip.book.is_closed() { japan.reopen(japan.ann) }
+    :count_as(who, headcount) => {
+      change = Edit.of(trip.book.headcounts.get(who), headcount)
+      _ = japan.ann.post_call(Server.travelers.set_headcount(japan.id, who, change))
+    }
+    :repay(recorder, payer, payee, day, amount) => {
+      id = repay(clients[recorder], japan.id, payer, payee, day, "{amount}") catch _ { return }
       notes.push(Noted { id, payer, payee, day, amount })
     }
-    :remove(pick) => {
+    :remove_repayment(remover, pick) => {
+      if notes.is_empty() { return }
       edit noted = notes[Int(pick) % notes.size]
-      client.send(Server.repayments.remove(japan.id, noted.id)) catch _ { return }
-      noted.remover = who
+      clients[remover].send(Server.repayments.remove(japan.id, noted.id)) catch _ { return }
+      noted.remover = remover
     }
-    :come_or_go if trip.travelers[who].has_left =>
-      client.send(Server.travelers.join(japan.id, trip.invite_code, "Me"))
-    :come_or_go => if who != 0 { client.send(Server.travelers.remove(japan.id, who)) }
+    :come_or_go(who) if trip.travelers[who].has_left =>
+      clients[who].send(Server.travelers.join(japan.id, trip.invite_code, "Me"))
+    :come_or_go(who) => if who != 0 { clients[who].send(Server.travelers.remove(japan.id, who)) }
   }
 }
 
+// The rate leaves odd cents, and the first purchase is one that Bo shares.
+const first_purchase: List<Step> = [:exchange(1, 2, 37, 11, true), :buy(2, 10, 0, 2)]
+
+// Bo goes just once, between the two lists of steps.
+fn with_bo_gone(before: Steps, is_removed: Bool, after: Steps) -> Group {
+  japan = to_japan()
+  var notes = List<Noted>()
+  take_steps(japan, first_purchase + before.filter(it => it != :come_or_go(1)), edit notes)
+  remover = if is_removed { japan.ann } else { japan.bo }
+  remover.send(Server.travelers.remove(japan.id, 1))
+  take_steps(japan, after.filter(it => it != :come_or_go(1)), edit notes)
+  japan
+}
+
+test "a statement lists each of Bo's entries, and they add up to his balance" (
+  before: Steps,
+  after: Steps,
+) {
+  set_time_limit(2m)
+  play(() => {
+    japan = with_bo_gone(before, true, after)
+    (his, entries) = (japan.bo.send(Server.statements.one(japan.id)), japan.trip().book)
+    expect his.exchanges.size == entries.all_exchanges().count((_, it) => it.contributor == 1)
+    expect his.headcount == entries.headcounts.get(1)
+    expect his.purchases.size == entries.purchases.count((_, it) => it.sharers.has(1))
+    expect his.repayments.size
+      == entries.repayments.count((_, it) => it.payer == 1 or it.payee == 1)
+    expect his.exchanges.sum(it => it.cost_spent)
+        - his.purchases.sum(it => it.share)
+        + his.repayments.sum(it => it.amount)
+        + his.balance.closing.net()
+      == japan.nets()[1]
+
+    accepted = his.exchanges.filter(it => not it.is_waiting)
+    expect accepted.sum(it => it.exchange.cash - it.cash_spent)
+      == his.cash_left + (his.closing?.cash_left else 0)
+    expect accepted.sum(it => it.exchange.cost - it.cost_spent)
+      == his.cost_left + his.balance.closing.left
+    expect if entries.is_closed() {
+      (his.cash_left, his.cost_left) == (0, 0)
+    } else {
+      his.closing is none and his.balance.closing == ClosingPart {}
+    }
+  })
+}
+
+test "whatever happens before and after Bo goes, he sees the balance that the others do" (
+  before: Steps,
+  is_removed: Bool,
+  after: Steps,
+) with test_tabs {
+  set_time_limit(2m)
+  play(() => {
+    japan = with_bo_gone(before, is_removed, after)
+    net = japan.nets()[1]
+    standing = if net > 0 { "You're owed" } else if net < 0 { "You owe" } else { "You're even" }
+    expect japan.bo.open_tab("/").texts(css(".trip-cards dl > :first-child > *"))
+      == [standing, "${amounts.plain(net.abs(), 2)}"]
+  })
+}
+
 // Two of these are alike in every way. Each reader has a removed one that the other mustn't see.
-const first_deeds: List<(Who, Deed)> = [
-  (1, :record(1, 2, 1, 5)),
-  (1, :record(1, 2, 1, 5)),
-  (0, :record(0, 1, 2, 3)),
-  (2, :record(0, 2, 2, 4)),
-  (0, :remove(2)),
-  (2, :remove(3)),
+const first_repayments: List<Step> = [
+  :repay(1, 1, 2, 1, 5),
+  :repay(1, 1, 2, 1, 5),
+  :repay(0, 0, 1, 2, 3),
+  :repay(2, 0, 2, 2, 4),
+  :remove_repayment(0, 2),
+  :remove_repayment(2, 3),
 ]
+
+// The other kinds of step have no bearing on the list of repayments.
+type RepaymentStep = Step
+  where it is :repay(_, _, _, _, _) | :remove_repayment(_, _) | :come_or_go(_)
+
+type RepaymentSteps = List<RepaymentStep> where it.size <= 16
 
 // This is what a line says: its date, the other side, its amount, and who removed it.
 type Told = (Date, Text, Int, Text?)
@@ -471,13 +474,13 @@ fn told(line: RepaymentLine, remover: Text?) -> Told {
 }
 
 test "a statement lists each repayment that its reader ever had just once, and nobody else's" (
-  deeds: Deeds,
+  steps: RepaymentSteps,
 ) {
   set_time_limit(2m)
   play(() => {
     japan = to_japan()
     var notes = List<Noted>()
-    for (who, deed) in first_deeds + deeds { do_and_note(japan, edit notes, who, deed) }
+    take_steps(japan, first_repayments + steps, edit notes)
     for (reader, client) in [(Who(1), japan.bo), (Who(2), japan.cy)] {
       japan.ann.send(Server.travelers.remove(japan.id, reader))
       sent = client.send(Server.statements.one(japan.id))
