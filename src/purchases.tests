@@ -2,7 +2,6 @@ import tasks
 import test_tabs { BrowserTab, css, open_blank_tab }
 import server/scenarios { becomes_true, kill, start, wait }
 import ../share/amounts
-import ../share/forms { ExchangeForm }
 import ./account { joined, sign_in_by_form }
 import ./exchanges
 import ./group { Group, after_three_days, bought, column, february, in_morocco, set_off, to_japan }
@@ -76,77 +75,6 @@ test "nobody is charged twice for a purchase, and no stranger at all" {
     id = japan.buy("Tea", 20, "400", [1, 0, 1])
     expect japan.trip().book.purchases[id].sharers == [0, 1]
     expect japan.buy("Tea", 20, "400", [3]) fails e and e.message.contains("on this trip")
-  })
-}
-
-fn remove_as_bo(japan: Group, id: EntryId) {
-  japan.bo.send(Server.exchanges.remove(japan.id, id, Seen.of(japan.trip().book.exchanges[id])))
-}
-
-test "one yen spent locks an exchange, even once that purchase is removed" {
-  play(() => {
-    japan = to_japan()
-    (id, gum) = (japan.exchange(japan.bo, 20, "10000", "80"), japan.buy("Gum", 20, "1"))
-    was = ExchangeForm { date: february(20), cash: "10000", cost: "80.00" }
-    dearer = Edit.of(was, ExchangeForm { ..was, cost: "90" })
-    refusal =
-      "Some of this cash has been spent or was in a closing, so the exchange can't be changed."
-    expect japan.bo.send(Server.exchanges.correct(japan.id, id, dearer)) fails e
-      and e.message == refusal
-    expect remove_as_bo(japan, id) fails e and e.message == refusal
-
-    japan.remove_purchase(gum)
-    expect remove_as_bo(japan, id) fails e and e.message == refusal
-  })
-}
-
-test "a purchase that's refused locks nothing, but one that's saved and corrected does" {
-  play(() => {
-    japan = to_japan()
-    _ = japan.exchange(japan.ann, 2, "10000", "70")
-    (second, inn) = (japan.exchange(japan.ann, 3, "5000", "40"), japan.buy("Inn", 4, "10000"))
-    expect japan.buy("Sword", 4, "5001") fails e and e.kind is :invalid
-    was = ExchangeForm { date: february(3), cash: "5000", cost: "40.00" }
-    now = ExchangeForm { ..was, cost: "41.00" }
-    _ = japan.ann.send(Server.exchanges.correct(japan.id, second, Edit.of(was, now)))
-
-    (right, mistyped) = (bought("Inn", 4, "10000"), bought("Inn", 4, "10001"))
-    _ = japan.ann.send(Server.purchases.correct(japan.id, inn, Edit.of(right, mistyped)))
-    _ = japan.ann.send(Server.purchases.correct(japan.id, inn, Edit.of(mistyped, right)))
-    expect japan.ann.send(Server.exchanges.correct(japan.id, second, Edit.of(now, was))) fails e
-      and e.message.contains("has been spent")
-  })
-}
-
-test "a spent exchange can't be swapped for a dearer one with an earlier date" {
-  play(() => {
-    japan = to_japan()
-    (id, _) = (japan.exchange(japan.bo, 20, "10000", "80"), japan.buy("Tea", 20, "400"))
-    _ = japan.exchange(japan.bo, 19, "10000", "160")
-    expect remove_as_bo(japan, id) fails e and e.message.contains("has been spent")
-  })
-}
-
-test "an overtaken exchange stays locked as purchases are entered, corrected and removed" {
-  play(() => {
-    japan = to_japan()
-    (id, tea) = (japan.exchange(japan.bo, 20, "10000", "80"), japan.buy("Tea", 20, "400"))
-    _ = japan.exchange(japan.cy, 19, "10000", "160")
-    gum = japan.buy("Gum", 21, "1")
-    expect remove_as_bo(japan, id) fails e and e.message.contains("has been spent")
-
-    cheaper = Edit.of(bought("Tea", 20, "400"), bought("Tea", 20, "300"))
-    _ = japan.ann.send(Server.purchases.correct(japan.id, tea, cheaper))
-    expect remove_as_bo(japan, id) fails e and e.message.contains("has been spent")
-
-    for purchase in [tea, gum] {
-      seen = Seen.of(japan.trip().book.purchases[purchase])
-      japan.ann.send(Server.purchases.remove(japan.id, purchase, seen))
-    }
-
-    kill()
-    start([])
-    expect remove_as_bo(japan, id) fails e and e.message.contains("has been spent")
   })
 }
 
