@@ -3,12 +3,14 @@
 // a statement add up, that it's all there after a restart, that it can be closed, and that it's
 // still quick.
 import assert from "node:assert/strict"
-import { fingerprint, signUp, start, stop } from "./support/server.mjs"
+import { signUp, start, stop } from "./support/server.mjs"
+import { acceptAll, fingerprint, readBook, repay, spreadsheetRows } from "./support/trips.mjs"
 
 const day = n => new Date(Date.UTC(2020, 0, 1 + n)).toISOString().slice(0, 10)
 const exchange = n => ({ date: day(n), cash: "999999999", cost: "9999999.99", place: "x".repeat(60) })
 const sharers = [...Array(30).keys()]
 const purchase = n => ({ description: "x".repeat(80), category: "other", date: day(n), cash: "148000001", sharers })
+const repayment = n => ({ payer: 1, payee: 0, date: day(n), amount: "9999999.99" })
 const call = (name, body) => ann.call(name, body)
 let ann, bo
 
@@ -32,42 +34,34 @@ try {
 async function fill(trip_id) {
   const code = (await call("trips/one", { trip_id })).invite_code
   await bo.call("travelers/join", { trip_id, code, name: "Bo" })
-  await toLimit(28, "travelers/add", n => ({ trip_id, name: `Traveler ${n}` }))
-  await toLimit(300, "exchanges/record", n => ({ trip_id, details: exchange(n) }), n => n < 299 ? bo : ann)
-  await acceptAll(trip_id)
-  const repayment = n => ({ trip_id, first_unseen: 10_000, details: { payer: 1, payee: 0, date: day(n), amount: "9999999.99" } })
+  await toLimit(28, "travelers", n => call("travelers/add", { trip_id, name: `Traveler ${n}` }))
+  await toLimit(300, "exchanges", n => (n < 299 ? bo : ann).call("exchanges/record", { trip_id, details: exchange(n) }))
+  await checkWaitingIsNamed(trip_id)
+  await acceptAll(ann, trip_id)
 
   // There's no limit on those that are removed.
-  for (let n = 0; n < 1_000; n++) await call("repayments/remove", { trip_id, id: await bo.call("repayments/record", repayment(n)) })
-  await toLimit(300, "repayments/record", repayment)
-  await toLimit(2_000, "purchases/record", n => ({ trip_id, details: purchase(n) }))
+  for (let n = 0; n < 1_000; n++) await call("repayments/remove", { trip_id, id: await repay(bo, trip_id, repayment(n)) })
+  await toLimit(300, "repayments", n => repay(ann, trip_id, repayment(n)))
+  await toLimit(2_000, "purchases", n => call("purchases/record", { trip_id, details: purchase(n) }))
   for (const traveler of sharers) await call("travelers/set_headcount", { trip_id, traveler, change: { was: 1, now: 9 } })
 }
 
 // All but the last exchange are Bo's, and a purchase that needs them names each one.
-async function acceptAll(trip_id) {
+async function checkWaitingIsNamed(trip_id) {
   const refusal = await call("purchases/record", { trip_id, details: purchase(298) }).catch(error => error)
   assert.equal(refusal.message.match(/Bo's 999,999,999 VND/g).length, 299)
-  for (const [id, seen] of (await call("trips/one", { trip_id })).book.waiting) {
-    await call("exchanges/accept", { trip_id, id, seen })
-  }
 }
 
-async function toLimit(limit, name, argumentsFor, caller = () => ann) {
+async function toLimit(limit, what, add) {
   const began = Date.now()
-  for (let n = 0; n < limit; n++) await caller(n).call(name, argumentsFor(n))
-  await assert.rejects(call(name, argumentsFor(limit)), /no room|more than 30/)
-  console.log(`${name}: ${limit} calls in ${Date.now() - began} ms`)
-}
-
-async function spreadsheetRows(trip_id) {
-  const text = await ann.download(`/downloads/${trip_id}`)
-  return text.trim().replaceAll('"', "").split("\r\n").slice(1)
+  for (let n = 0; n < limit; n++) await add(n)
+  await assert.rejects(add(limit), /no room|more than 30/)
+  console.log(`adding ${limit} ${what} takes ${Date.now() - began} ms`)
 }
 
 // Returns each traveler's balance.
 async function checkSpreadsheet(trip_id) {
-  const rows = await spreadsheetRows(trip_id)
+  const rows = await spreadsheetRows(ann, trip_id)
   assert.equal(rows.length, 2_600)
   const balances = sharers.map(() => 0)
   for (const row of rows) {
@@ -91,7 +85,7 @@ async function checkStatement(trip_id, balance) {
 
 // The purse has 3,999,997,700 left, at a cent each. Ann's exchange is whole, and the rest is Bo's.
 async function checkClosing(trip_id, before) {
-  const seen = fingerprint((await call("trips/one", { trip_id })).book)
+  const seen = fingerprint(await readBook(ann, trip_id))
   const taken = sharers.map(who => who === 1 ? "1,000,000,000" : "1000")
   const details = { date: day(2_000), taken, changed_back: "2,000,000,000", home_money: "20,000,000.00", keeper: 2, sharers }
   await call("closings/close", { trip_id, seen, details })
@@ -100,12 +94,12 @@ async function checkClosing(trip_id, before) {
   const credited = [999_999_999, 2_999_997_701]
   const charged = who => (who === 1 ? 1_000_000_000 : 1_000) + (who === 2 ? 2_000_000_000 : 0) + 33_332_290
   const expected = before.map((balance, who) => balance + (credited[who] ?? 0) - charged(who))
-  const rows = (await spreadsheetRows(trip_id)).map(row => row.split(",").slice(-30))
+  const rows = (await spreadsheetRows(ann, trip_id)).map(row => row.split(",").slice(-30))
   assert.deepEqual(sharers.map(who => rows.reduce((sum, row) => sum + Number(row[who].replace(".", "")), 0)), expected)
   assert.deepEqual((await bo.call("statements/one", { trip_id })).balance.closing,
     { left: credited[1], taken: 1_000_000_000, home_money: 0, loss: 33_332_290 })
 
-  const { closing } = (await call("trips/one", { trip_id })).book
+  const { closing } = await readBook(ann, trip_id)
   await checkSpeed(trip_id, {
     "reopening and closing": async () => {
       await call("closings/reopen", { trip_id, seen: closing })

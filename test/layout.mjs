@@ -4,7 +4,8 @@
 import assert from "node:assert/strict"
 import { Browser } from "./support/browser.mjs"
 import { misfits } from "./support/misfits.mjs"
-import { fingerprint, signUp, start, stop } from "./support/server.mjs"
+import { signUp, start, stop } from "./support/server.mjs"
+import { acceptAll, fingerprint, readBook, repay } from "./support/trips.mjs"
 
 const browser = new Browser()
 const faults = []
@@ -64,12 +65,6 @@ function exchange(trip_id, person, date, cash, cost, place = "") {
   return person.call("exchanges/record", { trip_id, details: { date: day(date), cash, cost, place } })
 }
 
-async function acceptAll(trip_id) {
-  for (const [id, seen] of (await ann.call("trips/one", { trip_id })).book.waiting) {
-    await ann.call("exchanges/accept", { trip_id, id, seen })
-  }
-}
-
 function buy(trip_id, description, cash, sharers, category = "food") {
   return ann.call("purchases/record", { trip_id, details: { description, category, date: day(3), cash, sharers } })
 }
@@ -79,7 +74,7 @@ async function toMorocco() {
   await exchange(trip_id, bo, 1, "11500", "1150")
   await exchange(trip_id, ann, 2, "1000", "102.50")
   await exchange(trip_id, max, 2, "2000", "201")
-  await acceptAll(trip_id)
+  await acceptAll(ann, trip_id)
   await buy(trip_id, "Dinner", "425.50", [0, 1])
   await buy(trip_id, "Taxi", "80", [0, 1], "transport")
   await buy(trip_id, "Riad in Marrakech", "2400", [0, 1, 2, 3], "lodging")
@@ -113,8 +108,7 @@ async function checkMorocco(trip_id) {
   await check("Exchanges as columns", [1_280, 1_920], ["From", "Rate"])
 
   // A browser would break "−$5.00" after its sign, though not "−MAD 5.00".
-  const details = { payer: 0, payee: 1, date: day(4), amount: "9999999.99" }
-  await ann.call("repayments/record", { trip_id, first_unseen: 1_000, details })
+  await repay(ann, trip_id, { payer: 0, payee: 1, date: day(4), amount: "9999999.99" })
   await browser.visit(ann, `/trips/${trip_id}/settle`)
   await check("a signed amount", widths, ["−$9,999,999.99"])
 }
@@ -128,17 +122,13 @@ async function toExtremes(words) {
   await exchange(trip_id, max, 2, "1", "999999.999", place)
   await exchange(trip_id, ann, 2, "888888888", "0.001", place)
   await exchange(trip_id, ann, 3, "888888888", "888888.888", place)
-  await acceptAll(trip_id)
+  await acceptAll(ann, trip_id)
   await ann.call("travelers/set_headcount", { trip_id, traveler: 1, change: { was: 1, now: 9 } })
   await buy(trip_id, words("D", 80), "888888888", [0, 1, 2, 3, 4], "handed_out")
   await buy(trip_id, words("R", 80), "444444444", [0, 1])
-  const repay = () => bo.call("repayments/record", {
-    trip_id,
-    first_unseen: 1_000,
-    details: { payer: 1, payee: 0, date: day(4), amount: "999999.999" },
-  })
-  await repay()
-  await ann.call("repayments/remove", { trip_id, id: await repay() })
+  const repayment = { payer: 1, payee: 0, date: day(4), amount: "999999.999" }
+  await repay(bo, trip_id, repayment)
+  await ann.call("repayments/remove", { trip_id, id: await repay(bo, trip_id, repayment) })
   await exchange(trip_id, bo, 1, "999999999", "0.001", place)
   return trip_id
 }
@@ -170,8 +160,8 @@ async function checkEverything(kind, words) {
     [`${words("A", 40)} takes`, "444,444,444"])
   await look(ann, `${trip}/settle`, "Close the purse", ["Changed back", "999,999,999,999"], ["It fetched", "999,999,999.999"])
 
-  await acceptAll(trip_id)
-  const seen = fingerprint((await ann.call("trips/one", { trip_id })).book)
+  await acceptAll(ann, trip_id)
+  const seen = fingerprint(await readBook(ann, trip_id))
   const details = { date: day(5), taken: ["0", amount.XPF], changed_back: amount.XPF, home_money: amount.KWD, keeper: 2, sharers: [0, 1] }
   await ann.call("closings/close", { trip_id, seen, details })
   await ann.call("travelers/remove", { trip_id, traveler: 1 })

@@ -6,7 +6,8 @@
 import assert from "node:assert/strict"
 import { execFileSync } from "node:child_process"
 import { rmSync } from "node:fs"
-import { fingerprint, signIn, start, stop } from "./support/server.mjs"
+import { signIn, start, stop } from "./support/server.mjs"
+import { fingerprint, readBook, spreadsheetRows } from "./support/trips.mjs"
 
 let ann, bo
 
@@ -45,8 +46,7 @@ async function startOn(archive) {
 // Bo's ¥10,000 for $70.00 has paid for a dinner of ¥6,000, which they shared.
 async function checkDinner(trip) {
   assert.deepEqual(trip.book.waiting, [])
-  const sheet = await bo.download(`/downloads/${trip.id}`)
-  assert.match(sheet.replaceAll('"', ""), /Dinner,6000,42.00,-21.00,21.00/)
+  assert.match((await spreadsheetRows(bo, trip.id)).join("\n"), /Dinner,6000,42.00,-21.00,21.00/)
 
   const [[id, seen]] = trip.book.purchases
   await ann.call("purchases/remove", { trip_id: trip.id, id, seen })
@@ -75,15 +75,14 @@ async function checkClosing() {
   await ann.call("closings/close", { trip_id, seen: fingerprint(book), details })
   await stop()
   await start()
-  const sheet = await bo.download(`/downloads/${trip_id}`)
-  assert.deepEqual(sheet.trim().replaceAll('"', "").split("\r\n").slice(2), [
+  assert.deepEqual((await spreadsheetRows(bo, trip_id)).slice(1), [
     "2026-12-05,Closing,Left in the purse,10000,70.00,70.00,0.00",
     "2026-12-05,Closing,Missing,10000,0.00,0.00,0.00",
     "2026-12-05,Closing,Loss,0,70.00,-35.00,-35.00",
   ])
 
   await assert.rejects(ann.call("trips/delete", { trip_id }), /while its purse is closed/)
-  await ann.call("closings/reopen", { trip_id, seen: (await ann.call("trips/one", { trip_id })).book.closing })
+  await ann.call("closings/reopen", { trip_id, seen: (await readBook(ann, trip_id)).closing })
   await ann.call("trips/delete", { trip_id })
 }
 
@@ -91,7 +90,7 @@ async function checkClosing() {
 async function checkHeadcounts() {
   const [{ id: trip_id, book }] = await ann.call("trips/mine", {})
   assert.deepEqual(book.headcounts.above_one, [])
-  const purchases = async () => (await bo.download(`/downloads/${trip_id}`)).trim().replaceAll('"', "").split("\r\n").slice(4)
+  const purchases = async () => (await spreadsheetRows(bo, trip_id)).slice(3)
 
   // These are the rows that the old build wrote, with the odd cent on Ann.
   assert.deepEqual(await purchases(), [

@@ -1,6 +1,5 @@
 // Runs the built server for a script, and calls it as the page would.
 import { spawn } from "node:child_process"
-import { createHash } from "node:crypto"
 import { once } from "node:events"
 import { setTimeout as sleep } from "node:timers/promises"
 
@@ -47,12 +46,6 @@ export async function signIn(name) {
   const person = new Person()
   await person.call("account/sign_in", login(name))
   return person
-}
-
-// This is `Book.fingerprint`, which a closing has to send.
-export function fingerprint(book) {
-  const seen = [book.exchanges, book.purchases, book.headcounts.above_one].map(part => JSON.stringify(part))
-  return createHash("sha256").update(seen.join("")).digest("hex")
 }
 
 export async function eventually(find) {
