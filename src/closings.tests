@@ -10,6 +10,7 @@ import ./group {
 import ./main { play }
 import ./travelers
 import ./trips
+import ./repayments
 
 with scenarios
 
@@ -144,6 +145,27 @@ test "a closed purse takes no entries, until its new holder reopens it" {
     _ = japan.cy.send(Server.purchases.record(japan.id, bought("Taxi", 4, "3000")))
     japan.close(japan.cy, ClosingForm { ..all_changed_back(), changed_back: "16000" })
     expect japan.costs() == [42_00, 21_00] and japan.nets() == [-56_00, 0, 56_00]
+  })
+}
+
+test "each refusal of a closed purse has its own words, but repayments come and go" {
+  play(() => {
+    japan = at_the_end()
+    japan.close(japan.ann, all_changed_back())
+    buying = Server.purchases.record(japan.id, bought("Tea", 4, "1"))
+    expect japan.ann.send(buying) fails e
+      and e.message == "The purse is closed. Ann can reopen it from Settle up."
+    expect japan.bo.send(buying) fails e
+      and e.message == "Only Ann can do that, since they hold the purse."
+    expect japan.count_as(japan.ann, 1, 2) fails e
+      and e.message == "The purse is closed. Reopen it from Settle up first."
+    expect japan.ann.send(Server.trips.delete(japan.id)) fails e
+      and e.message == "This trip can't be deleted while its purse is closed."
+
+    id = repay(japan.ann, japan.id, payer: 0, payee: 1, 6, "46")
+    expect japan.nets() == [-56_00, 0, 56_00]
+    japan.bo.send(Server.repayments.remove(japan.id, id))
+    expect japan.trip().book.is_closed() and japan.nets() == [-102_00, 46_00, 56_00]
   })
 }
 
@@ -376,6 +398,18 @@ test "Settle up shows how a closing adds up" with test_tabs {
     expect column(tab, 6) == ["−$37.00", "+$40.00", "−$3.00"]
     expect tab.has_text(css("thead"), "Closing") and tab.is_visible("Cy pays Bo")
     expect not tab.is_visible("Reopen the purse") and not tab.screen().contains("isn't counted")
+  })
+}
+
+test "How it adds up stays sorted by its third column as the purse is closed" with test_tabs {
+  play(() => {
+    japan = at_the_end()
+    tab = japan.open(japan.bo, "/settle")
+    tab.click("In the purse")
+    expect column(tab, 3) == ["−$28.00", "−$45.00", "−$80.00"]
+    japan.close(japan.ann, all_changed_back())
+    expect becomes_true(15s, () => tab.has_text(css("thead"), "Closing"))
+    expect column(tab, 3) == ["−$10.00", "−$10.00", "−$133.00"]
   })
 }
 

@@ -307,6 +307,20 @@ test "the form warns of an odd rate, and of a date that would change prices" wit
   })
 }
 
+test "a rate is odd just when it's under 0.8 or over 1.25 times the others" with test_tabs {
+  play(() => {
+    japan = to_japan()
+    _ = japan.exchange(japan.ann, 1, "10000", "100")
+    tab = japan.open(japan.bo)
+    tab.click("Put cash in")
+    tab.type("Cost with fees", "100")
+    for (cash, is_odd) in [("7999", true), ("8000", false), ("12500", false), ("12501", true)] {
+      tab.type("Cash you put in", cash)
+      expect tab.is_visible("That's far from the trip's other rates. Check both amounts.") == is_odd
+    }
+  })
+}
+
 test "a correction is refused if the cash is spent while the form is open" with test_tabs {
   play(() => {
     japan = to_japan()

@@ -2,8 +2,10 @@
 // figures in closings.tests.
 import test_tabs { BrowserTab, css }
 import server/scenarios
-import ./group { after_three_days, set_off }
+import ../share/forms { ClosingForm }
+import ./group { after_three_days, all_changed_back, at_the_end, column, repay, set_off }
 import ./main { play }
+import ./travelers
 
 with scenarios
 
@@ -45,6 +47,26 @@ test "the overview shows what was put in as the spending plus the cash left" wit
     expect tab.is_visible("The next ¥19,500 is Cy's, at $1 = ¥150.00.")
     expect tab.texts(css(".spending strong, .spending .number"))
       == ["Food & drink", "$68.00", "Transport", "$32.00", "Sights", "$10.00"]
+  })
+}
+
+test "someone who has left is only listed while they owe or are owed" with test_tabs {
+  play(() => {
+    japan = at_the_end()
+    _ = repay(japan.cy, japan.id, payer: 2, payee: 1, 4, "14")
+    japan.cy.send(Server.travelers.remove(japan.id, 2))
+    (tab, standings) = (japan.open(japan.ann), css(".standings :is(strong, small, .number)"))
+    expect tab.texts(standings) == ["Ann", "owes", "$14.00", "Bo", "is owed", "$14.00"]
+    expect tab.is_visible("¥10,000 is Cy's")
+    tab.click("Settle up")
+    expect column(tab, 6) == ["−$14.00", "+$14.00", "$0.00"]
+
+    japan.close(japan.ann, ClosingForm { ..all_changed_back(), home_money: "156" })
+    tab.visit("/trips/{japan.id}")
+    expect tab.texts(standings)
+      == ["Ann", "owes", "$124.00", "Bo", "is owed", "$43.00", "Cy", "is owed", "$81.00"]
+    cys = japan.cy.open_tab("/statements/{japan.id}")
+    expect cys.texts(css(".my-balance :is(dt, dd)"))[4..6] == ["Your share of the gain", "+$1.00"]
   })
 }
 

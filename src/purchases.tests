@@ -4,7 +4,9 @@ import server/scenarios { becomes_true, kill, start, wait }
 import ../share/amounts
 import ./account { joined, sign_in_by_form }
 import ./exchanges
-import ./group { Group, after_three_days, bought, column, february, in_morocco, set_off, to_japan }
+import ./group {
+  Group, after_three_days, at_the_end, bought, column, february, in_morocco, set_off, to_japan,
+}
 import ./main { play }
 import ./travelers
 
@@ -180,6 +182,26 @@ test "a purchase that's too dear, or that nobody shares, is explained" with test
     for name in ["Ann", "Bo", "Cy"] { tab.click(name) }
     tab.click("Pay from the purse")
     expect tab.has_text(css("dialog"), "Tick at least one person.")
+  })
+}
+
+test "the form prices an earlier purchase, which then makes a later one dearer" with test_tabs {
+  play(() => {
+    japan = at_the_end()
+    tab = japan.open(japan.ann, "/purchases")
+    tab.click("Add purchase")
+    tab.type("Date", "2027-02-02")
+    tab.type("What for", "Inn")
+    tab.type("Cash paid", "20001")
+    expect tab.is_visible("The purse only has ¥20,000 on that day.")
+    tab.type("Cash paid", "19001")
+    expect tab.is_visible("That would leave too little for “Dinner” on Feb 3.")
+    tab.type("Cash paid", "19000")
+    expect tab.texts(css(".draw > span"))
+      == ["¥10,000 from Bo at $1 = ¥142.86", "$70.00", "¥9,000 from Cy at $1 = ¥125.00", "$72.00"]
+    expect tab.is_visible("about $47.34 each")
+    tab.click("Pay from the purse")
+    expect listed(tab) == ["Dinner", "Inn"] and column(tab, 5) == ["$53.00", "$142.00"]
   })
 }
 

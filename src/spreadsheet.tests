@@ -73,3 +73,31 @@ test "the spreadsheet's columns follow the headcounts" with scenarios {
     expect rows(japan).last() == "2027-02-05,Closing,Loss,0,30.00,-5.00,-10.00,-15.00"
   })
 }
+
+test "rows go by date and then by kind, and a description is never a formula" with scenarios {
+  play(() => {
+    japan = at_the_end()
+    _ = repay(japan.ann, japan.id, payer: 0, payee: 1, 5, "4")
+    _ = repay(japan.cy, japan.id, payer: 2, payee: 1, 2, "5")
+    _ = japan.buy("=1+1", 5, "1000", [0])
+    japan.close(japan.ann, ClosingForm {
+      ..all_changed_back(),
+      changed_back: "18000",
+      home_money: "116",
+    })
+
+    expect rows(japan)[1..] == [
+      "2027-02-01,Exchange,Bo's cash,10000,70.00,0.00,0.00,0.00",
+      "2027-02-02,Exchange,Cy's cash,10000,80.00,0.00,0.00,0.00",
+      "2027-02-02,Repayment,Cy paid Bo,0,5.00,0.00,-5.00,5.00",
+      "2027-02-03,Exchange,Ann's cash,5000,45.00,0.00,0.00,0.00",
+      "2027-02-03,Food & drink,Dinner,6000,42.00,-14.00,28.00,-14.00",
+      "2027-02-05,Food & drink,'=1+1,1000,7.00,-7.00,7.00,0.00",
+      "2027-02-05,Closing,Left in the purse,18000,146.00,45.00,21.00,80.00",
+      "2027-02-05,Closing,Changed back, and Ann has the money,18000,116.00,-116.00,0.00,0.00",
+      "2027-02-05,Closing,Loss,0,30.00,-10.00,-10.00,-10.00",
+      "2027-02-05,Repayment,Ann paid Bo,0,4.00,4.00,-4.00,0.00",
+    ]
+    expect japan.nets() == [-98_00, 37_00, 61_00]
+  })
+}

@@ -125,6 +125,8 @@ test "a statement doesn't count toward the 100 trips" {
 
 // ## Through the page
 
+fn standing(tab: BrowserTab) -> List<Text> { tab.texts(css(".my-balance :is(h2, p)")) }
+
 test "someone who's removed finds what they're owed among their trips" with test_tabs {
   play(() => {
     tab = without_bo().bo.open_tab("/")
@@ -208,6 +210,19 @@ test "Di's statement says what she counts as, and follows that" with test_tabs {
   })
 }
 
+test "a statement's purchases come 25 to a page, newest first" with test_tabs {
+  play(() => {
+    japan = at_the_end()
+    for number in 1..=25 { _ = japan.buy("Tea {number}", 4, "100", [2]) }
+    japan.cy.send(Server.travelers.remove(japan.id, 2))
+    tab = japan.cy.open_tab("/statements/{japan.id}")
+    expect standing(tab) == ["You owe", "$31.50"]
+    expect tab.texts(css(".my-shares .titled")) == List.filled_by(25, at => "Tea {25 - at}")
+    tab.click("Next page")
+    expect tab.texts(css(".my-shares tbody td")) == ["Dinner", "Feb 3, 2027", "−$14.00"]
+  })
+}
+
 test "the trip's old address leads to the statement, which marks cash that's waiting"
     with test_tabs {
   play(() => {
@@ -240,8 +255,6 @@ test "a phone's statement keeps each amount on one line" with test_tabs {
 }
 
 // ## Repayments that were removed
-
-fn standing(tab: BrowserTab) -> List<Text> { tab.texts(css(".my-balance :is(h2, p)")) }
 
 fn repayment_words(tab: BrowserTab) -> List<Text> {
   tab.texts(css(".repayments li :is(span, small, .number)"))
@@ -288,6 +301,33 @@ test "it lists one that she removed before she went, and none between other peop
     expect standing(tab) == ["You owe", "$14.00"]
     expect repayment_words(tab)
       == ["Bo paid you", "Feb 4, 2027", "Removed by you on Mar 1, 2027", "$5.00"]
+  })
+}
+
+test "a freed name's repayments pass to its next owner, and the first gets no statement"
+    with test_tabs {
+  play(() => {
+    japan = at_the_end()
+    di = bring(japan.ann, japan.id, "Di")
+    _ = repay(di, japan.id, payer: 3, payee: 0, 4, "20")
+    mistake = repay(di, japan.id, payer: 3, payee: 0, 5, "5")
+    japan.ann.send(Server.repayments.remove(japan.id, mistake))
+    anns = japan.open(japan.ann, "/travelers")
+    for label in ["Options for Di", "The wrong person took this name", "Free it"] {
+      anns.click(label)
+    }
+
+    ed = joined("Ed")
+    ed.send(Server.travelers.join(japan.id, japan.trip().invite_code, "Di"))
+    ed.send(Server.travelers.remove(japan.id, 3))
+    tab = ed.open_tab("/statements/{japan.id}")
+    expect standing(tab) == ["You're owed", "$20.00"]
+    expect repayment_words(tab) == [
+      "You paid Ann", "Feb 4, 2027", "+$20.00",
+      "You paid Ann", "Feb 5, 2027", "Removed by Ann on Mar 1, 2027", "$5.00",
+    ]
+    expect di.send(Server.statements.mine()).is_empty()
+    expect di.send(Server.statements.one(japan.id)) fails e and e.kind is :not_found
   })
 }
 
