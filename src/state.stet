@@ -104,179 +104,37 @@ pub State is saved_state.Stored {
   }
 
   // This runs after every change, whichever mutation made it. If a rule is broken, nothing is
-  // saved.
+  // saved. trip_rules.stet and state.tests have the same subjects, in the same order.
   fn rules(before: State, after: State, edit tx: saved_state.Tx) {
     State { names, trips, history } = after
     caller = copy tx.user_id
 
-    only_own_name = names.all_changes(before.names, (account, _, _) => account == caller)
-    kept_only_own_name =
-      tx.keeps_rule("nobody sets the name of someone else's account", only_own_name)
-    proved require kept_only_own_name
-
-    is_fixed = history.all_changes(
-      before.history,
-      (key, old_event, _) => old_event is none or not trips.has(key.0),
+    sets_only_own_name = tx.keeps_rule(
+      "nobody sets the name of someone else's account",
+      names.all_changes(before.names, (account, _, _) => account == caller),
     )
-    kept_is_fixed = tx.keeps_rule("a trip's history is never edited", is_fixed)
-    proved require kept_is_fixed
+    proved require sets_only_own_name
 
-    is_clean = trips.all_changes(before.trips, (_, old_row, new_row) => match (old_row, new_row) {
-      (none, some(row)) => trip_rules.may_start(opened(row), caller)
-      (some(row), none) => trip_rules.may_delete(opened(row), caller)
-      else => true
-    })
-
-    kept_is_clean = tx.keeps_rule(
-      "only its holder starts or deletes a trip, with no money in it but their own cash",
-      is_clean,
+    edits_no_history = tx.keeps_rule(
+      "a trip's history is never edited",
+      history.all_changes(
+        before.history,
+        (key, old_event, _) => old_event is none or not trips.has(key.0),
+      ),
     )
-    proved require kept_is_clean
+    proved require edits_no_history
 
-    is_unneeded = trips.all_changes(
-      before.trips,
-      (id, old_row, new_row) => match (old_row, new_row) {
-        (some(row), none) =>
-          not before.history_concerns_others(private_rows.read_as(id), opened(row).holder, caller)
-        else => true
-      },
-    )
+    rules_for_trips(before, after, edit tx, caller)
+    rules_for_travelers(before, after, edit tx, caller)
+    rules_for_purchases(before, after, edit tx, caller)
+    rules_for_exchanges(before, after, edit tx, caller)
+    rules_for_locks(before, after, edit tx)
+    rules_for_closing(before, after, edit tx, caller)
+    rules_for_headcounts(before, after, edit tx)
+    rules_for_repayments(before, after, edit tx, caller)
 
-    kept_is_unneeded = tx.keeps_rule(
-      "no trip is deleted that has had a repayment or another's exchange",
-      is_unneeded,
-    )
-    proved require kept_is_unneeded
-
-    is_fresh = trips.all_changes(before.trips, (_, old_row, new_row) => match (old_row, new_row) {
-      (none, some(row)) => trip_rules.starts_afresh(opened(row))
-      else => true
-    })
-
-    kept_is_fresh =
-      tx.keeps_rule("a new trip has no account but its holder's, and nothing locked", is_fresh)
-    proved require kept_is_fresh
-
-    // A proof starts from any saved trip at all. `invariants` rules out one that's already short.
-    stays_covered =
-      all_edits(before, after, (was, now) => now.book.is_covered() or not was.book.is_covered())
-    kept_stays_covered =
-      tx.keeps_rule("no change leaves a purchase that exceeds the cash on its date", stays_covered)
-    proved require kept_stays_covered
-
-    by_traveler =
-      all_edits(before, after, (was, now) => trip_rules.is_by_traveler(was, now, caller))
-    kept_by_traveler = tx.keeps_rule("only its travelers change a trip", by_traveler)
-    proved require kept_by_traveler
-
-    holder_decides =
-      all_edits(before, after, (was, now) => trip_rules.respects_holder(was, now, caller))
-    kept_holder_decides = tx.keeps_rule(
-      "only the holder changes the purchases, a headcount, the name or the holder",
-      holder_decides,
-    )
-    proved require kept_holder_decides
-
-    same_costs =
-      all_edits(before, after, (was, now) => trip_rules.only_holder_changes_costs(was, now, caller))
-    tx.guard_rule("only the holder changes what a purchase costs", same_costs)
-
-    holder_fills =
-      all_edits(before, after, (was, now) => trip_rules.only_holder_fills_purse(was, now, caller))
-    kept_holder_fills = tx.keeps_rule("only the holder lets cash into the purse", holder_fills)
-    proved require kept_holder_fills
-
-    own_place =
-      all_edits(before, after, (was, now) => trip_rules.changes_only_own_place(was, now, caller))
-    kept_own_place = tx.keeps_rule("only the holder changes another traveler's place", own_place)
-    proved require kept_own_place
-
-    same_currencies = all_edits(before, after, trip_rules.keeps_currencies)
-    kept_same_currencies = tx.keeps_rule("a trip's currencies never change", same_currencies)
-    proved require kept_same_currencies
-
-    same_contributors = all_edits(before, after, trip_rules.keeps_contributors)
-    kept_same_contributors =
-      tx.keeps_rule("nobody takes the place of someone who has put cash in", same_contributors)
-    proved require kept_same_contributors
-
-    only_caller_joins =
-      all_edits(before, after, (was, now) => trip_rules.lets_only_caller_in(was, now, caller))
-    kept_only_caller_joins =
-      tx.keeps_rule("people only join a trip by themselves", only_caller_joins)
-    proved require kept_only_caller_joins
-
-    one_place = all_edits(before, after, trip_rules.gives_no_second_place)
-    kept_one_place = tx.keeps_rule("nobody takes a second place on a trip", one_place)
-    proved require kept_one_place
-
-    all_listed = all_edits(before, after, trip_rules.keeps_places)
-    kept_all_listed = tx.keeps_rule("a trip's list of travelers only grows", all_listed)
-    proved require kept_all_listed
-
-    has_new_link = all_edits(before, after, trip_rules.replaces_link)
-    tx.guard_rule("a trip's link is replaced when someone goes", has_new_link)
-
-    only_own = all_edits(
-      before,
-      after,
-      (was, now) => trip_rules.changes_only_own_exchanges(was, now, caller),
-    )
-    kept_only_own =
-      tx.keeps_rule("nobody records, corrects or removes someone else's exchange", only_own)
-    proved require kept_only_own
-
-    only_unspent = all_edits(before, after, trip_rules.keeps_locked_exchanges)
-    kept_only_unspent =
-      tx.keeps_rule("an exchange doesn't change once any of it is spent", only_unspent)
-    proved require kept_only_unspent
-
-    stays_locked = all_edits(before, after, trip_rules.keeps_locks)
-    kept_stays_locked = tx.keeps_rule("no change unlocks a spent exchange", stays_locked)
-    proved require kept_stays_locked
-
-    for_good = all_edits(before, after, trip_rules.keeps_once_spent)
-    kept_for_good = tx.keeps_rule("an exchange that was once spent stays locked for good", for_good)
-    proved require kept_for_good
-
-    only_spent = all_edits(before, after, trip_rules.locks_only_spent)
-    kept_only_spent =
-      tx.keeps_rule("an exchange is only locked by being spent, or by a closing", only_spent)
-    proved require kept_only_spent
-
-    holder_closes =
-      all_edits(before, after, (was, now) => trip_rules.only_holder_closes(was, now, caller))
-    kept_holder_closes = tx.keeps_rule("only the holder closes or reopens the purse", holder_closes)
-    proved require kept_holder_closes
-
-    stays_closed = all_edits(before, after, trip_rules.keeps_closed_book)
-    kept_stays_closed = tx.keeps_rule(
-      "a closed purse's exchanges, purchases, headcounts and closing don't change",
-      stays_closed,
-    )
-    proved require kept_stays_closed
-
-    set_alone = all_edits(before, after, trip_rules.sets_headcounts_alone)
-    kept_set_alone =
-      tx.keeps_rule("a new headcount changes no exchange, purchase or closing", set_alone)
-    proved require kept_set_alone
-
-    all_locked = all_edits(before, after, trip_rules.closing_locks_all)
-    kept_all_locked = tx.keeps_rule("closing locks every exchange", all_locked)
-    proved require kept_all_locked
-
-    by_parties = all_edits(
-      before,
-      after,
-      (was, now) => trip_rules.changes_only_own_repayments(was, now, caller),
-    )
-    kept_by_parties =
-      tx.keeps_rule("nobody records or removes other people's repayments", by_parties)
-    proved require kept_by_parties
-
-    as_recorded = all_edits(before, after, trip_rules.edits_no_repayment)
-    kept_as_recorded = tx.keeps_rule("a repayment is never edited", as_recorded)
-    proved require kept_as_recorded
+    // The rules above are proved for every mutation, and these are only checked as it runs.
+    unproved_rules(before, after, edit tx, caller)
   }
 
   // These are checked after every change too, and on all the trips that another build has saved.
@@ -298,6 +156,205 @@ pub State is saved_state.Stored {
     checks.guard_rule("the holder and everyone in the book are travelers", all_known)
   }
 }
+
+// ## The rules, by subject
+
+// `invariants` also checks that a trip is saved under its own id.
+fn rules_for_trips(before: State, after: State, edit tx: saved_state.Tx, caller: Str) {
+  may_start_or_delete = tx.keeps_rule(
+    "only its holder starts or deletes a trip, with no money in it but their own cash",
+    after.trips.all_changes(before.trips, (_, old_row, new_row) => match (old_row, new_row) {
+      (none, some(row)) => trip_rules.may_start(opened(row), caller)
+      (some(row), none) => trip_rules.may_delete(opened(row), caller)
+      else => true
+    }),
+  )
+  proved require may_start_or_delete
+
+  spares_others_history = tx.keeps_rule(
+    "no trip is deleted that has had a repayment or another's exchange",
+    after.trips.all_changes(before.trips, (id, old_row, new_row) => match (old_row, new_row) {
+      (some(row), none) =>
+        not before.history_concerns_others(private_rows.read_as(id), opened(row).holder, caller)
+      else => true
+    }),
+  )
+  proved require spares_others_history
+
+  starts_afresh = tx.keeps_rule(
+    "a new trip has no account but its holder's, and nothing locked",
+    after.trips.all_changes(before.trips, (_, old_row, new_row) => match (old_row, new_row) {
+      (none, some(row)) => trip_rules.starts_afresh(opened(row))
+      else => true
+    }),
+  )
+  proved require starts_afresh
+
+  keeps_currencies = tx.keeps_rule(
+    "a trip's currencies never change",
+    all_edits(before, after, trip_rules.keeps_currencies),
+  )
+  proved require keeps_currencies
+}
+
+// `unproved_rules` also checks that the link is replaced when someone goes, and `invariants` that
+// the book names only travelers.
+fn rules_for_travelers(before: State, after: State, edit tx: saved_state.Tx, caller: Str) {
+  is_by_traveler = tx.keeps_rule(
+    "only its travelers change a trip",
+    all_edits(before, after, (was, now) => trip_rules.is_by_traveler(was, now, caller)),
+  )
+  proved require is_by_traveler
+
+  changes_only_own_place = tx.keeps_rule(
+    "only the holder changes another traveler's place",
+    all_edits(before, after, (was, now) => trip_rules.changes_only_own_place(was, now, caller)),
+  )
+  proved require changes_only_own_place
+
+  keeps_contributors = tx.keeps_rule(
+    "nobody takes the place of someone who has put cash in",
+    all_edits(before, after, trip_rules.keeps_contributors),
+  )
+  proved require keeps_contributors
+
+  lets_only_caller_in = tx.keeps_rule(
+    "people only join a trip by themselves",
+    all_edits(before, after, (was, now) => trip_rules.lets_only_caller_in(was, now, caller)),
+  )
+  proved require lets_only_caller_in
+
+  gives_no_second_place = tx.keeps_rule(
+    "nobody takes a second place on a trip",
+    all_edits(before, after, trip_rules.gives_no_second_place),
+  )
+  proved require gives_no_second_place
+
+  keeps_places = tx.keeps_rule(
+    "a trip's list of travelers only grows",
+    all_edits(before, after, trip_rules.keeps_places),
+  )
+  proved require keeps_places
+}
+
+// `unproved_rules` also checks that only the holder changes a cost, and `invariants` that no trip
+// is short.
+fn rules_for_purchases(before: State, after: State, edit tx: saved_state.Tx, caller: Str) {
+  stays_covered = tx.keeps_rule(
+    "no change leaves a purchase that exceeds the cash on its date",
+    all_edits(before, after, trip_rules.stays_covered),
+  )
+  proved require stays_covered
+
+  respects_holder = tx.keeps_rule(
+    "only the holder changes the purchases, a headcount, the name or the holder",
+    all_edits(before, after, (was, now) => trip_rules.respects_holder(was, now, caller)),
+  )
+  proved require respects_holder
+}
+
+// `invariants` also checks that waiting cash isn't in the purse.
+fn rules_for_exchanges(before: State, after: State, edit tx: saved_state.Tx, caller: Str) {
+  only_holder_fills_purse = tx.keeps_rule(
+    "only the holder lets cash into the purse",
+    all_edits(before, after, (was, now) => trip_rules.only_holder_fills_purse(was, now, caller)),
+  )
+  proved require only_holder_fills_purse
+
+  changes_only_own_exchanges = tx.keeps_rule(
+    "nobody records, corrects or removes someone else's exchange",
+    all_edits(before, after, (was, now) => trip_rules.changes_only_own_exchanges(was, now, caller)),
+  )
+  proved require changes_only_own_exchanges
+}
+
+fn rules_for_locks(before: State, after: State, edit tx: saved_state.Tx) {
+  keeps_locked_exchanges = tx.keeps_rule(
+    "an exchange doesn't change once any of it is spent",
+    all_edits(before, after, trip_rules.keeps_locked_exchanges),
+  )
+  proved require keeps_locked_exchanges
+
+  keeps_locks = tx.keeps_rule(
+    "no change unlocks a spent exchange",
+    all_edits(before, after, trip_rules.keeps_locks),
+  )
+  proved require keeps_locks
+
+  keeps_once_spent = tx.keeps_rule(
+    "an exchange that was once spent stays locked for good",
+    all_edits(before, after, trip_rules.keeps_once_spent),
+  )
+  proved require keeps_once_spent
+
+  locks_only_spent = tx.keeps_rule(
+    "an exchange is only locked by being spent, or by a closing",
+    all_edits(before, after, trip_rules.locks_only_spent),
+  )
+  proved require locks_only_spent
+
+  closing_locks_all = tx.keeps_rule(
+    "closing locks every exchange",
+    all_edits(before, after, trip_rules.closing_locks_all),
+  )
+  proved require closing_locks_all
+}
+
+// `invariants` also checks that a closing is possible.
+fn rules_for_closing(before: State, after: State, edit tx: saved_state.Tx, caller: Str) {
+  only_holder_closes = tx.keeps_rule(
+    "only the holder closes or reopens the purse",
+    all_edits(before, after, (was, now) => trip_rules.only_holder_closes(was, now, caller)),
+  )
+  proved require only_holder_closes
+
+  keeps_closed_book = tx.keeps_rule(
+    "a closed purse's exchanges, purchases, headcounts and closing don't change",
+    all_edits(before, after, trip_rules.keeps_closed_book),
+  )
+  proved require keeps_closed_book
+}
+
+// `respects_holder` leaves them to the holder, and `keeps_closed_book` fixes a closed purse's.
+fn rules_for_headcounts(before: State, after: State, edit tx: saved_state.Tx) {
+  sets_headcounts_alone = tx.keeps_rule(
+    "a new headcount changes no exchange, purchase or closing",
+    all_edits(before, after, trip_rules.sets_headcounts_alone),
+  )
+  proved require sets_headcounts_alone
+}
+
+fn rules_for_repayments(before: State, after: State, edit tx: saved_state.Tx, caller: Str) {
+  changes_only_own_repayments = tx.keeps_rule(
+    "nobody records or removes other people's repayments",
+    all_edits(
+      before,
+      after,
+      (was, now) => trip_rules.changes_only_own_repayments(was, now, caller),
+    ),
+  )
+  proved require changes_only_own_repayments
+
+  edits_no_repayment = tx.keeps_rule(
+    "a repayment is never edited",
+    all_edits(before, after, trip_rules.edits_no_repayment),
+  )
+  proved require edits_no_repayment
+}
+
+fn unproved_rules(before: State, after: State, edit tx: saved_state.Tx, caller: Str) {
+  tx.guard_rule(
+    "only the holder changes what a purchase costs",
+    all_edits(before, after, (was, now) => trip_rules.only_holder_changes_costs(was, now, caller)),
+  )
+
+  tx.guard_rule(
+    "a trip's link is replaced when someone goes",
+    all_edits(before, after, trip_rules.replaces_link),
+  )
+}
+
+// ## Looking inside a change
 
 // Tests each trip that a change has added or edited.
 fn all_saved(before: State, after: State, rule: fn(Trip) -> Bool) -> Bool {

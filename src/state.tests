@@ -36,7 +36,7 @@ fn sample_trip() -> Trip {
   }
 }
 
-// Returns the name of the rule that `caller` would break by this edit, or "" if there's none.
+// Returns the name of the first rule that `caller` would break by this edit, or "" if there's none.
 fn broken_by(
   caller: Str,
   make_edit: fn(edit State),
@@ -54,6 +54,10 @@ fn broken_by(
   var after = copy before, tx = saved_state.fake_tx(caller, Moment.epoch())
   make_edit(edit after)
   saved_state.run_rules(before, after, edit tx)
+  broken_rule(tx)
+}
+
+fn broken_rule(tx: saved_state.Tx) -> Text {
   if tx.broken_rule is some(rule) { "{rule.text()}" } else { "" }
 }
 
@@ -63,15 +67,35 @@ fn broken_in_trip(caller: Str, make_edit: fn(edit Trip), from: Trip = sample_tri
   broken_by(caller, db => db.trips.put("japan", Private("japan", trip)), from: from)
 }
 
+// ## Accounts' names, and the history
+
 test "nobody sets the name of someone else's account" {
   expect broken_by("ann", db => db.names.put("ann", "Ann")) == ""
   expect broken_by("bo", db => db.names.put("ann", "Ann")).contains("someone else's account")
 }
 
-test "only its travelers change a trip" {
-  expect broken_in_trip("ann", trip => { trip.name = "Tokyo" }) == ""
-  expect broken_in_trip("mal", trip => { trip.name = "Tokyo" }).contains("only its travelers")
+test "a trip's history is never edited" {
+  expect broken_by("ann", db => db.history.remove(("japan", "1"))).contains("history")
+  as_ann = Private("japan", Event { at: Moment.epoch(), who: 0, deed: :joined })
+  expect broken_by("ann", db => db.history.put(("japan", "1"), as_ann)).contains("history")
 }
+
+test "nobody adds a made-up event to a history" {
+  made_up = Event { at: Moment.epoch(), who: 1, deed: :removed(:exchange(exchange(1, 4))) }
+  (caller, trip_id) = (each("mal", "ann", "bo"), each("japan", "nowhere"))
+  expect broken_by(caller, db => db.history.insert((trip_id, "2"), Private(trip_id, made_up)))
+    .contains("writes in the history")
+}
+
+test "a change is told even if another kind of entry has its id" {
+  var changed = sample_trip()
+  changed.book.exchanges[4] = exchange(1, 9)
+  expect events.between(sample_trip(), changed, "bo", Moment.epoch()) == [
+    Event { at: Moment.epoch(), who: 1, deed: :added(:exchange(exchange(1, 9))), account: "bo" },
+  ]
+}
+
+// ## Trips
 
 fn new_trip() -> Trip {
   Trip { ..sample_trip(), book: Book {}, travelers: [Traveler { name: "Ann", account: "ann" }] }
@@ -99,6 +123,12 @@ test "a trip isn't deleted with any entry but the holder's own exchanges" {
   expect broken_by("ann", db => db.delete_trip("japan"), from: from).contains("starts or deletes")
 }
 
+test "no trip is started or deleted with its purse closed" {
+  closed = Trip { ..new_trip(), book: Book { closing: Closing { date: march(4), sharers: [0] } } }
+  expect broken_by("ann", db => db.save_trip("new", closed)).contains("starts or deletes")
+  expect broken_by("ann", db => db.delete_trip("japan"), from: closed).contains("starts or deletes")
+}
+
 fn deleting_after(entry: events.Entry) -> Text {
   broken_by("ann", db => db.delete_trip("japan"), from: new_trip(), deed: :added(entry))
 }
@@ -122,43 +152,29 @@ test "a new trip has no account but its holder's, and nothing locked" {
   expect broken_by("ann", db => db.save_trip("new", trip)).contains("a new trip")
 }
 
-test "only the holder changes the purchases, the name or the holder" {
-  expect broken_in_trip("bo", trip => { trip.name = "Tokyo" }).contains("only the holder")
-  expect broken_in_trip("ann", trip => { trip.holder = 1 }) == ""
-  expect broken_in_trip("ann", trip => trip.book.remove_purchase(3)) == ""
-  expect broken_in_trip("bo", trip => { trip.holder = 1 }).contains("only the holder")
-  expect broken_in_trip("bo", trip => trip.book.purchases.clear()).contains("only the holder")
+test "a trip's currencies never change" {
+  expect broken_in_trip("ann", trip => { trip.home.code = "CAD" }).contains("currencies")
+  expect broken_in_trip("ann", trip => { trip.foreign.decimals = 2 }).contains("currencies")
 }
 
-test "only the holder changes what a purchase costs" {
-  expect broken_in_trip("ann", trip => trip.book.put_exchange(9, exchange(0, 1))) == ""
-  expect broken_in_trip("bo", trip => trip.book.remove_exchange(2)) == ""
-  expect broken_in_trip("cy", trip => trip.book.put_exchange(9, exchange(2, 1))).contains("costs")
-  expect broken_in_trip("bo", trip => { trip.book.exchanges[1].cost = 9_00 }).contains("costs")
+// ## Travelers
+
+test "only its travelers change a trip" {
+  expect broken_in_trip("ann", trip => { trip.name = "Tokyo" }) == ""
+  expect broken_in_trip("mal", trip => { trip.name = "Tokyo" }).contains("only its travelers")
 }
 
-fn accept(edit trip: Trip, accepted: Exchange) {
-  trip.book.waiting.clear()
-  trip.book.put_exchange(5, accepted)
+// Cy has left, and Di has only been added by name.
+fn with_free_places() -> Trip {
+  var trip = sample_trip()
+  trip.travelers[2].has_left = true
+  trip.travelers.push(Traveler { name: "Di" })
+  trip
 }
 
-// Bo can then change his exchanges with nobody's leave.
-fn held_by_bo() -> Trip { Trip { ..sample_trip(), holder: 1 } }
-
-test "only the holder lets cash into the purse" {
-  rule = "lets cash into the purse"
-  expect broken_in_trip("bo", trip => trip.book.put_exchange(9, exchange(1, 9))).contains(rule)
-  expect broken_in_trip("bo", trip => { trip.book.exchanges[2].cost = 9_00 }).contains(rule)
-  expect broken_in_trip("ann", trip => accept(edit trip, exchange(1, 5))) == ""
-  expect broken_in_trip(each("bo", "cy"), trip => accept(edit trip, exchange(1, 5))).contains(rule)
-}
-
-test "nobody takes the place of a holder who has put no cash in" {
-  thief = each("cy", "mal")
-  expect broken_in_trip(thief, trip => { trip.travelers[0].account = thief })
-    .contains("another traveler's place")
-  expect broken_in_trip("cy", trip => trip.travelers.swap(0, 2))
-    .contains("another traveler's place")
+fn take_bo_off(edit trip: Trip, new_code: Str = "new") {
+  trip.travelers[1].has_left = true
+  trip.invite_code = new_code
 }
 
 test "only the holder changes another traveler's place" {
@@ -174,12 +190,30 @@ test "only the holder changes another traveler's place" {
   expect broken_by("bo", db => db.save_trip("japan", changed)).contains("another traveler's place")
 }
 
-// Cy has left, and Di has only been added by name.
-fn with_free_places() -> Trip {
-  var trip = sample_trip()
-  trip.travelers[2].has_left = true
-  trip.travelers.push(Traveler { name: "Di" })
-  trip
+test "nobody takes the place of a holder who has put no cash in" {
+  thief = each("cy", "mal")
+  expect broken_in_trip(thief, trip => { trip.travelers[0].account = thief })
+    .contains("another traveler's place")
+  expect broken_in_trip("cy", trip => trip.travelers.swap(0, 2))
+    .contains("another traveler's place")
+}
+
+test "nobody takes a name that the holder has removed" {
+  var from = with_free_places()
+  from.travelers[3].has_left = true
+  taken = Traveler { name: "Di", account: "di" }
+  expect broken_in_trip("di", trip => { trip.travelers[3] = taken }, from: from)
+    .contains("another traveler's place")
+}
+
+test "nobody takes the place of someone who has put cash in" {
+  expect broken_in_trip("ann", trip => take_bo_off(edit trip)) == ""
+  expect broken_in_trip("ann", trip => { trip.travelers[1].account = "mal" }).contains("the place")
+
+  var from = sample_trip()
+  from.book.waiting[9] = exchange(2, 9)
+  expect broken_in_trip("ann", trip => { trip.travelers[2].account = "mal" }, from: from)
+    .contains("the place")
 }
 
 test "people only join a trip by themselves" {
@@ -196,14 +230,6 @@ test "people only join a trip by themselves" {
     .contains("by themselves")
 }
 
-test "nobody takes a name that the holder has removed" {
-  var from = with_free_places()
-  from.travelers[3].has_left = true
-  taken = Traveler { name: "Di", account: "di" }
-  expect broken_in_trip("di", trip => { trip.travelers[3] = taken }, from: from)
-    .contains("another traveler's place")
-}
-
 test "nobody takes a second place on a trip, even after leaving" {
   (from, who) = (with_free_places(), each("ann", "bo", "cy"))
   expect broken_in_trip(who, trip => { trip.travelers[3].account = who }, from: from)
@@ -218,35 +244,39 @@ test "a trip's list of travelers only grows" {
   ).contains("only grows")
 }
 
-fn take_bo_off(edit trip: Trip, new_code: Str = "new") {
-  trip.travelers[1].has_left = true
-  trip.invite_code = new_code
+// ## Purchases, and what else the holder decides
+
+test "no purchase exceeds the cash in the purse on its date" {
+  expect broken_in_trip("ann", trip => { trip.book.purchases[9] = purchase(3, 400) }) == ""
+  expect broken_in_trip("ann", trip => { trip.book.purchases[9] = purchase(4, 1_400) }) == ""
+  too_much = each(purchase(1, 1), purchase(2, 401), purchase(3, 401), purchase(4, 1_401))
+  expect broken_in_trip("ann", trip => { trip.book.purchases[9] = too_much }).contains("exceeds")
 }
 
-test "a trip's link is replaced when someone goes" {
-  caller = each("ann", "bo")
-  expect broken_in_trip(caller, trip => take_bo_off(edit trip)) == ""
-  expect broken_in_trip(caller, trip => take_bo_off(edit trip, "secret")).contains("link")
+test "only the holder changes the purchases, the name or the holder" {
+  expect broken_in_trip("bo", trip => { trip.name = "Tokyo" }).contains("only the holder")
+  expect broken_in_trip("ann", trip => { trip.holder = 1 }) == ""
+  expect broken_in_trip("ann", trip => trip.book.remove_purchase(3)) == ""
+  expect broken_in_trip("bo", trip => { trip.holder = 1 }).contains("only the holder")
+  expect broken_in_trip("bo", trip => trip.book.purchases.clear()).contains("only the holder")
 }
 
-test "a trip is saved under its own id, or its travelers couldn't open it" {
-  expect broken_by("ann", db => db.trips.put("japan", Private("peru", sample_trip())))
-    .contains("its own id")
+// ## Exchanges
+
+fn accept(edit trip: Trip, accepted: Exchange) {
+  trip.book.waiting.clear()
+  trip.book.put_exchange(5, accepted)
 }
 
-test "a trip's currencies never change" {
-  expect broken_in_trip("ann", trip => { trip.home.code = "CAD" }).contains("currencies")
-  expect broken_in_trip("ann", trip => { trip.foreign.decimals = 2 }).contains("currencies")
-}
+// Bo can then change his exchanges with nobody's leave.
+fn held_by_bo() -> Trip { Trip { ..sample_trip(), holder: 1 } }
 
-test "nobody takes the place of someone who has put cash in" {
-  expect broken_in_trip("ann", trip => take_bo_off(edit trip)) == ""
-  expect broken_in_trip("ann", trip => { trip.travelers[1].account = "mal" }).contains("the place")
-
-  var from = sample_trip()
-  from.book.waiting[9] = exchange(2, 9)
-  expect broken_in_trip("ann", trip => { trip.travelers[2].account = "mal" }, from: from)
-    .contains("the place")
+test "only the holder lets cash into the purse" {
+  rule = "lets cash into the purse"
+  expect broken_in_trip("bo", trip => trip.book.put_exchange(9, exchange(1, 9))).contains(rule)
+  expect broken_in_trip("bo", trip => { trip.book.exchanges[2].cost = 9_00 }).contains(rule)
+  expect broken_in_trip("ann", trip => accept(edit trip, exchange(1, 5))) == ""
+  expect broken_in_trip(each("bo", "cy"), trip => accept(edit trip, exchange(1, 5))).contains(rule)
 }
 
 test "nobody records, corrects or removes someone else's exchange" {
@@ -276,10 +306,7 @@ test "the holder can accept or turn down what's waiting, but not change it or ma
   expect made_to_wait.contains(rule)
 }
 
-test "waiting cash isn't in the purse" {
-  expect broken_in_trip("ann", trip => trip.book.put_exchange(5, exchange(1, 5)))
-    .contains("waiting cash")
-}
+// ## Locks
 
 test "an exchange doesn't change once any of it is spent" {
   expect broken_in_trip("bo", trip => { trip.book.exchanges[1].cost = 9_00 }, from: held_by_bo())
@@ -324,6 +351,17 @@ test "an exchange is only locked by being spent" {
   expect broken_in_trip("ann", trip => { _ = trip.book.once_spent.add(1) }) == ""
   expect broken_in_trip("ann", trip => { _ = trip.book.once_spent.add(id) }).contains("only locked")
 }
+
+test "closing locks every exchange, and nothing else" {
+  var changed = closed_trip()
+  changed.book.once_spent.add(9)
+  expect broken_by("ann", db => db.save_trip("japan", changed), from: ready_to_close())
+    .contains("only locked")
+  expect broken_in_trip("ann", trip => { trip.book.closing = closing() }, from: ready_to_close())
+    .contains("locks every")
+}
+
+// ## Closing the purse
 
 // The purse has 1,400 left.
 fn closing() -> Closing {
@@ -379,24 +417,7 @@ test "nor does a purchase change as the purse is closed or reopened" {
     .contains("a closed purse's")
 }
 
-test "closing locks every exchange, and nothing else" {
-  var changed = closed_trip()
-  changed.book.once_spent.add(9)
-  expect broken_by("ann", db => db.save_trip("japan", changed), from: ready_to_close())
-    .contains("only locked")
-  expect broken_in_trip("ann", trip => { trip.book.closing = closing() }, from: ready_to_close())
-    .contains("locks every")
-}
-
-test "a closing comes after every entry, is within the purse, and names only travelers" {
-  impossible = each(
-    Closing { ..closing(), date: march(3) },
-    Closing { ..closing(), changed_back: 1, home_money: 1 },
-  )
-  expect broken_by_closing("ann", impossible).contains("within the purse")
-  expect broken_by_closing("ann", closing(), from: sample_trip()).contains("within the purse")
-  expect broken_by_closing("ann", Closing { ..closing(), sharers: [3] }).contains("are travelers")
-}
+// ## Headcounts
 
 test "only the holder sets a headcount, and only a traveler's" {
   expect broken_in_trip("ann", trip => trip.book.headcounts.set(1, 2)) == ""
@@ -428,24 +449,7 @@ test "no headcount changes while the purse is closed, whether or not it would mo
     .contains("a closed purse's")
 }
 
-test "no trip is started or deleted with its purse closed" {
-  closed = Trip { ..new_trip(), book: Book { closing: Closing { date: march(4), sharers: [0] } } }
-  expect broken_by("ann", db => db.save_trip("new", closed)).contains("starts or deletes")
-  expect broken_by("ann", db => db.delete_trip("japan"), from: closed).contains("starts or deletes")
-}
-
-test "no purchase exceeds the cash in the purse on its date" {
-  expect broken_in_trip("ann", trip => { trip.book.purchases[9] = purchase(3, 400) }) == ""
-  expect broken_in_trip("ann", trip => { trip.book.purchases[9] = purchase(4, 1_400) }) == ""
-  too_much = each(purchase(1, 1), purchase(2, 401), purchase(3, 401), purchase(4, 1_401))
-  expect broken_in_trip("ann", trip => { trip.book.purchases[9] = too_much }).contains("exceeds")
-}
-
-test "a trip that was saved short isn't accepted" {
-  var short = sample_trip()
-  short.book.purchases[9] = purchase(1, 1)
-  expect broken_in_trip("ann", trip => { trip.name = "Tokyo" }, from: short).contains("exceeds")
-}
+// ## Repayments
 
 test "nobody records or removes other people's repayments" {
   expect broken_in_trip(each("bo", "cy"), trip => trip.book.repayments.clear()) == ""
@@ -459,25 +463,59 @@ test "a repayment is never edited, even by one of its sides" {
     .contains("never edited")
 }
 
-test "a trip's history is never edited" {
-  expect broken_by("ann", db => db.history.remove(("japan", "1"))).contains("history")
-  as_ann = Private("japan", Event { at: Moment.epoch(), who: 0, deed: :joined })
-  expect broken_by("ann", db => db.history.put(("japan", "1"), as_ann)).contains("history")
+// ## Rules that are checked, but not proved
+
+// A proved rule refuses any change to a cost first, so this runs the unproved ones by themselves.
+// The test of the link shows that `State.rules` runs them too.
+fn broken_unproved(caller: Str, make_edit: fn(edit Trip)) -> Text {
+  var before = State {}, after = State {}, trip = sample_trip()
+  before.save_trip("japan", trip)
+  make_edit(edit trip)
+  after.save_trip("japan", trip)
+  var tx = saved_state.fake_tx(caller, Moment.epoch())
+  unproved_rules(before, after, edit tx, caller)
+  broken_rule(tx)
 }
 
-test "nobody adds a made-up event to a history" {
-  made_up = Event { at: Moment.epoch(), who: 1, deed: :removed(:exchange(exchange(1, 4))) }
-  (caller, trip_id) = (each("mal", "ann", "bo"), each("japan", "nowhere"))
-  expect broken_by(caller, db => db.history.insert((trip_id, "2"), Private(trip_id, made_up)))
-    .contains("writes in the history")
+test "only the holder changes what a purchase costs" {
+  expect broken_in_trip("ann", trip => trip.book.put_exchange(9, exchange(0, 1))) == ""
+  expect broken_in_trip("bo", trip => trip.book.remove_exchange(2)) == ""
+  expect broken_unproved("cy", trip => trip.book.put_exchange(9, exchange(2, 1))).contains("costs")
+  expect broken_unproved("bo", trip => { trip.book.exchanges[1].cost = 9_00 }).contains("costs")
 }
 
-test "a change is told even if another kind of entry has its id" {
-  var changed = sample_trip()
-  changed.book.exchanges[4] = exchange(1, 9)
-  expect events.between(sample_trip(), changed, "bo", Moment.epoch()) == [
-    Event { at: Moment.epoch(), who: 1, deed: :added(:exchange(exchange(1, 9))), account: "bo" },
-  ]
+test "a trip's link is replaced when someone goes" {
+  caller = each("ann", "bo")
+  expect broken_in_trip(caller, trip => take_bo_off(edit trip)) == ""
+  expect broken_in_trip(caller, trip => take_bo_off(edit trip, "secret")).contains("link")
+}
+
+// ## What `State.invariants` checks of every saved trip
+
+test "a trip is saved under its own id, or its travelers couldn't open it" {
+  expect broken_by("ann", db => db.trips.put("japan", Private("peru", sample_trip())))
+    .contains("its own id")
+}
+
+test "a trip that was saved short isn't accepted" {
+  var short = sample_trip()
+  short.book.purchases[9] = purchase(1, 1)
+  expect broken_in_trip("ann", trip => { trip.name = "Tokyo" }, from: short).contains("exceeds")
+}
+
+test "waiting cash isn't in the purse" {
+  expect broken_in_trip("ann", trip => trip.book.put_exchange(5, exchange(1, 5)))
+    .contains("waiting cash")
+}
+
+test "a closing comes after every entry, is within the purse, and names only travelers" {
+  impossible = each(
+    Closing { ..closing(), date: march(3) },
+    Closing { ..closing(), changed_back: 1, home_money: 1 },
+  )
+  expect broken_by_closing("ann", impossible).contains("within the purse")
+  expect broken_by_closing("ann", closing(), from: sample_trip()).contains("within the purse")
+  expect broken_by_closing("ann", Closing { ..closing(), sharers: [3] }).contains("are travelers")
 }
 
 test "the holder and everyone in the book are travelers" {

@@ -5,6 +5,8 @@ import ../share/book { Book, Repayment, TravelerId }
 import ../share/ledger { Receipt }
 import ./saved_trip { Traveler, Trip }
 
+// ## Trips
+
 pub fn may_start(trip: Trip, caller: Str) -> Bool {
   trip.signs_in_as(caller, trip.holder) and trip.book.is_empty()
 }
@@ -23,36 +25,16 @@ pub fn starts_afresh(trip: Trip) -> Bool {
   trip.travelers.count(it => it.account is not none) == 1 and trip.book.once_spent.is_empty()
 }
 
+pub fn keeps_currencies(was: Trip, now: Trip) -> Bool {
+  now.home == was.home and now.foreign == was.foreign
+}
+
+// ## Travelers
+
 // Someone who is joining only counts as a traveler afterward, and someone who is leaving only
 // before.
 pub fn is_by_traveler(was: Trip, now: Trip, caller: Str) -> Bool {
   was.traveler_with(caller) is not none or now.traveler_with(caller) is not none
-}
-
-pub fn respects_holder(was: Trip, now: Trip, caller: Str) -> Bool {
-  was.signs_in_as(caller, was.holder)
-    or (now.holder == was.holder
-      and now.name == was.name
-      and now.book.purchases == was.book.purchases
-      and now.book.headcounts == was.book.headcounts)
-}
-
-// Any new cash may be older than what's been spent, or be the next to go.
-pub fn only_holder_fills_purse(was: Trip, now: Trip, caller: Str) -> Bool {
-  was.signs_in_as(caller, was.holder)
-    or now.book.exchanges.all((id, exchange) => was.book.exchanges.get(id) == exchange)
-}
-
-// This is the harm that the rules about purchases and exchanges are there to prevent.
-pub fn only_holder_changes_costs(was: Trip, now: Trip, caller: Str) -> Bool {
-  was.signs_in_as(caller, was.holder)
-    or (now.book.exchanges == was.book.exchanges and now.book.purchases == was.book.purchases)
-    or receipts(now.book) == receipts(was.book)
-}
-
-fn receipts(entries: Book) -> List<Receipt>? {
-  priced = ledger.price(entries) catch _ { return none }
-  priced.receipts
 }
 
 // Anyone but the holder can only join, leave or come back. So they can't take the holder's place
@@ -64,6 +46,15 @@ pub fn changes_only_own_place(was: Trip, now: Trip, caller: Str) -> Bool {
     was.signs_in_as(caller, was.holder)
       or (is_theirs and traveler.account == caller and traveler.name == earlier.name)
   })
+}
+
+pub fn keeps_contributors(was: Trip, now: Trip) -> Bool {
+  was.book.exchanges.all((_, it) => has_same_account(was, now, it.contributor))
+    and was.book.waiting.all((_, it) => has_same_account(was, now, it.contributor))
+}
+
+fn has_same_account(was: Trip, now: Trip, id: TravelerId) -> Bool {
+  now.travelers.get(id)?.account == was.travelers.get(id)?.account
 }
 
 // Not even the holder can put an account on a trip, or bring back one that has left.
@@ -96,12 +87,6 @@ fn is_only_place(travelers: [Traveler], id: TravelerId, account: Text?) -> Bool 
 
 pub fn keeps_places(was: Trip, now: Trip) -> Bool { now.travelers.size >= was.travelers.size }
 
-// Otherwise whoever was put out could come straight back.
-pub fn replaces_link(was: Trip, now: Trip) -> Bool {
-  now.invite_code != was.invite_code
-    or all_changed_places(was, now, (id, _) => now.can_sign_in(id) or not was.can_sign_in(id))
-}
-
 // Tests each traveler who has been added or edited.
 fn all_changed_places(was: Trip, now: Trip, rule: fn(TravelerId, Traveler) -> Bool) -> Bool {
   claim result == every id, traveler in now.travelers {
@@ -116,17 +101,27 @@ fn all_changed_places(was: Trip, now: Trip, rule: fn(TravelerId, Traveler) -> Bo
   true
 }
 
-pub fn keeps_currencies(was: Trip, now: Trip) -> Bool {
-  now.home == was.home and now.foreign == was.foreign
+// ## Purchases, and what else the holder decides
+
+// A proof starts from any saved trip at all. `State.invariants` rules out one that's already short.
+pub fn stays_covered(was: Trip, now: Trip) -> Bool {
+  now.book.is_covered() or not was.book.is_covered()
 }
 
-pub fn keeps_contributors(was: Trip, now: Trip) -> Bool {
-  was.book.exchanges.all((_, it) => has_same_account(was, now, it.contributor))
-    and was.book.waiting.all((_, it) => has_same_account(was, now, it.contributor))
+pub fn respects_holder(was: Trip, now: Trip, caller: Str) -> Bool {
+  was.signs_in_as(caller, was.holder)
+    or (now.holder == was.holder
+      and now.name == was.name
+      and now.book.purchases == was.book.purchases
+      and now.book.headcounts == was.book.headcounts)
 }
 
-fn has_same_account(was: Trip, now: Trip, id: TravelerId) -> Bool {
-  now.travelers.get(id)?.account == was.travelers.get(id)?.account
+// ## Exchanges
+
+// Any new cash may be older than what's been spent, or be the next to go.
+pub fn only_holder_fills_purse(was: Trip, now: Trip, caller: Str) -> Bool {
+  was.signs_in_as(caller, was.holder)
+    or now.book.exchanges.all((id, exchange) => was.book.exchanges.get(id) == exchange)
 }
 
 // The holder may also end an exchange's wait, by accepting it just as it is or by turning it down.
@@ -149,6 +144,8 @@ pub fn changes_only_own_exchanges(was: Trip, now: Trip, caller: Str) -> Bool {
     })
 }
 
+// ## Locks
+
 pub fn keeps_locked_exchanges(was: Trip, now: Trip) -> Bool {
   was.book.exchanges.all(
     (id, exchange) => now.book.exchanges.get(id) == exchange or not was.book.is_locked(id)
@@ -169,6 +166,14 @@ pub fn locks_only_spent(was: Trip, now: Trip) -> Bool {
     id => was.book.is_locked(id) or (now.book.is_closed() and now.book.exchanges.has(id))
   )
 }
+
+pub fn closing_locks_all(was: Trip, now: Trip) -> Bool {
+  was.book.is_closed()
+    or not now.book.is_closed()
+    or now.book.exchanges.all((id, _) => now.book.once_spent.has(id))
+}
+
+// ## Closing the purse
 
 pub fn only_holder_closes(was: Trip, now: Trip, caller: Str) -> Bool {
   was.signs_in_as(caller, was.holder) or now.book.closing == was.book.closing
@@ -219,6 +224,8 @@ spec fn repaid(entries: Book, who: Int) -> Int {
   entries.repayments.values().sum(it => balances.repaid_by(it, who))
 }
 
+// ## Headcounts
+
 // Prices, and everyone's cash in the purse, are worked out from just these.
 pub fn sets_headcounts_alone(was: Trip, now: Trip) -> Bool {
   now.book.headcounts == was.book.headcounts
@@ -227,11 +234,7 @@ pub fn sets_headcounts_alone(was: Trip, now: Trip) -> Bool {
       and now.book.closing == was.book.closing)
 }
 
-pub fn closing_locks_all(was: Trip, now: Trip) -> Bool {
-  was.book.is_closed()
-    or not now.book.is_closed()
-    or now.book.exchanges.all((id, _) => now.book.once_spent.has(id))
-}
+// ## Repayments
 
 pub fn changes_only_own_repayments(was: Trip, now: Trip, caller: Str) -> Bool {
   was.book.repayments.all((id, repayment) => {
@@ -242,13 +245,6 @@ pub fn changes_only_own_repayments(was: Trip, now: Trip, caller: Str) -> Bool {
     })
 }
 
-// So one that's been recorded either stands as it was, or is in the history as removed.
-pub fn edits_no_repayment(was: Trip, now: Trip) -> Bool {
-  was.book.repayments.all(
-    (id, repayment) => now.book.repayments.get(id) == repayment or not now.book.repayments.has(id)
-  )
-}
-
 pub fn is_party(trip: Trip, repayment: Repayment, caller: Str) -> Bool {
   Repayment { payer, payee, .. } = repayment
   needs_holder = not trip.can_sign_in(payer) or not trip.can_sign_in(payee)
@@ -256,6 +252,35 @@ pub fn is_party(trip: Trip, repayment: Repayment, caller: Str) -> Bool {
     or trip.signs_in_as(caller, payee)
     or (needs_holder and trip.signs_in_as(caller, trip.holder))
 }
+
+// So one that's been recorded either stands as it was, or is in the history as removed.
+pub fn edits_no_repayment(was: Trip, now: Trip) -> Bool {
+  was.book.repayments.all(
+    (id, repayment) => now.book.repayments.get(id) == repayment or not now.book.repayments.has(id)
+  )
+}
+
+// ## Rules that are checked, but not proved
+
+// This is the harm that the rules about purchases and exchanges are there to prevent.
+pub fn only_holder_changes_costs(was: Trip, now: Trip, caller: Str) -> Bool {
+  was.signs_in_as(caller, was.holder)
+    or (now.book.exchanges == was.book.exchanges and now.book.purchases == was.book.purchases)
+    or receipts(now.book) == receipts(was.book)
+}
+
+fn receipts(entries: Book) -> List<Receipt>? {
+  priced = ledger.price(entries) catch _ { return none }
+  priced.receipts
+}
+
+// Otherwise whoever was put out could come straight back.
+pub fn replaces_link(was: Trip, now: Trip) -> Bool {
+  now.invite_code != was.invite_code
+    or all_changed_places(was, now, (id, _) => now.can_sign_in(id) or not was.can_sign_in(id))
+}
+
+// ## What `State.invariants` checks of every saved trip
 
 pub fn keeps_waiting_cash_out(trip: Trip) -> Bool {
   trip.book.waiting.all((id, _) => not trip.book.exchanges.has(id))
