@@ -255,13 +255,23 @@ pub fn Book.remove_purchase(edit self, id: EntryId) {
   @purchases.swap_remove(id)
 }
 
+// Puts an exchange in the purse. If it was waiting, that ends its wait.
 pub fn Book.put_exchange(edit self, id: EntryId, exchange: Exchange) {
   claim @exchanges.get(id) == exchange
   claim every other: EntryId {
     other == id or @exchanges.get(other) == (old @exchanges).get(other)
   }
 
-  claim identical(self, Book { ..old self, exchanges: @exchanges, once_spent: @once_spent })
+  claim every other: EntryId {
+    @waiting.get(other) == if other == id { none } else { (old @waiting).get(other) }
+  }
+
+  claim identical(self, Book {
+    ..old self,
+    exchanges: @exchanges,
+    waiting: @waiting,
+    once_spent: @once_spent,
+  })
 
   claim every other: EntryId {
     @once_spent.has(other)
@@ -275,11 +285,24 @@ pub fn Book.put_exchange(edit self, id: EntryId, exchange: Exchange) {
   }
 
   @lock_spent()
+  @waiting.swap_remove(id)
   @exchanges[id] = exchange
   proof unspent_is_spare(old @exchanges, @exchanges, @purchases, id)
 }
 
+// Has an exchange wait for the holder. If it was in the purse, it comes out.
+pub fn Book.put_waiting(edit self, id: EntryId, exchange: Exchange) {
+  @take_out_of_purse(id)
+  @waiting[id] = exchange
+}
+
+// Removes an exchange, whether or not it's waiting.
 pub fn Book.remove_exchange(edit self, id: EntryId) {
+  @take_out_of_purse(id)
+  @waiting.swap_remove(id)
+}
+
+fn Book.take_out_of_purse(edit self, id: EntryId) {
   claim every other: EntryId {
     @exchanges.get(other) == if other == id { none } else { (old @exchanges).get(other) }
   }

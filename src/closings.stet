@@ -9,7 +9,7 @@ import ../share/ledger
 import ../share/leftovers
 import ./access
 import ./dates
-import ./purchases
+import ./refusals
 import ./saved_trip { Trip }
 import ./state { State }
 import ./trip_rules
@@ -25,8 +25,9 @@ export mutation close(
   var visit = access.as_holder(db, tx.user_id, trip_id)
   visit.check_is_open()
   if not visit.trip.book.waiting.is_empty() {
-    waiting = purchases.name_waiting_cash(visit.trip, visit.trip.book.waiting.values())
-    fail calls.invalid("The purse can't be closed while an exchange is waiting.{waiting}")
+    reason = "The purse can't be closed while an exchange is waiting."
+    waiting = visit.trip.book.waiting.values()
+    fail calls.invalid(refusals.with_waiting_cash(reason, visit.trip, waiting))
   }
 
   seen.check_unchanged(

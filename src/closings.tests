@@ -11,6 +11,7 @@ import ./main { play }
 import ./travelers
 import ./trips
 import ./repayments
+import ./purchases
 
 with scenarios
 
@@ -60,7 +61,7 @@ test "a closing that can't be right is refused, saying why, and locks nothing" {
     check_is_refused(japan, ClosingForm { ..fair, sharers: [0, 3] }, "Only people on")
 
     waiting = japan.record(japan.bo, 9, "2000", "15")
-    check_is_refused(japan, fair, "Waiting for you to accept: Bo's 2,000 JPY.")
+    check_is_refused(japan, fair, "exchange is waiting. Waiting for you to accept: Bo's 2,000 JPY.")
     japan.turn_down(waiting)
     japan.close(japan.ann, ClosingForm { ..fair, date: february(3) })
   })

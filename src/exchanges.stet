@@ -81,7 +81,6 @@ export mutation remove(
   seen.check_unchanged(saved)
   spec was = visit.trip
   visit.trip.book.remove_exchange(id)
-  visit.trip.book.waiting.swap_remove(id)
 
   // This helps to prove State.rules.
   prove trip_rules.changes_only_own_exchanges(was, visit.trip, tx.user_id)
@@ -101,7 +100,6 @@ export mutation accept(
   saved = visit.exchange_to_decide_on(id)
   seen.check_unchanged(saved)
   spec was = visit.trip
-  visit.trip.book.waiting.swap_remove(id)
   visit.trip.book.put_exchange(id, saved)
 
   // These help to prove State.rules.
@@ -120,7 +118,7 @@ export mutation turn_down(
   var visit = access.as_holder(db, tx.user_id, trip_id)
   visit.check_is_open()
   seen.check_unchanged(visit.exchange_to_decide_on(id))
-  visit.trip.book.waiting.swap_remove(id)
+  visit.trip.book.remove_exchange(id)
   db.save_trip(trip_id, visit.trip)
 }
 
@@ -129,8 +127,7 @@ fn enter(edit visit: Visit, id: EntryId, exchange: Exchange) {
   if visit.is_holder() and not visit.trip.book.waiting.has(id) {
     visit.trip.book.put_exchange(id, exchange)
   } else {
-    visit.trip.book.remove_exchange(id)
-    visit.trip.book.waiting[id] = exchange
+    visit.trip.book.put_waiting(id, exchange)
   }
 }
 

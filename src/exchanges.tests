@@ -133,6 +133,15 @@ test "the holder decides only on what they saw, and a correction waits again" {
   })
 }
 
+test "a waiting exchange that's corrected keeps its place among those that wait" {
+  play(() => {
+    japan = to_japan()
+    ids = [1, 2, 3].map(day => japan.record(japan.bo, day, "5000", "40"))
+    correct_cost(japan, japan.bo, ids[0], "41")
+    expect japan.trip().book.waiting.keys() == ids
+  })
+}
+
 test "a dearer cost is never let in, if Bo corrects it as Ann accepts it" {
   play(() => {
     japan = to_japan()

@@ -3,11 +3,12 @@ import calls { Edit, Seen }
 import zone
 import server/backend { Tx }
 import ../share/amounts
-import ../share/book { EntryId, Exchange, Purchase }
+import ../share/book { EntryId, Purchase }
 import ../share/forms { PurchaseForm }
 import ../share/ledger { Shortfall }
 import ./access
 import ./dates
+import ./refusals
 import ./saved_trip { Trip }
 import ./state { State }
 import ./trip_rules
@@ -96,8 +97,9 @@ fn check_covered(trip: Trip, changed: EntryId) {
 
   _ = ledger.price(trip.book) catch short {
     date = trip.book.purchases[changed].date
-    waiting = name_waiting_cash(trip, trip.book.waiting.values().filter(it => it.date <= date))
-    fail calls.invalid(explain(trip, short, changed) + waiting, field: "cash")
+    waiting = trip.book.waiting.values().filter(it => it.date <= date)
+    reason = explain(trip, short, changed)
+    fail calls.invalid(refusals.with_waiting_cash(reason, trip, waiting), field: "cash")
   }
 }
 
@@ -110,14 +112,4 @@ fn explain(trip: Trip, short: Shortfall, changed: EntryId) -> Text {
 
   missing = amounts.with_code(short.purchase.cash - short.available, trip.foreign)
   "That would leave the purse {missing} short for “{short.purchase.description}” on {day}."
-}
-
-// This goes on the end of a refusal.
-pub fn name_waiting_cash(trip: Trip, waiting: [Exchange]) -> Text {
-  if waiting.is_empty() { return "" }
-  named = waiting
-    .sorted_by(it => it.date)
-    .map(it => "{trip.travelers[it.contributor].name}'s {amounts.with_code(it.cash, trip.foreign)}")
-
-  " Waiting for you to accept: {named.join(", ")}."
 }

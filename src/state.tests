@@ -263,11 +263,6 @@ test "only the holder changes the purchases, the name or the holder" {
 
 // ## Exchanges
 
-fn accept(edit trip: Trip, accepted: Exchange) {
-  trip.book.waiting.clear()
-  trip.book.put_exchange(5, accepted)
-}
-
 // Bo can then change his exchanges with nobody's leave.
 fn held_by_bo() -> Trip { Trip { ..sample_trip(), holder: 1 } }
 
@@ -275,8 +270,9 @@ test "only the holder lets cash into the purse" {
   rule = "lets cash into the purse"
   expect broken_in_trip("bo", trip => trip.book.put_exchange(9, exchange(1, 9))).contains(rule)
   expect broken_in_trip("bo", trip => { trip.book.exchanges[2].cost = 9_00 }).contains(rule)
-  expect broken_in_trip("ann", trip => accept(edit trip, exchange(1, 5))) == ""
-  expect broken_in_trip(each("bo", "cy"), trip => accept(edit trip, exchange(1, 5))).contains(rule)
+  expect broken_in_trip("ann", trip => trip.book.put_exchange(5, exchange(1, 5))) == ""
+  expect broken_in_trip(each("bo", "cy"), trip => trip.book.put_exchange(5, exchange(1, 5)))
+    .contains(rule)
 }
 
 test "nobody records, corrects or removes someone else's exchange" {
@@ -296,14 +292,8 @@ test "the holder can accept or turn down what's waiting, but not change it or ma
   expect broken_in_trip("cy", trip => trip.book.waiting.clear()).contains(rule)
   expect broken_in_trip("ann", trip => { trip.book.waiting[5].cost = 9_00 }).contains(rule)
   expect broken_in_trip("ann", trip => { trip.book.waiting[9] = exchange(1, 9) }).contains(rule)
-  expect broken_in_trip("ann", trip => accept(edit trip, exchange(1, 6))).contains(rule)
-
-  made_to_wait = broken_in_trip("ann", trip => {
-    trip.book.remove_exchange(2)
-    trip.book.waiting[2] = exchange(1, 4)
-  })
-
-  expect made_to_wait.contains(rule)
+  expect broken_in_trip("ann", trip => trip.book.put_exchange(5, exchange(1, 6))).contains(rule)
+  expect broken_in_trip("ann", trip => trip.book.put_waiting(2, exchange(1, 4))).contains(rule)
 }
 
 // ## Locks
@@ -504,7 +494,7 @@ test "a trip that was saved short isn't accepted" {
 }
 
 test "waiting cash isn't in the purse" {
-  expect broken_in_trip("ann", trip => trip.book.put_exchange(5, exchange(1, 5)))
+  expect broken_in_trip("ann", trip => { trip.book.exchanges[5] = exchange(1, 5) })
     .contains("waiting cash")
 }
 
