@@ -94,9 +94,9 @@ pub data Book {
   repayments: Map<EntryId, Repayment> = Map(),
   next_id: EntryId = 1,
 
-  // Exchanges that purchases drew on before some later change, or that the purse was ever closed
-  // with. They stay locked, along with any that are spent now.
-  once_spent: Set<EntryId> = Set(),
+  // An exchange that's spent now is locked without being listed here. These are locked whatever is
+  // spent now, since a purchase once drew on them or the purse was once closed with them.
+  recorded_locks: Set<EntryId> = Set(),
 
   // Exchanges that the holder has yet to accept. No price or total looks at these.
   waiting: Map<EntryId, Exchange> = Map(),
@@ -108,7 +108,11 @@ pub data Book {
 pub Exchange is Json
 pub Category is Json
 pub Purchase is Json
-pub Book is Bytes { once_spent as "overtaken" }
+
+// This field keeps its earlier names, so that saved trips open and pages get the same answers. At
+// first it only held spent exchanges that older cash had overtaken, and then any once spent.
+pub Book is Bytes { recorded_locks as "overtaken" }
+pub Book is Json { recorded_locks as "once_spent" }
 
 pub fn Book.new_id(edit self) -> EntryId {
   id = @next_id
@@ -222,26 +226,27 @@ fn Book.is_reached_by(self, spending: Int, id: EntryId) -> Bool {
 }
 
 pub fn Book.is_locked(self, id: EntryId) -> Bool {
-  claim result == (@once_spent.has(id) or is_reached(@exchanges, @purchases, id))
+  claim result == (@recorded_locks.has(id) or is_reached(@exchanges, @purchases, id))
 
-  @once_spent.has(id) or @is_spent(id)
+  @recorded_locks.has(id) or @is_spent(id)
 }
 
 // This comes before any change to the purchases, and any new cash, since either may leave a spent
 // exchange with none of its cash gone.
 fn Book.lock_spent(edit self) {
-  claim identical(self, Book { ..old self, once_spent: @once_spent })
+  claim identical(self, Book { ..old self, recorded_locks: @recorded_locks })
   claim every id: EntryId {
-    @once_spent.has(id) == ((old @once_spent).has(id) or is_reached(@exchanges, @purchases, id))
+    @recorded_locks.has(id)
+      == ((old @recorded_locks).has(id) or is_reached(@exchanges, @purchases, id))
   }
 
   spent = @spent_exchanges()
   for at, id in spent {
     invariant every it: EntryId {
-      @once_spent.has(it) == ((old @once_spent).has(it) or spent[..at].has(it))
+      @recorded_locks.has(it) == ((old @recorded_locks).has(it) or spent[..at].has(it))
     }
 
-    @once_spent.add(id)
+    @recorded_locks.add(id)
   }
 }
 
@@ -270,12 +275,12 @@ pub fn Book.put_exchange(edit self, id: EntryId, exchange: Exchange) {
     ..old self,
     exchanges: @exchanges,
     waiting: @waiting,
-    once_spent: @once_spent,
+    recorded_locks: @recorded_locks,
   })
 
   claim every other: EntryId {
-    @once_spent.has(other)
-      == ((old @once_spent).has(other) or is_reached(old @exchanges, @purchases, other))
+    @recorded_locks.has(other)
+      == ((old @recorded_locks).has(other) or is_reached(old @exchanges, @purchases, other))
   }
 
   // Cash that no purchase has reached isn't needed by any.
@@ -324,12 +329,12 @@ fn Book.take_out_of_purse(edit self, id: EntryId) {
 }
 
 pub fn Book.close(edit self, closing: Closing) {
-  claim identical(self, Book { ..old self, closing, once_spent: @once_spent })
+  claim identical(self, Book { ..old self, closing, recorded_locks: @recorded_locks })
   claim every id: EntryId {
-    @once_spent.has(id) == ((old @once_spent).has(id) or @exchanges.has(id))
+    @recorded_locks.has(id) == ((old @recorded_locks).has(id) or @exchanges.has(id))
   }
 
-  for id, _ in @exchanges { @once_spent.add(id) }
+  for id, _ in @exchanges { @recorded_locks.add(id) }
   @closing = closing
 }
 

@@ -61,7 +61,7 @@ export mutation correct(
   prove trip_rules.changes_only_own_exchanges(was, visit.trip, tx.user_id)
   prove trip_rules.changes_only_own_repayments(was, visit.trip, tx.user_id)
   prove trip_rules.sets_headcounts_alone(was, visit.trip)
-  prove trip_rules.keeps_once_spent(was, visit.trip)
+  prove trip_rules.keeps_recorded_locks(was, visit.trip)
   prove trip_rules.keeps_locks(was, visit.trip)
   prove trip_rules.keeps_locked_exchanges(was, visit.trip)
   db.save_trip(trip_id, visit.trip)

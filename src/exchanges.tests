@@ -251,6 +251,15 @@ test "a spent exchange can't be made dearer by removing the dinner and entering 
   })
 }
 
+test "the recorded locks are sent under the name that pages already know" {
+  play(() => {
+    japan = to_japan()
+    id = japan.exchange(japan.ann, 2, "10000", "70")
+    japan.remove_purchase(japan.dine())
+    expect japan.bo.post_call(Server.trips.one(japan.id)).contains("\"once_spent\":[{id}]")
+  })
+}
+
 // ## Through the page
 
 test "exchanges are listed oldest first, with each one's rate and what's left" with test_tabs {

@@ -281,11 +281,11 @@ fn rules_for_locks(before: State, after: State, edit tx: saved_state.Tx) {
   )
   proved require keeps_locks
 
-  keeps_once_spent = tx.keeps_rule(
+  keeps_recorded_locks = tx.keeps_rule(
     "an exchange that was once spent stays locked for good",
-    all_edits(before, after, trip_rules.keeps_once_spent),
+    all_edits(before, after, trip_rules.keeps_recorded_locks),
   )
-  proved require keeps_once_spent
+  proved require keeps_recorded_locks
 
   locks_only_spent = tx.keeps_rule(
     "an exchange is only locked by being spent, or by a closing",

@@ -146,7 +146,7 @@ test "a new trip has no account but its holder's, and nothing locked" {
   match each(0, 1, 2) {
     0 => trip.travelers[1].account = "bo"
     1 => trip.travelers[1].account = "ann"
-    else => _ = trip.book.once_spent.add(1)
+    else => _ = trip.book.recorded_locks.add(1)
   }
 
   expect broken_by("ann", db => db.save_trip("new", trip)).contains("a new trip")
@@ -322,7 +322,7 @@ test "no change unlocks a spent exchange" {
 test "an overtaken exchange stays locked for good, whatever happens to the purchases" {
   var late = sample_trip()
   late.book.put_exchange(8, exchange(2, 1))
-  expect late.book.once_spent == Set.of([1])
+  expect late.book.recorded_locks == Set.of([1])
 
   var changed = copy late.book
   match each(0, 1, 2) {
@@ -332,19 +332,20 @@ test "an overtaken exchange stays locked for good, whatever happens to the purch
   }
 
   expect broken_in_trip("ann", trip => { trip.book = changed }, from: late) == ""
-  changed.once_spent.swap_remove(1)
+  changed.recorded_locks.swap_remove(1)
   expect broken_in_trip("ann", trip => { trip.book = changed }, from: late).contains("for good")
 }
 
 test "an exchange is only locked by being spent" {
   id = each(2, 5, 9)
-  expect broken_in_trip("ann", trip => { _ = trip.book.once_spent.add(1) }) == ""
-  expect broken_in_trip("ann", trip => { _ = trip.book.once_spent.add(id) }).contains("only locked")
+  expect broken_in_trip("ann", trip => { _ = trip.book.recorded_locks.add(1) }) == ""
+  expect broken_in_trip("ann", trip => { _ = trip.book.recorded_locks.add(id) })
+    .contains("only locked")
 }
 
 test "closing locks every exchange, and nothing else" {
   var changed = closed_trip()
-  changed.book.once_spent.add(9)
+  changed.book.recorded_locks.add(9)
   expect broken_by("ann", db => db.save_trip("japan", changed), from: ready_to_close())
     .contains("only locked")
   expect broken_in_trip("ann", trip => { trip.book.closing = closing() }, from: ready_to_close())

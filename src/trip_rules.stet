@@ -22,7 +22,7 @@ pub fn may_delete(trip: Trip, caller: Str) -> Bool {
 
 // The rules below only see edits, so a trip mustn't start with what they would refuse.
 pub fn starts_afresh(trip: Trip) -> Bool {
-  trip.travelers.count(it => it.account is not none) == 1 and trip.book.once_spent.is_empty()
+  trip.travelers.count(it => it.account is not none) == 1 and trip.book.recorded_locks.is_empty()
 }
 
 pub fn keeps_currencies(was: Trip, now: Trip) -> Bool {
@@ -156,13 +156,13 @@ pub fn keeps_locks(was: Trip, now: Trip) -> Bool {
   was.book.spent_exchanges().all(id => now.book.is_locked(id))
 }
 
-pub fn keeps_once_spent(was: Trip, now: Trip) -> Bool {
-  was.book.once_spent.all(id => now.book.once_spent.has(id))
+pub fn keeps_recorded_locks(was: Trip, now: Trip) -> Bool {
+  was.book.recorded_locks.all(id => now.book.recorded_locks.has(id))
 }
 
 // Otherwise someone could be kept from correcting cash that was never spent or in a closing.
 pub fn locks_only_spent(was: Trip, now: Trip) -> Bool {
-  now.book.once_spent.all(
+  now.book.recorded_locks.all(
     id => was.book.is_locked(id) or (now.book.is_closed() and now.book.exchanges.has(id))
   )
 }
@@ -170,7 +170,7 @@ pub fn locks_only_spent(was: Trip, now: Trip) -> Bool {
 pub fn closing_locks_all(was: Trip, now: Trip) -> Bool {
   was.book.is_closed()
     or not now.book.is_closed()
-    or now.book.exchanges.all((id, _) => now.book.once_spent.has(id))
+    or now.book.exchanges.all((id, _) => now.book.recorded_locks.has(id))
 }
 
 // ## Closing the purse
