@@ -164,7 +164,8 @@ pub data ClosingPart {
   loss: Int = 0,        // Their part of the loss, which is negative for a gain.
 }
 
-pub fn ClosingPart.net(self) -> Int { @left - @taken - @home_money - @loss }
+pub fn ClosingPart.charged(self) -> Int { @taken + @home_money + @loss }
+pub fn ClosingPart.net(self) -> Int { @left - @charged() }
 
 // This is positive for someone who is owed money.
 pub fn Balance.net(self) -> Int {

@@ -17,7 +17,7 @@ pub fn Ledger.cost_spent(self) -> Int { @receipts.sum(receipt => receipt.cost) }
 pub fn Ledger.cash_left(self) -> Int { @lots.sum(lot => lot.cash_left()) }
 pub fn Ledger.cost_left(self) -> Int { @lots.sum(lot => lot.cost_left()) }
 
-// One traveler's cash that's still in the purse, and what it cost them.
+// What the purchases have left of one traveler's cash, and what that cost them.
 pub data Holding { key owner: TravelerId, cash: Int, cost: Int }
 
 pub fn Ledger.holding(self, owner: TravelerId) -> Holding {
@@ -30,6 +30,11 @@ pub fn Ledger.holding(self, owner: TravelerId) -> Holding {
     cash: theirs.sum(lot => lot.cash_left()),
     cost: theirs.sum(lot => lot.cost_left()),
   }
+}
+
+// What a traveler has in the purse now. A closed purse is empty, whatever the purchases left in it.
+pub fn in_purse(entries: Book, priced: Ledger, owner: TravelerId) -> Holding {
+  if entries.is_closed() { Holding { owner, cash: 0, cost: 0 } } else { priced.holding(owner) }
 }
 
 // All that's left in the purse is someone's, and none of it is counted twice.

@@ -60,11 +60,13 @@ pub fn statements(db: State, account: Str) -> List<Statement> {
 
 pub fn Visit.is_holder(self) -> Bool { @me == @trip.holder }
 
-pub fn Visit.check_is_open(self) {
+// `advice` takes the place of the usual words on how to reopen it.
+pub fn Visit.check_is_open(self, advice: Text? = none) {
   claim succeeds == (@trip.book.closing is none)
 
   if @trip.book.is_closed() {
-    fail calls.invalid("The purse is closed. {@trip.holder_name()} can reopen it from Settle up.")
+    usual = "{@trip.holder_name()} can reopen it from Settle up."
+    fail calls.invalid("The purse is closed. {advice else usual}")
   }
 }
 

@@ -55,9 +55,9 @@ pub fn of(trip_id: Str, trip: Trip, me: TravelerId, removed: [RemovedRepayment])
   priced = ledger.price(trip.book) catch _ { panic("the rules keep every purchase covered") }
   everyone = balances.of_book(trip.travelers.size, trip.book, priced)
   proof ledger.spent_is_drawn(trip.book, priced, me)
-  holding = priced.holding(me)
+  in_purse = ledger.in_purse(trip.book, priced, me)
   closing = trip.book.closing.map(it => ClosingLine {
-    cash_left: holding.cash,
+    cash_left: priced.holding(me).cash,
     cash_taken: it.taken_by(me),
   })
 
@@ -69,8 +69,8 @@ pub fn of(trip_id: Str, trip: Trip, me: TravelerId, removed: [RemovedRepayment])
     foreign: trip.foreign,
     headcount: trip.book.headcounts.get(me),
     balance: everyone[me],
-    cash_left: if closing is none { holding.cash } else { 0 },
-    cost_left: if closing is none { holding.cost } else { 0 },
+    cash_left: in_purse.cash,
+    cost_left: in_purse.cost,
     exchanges: accepted_lines(priced, me) + waiting_lines(trip.book, me),
     purchases: purchase_lines(priced, trip.book.headcounts, me),
     repayments: repayment_lines(trip, me),

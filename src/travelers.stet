@@ -88,17 +88,14 @@ export mutation set_headcount(
   traveler: TravelerId,
   change: Edit<Headcount>,
 ) -> Headcount {
-  var trip = access.as_holder(db, tx.user_id, trip_id).trip
-  check_is_listed(trip, traveler)
-  saved = trip.book.headcounts.get(traveler)
+  var visit = access.as_holder(db, tx.user_id, trip_id)
+  check_is_listed(visit.trip, traveler)
+  saved = visit.trip.book.headcounts.get(traveler)
   headcount = change.over(saved)
   if headcount == saved { return saved }
-  if trip.book.is_closed() {
-    fail calls.invalid("The purse is closed. Reopen it from Settle up first.")
-  }
-
-  trip.book.headcounts.set(traveler, headcount)
-  db.save_trip(trip_id, trip)
+  visit.check_is_open(advice: "Reopen it from Settle up first.")
+  visit.trip.book.headcounts.set(traveler, headcount)
+  db.save_trip(trip_id, visit.trip)
   headcount
 }
 

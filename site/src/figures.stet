@@ -23,10 +23,9 @@ pub fn standings(trip: TripView, prices: Ledger) -> List<Balance> {
   balances.of_book(trip.travelers.size, trip.book, prices)
 }
 
-// A closed purse is empty, whatever the purchases left in it.
+// This leaves out those who have no cash in it.
 pub fn in_purse(trip: TripView, prices: Ledger) -> List<Holding> {
-  if trip.book.is_closed() { return [] }
-  trip.travelers.map(it => prices.holding(it.id)).filter(it => it.cash > 0)
+  trip.travelers.map(it => ledger.in_purse(trip.book, prices, it.id)).filter(it => it.cash > 0)
 }
 
 // Returns none if they didn't share it.

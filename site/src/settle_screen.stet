@@ -122,20 +122,21 @@ view RepaymentRow(trip: TripView, id: EntryId, repayment: Repayment) {
   </li>
 }
 
-// `set_aside` is the cost of their cash in the purse, or else all that the closing charges them.
-data Row { id: TravelerId, name: Text, put_in: Int, set_aside: Int, balance: Balance, net: Int }
+// `deducted` is all that comes off what they put in, apart from their shares. It's one column under
+// either heading, so the table keeps its order as the purse is closed or reopened.
+data Row { id: TravelerId, name: Text, put_in: Int, deducted: Int, balance: Balance, net: Int }
 
 Row is fields.Fields
 
 fn rows_for(trip: TripView, priced: Ledger) -> List<Row> {
   var rows = List<Row>()
   for id, balance in figures.standings(trip, priced) {
-    (name, left) = (people.name(trip, id), priced.holding(id).cost)
+    in_purse = ledger.in_purse(trip.book, priced, id).cost
     rows.push(Row {
       id,
-      name,
-      put_in: balance.paid + left,
-      set_aside: left - balance.closing.net(),
+      name: people.name(trip, id),
+      put_in: balance.paid + in_purse + balance.closing.left,
+      deducted: in_purse + balance.closing.charged(),
       balance,
       net: balance.net(),
     })
@@ -148,7 +149,7 @@ view Workings(trip: TripView, priced: Ledger) {
   live columns = [
     data_table.column("name", "Traveler", cell_class: "card-top"),
     data_table.column("put_in", "Put in"),
-    data_table.column("set_aside", if trip.book.is_closed() { "Closing" } else { "In the purse" }),
+    data_table.column("deducted", if trip.book.is_closed() { "Closing" } else { "In the purse" }),
     data_table.column("balance.share", "Shares"),
     data_table.column("balance.repaid", "Repaid"),
     data_table.column("net", "Balance", cell_class: "card-top"),
@@ -164,7 +165,7 @@ view Workings(trip: TripView, priced: Ledger) {
             <Face trip={trip} id={row.id}/><strong>{row.name}</strong>
           </span>
           "put_in" => "{money.cost(trip, row.put_in)}"
-          "set_aside" => "{money.signed(trip, -row.set_aside)}"
+          "deducted" => "{money.signed(trip, -row.deducted)}"
           "balance.share" => "{money.signed(trip, -row.balance.share)}"
           "balance.repaid" => "{money.signed(trip, row.balance.repaid)}"
           else => <strong>{money.signed(trip, row.net)}</strong>
