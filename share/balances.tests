@@ -1,7 +1,8 @@
 import ./amounts
-import ./book { Closing, Headcount }
+import ./book { Closing }
 import ./ledger { Entry, Few, Who, book_of, covered_book_of }
 import ./purse { march }
+import ./sharing { counting_as }
 
 test "someone is owed for their cash that's been spent, and not for what's still in the purse" {
   receipts = ledger.price(book_of([:exchange(1, 1, 40, 20), :purchase(1, 1, 12)])).receipts
@@ -11,7 +12,7 @@ test "someone is owed for their cash that's been spent, and not for what's still
   expect of_travelers(3, receipts, [repayment], Headcounts {}).map(it => it.net()) == [-1, 1, 0]
 }
 
-test "the odd cent goes to each sharer in turn" {
+test "if nothing is entered between three like purchases, their odd cents even out" {
   tea = Entry.purchase(2, 1, 1)
   receipts = ledger.price(book_of([:exchange(0, 1, 3, 3), tea, tea, tea])).receipts
   expect receipts.all(receipt => receipt.cost == 7)
@@ -95,14 +96,6 @@ test "after a loss or a gain, what some owe is what the others are owed" (
   expect nets_when_closed(made, closing).sum() == 0
 }
 
-// ## Counting as more than one
-
-fn counting_as(numbers: [Headcount]) -> Headcounts {
-  var headcounts = Headcounts {}
-  for who, number in numbers { headcounts.set(who, number) }
-  headcounts
-}
-
 test "a purchase and a closing's loss are split in proportion to the headcounts" {
   var made = book_of([:exchange(1, 1, 40, 20), :purchase(1, 1, 12)])
   made.headcounts = counting_as([1, 2, 9, 4])
@@ -110,64 +103,4 @@ test "a purchase and a closing's loss are split in proportion to the headcounts"
   all = of_book(4, made, ledger.price(made))
   expect all.map(it => it.share) == [14, 28, 0, 0]
   expect all.map(it => it.closing.loss) == [10, 0, 0, 40]
-}
-
-test "over enough purchases, the odd cents even out" {
-  var paid = [0, 0, 0]
-  for turn in 0..7 {
-    for share in split(100, [0, 1, 2], counting_as([1, 2, 4]), turn) {
-      paid[share.traveler] += share.cost
-    }
-  }
-
-  expect paid == [100, 200, 400]
-}
-
-test "the largest group shares the largest loss or gain" {
-  (sharers, headcounts) = (List.filled_by(30, who => Size(who)), counting_as([Headcount(9); 30]))
-  sign = each(1, -1)
-  parts = split(sign * 999_999_999_999, sharers, headcounts, 0).map(it => sign * it.cost)
-  expect (parts.count(it => it == 33_333_333_333), parts.count(it => it == 33_333_333_334))
-    == (21, 9)
-}
-
-// This is how a cost was split before there were headcounts.
-fn equal_parts(cost: Int, count: Int, turn: Int) -> List<Int> {
-  var parts = List<Int>(), carry = turn.floor_mod(count)
-  for _ in 0..count {
-    carry += cost.floor_mod(count)
-    extra = if carry >= count { 1 } else { 0 }
-    carry -= extra * count
-    parts.push(cost.floor_div(count) + extra)
-  }
-
-  parts
-}
-
-type GroupSize = Int where 1 <= it <= 30
-
-test "if the sharers all count as 1, the odd cents fall as they always have" (
-  cost: i32,
-  count: GroupSize,
-  turn: u16,
-  bystander: Headcount,
-) {
-  sharers = List.filled_by(count, at => Size(at + 1))
-  expect split(cost, sharers, counting_as([bystander]), turn).map(it => it.cost)
-    == equal_parts(cost, count, turn)
-}
-
-type Numbers = List<Headcount> where 1 <= it.size <= 30
-
-test "a traveler pays what that many people would, each ticked by name" (
-  cost: i32,
-  numbers: Numbers,
-  turn: u16,
-) {
-  singles = equal_parts(cost, numbers.sum(), turn)
-  sharers = List.filled_by(numbers.size, who => Size(who))
-  for who, share in split(cost, sharers, counting_as(numbers), turn) {
-    first = numbers[..who].sum()
-    expect share.cost == singles[first..first + numbers[who]].sum()
-  }
 }

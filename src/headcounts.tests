@@ -4,8 +4,8 @@ import calls { Edit, Seen }
 import tasks
 import test_tabs { BrowserTab, css }
 import server/scenarios { becomes_true, kill, start }
-import ../share/balances
 import ../share/book { Headcount }
+import ../share/sharing
 import ./account { joined }
 import ./closings
 import ./group { Group, all_changed_back, at_the_end, column }
@@ -21,7 +21,7 @@ fn headcounts(japan: Group) -> List<Int> {
 
 fn last_shares(japan: Group) -> List<Int> {
   receipt = japan.priced().receipts.last() else panic("there's a purchase")
-  balances.shares(receipt, japan.trip().book.headcounts).map(share => share.cost)
+  sharing.shares(receipt, japan.trip().book.headcounts).map(share => share.cost)
 }
 
 test "a headcount goes for what's already entered, and moves no price and nobody's cash" {

@@ -5,6 +5,7 @@ import ../share/balances { Balance }
 import ../share/book { Book, Exchange, Headcount, Headcounts, Repayment, TravelerId }
 import ../share/currencies { Currency }
 import ../share/ledger { Ledger }
+import ../share/sharing
 import ./events { RemovedRepayment }
 import ./saved_trip { Trip }
 
@@ -98,12 +99,12 @@ fn waiting_lines(entries: Book, me: TravelerId) -> List<ExchangeLine> {
 
 fn purchase_lines(priced: Ledger, headcounts: Headcounts, me: TravelerId) -> List<PurchaseLine> {
   claim result.sum(line => line.share)
-    == priced.receipts.sum(it => balances.charged_to(it, headcounts, me))
+    == priced.receipts.sum(it => sharing.charged_to(it, headcounts, me))
 
   priced.receipts.filter(receipt => receipt.purchase.sharers.has(me)).map(receipt => PurchaseLine {
     date: receipt.purchase.date,
     description: receipt.purchase.description,
-    share: balances.share_for(receipt, headcounts, me),
+    share: sharing.share_for(receipt, headcounts, me),
   })
 }
 

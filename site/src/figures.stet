@@ -5,6 +5,7 @@ import ../../share/balances { Balance }
 import ../../share/book { Book, EntryId, TravelerId }
 import ../../share/ledger { Holding, Ledger, Receipt }
 import ../../share/purse { Lot }
+import ../../share/sharing
 import ../../src/trips { TripView }
 
 pub fn priced(trip: TripView) -> Ledger {
@@ -30,7 +31,7 @@ pub fn in_purse(trip: TripView, prices: Ledger) -> List<Holding> {
 
 // Returns none if they didn't share it.
 pub fn share_of(trip: TripView, receipt: Receipt, traveler: TravelerId) -> Int? {
-  balances.shares(receipt, trip.book.headcounts)
+  sharing.shares(receipt, trip.book.headcounts)
     .first_where(share => share.traveler == traveler)?.cost
 }
 

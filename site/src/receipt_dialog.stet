@@ -2,8 +2,8 @@
 import calls
 import locale
 import widgets/dialog
-import ../../share/balances
 import ../../share/ledger { Receipt }
+import ../../share/sharing
 import ../../src/purchases
 import ../../src/trips { TripView }
 import ./money
@@ -57,7 +57,7 @@ view ReceiptDetails(trip: TripView, receipt: Receipt) {
   <div class="preview"><Draws trip={trip} receipt={receipt}/></div>
   <h3>"Shared by"</h3>
   <ul class="list shares">
-    for share in balances.shares(receipt, trip.book.headcounts) {
+    for share in sharing.shares(receipt, trip.book.headcounts) {
       <li>
         <Face trip={trip} id={share.traveler}/>
         <div>
