@@ -1,9 +1,10 @@
-// What each traveler owes or is owed at home, and how to settle it.
-import ./book { Book, Closing, Headcounts, Repayment, TravelerId }
+// Adds up what each traveler owes or is owed at home.
+import ./book { Book, Headcounts, Repayment }
+import ./closing_parts { ClosingPart, is_part_in, parts_total, unaccounted }
 import ./leftovers { Reckoning }
 import ./ledger { Ledger, Receipt }
-import ./purse { cash_held, cost_drawn, cost_held }
-import ./sharing { charged_to, loss_shares, share_at, shares }
+import ./purse { cost_drawn }
+import ./sharing { charged_to, share_at, shares }
 
 pub spec fn repaid_by(repayment: Repayment, traveler: Int) -> Int {
   given = if repayment.payer == traveler { repayment.amount } else { 0 }
@@ -19,17 +20,6 @@ pub data Balance {
   closing: ClosingPart = ClosingPart {},
 }
 
-// One traveler's part in a closing. It's all zero while the purse is open.
-pub data ClosingPart {
-  left: Int = 0,        // What their cash that was left cost them.
-  taken: Int = 0,       // What the cash that they took cost.
-  home_money: Int = 0,  // What the cash that was changed back fetched, if they have that.
-  loss: Int = 0,        // Their part of the loss, which is negative for a gain.
-}
-
-pub fn ClosingPart.charged(self) -> Int { @taken + @home_money + @loss }
-pub fn ClosingPart.net(self) -> Int { @left - @charged() }
-
 // This is positive for someone who is owed money.
 pub fn Balance.net(self) -> Int {
   claim result == net_of(self)
@@ -37,7 +27,7 @@ pub fn Balance.net(self) -> Int {
   @paid - @share + @repaid + @closing.net()
 }
 
-spec fn net_of(balance: Balance) -> Int {
+pub spec fn net_of(balance: Balance) -> Int {
   ClosingPart { left, taken, home_money, loss } = balance.closing
   balance.paid - balance.share + balance.repaid + left - taken - home_money - loss
 }
@@ -84,7 +74,7 @@ pub fn after_closing(
     total(result) == total(old all) + unaccounted(reckoning, priced)
   }
 
-  parts = closing_parts(all.size, priced, reckoning, headcounts)
+  parts = closing_parts.of(all.size, priced, reckoning, headcounts)
   for who, part in parts {
     invariant all.size == parts.size
     invariant every id, was in old all {
@@ -99,106 +89,6 @@ pub fn after_closing(
   }
 
   all
-}
-
-// Returns a part for each traveler, by id.
-pub fn closing_parts(
-  count: Size,
-  priced: Ledger,
-  reckoning: Reckoning,
-  headcounts: Headcounts,
-) -> List<ClosingPart> {
-  claim result.size == count and parts_total(result) == unaccounted(reckoning, priced)
-  claim every who, part in result { is_part_in(reckoning, priced, headcounts, who, part) }
-
-  var parts = List.filled(count, ClosingPart {})
-  for at, lot in priced.lots {
-    invariant parts_total(parts) == priced.lots[..at].sum(it => it.cost_left())
-    invariant parts.size == count and every who, part in parts {
-      part == ClosingPart { left: part.left } and part.left == cost_held(priced.lots[..at], who)
-    }
-
-    parts[lot.exchange.contributor].left += lot.cost_left()
-  }
-
-  spec credited = parts
-  for at, cost in reckoning.cost_taken {
-    invariant parts_total(parts) == priced.cost_left() - reckoning.cost_taken[..at].sum()
-    invariant parts.size == count and every who, part in parts {
-      part == ClosingPart {
-        ..credited[who],
-        taken: if who < at { reckoning.cost_taken[who] } else { 0 },
-      }
-    }
-
-    parts[at].taken = cost
-  }
-
-  parts[reckoning.closing.keeper].home_money = reckoning.closing.home_money
-
-  spec charged = parts
-  losses = loss_shares(reckoning, headcounts)
-  for at, share in losses {
-    invariant parts_total(parts) == parts_total(charged) - losses[..at].sum(it => it.cost)
-    invariant parts.size == count and every who, part in parts {
-      part == ClosingPart { ..charged[who], loss: part.loss }
-        and part.loss == losses[..at].sum(it => if it.traveler == who { it.cost } else { 0 })
-    }
-
-    parts[share.traveler].loss += share.cost
-  }
-
-  parts
-}
-
-// They're credited with their own cash, and charged with just what the closing gives them.
-spec fn is_part_in(
-  reckoning: Reckoning,
-  priced: Ledger,
-  headcounts: Headcounts,
-  who: Int,
-  part: ClosingPart,
-) -> Bool {
-  part.left == cost_held(priced.lots, who)
-    and part.taken == (reckoning.cost_taken.get(who) else 0)
-    and part.home_money
-      == (if who == reckoning.closing.keeper { reckoning.closing.home_money } else { 0 })
-    and part.loss
-      == loss_shares(reckoning, headcounts).sum(it => if it.traveler == who { it.cost } else { 0 })
-}
-
-spec fn parts_total(parts: [ClosingPart]) -> Int {
-  parts.sum(it => it.left - it.taken - it.home_money - it.loss)
-}
-
-// `leftovers.price` claims that this is nothing.
-spec fn unaccounted(reckoning: Reckoning, priced: Ledger) -> Int {
-  priced.cost_left() - reckoning.cost_taken.sum() - reckoning.closing.home_money - reckoning.loss
-}
-
-// If everyone takes back just their own cash, the closing changes nobody's balance.
-pub proof fn own_cash_changes_nothing(
-  closing: Closing,
-  priced: Ledger,
-  headcounts: Headcounts,
-  who: TravelerId,
-  part: ClosingPart,
-) {
-  require every lot in priced.lots { lot.exchange.contributor < closing.taken.size }
-  require every owner, cash in closing.taken { cash == cash_held(priced.lots, owner) }
-  claim if leftovers.price(closing, priced) returns reckoning {
-    if is_part_in(reckoning, priced, headcounts, who, part) {
-      part.left == part.taken and part.home_money == 0 and part.loss == 0
-    }
-  }
-
-  ledger.holdings_add_up(priced, closing.taken.size)
-  prove identical(
-    closing.taken,
-    range_list(0, closing.taken.size).map(owner => cash_held(priced.lots, owner)),
-  )
-  prove closing.taken.sum()
-    == range_list(0, closing.taken.size).sum(owner => cash_held(priced.lots, owner))
 }
 
 // Gives what just these entries do to each traveler's balance, by id.
@@ -283,46 +173,4 @@ fn add_receipt(edit all: List<Balance>, receipt: Receipt, headcounts: Headcounts
   }
 }
 
-spec fn total(all: [Balance]) -> Int { all.sum(it => net_of(it)) }
-
-pub data Transfer { payer: TravelerId, payee: TravelerId, amount: Int }
-
-// Suggests repayments that would leave everyone even. Whoever owes most pays whoever is owed most,
-// so each one settles at least one person.
-pub fn settle(all: [Balance]) -> List<Transfer> {
-  claim if total(all) == 0 {
-    every who, balance in all { net_of(balance) + transferred_by(result, who) == 0 }
-  }
-
-  // Nobody is asked to pay unless they owe, or to pay someone who isn't owed.
-  claim every it in result { it.amount > 0 and owes_to(all, it.payer, it.payee) }
-
-  var nets = all.map(balance => balance.net()), transfers = List<Transfer>()
-  loop {
-    invariant nets.size == all.size and nets.sum() == total(all)
-    invariant every who, balance in all {
-      nets[who] == net_of(balance) + transferred_by(transfers, who)
-        and min(net_of(balance), 0) <= nets[who] <= max(net_of(balance), 0)
-    }
-
-    invariant every it in transfers { it.amount > 0 and owes_to(all, it.payer, it.payee) }
-
-    (lowest, highest) = (nets.min() else 0, nets.max() else 0)
-    amount = min(-lowest, highest)
-    if amount <= 0 { return transfers }
-    (some(payer), some(payee)) =
-      (nets.find(lowest), nets.find(highest)) else panic("both are listed")
-    nets[payer] += amount
-    nets[payee] -= amount
-    transfers.push(Transfer { payer, payee, amount })
-  }
-}
-
-spec fn transferred_by(transfers: [Transfer], traveler: Int) -> Int {
-  transfers.sum(it => if it.payer == traveler { it.amount } else { 0 })
-    - transfers.sum(it => if it.payee == traveler { it.amount } else { 0 })
-}
-
-spec fn owes_to(all: [Balance], payer: TravelerId, payee: TravelerId) -> Bool {
-  max(payer, payee) < all.size and net_of(all[payer]) < 0 < net_of(all[payee])
-}
+pub spec fn total(all: [Balance]) -> Int { all.sum(it => net_of(it)) }

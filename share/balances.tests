@@ -19,23 +19,6 @@ test "if nothing is entered between three like purchases, their odd cents even o
   expect of_travelers(3, receipts, [], Headcounts {}).map(it => it.share) == [7, 7, 7]
 }
 
-test "the suggested repayments leave everyone even" (entries: List<Entry>) {
-  receipts = ledger.price(covered_book_of(entries)).receipts
-  before = of_travelers(4, receipts, [], Headcounts {})
-  transfers = settle(before)
-  expect transfers.size <= 3
-  expect transfers.all(it => before[it.payer].net() < 0 < before[it.payee].net())
-
-  repayments = transfers.map(it => Repayment {
-    payer: it.payer,
-    payee: it.payee,
-    date: march(9),
-    amount: it.amount,
-  })
-
-  expect of_travelers(4, receipts, repayments, Headcounts {}).all(balance => balance.net() == 0)
-}
-
 test "all that someone put in is either credited to them or still theirs" (entries: List<Entry>) {
   made = covered_book_of(entries)
   priced = ledger.price(made)

@@ -7,8 +7,9 @@ import server/http { Request, SignedIn }
 import server/sheets
 import server/verbs { Verbs }
 import ../share/amounts
-import ../share/balances { Balance, ClosingPart }
+import ../share/balances { Balance }
 import ../share/book { Purchase }
+import ../share/closing_parts { ClosingPart }
 import ../share/ledger { Ledger }
 import ../share/leftovers { Reckoning }
 import ./access
@@ -87,7 +88,7 @@ fn lines(trip: Trip) -> List<Line> {
 fn closing_lines(trip: Trip, priced: Ledger, reckoning: Reckoning) -> List<Line> {
   Reckoning { closing, cash_left, cost_left, cost_taken, cash_missing, loss } = reckoning
   (date, count) = (closing.date, trip.travelers.size)
-  parts = balances.closing_parts(count, priced, reckoning, trip.book.headcounts)
+  parts = closing_parts.of(count, priced, reckoning, trip.book.headcounts)
 
   credits = parts.map(it => ClosingPart { left: it.left })
   var found: List<Line> = [closing_line(date, "Left in the purse", cash_left, cost_left, credits)]

@@ -3,8 +3,8 @@ import test_tabs { BrowserTab, css, open_blank_tab }
 import time { Date }
 import server/scenarios { TestClient, becomes_true, kill, start, wait }
 import ../share/amounts
-import ../share/balances { ClosingPart }
 import ../share/book { EntryId, Headcount, TravelerId }
+import ../share/closing_parts { ClosingPart }
 import ../share/forms { ClosingForm }
 import ../share/ledger { Day, Few }
 import ./account { joined }

@@ -2,8 +2,8 @@
 import editing { Draft }
 import widgets/dialog
 import ../../share/amounts
-import ../../share/balances { Transfer }
 import ../../share/forms { RepaymentForm }
+import ../../share/settling { Transfer }
 import ../../src/repayments
 import ../../src/trips { TripView }
 import ./entry_fields { AmountField, DateField, TravelerField }

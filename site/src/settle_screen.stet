@@ -4,9 +4,10 @@ import icons { Icon }
 import locale
 import extra/data_table
 import widgets/dialog
-import ../../share/balances { Balance, Transfer }
+import ../../share/balances { Balance }
 import ../../share/book { EntryId, Repayment, TravelerId }
 import ../../share/ledger { Ledger }
+import ../../share/settling { Transfer }
 import ../../src/repayments
 import ../../src/trips { TripView }
 import ./closing_figures { ClosingCard }
@@ -21,7 +22,7 @@ import ./trip_layout { TripLayout }
 view SettleScreen(trip_id: Text) at "/trips/{trip_id}/settle" in TripLayout {
   live trip = await Server.trips.one(trip_id)
   live priced = figures.priced(@trip)
-  live transfers = balances.settle(figures.standings(@trip, @priced))
+  live transfers = settling.settle(figures.standings(@trip, @priced))
   var recording: Transfer? = none
 
   <title>"Settle up · {@trip.name}"</title>
