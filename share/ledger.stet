@@ -37,44 +37,9 @@ pub fn in_purse(entries: Book, priced: Ledger, owner: TravelerId) -> Holding {
   if entries.is_closed() { Holding { owner, cash: 0, cost: 0 } } else { priced.holding(owner) }
 }
 
-// All that's left in the purse is someone's, and none of it is counted twice.
-pub proof fn holdings_add_up(priced: Ledger, traveler_count: Size) {
-  require every lot in priced.lots { lot.exchange.contributor < traveler_count }
-
-  spec everyone = range_list(0, traveler_count)
-  claim everyone.sum(owner => cash_held(priced.lots, owner)) == priced.cash_left()
-  claim everyone.sum(owner => cost_held(priced.lots, owner)) == priced.cost_left()
-
-  sum_by_owner(
-    priced.lots,
-    traveler_count,
-    lot => lot.cash_left(),
-    it => cash_held(priced.lots, it),
-  )
-  sum_by_owner(
-    priced.lots,
-    traveler_count,
-    lot => lot.cost_left(),
-    it => cost_held(priced.lots, it),
-  )
-}
-
 // What has gone from one traveler's lots cost them this.
 pub spec fn cost_gone(lots: [Lot], owner: Int) -> Int {
   lots.sum(lot => if lot.exchange.contributor == owner { lot.cost_spent() } else { 0 })
-}
-
-// That's just what the receipts credit them with.
-pub proof fn spent_is_drawn(entries: Book, priced: Ledger, owner: TravelerId) {
-  require are_lots_of(priced.lots, entries) and keeps_owners(entries, priced.lots, priced.receipts)
-  claim cost_gone(priced.lots, owner) == priced.receipts.sum(it => cost_drawn(it.draws, owner))
-
-  sum_of_lots(
-    priced.lots,
-    entries,
-    lot => if lot.exchange.contributor == owner { lot.exchange.cost } else { 0 },
-    it => if it.value.contributor == owner { it.value.cost } else { 0 },
-  )
 }
 
 // The first purchase that the purse can't pay for, and the cash that it had then.
@@ -139,13 +104,6 @@ pub fn price(entries: Book) -> Ledger fails Shortfall {
   proof spent_if_reached(lots, entries)
   proof all_covered(entries, unpaid)
   Ledger { lots, receipts }
-}
-
-// The ledger has every price, and everyone's cash in the purse.
-pub proof fn headcounts_change_no_price(entries: Book, headcounts: Headcounts) {
-  claim if price(entries) returns priced {
-    price(Book { ..entries, headcounts }) returns again and again == priced
-  }
 }
 
 fn pay(edit lots: List<Lot>, id: EntryId, take purchase: Purchase) -> Receipt fails Shortfall {

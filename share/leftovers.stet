@@ -4,6 +4,8 @@ import ./book { Book, Closing, TravelerId }
 import ./ledger { Ledger }
 import ./purse { Lot, cash_held, cost_held }
 
+part proofs/leftovers
+
 // A closing, with its figures.
 pub data Reckoning {
   closing: Closing,
@@ -157,14 +159,4 @@ spec fn is_taken_from(taker: TravelerId, got: Taking, before: [Lot], after: [Lot
       and cost_held(after, who) + (if who == taker { got.cost } else { 0 })
         == cost_held(before, who)
   }
-}
-
-// Rounding leaves no cent behind once the cash has gone.
-proof fn no_cash_no_cost(lots: [Lot]) {
-  claim if lots.sum(lot => lot.cash_left()) == 0 { lots.sum(lot => lot.cost_left()) == 0 }
-  claim every who: TravelerId {
-    cash_held(lots, who) >= 0 and (cash_held(lots, who) > 0 or cost_held(lots, who) == 0)
-  }
-
-  if lots.size > 0 { no_cash_no_cost(lots[1..]) }
 }

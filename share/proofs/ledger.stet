@@ -1,7 +1,51 @@
-// Lemmas for the claims in ledger.stet.
+// Lemmas about a ledger, and those that the claims in ledger.stet need.
 part of ledger
 
+// ## Headcounts
+
+// The ledger has every price, and everyone's cash in the purse.
+pub proof fn headcounts_change_no_price(entries: Book, headcounts: Headcounts) {
+  claim if price(entries) returns priced {
+    price(Book { ..entries, headcounts }) returns again and again == priced
+  }
+}
+
 // ## Holdings
+
+// All that's left in the purse is someone's, and none of it is counted twice.
+pub proof fn holdings_add_up(priced: Ledger, traveler_count: Size) {
+  require every lot in priced.lots { lot.exchange.contributor < traveler_count }
+
+  spec everyone = range_list(0, traveler_count)
+  claim everyone.sum(owner => cash_held(priced.lots, owner)) == priced.cash_left()
+  claim everyone.sum(owner => cost_held(priced.lots, owner)) == priced.cost_left()
+
+  sum_by_owner(
+    priced.lots,
+    traveler_count,
+    lot => lot.cash_left(),
+    it => cash_held(priced.lots, it),
+  )
+  sum_by_owner(
+    priced.lots,
+    traveler_count,
+    lot => lot.cost_left(),
+    it => cost_held(priced.lots, it),
+  )
+}
+
+// What has gone from a traveler's lots cost just what the receipts credit them with.
+pub proof fn spent_is_drawn(entries: Book, priced: Ledger, owner: TravelerId) {
+  require are_lots_of(priced.lots, entries) and keeps_owners(entries, priced.lots, priced.receipts)
+  claim cost_gone(priced.lots, owner) == priced.receipts.sum(it => cost_drawn(it.draws, owner))
+
+  sum_of_lots(
+    priced.lots,
+    entries,
+    lot => if lot.exchange.contributor == owner { lot.exchange.cost } else { 0 },
+    it => if it.value.contributor == owner { it.value.cost } else { 0 },
+  )
+}
 
 proof fn sum_by_owner(lots: [Lot], count: Size, amount: fn(Lot) -> Int, total: fn(Int) -> Int) {
   require every lot in lots { lot.exchange.contributor < count }
