@@ -106,6 +106,11 @@ pub fn price(entries: Book) -> Ledger fails Shortfall {
   Ledger { lots, receipts }
 }
 
+// For a book that the server has saved, which can always be priced.
+pub fn price_saved(entries: Book) -> Ledger {
+  price(entries) catch _ { panic("the store's rules keep every purchase covered") }
+}
+
 fn pay(edit lots: List<Lot>, id: EntryId, take purchase: Purchase) -> Receipt fails Shortfall {
   proved require is_oldest_first(lots)
   claim fails == (purchase.cash > (old lots).sum(lot => lot.cash_on(purchase.date)))

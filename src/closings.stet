@@ -69,7 +69,7 @@ fn checked(trip: Trip, details: ClosingForm, now: Moment) -> Closing {
     fail calls.invalid("Only people on this trip can be named in a closing.")
   }
 
-  priced = ledger.price(trip.book) catch _ { panic("the rules keep every purchase covered") }
+  priced = ledger.price_saved(trip.book)
   _ = leftovers.price(closing, priced) catch excess {
     (over, left) = (
       amounts.with_code(excess.cash, trip.foreign),

@@ -48,7 +48,7 @@ fn sheet_for(trip: Trip) -> csv.Writer {
 }
 
 fn lines(trip: Trip) -> List<Line> {
-  priced = ledger.price(trip.book) catch _ { panic("the rules keep every purchase covered") }
+  priced = ledger.price_saved(trip.book)
   (count, headcounts) = (trip.travelers.size, trip.book.headcounts)
   var found = List<Line>()
   for lot in priced.lots {

@@ -53,7 +53,7 @@ pub fn of(trip_id: Str, trip: Trip, me: TravelerId, removed: [RemovedRepayment])
   claim result.balance
     == balances.of_book(trip.travelers.size, trip.book, ledger.price(trip.book))[me]
 
-  priced = ledger.price(trip.book) catch _ { panic("the rules keep every purchase covered") }
+  priced = ledger.price_saved(trip.book)
   everyone = balances.of_book(trip.travelers.size, trip.book, priced)
   proof ledger.spent_is_drawn(trip.book, priced, me)
   in_purse = ledger.in_purse(trip.book, priced, me)

@@ -8,9 +8,7 @@ import ../../share/purse { Lot }
 import ../../share/sharing
 import ../../src/trips { TripView }
 
-pub fn priced(trip: TripView) -> Ledger {
-  ledger.price(trip.book) catch _ { panic("the server only saves what the purse can pay for") }
-}
+pub fn priced(trip: TripView) -> Ledger { ledger.price_saved(trip.book) }
 
 // The exchanges that the holder has yet to accept, oldest first.
 pub fn waiting(trip: TripView) -> List<Lot> {
