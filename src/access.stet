@@ -7,7 +7,7 @@ import ../share/book { EntryId, Exchange, Repayment, TravelerId }
 import ./events { Event }
 import ./saved_trip { Trip }
 import ./state { State }
-import ./statement { Statement }
+import ./statement_contents { Statement }
 import ./trip_rules
 
 // A copy of a trip, opened by one of its travelers.
@@ -42,14 +42,14 @@ pub fn visits(db: State, account: Str) -> List<Visit> {
 
 // Someone who has gone gets their statement and never the trip, so no route can show them more.
 pub fn statement_for(db: State, account: Str, trip_id: Str) -> Statement {
-  claim before statement.of(_, opened, reader, _) { opened.has_gone_as(account, reader) }
+  claim before statement_contents.of(_, opened, reader, _) { opened.has_gone_as(account, reader) }
   claim if fails refusal { refusal == not_on_trip() }
 
   stored = db.trips.get(trip_id) else fail not_on_trip()
   trip = stored.read(private_rows.read_as(trip_id)) else fail not_on_trip()
   me = trip.travelers.find_where(it => it.account == account and it.has_left)
     else fail not_on_trip()
-  statement.of(trip_id, trip, me, db.removed_repayments(private_rows.read_as(trip_id)))
+  statement_contents.of(trip_id, trip, me, db.removed_repayments(private_rows.read_as(trip_id)))
 }
 
 // These are newest first too.

@@ -2,14 +2,7 @@
 import server/backend { User }
 import ./access
 import ./state { State }
-import ./statement
-
-pub type Statement = statement.Statement
-pub type ClosingLine = statement.ClosingLine
-pub type ExchangeLine = statement.ExchangeLine
-pub type PurchaseLine = statement.PurchaseLine
-pub type Removal = statement.Removal
-pub type RepaymentLine = statement.RepaymentLine
+import ./statement_contents { Statement }
 
 export query one(user: User, db: State, trip_id: Text) -> Statement {
   access.statement_for(db, user.id, trip_id)

@@ -15,6 +15,7 @@ import ./group {
 import ./main { play }
 import ./purchases
 import ./repayments
+import ./statement_contents { RepaymentLine }
 import ./travelers
 import ./trips
 

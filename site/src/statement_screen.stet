@@ -4,9 +4,10 @@ import icons { Icon }
 import locale
 import extra/data_table
 import ../../share/currencies { Currency }
-import ../../src/statements {
+import ../../src/statement_contents {
   ClosingLine, ExchangeLine, PurchaseLine, Removal, RepaymentLine, Statement,
 }
+import ../../src/statements
 import ./fitted { Fitted }
 import ./layout { HomeLayout }
 import ./money

@@ -5,7 +5,8 @@ import text_search
 import widgets/combobox
 import widgets/dialog
 import ../../share/currencies
-import ../../src/statements { Statement }
+import ../../src/statement_contents { Statement }
+import ../../src/statements
 import ../../src/trips { TripView }
 import ./closing_figures { ClosedBadge }
 import ./figures
