@@ -8,9 +8,8 @@ type Thousandths = Decimal(3)
 pub fn cash(trip: TripView, amount: Int) -> Text { written(amount, trip.foreign) }
 pub fn cost(trip: TripView, amount: Int) -> Text { written(amount, trip.home) }
 
-pub fn signed(trip: TripView, amount: Int) -> Text { signed_in(amount, trip.home) }
-
-pub fn signed_in(amount: Int, currency: Currency) -> Text {
+// Puts a plus or a minus before any amount but zero.
+pub fn signed(amount: Int, currency: Currency) -> Text {
   sign = if amount > 0 { "+" } else if amount < 0 { "−" } else { "" }
   "{sign}{written(amount.abs(), currency)}"
 }

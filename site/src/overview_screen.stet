@@ -2,13 +2,13 @@
 import icons { Icon }
 import ../../share/balances { Balance }
 import ../../share/book { Category }
-import ../../share/currencies { Currency }
 import ../../share/ledger { Ledger }
 import ../../src/trips { TripView }
 import ./closing_figures { ClosingCard }
 import ./exchange_forms { NewExchangeDialog }
 import ./figures
 import ./money
+import ./my_balance { MyBalance }
 import ./people { Face }
 import ./purchase_forms { AddPurchaseButton }
 import ./purse_cards { CashQueue, PurseCard }
@@ -84,36 +84,6 @@ view FirstSteps(trip_id: Text) {
       <p>"The holder enters each purchase and ticks who shared it. The oldest cash goes first."</p>
     </li>
   </ol>
-}
-
-pub view MyBalance(home: Currency, balance: Balance, is_closed: Bool) {
-  live closing = balance.closing
-
-  <section class="card my-balance">
-    <h2>{money.my_standing(balance.net())}</h2>
-    <p class="headline">{money.written(balance.net().abs(), home)}</p>
-    <dl>
-      <Term
-        label={if is_closed { "All the cash you put in" } else { "Your cash that's been spent" }}
-        home={home}
-        amount={balance.paid + @closing.left}
-      />
-      <Term label="Your share of the purchases" home={home} amount={-balance.share}/>
-      for (label, amount) in [
-        ("The cash you took", -@closing.taken),
-        ("The home money you have", -@closing.home_money),
-        ("Your share of the {money.loss_or_gain(@closing.loss)}", -@closing.loss),
-        ("Repayments", balance.repaid),
-      ]
-          key label {
-        if amount != 0 { <Term label={label} home={home} amount={amount}/> }
-      }
-    </dl>
-  </section>
-}
-
-view Term(label: Str, home: Currency, amount: Int) {
-  <div class="line"><dt>{label}</dt><dd>{money.signed_in(amount, home)}</dd></div>
 }
 
 view Everyone(trip: TripView, standings: [Balance]) {

@@ -166,10 +166,10 @@ view Workings(trip: TripView, priced: Ledger) {
             <Face trip={trip} id={row.id}/><strong>{row.name}</strong>
           </span>
           "put_in" => "{money.cost(trip, row.put_in)}"
-          "deducted" => "{money.signed(trip, -row.deducted)}"
-          "balance.share" => "{money.signed(trip, -row.balance.share)}"
-          "balance.repaid" => "{money.signed(trip, row.balance.repaid)}"
-          else => <strong>{money.signed(trip, row.net)}</strong>
+          "deducted" => "{money.signed(-row.deducted, trip.home)}"
+          "balance.share" => "{money.signed(-row.balance.share, trip.home)}"
+          "balance.repaid" => "{money.signed(row.balance.repaid, trip.home)}"
+          else => <strong>{money.signed(row.net, trip.home)}</strong>
         }
       }
     </data_table.Table>

@@ -11,7 +11,7 @@ import ../../src/statements
 import ./fitted { Fitted }
 import ./layout { HomeLayout }
 import ./money
-import ./overview_screen { MyBalance }
+import ./my_balance { MyBalance }
 
 view StatementScreen(trip_id: Text) at "/statements/{trip_id}" in HomeLayout {
   live statement = await Server.statements.one(trip_id)
@@ -117,7 +117,7 @@ view Exchanges(statement: Statement) {
             <Icon name={icons.hourglass}/>"Waiting"
           </span>
           "line.cash_spent" => "{money.written(row.line.cash_spent, statement.foreign)}"
-          else => <strong>{money.signed_in(row.line.cost_spent, statement.home)}</strong>
+          else => <strong>{money.signed(row.line.cost_spent, statement.home)}</strong>
         }
       }
     </data_table.Table>
@@ -146,7 +146,7 @@ view Shares(statement: Statement) {
         match field {
           "line.description" => <span class="titled"><strong>{row.line.description}</strong></span>
           "line.date" => "{locale.date(row.line.date)}"
-          else => <strong>{money.signed_in(-row.line.share, statement.home)}</strong>
+          else => <strong>{money.signed(-row.line.share, statement.home)}</strong>
         }
       }
     </data_table.Table>
@@ -182,7 +182,7 @@ view RepaymentRow(home: Currency, line: RepaymentLine, removal: Removal? = none)
       }
     </div>
     if removal is none {
-      <strong class="number">{money.signed_in(line.amount, home)}</strong>
+      <strong class="number">{money.signed(line.amount, home)}</strong>
     } else {
       <del class="number muted">{money.written(line.amount.abs(), home)}</del>
     }

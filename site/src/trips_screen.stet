@@ -4,7 +4,7 @@ import router
 import text_search
 import widgets/combobox
 import widgets/dialog
-import ../../share/currencies
+import ../../share/currencies { Currency }
 import ../../src/statement_contents { Statement }
 import ../../src/statements
 import ../../src/trips { TripView }
@@ -46,50 +46,63 @@ view TripCard(trip: TripView) {
   live priced = figures.priced(trip)
   live net = figures.standings(trip, @priced)[trip.me].net()
 
-  <li class="card">
-    <div class="line">
-      <h2><a href="/trips/{trip.id}">{trip.name}</a></h2>
-      if trip.book.is_closed() { <ClosedBadge/> }
-      <span class="badge">"{trip.home.code} → {trip.foreign.code}"</span>
-    </div>
+  <Card
+    name={trip.name}
+    address="/trips/{trip.id}"
+    is_closed={trip.book.is_closed()}
+    badge="{trip.home.code} → {trip.foreign.code}"
+    net={@net}
+    home={trip.home}
+    cash_label="In the purse"
+    cash={money.cash(trip, figures.in_purse(trip, @priced).sum(it => it.cash))}
+  >
     <div class="faces">
       for traveler in trip.travelers if not traveler.has_left {
         <Face trip={trip} id={traveler.id}/>
       }
     </div>
-    <dl>
-      <div>
-        <dt>{money.my_standing(@net)}</dt><dd class="figure">{money.cost(trip, @net.abs())}</dd>
-      </div>
-      <div>
-        <dt>"In the purse"</dt>
-        <dd class="figure">
-          {money.cash(trip, figures.in_purse(trip, @priced).sum(it => it.cash))}
-        </dd>
-      </div>
-    </dl>
-  </li>
+  </Card>
 }
 
 view StatementCard(statement: Statement) {
-  live net = statement.balance.net()
+  <Card
+    name={statement.trip_name}
+    address="/statements/{statement.trip_id}"
+    is_closed={statement.closing is not none}
+    badge="Statement"
+    net={statement.balance.net()}
+    home={statement.home}
+    cash_label="Yours in the purse"
+    cash={money.written(statement.cash_left, statement.foreign)}
+  >
+    <p class="muted">"You're no longer on this trip."</p>
+  </Card>
+}
 
+// The children go between the card's heading and its two figures.
+view Card(
+  name: Str,
+  address: Href,
+  is_closed: Bool,
+  badge: Str,
+  net: Int,
+  home: Currency,
+  cash_label: Str,
+  cash: Str,
+  children: view(),
+) {
   <li class="card">
     <div class="line">
-      <h2><a href="/statements/{statement.trip_id}">{statement.trip_name}</a></h2>
-      if statement.closing is not none { <ClosedBadge/> }
-      <span class="badge">"Statement"</span>
+      <h2><a href={address}>{name}</a></h2>
+      if is_closed { <ClosedBadge/> }
+      <span class="badge">{badge}</span>
     </div>
-    <p class="muted">"You're no longer on this trip."</p>
+    children()
     <dl>
       <div>
-        <dt>{money.my_standing(@net)}</dt>
-        <dd class="figure">{money.written(@net.abs(), statement.home)}</dd>
+        <dt>{money.my_standing(net)}</dt><dd class="figure">{money.written(net.abs(), home)}</dd>
       </div>
-      <div>
-        <dt>"Yours in the purse"</dt>
-        <dd class="figure">{money.written(statement.cash_left, statement.foreign)}</dd>
-      </div>
+      <div><dt>{cash_label}</dt><dd class="figure">{cash}</dd></div>
     </dl>
   </li>
 }
