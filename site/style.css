@@ -183,7 +183,6 @@ dialog [role=combobox] { width: 100%; max-width: none }
 
 /* Tables. Each column is as wide as it needs to be, and if that's too wide, the rows become cards (fitted.stet). */
 .fitted table { table-layout: auto; min-width: 0 }
-.fitted > .cramped { max-width: 47rem }
 .fitted td { min-width: auto; max-width: 100%; overflow: visible; overflow-wrap: break-word }
 .fitted td.numeric:not(.rate) { white-space: nowrap }
 .fitted .row { display: inline-flex; flex-wrap: nowrap; gap: 0 }

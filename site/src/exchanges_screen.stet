@@ -11,7 +11,7 @@ import ../../src/exchanges
 import ../../src/trips { TripView }
 import ./exchange_forms { CorrectExchangeDialog, NewExchangeDialog }
 import ./figures
-import ./fitted { Fitted }
+import ./fitted { FittedTable }
 import ./money
 import ./people { Face }
 import ./trip_layout { TripLayout }
@@ -74,34 +74,32 @@ view ExchangeTable(trip: TripView, lots: [Lot]) {
   live table = data_table.table(@rows, row => "{row.lot.id}", @columns, is_paged: false)
   var correcting: EntryId? = none
 
-  <Fitted>
-    <data_table.Table table={@table} label="Exchanges" class="in-pane">
-      view cell(row, field) {
-        exchange = row.lot.exchange
-        match field {
-          "who" => <span class="titled">
-            <Face trip={trip} id={exchange.contributor}/>
-            <span><strong>{row.who}</strong><small>{exchange.place}</small></span>
-          </span>
-          "lot.exchange.date" => "{locale.date(exchange.date)}"
-          "lot.exchange.cash" => "{money.cash(trip, exchange.cash)}"
-          "lot.exchange.cost" => "{money.cost(trip, exchange.cost)}"
-          "rate" => "{money.rate(trip, exchange.cash, exchange.cost)}"
-          "left" => match row.left {
-            none => <span class="badge warning"><Icon name={icons.hourglass}/>"Waiting"</span>
-            some(0) => <span class="muted">"All spent"</span>
-            some(left) => <strong>{money.cash(trip, left)}</strong>
-          }
-          else => <ExchangeButtons
-            trip={trip}
-            id={row.lot.id}
-            exchange={exchange}
-            on.correct={@correcting = row.lot.id}
-          />
+  <FittedTable table={@table} label="Exchanges">
+    view cell(row, field) {
+      exchange = row.lot.exchange
+      match field {
+        "who" => <span class="titled">
+          <Face trip={trip} id={exchange.contributor}/>
+          <span><strong>{row.who}</strong><small>{exchange.place}</small></span>
+        </span>
+        "lot.exchange.date" => "{locale.date(exchange.date)}"
+        "lot.exchange.cash" => "{money.cash(trip, exchange.cash)}"
+        "lot.exchange.cost" => "{money.cost(trip, exchange.cost)}"
+        "rate" => "{money.rate(trip, exchange.cash, exchange.cost)}"
+        "left" => match row.left {
+          none => <span class="badge warning"><Icon name={icons.hourglass}/>"Waiting"</span>
+          some(0) => <span class="muted">"All spent"</span>
+          some(left) => <strong>{money.cash(trip, left)}</strong>
         }
+        else => <ExchangeButtons
+          trip={trip}
+          id={row.lot.id}
+          exchange={exchange}
+          on.correct={@correcting = row.lot.id}
+        />
       }
-    </data_table.Table>
-  </Fitted>
+    }
+  </FittedTable>
   if @correcting is some(id) and trip.book.exchange(id) is some(saved) {
     <CorrectExchangeDialog trip={trip} id={id} saved={saved} on.close={@correcting = none}/>
   }

@@ -1,10 +1,36 @@
-// Keeps a table within its room. How wide one has to be depends on its names and its amounts, which
-// a style sheet can't ask about, so this measures it.
+// Data tables that keep within their room. How wide one has to be depends on its names and its
+// amounts, which a style sheet can't ask about, so this measures it.
 import browser
+import fields { Fields }
+import extra/data_table { DataTable }
 
-// Goes around a data table that has the class `in-pane`, whose rows become cards when it's narrow.
-// If its columns don't fit, the class `cramped` makes it that narrow.
-pub view Fitted(children: view()) {
+// Just the table. Its rows become cards if it's narrow, or if its columns don't fit.
+pub view FittedTable<T: Fields + Owned + Copy>(
+  table: data_table.table<T>,
+  label: Str,
+  empty: Str = "",
+  cell: view(T, Text),
+) {
+  <Frame>
+    <data_table.Table table={table} label={label} empty={empty} cell={cell} class="in-pane"/>
+  </Frame>
+}
+
+// The same, with a search and filters above it, and its pages below.
+pub view FittedDataTable<T: Fields + Owned + Copy>(
+  table: data_table.table<T>,
+  label: Str,
+  cell: view(T, Text),
+) {
+  <Frame><DataTable table={table} label={label} cell={cell} class="in-pane"/></Frame>
+}
+
+// A data table can't be told to draw cards. But with the class `in-pane`, it draws them whenever
+// it's 48rem wide or less, so this is a little under that, in rem. If that breakpoint ever moves
+// below this, test/layout.mjs finds Exchanges cut off.
+const width_for_cards = 47
+
+view Frame(children: view()) {
   var room = 0
   var needed = 0
 
@@ -23,6 +49,8 @@ pub view Fitted(children: view()) {
 
   // The frame keeps its width, to tell when there's room again.
   <div class="fitted" on.mount={watch(element)}>
-    <div class.cramped={@needed > @room}>children()</div>
+    <div style.max-width={if @needed > @room { "{width_for_cards}rem" }}>
+      children()
+    </div>
   </div>
 }

@@ -2,12 +2,12 @@
 import fields
 import icons { Icon }
 import locale
-import extra/data_table { DataTable }
+import extra/data_table
 import ../../share/book { Category, EntryId }
 import ../../share/ledger { Receipt }
 import ../../src/trips { TripView }
 import ./figures
-import ./fitted { Fitted }
+import ./fitted { FittedDataTable }
 import ./money
 import ./people
 import ./purchase_forms { AddPurchaseButton }
@@ -93,29 +93,25 @@ view PurchaseTable(trip: TripView, listed: [Receipt], on.open: EntryId) {
   ]
   live table = data_table.table(@rows, row => "{row.receipt.id}", @columns)
 
-  <Fitted>
-    <DataTable table={@table} label="Purchases" class="in-pane">
-      view cell(row, field) {
-        purchase = row.receipt.purchase
-        match field {
-          "receipt.purchase.description" => <button
-            class="plain row-link titled"
-            aria-label="Open {purchase.description}"
-            on.click={on.open(row.receipt.id)}
-          >
-            <CategoryIcon category={purchase.category}/>
-            <span><strong>{purchase.description}</strong><small>{row.sharers}</small></span>
-          </button>
-          "receipt.purchase.date" => "{locale.date(purchase.date, :month_and_day)}"
-          "sources" => <span class="sources">{row.sources}<DrawBar receipt={row.receipt}/></span>
-          "receipt.purchase.cash" => "{money.cash(trip, purchase.cash)}"
-          "receipt.cost" => "{money.cost(trip, row.receipt.cost)}"
-          "my_share" => <strong>
-            {row.my_share.map(share => money.cost(trip, share)) else "–"}
-          </strong>
-          else => "{@table.cell_text(row, field)}"
-        }
+  <FittedDataTable table={@table} label="Purchases">
+    view cell(row, field) {
+      purchase = row.receipt.purchase
+      match field {
+        "receipt.purchase.description" => <button
+          class="plain row-link titled"
+          aria-label="Open {purchase.description}"
+          on.click={on.open(row.receipt.id)}
+        >
+          <CategoryIcon category={purchase.category}/>
+          <span><strong>{purchase.description}</strong><small>{row.sharers}</small></span>
+        </button>
+        "receipt.purchase.date" => "{locale.date(purchase.date, :month_and_day)}"
+        "sources" => <span class="sources">{row.sources}<DrawBar receipt={row.receipt}/></span>
+        "receipt.purchase.cash" => "{money.cash(trip, purchase.cash)}"
+        "receipt.cost" => "{money.cost(trip, row.receipt.cost)}"
+        "my_share" => <strong>{row.my_share.map(share => money.cost(trip, share)) else "–"}</strong>
+        else => "{@table.cell_text(row, field)}"
       }
-    </DataTable>
-  </Fitted>
+    }
+  </FittedDataTable>
 }

@@ -13,7 +13,7 @@ import ../../src/trips { TripView }
 import ./closing_figures { ClosingCard }
 import ./closing_form { ClosePurseButton }
 import ./figures
-import ./fitted { Fitted }
+import ./fitted { FittedTable }
 import ./money
 import ./people { Face }
 import ./repayment_form { RepaymentDialog }
@@ -158,20 +158,18 @@ view Workings(trip: TripView, priced: Ledger) {
   live table =
     data_table.table(rows_for(trip, priced), row => "{row.id}", @columns, is_paged: false)
 
-  <Fitted>
-    <data_table.Table table={@table} label="Balances" class="in-pane">
-      view cell(row, field) {
-        match field {
-          "name" => <span class="titled">
-            <Face trip={trip} id={row.id}/><strong>{row.name}</strong>
-          </span>
-          "put_in" => "{money.cost(trip, row.put_in)}"
-          "deducted" => "{money.signed(-row.deducted, trip.home)}"
-          "balance.share" => "{money.signed(-row.balance.share, trip.home)}"
-          "balance.repaid" => "{money.signed(row.balance.repaid, trip.home)}"
-          else => <strong>{money.signed(row.net, trip.home)}</strong>
-        }
+  <FittedTable table={@table} label="Balances">
+    view cell(row, field) {
+      match field {
+        "name" => <span class="titled">
+          <Face trip={trip} id={row.id}/><strong>{row.name}</strong>
+        </span>
+        "put_in" => "{money.cost(trip, row.put_in)}"
+        "deducted" => "{money.signed(-row.deducted, trip.home)}"
+        "balance.share" => "{money.signed(-row.balance.share, trip.home)}"
+        "balance.repaid" => "{money.signed(row.balance.repaid, trip.home)}"
+        else => <strong>{money.signed(row.net, trip.home)}</strong>
       }
-    </data_table.Table>
-  </Fitted>
+    }
+  </FittedTable>
 }

@@ -8,7 +8,7 @@ import ../../src/statement_contents {
   ClosingLine, ExchangeLine, PurchaseLine, Removal, RepaymentLine, Statement,
 }
 import ../../src/statements
-import ./fitted { Fitted }
+import ./fitted { FittedTable }
 import ./layout { HomeLayout }
 import ./money
 import ./my_balance { MyBalance }
@@ -96,32 +96,25 @@ view Exchanges(statement: Statement) {
   ]
   live table = data_table.table(@rows, row => "{row.at}", @columns, is_paged: false)
 
-  <Fitted>
-    <data_table.Table
-      table={@table}
-      label="Your exchanges"
-      empty="You have no exchanges."
-      class="in-pane"
-    >
-      view cell(row, field) {
-        exchange = row.line.exchange
-        match field {
-          "line.exchange.date" => <span class="titled">
-            <span>
-              <strong>{locale.date(exchange.date)}</strong><small>{exchange.place}</small>
-            </span>
+  <FittedTable table={@table} label="Your exchanges" empty="You have no exchanges.">
+    view cell(row, field) {
+      exchange = row.line.exchange
+      match field {
+        "line.exchange.date" => <span class="titled">
+          <span>
+            <strong>{locale.date(exchange.date)}</strong><small>{exchange.place}</small>
           </span>
-          "line.exchange.cash" => "{money.written(exchange.cash, statement.foreign)}"
-          "line.exchange.cost" => "{money.written(exchange.cost, statement.home)}"
-          "line.cash_spent" if row.line.is_waiting => <span class="badge warning">
-            <Icon name={icons.hourglass}/>"Waiting"
-          </span>
-          "line.cash_spent" => "{money.written(row.line.cash_spent, statement.foreign)}"
-          else => <strong>{money.signed(row.line.cost_spent, statement.home)}</strong>
-        }
+        </span>
+        "line.exchange.cash" => "{money.written(exchange.cash, statement.foreign)}"
+        "line.exchange.cost" => "{money.written(exchange.cost, statement.home)}"
+        "line.cash_spent" if row.line.is_waiting => <span class="badge warning">
+          <Icon name={icons.hourglass}/>"Waiting"
+        </span>
+        "line.cash_spent" => "{money.written(row.line.cash_spent, statement.foreign)}"
+        else => <strong>{money.signed(row.line.cost_spent, statement.home)}</strong>
       }
-    </data_table.Table>
-  </Fitted>
+    }
+  </FittedTable>
 }
 
 view Shares(statement: Statement) {
@@ -135,22 +128,15 @@ view Shares(statement: Statement) {
   ]
   live table = data_table.table(@rows, row => "{row.at}", @columns)
 
-  <Fitted>
-    <data_table.Table
-      table={@table}
-      label="Purchases that you share"
-      empty="You share no purchases."
-      class="in-pane"
-    >
-      view cell(row, field) {
-        match field {
-          "line.description" => <span class="titled"><strong>{row.line.description}</strong></span>
-          "line.date" => "{locale.date(row.line.date)}"
-          else => <strong>{money.signed(-row.line.share, statement.home)}</strong>
-        }
+  <FittedTable table={@table} label="Purchases that you share" empty="You share no purchases.">
+    view cell(row, field) {
+      match field {
+        "line.description" => <span class="titled"><strong>{row.line.description}</strong></span>
+        "line.date" => "{locale.date(row.line.date)}"
+        else => <strong>{money.signed(-row.line.share, statement.home)}</strong>
       }
-    </data_table.Table>
-  </Fitted>
+    }
+  </FittedTable>
   if @table.page_count > 1 { <data_table.Footer table={@table}/> }
 }
 
