@@ -37,15 +37,7 @@ export mutation close(
   closing = checked(visit.trip, details, tx.now)
   spec was = visit.trip
   visit.trip.book.close(closing)
-
-  // These help to prove State.rules.
-  prove trip_rules.changes_only_own_exchanges(was, visit.trip, tx.user_id)
-  prove trip_rules.locks_only_spent(was, visit.trip)
-  prove trip_rules.keeps_closed_book(was, visit.trip)
-  prove trip_rules.closing_locks_all(was, visit.trip)
-  prove trip_rules.changes_only_own_repayments(was, visit.trip, tx.user_id)
-  prove trip_rules.edits_no_repayment(was, visit.trip)
-  prove trip_rules.sets_headcounts_alone(was, visit.trip)
+  proof trip_rules.hard_rules_hold(was, visit.trip, tx.user_id)
   db.save_trip(trip_id, visit.trip)
 }
 

@@ -26,14 +26,7 @@ export mutation record(
   spec was = visit.trip
   id = visit.trip.book.new_id()
   enter(edit visit, id, exchange)
-
-  // These help to prove State.rules.
-  prove not book.is_reached(was.book.exchanges, was.book.purchases, id)
-  prove visit.trip.book.is_covered() or not was.book.is_covered()
-  prove trip_rules.changes_only_own_exchanges(was, visit.trip, tx.user_id)
-  prove trip_rules.changes_only_own_repayments(was, visit.trip, tx.user_id)
-  prove trip_rules.sets_headcounts_alone(was, visit.trip)
-  prove trip_rules.keeps_locks(was, visit.trip)
+  proof trip_rules.hard_rules_hold(was, visit.trip, tx.user_id)
   db.save_trip(trip_id, visit.trip)
   id
 }
@@ -53,17 +46,7 @@ export mutation correct(
   if exchange == saved { return ExchangeForm(saved, home, foreign) }
   spec was = visit.trip
   enter(edit visit, id, exchange)
-
-  // These help to prove State.rules.
-  prove not book.is_reached(was.book.exchanges, was.book.purchases, id)
-  prove visit.trip.book.is_covered() or not was.book.is_covered()
-  prove trip_rules.respects_holder(was, visit.trip, tx.user_id)
-  prove trip_rules.changes_only_own_exchanges(was, visit.trip, tx.user_id)
-  prove trip_rules.changes_only_own_repayments(was, visit.trip, tx.user_id)
-  prove trip_rules.sets_headcounts_alone(was, visit.trip)
-  prove trip_rules.keeps_recorded_locks(was, visit.trip)
-  prove trip_rules.keeps_locks(was, visit.trip)
-  prove trip_rules.keeps_locked_exchanges(was, visit.trip)
+  proof trip_rules.hard_rules_hold(was, visit.trip, tx.user_id)
   db.save_trip(trip_id, visit.trip)
   ExchangeForm(exchange, home, foreign)
 }
@@ -81,9 +64,7 @@ export mutation remove(
   seen.check_unchanged(saved)
   spec was = visit.trip
   visit.trip.book.remove_exchange(id)
-
-  // This helps to prove State.rules.
-  prove trip_rules.changes_only_own_exchanges(was, visit.trip, tx.user_id)
+  proof trip_rules.hard_rules_hold(was, visit.trip, tx.user_id)
   db.save_trip(trip_id, visit.trip)
 }
 
@@ -101,10 +82,7 @@ export mutation accept(
   seen.check_unchanged(saved)
   spec was = visit.trip
   visit.trip.book.put_exchange(id, saved)
-
-  // These help to prove State.rules.
-  prove was.book.waiting.get(id) == saved and not was.book.exchanges.has(id)
-  prove trip_rules.changes_only_own_exchanges(was, visit.trip, tx.user_id)
+  proof trip_rules.hard_rules_hold(was, visit.trip, tx.user_id)
   db.save_trip(trip_id, visit.trip)
 }
 

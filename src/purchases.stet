@@ -32,11 +32,7 @@ export mutation record(
   id = visit.trip.book.new_id()
   visit.trip.book.put_purchase(id, purchase)
   check_covered(visit.trip, id)
-
-  // These help to prove State.rules.
-  prove trip_rules.changes_only_own_exchanges(was, visit.trip, tx.user_id)
-  prove trip_rules.changes_only_own_repayments(was, visit.trip, tx.user_id)
-  prove trip_rules.sets_headcounts_alone(was, visit.trip)
+  proof trip_rules.hard_rules_hold(was, visit.trip, tx.user_id)
   db.save_trip(trip_id, visit.trip)
   id
 }
@@ -55,11 +51,7 @@ export mutation correct(
   spec was = visit.trip
   visit.trip.book.put_purchase(id, purchase)
   check_covered(visit.trip, id)
-
-  // These help to prove State.rules.
-  prove trip_rules.changes_only_own_exchanges(was, visit.trip, tx.user_id)
-  prove trip_rules.changes_only_own_repayments(was, visit.trip, tx.user_id)
-  prove trip_rules.sets_headcounts_alone(was, visit.trip)
+  proof trip_rules.hard_rules_hold(was, visit.trip, tx.user_id)
   db.save_trip(trip_id, visit.trip)
   PurchaseForm(purchase, visit.trip.foreign)
 }

@@ -30,14 +30,7 @@ export mutation record(
   spec was = visit.trip
   id = visit.trip.book.new_id()
   visit.trip.book.repayments[id] = repayment
-
-  // These help to prove State.rules.
-  prove trip_rules.is_party(was, repayment, tx.user_id)
-  prove trip_rules.respects_holder(was, visit.trip, tx.user_id)
-  prove trip_rules.changes_only_own_exchanges(was, visit.trip, tx.user_id)
-  prove trip_rules.changes_only_own_repayments(was, visit.trip, tx.user_id)
-  prove trip_rules.keeps_closed_book(was, visit.trip)
-  prove trip_rules.sets_headcounts_alone(was, visit.trip)
+  proof trip_rules.hard_rules_hold(was, visit.trip, tx.user_id)
   db.save_trip(trip_id, visit.trip)
   id
 }

@@ -106,12 +106,7 @@ export mutation remove(edit db: State, edit tx: Tx, trip_id: Text, traveler: Tra
   spec was = trip
   trip.travelers[traveler].has_left = true
   trip.invite_code = tx.new_id()
-
-  // These help to prove State.rules.
-  prove trip.travelers[traveler] == Traveler { ..was.travelers[traveler], has_left: true }
-  prove every id, other in trip.travelers { id == traveler or was.travelers.get(id) == other }
-  prove trip_rules.changes_only_own_place(was, trip, tx.user_id)
-  prove trip_rules.lets_only_caller_in(was, trip, tx.user_id)
+  proof trip_rules.hard_rules_hold(was, trip, tx.user_id)
   db.save_trip(trip_id, trip)
 }
 
@@ -127,13 +122,7 @@ export mutation free_name(edit db: State, edit tx: Tx, trip_id: Text, traveler: 
   trip.travelers[traveler].account = none
   trip.travelers[traveler].has_left = false
   trip.invite_code = tx.new_id()
-
-  // These help to prove State.rules.
-  prove every id, other in trip.travelers {
-    other.account is none or was.travelers.get(id) == other
-  }
-
-  prove trip_rules.lets_only_caller_in(was, trip, tx.user_id)
+  proof trip_rules.hard_rules_hold(was, trip, tx.user_id)
   db.save_trip(trip_id, trip)
 }
 

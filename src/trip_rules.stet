@@ -304,3 +304,29 @@ pub fn names_only_travelers(trip: Trip) -> Bool {
     and trip.book.headcounts.above_one.all((traveler, _) => traveler < count)
     and trip.book.closing?.names_only_first(count) != false
 }
+
+// ## Help for the prover
+
+// The prover has trouble getting from the store's rows to these rules, though it can show them of
+// the two trips themselves. So a mutation whose proof would fail or be slow cites this just before
+// it saves. It has to prove each line there, and the proof of `State.rules` can then use them.
+// That's only a hint, since `State.rules` covers every mutation with or without it.
+pub proof fn hard_rules_hold(was: Trip, now: Trip, caller: Str) {
+  require changes_only_own_place(was, now, caller)
+  require keeps_contributors(was, now)
+  require lets_only_caller_in(was, now, caller)
+  require respects_holder(was, now, caller)
+  require changes_only_own_exchanges(was, now, caller)
+  require keeps_recorded_locks(was, now)
+  require closing_locks_all(was, now)
+  require keeps_closed_book(was, now)
+  require sets_headcounts_alone(was, now)
+  require changes_only_own_repayments(was, now, caller)
+  require edits_no_repayment(was, now)
+
+  // These add up cash, and nothing proves that can't overflow. If it did, nothing would be saved.
+  require if stays_covered(was, now) returns holds { holds }
+  require if keeps_locked_exchanges(was, now) returns holds { holds }
+  require if keeps_locks(was, now) returns holds { holds }
+  require if locks_only_spent(was, now) returns holds { holds }
+}
