@@ -406,8 +406,12 @@ fn take_step(japan: Group, step: Step, edit notes: List<Noted>) {
       _ = japan.ann.post_call(Server.travelers.set_headcount(japan.id, who, change))
     }
     :repay(recorder, payer, payee, day, amount) => {
-      id = repay(clients[recorder], japan.id, payer, payee, day, "{amount}") catch _ { return }
-      notes.push(Noted { id, payer, payee, day, amount })
+      // If the recorder is refused, each side tries, so that most of these are saved.
+      for who in [recorder, payer, payee] {
+        id = repay(clients[who], japan.id, payer, payee, day, "{amount}") catch _ { continue }
+        notes.push(Noted { id, payer, payee, day, amount })
+        break
+      }
     }
     :remove_repayment(remover, pick) => {
       if notes.is_empty() { return }
