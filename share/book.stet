@@ -109,8 +109,8 @@ pub Exchange is Json
 pub Category is Json
 pub Purchase is Json
 
-// This field keeps its earlier names, so that saved trips open and pages get the same answers. At
-// first it only held spent exchanges that older cash had overtaken, and then any once spent.
+// This field is saved and sent under names that it had when it held fewer kinds of lock. They stay,
+// so that saved trips still open, and a page that's already loaded can still read a trip.
 pub Book is Bytes { recorded_locks as "overtaken" }
 pub Book is Json { recorded_locks as "once_spent" }
 

@@ -139,21 +139,30 @@ pub State is saved_state.Stored {
 
   // These are checked after every change too, and on all the trips that another build has saved.
   fn invariants(before: State, after: State, edit checks: saved_state.Checks) {
-    are_filed =
-      after.trips.all_changes(before.trips, (id, _, row) => row is none or row?.owner == id)
-    checks.guard_rule("a trip is saved under its own id", are_filed)
+    checks.guard_rule(
+      "a trip is saved under its own id",
+      after.trips.all_changes(before.trips, (id, _, row) => row is none or row?.owner == id),
+    )
 
-    is_covered = all_saved(before, after, trip => trip.book.is_covered())
-    checks.guard_rule("no purchase exceeds the cash in the purse on its date", is_covered)
+    checks.guard_rule(
+      "no purchase exceeds the cash in the purse on its date",
+      all_saved(before, after, trip => trip.book.is_covered()),
+    )
 
-    is_apart = all_saved(before, after, trip_rules.keeps_waiting_cash_out)
-    checks.guard_rule("waiting cash isn't in the purse", is_apart)
+    checks.guard_rule(
+      "waiting cash isn't in the purse",
+      all_saved(before, after, trip_rules.keeps_waiting_cash_out),
+    )
 
-    is_possible = all_saved(before, after, trip_rules.has_possible_closing)
-    checks.guard_rule("a closing comes after every entry, and is within the purse", is_possible)
+    checks.guard_rule(
+      "a closing comes after every entry, and is within the purse",
+      all_saved(before, after, trip_rules.has_possible_closing),
+    )
 
-    all_known = all_saved(before, after, trip_rules.names_only_travelers)
-    checks.guard_rule("the holder and everyone in the book are travelers", all_known)
+    checks.guard_rule(
+      "the holder and everyone in the book are travelers",
+      all_saved(before, after, trip_rules.names_only_travelers),
+    )
   }
 }
 
